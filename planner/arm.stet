@@ -1,0 +1,97 @@
+// The arm as the planner knows it: its joints' limits, and how fast they can change the clearance.
+// A pose is a list with an angle for each joint.
+
+import random
+import ./problem { Problem }
+
+pub data Joint {
+  // The lowest angle that the joint may have.
+  low: F64,
+  // The highest angle that it may have.
+  high: F64,
+  // Turning just this joint by d changes the clearance by at most `rate * d`, in any pose.
+  rate: F64,
+}
+
+// Larger numbers are refused, so that no sum or product of them can overflow.
+const largest = 1e12
+
+// The share of a calculation's largest number that's set aside for rounding. An operation loses at
+// most 2^-53 of it, so this is enough for sums over a million joints.
+const rounding = 1e-9
+
+pub type Arm {
+  pub readonly joints: List<Joint>,
+  // An answer shows that the margin is kept only if it's above this.
+  pub readonly needed: F64,
+  // How much two answers may differ beyond what the rates allow.
+  pub readonly noise: F64,
+}
+
+// `margin` is the clearance to keep, and `accuracy` is how far off the simulator's answers may be.
+pub fn Arm.new(joints: [Joint], margin: F64, accuracy: F64) -> Arm {
+  if joints.is_empty() { fail Problem.no_joints }
+  if joints.find_where(joint => not joint.is_usable()) is some(index) {
+    fail Problem.bad_joint(index)
+  }
+
+  if not 0.0 <= margin <= largest { fail Problem.bad_margin }
+  if not 0.0 <= accuracy <= largest { fail Problem.bad_accuracy }
+
+  sweep = joints.sum(joint => joint.rate * max(joint.low.abs(), joint.high.abs()))
+  allowance = accuracy + rounding * (margin + accuracy + sweep)
+  Arm { joints, needed: margin + allowance, noise: 2.0 * allowance }
+}
+
+fn Joint.is_usable(self) -> Bool {
+  -largest <= @low <= @high <= largest and 0.0 <= @rate <= largest
+}
+
+// Returns the first joint that the pose puts outside its limits.
+pub fn Arm.joint_past_limit(self, pose: [F64]) -> Int? {
+  require pose.size == @joints.size
+
+  for index, joint in @joints {
+    if not joint.low <= pose[index] <= joint.high { return index }
+  }
+
+  none
+}
+
+// Returns the most that the clearance can change along the straight line between two poses.
+pub fn Arm.greatest_change(self, from: [F64], to: [F64]) -> F64 {
+  require from.size == @joints.size, to.size == @joints.size
+
+  var change = 0.0
+  for index, joint in @joints { change += joint.rate * (to[index] - from[index]).abs() }
+  change
+}
+
+pub fn Arm.random_pose(self, edit rng: random.Rng) -> List<F64> {
+  @joints.map(joint => angle_between(joint.low, joint.high, rng.float()))
+}
+
+// Returns the distance between the two most distant poses.
+pub fn Arm.diagonal(self) -> F64 {
+  distance(@joints.map(joint => joint.low), @joints.map(joint => joint.high))
+}
+
+pub fn distance(from: [F64], to: [F64]) -> F64 {
+  require from.size == to.size
+
+  var squares = 0.0
+  for index, angle in from { squares += (to[index] - angle) * (to[index] - angle) }
+  squares.sqrt()
+}
+
+// Returns the pose that's a fraction of the way along the straight line between two others.
+pub fn pose_between(from: [F64], to: [F64], fraction: F64) -> List<F64> {
+  require from.size == to.size
+
+  List.filled_by(from.size, index => angle_between(from[index], to[index], fraction))
+}
+
+// The clamp keeps rounding from taking an angle past an end, which may be a joint's limit.
+pub fn angle_between(from: F64, to: F64, fraction: F64) -> F64 {
+  (from + (to - from) * fraction).clamp(min(from, to), max(from, to))
+}

@@ -1,0 +1,55 @@
+const shoulder = Joint { low: -1.0, high: 2.0, rate: 0.5 }
+const elbow = Joint { low: 0.0, high: 4.0, rate: 0.25 }
+
+test "an arm needs joints with limits in order and usable numbers" {
+  expect Arm.new([], 0.0, 0.0) fails :no_joints
+  expect Arm.new([Joint { low: 1.0, high: 1.0, rate: 0.0 }], 0.0, 0.0) succeeds
+  expect Arm.new([shoulder, Joint { ..elbow, low: 5.0 }], 0.0, 0.0) fails :bad_joint(1)
+
+  bad = each(F64.nan(), F64.infinity(), -F64.infinity(), 2e12, -2e12)
+  expect Arm.new([Joint { ..elbow, low: bad }], 0.0, 0.0) fails :bad_joint(0)
+  expect Arm.new([Joint { ..elbow, high: bad }], 0.0, 0.0) fails :bad_joint(0)
+}
+
+test "a rate, a margin or an accuracy can't be negative, huge or NaN" {
+  bad = each(-0.001, 2e12, F64.infinity(), F64.nan())
+  expect Arm.new([Joint { ..elbow, rate: bad }], 0.0, 0.0) fails :bad_joint(0)
+  expect Arm.new([elbow], bad, 0.0) fails :bad_margin
+  expect Arm.new([elbow], 0.0, bad) fails :bad_accuracy
+}
+
+test "an answer has to beat the margin by the accuracy, and a little more for rounding" {
+  arm = Arm.new([shoulder, elbow], 0.25, 0.125)
+  expect 0.375 < arm.needed < 0.37500001
+  expect 0.25 < arm.noise < 0.25000001
+}
+
+test "a pose may be on a limit but not past it" {
+  arm = Arm.new([shoulder, elbow], 0.0, 0.0)
+  expect arm.joint_past_limit([-1.0, 4.0]) is none
+  expect arm.joint_past_limit([-1.0000000000000002, 4.0]) == 0
+  expect arm.joint_past_limit([2.0, 4.000000000000001]) == 1
+  expect arm.joint_past_limit([0.0, F64.nan()]) == 1
+}
+
+test "each joint adds to the change in clearance, whichever way it turns" {
+  arm = Arm.new([shoulder, elbow], 0.0, 0.0)
+  expect arm.greatest_change([1.0, 0.0], [-1.0, 2.0]) == 1.5
+}
+
+test "distances are Euclidean" {
+  expect distance([1.0, 5.0], [4.0, 1.0]) == 5.0
+  expect Arm.new([shoulder, elbow], 0.0, 0.0).diagonal() == 5.0
+}
+
+test "a pose between two others is on the line, and isn't rounded past its end" {
+  expect pose_between([0.0, 4.0], [2.0, 0.0], 0.25) == [0.5, 3.0]
+  expect -1.0 + (0.1 - -1.0) > 0.1
+  expect angle_between(-1.0, 0.1, 1.0) == 0.1
+}
+
+test "random poses are within the limits" (seed: u64) {
+  arm = Arm.new([shoulder, elbow], 0.0, 0.0)
+  var rng = random.new(seed)
+  expect arm.joint_past_limit(arm.random_pose(edit rng)) is none
+}
