@@ -47,6 +47,9 @@ fn Joint.is_usable(self) -> Bool {
   -largest <= @low <= @high <= largest and 0.0 <= @rate <= largest
 }
 
+// A tie isn't clear, since a simulator may answer 0 for a collision, and the margin may be 0.
+pub fn Arm.is_clear(self, clearance: F64) -> Bool { clearance > @needed }
+
 // Returns the first joint that the pose puts outside its limits.
 pub fn Arm.joint_past_limit(self, pose: [F64]) -> Int? {
   require pose.size == @joints.size

@@ -1,0 +1,36 @@
+// The one way to the caller's simulator. Only this module can make a Reading, so every Reading is
+// an answer that the simulator gave.
+
+import ./problem { Effort }
+
+// Returns the clearance at a pose, or none if it can't tell.
+pub type Simulator = fn([F64]) -> F64?
+
+pub type Reading { pub readonly angles: List<F64>, pub readonly clearance: F64 }
+
+// Counts the queries of one plan, and stops them when they're used up.
+pub type Budget {
+  pub readonly max_queries: Int,
+  pub readonly max_queries_per_segment: Int,
+  pub readonly effort: Effort = Effort { queries: 0, unanswered: 0 },
+}
+
+pub fn Budget.new(max_queries: Int, max_queries_per_segment: Int) -> Budget {
+  Budget { max_queries, max_queries_per_segment }
+}
+
+pub fn Budget.is_spent(self) -> Bool { @effort.queries >= @max_queries }
+
+// Returns none if the budget is spent or the simulator has no answer. NaN and infinity aren't
+// answers, since a simulator is likelier to give them by mistake than on purpose.
+pub fn Budget.ask(edit self, take angles: List<F64>, simulator: Simulator) -> Reading? {
+  if @is_spent() { return none }
+
+  @effort.queries += 1
+  if simulator(angles) is some(clearance) and clearance.is_finite() {
+    return Reading { angles, clearance }
+  }
+
+  @effort.unanswered += 1
+  none
+}
