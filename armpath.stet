@@ -1,3 +1,88 @@
 // Plans a jointed arm's movement among obstacles that only the caller's simulator knows about.
 
 pub module
+
+import ./planner/arm { Arm }
+import ./planner/path { Path }
+import ./planner/problem
+import ./planner/segment
+import ./planner/simulator { Budget, Reading, Simulator }
+
+pub type Joint = arm.Joint
+pub type Effort = problem.Effort
+pub type Problem = problem.Problem
+pub type PoseProblem = problem.PoseProblem
+pub type Contradiction = problem.Contradiction
+
+// Angles and clearances may be in any units, as long as the rates match them.
+pub data Options {
+  // The clearance that the arm has to keep all along the path.
+  margin: F64 = 0.0,
+  // How far the simulator's answers may be from the true clearance.
+  accuracy: F64 = 1e-6,
+  // The most queries to make in all.
+  max_queries: Int = 1_000_000,
+  // A segment counts as blocked if showing it clear would take more queries than this.
+  max_queries_per_segment: Int = 2000,
+}
+
+// A pose on the path, and what the simulator answered there.
+pub data Spot {
+  // It's between the waypoint at this index and the next.
+  segment: Size,
+  angles: List<F64>,
+  clearance: F64,
+}
+
+pub data Plan {
+  // From each waypoint to the next, the joints have to move together in a straight line.
+  waypoints: List<List<F64>>,
+  // The least of the answers that show the path clear. Between them, the true clearance may be
+  // less, but never less than the margin.
+  tightest: Spot,
+  // The path's Euclidean length in joint space.
+  length: F64,
+  effort: Effort,
+}
+
+// Returns the options to start from, for a caller whose language doesn't see their defaults.
+export fn default_options() -> Options { Options {} }
+
+// Finds a path from `start` to `goal`. `simulator` is given an angle for each joint, and returns
+// the clearance there, or none if it can't tell.
+export fn plan(
+  joints: [Joint],
+  start: [F64],
+  goal: [F64],
+  options: Options,
+  simulator: Simulator,
+) -> Plan fails Problem {
+  robot = Arm.new(joints, options.margin, options.accuracy)
+  if options.max_queries < 2 or options.max_queries_per_segment < 0 { fail Problem.bad_budget }
+  var budget = Budget.new(options.max_queries, options.max_queries_per_segment)
+
+  from = read_end(robot, start, edit budget, simulator) catch e { fail Problem.bad_start(e) }
+  to = read_end(robot, goal, edit budget, simulator) catch e { fail Problem.bad_goal(e) }
+  direct = segment.check(robot, from, to, edit budget, simulator)
+    else fail Problem.not_found(budget.effort)
+  describe(Path.of([direct]), budget.effort)
+}
+
+// Returns a sentence that says what went wrong.
+export fn explain(failure: Problem) -> Text { "{failure}" }
+
+fn read_end(robot: Arm, pose: [F64], edit budget: Budget, simulator: Simulator) -> Reading {
+  if pose.size != robot.joints.size { fail PoseProblem.wrong_size }
+  if robot.joint_past_limit(pose) is some(index) { fail PoseProblem.past_limit(index) }
+
+  reading = budget.ask(pose, simulator) else fail PoseProblem.unanswered
+  if not robot.is_clear(reading.clearance) { fail PoseProblem.too_close(reading.clearance) }
+  reading
+}
+
+fn describe(path: Path, effort: Effort) -> Plan {
+  place = path.tightest()
+  reading = path.reading_at(place)
+  tightest = Spot { segment: place.segment, angles: reading.angles, clearance: reading.clearance }
+  Plan { waypoints: path.waypoints(), tightest, length: path.length(), effort }
+}

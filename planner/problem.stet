@@ -15,12 +15,38 @@ pub data Contradiction {
   second_clearance: F64,
 }
 
+// What's wrong with the start or the goal.
+pub type PoseProblem =
+  // It doesn't have one angle for each joint.
+  | wrong_size
+  // The angle at this index is outside its joint's limits.
+  | past_limit(Int)
+  | unanswered
+  // Its clearance is this, which doesn't show that the margin is kept.
+  | too_close(F64)
+
+PoseProblem is Shown {
+  fn text(self) -> Text {
+    match self {
+      :wrong_size => "doesn't have one angle for each joint"
+      :past_limit(index) => "is outside the limits of joint {index}"
+      :unanswered => "got no answer from the simulator, so it counts as blocked"
+      :too_close(clearance) => "has a clearance of {clearance}, too little to keep the margin"
+    }
+  }
+}
+
 pub type Problem =
   | no_joints
   // The limits of the joint at this index are out of order, or it has a number that isn't usable.
   | bad_joint(Int)
   | bad_margin
   | bad_accuracy
+  | bad_budget
+  | bad_start(PoseProblem)
+  | bad_goal(PoseProblem)
+  // The queries ran out. That doesn't show that there's no path.
+  | not_found(Effort)
   // The rates or the accuracy are too low, or the scene moved, so nothing can be shown clear.
   | bounds_broken(Contradiction)
 
@@ -32,6 +58,11 @@ Problem is Shown {
         "joint {index} needs -1e12 <= low <= high <= 1e12, and a rate from 0 to 1e12"
       :bad_margin => "the margin has to be from 0 to 1e12"
       :bad_accuracy => "the accuracy has to be from 0 to 1e12"
+      :bad_budget => "max_queries has to be at least 2, and no other count can be negative"
+      :bad_start(problem) => "the start {problem}"
+      :bad_goal(problem) => "the goal {problem}"
+      :not_found(effort) => "no path was found in {effort.queries} queries (max_queries), "
+        + "of which {effort.unanswered} got no answer"
       :bounds_broken(found) =>
         "the clearance is {found.first_clearance} at {found.first_angles} and "
           + "{found.second_clearance} at {found.second_angles}, which the rates don't allow"
