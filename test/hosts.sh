@@ -1,0 +1,7 @@
+#!/bin/sh
+set -e
+# Builds the library for C++, and runs the C++ tests. It runs in the package's folder.
+
+stet build --lib c armpath.stet -o dist/c
+make --silent -f hosts/cpp/Makefile
+dist/tests
