@@ -79,12 +79,14 @@ pub fn Arm.diagonal(self) -> F64 {
   distance(@joints.map(joint => joint.low), @joints.map(joint => joint.high))
 }
 
-pub fn distance(from: [F64], to: [F64]) -> F64 {
+pub fn distance(from: [F64], to: [F64]) -> F64 { squared_distance(from, to).sqrt() }
+
+pub fn squared_distance(from: [F64], to: [F64]) -> F64 {
   require from.size == to.size
 
   var squares = 0.0
   for index, angle in from { squares += (to[index] - angle) * (to[index] - angle) }
-  squares.sqrt()
+  squares
 }
 
 // Returns the pose that's a fraction of the way along the straight line between two others.

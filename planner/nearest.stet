@@ -1,0 +1,72 @@
+// Finds the nearest of many poses, with a k-d tree. A search for a path that doesn't exist adds
+// poses until its queries run out, and looking at every one each time would take minutes.
+
+import ./arm { squared_distance }
+
+// A node divides those below it by the angle of one joint. Each child is an index of a node.
+type Node { joint: Size, lower: Size? = none, higher: Size? = none }
+
+// The poses are numbered from 0 in the order that they were added. They arrive in a fairly random
+// order, so the tree isn't rebalanced.
+pub type PoseIndex { joint_count: Size, angles: List<F64>, nodes: List<Node> }
+
+pub fn PoseIndex.new(first: [F64]) -> PoseIndex {
+  require first.size >= 1
+
+  PoseIndex { joint_count: first.size, angles: first, nodes: [Node { joint: 0 }] }
+}
+
+fn PoseIndex.pose(self, number: Size) -> [F64] {
+  @angles[number * @joint_count..(number + 1) * @joint_count]
+}
+
+pub fn PoseIndex.add(edit self, pose: [F64]) {
+  require pose.size == @joint_count
+
+  var parent: Size = 0
+  while @child_toward(parent, pose) is some(child) { parent = child }
+
+  number = @nodes.size
+  if @offset(parent, pose) < 0.0 {
+    @nodes[parent].lower = number
+  } else {
+    @nodes[parent].higher = number
+  }
+
+  @nodes.push(Node { joint: (@nodes[parent].joint + 1) % @joint_count })
+  @angles.extend(pose)
+}
+
+// Returns how far a pose is above the angle at which a node divides.
+fn PoseIndex.offset(self, number: Size, pose: [F64]) -> F64 {
+  joint = @nodes[number].joint
+  pose[joint] - @pose(number)[joint]
+}
+
+fn PoseIndex.child_toward(self, number: Size, pose: [F64]) -> Size? {
+  if @offset(number, pose) < 0.0 { @nodes[number].lower } else { @nodes[number].higher }
+}
+
+// Returns the number of a pose that's as near to the target as any.
+pub fn PoseIndex.nearest(self, target: [F64]) -> Size {
+  require target.size == @joint_count
+
+  var best: Size = 0, least = F64.infinity()
+
+  // Each is a node, and a squared distance that nothing at or below it is nearer than.
+  var waiting: List<(Size, F64)> = [(0, 0.0)]
+  while waiting.pop() is some((number, bound)) {
+    if bound >= least { continue }
+
+    squares = squared_distance(@pose(number), target)
+    if squares < least { (best, least) = (number, squares) }
+
+    node = @nodes[number]
+    offset = @offset(number, target)
+    (near, far) = if offset < 0.0 { (node.lower, node.higher) } else { (node.higher, node.lower) }
+    if far is some(child) { waiting.push((child, max(bound, offset * offset))) }
+    if near is some(child) { waiting.push((child, bound)) }
+  }
+
+  best
+}

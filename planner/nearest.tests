@@ -1,0 +1,31 @@
+import random
+
+// With so few angles, many poses tie or repeat.
+type Coarse = Int where -3 <= it <= 3
+
+fn expect_nearest(poses: [List<F64>], target: [F64]) {
+  var index = PoseIndex.new(poses[0])
+  for pose in poses[1..] { index.add(pose) }
+
+  squares = poses.map(pose => {
+    var sum = 0.0
+    for joint, angle in pose { sum += (angle - target[joint]) * (angle - target[joint]) }
+    sum
+  })
+
+  expect squares[index.nearest(target)] == squares.min()
+}
+
+test "it agrees with a look at every pose" (others: List<[Coarse; 2]>, target: [Coarse; 2]) {
+  var poses: List<List<F64>> = [[0.0, 0.0]]
+  for pose in others { poses.push(pose.map(angle => F64(angle))) }
+  expect_nearest(poses, target.map(angle => F64(angle)))
+}
+
+test "it agrees on many poses, for targets among them and far away" (seed: u64) {
+  joints = each(1, 3, 7)
+  var rng = random.new(seed)
+  poses = List.filled_by(300, _ => List.filled_by(joints, _ => rng.float()))
+  expect_nearest(poses, List.filled_by(joints, _ => rng.float()))
+  expect_nearest(poses, List.filled_by(joints, _ => 6.0 * rng.float() - 3.0))
+}
