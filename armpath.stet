@@ -2,10 +2,11 @@
 
 pub module
 
+import random
 import ./planner/arm { Arm }
 import ./planner/path { Path }
 import ./planner/problem
-import ./planner/segment
+import ./planner/search
 import ./planner/simulator { Budget, Reading, Simulator }
 
 pub type Joint = arm.Joint
@@ -20,6 +21,8 @@ pub data Options {
   margin: F64 = 0.0,
   // How far the simulator's answers may be from the true clearance.
   accuracy: F64 = 1e-6,
+  // The same request, seed and answers always give the same path.
+  seed: u64 = 0,
   // The most queries to make in all.
   max_queries: Int = 1_000_000,
   // A segment counts as blocked if showing it clear would take more queries than this.
@@ -63,9 +66,11 @@ export fn plan(
 
   from = read_end(robot, start, edit budget, simulator) catch e { fail Problem.bad_start(e) }
   to = read_end(robot, goal, edit budget, simulator) catch e { fail Problem.bad_goal(e) }
-  direct = segment.check(robot, from, to, edit budget, simulator)
+
+  var rng = random.new(options.seed)
+  found = search.find_path(robot, from, to, edit rng, edit budget, simulator)
     else fail Problem.not_found(budget.effort)
-  describe(Path.of([direct]), budget.effort)
+  describe(found, budget.effort)
 }
 
 // Returns a sentence that says what went wrong.

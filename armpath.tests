@@ -1,3 +1,5 @@
+import random
+
 // Two sliding joints make a point in a square, so these scenes can be worked out on paper.
 const slide = Joint { low: 0.0, high: 10.0, rate: 1.0 }
 const square: [Joint; 2] = [slide, slide]
@@ -6,6 +8,37 @@ const usual = Options { margin: 0.1, max_queries: 20_000 }
 data Disc { x: F64, y: F64, radius: F64 }
 
 fn Disc.clearance(self, pose: [F64]) -> F64 { (pose[0] - @x).hypot(pose[1] - @y) - @radius }
+
+// The least clearance on a whole segment, by geometry, with no sampling and no rates.
+fn Disc.least_clearance(self, from: [F64], to: [F64]) -> F64 {
+  (dx, dy) = (to[0] - from[0], to[1] - from[1])
+  if dx == 0.0 and dy == 0.0 { return @clearance(from) }
+
+  along = (((@x - from[0]) * dx + (@y - from[1]) * dy) / (dx * dx + dy * dy)).clamp(0.0, 1.0)
+  @clearance([from[0] + along * dx, from[1] + along * dy])
+}
+
+fn is_in_square(pose: [F64]) -> Bool { pose.size == 2 and pose.all(angle => 0.0 <= angle <= 10.0) }
+
+fn expect_safe(found: Plan, start: [F64], goal: [F64], discs: [Disc]) {
+  expect found.waypoints[0] == start and found.waypoints[found.waypoints.size - 1] == goal
+  expect found.waypoints.all(pose => is_in_square(pose))
+  for index in 1..found.waypoints.size {
+    (from, to) = (found.waypoints[index - 1], found.waypoints[index])
+    expect discs.all(disc => disc.least_clearance(from, to) >= usual.margin)
+  }
+
+  spot = found.tightest
+  expect spot.clearance == clearance_among(discs, spot.angles)
+  expect found.waypoints.all(pose => spot.clearance <= clearance_among(discs, pose))
+  point = Disc { x: spot.angles[0], y: spot.angles[1], radius: 0.0 }
+  expect point.least_clearance(found.waypoints[spot.segment], found.waypoints[spot.segment + 1])
+    < 1e-12
+}
+
+fn clearance_among(discs: [Disc], pose: [F64]) -> F64 {
+  discs.map(disc => disc.clearance(pose)).min() else panic("no discs")
+}
 
 const pillar = Disc { x: 5.0, y: 5.0, radius: 2.0 }
 
@@ -61,7 +94,71 @@ test "a wall across the whole square leaves no path" {
     [9.0, 1.0],
     usual,
     pose => (pose[0] - 4.3).abs(),
-  ) fails :not_found(_)
+  ) fails :not_found(Effort { queries: 20_000, unanswered: 0 })
+}
+
+test "a path among scattered discs keeps every rule" (seed: u64) {
+  // One disc in each cell of a grid can't close the way, and the middle one blocks the diagonal.
+  var rng = random.new(seed), discs: List<Disc> = [Disc { x: 5.0, y: 5.0, radius: 0.7 }]
+  for cell in [0, 1, 2, 3, 5, 6, 7, 8] {
+    x = 2.0 + 2.5 * F64(cell % 3) + rng.float()
+    y = 2.0 + 2.5 * F64(cell / 3) + rng.float()
+    discs.push(Disc { x, y, radius: 0.7 * rng.float() })
+  }
+
+  var asked = 0
+  found = plan(square, [0.0, 0.0], [10.0, 10.0], Options { ..usual, seed }, pose => {
+    expect is_in_square(pose)
+    asked += 1
+    clearance_among(discs, pose)
+  })
+
+  expect_safe(found, [0.0, 0.0], [10.0, 10.0], discs)
+  expect found.effort == Effort { queries: asked, unanswered: 0 }
+}
+
+test "a narrow door in a wall is found" (seed: u64) {
+  wall = [Disc { x: 5.0, y: 3.0, radius: 3.7 }, Disc { x: 5.0, y: 9.0, radius: 1.9 }]
+  options = Options { ..usual, seed, max_queries: 200_000 }
+  found = plan(square, [0.5, 0.5], [9.5, 0.5], options, pose => clearance_among(wall, pose))
+  expect_safe(found, [0.5, 0.5], [9.5, 0.5], wall)
+}
+
+test "a region where the simulator is silent is avoided like an obstacle" (seed: u64) {
+  found = plan(square, [1.0, 5.0], [9.0, 5.0], Options { ..usual, seed }, pose => {
+    if pillar.clearance(pose) < 0.0 { none } else { 0.3 }
+  })
+
+  // An answer vouches for 0.2 around it, so that's as far as the path can reach into the region.
+  expect found.effort.unanswered > 0
+  for index in 1..found.waypoints.size {
+    expect pillar.least_clearance(found.waypoints[index - 1], found.waypoints[index]) >= -0.2
+  }
+}
+
+test "a simulator that drops queries at random still gets a safe path" (seed: u64) {
+  var rng = random.new(seed)
+  found = plan(square, [1.0, 5.0], [9.0, 5.0], Options { ..usual, seed }, pose => {
+    if 1.0 != pose[0] and pose[0] != 9.0 and rng.chance(0.2) { return none }
+    pillar.clearance(pose)
+  })
+
+  expect_safe(found, [1.0, 5.0], [9.0, 5.0], [pillar])
+}
+
+test "a locked joint stays where it is" {
+  locked = Joint { low: 0.1, high: 0.1, rate: 3.0 }
+  found = plan([slide, slide, locked], [1.0, 5.0, 0.1], [9.0, 5.0, 0.1], usual, pose => {
+    pillar.clearance(pose)
+  })
+
+  expect found.waypoints.size > 2 and found.waypoints.all(pose => pose[2] == 0.1)
+}
+
+test "the seed alone decides the path" {
+  first = around_pillar([1.0, 5.0], [9.0, 5.0])
+  expect around_pillar([1.0, 5.0], [9.0, 5.0]) == first
+  expect around_pillar([1.0, 5.0], [9.0, 5.0], Options { ..usual, seed: 1 }) != first
 }
 
 test explain {
