@@ -7,6 +7,7 @@ import ./planner/arm { Arm }
 import ./planner/path { Path }
 import ./planner/problem
 import ./planner/search
+import ./planner/shorten { shorten }
 import ./planner/simulator { Budget, Reading, Simulator }
 
 pub type Joint = arm.Joint
@@ -27,6 +28,8 @@ pub data Options {
   max_queries: Int = 1_000_000,
   // A segment counts as blocked if showing it clear would take more queries than this.
   max_queries_per_segment: Int = 2000,
+  // How many random shortcuts to try. With 0, the path is returned as the trees found it.
+  shortcut_attempts: Int = 300,
 }
 
 // A pose on the path, and what the simulator answered there.
@@ -45,6 +48,7 @@ pub data Plan {
   tightest: Spot,
   // The path's Euclidean length in joint space.
   length: F64,
+  length_before_shortening: F64,
   effort: Effort,
 }
 
@@ -61,16 +65,23 @@ export fn plan(
   simulator: Simulator,
 ) -> Plan fails Problem {
   robot = Arm.new(joints, options.margin, options.accuracy)
-  if options.max_queries < 2 or options.max_queries_per_segment < 0 { fail Problem.bad_budget }
+  if options.max_queries < 2
+      or options.max_queries_per_segment < 0
+      or options.shortcut_attempts < 0 {
+    fail Problem.bad_budget
+  }
+
   var budget = Budget.new(options.max_queries, options.max_queries_per_segment)
 
   from = read_end(robot, start, edit budget, simulator) catch e { fail Problem.bad_start(e) }
   to = read_end(robot, goal, edit budget, simulator) catch e { fail Problem.bad_goal(e) }
 
   var rng = random.new(options.seed)
-  found = search.find_path(robot, from, to, edit rng, edit budget, simulator)
+  var found = search.find_path(robot, from, to, edit rng, edit budget, simulator)
     else fail Problem.not_found(budget.effort)
-  describe(found, budget.effort)
+  length_before_shortening = found.length()
+  shorten(robot, edit found, options.shortcut_attempts, edit rng, edit budget, simulator)
+  describe(found, length_before_shortening, budget.effort)
 }
 
 // Returns a sentence that says what went wrong.
@@ -85,9 +96,15 @@ fn read_end(robot: Arm, pose: [F64], edit budget: Budget, simulator: Simulator) 
   reading
 }
 
-fn describe(path: Path, effort: Effort) -> Plan {
+fn describe(path: Path, length_before_shortening: F64, effort: Effort) -> Plan {
   place = path.tightest()
   reading = path.reading_at(place)
   tightest = Spot { segment: place.segment, angles: reading.angles, clearance: reading.clearance }
-  Plan { waypoints: path.waypoints(), tightest, length: path.length(), effort }
+  Plan {
+    waypoints: path.waypoints(),
+    tightest,
+    length: path.length(),
+    length_before_shortening,
+    effort,
+  }
 }

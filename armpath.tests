@@ -28,12 +28,25 @@ fn expect_safe(found: Plan, start: [F64], goal: [F64], discs: [Disc]) {
     expect discs.all(disc => disc.least_clearance(from, to) >= usual.margin)
   }
 
+  expect found.length.is_near(length_of(found.waypoints), 1e-12)
+  expect found.length <= found.length_before_shortening
+
   spot = found.tightest
   expect spot.clearance == clearance_among(discs, spot.angles)
   expect found.waypoints.all(pose => spot.clearance <= clearance_among(discs, pose))
   point = Disc { x: spot.angles[0], y: spot.angles[1], radius: 0.0 }
   expect point.least_clearance(found.waypoints[spot.segment], found.waypoints[spot.segment + 1])
     < 1e-12
+}
+
+fn length_of(waypoints: [List<F64>]) -> F64 {
+  var length = 0.0
+  for index in 1..waypoints.size {
+    (from, to) = (waypoints[index - 1], waypoints[index])
+    length += (to[0] - from[0]).hypot(to[1] - from[1])
+  }
+
+  length
 }
 
 fn clearance_among(discs: [Disc], pose: [F64]) -> F64 {
@@ -85,6 +98,7 @@ test "the budget has to cover both ends" {
   expect around_pillar(fine, fine, Options { max_queries: 2, max_queries_per_segment: 0 }) succeeds
   expect around_pillar(fine, fine, Options { max_queries: 1 }) fails :bad_budget
   expect around_pillar(fine, fine, Options { max_queries_per_segment: -1 }) fails :bad_budget
+  expect around_pillar(fine, fine, Options { shortcut_attempts: -1 }) fails :bad_budget
 }
 
 test "a wall across the whole square leaves no path" {
@@ -159,6 +173,57 @@ test "the seed alone decides the path" {
   first = around_pillar([1.0, 5.0], [9.0, 5.0])
   expect around_pillar([1.0, 5.0], [9.0, 5.0]) == first
   expect around_pillar([1.0, 5.0], [9.0, 5.0], Options { ..usual, seed: 1 }) != first
+}
+
+// Returns a path's length round the pillar, as a multiple of the shortest that there is.
+fn detour_ratio(seed: u64) -> F64 {
+  // The shortest has a tangent from each end, and an arc between them.
+  radius = pillar.radius + usual.margin
+  shortest = 2.0 * ((16.0 - radius * radius).sqrt() + radius * (radius / 4.0).asin())
+
+  found = around_pillar([1.0, 5.0], [9.0, 5.0], Options { ..usual, seed })
+  expect_safe(found, [1.0, 5.0], [9.0, 5.0], [pillar])
+  expect found.length >= shortest
+  found.length / shortest
+}
+
+// The shortcuts are random, and 3 seeds in 10,000 end up further off, so this allows a second try.
+test "shortening gets within 2% of the shortest way round a pillar" (seed: u64) {
+  expect detour_ratio(seed) <= 1.02 or detour_ratio(seed ^ 1) <= 1.02
+}
+
+test "corners in open space and on long segments are cut too" {
+  expect detour_ratio(each(18426480074409639935, 2412061629531102732, 83)) <= 1.02
+}
+
+test "the length before shortening is that of the trees' own path" (seed: u64) {
+  raw = around_pillar([1.0, 5.0], [9.0, 5.0], Options { ..usual, seed, shortcut_attempts: 0 })
+  expect_safe(raw, [1.0, 5.0], [9.0, 5.0], [pillar])
+  expect raw.length == raw.length_before_shortening
+
+  shortcut_attempts = each(1, 10)
+  found = around_pillar([1.0, 5.0], [9.0, 5.0], Options { ..usual, seed, shortcut_attempts })
+  expect found.length_before_shortening == raw.length and found.length <= raw.length
+}
+
+test "the path stays safe if the queries run out while it's being shortened" (extra: u8) {
+  raw = around_pillar([1.0, 5.0], [9.0, 5.0], Options { ..usual, shortcut_attempts: 0 })
+  max_queries = raw.effort.queries + extra
+  options = Options { ..usual, max_queries, shortcut_attempts: 10_000 }
+  found = around_pillar([1.0, 5.0], [9.0, 5.0], options)
+  expect_safe(found, [1.0, 5.0], [9.0, 5.0], [pillar])
+  expect found.effort.queries <= max_queries
+}
+
+test "the path stays safe if the simulator goes silent while it's being shortened" (extra: u8) {
+  raw = around_pillar([1.0, 5.0], [9.0, 5.0], Options { ..usual, shortcut_attempts: 0 })
+  var answers_left = raw.effort.queries + extra
+  found = plan(square, [1.0, 5.0], [9.0, 5.0], usual, pose => {
+    answers_left -= 1
+    if answers_left < 0 { none } else { pillar.clearance(pose) }
+  })
+
+  expect_safe(found, [1.0, 5.0], [9.0, 5.0], [pillar])
 }
 
 test explain {

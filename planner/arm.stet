@@ -20,12 +20,17 @@ const largest = 1e12
 // most 2^-53 of it, so this is enough for sums over a million joints.
 const rounding = 1e-9
 
+// A step is this share of the distance between the two most distant poses.
+const step_share = 0.05
+
 pub type Arm {
   pub readonly joints: List<Joint>,
   // An answer shows that the margin is kept only if it's above this.
   pub readonly needed: F64,
   // How much two answers may differ beyond what the rates allow.
   pub readonly noise: F64,
+  // The furthest that a tree grows at once.
+  pub readonly step: F64,
 }
 
 // `margin` is the clearance to keep, and `accuracy` is how far off the simulator's answers may be.
@@ -40,7 +45,8 @@ pub fn Arm.new(joints: [Joint], margin: F64, accuracy: F64) -> Arm {
 
   sweep = joints.sum(joint => joint.rate * max(joint.low.abs(), joint.high.abs()))
   allowance = accuracy + rounding * (margin + accuracy + sweep)
-  Arm { joints, needed: margin + allowance, noise: 2.0 * allowance }
+  diagonal = distance(joints.map(joint => joint.low), joints.map(joint => joint.high))
+  Arm { joints, needed: margin + allowance, noise: 2.0 * allowance, step: step_share * diagonal }
 }
 
 fn Joint.is_usable(self) -> Bool {
@@ -72,11 +78,6 @@ pub fn Arm.greatest_change(self, from: [F64], to: [F64]) -> F64 {
 
 pub fn Arm.random_pose(self, edit rng: random.Rng) -> List<F64> {
   @joints.map(joint => angle_between(joint.low, joint.high, rng.float()))
-}
-
-// Returns the distance between the two most distant poses.
-pub fn Arm.diagonal(self) -> F64 {
-  distance(@joints.map(joint => joint.low), @joints.map(joint => joint.high))
 }
 
 pub fn distance(from: [F64], to: [F64]) -> F64 { squared_distance(from, to).sqrt() }

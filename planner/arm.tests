@@ -39,7 +39,7 @@ test "each joint adds to the change in clearance, whichever way it turns" {
 
 test "distances are Euclidean" {
   expect distance([1.0, 5.0], [4.0, 1.0]) == 5.0
-  expect Arm.new([shoulder, elbow], 0.0, 0.0).diagonal() == 5.0
+  expect Arm.new([shoulder, elbow], 0.0, 0.0).step == 5.0 / 20.0
 }
 
 test "a pose between two others is on the line, and isn't rounded past its end" {

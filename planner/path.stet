@@ -19,17 +19,52 @@ pub fn Path.reading_at(self, place: Place) -> read Reading {
   @segments[place.segment].probes[place.probe].reading
 }
 
+// Returns the place that's nearest to being this far along the path.
+pub fn Path.place_near(self, along: F64) -> Place {
+  var remaining = along, segment: Size = 0
+  while segment + 1 < @segments.size and remaining > @segments[segment].length() {
+    remaining -= @segments[segment].length()
+    segment += 1
+  }
+
+  Place { segment, probe: @segments[segment].probe_near(remaining) }
+}
+
+// Returns the path that takes `shortcut` to get from one place to the other.
+pub fn Path.with_shortcut(self, from: Place, take shortcut: Segment, to: Place) -> Path {
+  var segments = copy @segments[..from.segment]
+  if from.probe > 0 {
+    segments.push(@segments[from.segment].part_between(0, from.probe))
+  }
+
+  segments.push(shortcut)
+
+  last = @segments[to.segment].probes.size - 1
+  if to.probe < last {
+    segments.push(@segments[to.segment].part_between(to.probe, last))
+  }
+
+  segments.extend(@segments[to.segment + 1..])
+  Path { segments }
+}
+
 pub fn Path.waypoints(self) -> List<List<F64>> {
   var waypoints: List<List<F64>> = [@segments[0].start().angles]
   for segment in @segments { waypoints.push(segment.end().angles) }
   waypoints
 }
 
-pub fn Path.length(self) -> F64 {
+pub fn Path.length(self) -> F64 { total_length(@segments) }
+
+// Returns how far along the path a place is.
+pub fn Path.length_to(self, place: Place) -> F64 {
+  total_length(@segments[..place.segment])
+    + distance(@segments[place.segment].start().angles, @reading_at(place).angles)
+}
+
+fn total_length(segments: [Segment]) -> F64 {
   var length = 0.0
-  for segment in @segments {
-    length += distance(segment.start().angles, segment.end().angles)
-  }
+  for segment in segments { length += segment.length() }
 
   length
 }

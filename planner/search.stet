@@ -7,9 +7,6 @@ import ./path { Path }
 import ./segment { Segment, check }
 import ./simulator { Budget, Reading, Simulator }
 
-// A tree's longest step is this share of the distance across the joints' limits.
-const step_share = 0.05
-
 // A segment always runs the way that the arm will move: out from the start, or in to the goal.
 type Direction = outward | inward
 
@@ -27,7 +24,9 @@ pub fn find_path(
   edit budget: Budget,
   simulator: Simulator,
 ) -> Path? {
-  if check(arm, start, goal, edit budget, simulator) is some(direct) { return Path.of([direct]) }
+  if check(arm, start, goal, arm.step, edit budget, simulator) is some(direct) {
+    return Path.of([direct])
+  }
 
   var from_start = Tree.new(:outward, start), to_goal = Tree.new(:inward, goal)
   while not budget.is_spent() {
@@ -95,9 +94,8 @@ fn Tree.connect(
 
 // Returns the pose one step along the way, or none if the target is no further than that.
 fn step_toward(arm: Arm, from: [F64], target: [F64]) -> List<F64>? {
-  step = step_share * arm.diagonal()
   remaining = distance(from, target)
-  if remaining > step { pose_between(from, target, step / remaining) } else { none }
+  if remaining > arm.step { pose_between(from, target, arm.step / remaining) } else { none }
 }
 
 // Adds a node at `tip`, if the move between it and its parent can be shown clear.
@@ -110,8 +108,8 @@ fn Tree.grow(
   simulator: Simulator,
 ) -> Size? {
   segment = try match @direction {
-    :outward => check(arm, @reading(parent), tip, edit budget, simulator)
-    :inward => check(arm, tip, @reading(parent), edit budget, simulator)
+    :outward => check(arm, @reading(parent), tip, arm.step, edit budget, simulator)
+    :inward => check(arm, tip, @reading(parent), arm.step, edit budget, simulator)
   }
 
   @branches.push(Branch { parent, segment })

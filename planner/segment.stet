@@ -3,7 +3,7 @@
 // An answer with clearance to spare also vouches for the poses around it, as far as the joints'
 // rates couldn't use that spare up. A move is clear once those stretches leave no gap.
 
-import ./arm { Arm, pose_between }
+import ./arm { Arm, distance, pose_between }
 import ./problem { Contradiction, Problem }
 import ./simulator { Budget, Reading, Simulator }
 
@@ -22,17 +22,38 @@ pub fn Segment.start(self) -> read Reading { @probes[0].reading }
 
 pub fn Segment.end(self) -> read Reading { @probes[@probes.size - 1].reading }
 
-// Returns the move between two poses if it can be shown clear, and none if it can't.
+pub fn Segment.length(self) -> F64 { distance(@start().angles, @end().angles) }
+
+// Returns the index of the probe that's nearest to being this far from the start.
+pub fn Segment.probe_near(self, along: F64) -> Size {
+  @probes.find_min_by(probe => (distance(@start().angles, probe.reading.angles) - along).abs())
+    else panic("a segment has probes")
+}
+
+// Returns the move between two of the probes, which those from one to the other show to be clear.
+pub fn Segment.part_between(self, first: Size, last: Size) -> Segment {
+  require first < last < @probes.size
+
+  Segment { probes: @probes[first..last + 1] }
+}
+
+// Returns the move between two poses if it can be shown clear, and none if it can't. Its probes
+// are at most `spacing` apart, even in open space.
 pub fn check(
   arm: Arm,
   from: Reading,
   to: Reading,
+  spacing: F64,
   edit budget: Budget,
   simulator: Simulator,
 ) -> Segment? {
-  change = arm.greatest_change(from.angles, to.angles)
+  line = Line {
+    change: arm.greatest_change(from.angles, to.angles),
+    longest_reach: ticks_for(spacing / 2.0, distance(from.angles, to.angles)),
+  }
+
   expect_within_bounds(arm, from, to)
-  var probes: List<Probe> = [try probe(arm, change, 0, from), try probe(arm, change, ticks, to)]
+  var probes: List<Probe> = [try line.probe(arm, 0, from), try line.probe(arm, ticks, to)]
   var asked = 0
 
   // Each pass asks about the middle of every gap, which finds an obstacle in fewer queries than
@@ -48,7 +69,7 @@ pub fn check(
         reading = try budget.ask(pose_between(from.angles, to.angles, fraction(tick)), simulator)
         expect_within_bounds(arm, left.reading, reading)
         expect_within_bounds(arm, reading, right.reading)
-        finer.push(try probe(arm, change, tick, reading))
+        finer.push(try line.probe(arm, tick, reading))
       }
 
       finer.push(right)
@@ -68,17 +89,21 @@ fn has_gap(probes: [Probe]) -> Bool {
   any index in 1..probes.size { not meet(probes[index - 1], probes[index]) }
 }
 
-// Returns none if the reading itself is too close to something. `change` is the most that the
-// clearance can change along the whole line.
-fn probe(arm: Arm, change: F64, tick: Tick, take reading: Reading) -> Probe? {
+// `change` is the most that the clearance can change from one end to the other.
+data Line { change: F64, longest_reach: Tick }
+
+// Returns none if the reading itself is too close to something.
+fn Line.probe(self, arm: Arm, tick: Tick, take reading: Reading) -> Probe? {
   if not arm.is_clear(reading.clearance) { return none }
-  Probe { tick, reach: reach(reading.clearance - arm.needed, change), reading }
+
+  spare = reading.clearance - arm.needed
+  Probe { tick, reach: min(ticks_for(spare, @change), @longest_reach), reading }
 }
 
-// Returns how many ticks it would take, at the least, to use up the spare clearance.
-fn reach(spare: F64, change: F64) -> Tick {
-  if spare >= change { return ticks }
-  (spare / change * F64(ticks)).to_int_clamped(0, ticks)
+// Returns how many whole ticks `amount` lasts for, if all of them together use up `total`.
+fn ticks_for(amount: F64, total: F64) -> Tick {
+  if amount >= total { return ticks }
+  (amount / total * F64(ticks)).to_int_clamped(0, ticks)
 }
 
 // Any collision counts as a clearance of 0, since many simulators just answer -1 for one.

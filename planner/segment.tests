@@ -5,7 +5,7 @@ fn sweep(margin: F64, edit budget: Budget, simulator: Simulator) -> Segment? {
   arm = Arm.new([Joint { low: 0.0, high: 1.0, rate: 1.0 }], margin, 0.0)
   from = try budget.ask([0.0], simulator)
   to = try budget.ask([1.0], simulator)
-  check(arm, from, to, edit budget, simulator)
+  check(arm, from, to, 1.0, edit budget, simulator)
 }
 
 fn is_clear(margin: F64, simulator: Simulator) -> Bool {
@@ -24,6 +24,15 @@ test "ends whose stretches only just fail to meet need one more" {
   var budget = Budget.new(100, 100)
   expect sweep(0.1, edit budget, _ => 0.6) is not none
   expect budget.effort.queries == 3
+}
+
+test "a long move through open space still has probes at the spacing that was asked for" {
+  arm = Arm.new([Joint { low: 0.0, high: 20.0, rate: 1.0 }], 0.0, 0.0)
+  var budget = Budget.new(100, 100)
+  from = budget.ask([0.0], _ => 99.0) else panic("unanswered")
+  to = budget.ask([4.0], _ => 99.0) else panic("unanswered")
+  segment = check(arm, from, to, 1.0, edit budget, _ => 99.0) else panic("blocked")
+  expect segment.probes.map(probe => probe.reading.angles[0]) == [0.0, 1.0, 2.0, 3.0, 4.0]
 }
 
 test "a wire with no thickness is found wherever it is" (position: u16) {

@@ -36,6 +36,7 @@ struct Plan {
   std::vector<Pose> waypoints;
   Spot tightest;
   double length;
+  double length_before_shortening;
   Effort effort;
 };
 
@@ -94,6 +95,7 @@ Plan plan(const std::vector<Joint> &joints, const Pose &start, const Pose &goal,
   converted.tightest = {static_cast<size_t>(found->tightest.segment),
                         detail::to_pose(found->tightest.angles), found->tightest.clearance};
   converted.length = found->length;
+  converted.length_before_shortening = found->length_before_shortening;
   converted.effort = found->effort;
   return converted;
 }

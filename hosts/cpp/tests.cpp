@@ -42,7 +42,7 @@ void a_plan_arrives_whole() {
     return pillar(pose);
   });
   CHECK((plan.waypoints == std::vector<Pose>{{1, 2}, {9, 2}}));
-  CHECK(plan.length == 8);
+  CHECK(plan.length == 8 && plan.length_before_shortening == 8);
   CHECK((plan.tightest.segment == 0 && plan.tightest.angles == Pose{5, 2}));
   CHECK(plan.tightest.clearance == 1);
   CHECK(plan.effort.queries == asked && plan.effort.unanswered == 0);

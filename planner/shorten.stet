@@ -1,0 +1,85 @@
+// Shortens a path by replacing parts of it with straight segments.
+//
+// A shortcut runs between two poses that the simulator has already answered for. What's left of a
+// segment that it cuts is then still shown clear by that segment's own answers.
+
+import random
+import ./arm { Arm, distance }
+import ./path { Path, Place }
+import ./segment { check }
+import ./simulator { Budget, Simulator }
+
+// A random shortcut may add waypoints, so it has to save this share of the path's length.
+const worthwhile_saving = 1e-3
+
+// Dropping a waypoint only has to save more than rounding could account for.
+const real_saving = 1e-9
+
+// A shortcut has at least this many probes in each step, so that later ones can cut its corners.
+const probes_per_step = 4.0
+
+// Stops early, with the best path so far, if the queries run out.
+pub fn shorten(
+  arm: Arm,
+  edit path: Path,
+  attempts: Int,
+  edit rng: random.Rng,
+  edit budget: Budget,
+  simulator: Simulator,
+) {
+  if attempts == 0 { return }
+
+  for _ in 0..attempts {
+    if budget.is_spent() or path.segments.size == 1 { break }
+
+    // Only a shortcut across a corner can save anything.
+    corner = path.length_to(Place { segment: 1 + rng.below(path.segments.size - 1), probe: 0 })
+    from = path.place_near(corner - random_span(path, edit rng))
+    to = path.place_near(corner + random_span(path, edit rng))
+    if from.segment < to.segment {
+      _ = try_shortcut(arm, edit path, from, to, worthwhile_saving, edit budget, simulator)
+    }
+  }
+
+  drop_waypoints(arm, edit path, edit budget, simulator)
+}
+
+// Long spans remove detours, but most are short, since those are the ones that fit near obstacles.
+fn random_span(path: Path, edit rng: random.Rng) -> F64 { rng.float().powi(3) * path.length() }
+
+fn drop_waypoints(arm: Arm, edit path: Path, edit budget: Budget, simulator: Simulator) {
+  var index: Size = 0
+  while index + 1 < path.segments.size {
+    from = Place { segment: index, probe: 0 }
+    to = Place { segment: index + 1, probe: path.segments[index + 1].probes.size - 1 }
+    if not try_shortcut(arm, edit path, from, to, real_saving, edit budget, simulator) {
+      index += 1
+    }
+  }
+}
+
+// Takes the shortcut if it's clear and saves more than `least_saving`, as a share of the length.
+fn try_shortcut(
+  arm: Arm,
+  edit path: Path,
+  from: Place,
+  to: Place,
+  least_saving: F64,
+  edit budget: Budget,
+  simulator: Simulator,
+) -> Bool {
+  length = path.length()
+  (start, end) = (path.reading_at(from), path.reading_at(to))
+
+  // This estimate only saves queries. The new path's own length decides.
+  saving = path.length_to(to) - path.length_to(from) - distance(start.angles, end.angles)
+  if not saving > least_saving * length { return false }
+
+  shortcut =
+    check(arm, start, end, arm.step / probes_per_step, edit budget, simulator) else return false
+  shorter = path.with_shortcut(from, shortcut, to)
+  if not shorter.length() < length { return false }
+
+  path = shorter
+  true
+}
