@@ -3,7 +3,7 @@ LIB = dist/c
 CXXFLAGS = -std=c++17 -O2 -Wall -Wextra -Werror -iquote $(LIB) -pthread
 LINKED = dist/armpath_rt.o $(LIB)/libarmpath.a
 
-all: dist/tests
+all: dist/demo dist/tests
 
 dist/armpath_rt.o: $(LIB)/armpath_rt.c $(LIB)/libarmpath.a
 	$(CC) -O2 -c $< -o $@
