@@ -1,4 +1,4 @@
-// Finds the nearest of many poses, with a k-d tree. A search for a path that doesn't exist adds
+// Finds a near one of many poses, with a k-d tree. A search for a path that doesn't exist adds
 // poses until its queries run out, and looking at every one each time would take minutes.
 
 import ./arm { squared_distance }
@@ -47,26 +47,40 @@ fn PoseIndex.child_toward(self, number: Size, pose: [F64]) -> Size? {
   if @offset(number, pose) < 0.0 { @nodes[number].lower } else { @nodes[number].higher }
 }
 
-// Returns the number of a pose that's as near to the target as any.
-pub fn PoseIndex.nearest(self, target: [F64]) -> Size {
+// Returns the number of the nearest pose that's found in this many descents of the tree. With
+// several joints an exact search visits much of the tree, and a pose that's nearly the nearest is
+// as good to grow from.
+pub fn PoseIndex.nearest(self, target: [F64], max_descents: Int = 32) -> Size {
   require target.size == @joint_count
 
   var best: Size = 0, least = F64.infinity()
+  var skipped = Heap<Subtree>()
+  skipped.push(Subtree { top: 0, bound: 0.0 }, is_more_promising)
 
-  // Each is a node, and a squared distance that nothing at or below it is nearer than.
-  var waiting: List<(Size, F64)> = [(0, 0.0)]
-  while waiting.pop() is some((number, bound)) {
-    if bound >= least { continue }
+  for _ in 0..max_descents {
+    subtree = skipped.pop(is_more_promising) else break
+    if subtree.bound >= least { break }
 
-    squares = squared_distance(@pose(number), target)
-    if squares < least { (best, least) = (number, squares) }
+    var next: Size? = subtree.top
+    while next is some(number) {
+      squares = squared_distance(@pose(number), target)
+      if squares < least { (best, least) = (number, squares) }
 
-    node = @nodes[number]
-    offset = @offset(number, target)
-    (near, far) = if offset < 0.0 { (node.lower, node.higher) } else { (node.higher, node.lower) }
-    if far is some(child) { waiting.push((child, max(bound, offset * offset))) }
-    if near is some(child) { waiting.push((child, bound)) }
+      node = @nodes[number]
+      offset = @offset(number, target)
+      (near, far) = if offset < 0.0 { (node.lower, node.higher) } else { (node.higher, node.lower) }
+      if far is some(top) {
+        skipped.push(Subtree { top, bound: max(subtree.bound, offset * offset) }, is_more_promising)
+      }
+
+      next = near
+    }
   }
 
   best
 }
+
+// No pose in the subtree has a squared distance from the target that's less than `bound`.
+data Subtree { top: Size, bound: F64 }
+
+fn is_more_promising(a: Subtree, b: Subtree) -> Bool { a.bound < b.bound }

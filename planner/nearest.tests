@@ -13,7 +13,7 @@ fn expect_nearest(poses: [List<F64>], target: [F64]) {
     sum
   })
 
-  expect squares[index.nearest(target)] == squares.min()
+  expect squares[index.nearest(target, max_descents: poses.size)] == squares.min()
 }
 
 test "it agrees with a look at every pose" (others: List<[Coarse; 2]>, target: [Coarse; 2]) {
@@ -28,4 +28,18 @@ test "it agrees on many poses, for targets among them and far away" (seed: u64) 
   poses = List.filled_by(300, _ => List.filled_by(joints, _ => rng.float()))
   expect_nearest(poses, List.filled_by(joints, _ => rng.float()))
   expect_nearest(poses, List.filled_by(joints, _ => 6.0 * rng.float() - 3.0))
+}
+
+test "the usual number of descents finds poses that are nearly the nearest" (seed: u8) {
+  var rng = random.new(seed), index = PoseIndex.new([0.5; 7])
+  for _ in 0..2000 { index.add(List.filled_by(7, _ => rng.float())) }
+
+  var found = 0.0, least = 0.0
+  for _ in 0..50 {
+    target = List.filled_by(7, _ => rng.float())
+    found += squared_distance(index.pose(index.nearest(target)), target).sqrt()
+    least += squared_distance(index.pose(index.nearest(target, 2001)), target).sqrt()
+  }
+
+  expect found <= 1.05 * least
 }

@@ -171,6 +171,17 @@ void theatre_paths_keep_every_rule() {
   }
 }
 
+void an_impossible_move_ends_when_the_default_budget_is_spent() {
+  int64_t asked = 0;
+  const auto walled = [&](const Pose &pose) {
+    asked++;
+    return std::min(theatre::clearance(pose), 0.5 * std::abs(pose[0] - 1.3));
+  };
+  const auto error = error_from(
+      [&] { armpath::plan(theatre::joints(), theatre::parked, theatre::setup, {}, walled); });
+  CHECK(error.kind == armpath_Problem_not_found && asked == 1000000);
+}
+
 void threads_can_plan_at_the_same_time() {
   std::vector<std::future<Plan>> plans;
   for (uint64_t seed = 0; seed < 4; seed++) {
@@ -188,6 +199,7 @@ int main() {
   bad_requests_throw();
   silence_and_exceptions_are_unanswered();
   theatre_paths_keep_every_rule();
+  an_impossible_move_ends_when_the_default_budget_is_spent();
   threads_can_plan_at_the_same_time();
   std::puts("The C++ tests passed.");
 }
