@@ -3,8 +3,8 @@
 pub module
 
 import random
-import ./planner/arm { Arm }
-import ./planner/path { Path }
+import ./planner/arm { Arm, is_within }
+import ./planner/path { Path, leads }
 import ./planner/problem
 import ./planner/search
 import ./planner/shorten { shorten }
@@ -64,6 +64,36 @@ export fn plan(
   options: Options,
   simulator: Simulator,
 ) -> Plan fails Problem {
+  // The path begins and ends at exactly the poses that were asked for.
+  claim if succeeds {
+    result.waypoints.size >= 2
+      and identical(result.waypoints[0], start)
+      and identical(result.waypoints[result.waypoints.size - 1], goal)
+  }
+
+  // No waypoint is past a joint's limits.
+  claim if succeeds {
+    every waypoint in result.waypoints { is_within(joints, waypoint) }
+  }
+
+  // Shortening doesn't make the path longer.
+  claim if succeeds {
+    any search.find_path(_, _, _, _, _, _) returned some(first) {
+      identical(result.length_before_shortening, first.length())
+        and (result.length < first.length() or identical(result.length, first.length()))
+    }
+  }
+
+  // The waypoints, the length and the tightest spot are those of a path whose segments are all
+  // shown clear, for these joints, this margin and this accuracy.
+  claim if succeeds {
+    any describe(path, _, _) returned _ {
+      Arm.new(joints, options.margin, options.accuracy) returns robot
+        and (every segment in path.segments { segment.is_shown_clear(robot) })
+        and result.describes(path)
+    }
+  }
+
   robot = Arm.new(joints, options.margin, options.accuracy)
   if options.max_queries < 2
       or options.max_queries_per_segment < 0
@@ -88,6 +118,10 @@ export fn plan(
 export fn explain(failure: Problem) -> Text { "{failure}" }
 
 fn read_end(robot: Arm, pose: [F64], edit budget: Budget, simulator: Simulator) -> Reading {
+  claim if succeeds {
+    identical(result.angles, pose) and is_within(robot.joints, pose)
+  }
+
   if pose.size != robot.joints.size { fail PoseProblem.wrong_size }
   if robot.joint_past_limit(pose) is some(index) { fail PoseProblem.past_limit(index) }
 
@@ -96,7 +130,29 @@ fn read_end(robot: Arm, pose: [F64], edit budget: Budget, simulator: Simulator) 
   reading
 }
 
+spec fn Plan.describes(self, path: Path) -> Bool {
+  @waypoints.size == path.segments.size + 1
+    and identical(@length, path.length())
+    and (every index, segment in path.segments {
+      identical(@waypoints[index], segment.start().angles)
+        and identical(@waypoints[index + 1], segment.end().angles)
+        and every probe in segment.probes { not probe.reading.clearance < @tightest.clearance }
+    })
+    and @tightest.segment < path.segments.size
+    and any probe in path.segments[@tightest.segment].probes {
+      identical(probe.reading.angles, @tightest.angles)
+        and identical(probe.reading.clearance, @tightest.clearance)
+    }
+}
+
 fn describe(path: Path, length_before_shortening: F64, effort: Effort) -> Plan {
+  proved require every index in 1..path.segments.size {
+    identical(path.segments[index - 1].end(), path.segments[index].start())
+  }
+
+  claim result.describes(path)
+    and identical(result.length_before_shortening, length_before_shortening)
+
   place = path.tightest()
   reading = path.reading_at(place)
   tightest = Spot { segment: place.segment, angles: reading.angles, clearance: reading.clearance }

@@ -32,9 +32,20 @@ pub type Arm {
   // The furthest that a tree grows at once.
   pub readonly step: F64,
 }
+  claim @joints.size >= 1 and not @step < 0.0
+  claim every joint in @joints { -largest <= joint.low <= joint.high <= largest }
+
+pub spec fn is_within(joints: [Joint], pose: [F64]) -> Bool {
+  pose.size == joints.size
+    and every index in 0..joints.size { joints[index].low <= pose[index] <= joints[index].high }
+}
 
 // `margin` is the clearance to keep, and `accuracy` is how far off the simulator's answers may be.
 pub fn Arm.new(joints: [Joint], margin: F64, accuracy: F64) -> Arm {
+  claim if succeeds {
+    identical(result.joints, joints) and result.needed >= margin + accuracy
+  }
+
   if joints.is_empty() { fail Problem.no_joints }
   if joints.find_where(joint => not joint.is_usable()) is some(index) {
     fail Problem.bad_joint(index)
@@ -59,6 +70,7 @@ pub fn Arm.is_clear(self, clearance: F64) -> Bool { clearance > @needed }
 // Returns the first joint that the pose puts outside its limits.
 pub fn Arm.joint_past_limit(self, pose: [F64]) -> Int? {
   require pose.size == @joints.size
+  claim (result is none) == is_within(@joints, pose)
 
   for index, joint in @joints {
     if not joint.low <= pose[index] <= joint.high { return index }
@@ -77,6 +89,8 @@ pub fn Arm.greatest_change(self, from: [F64], to: [F64]) -> F64 {
 }
 
 pub fn Arm.random_pose(self, edit rng: random.Rng) -> List<F64> {
+  claim is_within(@joints, result)
+
   @joints.map(joint => angle_between(joint.low, joint.high, rng.float()))
 }
 
@@ -93,11 +107,19 @@ pub fn squared_distance(from: [F64], to: [F64]) -> F64 {
 // Returns the pose that's a fraction of the way along the straight line between two others.
 pub fn pose_between(from: [F64], to: [F64], fraction: F64) -> List<F64> {
   require from.size == to.size
+  claim result.size == from.size
+  claim every index in 0..from.size {
+    identical(result[index], angle_between(from[index], to[index], fraction))
+  }
 
   List.filled_by(from.size, index => angle_between(from[index], to[index], fraction))
 }
 
 // The clamp keeps rounding from taking an angle past an end, which may be a joint's limit.
 pub fn angle_between(from: F64, to: F64, fraction: F64) -> F64 {
+  claim if -largest <= from <= largest and -largest <= to <= largest and 0.0 <= fraction <= 1.0 {
+    from <= result <= to or to <= result <= from
+  }
+
   (from + (to - from) * fraction).clamp(min(from, to), max(from, to))
 }

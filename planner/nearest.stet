@@ -9,6 +9,10 @@ type Node { joint: Size, lower: Size? = none, higher: Size? = none }
 // The poses are numbered from 0 in the order that they were added. They arrive in a fairly random
 // order, so the tree isn't rebalanced.
 pub type PoseIndex { joint_count: Size, angles: List<F64>, nodes: List<Node> }
+  claim @nodes.size >= 1
+  claim every node in @nodes {
+    (node.lower else 0) < @nodes.size and (node.higher else 0) < @nodes.size
+  }
 
 pub fn PoseIndex.new(first: [F64]) -> PoseIndex {
   require first.size >= 1
@@ -16,12 +20,15 @@ pub fn PoseIndex.new(first: [F64]) -> PoseIndex {
   PoseIndex { joint_count: first.size, angles: first, nodes: [Node { joint: 0 }] }
 }
 
+pub fn PoseIndex.size(self) -> Size { @nodes.size }
+
 fn PoseIndex.pose(self, number: Size) -> [F64] {
   @angles[number * @joint_count..(number + 1) * @joint_count]
 }
 
 pub fn PoseIndex.add(edit self, pose: [F64]) {
   require pose.size == @joint_count
+  claim @size() == old @size() + 1
 
   var parent: Size = 0
   while @child_toward(parent, pose) is some(child) { parent = child }
@@ -52,6 +59,7 @@ fn PoseIndex.child_toward(self, number: Size, pose: [F64]) -> Size? {
 // as good to grow from.
 pub fn PoseIndex.nearest(self, target: [F64], max_descents: Int = 32) -> Size {
   require target.size == @joint_count
+  claim result < @size()
 
   var best: Size = 0, least = F64.infinity()
   var skipped = Heap<Subtree>()

@@ -1,6 +1,6 @@
 // A path is a chain of clear segments, each of which starts where the one before it ends.
 
-import ./arm { distance }
+import ./arm { Arm, distance, is_within }
 import ./segment { Segment }
 import ./simulator { Reading }
 
@@ -9,11 +9,43 @@ pub type Path { pub readonly segments: List<Segment> } where segments.size >= 1
 // One of the answers that show a path to be clear.
 pub data Place { segment: Size, probe: Size }
 
+// These segments are all shown clear, and take the arm from one pose to the other without a jump.
+pub spec fn leads(segments: [Segment], arm: Arm, from: Reading, to: Reading) -> Bool {
+  if segments.size == 0 { return identical(from, to) }
+
+  identical(segments[0].start(), from)
+    and identical(segments[segments.size - 1].end(), to)
+    and (every segment in segments { segment.is_shown_clear(arm) })
+    and every index in 1..segments.size {
+      identical(segments[index - 1].end(), segments[index].start())
+    }
+}
+
+pub proof fn leads_on(
+  first: [Segment],
+  second: [Segment],
+  arm: Arm,
+  from: Reading,
+  via: Reading,
+  to: Reading,
+) {
+  require leads(first, arm, from, via), leads(second, arm, via, to)
+  claim leads(first + second, arm, from, to)
+}
+
+pub spec fn Path.has(self, place: Place) -> Bool {
+  place.segment < @segments.size and place.probe < @segments[place.segment].probes.size
+}
+
 pub fn Path.of(take segments: List<Segment>) -> Path {
   require segments.size >= 1
 
   Path { segments }
 }
+
+pub fn Path.start(self) -> read Reading { @segments[0].start() }
+
+pub fn Path.end(self) -> read Reading { @segments[@segments.size - 1].end() }
 
 pub fn Path.reading_at(self, place: Place) -> read Reading {
   @segments[place.segment].probes[place.probe].reading
@@ -21,6 +53,8 @@ pub fn Path.reading_at(self, place: Place) -> read Reading {
 
 // Returns the place that's nearest to being this far along the path.
 pub fn Path.place_near(self, along: F64) -> Place {
+  claim @has(result)
+
   var remaining = along, segment: Size = 0
   while segment + 1 < @segments.size and remaining > @segments[segment].length() {
     remaining -= @segments[segment].length()
@@ -32,6 +66,14 @@ pub fn Path.place_near(self, along: F64) -> Place {
 
 // Returns the path that takes `shortcut` to get from one place to the other.
 pub fn Path.with_shortcut(self, from: Place, take shortcut: Segment, to: Place) -> Path {
+  proved require @has(from), @has(to)
+  claim every arm: Arm, start: Reading, goal: Reading {
+    if leads(@segments, arm, start, goal)
+        and leads([shortcut], arm, @reading_at(from), @reading_at(to)) {
+      leads(result.segments, arm, start, goal)
+    }
+  }
+
   var segments = copy @segments[..from.segment]
   if from.probe > 0 {
     segments.push(@segments[from.segment].part_between(0, from.probe))
@@ -49,7 +91,11 @@ pub fn Path.with_shortcut(self, from: Place, take shortcut: Segment, to: Place) 
 }
 
 pub fn Path.waypoints(self) -> List<List<F64>> {
-  var waypoints: List<List<F64>> = [@segments[0].start().angles]
+  claim result.size == @segments.size + 1
+  claim identical(result[0], @start().angles)
+  claim every index, segment in @segments { identical(result[index + 1], segment.end().angles) }
+
+  var waypoints: List<List<F64>> = [@start().angles]
   for segment in @segments { waypoints.push(segment.end().angles) }
   waypoints
 }
@@ -71,6 +117,11 @@ fn total_length(segments: [Segment]) -> F64 {
 
 // Returns the first of the answers with the least clearance.
 pub fn Path.tightest(self) -> Place {
+  claim @has(result)
+  claim every segment in @segments {
+    every probe in segment.probes { not probe.reading.clearance < @reading_at(result).clearance }
+  }
+
   var tightest = Place { segment: 0, probe: 0 }
   for segment_index, segment in @segments {
     for probe_index, probe in segment.probes {

@@ -1,9 +1,9 @@
 // Finds a first path by growing a random tree from each end until they meet (RRT-Connect).
 
 import random
-import ./arm { Arm, distance, pose_between }
+import ./arm { Arm, distance, is_within, pose_between }
 import ./nearest { PoseIndex }
-import ./path { Path }
+import ./path { Path, leads, leads_on }
 import ./segment { Segment, check }
 import ./simulator { Budget, Reading, Simulator }
 
@@ -14,6 +14,22 @@ type Branch { parent: Size, segment: Segment }
 
 // Node 0 is the root, and node n is the tip of branch n - 1.
 type Tree { direction: Direction, root: Reading, branches: List<Branch>, index: PoseIndex }
+  claim @index.size() == @branches.size + 1
+  claim every index, branch in @branches { branch.parent <= index }
+
+// Each branch is shown clear, and joins an earlier node.
+spec fn Tree.is_sound(self, arm: Arm) -> Bool {
+  is_within(arm.joints, @root.angles) and every branch in @branches {
+    branch.segment.is_shown_clear(arm) and match @direction {
+      :outward => identical(branch.segment.start(), @reading(branch.parent))
+      :inward => identical(branch.segment.end(), @reading(branch.parent))
+    }
+  }
+}
+
+spec fn Tree.grew_from(self, earlier: Tree, arm: Arm) -> Bool {
+  @is_sound(arm) and @direction == earlier.direction and identical(@root, earlier.root)
+}
 
 // Returns none if the queries run out first.
 pub fn find_path(
@@ -24,12 +40,22 @@ pub fn find_path(
   edit budget: Budget,
   simulator: Simulator,
 ) -> Path? {
+  proved require is_within(arm.joints, start.angles), is_within(arm.joints, goal.angles)
+  claim if succeeds and result is some(path) { leads(path.segments, arm, start, goal) }
+
   if check(arm, start, goal, arm.step, edit budget, simulator) is some(direct) {
     return Path.of([direct])
   }
 
   var from_start = Tree.new(:outward, start), to_goal = Tree.new(:inward, goal)
   while not budget.is_spent() {
+    invariant from_start.is_sound(arm)
+      and from_start.direction == :outward
+      and identical(from_start.root, start)
+    invariant to_goal.is_sound(arm)
+      and to_goal.direction == :inward
+      and identical(to_goal.root, goal)
+
     if from_start.explore(arm, edit rng, edit budget, simulator) is some(tip)
         and to_goal.connect(arm, from_start.reading(tip), edit budget, simulator) is some(other) {
       return join(from_start, tip, to_goal, other)
@@ -46,6 +72,15 @@ pub fn find_path(
 
 // Returns the path through two nodes that are at the same pose.
 fn join(from_start: Tree, start_node: Size, to_goal: Tree, goal_node: Size) -> Path {
+  proved require start_node <= from_start.branches.size, goal_node <= to_goal.branches.size
+  proved require from_start.direction == :outward, to_goal.direction == :inward
+  proved require identical(from_start.reading(start_node), to_goal.reading(goal_node))
+  claim every arm: Arm {
+    if from_start.is_sound(arm) and to_goal.is_sound(arm) {
+      leads(result.segments, arm, from_start.root, to_goal.root)
+    }
+  }
+
   Path.of(from_start.route(start_node) + to_goal.route(goal_node))
 }
 
@@ -70,6 +105,10 @@ fn Tree.explore(
   edit budget: Budget,
   simulator: Simulator,
 ) -> Size? {
+  proved require @is_sound(arm)
+  claim if succeeds { @grew_from(old self, arm) }
+  claim if succeeds and result is some(tip) { 1 <= tip <= @branches.size }
+
   target = arm.random_pose(edit rng)
   node = @index.nearest(target)
   pose = step_toward(arm, @reading(node).angles, target) else target
@@ -84,8 +123,16 @@ fn Tree.connect(
   edit budget: Budget,
   simulator: Simulator,
 ) -> Size? {
+  proved require @is_sound(arm), is_within(arm.joints, target.angles)
+  claim if succeeds { @grew_from(old self, arm) }
+  claim if succeeds and result is some(tip) {
+    tip <= @branches.size and identical(@reading(tip), target)
+  }
+
   var node = @index.nearest(target.angles)
   while step_toward(arm, @reading(node).angles, target.angles) is some(pose) {
+    invariant @grew_from(old self, arm) and node <= @branches.size
+
     node = try @grow(arm, node, try budget.ask(pose, simulator), edit budget, simulator)
   }
 
@@ -94,6 +141,9 @@ fn Tree.connect(
 
 // Returns the pose one step along the way, or none if the target is no further than that.
 fn step_toward(arm: Arm, from: [F64], target: [F64]) -> List<F64>? {
+  proved require is_within(arm.joints, from), is_within(arm.joints, target)
+  claim if result is some(pose) { is_within(arm.joints, pose) }
+
   remaining = distance(from, target)
   if remaining > arm.step { pose_between(from, target, arm.step / remaining) } else { none }
 }
@@ -107,6 +157,12 @@ fn Tree.grow(
   edit budget: Budget,
   simulator: Simulator,
 ) -> Size? {
+  proved require @is_sound(arm), parent <= @branches.size, is_within(arm.joints, tip.angles)
+  claim if succeeds { @grew_from(old self, arm) }
+  claim if succeeds and result is some(node) {
+    1 <= node <= @branches.size and identical(@reading(node), tip)
+  }
+
   segment = try match @direction {
     :outward => check(arm, @reading(parent), tip, arm.step, edit budget, simulator)
     :inward => check(arm, tip, @reading(parent), arm.step, edit budget, simulator)
@@ -119,8 +175,28 @@ fn Tree.grow(
 
 // Returns the segments between the root and a node, in the order that the arm moves along them.
 fn Tree.route(self, node: Size) -> List<Segment> {
+  proved require node <= @branches.size
+  claim every arm: Arm {
+    if @is_sound(arm) {
+      match @direction {
+        :outward => leads(result, arm, @root, @reading(node))
+        :inward => leads(result, arm, @reading(node), @root)
+      }
+    }
+  }
+
   var segments = List<Segment>(), at = node
   while at > 0 {
+    invariant at <= @branches.size
+    invariant every arm: Arm {
+      if @is_sound(arm) {
+        match @direction {
+          :outward => leads(segments, arm, @reading(at), @reading(node))
+          :inward => leads(segments, arm, @reading(node), @reading(at))
+        }
+      }
+    }
+
     branch = @branches[at - 1]
     match @direction {
       :outward => segments.insert(0, branch.segment)

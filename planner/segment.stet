@@ -3,7 +3,7 @@
 // An answer with clearance to spare also vouches for the poses around it, as far as the joints'
 // rates couldn't use that spare up. A move is clear once those stretches leave no gap.
 
-import ./arm { Arm, distance, pose_between }
+import ./arm { Arm, angle_between, distance, is_within, pose_between }
 import ./problem { Contradiction, Problem }
 import ./simulator { Budget, Reading, Simulator }
 
@@ -15,8 +15,52 @@ type Tick = Int where 0 <= it <= ticks
 // An answer at a position on a line. It shows that the line is clear for `reach` ticks each way.
 pub type Probe { tick: Tick, reach: Tick, pub readonly reading: Reading }
 
-// A clear move from its first probe to its last.
-pub type Segment { pub readonly probes: List<Probe> } where probes.size >= 2
+// A clear move from its first probe to its last. A shortcut may have cut it from a longer line, so
+// `from` and `to` are the ends of the line that was checked.
+pub type Segment {
+  pub readonly probes: List<Probe>,
+  from: ProofOnly<List<F64>>,
+  to: ProofOnly<List<F64>>,
+} where probes.size >= 2
+
+// The probes are sound, and each one's reach meets the next one's.
+pub spec fn Segment.is_shown_clear(self, arm: Arm) -> Bool {
+  opaque
+
+  claim if result {
+    every probe in @probes { is_within(arm.joints, probe.reading.angles) }
+  }
+
+  are_sound(@probes, arm, @from, @to) and every index in 1..@probes.size {
+    @probes[index - 1].tick + @probes[index - 1].reach >= @probes[index].tick - @probes[index].reach
+  }
+}
+
+spec fn are_sound(probes: [Probe], arm: Arm, from: List<F64>, to: List<F64>) -> Bool {
+  (every probe in probes { probe.is_sound(arm, from, to) })
+    and every index in 1..probes.size { probes[index - 1].tick < probes[index].tick }
+}
+
+// The answer is for the pose at the probe's tick, and has enough to spare for the probe's reach.
+spec fn Probe.is_sound(self, arm: Arm, from: List<F64>, to: List<F64>) -> Bool {
+  opaque
+
+  from.size == arm.joints.size
+    and to.size == arm.joints.size
+    and is_within(arm.joints, @reading.angles)
+    and is_at(@reading.angles, from, to, @tick)
+    and @reading.clearance > arm.needed
+    and @reach <= ticks_for(@reading.clearance - arm.needed, arm.greatest_change(from, to))
+}
+
+spec fn is_at(pose: [F64], from: [F64], to: [F64], tick: Tick) -> Bool {
+  if tick == 0 { return identical(pose, from) }
+  if tick == ticks { return identical(pose, to) }
+
+  pose.size == from.size and pose.size == to.size and every index in 0..pose.size {
+    identical(pose[index], angle_between(from[index], to[index], F64(tick) / F64(ticks)))
+  }
+}
 
 pub fn Segment.start(self) -> read Reading { @probes[0].reading }
 
@@ -33,8 +77,12 @@ pub fn Segment.probe_near(self, along: F64) -> Size {
 // Returns the move between two of the probes, which those from one to the other show to be clear.
 pub fn Segment.part_between(self, first: Size, last: Size) -> Segment {
   require first < last < @probes.size
+  claim identical(result.probes, @probes[first..last + 1])
+  claim every arm: Arm {
+    if @is_shown_clear(arm) { result.is_shown_clear(arm) }
+  }
 
-  Segment { probes: @probes[first..last + 1] }
+  Segment { probes: @probes[first..last + 1], from: @from, to: @to }
 }
 
 // Returns the move between two poses if it can be shown clear, and none if it can't. Its probes
@@ -47,53 +95,141 @@ pub fn check(
   edit budget: Budget,
   simulator: Simulator,
 ) -> Segment? {
+  proved require is_within(arm.joints, from.angles), is_within(arm.joints, to.angles)
+  claim if succeeds and result is some(segment) {
+    segment.is_shown_clear(arm)
+      and identical(segment.start(), from)
+      and identical(segment.end(), to)
+  }
+
+  // One unanswered query is enough to block the move.
+  claim if succeeds and result is not none {
+    budget.effort.unanswered == old budget.effort.unanswered
+  }
+
+  expect_within_bounds(arm, from, to)
   line = Line {
+    from: from.angles,
+    to: to.angles,
     change: arm.greatest_change(from.angles, to.angles),
     longest_reach: ticks_for(spacing / 2.0, distance(from.angles, to.angles)),
   }
 
-  expect_within_bounds(arm, from, to)
-  var probes: List<Probe> = [try line.probe(arm, 0, from), try line.probe(arm, ticks, to)]
-  var asked = 0
-
   // Each pass asks about the middle of every gap, which finds an obstacle in fewer queries than
   // working along the line would.
-  while has_gap(probes) {
-    var finer = List<Probe>()
-    for right in take probes {
-      if finer.last() is some(left) and not meet(left, right) {
-        tick = (left.tick + left.reach + right.tick - right.reach) / 2
-        if tick == left.tick or asked >= budget.max_queries_per_segment { return none }
+  var probes: List<Probe> = [try line.probe(arm, 0, from), try line.probe(arm, ticks, to)]
+  loop {
+    invariant probes.size >= 2 and are_sound(probes, arm, line.from, line.to)
+    invariant identical(probes[0].reading, from) and identical(probes[probes.size - 1].reading, to)
+    invariant budget.effort.unanswered == old budget.effort.unanswered
 
-        asked += 1
-        reading = try budget.ask(pose_between(from.angles, to.angles, fraction(tick)), simulator)
-        expect_within_bounds(arm, left.reading, reading)
-        expect_within_bounds(arm, reading, right.reading)
-        finer.push(try line.probe(arm, tick, reading))
-      }
-
-      finer.push(right)
+    gaps = count_gaps(probes)
+    if gaps == 0 {
+      return Segment { probes, from: proof_only(line.from), to: proof_only(line.to) }
     }
 
-    probes = finer
+    if probes.size - 2 + gaps > budget.max_queries_per_segment { return none }
+    probes = try line.split_gaps(arm, probes, edit budget, simulator)
   }
-
-  Segment { probes }
 }
-
-fn fraction(tick: Tick) -> F64 { F64(tick) / F64(ticks) }
 
 fn meet(left: Probe, right: Probe) -> Bool { left.tick + left.reach >= right.tick - right.reach }
 
-fn has_gap(probes: [Probe]) -> Bool {
-  any index in 1..probes.size { not meet(probes[index - 1], probes[index]) }
+fn count_gaps(probes: [Probe]) -> Size {
+  claim result <= probes.size
+  claim if result == 0 {
+    every index in 1..probes.size { meet(probes[index - 1], probes[index]) }
+  }
+
+  var gaps: Size = 0
+  for index in 1..probes.size {
+    if not meet(probes[index - 1], probes[index]) { gaps += 1 }
+  }
+
+  gaps
 }
 
-// `change` is the most that the clearance can change from one end to the other.
-data Line { change: F64, longest_reach: Tick }
+// The move that's being checked. `change` is the most that the clearance can change along it.
+data Line { from: List<F64>, to: List<F64>, change: F64, longest_reach: Tick }
+
+spec fn Line.fits(self, arm: Arm) -> Bool {
+  is_within(arm.joints, @from)
+    and is_within(arm.joints, @to)
+    and identical(@change, arm.greatest_change(@from, @to))
+}
+
+// Returns the probes with one more in each gap, or none if one of those is blocked.
+fn Line.split_gaps(
+  self,
+  arm: Arm,
+  take probes: List<Probe>,
+  edit budget: Budget,
+  simulator: Simulator,
+) -> List<Probe>? {
+  proved require @fits(arm), probes.size >= 2, are_sound(probes, arm, @from, @to)
+  claim if succeeds and result is some(finer) {
+    finer.size >= 2
+      and are_sound(finer, arm, @from, @to)
+      and identical(finer[0], probes[0])
+      and identical(finer[finer.size - 1], probes[probes.size - 1])
+      and budget.effort.unanswered == old budget.effort.unanswered
+  }
+
+  spec coarse = probes
+  var finer = List<Probe>()
+  for done, right in take probes {
+    invariant finer.size >= done and (done > 0 or finer.size == 0)
+    invariant if done > 0 {
+      identical(finer[0], coarse[0]) and identical(finer[finer.size - 1], coarse[done - 1])
+    }
+
+    invariant every probe in finer { probe.is_sound(arm, @from, @to) }
+    invariant every index in 1..finer.size { finer[index - 1].tick < finer[index].tick }
+    invariant budget.effort.unanswered == old budget.effort.unanswered
+
+    if finer.last() is some(left) and not meet(left, right) {
+      finer.push(try @probe_gap(arm, left, right, edit budget, simulator))
+    }
+
+    finer.push(right)
+  }
+
+  finer
+}
+
+// Asks about the middle of a gap. Returns none if that's blocked, or the gap can't be split.
+fn Line.probe_gap(
+  self,
+  arm: Arm,
+  left: Probe,
+  right: Probe,
+  edit budget: Budget,
+  simulator: Simulator,
+) -> Probe? {
+  proved require @fits(arm), not meet(left, right)
+  claim if succeeds and result is some(middle) {
+    middle.is_sound(arm, @from, @to)
+      and left.tick < middle.tick < right.tick
+      and budget.effort.unanswered == old budget.effort.unanswered
+  }
+
+  tick = (left.tick + left.reach + right.tick - right.reach) / 2
+  if tick == left.tick { return none }
+
+  reading = try budget.ask(pose_between(@from, @to, F64(tick) / F64(ticks)), simulator)
+  expect_within_bounds(arm, left.reading, reading)
+  expect_within_bounds(arm, reading, right.reading)
+  @probe(arm, tick, reading)
+}
 
 // Returns none if the reading itself is too close to something.
 fn Line.probe(self, arm: Arm, tick: Tick, take reading: Reading) -> Probe? {
+  proved require @fits(arm), is_within(arm.joints, reading.angles)
+  proved require is_at(reading.angles, @from, @to, tick)
+  claim if result is some(probe) {
+    probe.is_sound(arm, @from, @to) and probe.tick == tick and identical(probe.reading, reading)
+  }
+
   if not arm.is_clear(reading.clearance) { return none }
 
   spare = reading.clearance - arm.needed
@@ -102,6 +238,11 @@ fn Line.probe(self, arm: Arm, tick: Tick, take reading: Reading) -> Probe? {
 
 // Returns how many whole ticks `amount` lasts for, if all of them together use up `total`.
 fn ticks_for(amount: F64, total: F64) -> Tick {
+  // Apart from rounding, those ticks use up no more than the amount.
+  claim if 0.0 <= amount <= 1e30 and 1e-20 <= total <= 1e30 {
+    total * (F64(result) / F64(ticks)) <= amount * (1.0 + 1e-12) + 1e-30
+  }
+
   if amount >= total { return ticks }
   (amount / total * F64(ticks)).to_int_clamped(0, ticks)
 }

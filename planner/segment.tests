@@ -66,7 +66,7 @@ test "one unanswered query blocks the move, whichever it is" {
 test "a move that would take too many queries is blocked" {
   var per_segment = Budget.new(1000, 20), overall = Budget.new(15, 1000)
   expect sweep(0.0, edit per_segment, _ => 0.001) is none
-  expect per_segment.effort.queries == 2 + 20
+  expect per_segment.effort.queries == 2 + 15  // The next pass would need 16 more.
   expect sweep(0.0, edit overall, _ => 0.001) is none
   expect overall.effort.queries == 15
 }

@@ -5,7 +5,7 @@
 
 import random
 import ./arm { Arm, distance }
-import ./path { Path, Place }
+import ./path { Path, Place, leads }
 import ./segment { check }
 import ./simulator { Budget, Simulator }
 
@@ -18,6 +18,16 @@ const real_saving = 1e-9
 // A shortcut has at least this many probes in each step, so that later ones can cut its corners.
 const probes_per_step = 4.0
 
+spec fn is_clear(path: Path, arm: Arm) -> Bool {
+  leads(path.segments, arm, path.start(), path.end())
+}
+
+// The path is still clear, has the same ends, and either hasn't changed or is shorter.
+spec fn is_no_worse(path: Path, earlier: Path, arm: Arm) -> Bool {
+  leads(path.segments, arm, earlier.start(), earlier.end())
+    and (identical(path, earlier) or path.length() < earlier.length())
+}
+
 // Stops early, with the best path so far, if the queries run out.
 pub fn shorten(
   arm: Arm,
@@ -27,9 +37,14 @@ pub fn shorten(
   edit budget: Budget,
   simulator: Simulator,
 ) {
+  proved require is_clear(path, arm)
+  claim if succeeds { is_no_worse(path, old path, arm) }
+
   if attempts == 0 { return }
 
   for _ in 0..attempts {
+    invariant is_no_worse(path, old path, arm)
+
     if budget.is_spent() or path.segments.size == 1 { break }
 
     // Only a shortcut across a corner can save anything.
@@ -48,8 +63,13 @@ pub fn shorten(
 fn random_span(path: Path, edit rng: random.Rng) -> F64 { rng.float().powi(3) * path.length() }
 
 fn drop_waypoints(arm: Arm, edit path: Path, edit budget: Budget, simulator: Simulator) {
+  proved require is_clear(path, arm)
+  claim if succeeds { is_no_worse(path, old path, arm) }
+
   var index: Size = 0
   while index + 1 < path.segments.size {
+    invariant is_no_worse(path, old path, arm)
+
     from = Place { segment: index, probe: 0 }
     to = Place { segment: index + 1, probe: path.segments[index + 1].probes.size - 1 }
     if not try_shortcut(arm, edit path, from, to, real_saving, edit budget, simulator) {
@@ -68,6 +88,10 @@ fn try_shortcut(
   edit budget: Budget,
   simulator: Simulator,
 ) -> Bool {
+  proved require path.has(from), path.has(to)
+  proved require is_clear(path, arm)
+  claim if succeeds { is_no_worse(path, old path, arm) }
+
   length = path.length()
   (start, end) = (path.reading_at(from), path.reading_at(to))
 

@@ -24,13 +24,27 @@ pub fn Budget.is_spent(self) -> Bool { @effort.queries >= @max_queries }
 // Returns none if the budget is spent or the simulator has no answer. NaN and infinity aren't
 // answers, since a simulator is likelier to give them by mistake than on purpose.
 pub fn Budget.ask(edit self, take angles: List<F64>, simulator: Simulator) -> Reading? {
+  // A reading is only ever a finite answer to one query about these very angles.
+  claim query.calls.size <= 1
+  claim result is none or @effort.unanswered == old @effort.unanswered
+  claim if result is some(reading) {
+    identical(reading.angles, angles)
+      and reading.clearance.is_finite()
+      and any query(asked, _) returned some(answer) {
+        identical(asked, angles) and identical(answer, reading.clearance)
+      }
+  }
+
   if @is_spent() { return none }
 
   @effort.queries += 1
-  if simulator(angles) is some(clearance) and clearance.is_finite() {
+  if query(angles, simulator) is some(clearance) and clearance.is_finite() {
     return Reading { angles, clearance }
   }
 
   @effort.unanswered += 1
   none
 }
+
+// A claim can't name the calls of a callback, so they all go through this.
+pub fn query(angles: [F64], simulator: Simulator) -> F64? { simulator(angles) }
