@@ -2,6 +2,9 @@
 
 pub module
 
+// A panic would abort the caller's process.
+must only panic explicitly
+
 import random
 import ./planner/arm { Arm, is_within }
 import ./planner/path { Path, leads }
@@ -75,6 +78,9 @@ export fn plan(
   claim if succeeds {
     every waypoint in result.waypoints { is_within(joints, waypoint) }
   }
+
+  // Nor is any pose that the simulator is asked about.
+  claim before Budget.ask(_, angles, _) { is_within(joints, angles) }
 
   // Shortening doesn't make the path longer.
   claim if succeeds {

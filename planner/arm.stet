@@ -94,7 +94,11 @@ pub fn Arm.random_pose(self, edit rng: random.Rng) -> List<F64> {
   @joints.map(joint => angle_between(joint.low, joint.high, rng.float()))
 }
 
-pub fn distance(from: [F64], to: [F64]) -> F64 { squared_distance(from, to).sqrt() }
+pub fn distance(from: [F64], to: [F64]) -> F64 {
+  require from.size == to.size
+
+  squared_distance(from, to).sqrt()
+}
 
 pub fn squared_distance(from: [F64], to: [F64]) -> F64 {
   require from.size == to.size
@@ -119,6 +123,11 @@ pub fn pose_between(from: [F64], to: [F64], fraction: F64) -> List<F64> {
 pub fn angle_between(from: F64, to: F64, fraction: F64) -> F64 {
   claim if -largest <= from <= largest and -largest <= to <= largest and 0.0 <= fraction <= 1.0 {
     from <= result <= to or to <= result <= from
+  }
+
+  // For any angle that a real joint has, rounding moves it very little from the line.
+  claim if from.abs() <= 100.0 and to.abs() <= 100.0 and 0.0 <= fraction <= 1.0 {
+    (result - (from * (1.0 - fraction) + to * fraction)).abs() <= 1e-12
   }
 
   (from + (to - from) * fraction).clamp(min(from, to), max(from, to))

@@ -8,8 +8,9 @@ type Node { joint: Size, lower: Size? = none, higher: Size? = none }
 
 // The poses are numbered from 0 in the order that they were added. They arrive in a fairly random
 // order, so the tree isn't rebalanced.
-pub type PoseIndex { joint_count: Size, angles: List<F64>, nodes: List<Node> }
-  claim @nodes.size >= 1
+pub type PoseIndex { pub readonly joint_count: Size, angles: List<F64>, nodes: List<Node> }
+  claim @nodes.size >= 1 and @angles.size == @nodes.size * @joint_count
+  claim every node in @nodes { node.joint < @joint_count }
   claim every node in @nodes {
     (node.lower else 0) < @nodes.size and (node.higher else 0) < @nodes.size
   }
@@ -23,6 +24,9 @@ pub fn PoseIndex.new(first: [F64]) -> PoseIndex {
 pub fn PoseIndex.size(self) -> Size { @nodes.size }
 
 fn PoseIndex.pose(self, number: Size) -> [F64] {
+  require number < @nodes.size
+  claim result.size == @joint_count
+
   @angles[number * @joint_count..(number + 1) * @joint_count]
 }
 
@@ -46,11 +50,15 @@ pub fn PoseIndex.add(edit self, pose: [F64]) {
 
 // Returns how far a pose is above the angle at which a node divides.
 fn PoseIndex.offset(self, number: Size, pose: [F64]) -> F64 {
+  require number < @nodes.size, pose.size == @joint_count
+
   joint = @nodes[number].joint
   pose[joint] - @pose(number)[joint]
 }
 
 fn PoseIndex.child_toward(self, number: Size, pose: [F64]) -> Size? {
+  require number < @nodes.size, pose.size == @joint_count
+
   if @offset(number, pose) < 0.0 { @nodes[number].lower } else { @nodes[number].higher }
 }
 

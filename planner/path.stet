@@ -48,6 +48,8 @@ pub fn Path.start(self) -> read Reading { @segments[0].start() }
 pub fn Path.end(self) -> read Reading { @segments[@segments.size - 1].end() }
 
 pub fn Path.reading_at(self, place: Place) -> read Reading {
+  require place.segment < @segments.size, place.probe < @segments[place.segment].probes.size
+
   @segments[place.segment].probes[place.probe].reading
 }
 
@@ -104,6 +106,8 @@ pub fn Path.length(self) -> F64 { total_length(@segments) }
 
 // Returns how far along the path a place is.
 pub fn Path.length_to(self, place: Place) -> F64 {
+  proved require @has(place)
+
   total_length(@segments[..place.segment])
     + distance(@segments[place.segment].start().angles, @reading_at(place).angles)
 }

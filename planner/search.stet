@@ -14,6 +14,7 @@ type Branch { parent: Size, segment: Segment }
 
 // Node 0 is the root, and node n is the tip of branch n - 1.
 type Tree { direction: Direction, root: Reading, branches: List<Branch>, index: PoseIndex }
+  claim @index.joint_count == @root.angles.size
   claim @index.size() == @branches.size + 1
   claim every index, branch in @branches { branch.parent <= index }
 
@@ -73,6 +74,7 @@ pub fn find_path(
 // Returns the path through two nodes that are at the same pose.
 fn join(from_start: Tree, start_node: Size, to_goal: Tree, goal_node: Size) -> Path {
   proved require start_node <= from_start.branches.size, goal_node <= to_goal.branches.size
+  proved require start_node + goal_node >= 1
   proved require from_start.direction == :outward, to_goal.direction == :inward
   proved require identical(from_start.reading(start_node), to_goal.reading(goal_node))
   claim every arm: Arm {
@@ -85,10 +87,14 @@ fn join(from_start: Tree, start_node: Size, to_goal: Tree, goal_node: Size) -> P
 }
 
 fn Tree.new(direction: Direction, take root: Reading) -> Tree {
+  require root.angles.size >= 1
+
   Tree { direction, index: PoseIndex.new(root.angles), root, branches: [] }
 }
 
 fn Tree.reading(self, node: Size) -> read Reading {
+  require node <= @branches.size
+
   if node == 0 { return @root }
 
   match @direction {
@@ -176,6 +182,7 @@ fn Tree.grow(
 // Returns the segments between the root and a node, in the order that the arm moves along them.
 fn Tree.route(self, node: Size) -> List<Segment> {
   proved require node <= @branches.size
+  claim node == 0 or result.size >= 1
   claim every arm: Arm {
     if @is_sound(arm) {
       match @direction {

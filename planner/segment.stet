@@ -22,6 +22,7 @@ pub type Segment {
   from: ProofOnly<List<F64>>,
   to: ProofOnly<List<F64>>,
 } where probes.size >= 2
+  claim every probe in @probes { probe.reading.angles.size == @from.size }
 
 // The probes are sound, and each one's reach meets the next one's.
 pub spec fn Segment.is_shown_clear(self, arm: Arm) -> Bool {
@@ -36,6 +37,22 @@ pub spec fn Segment.is_shown_clear(self, arm: Arm) -> Bool {
   }
 }
 
+// No part of a segment slips between the answers: each stretch from one tick to the next is wholly
+// within the reach of a single sound probe.
+pub proof fn nothing_is_missed(segment: Segment, arm: Arm, tick: Int) {
+  require segment.is_shown_clear(arm)
+  require segment.probes[0].tick <= tick < segment.probes[segment.probes.size - 1].tick
+  claim any probe in segment.probes {
+    probe.is_sound(arm, segment.from, segment.to)
+      and probe.tick - probe.reach <= tick
+      and tick + 1 <= probe.tick + probe.reach
+  }
+
+  if segment.probes.find_where(probe => probe.tick > tick) is some(index) {
+    prove index >= 1 and segment.probes[index - 1].tick <= tick < segment.probes[index].tick
+  }
+}
+
 spec fn are_sound(probes: [Probe], arm: Arm, from: List<F64>, to: List<F64>) -> Bool {
   (every probe in probes { probe.is_sound(arm, from, to) })
     and every index in 1..probes.size { probes[index - 1].tick < probes[index].tick }
@@ -44,6 +61,10 @@ spec fn are_sound(probes: [Probe], arm: Arm, from: List<F64>, to: List<F64>) -> 
 // The answer is for the pose at the probe's tick, and has enough to spare for the probe's reach.
 spec fn Probe.is_sound(self, arm: Arm, from: List<F64>, to: List<F64>) -> Bool {
   opaque
+
+  claim if result {
+    is_within(arm.joints, @reading.angles) and from.size == arm.joints.size
+  }
 
   from.size == arm.joints.size
     and to.size == arm.joints.size
@@ -207,6 +228,8 @@ fn Line.probe_gap(
   simulator: Simulator,
 ) -> Probe? {
   proved require @fits(arm), not meet(left, right)
+  proved require left.is_sound(arm, @from, @to), right.is_sound(arm, @from, @to)
+  claim before Budget.ask(_, angles, _) { is_within(arm.joints, angles) }
   claim if succeeds and result is some(middle) {
     middle.is_sound(arm, @from, @to)
       and left.tick < middle.tick < right.tick
@@ -249,6 +272,8 @@ fn ticks_for(amount: F64, total: F64) -> Tick {
 
 // Any collision counts as a clearance of 0, since many simulators just answer -1 for one.
 fn expect_within_bounds(arm: Arm, first: Reading, second: Reading) {
+  proved require first.angles.size == arm.joints.size, second.angles.size == arm.joints.size
+
   difference = (max(first.clearance, 0.0) - max(second.clearance, 0.0)).abs()
   if difference > arm.greatest_change(first.angles, second.angles) + arm.noise {
     fail Problem.bounds_broken(Contradiction {
