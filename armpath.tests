@@ -226,6 +226,56 @@ test "the path stays safe if the simulator goes silent while it's being shortene
   expect_safe(found, [1.0, 5.0], [9.0, 5.0], [pillar])
 }
 
+test "the arm can leave and reach poses that only just keep the margin" (seed: u64) {
+  (start, goal) = ([2.899998, 5.0], [7.100002, 5.0])
+  expect_safe(around_pillar(start, goal, Options { ..usual, seed }), start, goal, [pillar])
+}
+
+test "a scene that moves during planning is reported" {
+  var asked = 0
+  expect plan(square, [1.0, 5.0], [9.0, 5.0], usual, pose => {
+    asked += 1
+    pillar.clearance(pose) + if asked > 2 { 3.0 } else { 0.0 }
+  }) fails :bounds_broken(_)
+}
+
+test "the same scene can be planned in very small or very large units" {
+  scale = each(1e-30, 1e-3, 1e10)
+  scaled = Joint { low: 0.0, high: 10.0 * scale, rate: 1.0 }
+  options = Options { ..usual, margin: usual.margin * scale, accuracy: 0.0 }
+  found = plan(
+    [scaled, scaled],
+    [scale, 5.0 * scale],
+    [9.0 * scale, 5.0 * scale],
+    options,
+    pose => { pillar.clearance(pose.map(angle => angle / scale)) * scale },
+  )
+
+  waypoints = found.waypoints.map(pose => pose.map(angle => angle / scale))
+  for index in 1..waypoints.size {
+    expect pillar.least_clearance(waypoints[index - 1], waypoints[index]) >= usual.margin
+  }
+}
+
+test "any numbers give a failure or a path within the limits" (
+  a: F64,
+  b: F64,
+  rate: F64,
+  answers: List<F64?>,
+) {
+  joint = Joint { low: min(a, b), high: max(a, b), rate }
+  var asked = 0
+  found = plan([joint, slide], [a, 0.0], [b, 10.0], Options { max_queries: 500 }, _ => {
+    asked += 1
+    if asked <= answers.size { answers[asked - 1] } else { 1.0 }
+  }) catch _ {
+    return
+  }
+
+  expect found.waypoints.all(pose => joint.low <= pose[0] <= joint.high)
+  expect found.length <= found.length_before_shortening and found.tightest.clearance > 0.0
+}
+
 test explain {
   :bad_goal(:past_limit(3))   => "the goal is outside the limits of joint 3"
   :bad_start(:too_close(0.5)) => "the start has a clearance of 0.5, too little to keep the margin"
