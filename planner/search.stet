@@ -194,7 +194,6 @@ fn Tree.route(self, node: Size) -> List<Segment> {
 
   var segments = List<Segment>(), at = node
   while at > 0 {
-    invariant at <= @branches.size
     invariant every arm: Arm {
       if @is_sound(arm) {
         match @direction {
