@@ -5,10 +5,10 @@
   range: turning only that joint by d changes the clearance by at most `rate * d`. Bounds that come
   with each answer, and hold only near it, aren't supported.
 - **How much does an unanswered query block?** It blocks the pose or the segment that was being
-  checked. It isn't remembered, so another segment may cross the same pose if its own answers show
-  that it's clear.
+  checked. It isn't retried or remembered, so another segment may cross the same pose if its own
+  answers show that it's clear.
 - **What if the answers contradict the bounds?** Then nothing can be shown clear, so planning fails
-  and names the two poses.
+  and names the two poses, even if a path had already been found.
 - **What is a path's length?** We take the Euclidean distance in joint space, with every joint
   weighted alike, and not the distance that the tool travels.
 
@@ -20,3 +20,16 @@
 4. No joint ever goes past its limits, on the path or in a query.
 5. Shortening never makes the path longer.
 6. The tightest spot is on the path, and none of the answers that show the path clear is tighter.
+
+## Other rules that a user would notice
+- A clearance that only equals the margin plus the accuracy is blocked. There's also an allowance
+  for rounding, of a billionth of the sum of the margin, the accuracy and each joint's rate times
+  its largest angle.
+- A start or a goal that's past a limit, too close or unanswered fails at once, with the reason.
+- Limits, rates, the margin and the accuracy have to be finite and at most 1e12 in size.
+- A joint doesn't wrap around at a full turn. One whose limits are equal is locked.
+- Any negative answer counts as 0 when answers are compared with the rates, so a simulator may
+  answer -1 for every collision.
+- If the straight line is shown clear, it's the path. There are always at least two waypoints, even
+  if the start is the goal.
+- If the queries run out during shortening, the shortest path so far is returned.
