@@ -26,7 +26,6 @@ pub fn Budget.is_spent(self) -> Bool { @effort.queries >= @max_queries }
 pub fn Budget.ask(edit self, take angles: List<F64>, simulator: Simulator) -> Reading? {
   // A reading is only ever a finite answer to one query about these very angles.
   claim query.calls.size <= 1
-  claim result is none or @effort.unanswered == old @effort.unanswered
   claim if result is some(reading) {
     identical(reading.angles, angles)
       and reading.clearance.is_finite()
@@ -34,6 +33,10 @@ pub fn Budget.ask(edit self, take angles: List<F64>, simulator: Simulator) -> Re
         identical(asked, angles) and identical(answer, reading.clearance)
       }
   }
+
+  // Every query that gives no reading is counted as unanswered, and no other is.
+  claim @effort.unanswered
+    == old @effort.unanswered + if result is none { query.calls.size } else { 0 }
 
   if @is_spent() { return none }
 
