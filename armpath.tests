@@ -111,6 +111,29 @@ test "a wall across the whole square leaves no path" {
   ) fails :not_found(Effort { queries: 20_000, unanswered: 0 })
 }
 
+test "no joint of a long arm can swing through a wall that has no thickness" {
+  swung = each(0..12)
+  (start, goal) =
+    (List.filled(12, 1.0), List.filled_by(12, at => if at == swung { 9.0 } else { 1.0 }))
+  options = Options { max_queries: 300 }
+  expect plan([slide; 12], start, goal, options, pose => {
+    (pose[swung] - 4.3).abs()
+  }) fails :not_found(_)
+}
+
+test "nor can all of them together, when each uses the whole of its rate" (position: u8) {
+  // Every other joint turns backward, so turns that were added with their signs would cancel out.
+  joints = List.filled_by(each(2, 7, 30), at => Joint { low: -1.0, high: 1.0, rate: F64(at + 1) })
+  start = List.filled(joints.size, 0.0)
+  goal = List.filled_by(joints.size, at => if at % 2 == 0 { 1.0 } else { -1.0 })
+  wall = joints.sum(joint => joint.rate) * (F64(position) + 0.5) / 256.0
+  expect plan(joints, start, goal, Options { max_queries: 300 }, pose => {
+    var travel = 0.0
+    for at, joint in joints { travel += joint.rate * goal[at] * pose[at] }
+    (travel - wall).abs()
+  }) fails :not_found(_)
+}
+
 test "a path among scattered discs keeps every rule" (seed: u64) {
   // One disc in each cell of a grid can't close the way, and the middle one blocks the diagonal.
   var rng = random.new(seed), discs: List<Disc> = [Disc { x: 5.0, y: 5.0, radius: 0.7 }]

@@ -40,6 +40,18 @@ pub spec fn is_within(joints: [Joint], pose: [F64]) -> Bool {
     and every index in 0..joints.size { joints[index].low <= pose[index] <= joints[index].high }
 }
 
+// What the rates allow between two poses: the sum, over every joint, of its rate times its turn.
+pub spec fn allowed_change(joints: [Joint], from: [F64], to: [F64]) -> F64 {
+  allowed_by_first(joints.size, joints, from, to)
+}
+
+pub spec fn allowed_by_first(count: Int, joints: [Joint], from: [F64], to: [F64]) -> F64 {
+  if not 1 <= count <= min(joints.size, min(from.size, to.size)) { return 0.0 }
+
+  last = count - 1
+  allowed_by_first(last, joints, from, to) + joints[last].rate * (to[last] - from[last]).abs()
+}
+
 // `margin` is the clearance to keep, and `accuracy` is how far off the simulator's answers may be.
 pub fn Arm.new(joints: [Joint], margin: F64, accuracy: F64) -> Arm {
   claim if succeeds {
@@ -82,6 +94,7 @@ pub fn Arm.joint_past_limit(self, pose: [F64]) -> Int? {
 // Returns the most that the clearance can change along the straight line between two poses.
 pub fn Arm.greatest_change(self, from: [F64], to: [F64]) -> F64 {
   require from.size == @joints.size, to.size == @joints.size
+  claim identical(result, allowed_change(@joints, from, to))
 
   var change = 0.0
   for index, joint in @joints { change += joint.rate * (to[index] - from[index]).abs() }

@@ -37,6 +37,13 @@ test "each joint adds to the change in clearance, whichever way it turns" {
   expect arm.greatest_change([1.0, 0.0], [-1.0, 2.0]) == 1.5
 }
 
+test "no joint of a long arm is left out of the change in clearance" {
+  count = each(1..=40)
+  arm = Arm.new(List.filled_by(count, index => Joint { ..elbow, rate: F64(1 << index) }), 0.0, 0.0)
+  expect arm.greatest_change(List.filled(count, 1.0), List.filled(count, 0.0))
+    == F64((1 << count) - 1)
+}
+
 test "distances are Euclidean" {
   expect distance([1.0, 5.0], [4.0, 1.0]) == 5.0
   expect Arm.new([shoulder, elbow], 0.0, 0.0).step == 5.0 / 20.0

@@ -3,7 +3,7 @@
 // An answer with clearance to spare also vouches for the poses around it, as far as the joints'
 // rates couldn't use that spare up. A move is clear once those stretches leave no gap.
 
-import ./arm { Arm, angle_between, distance, is_within, pose_between }
+import ./arm { Arm, allowed_change, angle_between, distance, is_within, pose_between }
 import ./problem { Contradiction, Problem }
 import ./simulator { Budget, Reading, Simulator }
 
@@ -71,7 +71,7 @@ spec fn Probe.is_sound(self, arm: Arm, from: List<F64>, to: List<F64>) -> Bool {
     and is_within(arm.joints, @reading.angles)
     and is_at(@reading.angles, from, to, @tick)
     and @reading.clearance > arm.needed
-    and @reach <= ticks_for(@reading.clearance - arm.needed, arm.greatest_change(from, to))
+    and @reach <= ticks_for(@reading.clearance - arm.needed, allowed_change(arm.joints, from, to))
 }
 
 spec fn is_at(pose: [F64], from: [F64], to: [F64], tick: Tick) -> Bool {
@@ -176,7 +176,7 @@ data Line { from: List<F64>, to: List<F64>, change: F64, longest_reach: Tick }
 spec fn Line.fits(self, arm: Arm) -> Bool {
   is_within(arm.joints, @from)
     and is_within(arm.joints, @to)
-    and identical(@change, arm.greatest_change(@from, @to))
+    and identical(@change, allowed_change(arm.joints, @from, @to))
 }
 
 // Returns the probes with one more in each gap, or none if one of those is blocked.
