@@ -7,7 +7,7 @@ must only panic explicitly
 
 import random
 import ./planner/arm { Arm, is_within }
-import ./planner/path { Path, leads }
+import ./planner/path { Path, is_measured_by_waypoints, leads, length_of, length_through }
 import ./planner/problem
 import ./planner/search
 import ./planner/shorten { shorten }
@@ -82,12 +82,16 @@ export fn plan(
   // Nor is any pose that the simulator is asked about.
   claim before Budget.ask(_, angles, _) { is_within(joints, angles) }
 
+  // The length is that of the straight lines through the waypoints.
+  claim if succeeds { identical(result.length, length_through(result.waypoints)) }
+
   // Shortening doesn't make the path longer.
   claim if succeeds {
     any search.find_path(_, _, _, _, _, _) returned some(first) {
-      identical(result.length_before_shortening, first.length())
-        and (result.length < first.length() or identical(result.length, first.length()))
+      identical(result.length_before_shortening, length_of(first.segments))
     }
+      and (result.length < result.length_before_shortening
+        or identical(result.length, result.length_before_shortening))
   }
 
   // The waypoints, the length and the tightest spot are those of a path whose segments are all
@@ -158,6 +162,9 @@ fn describe(path: Path, length_before_shortening: F64, effort: Effort) -> Plan {
 
   claim result.describes(path)
     and identical(result.length_before_shortening, length_before_shortening)
+  claim identical(result.length, length_through(result.waypoints)) by {
+    is_measured_by_waypoints(path.segments, result.waypoints)
+  }
 
   place = path.tightest()
   reading = path.reading_at(place)

@@ -28,7 +28,7 @@ fn expect_safe(found: Plan, start: [F64], goal: [F64], discs: [Disc]) {
     expect discs.all(disc => disc.least_clearance(from, to) >= usual.margin)
   }
 
-  expect found.length.is_near(length_of(found.waypoints), 1e-12)
+  expect found.length.is_near(measure(found.waypoints), 1e-12)
   expect found.length <= found.length_before_shortening
 
   spot = found.tightest
@@ -39,13 +39,16 @@ fn expect_safe(found: Plan, start: [F64], goal: [F64], discs: [Disc]) {
     < 1e-12
 }
 
-fn length_of(waypoints: [List<F64>]) -> F64 {
+fn measure(waypoints: [List<F64>]) -> F64 {
   var length = 0.0
-  for index in 1..waypoints.size {
-    (from, to) = (waypoints[index - 1], waypoints[index])
-    length += (to[0] - from[0]).hypot(to[1] - from[1])
-  }
+  for index in 1..waypoints.size { length += apart(waypoints[index - 1], waypoints[index]) }
 
+  length
+}
+
+fn apart(from: [F64], to: [F64]) -> F64 {
+  var length = 0.0
+  for joint, angle in from { length = length.hypot(to[joint] - angle) }
   length
 }
 
@@ -152,6 +155,39 @@ test "a path among scattered discs keeps every rule" (seed: u64) {
 
   expect_safe(found, [0.0, 0.0], [10.0, 10.0], discs)
   expect found.effort == Effort { queries: asked, unanswered: 0 }
+}
+
+// How near a segment comes to a point, from the sides of the triangle that they make.
+fn least_distance(from: [F64], to: [F64], center: [F64]) -> F64 {
+  (start, end, chord) = (apart(from, center), apart(to, center), apart(from, to))
+  along = ((start * start - end * end + chord * chord) / (2.0 * chord)).clamp(0.0, chord)
+  if along == chord { end } else { (start * start - along * along).sqrt() }
+}
+
+test "a path for a long arm keeps every rule" (seed: u64) {
+  // Only the last two joints have to move, so nothing here works if they're left out.
+  count = each(3, 8, 13)
+  (joints, center) = (List.filled(count, slide), List.filled(count, 5.0))
+  (start, goal) = (center[2..] + [2.0, 3.0], center[2..] + [8.0, 7.0])
+  options = Options { ..usual, seed, shortcut_attempts: 30 }
+  found = plan(joints, start, goal, options, pose => {
+    expect pose.size == count and pose.all(angle => 0.0 <= angle <= 10.0)
+    apart(pose, center) - 2.0
+  })
+
+  expect found.waypoints.first() == start and found.waypoints.last() == goal
+  for index in 1..found.waypoints.size {
+    expect least_distance(found.waypoints[index - 1], found.waypoints[index], center) - 2.0
+      >= usual.margin
+  }
+
+  raw = plan(joints, start, goal, Options { ..options, shortcut_attempts: 0 }, pose => {
+    apart(pose, center) - 2.0
+  })
+
+  expect found.length.is_near(measure(found.waypoints), 1e-12)
+  expect found.length_before_shortening.is_near(measure(raw.waypoints), 1e-12)
+  expect measure(found.waypoints) <= measure(raw.waypoints)
 }
 
 test "a narrow door in a wall is found" (seed: u64) {

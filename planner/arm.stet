@@ -52,6 +52,18 @@ pub spec fn allowed_by_first(count: Int, joints: [Joint], from: [F64], to: [F64]
   allowed_by_first(last, joints, from, to) + joints[last].rate * (to[last] - from[last]).abs()
 }
 
+// The Euclidean distance between two poses, with every joint weighted alike.
+pub spec fn euclidean(from: [F64], to: [F64]) -> F64 {
+  squares_of_first(from.size, from, to).sqrt()
+}
+
+spec fn squares_of_first(count: Int, from: [F64], to: [F64]) -> F64 {
+  if not 1 <= count <= min(from.size, to.size) { return 0.0 }
+
+  turn = to[count - 1] - from[count - 1]
+  squares_of_first(count - 1, from, to) + turn * turn
+}
+
 // `margin` is the clearance to keep, and `accuracy` is how far off the simulator's answers may be.
 pub fn Arm.new(joints: [Joint], margin: F64, accuracy: F64) -> Arm {
   claim if succeeds {
@@ -109,12 +121,14 @@ pub fn Arm.random_pose(self, edit rng: random.Rng) -> List<F64> {
 
 pub fn distance(from: [F64], to: [F64]) -> F64 {
   require from.size == to.size
+  claim identical(result, euclidean(from, to))
 
   squared_distance(from, to).sqrt()
 }
 
 pub fn squared_distance(from: [F64], to: [F64]) -> F64 {
   require from.size == to.size
+  claim identical(result, squares_of_first(from.size, from, to))
 
   var squares = 0.0
   for index, angle in from { squares += (to[index] - angle) * (to[index] - angle) }

@@ -49,6 +49,11 @@ test "distances are Euclidean" {
   expect Arm.new([shoulder, elbow], 0.0, 0.0).step == 5.0 / 20.0
 }
 
+test "no joint of a long arm is left out of a distance" {
+  count = each(1..=40)
+  expect distance(List.filled(count, 1.0), List.filled(count, 3.0)) == F64(4 * count).sqrt()
+}
+
 test "a pose between two others is on the line, and isn't rounded past its end" {
   expect pose_between([0.0, 4.0], [2.0, 0.0], 0.25) == [0.5, 3.0]
   expect -1.0 + (0.1 - -1.0) > 0.1

@@ -1,6 +1,6 @@
 // A path is a chain of clear segments, each of which starts where the one before it ends.
 
-import ./arm { Arm, distance, is_within }
+import ./arm { Arm, distance, euclidean, is_within }
 import ./segment { Segment }
 import ./simulator { Reading }
 
@@ -31,6 +31,35 @@ pub proof fn leads_on(
 ) {
   require leads(first, arm, from, via), leads(second, arm, via, to)
   claim leads(first + second, arm, from, to)
+}
+
+// How far the joints move in all, in a straight line from each waypoint to the next.
+pub spec fn length_through(waypoints: [List<F64>]) -> F64 {
+  if waypoints.size < 2 { return 0.0 }
+
+  last = waypoints.size - 1
+  length_through(waypoints[..last]) + euclidean(waypoints[last - 1], waypoints[last])
+}
+
+// A path's length is that of the lines through its waypoints.
+pub proof fn is_measured_by_waypoints(segments: [Segment], waypoints: [List<F64>]) {
+  require waypoints.size == segments.size + 1
+  require every index, segment in segments {
+    identical(waypoints[index], segment.start().angles)
+      and identical(waypoints[index + 1], segment.end().angles)
+  }
+
+  claim identical(length_of(segments), length_through(waypoints))
+  decreases segments.size
+
+  if segments.size > 0 {
+    is_measured_by_waypoints(segments[..segments.size - 1], waypoints[..segments.size])
+  }
+}
+
+pub spec fn length_of(segments: [Segment]) -> F64 {
+  last = segments.last() else return 0.0
+  length_of(segments[..segments.size - 1]) + euclidean(last.start().angles, last.end().angles)
 }
 
 pub spec fn Path.has(self, place: Place) -> Bool {
@@ -113,6 +142,8 @@ pub fn Path.length_to(self, place: Place) -> F64 {
 }
 
 fn total_length(segments: [Segment]) -> F64 {
+  claim identical(result, length_of(segments))
+
   var length = 0.0
   for segment in segments { length += segment.length() }
 
