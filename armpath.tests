@@ -298,6 +298,20 @@ test "a scene that moves during planning is reported" {
   }) fails :bounds_broken(_)
 }
 
+test "one impossible answer ends the plan, whichever it is, even after a path has been found" {
+  options = Options { ..usual, shortcut_attempts: 5 }
+  honest = around_pillar([1.0, 5.0], [9.0, 5.0], options)
+  expect honest.length < honest.length_before_shortening
+
+  for wrong in 1..=honest.effort.queries {
+    var asked = 0
+    expect plan(square, [1.0, 5.0], [9.0, 5.0], options, pose => {
+      asked += 1
+      if asked == wrong { 30.0 } else { pillar.clearance(pose) }
+    }) fails :bounds_broken(_)
+  }
+}
+
 test "the same scene can be planned in very small or very large units" {
   scale = each(1e-30, 1e-3, 1e10)
   scaled = Joint { low: 0.0, high: 10.0 * scale, rate: 1.0 }

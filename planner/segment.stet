@@ -55,7 +55,19 @@ pub proof fn nothing_is_missed(segment: Segment, arm: Arm, tick: Int) {
 
 spec fn are_sound(probes: [Probe], arm: Arm, from: List<F64>, to: List<F64>) -> Bool {
   (every probe in probes { probe.is_sound(arm, from, to) })
-    and every index in 1..probes.size { probes[index - 1].tick < probes[index].tick }
+    and every index in 1..probes.size { probes[index].follows(probes[index - 1], arm) }
+}
+
+spec fn Probe.follows(self, left: Probe, arm: Arm) -> Bool {
+  left.tick < @tick and not contradict(arm, left.reading, @reading)
+}
+
+// The two answers differ by more than the rates and the simulator's accuracy can explain.
+spec fn contradict(arm: Arm, first: Reading, second: Reading) -> Bool {
+  opaque
+
+  (max(first.clearance, 0.0) - max(second.clearance, 0.0)).abs()
+    > allowed_change(arm.joints, first.angles, second.angles) + arm.noise
 }
 
 // The answer is for the pose at the probe's tick, and has enough to spare for the probe's reach.
@@ -127,6 +139,8 @@ pub fn check(
   claim if succeeds and result is not none {
     budget.effort.unanswered == old budget.effort.unanswered
   }
+
+  claim if contradict(arm, from, to) { fails }
 
   expect_within_bounds(arm, from, to)
   line = Line {
@@ -205,7 +219,7 @@ fn Line.split_gaps(
     }
 
     invariant every probe in finer { probe.is_sound(arm, @from, @to) }
-    invariant every index in 1..finer.size { finer[index - 1].tick < finer[index].tick }
+    invariant every index in 1..finer.size { finer[index].follows(finer[index - 1], arm) }
     invariant budget.effort.unanswered == old budget.effort.unanswered
 
     if finer.last() is some(left) and not meet(left, right) {
@@ -232,9 +246,16 @@ fn Line.probe_gap(
   claim before Budget.ask(_, angles, _) { is_within(arm.joints, angles) }
   claim if succeeds and result is some(middle) {
     middle.is_sound(arm, @from, @to)
-      and left.tick < middle.tick < right.tick
+      and middle.follows(left, arm)
+      and right.follows(middle, arm)
       and budget.effort.unanswered == old budget.effort.unanswered
   }
+
+  // Even an answer that blocks the move is compared with those on both sides of it.
+  claim fails
+    == any Budget.ask returned some(answer) {
+      contradict(arm, left.reading, answer) or contradict(arm, answer, right.reading)
+    }
 
   tick = (left.tick + left.reach + right.tick - right.reach) / 2
   if tick == left.tick { return none }
@@ -273,6 +294,7 @@ fn ticks_for(amount: F64, total: F64) -> Tick {
 // Any collision counts as a clearance of 0, since many simulators just answer -1 for one.
 fn expect_within_bounds(arm: Arm, first: Reading, second: Reading) {
   proved require first.angles.size == arm.joints.size, second.angles.size == arm.joints.size
+  claim fails == contradict(arm, first, second)
 
   difference = (max(first.clearance, 0.0) - max(second.clearance, 0.0)).abs()
   if difference > arm.greatest_change(first.angles, second.angles) + arm.noise {

@@ -76,6 +76,48 @@ test "answers that change faster than the rate are reported" {
   expect is_clear(0.0, angles => if angles[0] == 0.5 { 0.7 } else { 0.1 }) fails :bounds_broken(_)
 }
 
+// The ends reach 0.1 and 0.3 along the move, so the next query is near 0.4, or 0.6 if they're
+// swapped.
+test "an answer that contradicts just one of its neighbors is reported with that one" {
+  low_end = each(0.0, 1.0)
+  _ = is_clear(0.0, angles => {
+    if angles[0] == low_end { 0.1 } else if angles[0] == 1.0 - low_end { 0.3 } else { 0.6 }
+  }) catch Problem.bounds_broken(found) {
+    ends = [
+      (found.first_angles[0], found.first_clearance),
+      (found.second_angles[0], found.second_clearance),
+    ]
+
+    expect ends.has((low_end, 0.1))
+    expect ends.any(((angle, clearance)) => {
+      clearance == 0.6 and (angle - low_end).abs().is_near(0.4, 1e-6)
+    })
+
+    return
+  }
+
+  panic("it wasn't reported")
+}
+
+test "so is a collision that one of its neighbors rules out" {
+  // The margin leaves a gap next to the high end, too near it for the clearance to fall to 0.
+  high_end = each(0.0, 1.0)
+  expect is_clear(0.29, angles => {
+    if angles[0] == high_end { 0.8 } else if angles[0] == 1.0 - high_end { 0.3 } else { -1.0 }
+  }) fails :bounds_broken(_)
+}
+
+test "two answers may each be off by the accuracy, and no more" {
+  arm = Arm.new([Joint { low: 0.0, high: 1.0, rate: 1.0 }], 0.0, 0.125)
+  var budget = Budget.new(3, 0)
+  near = budget.ask([0.0], _ => 1.0) else panic("unanswered")
+  just_possible = budget.ask([0.5], _ => 1.75) else panic("unanswered")
+  impossible = budget.ask([0.5], _ => 1.750001) else panic("unanswered")
+  expect expect_within_bounds(arm, near, just_possible) succeeds
+  expect expect_within_bounds(arm, near, impossible) fails :bounds_broken(_)
+  expect expect_within_bounds(arm, impossible, near) fails :bounds_broken(_)
+}
+
 test "a simulator may answer -1 for any collision" {
   expect not is_clear(0.0, angles => {
     clearance = (angles[0] - 0.5).abs() - 0.1
