@@ -330,6 +330,16 @@ test "the same scene can be planned in very small or very large units" {
   }
 }
 
+test "rounding isn't taken for a contradiction when the angles are huge" (seed: u64) {
+  // Near 1e11 the angles are 1.5e-5 apart, and this simulator rounds as coarsely as they do.
+  far = Joint { low: 1e11, high: 1e11 + 1e4, rate: 0.3 }
+  options = Options { accuracy: 0.0, seed, max_queries: 200 }
+  wall = 0.3 * far.low + 1234.5
+  expect plan([far], [far.low], [far.high], options, pose => {
+    (0.3 * pose[0] - wall).abs()
+  }) fails :not_found(_)
+}
+
 test "any numbers give a failure or a path within the limits" (
   a: F64,
   b: F64,

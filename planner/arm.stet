@@ -64,10 +64,36 @@ spec fn squares_of_first(count: Int, from: [F64], to: [F64]) -> F64 {
   squares_of_first(count - 1, from, to) + turn * turn
 }
 
+// The sum, over the first joints, of each one's rate times its largest angle.
+pub spec fn sweep_of_first(count: Int, joints: [Joint]) -> F64 {
+  if not 1 <= count <= joints.size { return 0.0 }
+
+  joint = joints[count - 1]
+  sweep_of_first(count - 1, joints) + joint.rate * max(joint.low.abs(), joint.high.abs())
+}
+
+// What's set aside for rounding, as NOTES.md gives it.
+pub spec fn rounding_allowance(joints: [Joint], margin: F64, accuracy: F64) -> F64 {
+  1e-9 * (margin + accuracy + sweep_of_first(joints.size, joints))
+}
+
+pub spec fn are_usable(joints: [Joint]) -> Bool {
+  joints.size >= 1 and every joint in joints {
+    -1e12 <= joint.low <= joint.high <= 1e12 and 0.0 <= joint.rate <= 1e12
+  }
+}
+
 // `margin` is the clearance to keep, and `accuracy` is how far off the simulator's answers may be.
 pub fn Arm.new(joints: [Joint], margin: F64, accuracy: F64) -> Arm {
   claim if succeeds {
     identical(result.joints, joints) and result.needed >= margin + accuracy
+  }
+
+  claim succeeds == (are_usable(joints) and 0.0 <= margin <= 1e12 and 0.0 <= accuracy <= 1e12)
+
+  spec doubt = accuracy + rounding_allowance(joints, margin, accuracy)
+  claim if succeeds {
+    identical(result.needed, margin + doubt) and identical(result.noise, 2.0 * doubt)
   }
 
   if joints.is_empty() { fail Problem.no_joints }

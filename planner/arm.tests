@@ -24,6 +24,14 @@ test "an answer has to beat the margin by the accuracy, and a little more for ro
   expect 0.25 < arm.noise < 0.25000001
 }
 
+test "the allowance for rounding grows with each joint's rate and its largest angle" {
+  far = Joint { low: -4e6, high: 1e6, rate: 500.0 }
+  expect Arm.new([far], 0.0, 0.0).needed.is_near(2.0, 1e-12)
+  expect Arm.new([Joint { ..far, low: -1e6, high: 4e6 }], 0.0, 0.0).needed.is_near(2.0, 1e-12)
+  expect Arm.new([far; 20], 0.0, 0.0).needed.is_near(40.0, 1e-12)
+  expect Arm.new([far; 20], 0.0, 0.0).noise.is_near(80.0, 1e-12)
+}
+
 test "a pose may be on a limit but not past it" {
   arm = Arm.new([shoulder, elbow], 0.0, 0.0)
   expect arm.joint_past_limit([-1.0, 4.0]) is none
