@@ -9,7 +9,9 @@ import random
 import ./planner/arm { Arm, is_within }
 import ./planner/path { Path, is_measured_by_waypoints, leads, length_of, length_through }
 import ./planner/problem
+import ./planner/rounding { are_ordinary }
 import ./planner/search
+import ./planner/segment { shown_clear_keeps_margin }
 import ./planner/shorten { shorten }
 import ./planner/simulator { Budget, Reading, Simulator }
 
@@ -104,6 +106,15 @@ export fn plan(
     }
   }
 
+  // So if the rates and the accuracy are right, the arm keeps the margin at every pose on the way.
+  claim if succeeds and are_ordinary(joints) {
+    any describe(path, _, _) returned _ {
+      result.describes(path) and every segment in path.segments {
+        segment.keeps_margin(joints, options.margin, options.accuracy)
+      }
+    }
+  }
+
   robot = Arm.new(joints, options.margin, options.accuracy)
   if options.max_queries < 2
       or options.max_queries_per_segment < 0
@@ -121,6 +132,15 @@ export fn plan(
     else fail Problem.not_found(budget.effort)
   length_before_shortening = found.length()
   shorten(robot, edit found, options.shortcut_attempts, edit rng, edit budget, simulator)
+
+  prove every segment in found.segments {
+    if are_ordinary(joints) {
+      segment.keeps_margin(joints, options.margin, options.accuracy)
+    }
+  } by {
+    shown_clear_keeps_margin(segment, robot, options.margin, options.accuracy)
+  }
+
   describe(found, length_before_shortening, budget.effort)
 }
 

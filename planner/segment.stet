@@ -3,8 +3,17 @@
 // An answer with clearance to spare also vouches for the poses around it, as far as the joints'
 // rates couldn't use that spare up. A move is clear once those stretches leave no gap.
 
-import ./arm { Arm, allowed_change, angle_between, distance, is_within, pose_between }
+part segment/margin
+
+import ./arm {
+  Arm, Joint, allowed_change, angle_between, distance, is_within, pose_between, rounding_allowance,
+  sweep_of_first,
+}
 import ./problem { Contradiction, Problem }
+import ./rounding {
+  Mark, are_ordinary, between_is_on_line, change_is_in_proportion, ends_are_on_line, is_near,
+  is_on_line,
+}
 import ./simulator { Budget, Reading, Simulator }
 
 // Positions on a line are whole ticks, so that rounding can't hide a gap between two stretches.
@@ -78,8 +87,8 @@ spec fn Probe.is_sound(self, arm: Arm, from: List<F64>, to: List<F64>) -> Bool {
     is_within(arm.joints, @reading.angles) and from.size == arm.joints.size
   }
 
-  from.size == arm.joints.size
-    and to.size == arm.joints.size
+  is_within(arm.joints, from)
+    and is_within(arm.joints, to)
     and is_within(arm.joints, @reading.angles)
     and is_at(@reading.angles, from, to, @tick)
     and @reading.clearance > arm.needed
@@ -283,7 +292,7 @@ fn Line.probe(self, arm: Arm, tick: Tick, take reading: Reading) -> Probe? {
 // Returns how many whole ticks `amount` lasts for, if all of them together use up `total`.
 fn ticks_for(amount: F64, total: F64) -> Tick {
   // Apart from rounding, those ticks use up no more than the amount.
-  claim if 0.0 <= amount <= 1e30 and 1e-20 <= total <= 1e30 {
+  claim if 0.0 <= amount <= 1e30 and 1e-30 <= total <= 1e30 {
     total * (F64(result) / F64(ticks)) <= amount * (1.0 + 1e-12) + 1e-30
   }
 
