@@ -84,6 +84,9 @@ export fn plan(
   // Nor is any pose that the simulator is asked about.
   claim before Budget.ask(_, angles, _) { is_within(joints, angles) }
 
+  // The queries stay within the budget.
+  claim if succeeds { result.effort.queries <= options.max_queries }
+
   // The length is that of the straight lines through the waypoints.
   claim if succeeds { identical(result.length, length_through(result.waypoints)) }
 

@@ -104,6 +104,21 @@ test "the budget has to cover both ends" {
   expect around_pillar(fine, fine, Options { shortcut_attempts: -1 }) fails :bad_budget
 }
 
+test "the simulator is never asked more than max_queries times, wherever they run out" {
+  options = Options { ..usual, shortcut_attempts: 5 }
+  for max_queries in 2..=around_pillar([1.0, 5.0], [9.0, 5.0], options).effort.queries {
+    var asked = 0
+    effort = plan(square, [1.0, 5.0], [9.0, 5.0], Options { ..options, max_queries }, pose => {
+      asked += 1
+      pillar.clearance(pose)
+    }).effort catch Problem.not_found(spent) {
+      spent
+    }
+
+    expect asked <= max_queries and effort == Effort { queries: asked, unanswered: 0 }
+  }
+}
+
 test "a wall across the whole square leaves no path" {
   expect plan(
     square,

@@ -8,12 +8,13 @@ pub type Simulator = fn([F64]) -> F64?
 
 pub type Reading { pub readonly angles: List<F64>, pub readonly clearance: F64 }
 
-// Counts the queries of one plan, and stops them when they're used up.
-pub type Budget {
+// Counts the queries of one plan, and stops them when they're used up. A copy would lose count.
+pub unique type Budget {
   pub readonly max_queries: Int,
   pub readonly max_queries_per_segment: Int,
   pub readonly effort: Effort = Effort { queries: 0, unanswered: 0 },
 }
+  claim @effort.unanswered <= @effort.queries <= max(@max_queries, 0)
 
 pub fn Budget.new(max_queries: Int, max_queries_per_segment: Int) -> Budget {
   Budget { max_queries, max_queries_per_segment }
@@ -26,6 +27,7 @@ pub fn Budget.is_spent(self) -> Bool { @effort.queries >= @max_queries }
 pub fn Budget.ask(edit self, take angles: List<F64>, simulator: Simulator) -> Reading? {
   // A reading is only ever a finite answer to one query about these very angles.
   claim query.calls.size <= 1
+  claim before query(asked, _) { identical(asked, angles) }
   claim if result is some(reading) {
     identical(reading.angles, angles)
       and reading.clearance.is_finite()
@@ -33,6 +35,10 @@ pub fn Budget.ask(edit self, take angles: List<F64>, simulator: Simulator) -> Re
         identical(asked, angles) and identical(answer, reading.clearance)
       }
   }
+
+  // There's one query unless the budget is spent, and it's counted.
+  claim query.calls.size == if old @effort.queries < @max_queries { 1 } else { 0 }
+  claim @effort.queries == old @effort.queries + query.calls.size
 
   // Every query that gives no reading is counted as unanswered, and no other is.
   claim @effort.unanswered
