@@ -1,0 +1,49 @@
+import ./arm { Joint }
+import ./problem { Problem }
+import ./segment { Segment }
+
+// Returns the waypoints that are left after `change` has edited the path through these ones. The
+// joints slide a point around a pillar at (5, 5).
+fn waypoints_after(
+  waypoints: [List<F64>],
+  change: fn(Arm, edit Path, edit Budget) fails Problem,
+) -> List<List<F64>> {
+  arm = Arm.new([Joint { low: 0.0, high: 10.0, rate: 1.0 }; 2], 0.1, 0.0)
+  var budget = Budget.new(10_000, 1000), segments = List<Segment>()
+  for index in 1..waypoints.size {
+    from = budget.ask(waypoints[index - 1], pillar) else panic("unanswered")
+    to = budget.ask(waypoints[index], pillar) else panic("unanswered")
+    segments.push(check(arm, from, to, arm.step, edit budget, pillar) else panic("blocked"))
+  }
+
+  var path = Path.of(segments)
+  change(arm, edit path, edit budget)
+  path.waypoints()
+}
+
+fn pillar(pose: [F64]) -> F64? { (pose[0] - 5.0).hypot(pose[1] - 5.0) - 2.0 }
+
+test "a bend that's too slight for a random shortcut is still dropped" (seed: u64) {
+  bent: List<List<F64>> = [[1.0, 1.0], [3.0, 1.01], [5.0, 0.99], [7.0, 1.01], [9.0, 1.0]]
+  var rng = random.new(seed)
+  attempts = each(1, 50)
+  expect waypoints_after(bent, (arm, edit path, edit budget) => {
+    shorten(arm, edit path, attempts, edit rng, edit budget, pillar)
+  }) == [[1.0, 1.0], [9.0, 1.0]]
+}
+
+test "a waypoint that's needed is kept, and those on each side of it are dropped" {
+  around: List<List<F64>> = [[1.0, 5.0], [2.0, 7.0], [5.0, 8.0], [8.0, 7.0], [9.0, 5.0]]
+  expect waypoints_after(around, (arm, edit path, edit budget) => {
+    drop_waypoints(arm, edit path, edit budget, pillar)
+  }) == [[1.0, 5.0], [5.0, 8.0], [9.0, 5.0]]
+}
+
+test "a shortcut that saves nothing isn't taken, whatever the estimate says" {
+  straight: List<List<F64>> = [[1.0, 1.0], [5.0, 1.0], [9.0, 1.0]]
+  expect waypoints_after(straight, (arm, edit path, edit budget) => {
+    from = Place { segment: 0, probe: 0 }
+    to = Place { segment: 1, probe: path.segments[1].probes.size - 1 }
+    expect not try_shortcut(arm, edit path, from, to, -1.0, edit budget, pillar)
+  }) == straight
+}
