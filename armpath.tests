@@ -96,6 +96,37 @@ test "a start or a goal that can't be used is named, with the reason" {
   }) fails :bad_goal(:unanswered)
 }
 
+test "the defaults are those in the README" {
+  expect default_options() == Options {
+    margin: 0.0,
+    accuracy: 1e-6,
+    seed: 0,
+    max_queries: 1_000_000,
+    max_queries_per_segment: 2000,
+    shortcut_attempts: 300,
+  }
+}
+
+test "by default, an answer that could be a simulator's error doesn't show a pose clear" {
+  fine = [1.0, 1.0]
+  expect plan(square, fine, fine, default_options(), _ => 1e-6) fails :bad_start(:too_close(_))
+  expect plan(square, fine, fine, default_options(), _ => 1.1e-6) succeeds
+}
+
+test "the true clearance keeps the margin when the answers are off by the accuracy" (seed: u64) {
+  var rng = random.new(seed)
+  share_too_high = each(0.5, 1.0)
+  options = Options { ..usual, seed, accuracy: 0.05, shortcut_attempts: 100 }
+  found = plan(square, [1.0, 5.0], [9.0, 5.0], options, pose => {
+    pillar.clearance(pose) + if rng.chance(share_too_high) { 0.05 } else { -0.05 }
+  })
+
+  for index in 1..found.waypoints.size {
+    (from, to) = (found.waypoints[index - 1], found.waypoints[index])
+    expect pillar.least_clearance(from, to) >= usual.margin
+  }
+}
+
 test "the budget has to cover both ends" {
   fine = [1.0, 1.0]
   expect around_pillar(fine, fine, Options { max_queries: 2, max_queries_per_segment: 0 }) succeeds
@@ -377,4 +408,23 @@ test "any numbers give a failure or a path within the limits" (
 test explain {
   :bad_goal(:past_limit(3))   => "the goal is outside the limits of joint 3"
   :bad_start(:too_close(0.5)) => "the start has a clearance of 0.5, too little to keep the margin"
+  :bad_start(:wrong_size)     => "the start doesn't have one angle for each joint"
+  :bad_joint(2)               => "joint 2 needs -1e12 <= low <= high <= 1e12, and a rate from 0 to 1e12"
+  :bad_margin                 => "the margin has to be from 0 to 1e12"
+  :bad_accuracy               => "the accuracy has to be from 0 to 1e12"
+}
+
+test "a failure's message gives its numbers in the right places" {
+  expect explain(:not_found(Effort { queries: 50, unanswered: 7 }))
+    == "no path was found in 50 queries (max_queries), of which 7 got no answer"
+
+  found = Contradiction {
+    first_angles: [0.5],
+    first_clearance: 3.0,
+    second_angles: [1.0],
+    second_clearance: 9.0,
+  }
+
+  expect explain(:bounds_broken(found))
+    == "the clearance is 3 at [0.5] and 9 at [1], which the rates don't allow"
 }

@@ -71,6 +71,13 @@ test "a move that would take too many queries is blocked" {
   expect overall.effort.queries == 15
 }
 
+test "a gap that's too small to split is blocked, without using up the queries" {
+  // The first end has too little to spare for one tick, and no probe next to it reaches it.
+  var budget = Budget.new(1000, 1000)
+  expect sweep(0.0, edit budget, angles => 1e-9 + 1e-15 + 0.25 * angles[0]) is none
+  expect 40 < budget.effort.queries < 200
+}
+
 test "answers that change faster than the rate are reported" {
   expect is_clear(0.0, angles => 0.1 + 1.5 * angles[0]) fails :bounds_broken(_)
   expect is_clear(0.0, angles => if angles[0] == 0.5 { 0.7 } else { 0.1 }) fails :bounds_broken(_)
