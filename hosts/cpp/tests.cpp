@@ -1,4 +1,5 @@
 // Tests the built library from C++.
+#include <algorithm>
 #include <cmath>
 #include <cstdio>
 #include <cstdlib>
@@ -51,6 +52,13 @@ void a_plan_arrives_whole() {
   CHECK(plan.effort.queries == asked && plan.effort.unanswered == 0);
 }
 
+void options_begin_with_the_defaults() {
+  const Options options;
+  CHECK(options.margin == 0 && options.accuracy == 1e-6 && options.seed == 0);
+  CHECK(options.max_queries == 1000000 && options.max_queries_per_segment == 2000);
+  CHECK(options.shortcut_attempts == 300);
+}
+
 void bad_requests_throw() {
   const auto past_limit = error_from([] { armpath::plan(square, {1, 2}, {9, 11}, {}, pillar); });
   CHECK(past_limit.kind == armpath_Problem_bad_goal);
@@ -71,6 +79,38 @@ void silence_and_exceptions_are_unanswered() {
   CHECK(error_from([&] { armpath::plan(square, {1, 2}, {9, 2}, {}, silent); }).what() == expected);
   CHECK(error_from([&] { armpath::plan(square, {1, 2}, {9, 2}, {}, throwing); }).what() == expected);
 }
+
+// Each kind of silence has to block just the same queries, so the plans are the same too.
+void every_kind_of_silence_gives_the_same_plan() {
+  const auto plan_with = [](auto silence) {
+    return armpath::plan(square, {1, 5}, {9, 5}, {}, [&](const Pose &pose) -> std::optional<double> {
+      if (pillar(pose) < 0.5) return silence();
+      return 0.1;
+    });
+  };
+
+  const Plan expected = plan_with([] { return std::nullopt; });
+  CHECK(expected.waypoints.size() > 2 && expected.effort.unanswered > 0);
+  for (const Plan &plan : {plan_with([] { return NAN; }), plan_with([] { return INFINITY; }),
+                           plan_with([]() -> double { throw 7; })}) {
+    CHECK(plan.waypoints == expected.waypoints);
+    CHECK(plan.effort.unanswered == expected.effort.unanswered);
+  }
+}
+
+double length_of(const std::vector<Pose> &waypoints) {
+  long double length = 0;
+  for (size_t i = 1; i < waypoints.size(); i++) {
+    long double segment = 0;
+    for (size_t j = 0; j < waypoints[i].size(); j++) {
+      segment = std::hypot(segment, static_cast<long double>(waypoints[i][j]) - waypoints[i - 1][j]);
+    }
+    length += segment;
+  }
+  return length;
+}
+
+bool is_near(double a, double b) { return std::abs(a - b) <= 1e-12 * b; }
 
 struct Answer {
   Pose angles;
@@ -144,6 +184,7 @@ Plan plan_and_check(uint64_t seed, double share_dropped) {
   CHECK(plan.waypoints.size() > 2);
   CHECK(plan.waypoints.front() == theatre::parked && plan.waypoints.back() == theatre::setup);
   CHECK(plan.length < plan.length_before_shortening);
+  CHECK(is_near(plan.length, length_of(plan.waypoints)));
   CHECK(plan.effort.unanswered == dropped);
   CHECK(plan.effort.queries == dropped + static_cast<int64_t>(answers.size()));
   CHECK(plan.tightest.clearance == theatre::clearance(plan.tightest.angles));
@@ -171,6 +212,87 @@ void theatre_paths_keep_every_rule() {
   }
 }
 
+// The rates are all that keeps the demo's arm off the equipment between answers.
+void the_theatre_keeps_to_its_rates() {
+  const std::vector<Joint> joints = theatre::joints();
+  std::mt19937_64 random(0);
+  for (int trial = 0; trial < 5000; trial++) {
+    Pose pose;
+    for (const Joint &joint : joints) {
+      pose.push_back(std::uniform_real_distribution<>(joint.low, joint.high)(random));
+    }
+    for (size_t j = 0; j < joints.size(); j++) {
+      Pose turned = pose;
+      turned[j] += 0.01;
+      const double change = std::abs(theatre::clearance(turned) - theatre::clearance(pose));
+      CHECK(change <= joints[j].rate * 0.01 + 1e-9);
+    }
+  }
+}
+
+// A ball in the middle of a twelve-joint arm's range. Each joint has a different rate.
+struct Ball {
+  static double rate(size_t joint) { return 1 + 0.1 * joint; }
+
+  double operator()(const Pose &pose) {
+    double distance = 0;
+    for (size_t j = 0; j < pose.size(); j++) distance = std::hypot(distance, rate(j) * pose[j]);
+    answers.push_back({pose, distance - 1});
+    return distance - 1;
+  }
+
+  std::vector<Answer> answers;
+};
+
+// This asks the C interface too, and expects the header to change nothing on the way in or out.
+void a_long_arm_gets_just_what_the_library_planned() {
+  std::vector<Joint> joints;
+  for (size_t j = 0; j < 12; j++) joints.push_back({-2, 3, Ball::rate(j)});
+  Pose start(12, 0.0), goal(12, 0.0);
+  start.back() = -1.1;
+  goal.back() = 1.3;
+
+  Options options;
+  options.margin = 0.05;
+  options.accuracy = 0.01;
+  options.seed = 0xfedcba9876543210;
+  options.max_queries = 50000;
+  options.max_queries_per_segment = 10;
+  options.shortcut_attempts = 40;
+
+  Ball ball, other_ball;
+  const Plan plan = armpath::plan(joints, start, goal, options, ball);
+  CHECK(plan.waypoints.size() > 2 && plan.waypoints.front() == start);
+  CHECK(plan.waypoints.back() == goal && is_near(plan.length, length_of(plan.waypoints)));
+  for (size_t i = 0; i + 1 < plan.waypoints.size(); i++) {
+    audit(joints, plan.waypoints[i], plan.waypoints[i + 1], ball.answers, options);
+  }
+
+  const auto ask = [](void *context, armpath_F64Slice angles) -> armpath_F64OrNone {
+    return {true, (*static_cast<Ball *>(context))(Pose(angles.data, angles.data + angles.size))};
+  };
+  armpath_PlanOrProblem result = armpath_plan({joints.data(), 12}, {start.data(), 12},
+                                              {goal.data(), 12}, &options, ask, &other_ball);
+  CHECK(result.kind == armpath_PlanOrProblem_ok);
+
+  const armpath_Plan &raw = result.ok;
+  const auto is_same = [](const Pose &pose, const armpath_F64List &list) {
+    return std::equal(pose.begin(), pose.end(), list.data, list.data + list.size);
+  };
+  CHECK(std::equal(plan.waypoints.begin(), plan.waypoints.end(), raw.waypoints.data,
+                   raw.waypoints.data + raw.waypoints.size, is_same));
+  CHECK(plan.tightest.segment == static_cast<size_t>(raw.tightest.segment));
+  CHECK(is_same(plan.tightest.angles, raw.tightest.angles));
+  CHECK(plan.tightest.clearance == raw.tightest.clearance && plan.length == raw.length);
+  CHECK(plan.length_before_shortening == raw.length_before_shortening);
+  CHECK(plan.effort.queries == raw.effort.queries && plan.effort.unanswered == 0);
+  armpath_drop_Plan(&result.ok);
+
+  options.shortcut_attempts = 0;
+  const Plan unshortened = armpath::plan(joints, start, goal, options, ball);
+  CHECK(is_near(plan.length_before_shortening, length_of(unshortened.waypoints)));
+}
+
 void an_impossible_move_ends_when_the_default_budget_is_spent() {
   int64_t asked = 0;
   const auto walled = [&](const Pose &pose) {
@@ -196,9 +318,13 @@ void threads_can_plan_at_the_same_time() {
 
 int main() {
   a_plan_arrives_whole();
+  options_begin_with_the_defaults();
   bad_requests_throw();
   silence_and_exceptions_are_unanswered();
+  every_kind_of_silence_gives_the_same_plan();
   theatre_paths_keep_every_rule();
+  the_theatre_keeps_to_its_rates();
+  a_long_arm_gets_just_what_the_library_planned();
   an_impossible_move_ends_when_the_default_budget_is_spent();
   threads_can_plan_at_the_same_time();
   std::puts("The C++ tests passed.");
