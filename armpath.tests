@@ -69,6 +69,19 @@ test "a clear straight line is the path" {
   expect found.tightest == Spot { segment: 0, angles: [5.0, 2.0], clearance: 1.0 }
 }
 
+test "a clear straight line is a long arm's path too, with no shortening" {
+  (start, goal) = (List.filled(12, 1.0), List.filled(12, 9.0))
+  found = plan([slide; 12], start, goal, Options { shortcut_attempts: 0 }, _ => 5.0)
+  expect found.waypoints == [start, goal]
+}
+
+test "a segment may take exactly max_queries_per_segment queries, besides its ends" {
+  // Each answer vouches for 0.1 each way, and halving 8 down to that takes 63 queries.
+  options = Options { max_queries_per_segment: each(62, 63), shortcut_attempts: 0 }
+  found = plan([slide], [1.0], [9.0], options, _ => 0.1)
+  expect (found.waypoints.size == 2) == (options.max_queries_per_segment == 63)
+}
+
 test "an arm that's already at its goal gets a path with no length" {
   found = around_pillar([1.0, 2.0], [1.0, 2.0])
   expect found.waypoints == [[1.0, 2.0], [1.0, 2.0]] and found.length == 0.0
@@ -183,6 +196,20 @@ test "nor can all of them together, when each uses the whole of its rate" (posit
   }) fails :not_found(_)
 }
 
+test "a wall of silence leaves no path, and the failure counts the queries that it swallowed" {
+  var silent = 0
+  effort = plan(square, [1.0, 1.0], [9.0, 1.0], Options { ..usual, max_queries: 2000 }, pose => {
+    if (pose[0] - 5.0).abs() > 0.5 { return 0.3 }
+    silent += 1
+    none
+  }).effort catch Problem.not_found(spent) {
+    expect silent > 0 and spent == Effort { queries: 2000, unanswered: silent }
+    return
+  }
+
+  panic("it got through, with {effort}")
+}
+
 test "a path among scattered discs keeps every rule" (seed: u64) {
   // One disc in each cell of a grid can't close the way, and the middle one blocks the diagonal.
   var rng = random.new(seed), discs: List<Disc> = [Disc { x: 5.0, y: 5.0, radius: 0.7 }]
@@ -277,7 +304,9 @@ test "a locked joint stays where it is" {
 test "the seed alone decides the path" {
   first = around_pillar([1.0, 5.0], [9.0, 5.0])
   expect around_pillar([1.0, 5.0], [9.0, 5.0]) == first
-  expect around_pillar([1.0, 5.0], [9.0, 5.0], Options { ..usual, seed: 1 }) != first
+  for seed in [u64(1), u64(1) << 32, u64(1) << 63] {
+    expect around_pillar([1.0, 5.0], [9.0, 5.0], Options { ..usual, seed }) != first
+  }
 }
 
 // Returns a path's length round the pillar, as a multiple of the shortest that there is.
@@ -309,6 +338,16 @@ test "the length before shortening is that of the trees' own path" (seed: u64) {
   shortcut_attempts = each(1, 10)
   found = around_pillar([1.0, 5.0], [9.0, 5.0], Options { ..usual, seed, shortcut_attempts })
   expect found.length_before_shortening == raw.length and found.length <= raw.length
+}
+
+test "more shortcut attempts take more queries, and leave a shorter path" {
+  plans = [3, 30, 3000].map(shortcut_attempts => {
+    around_pillar([1.0, 5.0], [9.0, 5.0], Options { margin: usual.margin, shortcut_attempts })
+  })
+
+  expect plans[0].length > plans[1].length > plans[2].length
+  by_default = around_pillar([1.0, 5.0], [9.0, 5.0], Options { margin: usual.margin })
+  expect plans[1].effort.queries < by_default.effort.queries < plans[2].effort.queries
 }
 
 test "the path stays safe if the queries run out while it's being shortened" (extra: u8) {

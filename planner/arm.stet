@@ -121,6 +121,9 @@ pub fn Arm.is_clear(self, clearance: F64) -> Bool { clearance > @needed }
 pub fn Arm.joint_past_limit(self, pose: [F64]) -> Int? {
   require pose.size == @joints.size
   claim (result is none) == is_within(@joints, pose)
+  claim if result is some(past) {
+    0 <= past < @joints.size and not @joints[past].low <= pose[past] <= @joints[past].high
+  }
 
   for index, joint in @joints {
     if not joint.low <= pose[index] <= joint.high { return index }

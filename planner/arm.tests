@@ -73,3 +73,13 @@ test "random poses are within the limits" (seed: u64) {
   var rng = random.new(seed)
   expect arm.joint_past_limit(arm.random_pose(edit rng)) is none
 }
+
+test "random poses reach both ends of each joint's range" {
+  arm = Arm.new([shoulder, elbow], 0.0, 0.0)
+  var rng = random.new(0)
+  poses = List.filled_by(1000, _ => arm.random_pose(edit rng))
+  for index, joint in arm.joints {
+    expect poses.any(pose => pose[index] < joint.low + 0.05)
+    expect poses.any(pose => pose[index] > joint.high - 0.05)
+  }
+}

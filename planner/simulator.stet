@@ -56,4 +56,8 @@ pub fn Budget.ask(edit self, take angles: List<F64>, simulator: Simulator) -> Re
 }
 
 // A claim can't name the calls of a callback, so they all go through this.
-pub fn query(angles: [F64], simulator: Simulator) -> F64? { simulator(angles) }
+pub fn query(angles: [F64], simulator: Simulator) -> F64? {
+  claim identical(result, simulator(angles))
+
+  simulator(angles)
+}

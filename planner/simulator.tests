@@ -5,6 +5,16 @@ test "an answer becomes a reading of the pose that was asked about" {
   expect budget.effort == Effort { queries: 1, unanswered: 0 }
 }
 
+test "any pose and any finite answer are passed on as they are" (angles: List<F64>, answer: F64) {
+  var budget = Budget.new(10, 10)
+  reading = budget.ask(angles, asked => {
+    expect asked.map(angle => angle.bits()) == angles.map(angle => angle.bits())
+    answer
+  })
+
+  expect reading?.clearance == if answer.is_finite() { some(answer) } else { none }
+}
+
 test "silence, NaN and infinity all count as unanswered" {
   answer: F64? = each(none, some(F64.nan()), some(F64.infinity()), some(-F64.infinity()))
   var budget = Budget.new(10, 10)

@@ -64,6 +64,11 @@ void bad_requests_throw() {
   CHECK(past_limit.kind == armpath_Problem_bad_goal);
   CHECK(std::string(past_limit.what()) == "the goal is outside the limits of joint 1");
 
+  const auto inside = error_from([] { armpath::plan(square, {5, 5}, {9, 2}, {}, pillar); });
+  CHECK(inside.kind == armpath_Problem_bad_start);
+  CHECK(std::string(inside.what()) ==
+        "the start has a clearance of -2, too little to keep the margin");
+
   CHECK(error_from([] { armpath::plan({}, {}, {}, {}, pillar); }).kind ==
         armpath_Problem_no_joints);
 
