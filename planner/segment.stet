@@ -57,6 +57,7 @@ pub proof fn nothing_is_missed(segment: Segment, arm: Arm, tick: Int) {
       and tick + 1 <= probe.tick + probe.reach
   }
 
+  // It's within the reach of one of the two probes that it lies between, since those meet.
   if segment.probes.find_where(probe => probe.tick > tick) is some(index) {
     prove index >= 1 and segment.probes[index - 1].tick <= tick < segment.probes[index].tick
   }

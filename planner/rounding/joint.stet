@@ -53,42 +53,22 @@ proof fn offset_is_small(from: F64, to: F64, at: F64, size: F64) {
   claim (to - from).abs() <= 2.5 * size, ((to - from) * at).abs() <= 3.0 * size
 }
 
-// Two angles differ by as much as their offsets from the same start do.
-proof fn offsets_subtract(first: F64, second: F64, from: F64, offset: F64, other: F64, size: F64) {
-  require fit(first, second, size), from.abs() <= size
-  require offset.abs() <= 3.0 * size, other.abs() <= 3.0 * size
-  require (first - (from + offset)).abs() <= 1e-14 * size
-
-  spec error = (second - (from + other)).abs()
-  claim if error <= 1e-14 * size { (second - first - (other - offset)).abs() <= 4e-14 * size }
-  claim if error <= 1e-12 * size { (second - first - (other - offset)).abs() <= 2e-12 * size }
-}
-
 // A part of a line turns the joint by its share of the line's turn.
 proof fn part_turns(start: Point, end: Point, from: F64, to: F64, size: F64) {
   require start.is_along(from, to, size), end.is_along(from, to, size), start.at <= end.at
   claim (end.angle - start.angle - (to - from) * (end.at - start.at)).abs() <= 6e-14 * size
-
-  spec turn = to - from
-  offset_is_small(from, to, start.at, size)
-  offset_is_small(from, to, end.at, size)
-  offsets_subtract(start.angle, end.angle, from, turn * start.at, turn * end.at, size)
-  prove (turn * end.at - turn * start.at - turn * (end.at - start.at)).abs()
-    <= 1e-15 * turn.abs() + 1e-60
 }
 
 proof fn turn_scales(part_turn: F64, turn: F64, span: F64, at: F64, size: F64) {
   require 1e-6 <= size <= 1e9, part_turn.abs() <= 3.0 * size, turn.abs() <= 3.0 * size
   require 0.0 <= span <= 1.0, 0.0 <= at <= 1.0, (part_turn - turn * span).abs() <= 6e-14 * size
-  claim (part_turn * at - turn * (span * at)).abs() <= 1e-13 * size by { cases turn >= 0.0 }
+  claim (part_turn * at - turn * (span * at)).abs() <= 1e-13 * size
 }
 
 proof fn turn_splits(turn: F64, first: F64, further: F64, both: F64, size: F64) {
   require 1e-6 <= size <= 1e9, turn.abs() <= 3.0 * size, (both - (first + further)).abs() <= 2e-14
   require 0.0 <= first <= 1.0, 0.0 <= further <= 1.0, 0.0 <= both <= 1.0
-  claim (turn * both - (turn * first + turn * further)).abs() <= 1e-13 * size by {
-    cases turn >= 0.0
-  }
+  claim (turn * both - (turn * first + turn * further)).abs() <= 1e-13 * size
 }
 
 proof fn offsets_add(
@@ -146,9 +126,6 @@ proof fn turn_is_bounded(asked: Point, other: Point, from: F64, to: F64, apart: 
   claim (other.angle - asked.angle).abs() <= apart * (to - from).abs() + 3e-12 * size
 
   spec turn = to - from
-  offset_is_small(from, to, asked.at, size)
-  offset_is_small(from, to, other.at, size)
-  offsets_subtract(asked.angle, other.angle, from, turn * asked.at, turn * other.at, size)
   prove (turn * other.at - turn * asked.at).abs()
       <= apart * turn.abs() + 1e-14 * turn.abs() + 1e-60 by {
     cases turn >= 0.0

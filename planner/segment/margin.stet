@@ -77,9 +77,6 @@ proof fn pose_is_vouched_for(
   }
 
   spec (first, last) = (segment.probes[0], segment.probes[segment.probes.size - 1])
-  ticks_rise(segment.probes, arm, segment.from, segment.to, segment.probes.size - 1)
-  prove is_near(arm.joints[0], pose[0], segment.start().angles[0], segment.end().angles[0], at)
-  prove 0.0 <= at <= 1.0
   spec position = angle_between(share(first.tick), share(last.tick), at)
   spec tick = tick_below(first.tick, last.tick, at)
   nothing_is_missed(segment, arm, tick)
@@ -92,14 +89,6 @@ proof fn pose_is_vouched_for(
       at,
     })
   }
-}
-
-proof fn ticks_rise(probes: [Probe], arm: Arm, from: List<F64>, to: List<F64>, index: Int) {
-  require are_sound(probes, arm, from, to), 1 <= index < probes.size
-  claim probes[0].tick < probes[index].tick
-  decreases index
-
-  if index > 1 { ticks_rise(probes, arm, from, to, index - 1) }
 }
 
 // The tick that begins the stretch in which a position lies.
@@ -223,5 +212,4 @@ proof fn allowance_is_enough(
   claim margin + accuracy + near + 0.5 * allowance <= clearance + 1e-29
 
   prove 0.0 <= reach * whole <= whole
-  prove near <= reach * whole + 2e-10 * sweep + 1e-34
 }
