@@ -30,6 +30,9 @@
 - A joint doesn't wrap around at a full turn. One whose limits are equal is locked.
 - Any negative answer counts as 0 when answers are compared with the rates, so a simulator may
   answer -1 for every collision.
+- A segment is asked about at least every twentieth of the distance between the two most distant
+  poses, even in open space. So with `max_queries_per_segment` under about 32, a long straight line
+  may count as blocked however clear it is.
 - If the straight line is shown clear, it's the path. There are always at least two waypoints, even
   if the start is the goal.
 - If the queries run out during shortening, the shortest path so far is returned.

@@ -86,22 +86,43 @@ For any request and any answers, when `plan` returns a path:
 - It begins and ends at exactly the requested poses, and every waypoint is within the joint limits.
   So is every pose that the simulator is asked about, even if planning fails.
 - Each segment is covered from end to end, with no gap, by the stretches of answers that were given
-  for poses along it. Each of those answers is above the margin plus the accuracy.
+  for poses along it. Each of those answers is above the margin plus the accuracy, and no two
+  neighbors among them contradict the rates.
+- **The arm keeps the margin at every pose between two waypoints, if your rates and accuracy are
+  right.** That is, for each such pose there's an answer that still leaves the margin once the
+  accuracy is taken off, and all that the rates allow on the way there. Rounding is counted.
 - A check of a segment in which any query goes unanswered never passes.
-- Its computed length is no more than that of the path that the trees found.
-- The tightest spot is one of those answers, and none of them is lower.
+- `length` is the Euclidean length of the lines through the waypoints, over every joint. It's no
+  more than `length_before_shortening`, which is that of the path that the trees found.
+- The tightest spot is one of the answers that cover the path, and none of them is lower.
+- The count of queries that's reported is at most `max_queries`.
 
-No index or conversion in the library can fail either, and only a counter could overflow.
+Limits, rates, a margin and an accuracy are accepted just when they're in range. No index or
+conversion in the library can fail, and only a counter could overflow.
+
+### Where the proofs stop
+
+- Nothing can prove that your rates and accuracy are right. Neighboring answers are checked against
+  them on every call, but answers that are wrong and agree with each other get through.
+- Keeping the margin is proved for up to 1,000 joints, each of whose largest angle is 0, or from
+  1e-6 to 1e9 in size, and to within a clearance of 1e-29. In other units, the covering is still
+  proved, but it's only tested that the allowance for rounding is enough.
+- Lengths are sums in floating point, so "no more than" is about those sums.
+- The claims about queries are about the one function that asks the simulator and counts the query.
+  That nothing goes around it is only tested. That it passes an answer on unchanged is proved for a
+  simulator with no state, and tested for others.
+- The proofs end at the C interface, and would all hold for a planner that never found a path.
 
 ## What's only tested
 
-- The floating-point sums for a path's length and for how much the clearance can change along a
-  line, and that the allowance for rounding is enough. So the last step, from "covered" to "the
-  true clearance keeps the margin", rests on tests and on your rates being right. The tests compare
-  paths with exact geometry, and redo the covering in C++ from a log of the simulator's answers.
-- That a path is found when there is one, and that shortening shortens it well.
-- Refusing bad requests, noticing answers that contradict the rates, and keeping to `max_queries`.
-- The C++ header and the demo.
+- That a path is found when there is one, and that shortening shortens it well. The tests compare
+  paths with exact geometry, for up to 13 joints.
+- That a contradiction ends the whole plan, and names the right poses. One test spoils each query
+  of a plan in turn.
+- The reason that's given for a refusal, refusing a start or a goal that's too close, the defaults,
+  and heeding `seed`, `max_queries_per_segment` and `shortcut_attempts`.
+- The C++ header and the demo. The C++ tests redo the covering from a log of the simulator's
+  answers, measure the lengths again, and compare the header's plan with the C interface's.
 
 ## Where things are
 
@@ -109,5 +130,6 @@ No index or conversion in the library can fail either, and only a counter could 
 |-|-|
 | armpath.stet | `plan`, its options and its result, and the claims about them |
 | planner/ | The check of a segment, the trees and the shortening, each with its tests |
+| planner/segment/, planner/rounding* | The proof that a covered segment keeps the margin. There's no code in them |
 | hosts/cpp/ | armpath.hpp, which is the C++ interface, and the demo and tests that use it |
 | NOTES.md | Open questions about the spec, and the rules |

@@ -17,7 +17,7 @@ pub data Joint {
 const largest = 1e12
 
 // The share of a calculation's largest number that's set aside for rounding. An operation loses at
-// most 2^-53 of it, so this is enough for sums over a million joints.
+// most 2^-53 of it. segment/margin.stet proves that this is enough for a thousand joints.
 const rounding = 1e-9
 
 // A step is this share of the distance between the two most distant poses.
