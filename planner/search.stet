@@ -151,6 +151,9 @@ fn step_toward(arm: Arm, from: [F64], target: [F64]) -> List<F64>? {
   claim if result is some(pose) { is_within(arm.joints, pose) }
 
   remaining = distance(from, target)
+
+  // The step is a proper fraction of the way, so each angle stays between two that are in limits.
+  prove if remaining > arm.step { 0.0 <= arm.step / remaining <= 1.0 }
   if remaining > arm.step { pose_between(from, target, arm.step / remaining) } else { none }
 }
 
