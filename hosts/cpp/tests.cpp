@@ -103,6 +103,16 @@ void every_kind_of_silence_gives_the_same_plan() {
   }
 }
 
+// Many simulators hold a current pose, and move the arm there to answer a query.
+void the_goal_may_be_the_simulators_own_pose() {
+  Pose current = {9, 5};
+  const Plan plan = armpath::plan(square, {1, 5}, current, {}, [&](const Pose &pose) {
+    current = pose;
+    return pillar(current);
+  });
+  CHECK((plan.waypoints.front() == Pose{1, 5} && plan.waypoints.back() == Pose{9, 5}));
+}
+
 double length_of(const std::vector<Pose> &waypoints) {
   long double length = 0;
   for (size_t i = 1; i < waypoints.size(); i++) {
@@ -327,6 +337,7 @@ int main() {
   bad_requests_throw();
   silence_and_exceptions_are_unanswered();
   every_kind_of_silence_gives_the_same_plan();
+  the_goal_may_be_the_simulators_own_pose();
   theatre_paths_keep_every_rule();
   the_theatre_keeps_to_its_rates();
   a_long_arm_gets_just_what_the_library_planned();
