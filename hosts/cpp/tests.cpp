@@ -4,6 +4,7 @@
 #include <cstdio>
 #include <cstdlib>
 #include <future>
+#include <memory>
 #include <random>
 
 #include "armpath.hpp"
@@ -111,6 +112,36 @@ void the_goal_may_be_the_simulators_own_pose() {
     return pillar(current);
   });
   CHECK((plan.waypoints.front() == Pose{1, 5} && plan.waypoints.back() == Pose{9, 5}));
+}
+
+// The sanitizer also reports any read of the request once it's been freed.
+void the_plan_is_for_the_request_as_it_was_made() {
+  struct Request {
+    std::vector<Joint> joints = square;
+    Pose start = {1, 5}, goal = {9, 5};
+    Options options;
+  };
+
+  const Request made;
+  const Plan expected = armpath::plan(made.joints, made.start, made.goal, made.options, pillar);
+  for (int64_t freed_at = 1; freed_at <= expected.effort.queries; freed_at *= 2) {
+    auto request = std::make_unique<Request>();
+    int64_t asked = 0;
+    const auto simulator = [&](const Pose &pose) {
+      if (++asked == freed_at) request.reset();
+      if (request) {
+        for (Joint &joint : request->joints) joint = {0, 20, 2};
+        request->start[0] = request->goal[0] = 0.5;
+        request->options.seed = request->options.shortcut_attempts = 1;
+        request->options.margin = 1;
+      }
+      return pillar(pose);
+    };
+
+    const Plan plan =
+        armpath::plan(request->joints, request->start, request->goal, request->options, simulator);
+    CHECK(plan.waypoints == expected.waypoints);
+  }
 }
 
 double length_of(const std::vector<Pose> &waypoints) {
@@ -337,6 +368,7 @@ int main() {
   bad_requests_throw();
   silence_and_exceptions_are_unanswered();
   every_kind_of_silence_gives_the_same_plan();
+  the_plan_is_for_the_request_as_it_was_made();
   the_goal_may_be_the_simulators_own_pose();
   theatre_paths_keep_every_rule();
   the_theatre_keeps_to_its_rates();
