@@ -73,9 +73,11 @@ struct Error : std::runtime_error {
 
 // Finds a path from `start` to `goal`, or throws Error. `simulator` takes a `const Pose &`, and
 // returns the clearance there as a double, or std::nullopt if it can't tell.
+//
+// The request is copied, since the library reads it between queries, and the simulator may own it.
 template <class Simulator>
-Plan plan(const std::vector<Joint> &joints, const Pose &start, const Pose &goal,
-          const Options &options, Simulator &&simulator) {
+Plan plan(std::vector<Joint> joints, Pose start, Pose goal, Options options,
+          Simulator &&simulator) {
   auto call = [&](const Pose &pose) { return simulator(pose); };
   armpath_PlanOrProblem result =
       armpath_plan({joints.data(), joints.size()}, {start.data(), start.size()},
