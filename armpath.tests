@@ -292,6 +292,15 @@ test "a simulator that drops queries at random still gets a safe path" (seed: u6
   expect_safe(found, [1.0, 5.0], [9.0, 5.0], [pillar])
 }
 
+test "a straight line that's blocked by an unanswered query doesn't come back as the path" {
+  // The silent pose is the first that's asked about on the line.
+  found = plan(square, [1.0, 5.0], [9.0, 5.0], usual, pose => {
+    if apart(pose, [4.96, 5.0]) < 0.001 { none } else { 0.2 + 0.01 * pose[0] }
+  })
+
+  expect found.effort.unanswered > 0 and found.waypoints.size > 2
+}
+
 test "a locked joint stays where it is" {
   locked = Joint { low: 0.1, high: 0.1, rate: 3.0 }
   found = plan([slide, slide, locked], [1.0, 5.0, 0.1], [9.0, 5.0, 0.1], usual, pose => {
