@@ -301,6 +301,50 @@ test "a straight line that's blocked by an unanswered query doesn't come back as
   expect found.effort.unanswered > 0 and found.waypoints.size > 2
 }
 
+// Plans along the first joint of an arm, with a simulator that drops a share of its queries. It
+// expects a path to miss all of those poses, and returns whether there was one.
+fn plan_with_dropped_queries(joints: [Joint], options: Options, share_dropped: F64) -> Bool {
+  var rng = random.new(~options.seed), asked = 0, dropped = List<List<F64>>()
+  others = List.filled(joints.size - 1, 5.0)
+  found = plan(joints, [1.0] + others, [9.0] + others, options, pose => {
+    asked += 1
+    if asked <= 2 or not rng.chance(share_dropped) { return 0.3 + 0.02 * pose[0] }
+    dropped.push(pose)
+    none
+  }) catch _ {
+    return false
+  }
+
+  for index in 1..found.waypoints.size {
+    (from, to) = (found.waypoints[index - 1], found.waypoints[index])
+    expect dropped.all(pose => distance_to_move(pose, from, to) > 1e-14)
+  }
+
+  true
+}
+
+fn distance_to_move(pose: [F64], from: [F64], to: [F64]) -> F64 {
+  if from == to { return apart(pose, from) }
+
+  var product = 0.0
+  for joint, angle in pose { product += (angle - from[joint]) * (to[joint] - from[joint]) }
+  along = (product / apart(from, to).powi(2)).clamp(0.0, 1.0)
+  apart(pose, List.filled_by(pose.size, joint => from[joint] + along * (to[joint] - from[joint])))
+}
+
+test "a path goes round every pose that got no answer" (seed: u64) {
+  joints = List.filled(each(2, 7), slide)
+  expect plan_with_dropped_queries(joints, Options { ..usual, seed }, each(0.02, 0.2))
+}
+
+test "an arm with one free joint can't go round them, and never goes through" (seed: u64) {
+  // With few queries for a segment, even a clear line is left to the trees.
+  joints = [slide] + List.filled(each(0, 2), Joint { ..slide, low: 5.0, high: 5.0 })
+  options = Options { ..usual, seed, max_queries_per_segment: each(3, 2000) }
+  _ = plan_with_dropped_queries(joints, options, each(0.02, 0.2))
+  expect plan_with_dropped_queries(joints, options, 0.0)
+}
+
 test "a locked joint stays where it is" {
   locked = Joint { low: 0.1, high: 0.1, rate: 3.0 }
   found = plan([slide, slide, locked], [1.0, 5.0, 0.1], [9.0, 5.0, 0.1], usual, pose => {

@@ -163,6 +163,21 @@ struct Answer {
   double clearance;
 };
 
+double distance_to_move(const Pose &pose, const Pose &from, const Pose &to) {
+  double product = 0, squares = 0;
+  for (size_t j = 0; j < pose.size(); j++) {
+    product += (pose[j] - from[j]) * (to[j] - from[j]);
+    squares += (to[j] - from[j]) * (to[j] - from[j]);
+  }
+
+  const double along = std::clamp(product / squares, 0.0, 1.0);
+  double distance = 0;
+  for (size_t j = 0; j < pose.size(); j++) {
+    distance = std::hypot(distance, from[j] + along * (to[j] - from[j]) - pose[j]);
+  }
+  return distance;
+}
+
 // Checks that the answers which lie on a segment leave no part of it unaccounted for, and returns
 // the least of them. It uses only what the simulator saw, and none of the planner's own sums.
 double audit(const std::vector<Joint> &joints, const Pose &from, const Pose &to,
@@ -215,11 +230,11 @@ Plan plan_and_check(uint64_t seed, double share_dropped) {
 
   std::mt19937_64 random(seed);
   std::vector<Answer> answers;
-  int64_t dropped = 0;
+  std::vector<Pose> dropped;
   const auto simulator = [&](const Pose &pose) -> std::optional<double> {
     CHECK(is_within(joints, pose));
     if (answers.size() >= 2 && std::bernoulli_distribution(share_dropped)(random)) {
-      dropped++;
+      dropped.push_back(pose);
       return std::nullopt;
     }
     answers.push_back({pose, theatre::clearance(pose)});
@@ -231,8 +246,8 @@ Plan plan_and_check(uint64_t seed, double share_dropped) {
   CHECK(plan.waypoints.front() == theatre::parked && plan.waypoints.back() == theatre::setup);
   CHECK(plan.length < plan.length_before_shortening);
   CHECK(is_near(plan.length, length_of(plan.waypoints)));
-  CHECK(plan.effort.unanswered == dropped);
-  CHECK(plan.effort.queries == dropped + static_cast<int64_t>(answers.size()));
+  CHECK(plan.effort.unanswered == static_cast<int64_t>(dropped.size()));
+  CHECK(plan.effort.queries == static_cast<int64_t>(dropped.size() + answers.size()));
   CHECK(plan.tightest.clearance == theatre::clearance(plan.tightest.angles));
 
   for (size_t i = 0; i + 1 < plan.waypoints.size(); i++) {
@@ -240,6 +255,7 @@ Plan plan_and_check(uint64_t seed, double share_dropped) {
     const double least = audit(joints, from, to, answers, options);
     CHECK(i == plan.tightest.segment ? least == plan.tightest.clearance
                                      : least >= plan.tightest.clearance);
+    for (const Pose &pose : dropped) CHECK(distance_to_move(pose, from, to) > 1e-14);
 
     // This doesn't rely on the rates, so it would also notice if the theatre's were wrong.
     for (int step = 0; step <= 1000; step++) {
