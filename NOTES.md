@@ -4,9 +4,11 @@
 - **What form do the bounds take?** We take one number for each joint, good for the whole joint
   range: turning only that joint by d changes the clearance by at most `rate * d`. Bounds that come
   with each answer, and hold only near it, aren't supported.
-- **How much does an unanswered query block?** It blocks the pose or the segment that was being
-  checked. It isn't retried or remembered, so another segment may cross the same pose if its own
-  answers show that it's clear.
+- **How much does an unanswered query block?** We block that one pose for the rest of the plan, even
+  if it's answered later. Nothing around it is blocked, so a path may cross a thin region where the
+  simulator is silent, if answers from outside show that it's clear. An arm with one free joint can't
+  go round a pose, so one dropped query between its start and its goal leaves no path. The
+  alternatives are a radius to keep from such poses, and letting a later answer lift the block.
 - **What if the answers contradict the bounds?** Then nothing can be shown clear, so planning fails
   and names the two poses, even if a path had already been found.
 - **What is a path's length?** We take the Euclidean distance in joint space, with every joint
@@ -15,7 +17,7 @@
 ## Rules that must always hold
 1. The arm is shown clear along the whole of every segment that I get, by the simulator's answers
    and my bounds, and not only at the poses that were asked about.
-2. A query that my simulator doesn't answer counts as blocked.
+2. A query that my simulator doesn't answer counts as blocked, and no path goes through its pose.
 3. The path begins and ends at exactly the poses that I asked for.
 4. No joint ever goes past its limits, on the path or in a query.
 5. Shortening never makes the path longer.
@@ -36,3 +38,5 @@
 - If the straight line is shown clear, it's the path. There are always at least two waypoints, even
   if the start is the goal.
 - If the queries run out during shortening, the shortest path so far is returned.
+- If a query that's made during shortening goes unanswered at a pose on the path, and no shortcut
+  goes round it, the search starts again with the queries that are left.

@@ -91,9 +91,11 @@ For any request and any answers, when `plan` returns a path:
 - **The arm keeps the margin at every pose between two waypoints, if your rates and accuracy are
   right.** That is, for each such pose there's an answer that still leaves the margin once the
   accuracy is taken off, and all that the rates allow on the way there. Rounding is counted.
-- A check of a segment in which any query goes unanswered never passes.
+- A check of a segment in which any query goes unanswered never passes. The pose of every such query
+  is kept, and on every call the path is checked against them all before it's returned. Working out
+  whether a pose is on a segment is only tested.
 - `length` is the Euclidean length of the lines through the waypoints, over every joint. It's no
-  more than `length_before_shortening`, which is that of the path that the trees found.
+  more than `length_before_shortening`, which is that of the last path that the search found.
 - The tightest spot is one of the answers that cover the path, and none of them is lower.
 - The count of queries that's reported is at most `max_queries`.
 

@@ -92,9 +92,8 @@ export fn plan(
 
   // Shortening doesn't make the path longer.
   claim if succeeds {
-    any search.find_path(_, _, _, _, _, _) returned some(first) {
-      identical(result.length_before_shortening, length_of(first.segments))
-    }
+    last search.find_path returned some(first)
+      and identical(result.length_before_shortening, length_of(first.segments))
       and (result.length < result.length_before_shortening
         or identical(result.length, result.length_before_shortening))
   }
@@ -118,6 +117,13 @@ export fn plan(
     }
   }
 
+  // The path was compared with the pose of every unanswered query, and missed them all.
+  claim if succeeds {
+    last Path.passes_through_any(compared, _, poses) returned false
+      and result.describes(compared)
+      and poses.size == result.effort.unanswered
+  }
+
   robot = Arm.new(joints, options.margin, options.accuracy)
   if options.max_queries < 2
       or options.max_queries_per_segment < 0
@@ -130,11 +136,8 @@ export fn plan(
   from = read_end(robot, start, edit budget, simulator) catch e { fail Problem.bad_start(e) }
   to = read_end(robot, goal, edit budget, simulator) catch e { fail Problem.bad_goal(e) }
 
-  var rng = random.new(options.seed)
-  var found = search.find_path(robot, from, to, edit rng, edit budget, simulator)
-    else fail Problem.not_found(budget.effort)
-  length_before_shortening = found.length()
-  shorten(robot, edit found, options.shortcut_attempts, edit rng, edit budget, simulator)
+  (found, length_before_shortening) =
+    find_and_shorten(robot, from, to, options, edit budget, simulator)
 
   prove every segment in found.segments {
     if are_ordinary(joints) {
@@ -161,6 +164,41 @@ fn read_end(robot: Arm, pose: [F64], edit budget: Budget, simulator: Simulator) 
   reading = budget.ask(pose, simulator) else fail PoseProblem.unanswered
   if not robot.is_clear(reading.clearance) { fail PoseProblem.too_close(reading.clearance) }
   reading
+}
+
+// Returns a path, and how long it was before it was shortened.
+fn find_and_shorten(
+  robot: Arm,
+  from: Reading,
+  to: Reading,
+  options: Options,
+  edit budget: Budget,
+  simulator: Simulator,
+) -> (Path, F64) {
+  proved require is_within(robot.joints, from.angles), is_within(robot.joints, to.angles)
+  claim if succeeds { leads(result.0.segments, robot, from, to) }
+  claim if succeeds {
+    last search.find_path returned some(first)
+      and identical(result.1, length_of(first.segments))
+      and (result.0.length() < result.1 or identical(result.0.length(), result.1))
+  }
+
+  claim if succeeds {
+    last Path.passes_through_any(compared, _, poses) returned false
+      and identical(compared, result.0)
+      and identical(poses, budget.unanswered_poses)
+  }
+
+  var rng = random.new(options.seed)
+  loop {
+    var found = search.find_path(robot, from, to, edit rng, edit budget, simulator)
+      else fail Problem.not_found(budget.effort)
+    length = found.length()
+    shorten(robot, edit found, options.shortcut_attempts, edit rng, edit budget, simulator)
+
+    // A shortcut that runs along the path may have asked about a pose on it, and got no answer.
+    if not found.passes_through_any(robot, budget.unanswered_poses) { return (found, length) }
+  }
 }
 
 spec fn Plan.describes(self, path: Path) -> Bool {

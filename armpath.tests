@@ -311,7 +311,7 @@ fn plan_with_dropped_queries(joints: [Joint], options: Options, share_dropped: F
     if asked <= 2 or not rng.chance(share_dropped) { return 0.3 + 0.02 * pose[0] }
     dropped.push(pose)
     none
-  }) catch _ {
+  }) catch Problem.not_found(_) {
     return false
   }
 
@@ -343,6 +343,11 @@ test "an arm with one free joint can't go round them, and never goes through" (s
   options = Options { ..usual, seed, max_queries_per_segment: each(3, 2000) }
   _ = plan_with_dropped_queries(joints, options, each(0.02, 0.2))
   expect plan_with_dropped_queries(joints, options, 0.0)
+}
+
+test "a path is searched for again if a shortcut's query on it is dropped" {
+  // With this seed, a shortcut runs along a line that the start's tree had grown part of.
+  expect plan_with_dropped_queries(square, Options { ..usual, seed: 14 }, 0.2)
 }
 
 test "a locked joint stays where it is" {

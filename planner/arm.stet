@@ -20,6 +20,10 @@ const largest = 1e12
 // most 2^-53 of it. segment/margin.stet proves that this is enough for a thousand joints.
 const rounding = 1e-9
 
+// A pose that's worked out to be on a line is within this share of each joint's largest angle of
+// it.
+const line_width = 1e-14
+
 // A step is this share of the distance between the two most distant poses.
 const step_share = 0.05
 
@@ -140,6 +144,29 @@ pub fn Arm.greatest_change(self, from: [F64], to: [F64]) -> F64 {
   var change = 0.0
   for index, joint in @joints { change += joint.rate * (to[index] - from[index]).abs() }
   change
+}
+
+// Returns whether a pose is on the straight move between two others, give or take rounding.
+pub fn Arm.passes_through(self, from: [F64], to: [F64], pose: [F64]) -> Bool {
+  require from.size == @joints.size, to.size == @joints.size, pose.size == @joints.size
+
+  // Each joint narrows down the fractions of the move at which the arm could be at the pose.
+  var earliest = 0.0, latest = 1.0
+  for index, joint in @joints {
+    width = line_width * max(joint.low.abs(), joint.high.abs())
+    (turn, offset) = (to[index] - from[index], pose[index] - from[index])
+    if turn == 0.0 {
+      if offset.abs() > width { return false }
+      continue
+    }
+
+    (first, second) = ((offset - width) / turn, (offset + width) / turn)
+    earliest = max(earliest, min(first, second))
+    latest = min(latest, max(first, second))
+    if earliest > latest { return false }
+  }
+
+  true
 }
 
 pub fn Arm.random_pose(self, edit rng: random.Rng) -> List<F64> {

@@ -68,6 +68,28 @@ test "a pose between two others is on the line, and isn't rounded past its end" 
   expect angle_between(-1.0, 0.1, 1.0) == 0.1
 }
 
+test "a move passes through its ends and the poses between them, and no others" {
+  arm = Arm.new([shoulder, elbow], 0.0, 0.0)
+  (from, to) = ([1.0, 1.0], [0.0, 3.0])
+  expect arm.passes_through(from, to, each(from, [0.75, 1.5], to))
+  expect not arm.passes_through(from, to, each([1.25, 0.5], [-0.25, 3.5], [0.75, 1.5 + 1e-12]))
+  expect arm.passes_through(from, from, from) and not arm.passes_through(from, from, to)
+}
+
+test "rounding doesn't take a pose off any part of its line, in any units" (seed: u64) {
+  scale = each(1e-300, 1.0, 1e11)
+  arm = Arm.new(
+    [Joint { low: each(-2.0, 1.999) * scale, high: 2.0 * scale, rate: 1.0 }; 5],
+    0.0,
+    0.0,
+  )
+  var rng = random.new(seed)
+  (from, to) = (arm.random_pose(edit rng), arm.random_pose(edit rng))
+  poses = List.filled_by(3, _ => rng.float()).sorted().map(at => pose_between(from, to, at))
+  expect arm.passes_through(from, to, poses[1])
+  expect arm.passes_through(poses[2], poses[0], poses[1])
+}
+
 test "random poses are within the limits" (seed: u64) {
   arm = Arm.new([shoulder, elbow], 0.0, 0.0)
   var rng = random.new(seed)

@@ -82,6 +82,20 @@ pub fn Path.reading_at(self, place: Place) -> read Reading {
   @segments[place.segment].probes[place.probe].reading
 }
 
+// Returns whether the arm would be at any of these poses on its way.
+pub fn Path.passes_through_any(self, arm: Arm, poses: [List<F64>]) -> Bool {
+  proved require every segment in @segments { segment.is_shown_clear(arm) }
+
+  for pose in poses {
+    if pose.size != arm.joints.size { panic("a pose has an angle for each joint") }
+    for segment in @segments {
+      if arm.passes_through(segment.start().angles, segment.end().angles, pose) { return true }
+    }
+  }
+
+  false
+}
+
 // Returns the place that's nearest to being this far along the path.
 pub fn Path.place_near(self, along: F64) -> Place {
   claim @has(result)

@@ -32,7 +32,7 @@ spec fn Tree.grew_from(self, earlier: Tree, arm: Arm) -> Bool {
   @is_sound(arm) and @direction == earlier.direction and identical(@root, earlier.root)
 }
 
-// Returns none if the queries run out first.
+// Returns a path that misses every pose that got no answer, or none if the queries run out first.
 pub fn find_path(
   arm: Arm,
   start: Reading,
@@ -45,8 +45,27 @@ pub fn find_path(
   claim if succeeds and result is some(path) { leads(path.segments, arm, start, goal) }
 
   if check(arm, start, goal, arm.step, edit budget, simulator) is some(direct) {
-    return Path.of([direct])
+    path = Path.of([direct])
+    if not path.passes_through_any(arm, budget.unanswered_poses) { return path }
   }
+
+  loop {
+    path = try grow_trees(arm, start, goal, edit rng, edit budget, simulator)
+    if not path.passes_through_any(arm, budget.unanswered_poses) { return path }
+  }
+}
+
+// Returns none if the queries run out before the trees meet.
+fn grow_trees(
+  arm: Arm,
+  start: Reading,
+  goal: Reading,
+  edit rng: random.Rng,
+  edit budget: Budget,
+  simulator: Simulator,
+) -> Path? {
+  proved require is_within(arm.joints, start.angles), is_within(arm.joints, goal.angles)
+  claim if succeeds and result is some(path) { leads(path.segments, arm, start, goal) }
 
   var from_start = Tree.new(:outward, start), to_goal = Tree.new(:inward, goal)
   while not budget.is_spent() {

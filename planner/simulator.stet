@@ -13,7 +13,10 @@ pub unique type Budget {
   pub readonly max_queries: Int,
   pub readonly max_queries_per_segment: Int,
   pub readonly effort: Effort = Effort { queries: 0, unanswered: 0 },
+  // The poses that got no answer. Each counts as blocked for the rest of the plan.
+  pub readonly unanswered_poses: List<List<F64>> = [],
 }
+  claim @unanswered_poses.size == @effort.unanswered
   claim @effort.unanswered <= @effort.queries <= max(@max_queries, 0)
 
 pub fn Budget.new(max_queries: Int, max_queries_per_segment: Int) -> Budget {
@@ -44,6 +47,16 @@ pub fn Budget.ask(edit self, take angles: List<F64>, simulator: Simulator) -> Re
   claim @effort.unanswered
     == old @effort.unanswered + if result is none { query.calls.size } else { 0 }
 
+  // Its pose is remembered, and none is forgotten.
+  claim identical(
+    @unanswered_poses,
+    if @effort.unanswered > old @effort.unanswered {
+      old @unanswered_poses + [angles]
+    } else {
+      old @unanswered_poses
+    },
+  )
+
   if @is_spent() { return none }
 
   @effort.queries += 1
@@ -52,6 +65,7 @@ pub fn Budget.ask(edit self, take angles: List<F64>, simulator: Simulator) -> Re
   }
 
   @effort.unanswered += 1
+  @unanswered_poses.push(angles)
   none
 }
 
