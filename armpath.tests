@@ -408,6 +408,12 @@ test "more shortcut attempts take more queries, and leave a shorter path" {
   expect plans[1].effort.queries < by_default.effort.queries < plans[2].effort.queries
 }
 
+test "asking for shortcuts until the queries run out ends, even if none is worth a query" {
+  // The pillar only just blocks the straight line, so the path soon has almost nothing to save.
+  options = Options { ..usual, shortcut_attempts: Int.max_value() }
+  expect_safe(around_pillar([1.0, 2.91], [9.0, 2.91], options), [1.0, 2.91], [9.0, 2.91], [pillar])
+}
+
 test "the path stays safe if the queries run out while it's being shortened" (extra: u8) {
   raw = around_pillar([1.0, 5.0], [9.0, 5.0], Options { ..usual, shortcut_attempts: 0 })
   max_queries = raw.effort.queries + extra
