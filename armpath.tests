@@ -414,6 +414,21 @@ test "asking for shortcuts until the queries run out ends, even if none is worth
   expect_safe(around_pillar([1.0, 2.91], [9.0, 2.91], options), [1.0, 2.91], [9.0, 2.91], [pillar])
 }
 
+test "max_queries ends a plan, whatever the other counts are" (seed: u64) {
+  // From the middle of the pillar to its very edge.
+  y = 5.0 - 2.1 * random.new(seed).float().sqrt()
+  options = Options {
+    ..usual,
+    seed,
+    max_queries: 500,
+    max_queries_per_segment: each(0, 1, Int.max_value()),
+    shortcut_attempts: each(1, Int.max_value()),
+  }
+
+  found = around_pillar([1.0, y], [9.0, y], options) catch Problem.not_found(_) { return }
+  expect_safe(found, [1.0, y], [9.0, y], [pillar])
+}
+
 test "the path stays safe if the queries run out while it's being shortened" (extra: u8) {
   raw = around_pillar([1.0, 5.0], [9.0, 5.0], Options { ..usual, shortcut_attempts: 0 })
   max_queries = raw.effort.queries + extra
