@@ -67,7 +67,7 @@ int main() {
 | `seed` | 0 | The same request, seed and answers give the same path |
 | `max_queries` | 1,000,000 | The most queries in all |
 | `max_queries_per_segment` | 2,000 | A segment that needs more counts as blocked |
-| `shortcut_attempts` | 300 | How many random shortcuts to try. 0 turns shortening off |
+| `shortcut_attempts` | 300 | How many random shortcuts to try, up to `max_queries`. 0 turns shortening off |
 
 Units are yours. Calls share nothing, so several threads can plan at once, and each calls its
 simulator on its own thread. The demo takes about 12,000 queries and 20 ms. With seven joints and no

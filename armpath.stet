@@ -33,7 +33,8 @@ pub data Options {
   max_queries: Int = 1_000_000,
   // A segment counts as blocked if showing it clear would take more queries than this.
   max_queries_per_segment: Int = 2000,
-  // How many random shortcuts to try. With 0, the path is returned as the trees found it.
+  // How many random shortcuts to try, up to max_queries. With 0, the path is returned as the trees
+  // found it.
   shortcut_attempts: Int = 300,
 }
 

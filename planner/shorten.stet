@@ -42,7 +42,8 @@ pub fn shorten(
 
   if attempts == 0 { return }
 
-  for _ in 0..attempts {
+  // An attempt may make no query, so waiting for the budget to be spent could take forever.
+  for _ in 0..min(attempts, budget.max_queries) {
     invariant is_no_worse(path, old path, arm)
 
     if budget.is_spent() or path.segments.size == 1 { break }
