@@ -173,6 +173,16 @@ test "a wall across the whole square leaves no path" {
   ) fails :not_found(Effort { queries: 20_000, unanswered: 0 })
 }
 
+test "a search ends in good time even if the limits differ only by rounding" {
+  // A step is too small to change the angle, so the trees add the same poses over and over.
+  barely = Joint { low: 0.3, high: 0.3 + 1e-16, rate: 1.0 }
+  var asked = 0
+  expect plan([barely], [barely.low], [barely.high], Options { max_queries: 200_000 }, _ => {
+    asked += 1
+    if asked == 3 { none } else { 1.0 }
+  }) fails :not_found(_)
+}
+
 test "no joint of a long arm can swing through a wall that has no thickness" {
   swung = each(0..12)
   (start, goal) =
