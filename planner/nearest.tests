@@ -43,3 +43,19 @@ test "the usual number of descents finds poses that are nearly the nearest" (see
 
   expect found <= 1.05 * least
 }
+
+// The most nodes that one descent can pass.
+fn PoseIndex.depth(self, top: Size? = 0) -> Int {
+  node = @nodes[top else return 0]
+  1 + max(@depth(node.lower), @depth(node.higher))
+}
+
+test "adding poses again doesn't make a descent any longer" (poses: List<[Coarse; 2]>) {
+  var index = PoseIndex.new([0.0, 0.0])
+  for pose in poses { index.add(pose.map(angle => F64(angle))) }
+  depth = index.depth()
+
+  index.add([0.0, 0.0])
+  for pose in reverse poses { index.add(pose.map(angle => F64(angle))) }
+  expect index.depth() == depth
+}
