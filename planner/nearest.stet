@@ -35,13 +35,16 @@ pub fn PoseIndex.add(edit self, pose: [F64]) {
   claim @size() == old @size() + 1
 
   var parent: Size = 0
-  while @child_toward(parent, pose) is some(child) { parent = child }
+  while @pose(parent) != pose and @child_toward(parent, pose) is some(child) { parent = child }
 
-  number = @nodes.size
-  if @offset(parent, pose) < 0.0 {
-    @nodes[parent].lower = number
-  } else {
-    @nodes[parent].higher = number
+  // A repeat gets a number but no place in the tree, where repeats would form a long chain.
+  if @pose(parent) != pose {
+    number = @nodes.size
+    if @offset(parent, pose) < 0.0 {
+      @nodes[parent].lower = number
+    } else {
+      @nodes[parent].higher = number
+    }
   }
 
   @nodes.push(Node { joint: (@nodes[parent].joint + 1) % @joint_count })
