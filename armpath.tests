@@ -350,7 +350,7 @@ test "a path goes round every pose that got no answer" (seed: u64) {
 test "an arm with one free joint can't go round them, and never goes through" (seed: u64) {
   // With few queries for a segment, even a clear line is left to the trees.
   joints = [slide] + List.filled(each(0, 2), Joint { ..slide, low: 5.0, high: 5.0 })
-  options = Options { ..usual, seed, max_queries_per_segment: each(3, 2000) }
+  options = Options { ..usual, seed, max_queries: 1000, max_queries_per_segment: each(3, 2000) }
   _ = plan_with_dropped_queries(joints, options, each(0.02, 0.2))
   expect plan_with_dropped_queries(joints, options, 0.0)
 }
