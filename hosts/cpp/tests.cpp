@@ -1,4 +1,7 @@
 // Tests the built library from C++.
+#include <pthread.h>
+#include <sanitizer/lsan_interface.h>
+
 #include <algorithm>
 #include <cmath>
 #include <cstdio>
@@ -6,6 +9,7 @@
 #include <future>
 #include <memory>
 #include <random>
+#include <thread>
 
 #include "armpath.hpp"
 #include "theatre.hpp"
@@ -376,6 +380,34 @@ void threads_can_plan_at_the_same_time() {
   }
 }
 
+// Ends a thread from inside its simulator. The library has no way to free what that plan held.
+void end_a_planning_thread(void (*end)(), int ended_at) {
+  struct Unwound {
+    bool &happened;
+    ~Unwound() { happened = true; }
+  };
+
+  bool unwound = false, returned = false;
+  std::thread([&] {
+    const __lsan::ScopedDisabler leak_is_expected;
+    const Unwound guard{unwound};
+    int asked = 0;
+    armpath::plan(square, {1, 5}, {9, 5}, {}, [&](const Pose &pose) {
+      if (++asked == ended_at) end();
+      return pillar(pose);
+    });
+    returned = true;
+  }).join();
+  CHECK(unwound && !returned);
+}
+
+void cancel_this_thread() {
+  pthread_cancel(pthread_self());
+  pthread_testcancel();
+}
+
+void canceling_a_thread_ends_just_that_thread() { end_a_planning_thread(cancel_this_thread, 3); }
+
 }  // namespace
 
 int main() {
@@ -391,5 +423,6 @@ int main() {
   a_long_arm_gets_just_what_the_library_planned();
   an_impossible_move_ends_when_the_default_budget_is_spent();
   threads_can_plan_at_the_same_time();
+  canceling_a_thread_ends_just_that_thread();
   std::puts("The C++ tests passed.");
 }
