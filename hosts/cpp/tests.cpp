@@ -408,6 +408,14 @@ void cancel_this_thread() {
 
 void canceling_a_thread_ends_just_that_thread() { end_a_planning_thread(cancel_this_thread, 3); }
 
+void a_thread_may_end_either_way_at_any_query() {
+  const int64_t queries = armpath::plan(square, {1, 5}, {9, 5}, {}, pillar).effort.queries;
+  for (int ended_at = 1; ended_at <= queries; ended_at++) {
+    end_a_planning_thread([] { pthread_exit(nullptr); }, ended_at);
+    end_a_planning_thread(cancel_this_thread, ended_at);
+  }
+}
+
 }  // namespace
 
 int main() {
@@ -423,6 +431,7 @@ int main() {
   a_long_arm_gets_just_what_the_library_planned();
   an_impossible_move_ends_when_the_default_budget_is_spent();
   threads_can_plan_at_the_same_time();
+  a_thread_may_end_either_way_at_any_query();
   canceling_a_thread_ends_just_that_thread();
   std::puts("The C++ tests passed.");
 }
