@@ -37,6 +37,8 @@
   may count as blocked however clear it is.
 - If the straight line is shown clear, it's the path. There are always at least two waypoints, even
   if the start is the goal.
+- A thread may be canceled or exit inside its simulator, with GCC's C++ library. The memory that its
+  plan held is then lost.
 - If the queries run out during shortening, the shortest path so far is returned.
 - If a query that's made during shortening goes unanswered at a pose on the path, and no shortcut
   goes round it, the search starts again with the queries that are left.

@@ -8,6 +8,10 @@
 #include <string>
 #include <vector>
 
+#ifdef __GLIBCXX__
+#include <cxxabi.h>
+#endif
+
 // Otherwise the C types are hidden, and GCC warns about every class that has one as a member.
 #ifndef STET_HIDES_NOTHING
 #define STET_HIDES_NOTHING
@@ -56,6 +60,11 @@ armpath_F64OrNone ask(void *context, armpath_F64Slice angles) {
     const Pose pose(angles.data, angles.data + angles.size);
     const std::optional<double> answer = (*static_cast<Simulator *>(context))(pose);
     if (answer) return {true, *answer};
+#ifdef __GLIBCXX__
+  } catch (const abi::__forced_unwind &) {
+    // The thread is being canceled or is exiting, and stopping that would abort the process.
+    throw;
+#endif
   } catch (...) {
     // A query that throws has no answer. The planner takes it as blocked, and counts it.
   }
