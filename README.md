@@ -51,8 +51,11 @@ int main() {
   do, and hosts/cpp/theatre.hpp works those out. A rate that's too high only costs queries. One
   that's too low can let a collision through, and the planner notices that only if two neighboring
   answers contradict it.
-- **No answer means blocked.** That covers `std::nullopt`, an exception, NaN and infinity, so give
-  a large finite number when nothing is near. `plan.effort` counts the queries that got no answer.
+- **No answer means blocked.** That covers `std::nullopt`, an exception, NaN and infinity.
+  `plan.effort` counts the queries that got no answer.
+- **Never answer more than the true clearance.** If your simulator only looks so far, answer that
+  distance when nothing is within it. A larger number vouches for poses that it hasn't looked at,
+  and can let the path through an obstacle.
 - **Move the joints together,** in a straight line from each waypoint to the next. A controller
   that rounds the corners leaves the path that was checked.
 - **Set a margin.** Shortening pulls the path close to it, so with 0 the arm all but touches things.

@@ -206,6 +206,13 @@ test "nor can all of them together, when each uses the whole of its rate" (posit
   }) fails :not_found(_)
 }
 
+test "a simulator that only sees so far may answer that distance for anything further" (at: u8) {
+  (wall, range) = (3.0 + F64(at) / 64.0, 0.1)
+  expect plan(square, [1.0, 5.0], [9.0, 5.0], Options { max_queries: 2000 }, pose => {
+    min((pose[0] - wall).abs() - 0.01, range)
+  }) fails :not_found(_)
+}
+
 test "a wall of silence leaves no path, and the failure counts the queries that it swallowed" {
   var silent = 0
   effort = plan(square, [1.0, 1.0], [9.0, 1.0], Options { ..usual, max_queries: 2000 }, pose => {
