@@ -6,13 +6,20 @@
   with each answer, and hold only near it, aren't supported.
 - **How much does an unanswered query block?** We block that one pose for the rest of the plan, even
   if it's answered later. Nothing around it is blocked, so a path may cross a thin region where the
-  simulator is silent, if answers from outside show that it's clear. An arm with one free joint can't
-  go round a pose, so one dropped query between its start and its goal leaves no path. The
+  simulator is silent, if answers from outside show that it's clear. An arm with one free joint
+  can't go round a pose, so one dropped query between its start and its goal leaves no path. The
   alternatives are a radius to keep from such poses, and letting a later answer lift the block.
-- **What if the answers contradict the bounds?** Then nothing can be shown clear, so planning fails
-  and names the two poses, even if a path had already been found.
+- **What if the answers contradict the bounds?** If two neighbors on a segment do, planning fails
+  and names the two poses, even if a path had already been found. No other answers are compared. So
+  with a rate that's too low, a path may cross an obstacle that the simulator reported during
+  another check. The alternative is to keep every answer, and compare them all with the path's.
+- **Which answers count toward the tightest spot?** Only those that show the returned path clear. A
+  check that was dropped or replaced may have got a tighter one on the same line. Keeping every
+  answer would settle this too.
 - **What is a path's length?** We take the Euclidean distance in joint space, with every joint
-  weighted alike, and not the distance that the tool travels.
+  weighted alike, and not the distance that the tool travels. Steps are measured the same way, so
+  a joint whose range is far wider than the others' can be left swinging far out and back. The
+  alternative is a weight for each joint.
 
 ## Rules that must always hold
 1. The arm is shown clear along the whole of every segment that I get, by the simulator's answers
@@ -34,11 +41,14 @@
   answer -1 for every collision.
 - A segment is asked about at least every twentieth of the distance between the two most distant
   poses, even in open space. So with `max_queries_per_segment` under about 32, a long straight line
-  may count as blocked however clear it is.
+  may count as blocked however clear it is. Shortcuts are asked about four times as closely, so for
+  them that's about 128.
+- Distances under about 1e-154 lose precision, and under about 1e-162 they count as 0. A path in
+  such units is still shown clear, but its `length` is wrong and it may not be shortened.
 - If the straight line is shown clear, it's the path. There are always at least two waypoints, even
   if the start is the goal.
 - A thread may be canceled or exit inside its simulator, with GCC's C++ library. The memory that its
   plan held is then lost.
 - If the queries run out during shortening, the shortest path so far is returned.
-- If a query that's made during shortening goes unanswered at a pose on the path, and no shortcut
-  goes round it, the search starts again with the queries that are left.
+- But if one of shortening's queries went unanswered at a pose on that path, the search starts again
+  with whatever queries are left.

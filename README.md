@@ -53,9 +53,9 @@ int main() {
   answers contradict it.
 - **No answer means blocked.** That covers `std::nullopt`, an exception, NaN and infinity.
   `plan.effort` counts the queries that got no answer.
-- **Never answer more than the true clearance.** If your simulator only looks so far, answer that
-  distance when nothing is within it. A larger number vouches for poses that it hasn't looked at,
-  and can let the path through an obstacle.
+- **Don't overstate the clearance.** If your simulator only looks so far, answer that distance when
+  nothing is within it. A larger number vouches for poses that it hasn't looked at, and can let the
+  path through an obstacle.
 - **Move the joints together,** in a straight line from each waypoint to the next. A controller
   that rounds the corners leaves the path that was checked.
 - **Set a margin.** Shortening pulls the path close to it, so with 0 the arm all but touches things.
@@ -72,9 +72,11 @@ int main() {
 | `max_queries_per_segment` | 2,000 | A segment that needs more counts as blocked |
 | `shortcut_attempts` | 300 | How many random shortcuts to try, up to `max_queries`. 0 turns shortening off |
 
-Units are yours. Calls share nothing, so several threads can plan at once, and each calls its
-simulator on its own thread. The demo takes about 12,000 queries and 20 ms. With seven joints and no
-way through, using up the default queries takes 4 to 8 s, plus your simulator's time.
+Units are yours. `armpath::plan` copies its request first, but if you call the C function yourself,
+your simulator mustn't change what you passed it. Calls share nothing, so several threads can plan
+at once, and each calls its simulator on its own thread. The demo takes about 12,000 queries and
+20 ms. With seven joints and no way through, using up the default queries takes a few seconds, plus
+your simulator's time.
 
 ## How a segment is shown clear
 
@@ -126,6 +128,7 @@ conversion in the library can fail, and only a counter could overflow.
   of a plan in turn.
 - The reason that's given for a refusal, refusing a start or a goal that's too close, the defaults,
   and heeding `seed`, `max_queries_per_segment` and `shortcut_attempts`.
+- That a plan ends. Its searches and its shortcuts are tested to stop within `max_queries`.
 - The C++ header and the demo. The C++ tests redo the covering from a log of the simulator's
   answers, measure the lengths again, and compare the header's plan with the C interface's.
 

@@ -20,8 +20,7 @@ const largest = 1e12
 // most 2^-53 of it. segment/margin.stet proves that this is enough for a thousand joints.
 const rounding = 1e-9
 
-// A pose that's worked out to be on a line is within this share of each joint's largest angle of
-// it.
+// Rounding takes a pose off its line by less than this share of each joint's largest angle.
 const line_width = 1e-14
 
 // A step is this share of the distance between the two most distant poses.
