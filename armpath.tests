@@ -367,6 +367,50 @@ test "a path is searched for again if a shortcut's query on it is dropped" {
   expect plan_with_dropped_queries(square, Options { ..usual, seed: 14 }, 0.2)
 }
 
+data Query { pose: List<F64>, answer: F64? }
+
+// Moves the first joint from 1 to 9, with any others at 5, and logs each query. The simulator is
+// also given the query's number, counting from 1.
+fn plan_logged(
+  joints: [Joint],
+  options: Options,
+  edit log: List<Query>,
+  simulator: fn([F64], Int) -> F64?,
+) -> Plan {
+  others = List.filled(joints.size - 1, 5.0)
+  plan(joints, [1.0] + others, [9.0] + others, options, pose => {
+    answer = simulator(pose, log.size + 1)
+    log.push(Query { pose, answer })
+    answer
+  })
+}
+
+// Both answers were really given, and they do break the rates.
+fn expect_real(found: Contradiction, joints: [Joint], options: Options, log: [Query]) {
+  expect log.has(Query { pose: found.first_angles, answer: found.first_clearance })
+  expect log.has(Query { pose: found.second_angles, answer: found.second_clearance })
+
+  var allowed = 2.0 * options.accuracy
+  for at, joint in joints {
+    allowed += joint.rate * (found.first_angles[at] - found.second_angles[at]).abs()
+  }
+
+  expect (max(found.first_clearance, 0.0) - max(found.second_clearance, 0.0)).abs() > allowed
+}
+
+test "a collision that a low rate lets the path step over is a contradiction" {
+  (joints, options) = ([Joint { ..slide, rate: 0.1 }], Options { seed: u64(each(0..100)) })
+  var log = List<Query>()
+  found = plan_logged(joints, options, edit log, (pose, _) => {
+    min(0.05, (pose[0] - 5.0).abs() - 0.05)
+  }) catch Problem.bounds_broken(named) {
+    expect_real(named, joints, options, log)
+    return
+  }
+
+  panic("it got through, with a tightest spot of {found.tightest.clearance}")
+}
+
 test "a locked joint stays where it is" {
   locked = Joint { low: 0.1, high: 0.1, rate: 3.0 }
   found = plan([slide, slide, locked], [1.0, 5.0, 0.1], [9.0, 5.0, 0.1], usual, pose => {
