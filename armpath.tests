@@ -411,6 +411,63 @@ test "a collision that a low rate lets the path step over is a contradiction" {
   panic("it got through, with a tightest spot of {found.tightest.clearance}")
 }
 
+fn Plan.goes_through(self, pose: [F64]) -> Bool {
+  for index in 1..@waypoints.size {
+    if distance_to_move(pose, @waypoints[index - 1], @waypoints[index]) <= 1e-14 { return true }
+  }
+
+  false
+}
+
+fn expect_none_too_close(found: Plan, options: Options, log: [Query]) {
+  for query in log {
+    if query.answer is some(clearance) and clearance <= options.margin + options.accuracy {
+      expect not found.goes_through(query.pose)
+    }
+  }
+}
+
+test "no path goes through a pose that was ever answered as a collision" (seed: u64) {
+  joints = List.filled(each(1, 2, 7), Joint { ..slide, rate: 0.1 })
+  options = Options { seed, max_queries: 2000, shortcut_attempts: each(0, 30) }
+  var rng = random.new(~seed), log = List<Query>()
+  found = plan_logged(joints, options, edit log, (_, number) => {
+    if number > 2 and rng.chance(0.03) { -1.0 } else { 0.02 }
+  }) catch Problem.bounds_broken(named) {
+    expect_real(named, joints, options, log)
+    return
+  }
+
+  expect_none_too_close(found, options, log)
+}
+
+// With these, 0.35 is clear and 0.2 is too close, but both may be answers for the same pose.
+const noisy = Options { ..usual, accuracy: 0.1, shortcut_attempts: 30 }
+
+test "a path goes round every pose that was too close by no more than noise" (seed: u64) {
+  options = Options { ..noisy, seed, max_queries_per_segment: each(10, 2000) }
+  var rng = random.new(~seed), log = List<Query>()
+  found = plan_logged(List.filled(each(2, 7), slide), options, edit log, (_, number) => {
+    if number > 2 and rng.chance(0.02) { 0.2 } else { 0.35 }
+  })
+
+  expect_none_too_close(found, options, log)
+}
+
+test "one such answer on the straight line blocks it for good, whatever is answered later" {
+  (joints, spoiled) = (List.filled(each(1, 2), slide), each(3..=33))
+  options = Options { ..noisy, max_queries: 3000 }
+  var log = List<Query>()
+  found = plan_logged(joints, options, edit log, (_, number) => {
+    if number == spoiled { 0.2 } else { 0.35 }
+  }) catch Problem.not_found(_) {
+    expect joints.size == 1
+    return
+  }
+
+  expect_none_too_close(found, options, log)
+}
+
 test "a locked joint stays where it is" {
   locked = Joint { low: 0.1, high: 0.1, rate: 3.0 }
   found = plan([slide, slide, locked], [1.0, 5.0, 0.1], [9.0, 5.0, 0.1], usual, pose => {
