@@ -9,10 +9,6 @@
   simulator is silent, if answers from outside show that it's clear. An arm with one free joint
   can't go round a pose, so one dropped query between its start and its goal leaves no path. The
   alternatives are a radius to keep from such poses, and letting a later answer lift the block.
-- **What if the answers contradict the bounds?** If two neighbors on a segment do, planning fails
-  and names the two poses, even if a path had already been found. No other answers are compared. So
-  with a rate that's too low, a path may cross an obstacle that the simulator reported during
-  another check. The alternative is to keep every answer, and compare them all with the path's.
 - **Which answers count toward the tightest spot?** Only those that show the returned path clear. A
   check that was dropped or replaced may have got a tighter one on the same line. Keeping every
   answer would settle this too.
@@ -29,6 +25,7 @@
 4. No joint ever goes past its limits, on the path or in a query.
 5. Shortening never makes the path longer.
 6. The tightest spot is on the path, and none of the answers that show the path clear is tighter.
+7. No path goes through a pose that my simulator ever said was too close.
 
 ## Other rules that a user would notice
 - A clearance that only equals the margin plus the accuracy is blocked. There's also an allowance
@@ -37,6 +34,12 @@
 - A start or a goal that's past a limit, too close or unanswered fails at once, with the reason.
 - Limits, rates, the margin and the accuracy have to be finite and at most 1e12 in size.
 - A joint doesn't wrap around at a full turn. One whose limits are equal is locked.
+- A contradiction fails the plan and names the two poses, even if a path had already been found.
+  Neighbors in the check of a segment are compared with the rates. So is an answer that's too close
+  on the finished path, with its neighbors among those that show the path clear. Answers off the
+  path aren't compared with the path's.
+- If such an answer doesn't contradict its neighbors, the search starts again with whatever queries
+  are left. Any later path or shortcut through its pose is compared with it too, and refused.
 - Any negative answer counts as 0 when answers are compared with the rates, so a simulator may
   answer -1 for every collision.
 - A segment is asked about at least every twentieth of the distance between the two most distant

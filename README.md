@@ -49,8 +49,9 @@ int main() {
 - **A joint's `rate` is your bound.** Turning just that joint by d must change the clearance by at
   most `rate * d`, in any pose. For a joint that turns, the arm's greatest reach from its axis will
   do, and hosts/cpp/theatre.hpp works those out. A rate that's too high only costs queries. One
-  that's too low can let a collision through, and the planner notices that only if two neighboring
-  answers contradict it.
+  that's too low can let a collision through. The planner notices that only if two neighboring
+  answers contradict it, or the simulator reported the collision at a pose that's on the path.
+- **Too close means blocked for the whole plan,** whatever is answered for that pose later.
 - **No answer means blocked.** That covers `std::nullopt`, an exception, NaN and infinity.
   `plan.effort` counts the queries that got no answer.
 - **Don't overstate the clearance.** If your simulator only looks so far, answer that distance when

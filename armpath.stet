@@ -198,7 +198,12 @@ fn find_and_shorten(
     shorten(robot, edit found, options.shortcut_attempts, edit rng, edit budget, simulator)
 
     // A shortcut that runs along the path may have asked about a pose on it, and got no answer.
-    if not found.passes_through_any(robot, budget.unanswered_poses) { return (found, length) }
+    if found.passes_through_any(robot, budget.unanswered_poses) { continue }
+
+    // This waits until now, because shortening may take the path off a pose that was too close.
+    blockers = found.blockers_among(robot, budget.answers)
+    if blockers.is_empty() { return (found, length) }
+    budget.avoid(blockers)
   }
 }
 

@@ -445,7 +445,8 @@ test "no path goes through a pose that was ever answered as a collision" (seed: 
 const noisy = Options { ..usual, accuracy: 0.1, shortcut_attempts: 30 }
 
 test "a path goes round every pose that was too close by no more than noise" (seed: u64) {
-  options = Options { ..noisy, seed, max_queries_per_segment: each(10, 2000) }
+  // 20 queries are enough for a tree's step, but not for the straight line.
+  options = Options { ..noisy, seed, max_queries_per_segment: each(20, 2000) }
   var rng = random.new(~seed), log = List<Query>()
   found = plan_logged(List.filled(each(2, 7), slide), options, edit log, (_, number) => {
     if number > 2 and rng.chance(0.02) { 0.2 } else { 0.35 }

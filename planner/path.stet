@@ -82,18 +82,34 @@ pub fn Path.reading_at(self, place: Place) -> read Reading {
   @segments[place.segment].probes[place.probe].reading
 }
 
-// Returns whether the arm would be at any of these poses on its way.
+// Returns whether the arm would be at this pose on its way.
+pub fn Path.passes_through(self, arm: Arm, pose: [F64]) -> Bool {
+  proved require every segment in @segments { segment.is_shown_clear(arm) }
+
+  if pose.size != arm.joints.size { panic("a pose has an angle for each joint") }
+  @segments.any(segment => arm.passes_through(segment.start().angles, segment.end().angles, pose))
+}
+
 pub fn Path.passes_through_any(self, arm: Arm, poses: [List<F64>]) -> Bool {
   proved require every segment in @segments { segment.is_shown_clear(arm) }
 
-  for pose in poses {
-    if pose.size != arm.joints.size { panic("a pose has an angle for each joint") }
-    for segment in @segments {
-      if arm.passes_through(segment.start().angles, segment.end().angles, pose) { return true }
-    }
+  poses.any(pose => @passes_through(arm, pose))
+}
+
+// Returns the answers that are too close, and are for poses on the path. Fails if one of them
+// contradicts its neighbors among those that show the path clear.
+pub fn Path.blockers_among(self, arm: Arm, answers: [Reading]) -> List<Reading> {
+  proved require every segment in @segments { segment.is_shown_clear(arm) }
+
+  var blockers = List<Reading>()
+  for answer in answers {
+    if arm.is_clear(answer.clearance) or not @passes_through(arm, answer.angles) { continue }
+
+    for segment in @segments { segment.compare_with(arm, answer) }
+    blockers.push(answer)
   }
 
-  false
+  blockers
 }
 
 // Returns the place that's nearest to being this far along the path.

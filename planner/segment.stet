@@ -117,6 +117,19 @@ pub fn Segment.probe_near(self, along: F64) -> Size {
     else panic("a segment has probes")
 }
 
+// Fails if the answer is for a pose on the move, and contradicts a probe that's next to it.
+pub fn Segment.compare_with(self, arm: Arm, answer: Reading) {
+  proved require @is_shown_clear(arm), answer.angles.size == arm.joints.size
+
+  for index in 1..@probes.size {
+    (left, right) = (@probes[index - 1].reading, @probes[index].reading)
+    if arm.passes_through(left.angles, right.angles, answer.angles) {
+      expect_within_bounds(arm, left, answer)
+      expect_within_bounds(arm, answer, right)
+    }
+  }
+}
+
 // Returns the move between two of the probes, which those from one to the other show to be clear.
 pub fn Segment.part_between(self, first: Size, last: Size) -> Segment {
   require first < last < @probes.size

@@ -104,6 +104,7 @@ fn try_shortcut(
     check(arm, start, end, arm.step / probes_per_step, edit budget, simulator) else return false
   shorter = path.with_shortcut(from, shortcut, to)
   if not shorter.length() < length { return false }
+  if not shorter.blockers_among(arm, budget.avoided).is_empty() { return false }
   if shorter.passes_through_any(arm, budget.unanswered_poses) { return false }
 
   path = shorter

@@ -8,14 +8,21 @@ pub type Simulator = fn([F64]) -> F64?
 
 pub type Reading { pub readonly angles: List<F64>, pub readonly clearance: F64 }
 
-// Counts the queries of one plan, and stops them when they're used up. A copy would lose count.
+// Keeps what came of one plan's queries, and stops them when they're used up. A copy would lose
+// count.
 pub unique type Budget {
   pub readonly max_queries: Int,
   pub readonly max_queries_per_segment: Int,
   pub readonly effort: Effort = Effort { queries: 0, unanswered: 0 },
   // The poses that got no answer. Each counts as blocked for the rest of the plan.
   pub readonly unanswered_poses: List<List<F64>> = [],
+  // Every answer, in the order that they were given.
+  pub readonly answers: List<Reading> = [],
+  // The answers that were too close, and have ruled out a finished path. Later searches and
+  // shortcuts keep off just these, since looking at every answer each time would be slow.
+  pub readonly avoided: List<Reading> = [],
 }
+  claim @answers.size == @effort.queries - @effort.unanswered
   claim @unanswered_poses.size == @effort.unanswered
   claim @effort.unanswered <= @effort.queries <= max(@max_queries, 0)
 
@@ -24,6 +31,8 @@ pub fn Budget.new(max_queries: Int, max_queries_per_segment: Int) -> Budget {
 }
 
 pub fn Budget.is_spent(self) -> Bool { @effort.queries >= @max_queries }
+
+pub fn Budget.avoid(edit self, answers: [Reading]) { @avoided.extend(answers) }
 
 // Returns none if the budget is spent or the simulator has no answer. NaN and infinity aren't
 // answers, since a simulator is likelier to give them by mistake than on purpose.
@@ -57,11 +66,19 @@ pub fn Budget.ask(edit self, take angles: List<F64>, simulator: Simulator) -> Re
     },
   )
 
+  // So is every answer.
+  claim identical(
+    @answers,
+    if result is some(reading) { old @answers + [reading] } else { old @answers },
+  )
+
   if @is_spent() { return none }
 
   @effort.queries += 1
   if query(angles, simulator) is some(clearance) and clearance.is_finite() {
-    return Reading { angles, clearance }
+    reading = Reading { angles, clearance }
+    @answers.push(reading)
+    return reading
   }
 
   @effort.unanswered += 1
