@@ -469,6 +469,18 @@ test "one such answer on the straight line blocks it for good, whatever is answe
   expect_none_too_close(found, options, log)
 }
 
+test "an answer from a check that was given up is the tightest spot if it's on the path" {
+  options = Options { margin: 0.1, seed: 9, max_queries_per_segment: 10 }
+  var log = List<Query>()
+  found = plan_logged([slide], options, edit log, (pose, _) => 0.2 + (pose[0] - 4.3).abs())
+
+  spot = found.tightest
+  expect spot.clearance.is_near(0.25, 1e-9) and spot.angles[0].is_near(4.25, 1e-9)
+  expect spot.clearance
+    == log.filter(query => 1.0 <= query.pose[0] <= 9.0).filter_map(query => query.answer).min()
+  expect found.waypoints[spot.segment][0] <= 4.25 <= found.waypoints[spot.segment + 1][0]
+}
+
 test "a locked joint stays where it is" {
   locked = Joint { low: 0.1, high: 0.1, rate: 3.0 }
   found = plan([slide, slide, locked], [1.0, 5.0, 0.1], [9.0, 5.0, 0.1], usual, pose => {
