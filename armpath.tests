@@ -481,6 +481,35 @@ test "an answer from a check that was given up is the tightest spot if it's on t
   expect found.waypoints[spot.segment][0] <= 4.25 <= found.waypoints[spot.segment + 1][0]
 }
 
+fn expect_tightest(found: Plan, log: [Query]) {
+  spot = found.tightest
+  (from, to) = (found.waypoints[spot.segment], found.waypoints[spot.segment + 1])
+  expect log.has(Query { pose: spot.angles, answer: spot.clearance })
+  expect distance_to_move(spot.angles, from, to) < 1e-12
+  for query in log {
+    if query.answer is some(clearance) and clearance < spot.clearance {
+      expect not found.goes_through(query.pose)
+    }
+  }
+}
+
+test "the tightest spot is the least of all the answers on the path" (seed: u64) {
+  options = Options { ..noisy, seed, max_queries_per_segment: 20, shortcut_attempts: each(0, 30) }
+  var rng = random.new(~seed), log = List<Query>()
+  found = plan_logged(List.filled(each(1, 2, 7), slide), options, edit log, (_, _) => {
+    0.35 + 0.1 * rng.float()
+  })
+
+  expect_tightest(found, log)
+}
+
+test "an answer that only ties doesn't move the tightest spot" {
+  // The straight line's check gets 0.9 first, in the middle, and is then given up.
+  options = Options { ..usual, max_queries_per_segment: 10 }
+  found = plan([slide], [1.0], [9.0], options, pose => if 1.0 < pose[0] < 9.0 { 0.9 } else { 1.0 })
+  expect found.tightest == Spot { segment: 0, angles: found.waypoints[1], clearance: 0.9 }
+}
+
 test "a locked joint stays where it is" {
   locked = Joint { low: 0.1, high: 0.1, rate: 3.0 }
   found = plan([slide, slide, locked], [1.0, 5.0, 0.1], [9.0, 5.0, 0.1], usual, pose => {
