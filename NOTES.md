@@ -9,9 +9,6 @@
   simulator is silent, if answers from outside show that it's clear. An arm with one free joint
   can't go round a pose, so one dropped query between its start and its goal leaves no path. The
   alternatives are a radius to keep from such poses, and letting a later answer lift the block.
-- **Which answers count toward the tightest spot?** Only those that show the returned path clear. A
-  check that was dropped or replaced may have got a tighter one on the same line. Keeping every
-  answer would settle this too.
 - **What is a path's length?** We take the Euclidean distance in joint space, with every joint
   weighted alike, and not the distance that the tool travels. Steps are measured the same way, so
   a joint whose range is far wider than the others' can be left swinging far out and back. The
@@ -24,7 +21,7 @@
 3. The path begins and ends at exactly the poses that I asked for.
 4. No joint ever goes past its limits, on the path or in a query.
 5. Shortening never makes the path longer.
-6. The tightest spot is on the path, and none of the answers that show the path clear is tighter.
+6. The tightest spot is on the path, and no answer for any pose on the path was tighter.
 7. No path goes through a pose that my simulator ever said was too close.
 
 ## Other rules that a user would notice
@@ -48,6 +45,8 @@
   them that's about 128.
 - Distances under about 1e-154 lose precision, and under about 1e-162 they count as 0. A path in
   such units is still shown clear, but its `length` is wrong and it may not be shortened.
+- If several answers tie for the tightest spot, it's the first along the path of those that show it
+  clear. If none of those ties, it's the one that was given first.
 - If the straight line is shown clear, it's the path. There are always at least two waypoints, even
   if the start is the goal.
 - A thread may be canceled or exit inside its simulator, with GCC's C++ library. The memory that its

@@ -60,8 +60,8 @@ int main() {
 - **Move the joints together,** in a straight line from each waypoint to the next. A controller
   that rounds the corners leaves the path that was checked.
 - **Set a margin.** Shortening pulls the path close to it, so with 0 the arm all but touches things.
-- **The tightest spot** is the least of the answers that show the path clear. Between those, the
-  true clearance may be lower, down to the margin.
+- **The tightest spot** is the least of all the answers for poses on the path, whichever check
+  asked for them. Between those, the true clearance may be lower, down to the margin.
 - **"No path was found"** means that the queries ran out, and not that there's no path.
 
 | Option | Default | Meaning |
@@ -102,7 +102,7 @@ For any request and any answers, when `plan` returns a path:
   whether a pose is on a segment is only tested.
 - `length` is the Euclidean length of the lines through the waypoints, over every joint. It's no
   more than `length_before_shortening`, which is that of the last path that the search found.
-- The tightest spot is one of the answers that cover the path, and none of them is lower.
+- None of the answers that cover the path is lower than the tightest spot.
 - The count of queries that's reported is at most `max_queries`.
 
 Limits, rates, a margin and an accuracy are accepted just when they're in range. No index or

@@ -49,7 +49,7 @@ pub data Spot {
 pub data Plan {
   // From each waypoint to the next, the joints have to move together in a straight line.
   waypoints: List<List<F64>>,
-  // The least of the answers that show the path clear. Between them, the true clearance may be
+  // The least of all the answers for poses on the path. Between them, the true clearance may be
   // less, but never less than the margin.
   tightest: Spot,
   // The path's Euclidean length in joint space.
@@ -102,7 +102,7 @@ export fn plan(
   // The waypoints, the length and the tightest spot are those of a path whose segments are all
   // shown clear, for these joints, this margin and this accuracy.
   claim if succeeds {
-    any describe(path, _, _) returned _ {
+    any describe(path, _, _, _) returned _ {
       Arm.new(joints, options.margin, options.accuracy) returns robot
         and (every segment in path.segments { segment.is_shown_clear(robot) })
         and result.describes(path)
@@ -111,7 +111,7 @@ export fn plan(
 
   // So if the rates and the accuracy are right, the arm keeps the margin at every pose on the way.
   claim if succeeds and are_ordinary(joints) {
-    any describe(path, _, _) returned _ {
+    any describe(path, _, _, _) returned _ {
       result.describes(path) and every segment in path.segments {
         segment.keeps_margin(joints, options.margin, options.accuracy)
       }
@@ -148,7 +148,7 @@ export fn plan(
     shown_clear_keeps_margin(segment, robot, options.margin, options.accuracy)
   }
 
-  describe(found, length_before_shortening, budget.effort)
+  describe(found, length_before_shortening, robot, budget)
 }
 
 // Returns a sentence that says what went wrong.
@@ -216,13 +216,10 @@ spec fn Plan.describes(self, path: Path) -> Bool {
         and every probe in segment.probes { not probe.reading.clearance < @tightest.clearance }
     })
     and @tightest.segment < path.segments.size
-    and any probe in path.segments[@tightest.segment].probes {
-      identical(probe.reading.angles, @tightest.angles)
-        and identical(probe.reading.clearance, @tightest.clearance)
-    }
 }
 
-fn describe(path: Path, length_before_shortening: F64, effort: Effort) -> Plan {
+fn describe(path: Path, length_before_shortening: F64, robot: Arm, budget: Budget) -> Plan {
+  proved require every segment in path.segments { segment.is_shown_clear(robot) }
   proved require every index in 1..path.segments.size {
     identical(path.segments[index - 1].end(), path.segments[index].start())
   }
@@ -233,14 +230,31 @@ fn describe(path: Path, length_before_shortening: F64, effort: Effort) -> Plan {
     is_measured_by_waypoints(path.segments, result.waypoints)
   }
 
-  place = path.tightest()
-  reading = path.reading_at(place)
-  tightest = Spot { segment: place.segment, angles: reading.angles, clearance: reading.clearance }
   Plan {
     waypoints: path.waypoints(),
-    tightest,
+    tightest: tightest_spot(path, robot, budget.answers),
     length: path.length(),
     length_before_shortening,
-    effort,
+    effort: budget.effort,
   }
+}
+
+// A tie goes to the answers that show the path clear.
+fn tightest_spot(path: Path, robot: Arm, answers: [Reading]) -> Spot {
+  proved require every segment in path.segments { segment.is_shown_clear(robot) }
+
+  place = path.tightest()
+  var tightest = Spot.of_answer(path.reading_at(place), place.segment)
+  for answer in answers {
+    if answer.clearance < tightest.clearance
+        and path.segment_through(robot, answer.angles) is some(segment) {
+      tightest = Spot.of_answer(answer, segment)
+    }
+  }
+
+  tightest
+}
+
+fn Spot.of_answer(answer: Reading, segment: Size) -> Spot {
+  Spot { segment, angles: answer.angles, clearance: answer.clearance }
 }

@@ -82,18 +82,20 @@ pub fn Path.reading_at(self, place: Place) -> read Reading {
   @segments[place.segment].probes[place.probe].reading
 }
 
-// Returns whether the arm would be at this pose on its way.
-pub fn Path.passes_through(self, arm: Arm, pose: [F64]) -> Bool {
+// Returns the first segment on which the arm would be at this pose.
+pub fn Path.segment_through(self, arm: Arm, pose: [F64]) -> Size? {
   proved require every segment in @segments { segment.is_shown_clear(arm) }
 
   if pose.size != arm.joints.size { panic("a pose has an angle for each joint") }
-  @segments.any(segment => arm.passes_through(segment.start().angles, segment.end().angles, pose))
+  @segments.find_where(segment => {
+    arm.passes_through(segment.start().angles, segment.end().angles, pose)
+  })
 }
 
 pub fn Path.passes_through_any(self, arm: Arm, poses: [List<F64>]) -> Bool {
   proved require every segment in @segments { segment.is_shown_clear(arm) }
 
-  poses.any(pose => @passes_through(arm, pose))
+  poses.any(pose => @segment_through(arm, pose) is not none)
 }
 
 // Returns the answers that are too close, and are for poses on the path. Fails if one of them
@@ -103,7 +105,7 @@ pub fn Path.blockers_among(self, arm: Arm, answers: [Reading]) -> List<Reading> 
 
   var blockers = List<Reading>()
   for answer in answers {
-    if arm.is_clear(answer.clearance) or not @passes_through(arm, answer.angles) { continue }
+    if arm.is_clear(answer.clearance) or @segment_through(arm, answer.angles) is none { continue }
 
     for segment in @segments { segment.compare_with(arm, answer) }
     blockers.push(answer)
