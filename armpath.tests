@@ -510,6 +510,25 @@ test "an answer that only ties doesn't move the tightest spot" {
   expect found.tightest == Spot { segment: 0, angles: found.waypoints[1], clearance: 0.9 }
 }
 
+test "one dropped query doesn't stop an arm with one joint" {
+  var log = List<Query>()
+  found = plan_logged([slide], Options { margin: 0.1 }, edit log, (_, number) => {
+    if number == 3 { none } else { 1.0 }
+  })
+
+  expect found.effort == Effort { queries: log.size, unanswered: 1 } and log.size < 1000
+  expect log[2] == Query { pose: [5.0], answer: none }
+  expect log[3..].has(Query { pose: [5.0], answer: 1.0 })
+}
+
+test "a pose that's never answered does stop it" {
+  expect plan([slide], [1.0], [9.0], usual, pose => if pose[0] == 5.0 {
+    none
+  } else {
+    1.0
+  }) fails :not_found(Effort { queries: 20_000, .. })
+}
+
 test "a locked joint stays where it is" {
   locked = Joint { low: 0.1, high: 0.1, rate: 3.0 }
   found = plan([slide, slide, locked], [1.0, 5.0, 0.1], [9.0, 5.0, 0.1], usual, pose => {
