@@ -318,55 +318,6 @@ test "a straight line that's blocked by an unanswered query doesn't come back as
   expect found.effort.unanswered > 0 and found.waypoints.size > 2
 }
 
-// Plans along the first joint of an arm, with a simulator that drops a share of its queries. It
-// expects a path to miss all of those poses, and returns whether there was one.
-fn plan_with_dropped_queries(joints: [Joint], options: Options, share_dropped: F64) -> Bool {
-  var rng = random.new(~options.seed), asked = 0, dropped = List<List<F64>>()
-  others = List.filled(joints.size - 1, 5.0)
-  found = plan(joints, [1.0] + others, [9.0] + others, options, pose => {
-    asked += 1
-    if asked <= 2 or not rng.chance(share_dropped) { return 0.3 + 0.02 * pose[0] }
-    dropped.push(pose)
-    none
-  }) catch Problem.not_found(_) {
-    return false
-  }
-
-  for index in 1..found.waypoints.size {
-    (from, to) = (found.waypoints[index - 1], found.waypoints[index])
-    expect dropped.all(pose => distance_to_move(pose, from, to) > 1e-14)
-  }
-
-  true
-}
-
-fn distance_to_move(pose: [F64], from: [F64], to: [F64]) -> F64 {
-  if from == to { return apart(pose, from) }
-
-  var product = 0.0
-  for joint, angle in pose { product += (angle - from[joint]) * (to[joint] - from[joint]) }
-  along = (product / apart(from, to).powi(2)).clamp(0.0, 1.0)
-  apart(pose, List.filled_by(pose.size, joint => from[joint] + along * (to[joint] - from[joint])))
-}
-
-test "a path goes round every pose that got no answer" (seed: u64) {
-  joints = List.filled(each(2, 7), slide)
-  expect plan_with_dropped_queries(joints, Options { ..usual, seed }, each(0.02, 0.2))
-}
-
-test "an arm with one free joint can't go round them, and never goes through" (seed: u64) {
-  // With few queries for a segment, even a clear line is left to the trees.
-  joints = [slide] + List.filled(each(0, 2), Joint { ..slide, low: 5.0, high: 5.0 })
-  options = Options { ..usual, seed, max_queries: 1000, max_queries_per_segment: each(3, 2000) }
-  _ = plan_with_dropped_queries(joints, options, each(0.02, 0.2))
-  expect plan_with_dropped_queries(joints, options, 0.0)
-}
-
-test "a path is searched for again if a shortcut's query on it is dropped" {
-  // With this seed, a shortcut runs along a line that the start's tree had grown part of.
-  expect plan_with_dropped_queries(square, Options { ..usual, seed: 14 }, 0.2)
-}
-
 data Query { pose: List<F64>, answer: F64? }
 
 // Moves the first joint from 1 to 9, with any others at 5, and logs each query. The simulator is
@@ -383,6 +334,66 @@ fn plan_logged(
     log.push(Query { pose, answer })
     answer
   })
+}
+
+fn Plan.goes_through(self, pose: [F64]) -> Bool {
+  for index in 1..@waypoints.size {
+    if distance_to_move(pose, @waypoints[index - 1], @waypoints[index]) <= 1e-14 { return true }
+  }
+
+  false
+}
+
+// The last query about each pose on the path was answered, and every query is counted.
+fn expect_answered(found: Plan, log: [Query]) {
+  for at, query in log {
+    if query.answer is none and found.goes_through(query.pose) {
+      expect log[at + 1..].any(later => later.pose == query.pose)
+    }
+  }
+
+  expect found.effort
+    == Effort { queries: log.size, unanswered: log.count(query => query.answer is none) }
+}
+
+// Plans with a simulator that drops a share of its queries, and returns whether there was a path.
+fn plan_with_dropped_queries(joints: [Joint], options: Options, share_dropped: F64) -> Bool {
+  var rng = random.new(~options.seed), log = List<Query>()
+  found = plan_logged(joints, options, edit log, (pose, number) => {
+    if number > 2 and rng.chance(share_dropped) { none } else { 0.3 + 0.02 * pose[0] }
+  }) catch Problem.not_found(_) {
+    return false
+  }
+
+  expect_answered(found, log)
+  true
+}
+
+fn distance_to_move(pose: [F64], from: [F64], to: [F64]) -> F64 {
+  if from == to { return apart(pose, from) }
+
+  var product = 0.0
+  for joint, angle in pose { product += (angle - from[joint]) * (to[joint] - from[joint]) }
+  along = (product / apart(from, to).powi(2)).clamp(0.0, 1.0)
+  apart(pose, List.filled_by(pose.size, joint => from[joint] + along * (to[joint] - from[joint])))
+}
+
+test "a path goes round every pose whose latest query got no answer" (seed: u64) {
+  joints = List.filled(each(2, 7), slide)
+  expect plan_with_dropped_queries(joints, Options { ..usual, seed }, each(0.02, 0.2))
+}
+
+test "an arm with one free joint can't go round them, and never goes through" (seed: u64) {
+  // With few queries for a segment, even a clear line is left to the trees.
+  joints = [slide] + List.filled(each(0, 2), Joint { ..slide, low: 5.0, high: 5.0 })
+  options = Options { ..usual, seed, max_queries: 1000, max_queries_per_segment: each(3, 2000) }
+  _ = plan_with_dropped_queries(joints, options, each(0.02, 0.2))
+  expect plan_with_dropped_queries(joints, options, 0.0)
+}
+
+test "a path is searched for again if a shortcut's query on it is dropped" {
+  // With this seed, a shortcut runs along a line that the start's tree had grown part of.
+  expect plan_with_dropped_queries(square, Options { ..usual, seed: 14 }, 0.2)
 }
 
 // Both answers were really given, and they do break the rates.
@@ -409,14 +420,6 @@ test "a collision that a low rate lets the path step over is a contradiction" {
   }
 
   panic("it got through, with a tightest spot of {found.tightest.clearance}")
-}
-
-fn Plan.goes_through(self, pose: [F64]) -> Bool {
-  for index in 1..@waypoints.size {
-    if distance_to_move(pose, @waypoints[index - 1], @waypoints[index]) <= 1e-14 { return true }
-  }
-
-  false
 }
 
 fn expect_none_too_close(found: Plan, options: Options, log: [Query]) {
@@ -521,7 +524,48 @@ test "one dropped query doesn't stop an arm with one joint" {
   expect log[3..].has(Query { pose: [5.0], answer: 1.0 })
 }
 
-test "a pose that's never answered does stop it" {
+test "one free joint gets a path whichever query is dropped" (seed: u64) {
+  joints = [slide] + List.filled(each(0, 6), Joint { ..slide, low: 5.0, high: 5.0 })
+  options = Options { ..usual, seed, max_queries: 1000, max_queries_per_segment: each(3, 2000) }
+  var full = List<Query>()
+  _ = plan_logged(joints, options, edit full, (_, _) => 1.0)
+
+  for dropped in 3..=full.size {
+    var log = List<Query>()
+    found = plan_logged(joints, options, edit log, (_, number) => {
+      if number == dropped { none } else { 1.0 }
+    })
+
+    expect_answered(found, log)
+  }
+}
+
+test "one joint gets a path when one query in twenty is dropped" {
+  options = Options { margin: 0.1, seed: u64(each(0..100)) }
+  var rng = random.new(~options.seed), log = List<Query>()
+  found = plan_logged([slide], options, edit log, (_, number) => {
+    if number > 2 and rng.chance(0.05) { none } else { 1.0 }
+  })
+
+  expect_answered(found, log)
+}
+
+test "the answer for a pose that's asked about again is heeded like any other" (seed: u64) {
+  options = Options { ..noisy, seed, max_queries: 1000 }
+  expect plan_with_second_answer(options, 0.3).tightest.clearance == 0.3
+  expect plan_with_second_answer(options, 0.2) fails :not_found(_)
+  expect plan_with_second_answer(Options { ..usual, seed }, -1.0) fails :bounds_broken(_)
+}
+
+// The first query about 5 is dropped, and any later one gets `answer`.
+fn plan_with_second_answer(options: Options, answer: F64) -> Plan {
+  var log = List<Query>()
+  plan_logged([slide], options, edit log, (pose, number) => {
+    if number == 3 { none } else if pose[0] == 5.0 { answer } else { 0.35 }
+  })
+}
+
+test "a pose that's never answered leaves one joint no path" {
   expect plan([slide], [1.0], [9.0], usual, pose => if pose[0] == 5.0 {
     none
   } else {

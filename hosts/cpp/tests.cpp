@@ -9,6 +9,7 @@
 #include <future>
 #include <memory>
 #include <random>
+#include <set>
 #include <thread>
 
 #include "armpath.hpp"
@@ -234,13 +235,16 @@ Plan plan_and_check(uint64_t seed, double share_dropped) {
 
   std::mt19937_64 random(seed);
   std::vector<Answer> answers;
-  std::vector<Pose> dropped;
+  int64_t dropped = 0;
+  std::set<Pose> unanswered;  // The poses whose latest query was dropped.
   const auto simulator = [&](const Pose &pose) -> std::optional<double> {
     CHECK(is_within(joints, pose));
     if (answers.size() >= 2 && std::bernoulli_distribution(share_dropped)(random)) {
-      dropped.push_back(pose);
+      dropped++;
+      unanswered.insert(pose);
       return std::nullopt;
     }
+    unanswered.erase(pose);
     answers.push_back({pose, theatre::clearance(pose)});
     return answers.back().clearance;
   };
@@ -250,8 +254,8 @@ Plan plan_and_check(uint64_t seed, double share_dropped) {
   CHECK(plan.waypoints.front() == theatre::parked && plan.waypoints.back() == theatre::setup);
   CHECK(plan.length < plan.length_before_shortening);
   CHECK(is_near(plan.length, length_of(plan.waypoints)));
-  CHECK(plan.effort.unanswered == static_cast<int64_t>(dropped.size()));
-  CHECK(plan.effort.queries == static_cast<int64_t>(dropped.size() + answers.size()));
+  CHECK(plan.effort.unanswered == dropped);
+  CHECK(plan.effort.queries == dropped + static_cast<int64_t>(answers.size()));
   CHECK(plan.tightest.clearance == theatre::clearance(plan.tightest.angles));
 
   for (size_t i = 0; i + 1 < plan.waypoints.size(); i++) {
@@ -259,7 +263,7 @@ Plan plan_and_check(uint64_t seed, double share_dropped) {
     const double least = audit(joints, from, to, answers, options);
     CHECK(i == plan.tightest.segment ? least == plan.tightest.clearance
                                      : least >= plan.tightest.clearance);
-    for (const Pose &pose : dropped) CHECK(distance_to_move(pose, from, to) > 1e-14);
+    for (const Pose &pose : unanswered) CHECK(distance_to_move(pose, from, to) > 1e-14);
 
     // This doesn't rely on the rates, so it would also notice if the theatre's were wrong.
     for (int step = 0; step <= 1000; step++) {
