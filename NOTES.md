@@ -4,11 +4,6 @@
 - **What form do the bounds take?** We take one number for each joint, good for the whole joint
   range: turning only that joint by d changes the clearance by at most `rate * d`. Bounds that come
   with each answer, and hold only near it, aren't supported.
-- **How much does an unanswered query block?** We block that one pose for the rest of the plan, even
-  if it's answered later. Nothing around it is blocked, so a path may cross a thin region where the
-  simulator is silent, if answers from outside show that it's clear. An arm with one free joint
-  can't go round a pose, so one dropped query between its start and its goal leaves no path. The
-  alternatives are a radius to keep from such poses, and letting a later answer lift the block.
 - **What is a path's length?** We take the Euclidean distance in joint space, with every joint
   weighted alike, and not the distance that the tool travels. Steps are measured the same way, so
   a joint whose range is far wider than the others' can be left swinging far out and back. The
@@ -17,7 +12,8 @@
 ## Rules that must always hold
 1. The arm is shown clear along the whole of every segment that I get, by the simulator's answers
    and my bounds, and not only at the poses that were asked about.
-2. A query that my simulator doesn't answer counts as blocked, and no path goes through its pose.
+2. A query that my simulator doesn't answer ends the check of its segment, and no path goes through
+   a pose whose latest query it didn't answer.
 3. The path begins and ends at exactly the poses that I asked for.
 4. No joint ever goes past its limits, on the path or in a query.
 5. Shortening never makes the path longer.
@@ -29,6 +25,12 @@
   for rounding, of a billionth of the sum of the margin, the accuracy and each joint's rate times
   its largest angle.
 - A start or a goal that's past a limit, too close or unanswered fails at once, with the reason.
+- An answer for exactly an unanswered pose lifts its block, unless it's too close. An answer for a
+  pose nearby doesn't. 0 and -0 are the same angle.
+- Silence blocks no radius. Answers from outside may show a silent region clear.
+- Before the search gives up a path only because of unanswered poses on it, it asks about them
+  again, and stops at the first that still gets no answer. Those queries count like any others. A
+  shortcut that would leave such a pose on the path is just skipped.
 - Limits, rates, the margin and the accuracy have to be finite and at most 1e12 in size.
 - A joint doesn't wrap around at a full turn. One whose limits are equal is locked.
 - A contradiction fails the plan and names the two poses, even if a path had already been found.
@@ -52,5 +54,5 @@
 - A thread may be canceled or exit inside its simulator, with GCC's C++ library. The memory that its
   plan held is then lost.
 - If the queries run out during shortening, the shortest path so far is returned.
-- But if one of shortening's queries went unanswered at a pose on that path, the search starts again
-  with whatever queries are left.
+- If one of shortening's queries went unanswered at a pose on the path, that pose is asked about
+  again too. If it's still unanswered, the search starts again. With no queries left, there's no path.

@@ -53,7 +53,8 @@ int main() {
   answers contradict it, or the simulator reported the collision at a pose that's on the path.
 - **Too close means blocked for the whole plan,** whatever is answered for that pose later.
 - **No answer means blocked.** That covers `std::nullopt`, an exception, NaN and infinity.
-  `plan.effort` counts the queries that got no answer.
+  `plan.effort` counts the queries that got no answer. The latest query about a pose decides, and
+  the planner asks again before it gives up a path that goes through one.
 - **Don't overstate the clearance.** If your simulator only looks so far, answer that distance when
   nothing is within it. A larger number vouches for poses that it hasn't looked at, and can let the
   path through an obstacle.
@@ -97,9 +98,8 @@ For any request and any answers, when `plan` returns a path:
 - **The arm keeps the margin at every pose between two waypoints, if your rates and accuracy are
   right.** That is, for each such pose there's an answer that still leaves the margin once the
   accuracy is taken off, and all that the rates allow on the way there. Rounding is counted.
-- A check of a segment in which any query goes unanswered never passes. The pose of every such query
-  is kept, and on every call the path is checked against them all before it's returned. Working out
-  whether a pose is on a segment is only tested.
+- A check of a segment in which any query goes unanswered never passes. No pose on the path is one
+  whose latest query went unanswered. Working out whether a pose is on a segment is only tested.
 - `length` is the Euclidean length of the lines through the waypoints, over every joint. It's no
   more than `length_before_shortening`, which is that of the last path that the search found.
 - None of the answers that cover the path is lower than the tightest spot.

@@ -118,11 +118,11 @@ export fn plan(
     }
   }
 
-  // The path was compared with the pose of every unanswered query, and missed them all.
+  // No pose on the path is one whose latest query got no answer.
   claim if succeeds {
-    last Path.passes_through_any(compared, _, poses) returned false
-      and result.describes(compared)
-      and poses.size == result.effort.unanswered
+    any describe(path, _, robot, budget) returned _ {
+      result.describes(path) and not path.has_unanswered(robot, budget)
+    }
   }
 
   robot = Arm.new(joints, options.margin, options.accuracy)
@@ -184,11 +184,7 @@ fn find_and_shorten(
       and (result.0.length() < result.1 or identical(result.0.length(), result.1))
   }
 
-  claim if succeeds {
-    last Path.passes_through_any(compared, _, poses) returned false
-      and identical(compared, result.0)
-      and identical(poses, budget.unanswered_poses)
-  }
+  claim if succeeds { not result.0.has_unanswered(robot, budget) }
 
   var rng = random.new(options.seed)
   loop {
@@ -198,7 +194,7 @@ fn find_and_shorten(
     shorten(robot, edit found, options.shortcut_attempts, edit rng, edit budget, simulator)
 
     // A shortcut that runs along the path may have asked about a pose on it, and got no answer.
-    if found.passes_through_any(robot, budget.unanswered_poses) { continue }
+    if not found.ask_again(robot, edit budget, simulator) { continue }
 
     // This waits until now, because shortening may take the path off a pose that was too close.
     blockers = found.blockers_among(robot, budget.answers)

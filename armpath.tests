@@ -391,7 +391,7 @@ test "an arm with one free joint can't go round them, and never goes through" (s
   expect plan_with_dropped_queries(joints, options, 0.0)
 }
 
-test "a path is searched for again if a shortcut's query on it is dropped" {
+test "a pose on the path is asked about again if a shortcut's query on it is dropped" {
   // With this seed, a shortcut runs along a line that the start's tree had grown part of.
   expect plan_with_dropped_queries(square, Options { ..usual, seed: 14 }, 0.2)
 }

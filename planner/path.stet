@@ -2,7 +2,7 @@
 
 import ./arm { Arm, distance, euclidean, is_within }
 import ./segment { Segment }
-import ./simulator { Reading }
+import ./simulator { Budget, Reading, Simulator }
 
 pub type Path { pub readonly segments: List<Segment> } where segments.size >= 1
 
@@ -92,10 +92,30 @@ pub fn Path.segment_through(self, arm: Arm, pose: [F64]) -> Size? {
   })
 }
 
-pub fn Path.passes_through_any(self, arm: Arm, poses: [List<F64>]) -> Bool {
+// Returns whether the latest query about some pose on the path got no answer.
+pub fn Path.has_unanswered(self, arm: Arm, budget: Budget) -> Bool {
   proved require every segment in @segments { segment.is_shown_clear(arm) }
 
-  poses.any(pose => @segment_through(arm, pose) is not none)
+  budget.unanswered_poses.any((_, pose) => @segment_through(arm, pose) is not none)
+}
+
+// Asks again about the unanswered poses on the path, and returns whether they all got an answer.
+// It stops at the first that doesn't.
+pub fn Path.ask_again(self, arm: Arm, edit budget: Budget, simulator: Simulator) -> Bool {
+  proved require every segment in @segments { segment.is_shown_clear(arm) }
+
+  // An answer removes its pose and moves the last one into the gap, so the index then stays put.
+  var index: Size = 0
+  while index < budget.unanswered_poses.size {
+    pose = budget.unanswered_poses.value_at(index)
+    if @segment_through(arm, pose) is none {
+      index += 1
+    } else if budget.ask(pose, simulator) is none {
+      return false
+    }
+  }
+
+  true
 }
 
 // Returns the answers that are too close, and are for poses on the path. Fails if one of them

@@ -32,8 +32,8 @@ spec fn Tree.grew_from(self, earlier: Tree, arm: Arm) -> Bool {
   @is_sound(arm) and @direction == earlier.direction and identical(@root, earlier.root)
 }
 
-// Returns a path that misses the poses that got no answer or are being avoided, or none if the
-// queries run out first.
+// Returns a path that misses the poses that are unanswered or being avoided, or none if the queries
+// run out first.
 pub fn find_path(
   arm: Arm,
   start: Reading,
@@ -47,20 +47,20 @@ pub fn find_path(
 
   if check(arm, start, goal, arm.step, edit budget, simulator) is some(direct) {
     path = Path.of([direct])
-    if is_open(path, arm, budget) { return path }
+    if is_open(path, arm, edit budget, simulator) { return path }
   }
 
   loop {
     path = try grow_trees(arm, start, goal, edit rng, edit budget, simulator)
-    if is_open(path, arm, budget) { return path }
+    if is_open(path, arm, edit budget, simulator) { return path }
   }
 }
 
-fn is_open(path: Path, arm: Arm, budget: Budget) -> Bool {
+fn is_open(path: Path, arm: Arm, edit budget: Budget, simulator: Simulator) -> Bool {
   proved require every segment in path.segments { segment.is_shown_clear(arm) }
 
   path.blockers_among(arm, budget.avoided).is_empty()
-    and not path.passes_through_any(arm, budget.unanswered_poses)
+    and path.ask_again(arm, edit budget, simulator)
 }
 
 // Returns none if the queries run out before the trees meet.

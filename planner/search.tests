@@ -1,19 +1,28 @@
 import ./arm { Joint }
 
 // Searches open space along the first joint, after a query about a pose on the way was dropped.
-fn search_after_silence(joint_count: Size) -> Path? {
+// Any later query about that pose gets `answer`.
+fn search_after_silence(joint_count: Size, answer: F64?) -> Path? {
   arm = Arm.new(List.filled(joint_count, Joint { low: 0.0, high: 10.0, rate: 1.0 }), 0.0, 0.0)
   others = List.filled(joint_count - 1, 5.0)
   var budget = Budget.new(1000, 1000), rng = random.new(0)
   start = budget.ask([1.0] + others, _ => 1.0) else panic("unanswered")
   goal = budget.ask([9.0] + others, _ => 1.0) else panic("unanswered")
-  _ = budget.ask([4.3] + others, _ => none)
-  find_path(arm, start, goal, edit rng, edit budget, _ => 1.0)
+  dropped = [4.3] + others
+  _ = budget.ask(dropped, _ => none)
+  find_path(arm, start, goal, edit rng, edit budget, pose => {
+    if pose == dropped { answer } else { 1.0 }
+  })
 }
 
-test "a second search doesn't take the straight line through a pose that got no answer" {
-  path = search_after_silence(2) else panic("no path")
+test "a second search doesn't take the straight line through a pose that gets no answer" {
+  path = search_after_silence(2, none) else panic("no path")
   expect path.segments.size > 1
 }
 
-test "nor do its trees step over one" { expect search_after_silence(1) is none }
+test "nor do its trees step over one" { expect search_after_silence(1, none) is none }
+
+test "it asks about the pose again, and keeps the straight line if that's answered" {
+  path = search_after_silence(each(1, 2), 1.0) else panic("no path")
+  expect path.segments.size == 1
+}

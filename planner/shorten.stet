@@ -105,7 +105,7 @@ fn try_shortcut(
   shorter = path.with_shortcut(from, shortcut, to)
   if not shorter.length() < length { return false }
   if not shorter.blockers_among(arm, budget.avoided).is_empty() { return false }
-  if shorter.passes_through_any(arm, budget.unanswered_poses) { return false }
+  if shorter.has_unanswered(arm, budget) { return false }
 
   path = shorter
   true

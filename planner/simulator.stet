@@ -8,14 +8,20 @@ pub type Simulator = fn([F64]) -> F64?
 
 pub type Reading { pub readonly angles: List<F64>, pub readonly clearance: F64 }
 
+// A float can't be a map's key, so this has the bits of each angle.
+pub type PoseKey = List<u64>
+
+// Adding 0 turns -0 into 0, which is the same angle.
+fn key_of(pose: [F64]) -> PoseKey { pose.map(angle => (angle + 0.0).bits()) }
+
 // Keeps what came of one plan's queries, and stops them when they're used up. A copy would lose
 // count.
 pub unique type Budget {
   pub readonly max_queries: Int,
   pub readonly max_queries_per_segment: Int,
   pub readonly effort: Effort = Effort { queries: 0, unanswered: 0 },
-  // The poses that got no answer. Each counts as blocked for the rest of the plan.
-  pub readonly unanswered_poses: List<List<F64>> = [],
+  // The poses whose latest query got no answer.
+  pub readonly unanswered_poses: Map<PoseKey, List<F64>> = Map(),
   // Every answer, in the order that they were given.
   pub readonly answers: List<Reading> = [],
   // The answers that were too close, and have ruled out a finished path. Later searches and
@@ -23,7 +29,6 @@ pub unique type Budget {
   pub readonly avoided: List<Reading> = [],
 }
   claim @answers.size == @effort.queries - @effort.unanswered
-  claim @unanswered_poses.size == @effort.unanswered
   claim @effort.unanswered <= @effort.queries <= max(@max_queries, 0)
 
 pub fn Budget.new(max_queries: Int, max_queries_per_segment: Int) -> Budget {
@@ -56,17 +61,17 @@ pub fn Budget.ask(edit self, take angles: List<F64>, simulator: Simulator) -> Re
   claim @effort.unanswered
     == old @effort.unanswered + if result is none { query.calls.size } else { 0 }
 
-  // Its pose is remembered, and none is forgotten.
-  claim identical(
-    @unanswered_poses,
-    if @effort.unanswered > old @effort.unanswered {
-      old @unanswered_poses + [angles]
-    } else {
-      old @unanswered_poses
-    },
-  )
+  // The query decides whether its own pose is unanswered, and no other's.
+  claim if query called {
+    identical(@unanswered_poses.get(key_of(angles)), if result is none { angles } else { none })
+  }
 
-  // So is every answer.
+  claim every key: PoseKey {
+    (query called and key == key_of(angles))
+      or identical(@unanswered_poses.get(key), (old @unanswered_poses).get(key))
+  }
+
+  // Every answer is kept.
   claim identical(
     @answers,
     if result is some(reading) { old @answers + [reading] } else { old @answers },
@@ -76,13 +81,14 @@ pub fn Budget.ask(edit self, take angles: List<F64>, simulator: Simulator) -> Re
 
   @effort.queries += 1
   if query(angles, simulator) is some(clearance) and clearance.is_finite() {
+    if not @unanswered_poses.is_empty() { @unanswered_poses.swap_remove(key_of(angles)) }
     reading = Reading { angles, clearance }
     @answers.push(reading)
     return reading
   }
 
   @effort.unanswered += 1
-  @unanswered_poses.push(angles)
+  @unanswered_poses.put(key_of(angles), angles)
   none
 }
 

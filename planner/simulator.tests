@@ -28,3 +28,17 @@ test "the simulator isn't asked once the budget is spent" {
   expect budget.ask([0.0], _ => panic("asked again")) is none
   expect budget.effort == Effort { queries: 1, unanswered: 0 }
 }
+
+test "the latest query about exactly a pose decides whether it's unanswered" (
+  queries: List<(u8, Bool)>,
+) {
+  angles = [0.0, -0.0, 5.0, 5.000000000000001]
+  var budget = Budget.new(queries.size, 0), unanswered = List<F64>()
+  for (choice, is_answered) in queries {
+    angle = angles[choice % 4]
+    _ = budget.ask([1.0, angle], _ => if is_answered { 1.0 } else { none })
+    unanswered.retain(other => other != angle)
+    if not is_answered { unanswered.push(angle) }
+    expect budget.unanswered_poses.map((_, pose) => pose[1]).sorted() == unanswered.sorted()
+  }
+}
