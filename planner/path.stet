@@ -104,13 +104,11 @@ pub fn Path.has_unanswered(self, arm: Arm, budget: Budget) -> Bool {
 pub fn Path.ask_again(self, arm: Arm, edit budget: Budget, simulator: Simulator) -> Bool {
   proved require every segment in @segments { segment.is_shown_clear(arm) }
 
-  // An answer removes its pose and moves the last one into the gap, so the index then stays put.
-  var index: Size = 0
-  while index < budget.unanswered_poses.size {
+  // Old poses that are off every path pile up, so starting from them would make a search quadratic.
+  // An answer removes its pose, and fills the gap with one that has been looked at already.
+  for index in reverse 0..budget.unanswered_poses.size {
     pose = budget.unanswered_poses.value_at(index)
-    if @segment_through(arm, pose) is none {
-      index += 1
-    } else if budget.ask(pose, simulator) is none {
+    if @segment_through(arm, pose) is not none and budget.ask(pose, simulator) is none {
       return false
     }
   }

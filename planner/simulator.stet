@@ -20,7 +20,7 @@ pub unique type Budget {
   pub readonly max_queries: Int,
   pub readonly max_queries_per_segment: Int,
   pub readonly effort: Effort = Effort { queries: 0, unanswered: 0 },
-  // The poses whose latest query got no answer.
+  // The poses whose latest query got no answer. One that gets none again moves to the end.
   pub readonly unanswered_poses: Map<PoseKey, List<F64>> = Map(),
   // Every answer, in the order that they were given.
   pub readonly answers: List<Reading> = [],
@@ -80,8 +80,8 @@ pub fn Budget.ask(edit self, take angles: List<F64>, simulator: Simulator) -> Re
   if @is_spent() { return none }
 
   @effort.queries += 1
+  if not @unanswered_poses.is_empty() { @unanswered_poses.swap_remove(key_of(angles)) }
   if query(angles, simulator) is some(clearance) and clearance.is_finite() {
-    if not @unanswered_poses.is_empty() { @unanswered_poses.swap_remove(key_of(angles)) }
     reading = Reading { angles, clearance }
     @answers.push(reading)
     return reading

@@ -374,6 +374,21 @@ void an_impossible_move_ends_when_the_default_budget_is_spent() {
   CHECK(error.kind == armpath_Problem_not_found && asked == 1000000);
 }
 
+// Thousands of paths are found and given up, while the unanswered poses pile up.
+void so_does_one_joints_move_through_a_silent_pose() {
+  std::vector<Joint> joints(7, {5, 5, 1});
+  joints[0] = {0, 10, 1};
+  std::mt19937_64 random(0);
+  int64_t asked = 0;
+  const auto flaky = [&](const Pose &pose) -> std::optional<double> {
+    if (++asked > 2 && (pose[0] == 5 || random() % 2 == 0)) return std::nullopt;
+    return 1;
+  };
+  const auto error = error_from(
+      [&] { armpath::plan(joints, {1, 5, 5, 5, 5, 5, 5}, {9, 5, 5, 5, 5, 5, 5}, {}, flaky); });
+  CHECK(error.kind == armpath_Problem_not_found && asked == 1000000);
+}
+
 void threads_can_plan_at_the_same_time() {
   std::vector<std::future<Plan>> plans;
   for (uint64_t seed = 0; seed < 4; seed++) {
@@ -434,6 +449,7 @@ int main() {
   the_theatre_keeps_to_its_rates();
   a_long_arm_gets_just_what_the_library_planned();
   an_impossible_move_ends_when_the_default_budget_is_spent();
+  so_does_one_joints_move_through_a_silent_pose();
   threads_can_plan_at_the_same_time();
   a_thread_may_end_either_way_at_any_query();
   canceling_a_thread_ends_just_that_thread();
