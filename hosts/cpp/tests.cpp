@@ -58,6 +58,11 @@ void a_plan_arrives_whole() {
   CHECK(plan.effort.queries == asked && plan.effort.unanswered == 0);
 }
 
+void a_simulator_may_answer_with_an_int() {
+  const Plan plan = armpath::plan(square, {1, 5}, {9, 5}, {}, [](const Pose &) { return 1; });
+  CHECK((plan.waypoints == std::vector<Pose>{{1, 5}, {9, 5}}) && plan.tightest.clearance == 1);
+}
+
 void options_begin_with_the_defaults() {
   const Options options;
   CHECK(options.margin == 0 && options.accuracy == 1e-6 && options.seed == 0);
@@ -439,6 +444,7 @@ void a_thread_may_end_either_way_at_any_query() {
 
 int main() {
   a_plan_arrives_whole();
+  a_simulator_may_answer_with_an_int();
   options_begin_with_the_defaults();
   bad_requests_throw();
   silence_and_exceptions_are_unanswered();
