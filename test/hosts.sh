@@ -19,4 +19,13 @@ expect_refused() {
   grep -q "a clearance is a distance" dist/refusal.txt || { cat dist/refusal.txt >&2; exit 1; }
 }
 
-expect_refused bool
+# A grid of cells in a std::vector<bool> gives a reference object, and not a plain bool.
+for answer in bool 'const bool &' 'std::optional<bool>' 'const std::optional<const bool> &' \
+  'std::vector<bool>::reference' std::true_type; do
+  expect_refused "$answer"
+done
+
+for answer in float int 'unsigned char' 'long double' 'const double &' 'std::optional<float>' \
+  'std::optional<int>' Metres; do
+  compile_with "$answer"
+done

@@ -1,11 +1,15 @@
-// Plans with a simulator that returns the type ANSWER, which test/hosts.sh sets.
-#include <cmath>
+// Plans with a simulator that returns the type ANSWER. test/hosts.sh sets that, and sees whether
+// this compiles.
+#include <type_traits>
 
 #include "armpath.hpp"
 
-int main() {
-  const auto is_free = [](const armpath::Pose &pose) -> ANSWER {
-    return std::abs(pose[0] - 5.2) > 0.1;
-  };
-  armpath::plan({{0, 10, 1}, {0, 10, 1}}, {1, 5}, {9, 5}, {}, is_free);
-}
+// A number in a type of its own, which can also be tested in an `if`.
+struct Metres {
+  operator double() const;
+  explicit operator bool() const;
+};
+
+ANSWER simulator(const armpath::Pose &);
+
+int main() { armpath::plan({{0, 10, 1}, {0, 10, 1}}, {1, 5}, {9, 5}, {}, simulator); }
