@@ -51,6 +51,8 @@
   clear. If none of those ties, it's the one that was given first.
 - If the straight line is shown clear, it's the path. There are always at least two waypoints, even
   if the start is the goal.
+- A simulator that returns a class that stands for a bool, such as an item of a `std::vector<bool>`,
+  doesn't compile. One that has already converted its bool to a number can't be told apart.
 - A thread may be canceled or exit inside its simulator, with GCC's C++ library. The memory that its
   plan held is then lost.
 - If the queries run out during shortening, the shortest path so far is returned.

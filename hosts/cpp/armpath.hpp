@@ -6,6 +6,8 @@
 #include <optional>
 #include <stdexcept>
 #include <string>
+#include <type_traits>
+#include <utility>
 #include <vector>
 
 #ifdef __GLIBCXX__
@@ -54,6 +56,21 @@ inline std::string explain(const armpath_Problem &problem) {
   return std::string(text.data, text.size);
 }
 
+// Whether an answer is true or false. Overloading decides, so that this also covers a class that
+// stands for a bool, such as an item of a std::vector<bool>.
+std::true_type prefers_bool(bool);
+std::false_type prefers_bool(double);
+
+template <class Answer, class = void>
+struct IsBool : std::false_type {};
+
+template <class Answer>
+struct IsBool<Answer, std::enable_if_t<decltype(prefers_bool(std::declval<Answer>()))::value>>
+    : std::true_type {};
+
+template <class Answer>
+struct IsBool<std::optional<Answer>> : IsBool<Answer> {};
+
 template <class Simulator>
 armpath_F64OrNone ask(void *context, armpath_F64Slice angles) {
   try {
@@ -88,6 +105,9 @@ template <class Simulator>
 Plan plan(std::vector<Joint> joints, Pose start, Pose goal, Options options,
           Simulator &&simulator) {
   auto call = [&](const Pose &pose) { return simulator(pose); };
+  static_assert(!detail::IsBool<decltype(call(start))>::value,
+                "a clearance is a distance, so the simulator can't return true or false");
+
   armpath_PlanOrProblem result =
       armpath_plan({joints.data(), joints.size()}, {start.data(), start.size()},
                    {goal.data(), goal.size()}, &options, detail::ask<decltype(call)>, &call);
