@@ -118,10 +118,17 @@ export fn plan(
     }
   }
 
-  // No pose on the path is one whose latest query got no answer.
+  // Of all the plan's answers, none for a pose on the path was too close, and the tightest spot is
+  // the least. No pose on the path is one whose latest query got no answer.
   claim if succeeds {
     any describe(path, _, robot, budget) returned _ {
-      result.describes(path) and not path.has_unanswered(robot, budget)
+      result.describes(path)
+        and identical(robot.joints, joints)
+        and robot.needed >= options.margin + options.accuracy
+        and budget.answers.size == result.effort.queries - result.effort.unanswered
+        and path.is_never_too_close(robot, budget.answers)
+        and result.tightest.is_tightest(path, robot, budget.answers)
+        and path.is_answered(robot, budget)
     }
   }
 
@@ -184,7 +191,9 @@ fn find_and_shorten(
       and (result.0.length() < result.1 or identical(result.0.length(), result.1))
   }
 
-  claim if succeeds { not result.0.has_unanswered(robot, budget) }
+  claim if succeeds {
+    result.0.is_answered(robot, budget) and result.0.is_never_too_close(robot, budget.answers)
+  }
 
   var rng = random.new(options.seed)
   loop {
@@ -214,6 +223,21 @@ spec fn Plan.describes(self, path: Path) -> Bool {
     and @tightest.segment < path.segments.size
 }
 
+// The spot is an answer for a pose on its segment, and no answer on the path is tighter.
+spec fn Spot.is_tightest(self, path: Path, robot: Arm, answers: [Reading]) -> Bool {
+  @segment < path.segments.size
+    and ((any probe in path.segments[@segment].probes { @is_answer(probe.reading) })
+      or (path.segments[@segment].visits(robot, @angles)
+        and any answer in answers { @is_answer(answer) }))
+    and every answer in answers {
+      not (answer.clearance < @clearance and path.visits(robot, answer.angles))
+    }
+}
+
+spec fn Spot.is_answer(self, answer: Reading) -> Bool {
+  identical(answer.angles, @angles) and identical(answer.clearance, @clearance)
+}
+
 fn describe(path: Path, length_before_shortening: F64, robot: Arm, budget: Budget) -> Plan {
   proved require every segment in path.segments { segment.is_shown_clear(robot) }
   proved require every index in 1..path.segments.size {
@@ -222,6 +246,7 @@ fn describe(path: Path, length_before_shortening: F64, robot: Arm, budget: Budge
 
   claim result.describes(path)
     and identical(result.length_before_shortening, length_before_shortening)
+  claim result.tightest.is_tightest(path, robot, budget.answers)
   claim identical(result.length, length_through(result.waypoints)) by {
     is_measured_by_waypoints(path.segments, result.waypoints)
   }
@@ -238,10 +263,16 @@ fn describe(path: Path, length_before_shortening: F64, robot: Arm, budget: Budge
 // A tie goes to the answers that show the path clear.
 fn tightest_spot(path: Path, robot: Arm, answers: [Reading]) -> Spot {
   proved require every segment in path.segments { segment.is_shown_clear(robot) }
+  claim result.is_tightest(path, robot, answers)
+  claim every segment in path.segments {
+    every probe in segment.probes { not probe.reading.clearance < result.clearance }
+  }
 
   place = path.tightest()
   var tightest = Spot.of_answer(path.reading_at(place), place.segment)
-  for answer in answers {
+  for done, answer in answers {
+    invariant tightest.is_tightest(path, robot, answers[..done])
+
     if answer.clearance < tightest.clearance
         and path.segment_through(robot, answer.angles) is some(segment) {
       tightest = Spot.of_answer(answer, segment)

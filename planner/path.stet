@@ -66,6 +66,20 @@ pub spec fn Path.has(self, place: Place) -> Bool {
   place.segment < @segments.size and place.probe < @segments[place.segment].probes.size
 }
 
+pub spec fn Path.visits(self, arm: Arm, pose: [F64]) -> Bool {
+  any segment in @segments { segment.visits(arm, pose) }
+}
+
+pub spec fn Path.is_answered(self, arm: Arm, budget: Budget) -> Bool {
+  every _, pose in budget.unanswered_poses { not @visits(arm, pose) }
+}
+
+pub spec fn Path.is_never_too_close(self, arm: Arm, answers: [Reading]) -> Bool {
+  every answer in answers {
+    answer.clearance > arm.needed or not @visits(arm, answer.angles)
+  }
+}
+
 pub fn Path.of(take segments: List<Segment>) -> Path {
   require segments.size >= 1
 
@@ -85,6 +99,10 @@ pub fn Path.reading_at(self, place: Place) -> read Reading {
 // Returns the first segment on which the arm would be at this pose.
 pub fn Path.segment_through(self, arm: Arm, pose: [F64]) -> Size? {
   proved require every segment in @segments { segment.is_shown_clear(arm) }
+  claim (result is not none) == @visits(arm, pose)
+  claim if result is some(index) {
+    index < @segments.size and @segments[index].visits(arm, pose)
+  }
 
   if pose.size != arm.joints.size { panic("a pose has an angle for each joint") }
   @segments.find_where(segment => {
@@ -103,14 +121,21 @@ pub fn Path.has_unanswered(self, arm: Arm, budget: Budget) -> Bool {
 // It stops at the first that doesn't.
 pub fn Path.ask_again(self, arm: Arm, edit budget: Budget, simulator: Simulator) -> Bool {
   proved require every segment in @segments { segment.is_shown_clear(arm) }
+  claim if result { @is_answered(arm, budget) }
+  claim before Budget.ask(_, angles, _) { is_within(arm.joints, angles) }
 
   // Old poses that are off every path pile up, so starting from them would make a search quadratic.
   // An answer removes its pose, and fills the gap with one that has been looked at already.
   for index in reverse 0..budget.unanswered_poses.size {
-    pose = budget.unanswered_poses.value_at(index)
-    if @segment_through(arm, pose) is not none and budget.ask(pose, simulator) is none {
-      return false
+    invariant index <= budget.unanswered_poses.size
+    invariant every later in index..budget.unanswered_poses.size {
+      not @visits(arm, budget.unanswered_poses.value_at(later))
     }
+
+    pose = budget.unanswered_poses.value_at(index)
+    if @segment_through(arm, pose) is none { continue }
+    if arm.joint_past_limit(pose) is not none { panic("every query was within the limits") }
+    if budget.ask(pose, simulator) is none { return false }
   }
 
   true
@@ -120,6 +145,7 @@ pub fn Path.ask_again(self, arm: Arm, edit budget: Budget, simulator: Simulator)
 // contradicts its neighbors among those that show the path clear.
 pub fn Path.blockers_among(self, arm: Arm, answers: [Reading]) -> List<Reading> {
   proved require every segment in @segments { segment.is_shown_clear(arm) }
+  claim if succeeds { result.is_empty() == @is_never_too_close(arm, answers) }
 
   var blockers = List<Reading>()
   for answer in answers {

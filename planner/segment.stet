@@ -46,6 +46,15 @@ pub spec fn Segment.is_shown_clear(self, arm: Arm) -> Bool {
   }
 }
 
+// The arm is at this pose at some point of the move.
+pub spec fn Segment.visits(self, arm: Arm, pose: [F64]) -> Bool {
+  opaque
+
+  pose.size == arm.joints.size
+    and @start().angles.size == arm.joints.size
+    and arm.passes_through(@start().angles, @end().angles, pose)
+}
+
 // No part of a segment slips between the answers: each stretch from one tick to the next is wholly
 // within the reach of a single sound probe.
 pub proof fn nothing_is_missed(segment: Segment, arm: Arm, tick: Int) {

@@ -29,6 +29,7 @@ pub unique type Budget {
   pub readonly avoided: List<Reading> = [],
 }
   claim @answers.size == @effort.queries - @effort.unanswered
+  claim every key, pose in @unanswered_poses { key == key_of(pose) }
   claim @effort.unanswered <= @effort.queries <= max(@max_queries, 0)
 
 pub fn Budget.new(max_queries: Int, max_queries_per_segment: Int) -> Budget {
