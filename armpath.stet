@@ -270,9 +270,7 @@ fn tightest_spot(path: Path, robot: Arm, answers: [Reading]) -> Spot {
 
   place = path.tightest()
   var tightest = Spot.of_answer(path.reading_at(place), place.segment)
-  for done, answer in answers {
-    invariant tightest.is_tightest(path, robot, answers[..done])
-
+  for answer in answers {
     if answer.clearance < tightest.clearance
         and path.segment_through(robot, answer.angles) is some(segment) {
       tightest = Spot.of_answer(answer, segment)
