@@ -5,7 +5,7 @@ set -e
 stet build --lib c armpath.stet -o dist/c
 make --silent -f hosts/cpp/Makefile
 dist/tests
-dist/demo
+dist/demo | diff hosts/cpp/demo.expected -
 
 compile_with() {
   ${CXX:-c++} -std=c++17 -fsyntax-only -iquote dist/c "-DANSWER=$1" hosts/cpp/answer_type.cpp
