@@ -1,13 +1,10 @@
 # Notes
 
 ## Open questions about the spec
-- **What form do the bounds take?** We take one number for each joint, good for the whole joint
-  range: turning only that joint by d changes the clearance by at most `rate * d`. Bounds that come
-  with each answer, and hold only near it, aren't supported.
-- **What is a path's length?** We take the Euclidean distance in joint space, with every joint
-  weighted alike, and not the distance that the tool travels. Steps are measured the same way, so
-  a joint whose range is far wider than the others' can be left swinging far out and back. The
-  alternative is a weight for each joint.
+- **Should a clear answer on the path be compared with the rates too?** One from a discarded check,
+  or from asking again, isn't. It lifts its pose's block and may be the tightest spot, even if it
+  contradicts the answers that show the path clear. Comparing it would catch more low rates, but
+  would fail some plans that get a path today.
 
 ## Rules that must always hold
 1. The arm is shown clear along the whole of every segment that I get, by the simulator's answers
@@ -21,6 +18,10 @@
 7. No path goes through a pose that my simulator ever said was too close.
 
 ## Other rules that a user would notice
+- Each joint has one rate for its whole range. Bounds that come with each answer aren't supported.
+- A path's length is the Euclidean distance in joint space, with every joint weighted alike. Steps
+  are measured the same way, so a joint whose range is far wider than the others' can be left
+  swinging far out and back.
 - A clearance that only equals the margin plus the accuracy is blocked. There's also an allowance
   for rounding, of a billionth of the sum of the margin, the accuracy and each joint's rate times
   its largest angle.
@@ -31,6 +32,9 @@
 - Before the search gives up a path only because of unanswered poses on it, it asks about them
   again, and stops at the first that still gets no answer. Those queries count like any others. A
   shortcut that would leave such a pose on the path is just skipped.
+- An arm with one free joint can't go round a pose. Unless it meets a contradiction, it uses up its
+  queries if a pose on its way was too close or is never answered. It may also use them up if as
+  many as a third are dropped.
 - Limits, rates, the margin and the accuracy have to be finite and at most 1e12 in size.
 - A joint doesn't wrap around at a full turn. One whose limits are equal is locked.
 - A contradiction fails the plan and names the two poses, even if a path had already been found.
@@ -55,6 +59,7 @@
   doesn't compile. One that has already converted its bool to a number can't be told apart.
 - A thread may be canceled or exit inside its simulator, with GCC's C++ library. The memory that its
   plan held is then lost.
-- If the queries run out during shortening, the shortest path so far is returned.
+- If the queries run out during shortening, the shortest path so far is returned, unless a pose on
+  it is blocked.
 - If one of shortening's queries went unanswered at a pose on the path, that pose is asked about
-  again too. If it's still unanswered, the search starts again. With no queries left, there's no path.
+  again too. If it's still unanswered, the search starts again with whatever queries are left.

@@ -80,7 +80,7 @@ Units are yours. `armpath::plan` copies its request first, but if you call the C
 your simulator mustn't change what you passed it. Calls share nothing, so several threads can plan
 at once, and each calls its simulator on its own thread. The demo takes about 12,000 queries and
 20 ms. With seven joints and no way through, using up the default queries takes a few seconds, plus
-your simulator's time.
+your simulator's time. Every answer is kept until the plan ends, so that takes 100 to 200 MB.
 
 ## How a segment is shown clear
 
@@ -100,11 +100,13 @@ For any request and any answers, when `plan` returns a path:
 - **The arm keeps the margin at every pose between two waypoints, if your rates and accuracy are
   right.** That is, for each such pose there's an answer that still leaves the margin once the
   accuracy is taken off, and all that the rates allow on the way there. Rounding is counted.
-- A check of a segment in which any query goes unanswered never passes. No pose on the path is one
-  whose latest query went unanswered. Working out whether a pose is on a segment is only tested.
+- A check of a segment in which any query goes unanswered never passes.
+- No pose on the path was ever answered as too close, and none is a pose whose latest query went
+  unanswered.
 - `length` is the Euclidean length of the lines through the waypoints, over every joint. It's no
   more than `length_before_shortening`, which is that of the last path that the search found.
-- None of the answers that cover the path is lower than the tightest spot.
+- The tightest spot is an answer for a pose on the segment that it names, and no answer for a pose
+  on the path is lower, whichever check asked for it.
 - The count of queries that's reported is at most `max_queries`.
 
 Limits, rates, a margin and an accuracy are accepted just when they're in range. No index or
@@ -117,6 +119,9 @@ conversion in the library can fail, and only a counter could overflow.
 - Keeping the margin is proved for up to 1,000 joints, each of whose largest angle is 0, or from
   1e-6 to 1e9 in size, and to within a clearance of 1e-29. In other units, the covering is still
   proved, but it's only tested that the allowance for rounding is enough.
+- The claims about too close, unanswered and tighter poses rely on two helpers that are only tested:
+  whether a pose is on a segment, give or take rounding, and whether two poses are exactly the same.
+- That a pose which is asked about again is within the limits is checked on every such query.
 - Lengths are sums in floating point, so "no more than" is about those sums.
 - The claims about queries are about the one function that asks the simulator and counts the query.
   That nothing goes around it is only tested. That it passes an answer on unchanged is proved for a
@@ -127,13 +132,17 @@ conversion in the library can fail, and only a counter could overflow.
 
 - That a path is found when there is one, and that shortening shortens it well. The tests compare
   paths with exact geometry, for up to 13 joints.
-- That a contradiction ends the whole plan, and names the right poses. One test spoils each query
-  of a plan in turn.
+- That the planner asks again about a dropped query, and looks for another path round a pose that's
+  blocked. One test drops each query of a plan in turn.
+- That a contradiction ends the whole plan, and names the right poses, including one with an answer
+  on the path that was too close. One test spoils each query of a plan in turn.
+- Which of several equal answers is the tightest spot.
 - The reason that's given for a refusal, refusing a start or a goal that's too close, the defaults,
   and heeding `seed`, `max_queries_per_segment` and `shortcut_attempts`.
 - That a plan ends. Its searches and its shortcuts are tested to stop within `max_queries`.
 - The C++ header and the demo. The C++ tests redo the covering from a log of the simulator's
-  answers, measure the lengths again, and compare the header's plan with the C interface's.
+  answers, measure the lengths again, and compare the header's plan with the C interface's. A script
+  checks which types of answer compile.
 
 ## Where things are
 
