@@ -1,12 +1,11 @@
 # Notes
 
 ## Open questions about the spec
-- **Should a clear answer on the path be compared with the rates too?** One from a discarded check,
-  or from asking again, isn't. It lifts its pose's block and may be the tightest spot, even if it
-  contradicts the answers that show the path clear. Comparing it would catch more low rates, but
-  would fail some plans that get a path today.
+None.
 
 ## Rules that must always hold
+Rules 1 to 7 hold for a plan, and for the whole of a repaired path, over all of the call's answers.
+
 1. The arm is shown clear along the whole of every segment that I get, by the simulator's answers
    and my bounds, and not only at the poses that were asked about.
 2. A query that my simulator doesn't answer ends the check of its segment, and no path goes through
@@ -16,6 +15,10 @@
 5. Shortening never makes the path longer.
 6. The tightest spot is on the path, and no answer for any pose on the path was tighter.
 7. No path goes through a pose that my simulator ever said was too close.
+8. Repair keeps every waypoint of mine that isn't blocked, exactly and in order, and adds nothing
+   between the ends of a clear segment.
+9. A segment is called clear, or returned, only if this call's answers and my bounds show it clear.
+10. Check only ever asks about poses on my path.
 
 ## Other rules that a user would notice
 - Each joint has one rate for its whole range. Bounds that come with each answer aren't supported.
@@ -41,6 +44,9 @@
   Neighbors in the check of a segment are compared with the rates. So is an answer that's too close
   on the finished path, with its neighbors among those that show the path clear. Answers off the
   path aren't compared with the path's.
+- A clear answer from a discarded check, or from asking again, needn't be compared with the rates.
+  It lifts its pose's block and may be the tightest spot, even if it contradicts the answers that
+  show the path clear.
 - If such an answer doesn't contradict its neighbors, the search starts again with whatever queries
   are left. Any later path or shortcut through its pose is compared with it too, and refused.
 - Any negative answer counts as 0 when answers are compared with the rates, so a simulator may
@@ -63,3 +69,24 @@
   it is blocked.
 - If one of shortening's queries went unanswered at a pose on the path, that pose is asked about
   again too. If it's still unanswered, the search starts again with whatever queries are left.
+
+### Checking and repairing a stored path
+- Check asks about every waypoint in order, repeats included, and then once more about each that
+  was silent. It doesn't look along a segment that has a silent or too close end.
+- A segment whose check ends in silence is checked once more, with a fresh
+  `max_queries_per_segment`. If that check steps over the silent pose, as it may when answers are
+  noisy, the pose is asked about by itself.
+- A segment's verdict heeds every query about a pose on it, even one from another segment's check.
+  If it was shown clear, an answer on it that's too close is compared with the rates, as for a plan.
+- A waypoint that the queries ran out before isn't unanswered. Its segments are undecided, and
+  repair doesn't drop it.
+- Only a query about exactly a waypoint's pose can drop it. A blocked pose that's within rounding of
+  a kept waypoint leaves no path.
+- A fixed waypoint that's both too close and unanswered is reported as too close, with its least
+  answer. That's reported even if the queries have run out.
+- Fixed indexes may repeat, and be in any order.
+- If a later query on a kept segment or waypoint, or on a detour, gets no answer, repair asks about
+  that pose once more before it counts as blocked. A detour that's blocked is searched for again.
+- A later answer can lift a block too. A waypoint that was dropped as unanswered is then kept after
+  all, and so is a segment that was shown clear.
+- A detour is the straight line if that's shown clear, so it may have no new waypoints.
