@@ -47,3 +47,19 @@ test "a shortcut that saves nothing isn't taken, whatever the estimate says" {
     expect not try_shortcut(arm, edit path, from, to, -1.0, edit budget, pillar)
   }) == straight
 }
+
+test "a shortcut through a pose whose latest query got no answer is skipped" {
+  // The pose is on the shortcut, but between those that its check asks about.
+  (dropped, is_answered_later) = ([4.3, 1.0], each(false, true))
+  bent: List<List<F64>> = [[1.0, 1.0], [5.0, 2.0], [9.0, 1.0]]
+  waypoints = waypoints_after(bent, (arm, edit path, edit budget) => {
+    _ = budget.ask(dropped, _ => none)
+    if is_answered_later { _ = budget.ask(dropped, pillar) }
+    drop_waypoints(arm, edit path, edit budget, pose => {
+      expect pose != dropped
+      pillar(pose)
+    })
+  })
+
+  expect waypoints == if is_answered_later { [bent[0], bent[2]] } else { bent }
+}
