@@ -1,59 +1,7 @@
 import random
-
-// Two sliding joints make a point in a square, so these scenes can be worked out on paper.
-const slide = Joint { low: 0.0, high: 10.0, rate: 1.0 }
-const square: [Joint; 2] = [slide, slide]
-const usual = Options { margin: 0.1, max_queries: 20_000 }
-
-data Disc { x: F64, y: F64, radius: F64 }
-
-fn Disc.clearance(self, pose: [F64]) -> F64 { (pose[0] - @x).hypot(pose[1] - @y) - @radius }
-
-// The least clearance on a whole segment, by geometry, with no sampling and no rates.
-fn Disc.least_clearance(self, from: [F64], to: [F64]) -> F64 {
-  (dx, dy) = (to[0] - from[0], to[1] - from[1])
-  if dx == 0.0 and dy == 0.0 { return @clearance(from) }
-
-  along = (((@x - from[0]) * dx + (@y - from[1]) * dy) / (dx * dx + dy * dy)).clamp(0.0, 1.0)
-  @clearance([from[0] + along * dx, from[1] + along * dy])
-}
-
-fn is_in_square(pose: [F64]) -> Bool { pose.size == 2 and pose.all(angle => 0.0 <= angle <= 10.0) }
-
-fn expect_safe(found: Plan, start: [F64], goal: [F64], discs: [Disc]) {
-  expect found.waypoints[0] == start and found.waypoints[found.waypoints.size - 1] == goal
-  expect found.waypoints.all(pose => is_in_square(pose))
-  for index in 1..found.waypoints.size {
-    (from, to) = (found.waypoints[index - 1], found.waypoints[index])
-    expect discs.all(disc => disc.least_clearance(from, to) >= usual.margin)
-  }
-
-  expect found.length.is_near(measure(found.waypoints), 1e-12)
-  expect found.length <= found.length_before_shortening
-
-  spot = found.tightest
-  expect spot.clearance == clearance_among(discs, spot.angles)
-  expect found.waypoints.all(pose => spot.clearance <= clearance_among(discs, pose))
-  point = Disc { x: spot.angles[0], y: spot.angles[1], radius: 0.0 }
-  expect point.least_clearance(found.waypoints[spot.segment], found.waypoints[spot.segment + 1])
-    < 1e-12
-}
-
-fn measure(waypoints: [List<F64>]) -> F64 {
-  var length = 0.0
-  for index in 1..waypoints.size { length += apart(waypoints[index - 1], waypoints[index]) }
-
-  length
-}
-
-fn apart(from: [F64], to: [F64]) -> F64 {
-  var length = 0.0
-  for joint, angle in from { length = length.hypot(to[joint] - angle) }
-  length
-}
-
-fn clearance_among(discs: [Disc], pose: [F64]) -> F64 {
-  discs.map(disc => disc.clearance(pose)).min() else panic("no discs")
+import ./tests/helpers {
+  Disc, Query, apart, clearance_among, expect_answered, expect_none_too_close, expect_real,
+  expect_safe, expect_tightest, is_in_square, measure, noisy, slide, square, usual,
 }
 
 const pillar = Disc { x: 5.0, y: 5.0, radius: 2.0 }
@@ -318,8 +266,6 @@ test "a straight line that's blocked by an unanswered query doesn't come back as
   expect found.effort.unanswered > 0 and found.waypoints.size > 2
 }
 
-data Query { pose: List<F64>, answer: F64? }
-
 // Moves the first joint from 1 to 9, with any others at 5, and logs each query. The simulator is
 // also given the query's number, counting from 1.
 fn plan_logged(
@@ -336,26 +282,6 @@ fn plan_logged(
   })
 }
 
-fn Plan.goes_through(self, pose: [F64]) -> Bool {
-  for index in 1..@waypoints.size {
-    if distance_to_move(pose, @waypoints[index - 1], @waypoints[index]) <= 1e-14 { return true }
-  }
-
-  false
-}
-
-// The last query about each pose on the path was answered, and every query is counted.
-fn expect_answered(found: Plan, log: [Query]) {
-  for at, query in log {
-    if query.answer is none and found.goes_through(query.pose) {
-      expect log[at + 1..].any(later => later.pose == query.pose)
-    }
-  }
-
-  expect found.effort
-    == Effort { queries: log.size, unanswered: log.count(query => query.answer is none) }
-}
-
 // Plans with a simulator that drops a share of its queries, and returns whether there was a path.
 fn plan_with_dropped_queries(joints: [Joint], options: Options, share_dropped: F64) -> Bool {
   var rng = random.new(~options.seed), log = List<Query>()
@@ -367,15 +293,6 @@ fn plan_with_dropped_queries(joints: [Joint], options: Options, share_dropped: F
 
   expect_answered(found, log)
   true
-}
-
-fn distance_to_move(pose: [F64], from: [F64], to: [F64]) -> F64 {
-  if from == to { return apart(pose, from) }
-
-  var product = 0.0
-  for joint, angle in pose { product += (angle - from[joint]) * (to[joint] - from[joint]) }
-  along = (product / apart(from, to).powi(2)).clamp(0.0, 1.0)
-  apart(pose, List.filled_by(pose.size, joint => from[joint] + along * (to[joint] - from[joint])))
 }
 
 test "a path goes round every pose whose latest query got no answer" (seed: u64) {
@@ -396,19 +313,6 @@ test "a pose on the path is asked about again if a shortcut's query on it is dro
   expect plan_with_dropped_queries(square, Options { ..usual, seed: 14 }, 0.2)
 }
 
-// Both answers were really given, and they do break the rates.
-fn expect_real(found: Contradiction, joints: [Joint], options: Options, log: [Query]) {
-  expect log.has(Query { pose: found.first_angles, answer: found.first_clearance })
-  expect log.has(Query { pose: found.second_angles, answer: found.second_clearance })
-
-  var allowed = 2.0 * options.accuracy
-  for at, joint in joints {
-    allowed += joint.rate * (found.first_angles[at] - found.second_angles[at]).abs()
-  }
-
-  expect (max(found.first_clearance, 0.0) - max(found.second_clearance, 0.0)).abs() > allowed
-}
-
 test "a collision that a low rate lets the path step over is a contradiction" {
   (joints, options) = ([Joint { ..slide, rate: 0.1 }], Options { seed: u64(each(0..100)) })
   var log = List<Query>()
@@ -420,14 +324,6 @@ test "a collision that a low rate lets the path step over is a contradiction" {
   }
 
   panic("it got through, with a tightest spot of {found.tightest.clearance}")
-}
-
-fn expect_none_too_close(found: Plan, options: Options, log: [Query]) {
-  for query in log {
-    if query.answer is some(clearance) and clearance <= options.margin + options.accuracy {
-      expect not found.goes_through(query.pose)
-    }
-  }
 }
 
 test "no path goes through a pose that was ever answered as a collision" (seed: u64) {
@@ -443,9 +339,6 @@ test "no path goes through a pose that was ever answered as a collision" (seed: 
 
   expect_none_too_close(found, options, log)
 }
-
-// With these, 0.35 is clear and 0.2 is too close, but both may be answers for the same pose.
-const noisy = Options { ..usual, accuracy: 0.1, shortcut_attempts: 30 }
 
 test "a path goes round every pose that was too close by no more than noise" (seed: u64) {
   // 20 queries are enough for a tree's step, but not for the straight line.
@@ -482,18 +375,6 @@ test "an answer from a check that was given up is the tightest spot if it's on t
   expect spot.clearance
     == log.filter(query => 1.0 <= query.pose[0] <= 9.0).filter_map(query => query.answer).min()
   expect found.waypoints[spot.segment][0] <= 4.25 <= found.waypoints[spot.segment + 1][0]
-}
-
-fn expect_tightest(found: Plan, log: [Query]) {
-  spot = found.tightest
-  (from, to) = (found.waypoints[spot.segment], found.waypoints[spot.segment + 1])
-  expect log.has(Query { pose: spot.angles, answer: spot.clearance })
-  expect distance_to_move(spot.angles, from, to) < 1e-12
-  for query in log {
-    if query.answer is some(clearance) and clearance < spot.clearance {
-      expect not found.goes_through(query.pose)
-    }
-  }
 }
 
 test "the tightest spot is the least of all the answers on the path" (seed: u64) {

@@ -1,0 +1,130 @@
+// Scenes that can be worked out on paper, and the rules that any path has to keep.
+
+import ../armpath { Contradiction, Effort, Joint, Options, Plan }
+
+// Two sliding joints make a point in a square, so these scenes can be worked out on paper.
+pub const slide = Joint { low: 0.0, high: 10.0, rate: 1.0 }
+pub const square: [Joint; 2] = [slide, slide]
+pub const usual = Options { margin: 0.1, max_queries: 20_000 }
+
+pub data Disc { x: F64, y: F64, radius: F64 }
+
+pub fn Disc.clearance(self, pose: [F64]) -> F64 { (pose[0] - @x).hypot(pose[1] - @y) - @radius }
+
+// The least clearance on a whole segment, by geometry, with no sampling and no rates.
+pub fn Disc.least_clearance(self, from: [F64], to: [F64]) -> F64 {
+  (dx, dy) = (to[0] - from[0], to[1] - from[1])
+  if dx == 0.0 and dy == 0.0 { return @clearance(from) }
+
+  along = (((@x - from[0]) * dx + (@y - from[1]) * dy) / (dx * dx + dy * dy)).clamp(0.0, 1.0)
+  @clearance([from[0] + along * dx, from[1] + along * dy])
+}
+
+pub fn is_in_square(pose: [F64]) -> Bool {
+  pose.size == 2 and pose.all(angle => 0.0 <= angle <= 10.0)
+}
+
+pub fn expect_safe(found: Plan, start: [F64], goal: [F64], discs: [Disc]) {
+  expect found.waypoints[0] == start and found.waypoints[found.waypoints.size - 1] == goal
+  expect found.waypoints.all(pose => is_in_square(pose))
+  for index in 1..found.waypoints.size {
+    (from, to) = (found.waypoints[index - 1], found.waypoints[index])
+    expect discs.all(disc => disc.least_clearance(from, to) >= usual.margin)
+  }
+
+  expect found.length.is_near(measure(found.waypoints), 1e-12)
+  expect found.length <= found.length_before_shortening
+
+  spot = found.tightest
+  expect spot.clearance == clearance_among(discs, spot.angles)
+  expect found.waypoints.all(pose => spot.clearance <= clearance_among(discs, pose))
+  point = Disc { x: spot.angles[0], y: spot.angles[1], radius: 0.0 }
+  expect point.least_clearance(found.waypoints[spot.segment], found.waypoints[spot.segment + 1])
+    < 1e-12
+}
+
+pub fn measure(waypoints: [List<F64>]) -> F64 {
+  var length = 0.0
+  for index in 1..waypoints.size { length += apart(waypoints[index - 1], waypoints[index]) }
+
+  length
+}
+
+pub fn apart(from: [F64], to: [F64]) -> F64 {
+  var length = 0.0
+  for joint, angle in from { length = length.hypot(to[joint] - angle) }
+  length
+}
+
+pub fn clearance_among(discs: [Disc], pose: [F64]) -> F64 {
+  discs.map(disc => disc.clearance(pose)).min() else panic("no discs")
+}
+
+// With these, 0.35 is clear and 0.2 is too close, but both may be answers for the same pose.
+pub const noisy = Options { ..usual, accuracy: 0.1, shortcut_attempts: 30 }
+
+pub data Query { pose: List<F64>, answer: F64? }
+
+pub fn goes_through(found: Plan, pose: [F64]) -> Bool {
+  for index in 1..found.waypoints.size {
+    if distance_to_move(pose, found.waypoints[index - 1], found.waypoints[index]) <= 1e-14 {
+      return true
+    }
+  }
+
+  false
+}
+
+// The last query about each pose on the path was answered, and every query is counted.
+pub fn expect_answered(found: Plan, log: [Query]) {
+  for at, query in log {
+    if query.answer is none and goes_through(found, query.pose) {
+      expect log[at + 1..].any(later => later.pose == query.pose)
+    }
+  }
+
+  expect found.effort
+    == Effort { queries: log.size, unanswered: log.count(query => query.answer is none) }
+}
+
+pub fn distance_to_move(pose: [F64], from: [F64], to: [F64]) -> F64 {
+  if from == to { return apart(pose, from) }
+
+  var product = 0.0
+  for joint, angle in pose { product += (angle - from[joint]) * (to[joint] - from[joint]) }
+  along = (product / apart(from, to).powi(2)).clamp(0.0, 1.0)
+  apart(pose, List.filled_by(pose.size, joint => from[joint] + along * (to[joint] - from[joint])))
+}
+
+// Both answers were really given, and they do break the rates.
+pub fn expect_real(found: Contradiction, joints: [Joint], options: Options, log: [Query]) {
+  expect log.has(Query { pose: found.first_angles, answer: found.first_clearance })
+  expect log.has(Query { pose: found.second_angles, answer: found.second_clearance })
+
+  var allowed = 2.0 * options.accuracy
+  for at, joint in joints {
+    allowed += joint.rate * (found.first_angles[at] - found.second_angles[at]).abs()
+  }
+
+  expect (max(found.first_clearance, 0.0) - max(found.second_clearance, 0.0)).abs() > allowed
+}
+
+pub fn expect_none_too_close(found: Plan, options: Options, log: [Query]) {
+  for query in log {
+    if query.answer is some(clearance) and clearance <= options.margin + options.accuracy {
+      expect not goes_through(found, query.pose)
+    }
+  }
+}
+
+pub fn expect_tightest(found: Plan, log: [Query]) {
+  spot = found.tightest
+  (from, to) = (found.waypoints[spot.segment], found.waypoints[spot.segment + 1])
+  expect log.has(Query { pose: spot.angles, answer: spot.clearance })
+  expect distance_to_move(spot.angles, from, to) < 1e-12
+  for query in log {
+    if query.answer is some(clearance) and clearance < spot.clearance {
+      expect not goes_through(found, query.pose)
+    }
+  }
+}
