@@ -14,12 +14,15 @@ import ./planner/search
 import ./planner/segment { shown_clear_keeps_margin }
 import ./planner/shorten { shorten }
 import ./planner/simulator { Budget, Reading, Simulator }
+import ./planner/stored { StoredPath }
 
 pub type Joint = arm.Joint
 pub type Effort = problem.Effort
 pub type Problem = problem.Problem
 pub type PoseProblem = problem.PoseProblem
 pub type Contradiction = problem.Contradiction
+pub type Answer = stored.Answer
+pub type Verdict = stored.Verdict
 
 // Angles and clearances may be in any units, as long as the rates match them.
 pub data Options {
@@ -55,6 +58,16 @@ pub data Plan {
   // The path's Euclidean length in joint space.
   length: F64,
   length_before_shortening: F64,
+  effort: Effort,
+}
+
+// What a check found out about a path.
+pub data Report {
+  // The verdict at each index is for the segment from that waypoint to the next.
+  verdicts: List<Verdict>,
+  // As for a plan. It's given only if every segment is clear.
+  tightest: Spot?,
+  length: F64,
   effort: Effort,
 }
 
@@ -133,13 +146,7 @@ export fn plan(
   }
 
   robot = Arm.new(joints, options.margin, options.accuracy)
-  if options.max_queries < 2
-      or options.max_queries_per_segment < 0
-      or options.shortcut_attempts < 0 {
-    fail Problem.bad_budget
-  }
-
-  var budget = Budget.new(options.max_queries, options.max_queries_per_segment)
+  var budget = budget_for(options)
 
   from = read_end(robot, start, edit budget, simulator) catch e { fail Problem.bad_start(e) }
   to = read_end(robot, goal, edit budget, simulator) catch e { fail Problem.bad_goal(e) }
@@ -158,16 +165,40 @@ export fn plan(
   describe(found, length_before_shortening, robot, budget)
 }
 
+// Gives a verdict on each segment of a path, asking only about poses on it. A blocked path isn't a
+// failure.
+export fn check(
+  joints: [Joint],
+  waypoints: [List<F64>],
+  options: Options,
+  simulator: Simulator,
+) -> Report fails Problem {
+  robot = Arm.new(joints, options.margin, options.accuracy)
+  var budget = budget_for(options)
+  var original = StoredPath.new(robot, waypoints)
+  original.survey(robot, edit budget, simulator)
+  report_on(original, robot, budget)
+}
+
 // Returns a sentence that says what went wrong.
 export fn explain(failure: Problem) -> Text { "{failure}" }
+
+fn budget_for(options: Options) -> Budget {
+  if options.max_queries < 2
+      or options.max_queries_per_segment < 0
+      or options.shortcut_attempts < 0 {
+    fail Problem.bad_budget
+  }
+
+  Budget.new(options.max_queries, options.max_queries_per_segment)
+}
 
 fn read_end(robot: Arm, pose: [F64], edit budget: Budget, simulator: Simulator) -> Reading {
   claim if succeeds {
     identical(result.angles, pose) and is_within(robot.joints, pose)
   }
 
-  if pose.size != robot.joints.size { fail PoseProblem.wrong_size }
-  if robot.joint_past_limit(pose) is some(index) { fail PoseProblem.past_limit(index) }
+  if robot.problem_with(pose) is some(reason) { fail reason }
 
   reading = budget.ask(pose, simulator) else fail PoseProblem.unanswered
   if not robot.is_clear(reading.clearance) { fail PoseProblem.too_close(reading.clearance) }
@@ -258,6 +289,16 @@ fn describe(path: Path, length_before_shortening: F64, robot: Arm, budget: Budge
     length_before_shortening,
     effort: budget.effort,
   }
+}
+
+fn report_on(original: StoredPath, robot: Arm, budget: Budget) -> Report {
+  verdicts = original.verdicts(robot, budget)
+  var tightest: Spot? = none
+  if verdicts.all(verdict => verdict is :clear) and original.as_path() is some(whole) {
+    tightest = tightest_spot(whole, robot, budget.answers)
+  }
+
+  Report { verdicts, tightest, length: original.length(), effort: budget.effort }
 }
 
 // A tie goes to the answers that show the path clear.

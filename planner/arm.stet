@@ -2,7 +2,7 @@
 // A pose is a list with an angle for each joint.
 
 import random
-import ./problem { Problem }
+import ./problem { PoseProblem, Problem }
 
 pub data Joint {
   // The lowest angle that the joint may have.
@@ -133,6 +133,14 @@ pub fn Arm.joint_past_limit(self, pose: [F64]) -> Int? {
   }
 
   none
+}
+
+// Returns why the arm can't take a pose that the caller gave, if it can't.
+pub fn Arm.problem_with(self, pose: [F64]) -> PoseProblem? {
+  claim (result is none) == is_within(@joints, pose)
+
+  if pose.size != @joints.size { return PoseProblem.wrong_size }
+  @joint_past_limit(pose).map(index => PoseProblem.past_limit(index))
 }
 
 // Returns the most that the clearance can change along the straight line between two poses.

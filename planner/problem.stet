@@ -1,4 +1,4 @@
-// The ways in which planning can fail.
+// The ways in which a call can fail.
 
 // How much was asked of the simulator.
 pub data Effort {
@@ -15,7 +15,7 @@ pub data Contradiction {
   second_clearance: F64,
 }
 
-// What's wrong with the start or the goal.
+// What's wrong with the start, the goal or a waypoint.
 pub type PoseProblem =
   // It doesn't have one angle for each joint.
   | wrong_size
@@ -49,6 +49,9 @@ pub type Problem =
   | not_found(Effort)
   // The rates or the accuracy are too low, or the scene moved, so nothing can be shown clear.
   | bounds_broken(Contradiction)
+  | too_few_waypoints
+  // The waypoint at this index has the wrong size, or is past a limit.
+  | bad_waypoint(Size, PoseProblem)
 
 Problem is Shown {
   fn text(self) -> Text {
@@ -66,6 +69,8 @@ Problem is Shown {
       :bounds_broken(found) =>
         "the clearance is {found.first_clearance} at {found.first_angles} and "
           + "{found.second_clearance} at {found.second_angles}, which the rates don't allow"
+      :too_few_waypoints => "a path needs at least two waypoints"
+      :bad_waypoint(index, problem) => "waypoint {index} {problem}"
     }
   }
 }

@@ -1,6 +1,7 @@
 // Scenes that can be worked out on paper, and the rules that any path has to keep.
 
-import ../armpath { Contradiction, Effort, Joint, Options, Plan }
+import random
+import ../armpath { Contradiction, Effort, Joint, Options, Plan, Report, check }
 
 // Two sliding joints make a point in a square, so these scenes can be worked out on paper.
 pub const slide = Joint { low: 0.0, high: 10.0, rate: 1.0 }
@@ -127,4 +128,76 @@ pub fn expect_tightest(found: Plan, log: [Query]) {
       expect not goes_through(found, query.pose)
     }
   }
+}
+
+// The path that was signed off, and the options that it's checked and repaired with.
+pub const signed: List<List<F64>> = [[1.0, 1.0], [1.0, 5.0], [5.0, 5.0], [9.0, 5.0], [9.0, 9.0]]
+pub const with_margin = Options { margin: 0.1 }
+
+pub fn pillar_at(x: F64, y: F64) -> Disc { Disc { x, y, radius: 1.0 } }
+
+// The simulator is also given the query's number, counting from 1.
+pub fn ask_logged(pose: [F64], edit log: List<Query>, simulator: fn([F64], Int) -> F64?) -> F64? {
+  answer = simulator(pose, log.size + 1)
+  log.push(Query { pose, answer })
+  answer
+}
+
+pub fn check_logged(
+  waypoints: [List<F64>],
+  options: Options,
+  edit log: List<Query>,
+  simulator: fn([F64], Int) -> F64?,
+) -> Report {
+  joints = List.filled(waypoints[0].size, slide)
+  check(joints, waypoints, options, pose => ask_logged(pose, edit log, simulator))
+}
+
+// Returns a path through whole numbers, so that its segments often repeat, overlap and cross.
+pub fn tangled_path(joint_count: Size, edit rng: random.Rng) -> List<List<F64>> {
+  List.filled_by(2 + rng.below(6), _ => List.filled_by(joint_count, _ => F64(1 + 2 * rng.below(4))))
+}
+
+// With the `noisy` options, this is now and then silent or too close, and never a contradiction.
+pub fn unreliable_answer(share_spoiled: F64, edit rng: random.Rng) -> F64? {
+  if rng.chance(share_spoiled) { return none }
+  if rng.chance(share_spoiled / 2.0) {
+    0.2 - 0.01 * F64(rng.below(2))
+  } else {
+    0.35 + 0.03 * rng.float()
+  }
+}
+
+pub fn is_too_close(query: Query, options: Options) -> Bool {
+  query.answer is some(clearance) and clearance <= options.margin + options.accuracy
+}
+
+pub fn is_unanswered(pose: [F64], log: [Query]) -> Bool {
+  log.last_where(query => query.pose == pose) is some(latest) and latest.answer is none
+}
+
+pub fn queries_on(from: [F64], to: [F64], log: [Query]) -> List<Query> {
+  log.filter(query => distance_to_move(query.pose, from, to) <= 1e-14)
+}
+
+// Whether the answers on a move of sliding joints vouch for all of it, from the log alone.
+pub fn is_covered(from: [F64], to: [F64], options: Options, log: [Query]) -> Bool {
+  var stretches = List<(F64, F64)>()
+  for query in queries_on(from, to, log) {
+    spare = (query.answer else continue) - options.margin - options.accuracy
+    stretches.push((travel(from, query.pose) - spare, travel(from, query.pose) + spare))
+  }
+
+  var covered = 0.0
+  for (begins, ends) in stretches.sorted_by(stretch => stretch.0) {
+    if begins <= covered { covered = max(covered, ends) }
+  }
+
+  covered > travel(from, to)
+}
+
+fn travel(from: [F64], to: [F64]) -> F64 {
+  var total = 0.0
+  for joint, angle in from { total += (to[joint] - angle).abs() }
+  total
 }
