@@ -71,7 +71,7 @@ pub spec fn Path.visits(self, arm: Arm, pose: [F64]) -> Bool {
 }
 
 pub spec fn Path.is_answered(self, arm: Arm, budget: Budget) -> Bool {
-  every _, pose in budget.unanswered_poses { not @visits(arm, pose) }
+  every _, silence in budget.unanswered_poses { not @visits(arm, silence.angles) }
 }
 
 pub spec fn Path.is_never_too_close(self, arm: Arm, answers: [Reading]) -> Bool {
@@ -114,7 +114,7 @@ pub fn Path.segment_through(self, arm: Arm, pose: [F64]) -> Size? {
 pub fn Path.has_unanswered(self, arm: Arm, budget: Budget) -> Bool {
   proved require every segment in @segments { segment.is_shown_clear(arm) }
 
-  budget.unanswered_poses.any((_, pose) => @segment_through(arm, pose) is not none)
+  budget.unanswered_poses.any((_, silence) => @segment_through(arm, silence.angles) is not none)
 }
 
 // Asks again about the unanswered poses on the path, and returns whether they all got an answer.
@@ -129,16 +129,21 @@ pub fn Path.ask_again(self, arm: Arm, edit budget: Budget, simulator: Simulator)
   for index in reverse 0..budget.unanswered_poses.size {
     invariant index <= budget.unanswered_poses.size
     invariant every later in index..budget.unanswered_poses.size {
-      not @visits(arm, budget.unanswered_poses.value_at(later))
+      not @visits(arm, budget.unanswered_poses.value_at(later).angles)
     }
 
-    pose = budget.unanswered_poses.value_at(index)
+    pose = budget.unanswered_poses.value_at(index).angles
     if @segment_through(arm, pose) is none { continue }
-    if arm.joint_past_limit(pose) is not none { panic("every query was within the limits") }
-    if budget.ask(pose, simulator) is none { return false }
+    if not ask_once_more(arm, pose, edit budget, simulator) { return false }
   }
 
   true
+}
+
+// Asks about a pose that has been asked about before, and returns whether it got an answer.
+pub fn ask_once_more(arm: Arm, pose: [F64], edit budget: Budget, simulator: Simulator) -> Bool {
+  if arm.problem_with(pose) is not none { panic("every query was within the limits") }
+  budget.ask(pose, simulator) is not none
 }
 
 // Returns the answers that are too close, and are for poses on the path. Fails if one of them

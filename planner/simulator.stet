@@ -8,6 +8,9 @@ pub type Simulator = fn([F64]) -> F64?
 
 pub type Reading { pub readonly angles: List<F64>, pub readonly clearance: F64 }
 
+// A pose that got no answer, and which query that was, counting from 1.
+pub data Silence { angles: List<F64>, number: Size }
+
 // A float can't be a map's key, so this has the bits of each angle.
 pub type PoseKey = List<u64>
 
@@ -21,7 +24,7 @@ pub unique type Budget {
   pub readonly max_queries_per_segment: Int,
   pub readonly effort: Effort = Effort { queries: 0, unanswered: 0 },
   // The poses whose latest query got no answer. One that gets none again moves to the end.
-  pub readonly unanswered_poses: Map<PoseKey, List<F64>> = Map(),
+  pub readonly unanswered_poses: Map<PoseKey, Silence> = Map(),
   // Every answer, in the order that they were given.
   pub readonly answers: List<Reading> = [],
   // The answers that were too close, and have ruled out a finished path. Later searches and
@@ -29,7 +32,7 @@ pub unique type Budget {
   pub readonly avoided: List<Reading> = [],
 }
   claim @answers.size == @effort.queries - @effort.unanswered
-  claim every key, pose in @unanswered_poses { key == key_of(pose) }
+  claim every key, silence in @unanswered_poses { key == key_of(silence.angles) }
   claim @effort.unanswered <= @effort.queries <= max(@max_queries, 0)
 
 pub fn Budget.new(max_queries: Int, max_queries_per_segment: Int) -> Budget {
@@ -37,6 +40,18 @@ pub fn Budget.new(max_queries: Int, max_queries_per_segment: Int) -> Budget {
 }
 
 pub fn Budget.is_spent(self) -> Bool { @effort.queries >= @max_queries }
+
+// Returns whether the latest query about exactly this pose got no answer.
+pub fn Budget.is_unanswered(self, pose: [F64]) -> Bool { @unanswered_poses.has(key_of(pose)) }
+
+// Returns the poses whose latest query got no answer, and was made after this much effort.
+pub fn Budget.unanswered_since(self, earlier: Effort) -> List<List<F64>> {
+  if @effort.unanswered == earlier.unanswered { return [] }
+
+  @unanswered_poses.filter_map((_, silence) => {
+    if silence.number > earlier.queries { some(silence.angles) } else { none }
+  })
+}
 
 pub fn Budget.avoid(edit self, answers: [Reading]) { @avoided.extend(answers) }
 
@@ -64,7 +79,10 @@ pub fn Budget.ask(edit self, take angles: List<F64>, simulator: Simulator) -> Re
 
   // The query decides whether its own pose is unanswered, and no other's.
   claim if query called {
-    identical(@unanswered_poses.get(key_of(angles)), if result is none { angles } else { none })
+    identical(
+      @unanswered_poses.get(key_of(angles)),
+      if result is none { Silence { angles, number: @effort.queries } } else { none },
+    )
   }
 
   claim every key: PoseKey {
@@ -89,7 +107,7 @@ pub fn Budget.ask(edit self, take angles: List<F64>, simulator: Simulator) -> Re
   }
 
   @effort.unanswered += 1
-  @unanswered_poses.put(key_of(angles), angles)
+  @unanswered_poses.put(key_of(angles), Silence { angles, number: @effort.queries })
   none
 }
 

@@ -39,6 +39,7 @@ test "the latest query about exactly a pose decides whether it's unanswered" (
     _ = budget.ask([1.0, angle], _ => if is_answered { 1.0 } else { none })
     unanswered.retain(other => other != angle)
     if not is_answered { unanswered.push(angle) }
-    expect budget.unanswered_poses.map((_, pose) => pose[1]).sorted() == unanswered.sorted()
+    expect budget.unanswered_poses.map((_, silence) => silence.angles[1]).sorted()
+      == unanswered.sorted()
   }
 }

@@ -1,7 +1,7 @@
 // The caller's own path, and what this call's queries show about it.
 
 import ./arm { Arm, distance, is_within }
-import ./path { Path }
+import ./path { Path, ask_once_more }
 import ./problem { Problem }
 import ./segment { Segment, check }
 import ./simulator { Budget, Reading, Simulator }
@@ -44,13 +44,30 @@ pub fn StoredPath.new(arm: Arm, waypoints: [List<F64>]) -> StoredPath {
 
 // Asks about each waypoint, and then along each segment.
 pub fn StoredPath.survey(edit self, arm: Arm, edit budget: Budget, simulator: Simulator) {
-  for index in 0..@waypoints.size { @read_waypoint(index, edit budget, simulator) }
+  // The second pass asks once more about those that were silent.
+  for _ in 0..2 {
+    for index in 0..@waypoints.size { @read_waypoint(index, edit budget, simulator) }
+  }
 
   for index in 0..@segments.size {
-    if @readings[index] is some(from) and @readings[index + 1] is some(to) {
-      @segments[index] = check(arm, from, to, arm.step, edit budget, simulator)
-    }
+    from = @reading(index, edit budget, simulator) else continue
+    to = @reading(index + 1, edit budget, simulator) else continue
+    @segments[index] = check_with_second_try(arm, from, to, edit budget, simulator)
   }
+}
+
+// Returns the answer for a waypoint. If it was silent, but another query about the same pose has
+// lifted its block since, it's asked about again.
+pub fn StoredPath.reading(
+  edit self,
+  index: Size,
+  edit budget: Budget,
+  simulator: Simulator,
+) -> Reading? {
+  require index < @waypoints.size
+
+  if not budget.is_unanswered(@waypoints[index]) { @read_waypoint(index, edit budget, simulator) }
+  @readings[index]
 }
 
 // Asks about a waypoint, unless it has its answer.
@@ -58,6 +75,29 @@ fn StoredPath.read_waypoint(edit self, index: Size, edit budget: Budget, simulat
   require index < @waypoints.size
 
   if @readings[index] is none { @readings[index] = budget.ask(@waypoints[index], simulator) }
+}
+
+// Checks a move, and once more if that ends in silence.
+fn check_with_second_try(
+  arm: Arm,
+  from: Reading,
+  to: Reading,
+  edit budget: Budget,
+  simulator: Simulator,
+) -> Segment? {
+  before = budget.effort
+  first = check(arm, from, to, arm.step, edit budget, simulator)
+  [silent] = budget.unanswered_since(before) else return first
+
+  between = budget.effort
+  second = check(arm, from, to, arm.step, edit budget, simulator)
+
+  // Noisy answers lead the second check to other poses, which would leave the first one blocked.
+  if budget.effort.unanswered == between.unanswered and budget.is_unanswered(silent) {
+    _ = ask_once_more(arm, silent, edit budget, simulator)
+  }
+
+  second
 }
 
 // Fails if an answer that's too close contradicts those that showed its segment clear.
@@ -87,8 +127,8 @@ fn StoredPath.verdict(
   }
 
   if least is some(answer) { return :too_close(answer) }
-  for _, pose in budget.unanswered_poses {
-    if @is_on_segment(index, arm, pose) { return :unanswered(pose) }
+  for _, silence in budget.unanswered_poses {
+    if @is_on_segment(index, arm, silence.angles) { return :unanswered(silence.angles) }
   }
 
   if @segments[index] is none { :undecided } else { :clear }

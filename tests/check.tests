@@ -39,6 +39,51 @@ test "a silent region leaves its segment unanswered" {
   expect 2.0 <= pose[0] <= 4.0 and pose[1] == 5.0
 }
 
+test "one dropped query leaves the path clear, whichever it is" (seed: u64) {
+  // Noise moves the poses that a second check asks about.
+  (options, noise) = each((with_margin, 0.0), (noisy, 0.05))
+  waypoints = each(signed, [signed[0], signed[0], signed[1], signed[0]])
+  var rng = random.new(seed), full = List<Query>()
+  answers = List.filled_by(1000, _ => 0.4 + noise * rng.float())
+  _ = check_logged(waypoints, options, edit full, (_, number) => answers[number])
+
+  var log = List<Query>()
+  dropped = 1 + rng.below(full.size)
+  report = check_logged(waypoints, options, edit log, (_, number) => {
+    if number == dropped { none } else { answers[number] }
+  })
+
+  expect report.verdicts.all(verdict => verdict is :clear) and report.effort.unanswered == 1
+}
+
+test "so does each of the queries in turn, when the simulator answers 1" {
+  for dropped in 1..=check(square, signed, with_margin, _ => 1.0).effort.queries {
+    var log = List<Query>()
+    report = check_logged(signed, with_margin, edit log, (_, number) => {
+      if number == dropped { none } else { 1.0 }
+    })
+
+    expect report.verdicts == [:clear, :clear, :clear, :clear] and report.effort.unanswered == 1
+  }
+}
+
+test "a pose that's never answered is asked about just twice" {
+  (silent, blocked) = each(([5.0, 5.0], 2), ([3.0, 5.0], 1))
+  report = check(square, signed, with_margin, pose => if pose == silent { none } else { 1.0 })
+  expect report.verdicts.count(verdict => verdict == :unanswered(silent)) == blocked
+  expect report.verdicts.count(verdict => verdict is :clear) == 4 - blocked
+  expect report.effort.unanswered == 2
+}
+
+test "a repeated waypoint is clear if only the last of its queries is answered" {
+  var log = List<Query>()
+  report = check_logged([[1.0], [3.0], [1.0]], with_margin, edit log, (_, number) => {
+    if number is 1 | 3 | 4 { none } else { 1.0 }
+  })
+
+  expect report.verdicts == [:clear, :clear]
+}
+
 test "segments are undecided if either limit on queries runs out" {
   options = each(
     Options { ..with_margin, max_queries: 2 },
