@@ -8,11 +8,11 @@ dist/tests
 dist/demo | diff hosts/cpp/demo.expected -
 
 compile_with() {
-  ${CXX:-c++} -std=c++17 -fsyntax-only -iquote dist/c "-DANSWER=$1" hosts/cpp/answer_type.cpp
+  ${CXX:-c++} -std=c++17 -fsyntax-only -iquote dist/c "-DANSWER=$1" $2 hosts/cpp/answer_type.cpp
 }
 
 expect_refused() {
-  if compile_with "$1" 2>dist/refusal.txt; then
+  if compile_with "$1" "$2" 2>dist/refusal.txt; then
     echo "A simulator that returns $1 compiled." >&2
     exit 1
   fi
@@ -24,6 +24,8 @@ for answer in bool 'const bool &' 'std::optional<bool>' 'const std::optional<con
   'std::vector<bool>::reference' std::true_type; do
   expect_refused "$answer"
 done
+
+expect_refused bool -DSTORED_CALL=check
 
 for answer in float int 'unsigned char' 'long double' 'const double &' 'std::optional<float>' \
   'std::optional<int>' Metres; do

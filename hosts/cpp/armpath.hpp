@@ -31,7 +31,7 @@ struct Options : armpath_Options {
   Options() : armpath_Options(armpath_default_options()) {}
 };
 
-// armpath.h explains the fields of these two.
+// armpath.h explains the fields of these.
 struct Spot {
   size_t segment;
   Pose angles;
@@ -46,13 +46,62 @@ struct Plan {
   Effort effort;
 };
 
+struct Verdict {
+  int kind;                         // One of the armpath_Verdict_ constants.
+  Pose angles;                      // The pose that's too close or unanswered, and otherwise empty.
+  std::optional<double> clearance;  // The answer there, if it's too close.
+};
+
+struct Report {
+  std::vector<Verdict> verdicts;
+  std::optional<Spot> tightest;
+  double length;
+  Effort effort;
+};
+
 namespace detail {
+
+// Frees a value of the library's when the result goes out of scope.
+template <class Value>
+std::unique_ptr<Value, void (*)(Value *)> own(Value &value, void (*drop)(Value *)) {
+  return {&value, drop};
+}
+
+// A capacity of 0 tells the library that it doesn't own a list.
+inline std::vector<armpath_F64List> lend(std::vector<Pose> &poses) {
+  std::vector<armpath_F64List> lists;
+  for (Pose &pose : poses) lists.push_back({pose.data(), pose.size(), 0});
+  return lists;
+}
 
 inline Pose to_pose(const armpath_F64List &list) { return Pose(list.data, list.data + list.size); }
 
+inline Spot to_spot(const armpath_Spot &spot) {
+  return {static_cast<size_t>(spot.segment), to_pose(spot.angles), spot.clearance};
+}
+
+inline Plan to_plan(const armpath_Plan &found) {
+  Plan plan{{}, to_spot(found.tightest), found.length, found.length_before_shortening, found.effort};
+  for (size_t i = 0; i < found.waypoints.size; i++) {
+    plan.waypoints.push_back(to_pose(found.waypoints.data[i]));
+  }
+  return plan;
+}
+
+inline Verdict to_verdict(const armpath_Verdict &verdict) {
+  switch (verdict.kind) {
+    case armpath_Verdict_too_close:
+      return {verdict.kind, to_pose(verdict.too_close.angles), verdict.too_close.clearance};
+    case armpath_Verdict_unanswered:
+      return {verdict.kind, to_pose(verdict.unanswered), std::nullopt};
+    default:
+      return {verdict.kind, {}, std::nullopt};
+  }
+}
+
 inline std::string explain(const armpath_Problem &problem) {
   armpath_Text text = armpath_explain(&problem);
-  std::unique_ptr<armpath_Text, void (*)(armpath_Text *)> owner(&text, armpath_drop_Text);
+  const auto owner = own(text, armpath_drop_Text);
   return std::string(text.data, text.size);
 }
 
@@ -73,6 +122,9 @@ struct IsBool<std::optional<Answer>> : IsBool<Answer> {};
 
 template <class Simulator>
 armpath_F64OrNone ask(void *context, armpath_F64Slice angles) {
+  static_assert(!IsBool<std::invoke_result_t<Simulator &, const Pose &>>::value,
+                "a clearance is a distance, so the simulator can't return true or false");
+
   try {
     const Pose pose(angles.data, angles.data + angles.size);
     const std::optional<double> answer = (*static_cast<Simulator *>(context))(pose);
@@ -97,6 +149,15 @@ struct Error : std::runtime_error {
   int kind;  // One of the armpath_Problem_ constants.
 };
 
+namespace detail {
+
+[[noreturn]] inline void throw_error(armpath_Problem &problem) {
+  const auto owner = own(problem, armpath_drop_Problem);
+  throw Error(problem);
+}
+
+}  // namespace detail
+
 // Finds a path from `start` to `goal`, or throws Error. `simulator` takes a `const Pose &`, and
 // returns the clearance there as a double, or std::nullopt if it can't tell.
 //
@@ -105,30 +166,34 @@ template <class Simulator>
 Plan plan(std::vector<Joint> joints, Pose start, Pose goal, Options options,
           Simulator &&simulator) {
   auto call = [&](const Pose &pose) { return simulator(pose); };
-  static_assert(!detail::IsBool<decltype(call(start))>::value,
-                "a clearance is a distance, so the simulator can't return true or false");
-
   armpath_PlanOrProblem result =
       armpath_plan({joints.data(), joints.size()}, {start.data(), start.size()},
                    {goal.data(), goal.size()}, &options, detail::ask<decltype(call)>, &call);
+  if (result.kind == armpath_PlanOrProblem_failed) detail::throw_error(result.failed);
 
-  if (result.kind == armpath_PlanOrProblem_failed) {
-    std::unique_ptr<armpath_Problem, void (*)(armpath_Problem *)> problem(&result.failed,
-                                                                          armpath_drop_Problem);
-    throw Error(*problem);
-  }
+  const auto found = detail::own(result.ok, armpath_drop_Plan);
+  return detail::to_plan(*found);
+}
 
-  std::unique_ptr<armpath_Plan, void (*)(armpath_Plan *)> found(&result.ok, armpath_drop_Plan);
-  Plan converted{};
-  for (size_t i = 0; i < found->waypoints.size; i++) {
-    converted.waypoints.push_back(detail::to_pose(found->waypoints.data[i]));
+// Gives a verdict on each segment of a path, asking only about poses on it. It throws Error for a
+// bad request or a contradiction, but not for a blocked path. The rest is as for `plan`.
+template <class Simulator>
+Report check(std::vector<Joint> joints, std::vector<Pose> waypoints, Options options,
+             Simulator &&simulator) {
+  auto call = [&](const Pose &pose) { return simulator(pose); };
+  const std::vector<armpath_F64List> lists = detail::lend(waypoints);
+  armpath_ReportOrProblem result =
+      armpath_check({joints.data(), joints.size()}, {lists.data(), lists.size()}, &options,
+                    detail::ask<decltype(call)>, &call);
+  if (result.kind == armpath_ReportOrProblem_failed) detail::throw_error(result.failed);
+
+  const auto found = detail::own(result.ok, armpath_drop_Report);
+  Report report{{}, std::nullopt, found->length, found->effort};
+  for (size_t i = 0; i < found->verdicts.size; i++) {
+    report.verdicts.push_back(detail::to_verdict(found->verdicts.data[i]));
   }
-  converted.tightest = {static_cast<size_t>(found->tightest.segment),
-                        detail::to_pose(found->tightest.angles), found->tightest.clearance};
-  converted.length = found->length;
-  converted.length_before_shortening = found->length_before_shortening;
-  converted.effort = found->effort;
-  return converted;
+  if (found->tightest.is_some) report.tightest = detail::to_spot(found->tightest.value);
+  return report;
 }
 
 }  // namespace armpath

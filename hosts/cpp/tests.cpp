@@ -440,6 +440,90 @@ void a_thread_may_end_either_way_at_any_query() {
   }
 }
 
+const std::vector<Pose> signed_off = {{1, 1}, {1, 5}, {5, 5}, {9, 5}, {9, 9}};
+
+auto pillar_at(double x, double y) {
+  return [=](const Pose &pose) { return std::hypot(pose[0] - x, pose[1] - y) - 1; };
+}
+
+Options with_margin(double margin) {
+  Options options;
+  options.margin = margin;
+  return options;
+}
+
+void a_report_arrives_whole() {
+  int asked = 0;
+  const auto report = armpath::check(square, signed_off, with_margin(0.1), [&](const Pose &pose) {
+    asked++;
+    return pillar_at(5, 2)(pose);
+  });
+  CHECK(report.verdicts.size() == 4 && report.length == 16);
+  for (const armpath::Verdict &verdict : report.verdicts) {
+    CHECK(verdict.kind == armpath_Verdict_clear && verdict.angles.empty() && !verdict.clearance);
+  }
+  CHECK(report.tightest && report.tightest->segment == 1 && report.tightest->clearance == 2);
+  CHECK((report.tightest->angles == Pose{5, 5}));
+  CHECK(report.effort.queries == asked && report.effort.unanswered == 0);
+}
+
+void so_does_each_kind_of_verdict() {
+  Options options = with_margin(0.1);
+  options.max_queries_per_segment = 0;
+  const auto report = armpath::check(square, signed_off, options, [](const Pose &pose) {
+    if (pose == Pose{9, 9}) throw std::runtime_error("bad mesh");
+    return pillar_at(1, 1)(pose);
+  });
+
+  const auto &verdicts = report.verdicts;
+  CHECK(verdicts[0].kind == armpath_Verdict_too_close && verdicts[0].clearance == -1);
+  CHECK(verdicts[1].kind == armpath_Verdict_undecided && verdicts[1].angles.empty());
+  CHECK(verdicts[3].kind == armpath_Verdict_unanswered && !verdicts[3].clearance);
+  CHECK((verdicts[0].angles == Pose{1, 1} && verdicts[3].angles == Pose{9, 9}));
+  CHECK(!report.tightest && report.effort.unanswered == 2);
+}
+
+void bad_paths_throw() {
+  const auto refusal = [](const std::vector<Pose> &waypoints) {
+    return error_from([&] { armpath::check(square, waypoints, {}, pillar); });
+  };
+  CHECK(refusal({}).kind == armpath_Problem_too_few_waypoints);
+  CHECK(refusal({{1, 1}, {}}).kind == armpath_Problem_bad_waypoint);
+  CHECK(std::string(refusal({{1, 1}, {1, 5}, {5, 5}, {11, 5}, {9, 9}}).what()) ==
+        "waypoint 3 is outside the limits of joint 0");
+}
+
+std::vector<Pose> demo_path() {
+  return armpath::plan(theatre::joints(), theatre::parked, theatre::setup, with_margin(0.02),
+                       theatre::clearance)
+      .waypoints;
+}
+
+double with_the_column_moved(const Pose &pose) {
+  std::vector<theatre::Capsule> moved = theatre::equipment;
+  moved[2].from.y = moved[2].to.y = -0.40;
+  return theatre::clearance_among(moved, pose);
+}
+
+void the_demos_path_is_clear_until_the_column_moves() {
+  const std::vector<Pose> path = demo_path();
+  const Options options = with_margin(0.02);
+  std::vector<Answer> answers;
+  const auto before = armpath::check(theatre::joints(), path, options, [&](const Pose &pose) {
+    answers.push_back({pose, theatre::clearance(pose)});
+    return answers.back().clearance;
+  });
+  const auto after = armpath::check(theatre::joints(), path, options, with_the_column_moved);
+
+  CHECK(before.verdicts.size() == 8 && std::abs(before.length - 9.159) < 0.0005);
+  for (size_t i = 0; i < 8; i++) {
+    CHECK(before.verdicts[i].kind == armpath_Verdict_clear);
+    CHECK(audit(theatre::joints(), path[i], path[i + 1], answers, options) >=
+          before.tightest.value().clearance);
+    CHECK(after.verdicts[i].kind == (i == 7 ? armpath_Verdict_too_close : armpath_Verdict_clear));
+  }
+}
+
 }  // namespace
 
 int main() {
@@ -459,5 +543,9 @@ int main() {
   threads_can_plan_at_the_same_time();
   a_thread_may_end_either_way_at_any_query();
   canceling_a_thread_ends_just_that_thread();
+  a_report_arrives_whole();
+  so_does_each_kind_of_verdict();
+  bad_paths_throw();
+  the_demos_path_is_clear_until_the_column_moves();
   std::puts("The C++ tests passed.");
 }

@@ -78,8 +78,8 @@ inline std::vector<armpath::Joint> joints() {
   return result;
 }
 
-// Returns the least distance between the arm and the equipment.
-inline double clearance(const armpath::Pose &angles) {
+// Returns the least distance between the arm and the obstacles.
+inline double clearance_among(const std::vector<Capsule> &obstacles, const armpath::Pose &angles) {
   const auto turn = [](Point &a, Point &b, double angle) {
     const Point turned = a * std::cos(angle) + b * std::sin(angle);
     b = b * std::cos(angle) - a * std::sin(angle);
@@ -91,10 +91,12 @@ inline double clearance(const armpath::Pose &angles) {
   for (size_t i = 0; i < links.size(); i++) {
     i % 2 == 0 ? turn(x, y, angles[i]) : turn(z, x, angles[i]);
     const Capsule link = {at, at + z * links[i].length, links[i].radius};
-    for (const Capsule &obstacle : equipment) least = std::min(least, gap(link, obstacle));
+    for (const Capsule &obstacle : obstacles) least = std::min(least, gap(link, obstacle));
     at = link.to;
   }
   return least;
 }
+
+inline double clearance(const armpath::Pose &angles) { return clearance_among(equipment, angles); }
 
 }  // namespace theatre
