@@ -7,6 +7,7 @@ must only panic explicitly
 
 import random
 import ./planner/arm { Arm, is_within }
+import ./planner/detours { mend }
 import ./planner/path { Path, is_measured_by_waypoints, leads, length_of, length_through }
 import ./planner/problem
 import ./planner/rounding { are_ordinary }
@@ -21,6 +22,7 @@ pub type Effort = problem.Effort
 pub type Problem = problem.Problem
 pub type PoseProblem = problem.PoseProblem
 pub type Contradiction = problem.Contradiction
+pub type Gap = problem.Gap
 pub type Answer = stored.Answer
 pub type Verdict = stored.Verdict
 
@@ -69,6 +71,12 @@ pub data Report {
   tightest: Spot?,
   length: F64,
   effort: Effort,
+}
+
+pub data Repair {
+  plan: Plan,
+  // For each of the plan's waypoints, its index in the path that was given, or none if it's new.
+  origins: List<Size?>,
 }
 
 // Returns the options to start from, for a caller whose language doesn't see their defaults.
@@ -180,6 +188,29 @@ export fn check(
   report_on(original, robot, budget)
 }
 
+// Checks a path, and replaces just the parts of it that aren't clear. `fixed` has the indexes of
+// waypoints that mustn't be dropped, besides the two ends.
+export fn repair(
+  joints: [Joint],
+  waypoints: [List<F64>],
+  fixed: [Int],
+  options: Options,
+  simulator: Simulator,
+) -> Repair fails Problem {
+  robot = Arm.new(joints, options.margin, options.accuracy)
+  var budget = budget_for(options)
+  var original = StoredPath.new(robot, waypoints)
+  is_fixed = mark_fixed(waypoints.size, fixed)
+  original.survey(robot, edit budget, simulator)
+
+  var rng = random.new(options.seed)
+  mended = mend(robot, edit original, is_fixed, edit rng, edit budget, simulator)
+  Repair {
+    plan: describe(mended.path, mended.length_before_shortening, robot, budget),
+    origins: mended.origins,
+  }
+}
+
 // Returns a sentence that says what went wrong.
 export fn explain(failure: Problem) -> Text { "{failure}" }
 
@@ -191,6 +222,16 @@ fn budget_for(options: Options) -> Budget {
   }
 
   Budget.new(options.max_queries, options.max_queries_per_segment)
+}
+
+fn mark_fixed(count: Size, fixed: [Int]) -> List<Bool> {
+  var is_fixed = List.filled_by(count, index => index == 0 or index == count - 1)
+  for index in fixed {
+    if not 0 <= index < count { fail Problem.bad_fixed_index(index) }
+    is_fixed[index] = true
+  }
+
+  is_fixed
 }
 
 fn read_end(robot: Arm, pose: [F64], edit budget: Budget, simulator: Simulator) -> Reading {

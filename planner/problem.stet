@@ -15,6 +15,9 @@ pub data Contradiction {
   second_clearance: F64,
 }
 
+// The indexes of two kept waypoints, between which a repair has no path.
+pub data Gap { from: Size, to: Size, effort: Effort }
+
 // What's wrong with the start, the goal or a waypoint.
 pub type PoseProblem =
   // It doesn't have one angle for each joint.
@@ -52,6 +55,12 @@ pub type Problem =
   | too_few_waypoints
   // The waypoint at this index has the wrong size, or is past a limit.
   | bad_waypoint(Size, PoseProblem)
+  // No waypoint has this index.
+  | bad_fixed_index(Int)
+  // The waypoint at this index is too close or unanswered, and can't be dropped.
+  | fixed_waypoint_blocked(Size, PoseProblem)
+  // A repair's queries ran out. This is the first stretch that has no path.
+  | no_detour(Gap)
 
 Problem is Shown {
   fn text(self) -> Text {
@@ -71,6 +80,11 @@ Problem is Shown {
           + "{found.second_clearance} at {found.second_angles}, which the rates don't allow"
       :too_few_waypoints => "a path needs at least two waypoints"
       :bad_waypoint(index, problem) => "waypoint {index} {problem}"
+      :bad_fixed_index(index) =>
+        "index {index} is listed as fixed, but the path has no such waypoint"
+      :fixed_waypoint_blocked(index, problem) => "waypoint {index} is fixed, but {problem}"
+      :no_detour(gap) => "no path was found between waypoints {gap.from} and {gap.to} in "
+        + "{gap.effort.queries} queries (max_queries), of which {gap.effort.unanswered} got no answer"
     }
   }
 }

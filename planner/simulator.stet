@@ -1,6 +1,7 @@
 // The one way to the caller's simulator. Only this module can make a Reading, so every Reading is
 // an answer that the simulator gave.
 
+import ./arm { Arm }
 import ./problem { Effort }
 
 // Returns the clearance at a pose, or none if it can't tell.
@@ -40,6 +41,11 @@ pub fn Budget.new(max_queries: Int, max_queries_per_segment: Int) -> Budget {
 }
 
 pub fn Budget.is_spent(self) -> Bool { @effort.queries >= @max_queries }
+
+// Returns the answers that were too close, in the order that they were given.
+pub fn Budget.too_close(self, arm: Arm) -> List<Reading> {
+  @answers.filter(answer => not arm.is_clear(answer.clearance))
+}
 
 // Returns whether the latest query about exactly this pose got no answer.
 pub fn Budget.is_unanswered(self, pose: [F64]) -> Bool { @unanswered_poses.has(key_of(pose)) }

@@ -2,7 +2,7 @@
 
 import ./arm { Arm, distance, is_within }
 import ./path { Path, ask_once_more }
-import ./problem { Problem }
+import ./problem { PoseProblem, Problem }
 import ./segment { Segment, check }
 import ./simulator { Budget, Reading, Simulator }
 
@@ -102,7 +102,7 @@ fn check_with_second_try(
 
 // Fails if an answer that's too close contradicts those that showed its segment clear.
 pub fn StoredPath.verdicts(self, arm: Arm, budget: Budget) -> List<Verdict> {
-  too_close = budget.answers.filter(answer => not arm.is_clear(answer.clearance))
+  too_close = budget.too_close(arm)
   var verdicts = List<Verdict>()
   for index in 0..@segments.size { verdicts.push(@verdict(index, arm, too_close, budget)) }
   verdicts
@@ -139,6 +139,24 @@ fn StoredPath.is_on_segment(self, index: Size, arm: Arm, pose: [F64]) -> Bool {
 
   if pose.size != arm.joints.size { panic("a pose has an angle for each joint") }
   arm.passes_through(@waypoints[index], @waypoints[index + 1], pose)
+}
+
+// Returns why a waypoint is itself blocked, if it is.
+pub fn StoredPath.block_at(
+  self,
+  index: Size,
+  too_close: [Reading],
+  budget: Budget,
+) -> PoseProblem? {
+  require index < @waypoints.size
+
+  pose = @waypoints[index]
+  answers = too_close.filter(answer => answer.angles == pose)
+  if answers.min_by(answer => answer.clearance) is some(least) {
+    return PoseProblem.too_close(least.clearance)
+  }
+
+  if budget.is_unanswered(pose) { PoseProblem.unanswered } else { none }
 }
 
 // Returns the whole path, if each segment's own check showed it clear.

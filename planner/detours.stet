@@ -1,0 +1,153 @@
+// Repairs the caller's path, by keeping what's clear of it and finding detours for the rest.
+//
+// Any query may block something that was kept, or lift a block. So the work goes in rounds, and
+// each begins by working out afresh what stays, from all of the answers so far.
+
+import random
+import ./arm { Arm }
+import ./path { Path }
+import ./problem { Gap, Problem }
+import ./search { find_path }
+import ./segment { Segment }
+import ./simulator { Budget, Reading, Simulator }
+import ./stored { StoredPath }
+
+// The part of the path from one kept waypoint to the next. It has no leg until a way is known.
+data Stretch { from: Size, to: Size, leg: Leg? }
+
+// One of the caller's own segments, or a detour.
+data Leg { path: Path }
+
+pub data Mended {
+  path: Path,
+  // Each waypoint's index in the caller's path, or none if it's new.
+  origins: List<Size?>,
+  length_before_shortening: F64,
+}
+
+// `original` has been surveyed, and `is_fixed` says which of its waypoints can't be dropped.
+pub fn mend(
+  arm: Arm,
+  edit original: StoredPath,
+  is_fixed: [Bool],
+  edit rng: random.Rng,
+  edit budget: Budget,
+  simulator: Simulator,
+) -> Mended {
+  // A search tries the straight line first, and noise may hide what the survey found on it.
+  budget.avoid(budget.too_close(arm))
+
+  var stretches = List<Stretch>()
+  loop {
+    stretches = lay_out(arm, original, is_fixed, stretches, edit budget)
+    if stretches.all(stretch => stretch.leg is not none) { return join(stretches) }
+
+    find_detours(arm, edit original, edit stretches, edit rng, edit budget, simulator)
+  }
+}
+
+// Returns the stretches between the waypoints that aren't blocked.
+fn lay_out(
+  arm: Arm,
+  original: StoredPath,
+  is_fixed: [Bool],
+  earlier: [Stretch],
+  edit budget: Budget,
+) -> List<Stretch> {
+  too_close = budget.too_close(arm)
+  var stretches = List<Stretch>(), from: Size = 0
+  for to in 0..original.waypoints.size {
+    if original.block_at(to, too_close, budget) is some(reason) {
+      if is_fixed[to] { fail Problem.fixed_waypoint_blocked(to, reason) }
+    } else if to > 0 {
+      leg = usable_leg(arm, original, earlier, from, to, too_close, edit budget)
+      stretches.push(Stretch { from, to, leg })
+      from = to
+    }
+  }
+
+  stretches
+}
+
+// Returns the caller's own segment if it's clear, or else an earlier detour that still is.
+fn usable_leg(
+  arm: Arm,
+  original: StoredPath,
+  earlier: [Stretch],
+  from: Size,
+  to: Size,
+  too_close: [Reading],
+  edit budget: Budget,
+) -> Leg? {
+  if to == from + 1 and original.segments[from] is some(segment) {
+    path = Path.of([segment])
+    if is_unblocked(path, arm, too_close, edit budget) { return Leg { path } }
+  }
+
+  stretch = try earlier.get(earlier.partition_point(stretch => stretch.from < from))
+  if stretch.from != from or stretch.to != to { return none }
+
+  leg = try stretch.leg
+  if is_unblocked(leg.path, arm, too_close, edit budget) { leg } else { none }
+}
+
+// Later searches keep off whatever is too close on the path, or they could find it again forever.
+fn is_unblocked(path: Path, arm: Arm, too_close: [Reading], edit budget: Budget) -> Bool {
+  blockers = path.blockers_among(arm, too_close)
+  budget.avoid(blockers)
+  blockers.is_empty() and not path.has_unanswered(arm, budget)
+}
+
+// Finds a detour for each stretch that has no leg, and stops at the first that gets none.
+fn find_detours(
+  arm: Arm,
+  edit original: StoredPath,
+  edit stretches: List<Stretch>,
+  edit rng: random.Rng,
+  edit budget: Budget,
+  simulator: Simulator,
+) {
+  laid_out = budget.effort
+  for index in 0..stretches.size {
+    if stretches[index].leg is not none { continue }
+
+    (from, to) = (stretches[index].from, stretches[index].to)
+    stretches[index].leg =
+      find_detour(arm, edit original, from, to, edit rng, edit budget, simulator)
+    if stretches[index].leg is none {
+      // After any query, it takes another round to know which stretch is the first without a leg.
+      if budget.effort == laid_out { fail Problem.no_detour(Gap { from, to, effort: laid_out }) }
+      return
+    }
+  }
+}
+
+// Returns none if the queries run out, or an end turns out to be blocked.
+fn find_detour(
+  arm: Arm,
+  edit original: StoredPath,
+  from: Size,
+  to: Size,
+  edit rng: random.Rng,
+  edit budget: Budget,
+  simulator: Simulator,
+) -> Leg? {
+  start = try original.reading(from, edit budget, simulator)
+  goal = try original.reading(to, edit budget, simulator)
+  if not arm.is_clear(start.clearance) or not arm.is_clear(goal.clearance) { return none }
+
+  Leg { path: try find_path(arm, start, goal, edit rng, edit budget, simulator) }
+}
+
+fn join(stretches: [Stretch]) -> Mended {
+  var segments = List<Segment>(), origins: List<Size?> = [0], length_before_shortening = 0.0
+  for stretch in stretches {
+    leg = stretch.leg else panic("every stretch has a leg")
+    segments.extend(leg.path.segments)
+    origins.grow_by(leg.path.segments.size - 1, none)
+    origins.push(stretch.to)
+    for segment in leg.path.segments { length_before_shortening += segment.length() }
+  }
+
+  Mended { path: Path.of(segments), origins, length_before_shortening }
+}

@@ -1,0 +1,163 @@
+import random
+import ../armpath { Effort, Gap, Joint, Options, Problem, Repair, explain, plan, repair }
+import ./helpers {
+  Disc, Query, ask_logged, check_logged, clearance_among, expect_answered, expect_none_too_close,
+  expect_safe, expect_tightest, is_covered, is_too_close, is_unanswered, measure, noisy, pillar_at,
+  queries_on, signed, slide, square, tangled_path, unreliable_answer, with_margin,
+}
+
+fn repair_among(discs: [Disc], options: Options = with_margin, fixed: [Int] = []) -> Repair {
+  repaired = repair(square, signed, fixed, options, pose => clearance_among(discs, pose))
+  expect_safe(repaired.plan, signed[0], signed[4], discs)
+  expect_origins(repaired, signed)
+  repaired
+}
+
+fn repair_logged(
+  waypoints: [List<F64>],
+  fixed: [Int],
+  options: Options,
+  edit log: List<Query>,
+  simulator: fn([F64], Int) -> F64?,
+) -> Repair {
+  joints = List.filled(waypoints[0].size, slide)
+  repair(joints, waypoints, fixed, options, pose => ask_logged(pose, edit log, simulator))
+}
+
+fn expect_origins(repaired: Repair, waypoints: [List<F64>]) {
+  expect repaired.origins.size == repaired.plan.waypoints.size
+  for at, origin in repaired.origins {
+    if origin is some(index) {
+      expect repaired.plan.waypoints[at].map(angle => angle.bits())
+        == waypoints[index].map(angle => angle.bits())
+    }
+  }
+}
+
+// The origins, with one + for each run of new waypoints.
+fn outline(repaired: Repair) -> Text {
+  var marks = repaired.origins.map(origin => if origin is some(index) { "{index}" } else { "+" })
+  marks.dedup()
+  marks.join(" ")
+}
+
+test "a clear path comes back as it is, after just the check's queries" {
+  var checked = List<Query>(), log = List<Query>()
+  report = check_logged(
+    signed,
+    with_margin,
+    edit checked,
+    (pose, _) => pillar_at(5.0, 2.0).clearance(pose),
+  )
+  repaired = repair_logged(
+    signed,
+    [],
+    with_margin,
+    edit log,
+    (pose, _) => pillar_at(5.0, 2.0).clearance(pose),
+  )
+
+  expect log == checked and repaired.plan.waypoints == signed and outline(repaired) == "0 1 2 3 4"
+  expect repaired.plan.length == 16.0 and repaired.plan.length_before_shortening == 16.0
+  expect report.tightest == repaired.plan.tightest and report.effort == repaired.plan.effort
+}
+
+test "so does a path whose check had one query dropped, whichever it was" {
+  for dropped in 1..=repair(square, signed, [], with_margin, _ => 1.0).plan.effort.queries {
+    var log = List<Query>()
+    repaired = repair_logged(signed, [], with_margin, edit log, (_, number) => {
+      if number == dropped { none } else { 1.0 }
+    })
+
+    expect repaired.plan.waypoints == signed and repaired.plan.effort.unanswered == 1
+  }
+}
+
+test "a blocked segment gets a detour between its own ends" (seed: u64) {
+  repaired = repair_among([pillar_at(3.0, 5.0)], Options { ..with_margin, seed })
+  expect outline(repaired) == "0 1 + 2 3 4" and repaired.plan.length > 16.62
+}
+
+test "a waypoint that's too close is dropped" {
+  expect outline(repair_among([pillar_at(5.0, 5.0)], fixed: [3, 1, 3])) == "0 1 + 3 4"
+}
+
+test "a clear waypoint between two blocked segments is kept" {
+  expect outline(repair_among([pillar_at(3.0, 5.0), pillar_at(7.0, 5.0)])) == "0 1 + 2 + 3 4"
+}
+
+test "a silent waypoint is dropped, and a detour may need no new ones" {
+  repaired =
+    repair(square, signed, [], with_margin, pose => if pose == signed[1] { none } else { 1.0 })
+  expect outline(repaired) == "0 2 3 4"
+}
+
+test "repeats of a blocked waypoint are all dropped, and repeats of a clear one are all kept" {
+  waypoints: List<List<F64>> = [[-0.0, 1.0], [0.0, 1.0], [5.0, 5.0], [5.0, 5.0], [0.0, 1.0]]
+  repaired = repair(square, waypoints, [], with_margin, pose => pillar_at(5.0, 5.0).clearance(pose))
+  expect outline(repaired) == "0 1 4" and repaired.plan.length == 0.0
+  expect_origins(repaired, waypoints)
+}
+
+test "the first fixed waypoint that's blocked is named, with the reason" {
+  middle = pillar_at(5.0, 5.0)
+  expect repair_among([middle], fixed: [2]) fails :fixed_waypoint_blocked(2, :too_close(least))
+    and least == -1.0
+  expect repair_among([middle, pillar_at(9.0, 5.0)], fixed: [3, 2]) fails :fixed_waypoint_blocked(
+    2,
+    _,
+  )
+  expect repair_among([middle, pillar_at(1.0, 1.0)], fixed: [2]) fails :fixed_waypoint_blocked(0, _)
+  expect repair_among([middle, pillar_at(9.0, 9.0)]) fails :fixed_waypoint_blocked(4, _)
+  expect repair(square, signed, [], with_margin, _ => none) fails :fixed_waypoint_blocked(
+    0,
+    :unanswered,
+  )
+}
+
+test "running out of queries names the first stretch that has no path" {
+  options = Options { ..with_margin, max_queries: 20_000 }
+  expect repair(square, signed, [], options, pose => {
+    (pose[0] - 3.0).abs() - 0.5
+  }) fails :no_detour(Gap { from: 1, to: 2, effort: Effort { queries: 20_000, unanswered: 0 } })
+
+  expect repair(square, signed, [], options, pose => {
+    min((pose[0] - 5.0).abs() - 0.5, (pose[0] - 1.0).hypot(pose[1] - 3.0) - 0.5)
+  }) fails :no_detour(Gap { from: 1, to: 3, .. })
+
+  expect repair_among([pillar_at(5.0, 2.0)], Options {
+    ..options,
+    max_queries: 2,
+  }) fails :no_detour(Gap { from: 0, to: 1, .. })
+}
+
+fn repair_unasked(waypoints: [List<F64>], fixed: [Int], options: Options = with_margin) -> Repair {
+  repair(square, waypoints, fixed, options, _ => panic("it was asked"))
+}
+
+test "a bad request is refused before any query" {
+  expect repair_unasked(signed[..1], []) fails :too_few_waypoints
+  expect repair_unasked(signed[..3] + [[11.0, 5.0], signed[4]], []) fails :bad_waypoint(
+    3,
+    :past_limit(0),
+  )
+  expect repair_unasked(signed, [4, 5]) fails :bad_fixed_index(5)
+  expect repair_unasked(signed, [-1]) fails :bad_fixed_index(-1)
+  expect repair_unasked(signed, [], Options { margin: -1.0 }) fails :bad_margin
+  expect repair_unasked(signed, [], Options { max_queries: 1 }) fails :bad_budget
+}
+
+test "rates that are too low fail the repair with a contradiction" {
+  expect repair([Joint { ..slide, rate: 0.1 }; 2], signed, [], with_margin, pose => {
+    pillar_at(3.0, 5.0).clearance(pose)
+  }) fails :bounds_broken(_)
+}
+
+test "a repair's failures say which waypoints they're about" {
+  expect explain(:bad_fixed_index(5))
+    == "index 5 is listed as fixed, but the path has no such waypoint"
+  expect explain(:fixed_waypoint_blocked(2, :too_close(-1.0)))
+    == "waypoint 2 is fixed, but has a clearance of -1, too little to keep the margin"
+  expect explain(:no_detour(Gap { from: 1, to: 2, effort: Effort { queries: 50, unanswered: 7 } }))
+    == "no path was found between waypoints 1 and 2 in 50 queries (max_queries), of which 7 got no answer"
+}
