@@ -204,7 +204,15 @@ export fn repair(
   original.survey(robot, edit budget, simulator)
 
   var rng = random.new(options.seed)
-  mended = mend(robot, edit original, is_fixed, edit rng, edit budget, simulator)
+  mended = mend(
+    robot,
+    edit original,
+    is_fixed,
+    options.shortcut_attempts,
+    edit rng,
+    edit budget,
+    simulator,
+  )
   Repair {
     plan: describe(mended.path, mended.length_before_shortening, robot, budget),
     origins: mended.origins,

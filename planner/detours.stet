@@ -9,6 +9,7 @@ import ./path { Path }
 import ./problem { Gap, Problem }
 import ./search { find_path }
 import ./segment { Segment }
+import ./shorten { shorten }
 import ./simulator { Budget, Reading, Simulator }
 import ./stored { StoredPath }
 
@@ -16,7 +17,10 @@ import ./stored { StoredPath }
 data Stretch { from: Size, to: Size, leg: Leg? }
 
 // One of the caller's own segments, or a detour.
-data Leg { path: Path }
+data Leg { path: Path, before_shortening: Path? = none }
+
+// The caller's own segments are straight, so this is only ever true of a detour.
+fn Leg.awaits_shortening(self) -> Bool { @before_shortening is none and @path.segments.size > 1 }
 
 pub data Mended {
   path: Path,
@@ -30,6 +34,7 @@ pub fn mend(
   arm: Arm,
   edit original: StoredPath,
   is_fixed: [Bool],
+  attempts: Int,
   edit rng: random.Rng,
   edit budget: Budget,
   simulator: Simulator,
@@ -40,9 +45,13 @@ pub fn mend(
   var stretches = List<Stretch>()
   loop {
     stretches = lay_out(arm, original, is_fixed, stretches, edit budget)
-    if stretches.all(stretch => stretch.leg is not none) { return join(stretches) }
-
-    find_detours(arm, edit original, edit stretches, edit rng, edit budget, simulator)
+    if stretches.any(stretch => stretch.leg is none) {
+      find_detours(arm, edit original, edit stretches, edit rng, edit budget, simulator)
+    } else if stretches.any(stretch => stretch.leg is some(leg) and leg.awaits_shortening()) {
+      shorten_detours(arm, edit stretches, attempts, edit rng, edit budget, simulator)
+    } else {
+      return join(stretches)
+    }
   }
 }
 
@@ -139,15 +148,37 @@ fn find_detour(
   Leg { path: try find_path(arm, start, goal, edit rng, edit budget, simulator) }
 }
 
+fn shorten_detours(
+  arm: Arm,
+  edit stretches: List<Stretch>,
+  attempts: Int,
+  edit rng: random.Rng,
+  edit budget: Budget,
+  simulator: Simulator,
+) {
+  for index in 0..stretches.size {
+    leg = stretches[index].leg else continue
+    if not leg.awaits_shortening() { continue }
+
+    var path = leg.path
+    shorten(arm, edit path, attempts, edit rng, edit budget, simulator)
+    stretches[index].leg = Leg { path, before_shortening: leg.path }
+  }
+}
+
 fn join(stretches: [Stretch]) -> Mended {
-  var segments = List<Segment>(), origins: List<Size?> = [0], length_before_shortening = 0.0
+  var segments = List<Segment>(), origins: List<Size?> = [0], found_length = 0.0
   for stretch in stretches {
     leg = stretch.leg else panic("every stretch has a leg")
     segments.extend(leg.path.segments)
     origins.grow_by(leg.path.segments.size - 1, none)
     origins.push(stretch.to)
-    for segment in leg.path.segments { length_before_shortening += segment.length() }
+    for segment in (leg.before_shortening else leg.path).segments {
+      found_length += segment.length()
+    }
   }
 
-  Mended { path: Path.of(segments), origins, length_before_shortening }
+  // No detour is longer than it was, but a tiny saving can be lost in the rounding of these sums.
+  path = Path.of(segments)
+  Mended { origins, length_before_shortening: max(found_length, path.length()), path }
 }

@@ -78,6 +78,62 @@ test "a blocked segment gets a detour between its own ends" (seed: u64) {
   expect outline(repaired) == "0 1 + 2 3 4" and repaired.plan.length > 16.62
 }
 
+test "the detour is shortened, and the rest isn't" {
+  repaired = repair_among([pillar_at(3.0, 5.0)], Options { ..with_margin, seed: u64(each(0..20)) })
+  expect outline(repaired) == "0 1 + 2 3 4" and 16.62 < repaired.plan.length < 17.5
+}
+
+test "each detour has its own attempts, and none is shortened until all are found" (seed: u64) {
+  pillars = [pillar_at(3.0, 5.0), pillar_at(7.0, 5.0)]
+  options = Options { ..with_margin, seed }
+  raw = repair_among(pillars, Options { ..options, shortcut_attempts: 0 }).plan
+  expect raw.length == raw.length_before_shortening
+
+  just_enough = Options { ..options, max_queries: raw.effort.queries }
+  expect outline(repair_among(pillars, just_enough)) == "0 1 + 2 + 3 4"
+
+  repaired = repair_among(pillars, options)
+  expect repaired.plan.length_before_shortening == raw.length
+  (left, right) = lengths_beside_middle(repaired.plan.waypoints)
+  (raw_left, raw_right) = lengths_beside_middle(raw.waypoints)
+  expect left < raw_left and right < raw_right
+}
+
+fn lengths_beside_middle(waypoints: [List<F64>]) -> (F64, F64) {
+  middle = waypoints.find(signed[2]) else panic("it was dropped")
+  (measure(waypoints[..middle + 1]), measure(waypoints[middle..]))
+}
+
+test "a detour is the path that a plan between its ends would be" (seed: u64) {
+  options = Options { ..with_margin, seed, shortcut_attempts: each(0, 3, 300) }
+  pillar = pillar_at(3.0, 5.0)
+  found = plan(square, signed[1], signed[2], options, pose => pillar.clearance(pose))
+  expect repair_among([pillar], options).plan.waypoints
+    == signed[..1] + found.waypoints + signed[3..]
+}
+
+test "max_queries covers the whole repair, wherever they run out" {
+  (pillars, options) =
+    ([pillar_at(3.0, 5.0), pillar_at(7.0, 5.0)], Options { ..with_margin, shortcut_attempts: 3 })
+  needed = repair_among(pillars, Options { ..options, shortcut_attempts: 0 }).plan.effort.queries
+  for max_queries in 2..=repair_among(pillars, options).plan.effort.queries {
+    var log = List<Query>()
+    repaired = repair_logged(
+      signed,
+      [],
+      Options { ..options, max_queries },
+      edit log,
+      (pose, _) => { clearance_among(pillars, pose) },
+    ) catch Problem.no_detour(gap) {
+      expect log.size == max_queries and gap.effort.queries == max_queries and max_queries < needed
+      continue
+    }
+
+    expect_safe(repaired.plan, signed[0], signed[4], pillars)
+    expect log.size <= max_queries and repaired.plan.effort.queries == log.size
+  }
+}
+
 test "a waypoint that's too close is dropped" {
   expect outline(repair_among([pillar_at(5.0, 5.0)], fixed: [3, 1, 3])) == "0 1 + 3 4"
 }
