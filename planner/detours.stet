@@ -5,8 +5,8 @@
 
 import random
 import ./arm { Arm }
-import ./path { Path }
-import ./problem { Gap, Problem }
+import ./path { Path, ask_once_more }
+import ./problem { Effort, Gap, Problem }
 import ./search { find_path }
 import ./segment { Segment }
 import ./shorten { shorten }
@@ -48,7 +48,7 @@ pub fn mend(
     if stretches.any(stretch => stretch.leg is none) {
       find_detours(arm, edit original, edit stretches, edit rng, edit budget, simulator)
     } else if stretches.any(stretch => stretch.leg is some(leg) and leg.awaits_shortening()) {
-      shorten_detours(arm, edit stretches, attempts, edit rng, edit budget, simulator)
+      shorten_detours(arm, original, edit stretches, attempts, edit rng, edit budget, simulator)
     } else {
       return join(stretches)
     }
@@ -107,7 +107,8 @@ fn is_unblocked(path: Path, arm: Arm, too_close: [Reading], edit budget: Budget)
   blockers.is_empty() and not path.has_unanswered(arm, budget)
 }
 
-// Finds a detour for each stretch that has no leg, and stops at the first that gets none.
+// Finds a detour for each stretch that has no leg. It stops at the first that gets none, or whose
+// search blocks any part of the path.
 fn find_detours(
   arm: Arm,
   edit original: StoredPath,
@@ -120,12 +121,17 @@ fn find_detours(
   for index in 0..stretches.size {
     if stretches[index].leg is not none { continue }
 
-    (from, to) = (stretches[index].from, stretches[index].to)
+    (from, to, before) = (stretches[index].from, stretches[index].to, budget.effort)
     stretches[index].leg =
       find_detour(arm, edit original, from, to, edit rng, edit budget, simulator)
-    if stretches[index].leg is none {
-      // After any query, it takes another round to know which stretch is the first without a leg.
-      if budget.effort == laid_out { fail Problem.no_detour(Gap { from, to, effort: laid_out }) }
+
+    // After any query, it takes another round to know which stretch is the first without a leg.
+    is_found = stretches[index].leg is not none
+    if not is_found and budget.effort == laid_out {
+      fail Problem.no_detour(Gap { from, to, effort: laid_out })
+    }
+
+    if is_disturbed(arm, original, stretches, before, edit budget, simulator) or not is_found {
       return
     }
   }
@@ -148,8 +154,10 @@ fn find_detour(
   Leg { path: try find_path(arm, start, goal, edit rng, edit budget, simulator) }
 }
 
+// Shortens each detour that hasn't been, and stops if that blocks any part of the path.
 fn shorten_detours(
   arm: Arm,
+  original: StoredPath,
   edit stretches: List<Stretch>,
   attempts: Int,
   edit rng: random.Rng,
@@ -160,10 +168,51 @@ fn shorten_detours(
     leg = stretches[index].leg else continue
     if not leg.awaits_shortening() { continue }
 
+    before = budget.effort
     var path = leg.path
     shorten(arm, edit path, attempts, edit rng, edit budget, simulator)
     stretches[index].leg = Leg { path, before_shortening: leg.path }
+    if is_disturbed(arm, original, stretches, before, edit budget, simulator) { return }
   }
+}
+
+// Returns whether the queries since `before` have blocked a kept waypoint or a leg. One dropped
+// query mustn't do that, so it first asks once more about each such pose.
+fn is_disturbed(
+  arm: Arm,
+  original: StoredPath,
+  stretches: [Stretch],
+  before: Effort,
+  edit budget: Budget,
+  simulator: Simulator,
+) -> Bool {
+  var is_blocked = false
+  for pose in budget.unanswered_since(before) {
+    if stretches.any(stretch => stretch.visits(arm, original, pose))
+        and not ask_once_more(arm, pose, edit budget, simulator) {
+      is_blocked = true
+    }
+  }
+
+  for answer in budget.answers_since(before) {
+    if arm.is_clear(answer.clearance) { continue }
+
+    for stretch in stretches {
+      if not stretch.visits(arm, original, answer.angles) { continue }
+
+      // The next round won't look at the legs of a waypoint that it drops.
+      if stretch.leg is some(leg) { leg.path.compare_with(arm, answer) }
+      is_blocked = true
+    }
+  }
+
+  is_blocked
+}
+
+fn Stretch.visits(self, arm: Arm, original: StoredPath, pose: [F64]) -> Bool {
+  if @leg is some(leg) { return leg.path.segment_through(arm, pose) is not none }
+
+  pose == original.waypoints[@from] or pose == original.waypoints[@to]
 }
 
 fn join(stretches: [Stretch]) -> Mended {

@@ -156,11 +156,19 @@ pub fn Path.blockers_among(self, arm: Arm, answers: [Reading]) -> List<Reading> 
   for answer in answers {
     if arm.is_clear(answer.clearance) or @segment_through(arm, answer.angles) is none { continue }
 
-    for segment in @segments { segment.compare_with(arm, answer) }
+    @compare_with(arm, answer)
     blockers.push(answer)
   }
 
   blockers
+}
+
+// Fails if the answer is for a pose on the path, and contradicts a probe that's next to it.
+pub fn Path.compare_with(self, arm: Arm, answer: Reading) {
+  proved require every segment in @segments { segment.is_shown_clear(arm) }
+  proved require answer.angles.size == arm.joints.size
+
+  for segment in @segments { segment.compare_with(arm, answer) }
 }
 
 // Returns the place that's nearest to being this far along the path.

@@ -47,6 +47,11 @@ pub fn Budget.too_close(self, arm: Arm) -> List<Reading> {
   @answers.filter(answer => not arm.is_clear(answer.clearance))
 }
 
+// Returns the answers that were given after this much effort.
+pub fn Budget.answers_since(self, earlier: Effort) -> [Reading] {
+  @answers[earlier.queries - earlier.unanswered..]
+}
+
 // Returns whether the latest query about exactly this pose got no answer.
 pub fn Budget.is_unanswered(self, pose: [F64]) -> Bool { @unanswered_poses.has(key_of(pose)) }
 

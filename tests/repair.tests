@@ -217,3 +217,160 @@ test "a repair's failures say which waypoints they're about" {
   expect explain(:no_detour(Gap { from: 1, to: 2, effort: Effort { queries: 50, unanswered: 7 } }))
     == "no path was found between waypoints 1 and 2 in 50 queries (max_queries), of which 7 got no answer"
 }
+
+// Waypoint 1 is too close, and the straight line that would replace it crosses the last part of the
+// path at (5, 5). The queries there get `answers` in turn, and then the last of them again.
+fn repair_crossing(
+  last_part: [List<F64>],
+  answers: [F64?],
+  fixed: [Int] = [],
+  options: Options = Options { ..noisy, shortcut_attempts: 0 },
+) -> Repair {
+  waypoints: List<List<F64>> = [[1.0, 5.0], [5.0, 9.0], [9.0, 5.0]] + last_part
+  var log = List<Query>(), asked = 0
+  repaired = repair_logged(waypoints, fixed, options, edit log, (pose, _) => {
+    if pose == waypoints[1] { return 0.2 }
+    if pose != [5.0, 5.0] { return 0.35 }
+    asked += 1
+    answers[min(asked, answers.size) - 1]
+  })
+
+  expect_repaired(repaired, waypoints, options, log)
+  repaired
+}
+
+// The check of this segment steps over (5, 5).
+const across: List<List<F64>> = [[5.0, 1.0], [5.0, 7.0]]
+const through_waypoint: List<List<F64>> = [[5.0, 1.0], [5.0, 5.0], [5.0, 7.0]]
+
+test "a kept segment that a later query blocks gets a detour too" {
+  expect outline(repair_crossing(across, [each(some(0.2), none)])) == "0 + 2 3 + 4"
+}
+
+test "a kept waypoint that a later query blocks is dropped, unless it's fixed" {
+  later = each(some(0.2), none)
+  expect outline(repair_crossing(through_waypoint, [0.35, later])) == "0 + 2 3 + 5"
+  expect repair_crossing(through_waypoint, [0.35, later], [4]) fails :fixed_waypoint_blocked(
+    4,
+    reason,
+  ) and (reason is :unanswered) == (later is none)
+}
+
+test "one dropped query in a search costs neither of them" {
+  expect outline(repair_crossing(across, [none, 0.35])) == "0 + 2 3 4"
+  expect outline(repair_crossing(through_waypoint, [0.35, none, 0.35], [4])) == "0 + 2 3 4 5"
+}
+
+test "a later answer that's too close is compared with those that showed the kept part clear" {
+  options = Options { margin: 0.25 }
+  expect repair_crossing(across, [-1.0], [], options) fails :bounds_broken(_)
+  expect repair_crossing(through_waypoint, [0.35, -1.0], [], options) fails :bounds_broken(_)
+}
+
+test "a later answer on a kept segment can be the tightest spot" {
+  spot = repair_crossing(across, [0.3]).plan.tightest
+  expect spot.clearance == 0.3 and spot.angles == [5.0, 5.0]
+}
+
+test "a waypoint that one search blocks doesn't make the next use up the queries" {
+  // The search past waypoint 1 silences waypoint 3 for good, and the next stretch would start
+  // there.
+  waypoints: List<List<F64>> = [
+    [1.0, 5.0],
+    [5.0, 9.0],
+    [9.0, 5.0],
+    [5.0, 5.0],
+    [5.0, 3.0],
+    [5.0, 1.0],
+  ]
+  var log = List<Query>()
+  repaired = repair_logged(waypoints, [], noisy, edit log, (pose, number) => {
+    if pose == waypoints[3] and number > 6 { return none }
+    if pose == waypoints[1] or pose == waypoints[4] { 0.2 } else { 0.35 }
+  })
+
+  expect_repaired(repaired, waypoints, noisy, log)
+  expect repaired.origins.filter_map(origin => origin) == [0, 2, 5]
+}
+
+test "a silent waypoint is kept after all if a later query there is answered" {
+  // The straight line from waypoint 1 to waypoint 3 is first asked about at waypoint 2.
+  var log = List<Query>()
+  repaired = repair_logged(signed, [], with_margin, edit log, (_, number) => {
+    if number is 3 | 6 { none } else { 1.0 }
+  })
+
+  expect log[2].pose == signed[2] and log[5].pose == signed[2]
+  expect outline(repaired) == "0 1 2 3 4"
+}
+
+test "a segment that was too close by no more than noise isn't just checked again" {
+  var log = List<Query>()
+  repaired = repair_logged(signed, [], noisy, edit log, (_, number) => {
+    if number == 6 { 0.2 } else { 0.35 }
+  })
+
+  expect outline(repaired) == "0 + 1 2 3 4"
+  expect_repaired(repaired, signed, noisy, log)
+}
+
+fn is_blocked(pose: [F64], options: Options, log: [Query]) -> Bool {
+  is_unanswered(pose, log) or log.any(query => query.pose == pose and is_too_close(query, options))
+}
+
+// Checks the rules for a repair against the log.
+fn expect_repaired(repaired: Repair, waypoints: [List<F64>], options: Options, log: [Query]) {
+  found = repaired.plan
+  expect_origins(repaired, waypoints)
+  expect repaired.origins.filter_map(origin => origin.map(index => Int(index)))
+    == List
+      .filled_by(waypoints.size, index => index)
+      .filter(index => not is_blocked(waypoints[index], options, log))
+  expect repaired.origins[0] == 0
+    and repaired.origins[found.waypoints.size - 1] == waypoints.size - 1
+  for end in 1..found.waypoints.size {
+    expect is_covered(found.waypoints[end - 1], found.waypoints[end], options, log)
+  }
+
+  expect_answered(found, log)
+  expect_none_too_close(found, options, log)
+  expect_tightest(found, log)
+  expect found.length.is_near(measure(found.waypoints), 1e-12)
+  expect found.length <= found.length_before_shortening and log.size <= options.max_queries
+}
+
+test "the repair of a tangled path keeps every rule" (seed: u64) {
+  var rng = random.new(seed)
+  waypoints = tangled_path(each(1, 2, 3), edit rng)
+  (fixed, share_spoiled) = ([rng.below(waypoints.size)], each(0.005, 0.05, 0.2))
+  options = Options { ..noisy, seed, max_queries: 3000, shortcut_attempts: 5 }
+
+  // The check and the repair get the same answers, for as long as they ask the same.
+  var check_rng = copy rng, checked = List<Query>(), log = List<Query>()
+  report = check_logged(waypoints, options, edit checked, (_, _) => {
+    unreliable_answer(share_spoiled, edit check_rng)
+  })
+
+  repaired = repair_logged(waypoints, fixed, options, edit log, (_, _) => {
+    unreliable_answer(share_spoiled, edit rng)
+  }) catch problem {
+    must_stay = [0, fixed[0], waypoints.size - 1]
+    first_blocked = must_stay.first_where(index => is_blocked(waypoints[index], options, log))
+    match problem {
+      :fixed_waypoint_blocked(index, _) => expect first_blocked == index
+      :no_detour(_) => expect first_blocked is none and log.size == options.max_queries
+      else => panic("{problem}")
+    }
+
+    return
+  }
+
+  expect_repaired(repaired, waypoints, options, log)
+  expect log[..checked.size] == checked and repaired.origins.has(fixed[0])
+  for index, verdict in report.verdicts {
+    on_it = queries_on(waypoints[index], waypoints[index + 1], log)
+    if verdict is :clear and not on_it.any(query => is_blocked(query.pose, options, log)) {
+      expect repaired.origins.find(index).map(at => at + 1) == repaired.origins.find(index + 1)
+    }
+  }
+}
