@@ -165,13 +165,12 @@ fn shorten_detours(
   simulator: Simulator,
 ) {
   for index in 0..stretches.size {
-    leg = stretches[index].leg else continue
+    edit leg = stretches[index].leg else continue
     if not leg.awaits_shortening() { continue }
 
     before = budget.effort
-    var path = leg.path
-    shorten(arm, edit path, attempts, edit rng, edit budget, simulator)
-    stretches[index].leg = Leg { path, before_shortening: leg.path }
+    leg.before_shortening = leg.path
+    shorten(arm, edit leg.path, attempts, edit rng, edit budget, simulator)
     if is_disturbed(arm, original, stretches, before, edit budget, simulator) { return }
   }
 }
