@@ -26,6 +26,7 @@ for answer in bool 'const bool &' 'std::optional<bool>' 'const std::optional<con
 done
 
 expect_refused bool -DSTORED_CALL=check
+expect_refused bool -DSTORED_CALL=repair
 
 for answer in float int 'unsigned char' 'long double' 'const double &' 'std::optional<float>' \
   'std::optional<int>' Metres; do

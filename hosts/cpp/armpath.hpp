@@ -59,6 +59,11 @@ struct Report {
   Effort effort;
 };
 
+struct Repair {
+  Plan plan;
+  std::vector<std::optional<size_t>> origins;
+};
+
 namespace detail {
 
 // Frees a value of the library's when the result goes out of scope.
@@ -194,6 +199,28 @@ Report check(std::vector<Joint> joints, std::vector<Pose> waypoints, Options opt
   }
   if (found->tightest.is_some) report.tightest = detail::to_spot(found->tightest.value);
   return report;
+}
+
+// Checks a path, and replaces just the parts of it that aren't clear, or throws Error. `fixed` has
+// the indexes of waypoints that mustn't be dropped, besides the two ends. The rest is as for `plan`.
+template <class Simulator>
+Repair repair(std::vector<Joint> joints, std::vector<Pose> waypoints, Options options,
+              Simulator &&simulator, const std::vector<size_t> &fixed = {}) {
+  auto call = [&](const Pose &pose) { return simulator(pose); };
+  const std::vector<armpath_F64List> lists = detail::lend(waypoints);
+  const std::vector<int64_t> indexes(fixed.begin(), fixed.end());
+  armpath_RepairOrProblem result =
+      armpath_repair({joints.data(), joints.size()}, {lists.data(), lists.size()},
+                     {indexes.data(), indexes.size()}, &options, detail::ask<decltype(call)>, &call);
+  if (result.kind == armpath_RepairOrProblem_failed) detail::throw_error(result.failed);
+
+  const auto found = detail::own(result.ok, armpath_drop_Repair);
+  Repair repaired{detail::to_plan(found->plan), {}};
+  for (size_t i = 0; i < found->origins.size; i++) {
+    const auto &origin = found->origins.data[i];
+    repaired.origins.push_back(origin.is_some ? std::optional<size_t>(origin.value) : std::nullopt);
+  }
+  return repaired;
 }
 
 }  // namespace armpath

@@ -524,6 +524,93 @@ void the_demos_path_is_clear_until_the_column_moves() {
   }
 }
 
+using Origins = std::vector<std::optional<size_t>>;
+
+void a_repair_arrives_whole() {
+  const auto clear = armpath::repair(square, signed_off, with_margin(0.1), pillar_at(5, 2));
+  CHECK((clear.plan.waypoints == signed_off && clear.origins == Origins{0, 1, 2, 3, 4}));
+  CHECK(clear.plan.length == 16 && clear.plan.length_before_shortening == 16);
+
+  const auto bent = armpath::repair(square, signed_off, with_margin(0.1), pillar_at(5, 5), {1, 3});
+  Origins expected = {0, 1, 3, 4};
+  CHECK(bent.plan.waypoints.size() > 4);
+  expected.insert(expected.begin() + 2, bent.plan.waypoints.size() - 4, std::nullopt);
+  CHECK(bent.origins == expected && bent.plan.length < bent.plan.length_before_shortening);
+}
+
+void failed_repairs_throw() {
+  Options options = with_margin(0.1);
+  options.max_queries = 20000;
+  const auto failure = [&](auto simulator, std::vector<size_t> fixed) {
+    return error_from([&] { armpath::repair(square, signed_off, options, simulator, fixed); });
+  };
+
+  CHECK(failure(pillar_at(5, 2), {5}).kind == armpath_Problem_bad_fixed_index);
+  CHECK(failure(pillar_at(5, 2), {SIZE_MAX}).kind == armpath_Problem_bad_fixed_index);
+  CHECK(std::string(failure(pillar_at(5, 5), {2}).what()) ==
+        "waypoint 2 is fixed, but has a clearance of -1, too little to keep the margin");
+
+  const auto walled = failure([](const Pose &pose) { return std::abs(pose[0] - 3) - 0.5; }, {});
+  CHECK(walled.kind == armpath_Problem_no_detour);
+  CHECK(std::string(walled.what()).find("no path was found between waypoints 1 and 2") == 0);
+}
+
+void the_stored_path_may_be_the_simulators_own() {
+  auto path = std::make_unique<std::vector<Pose>>(signed_off);
+  auto fixed = std::make_unique<std::vector<size_t>>(1, 2);
+  const auto simulator = [&](const Pose &pose) {
+    path.reset();
+    fixed.reset();
+    return pillar_at(3, 5)(pose);
+  };
+  CHECK(armpath::repair(square, *path, {}, simulator, *fixed).plan.waypoints ==
+        armpath::repair(square, signed_off, {}, pillar_at(3, 5)).plan.waypoints);
+}
+
+void the_demos_path_is_repaired_only_where_the_column_blocks_it() {
+  const std::vector<Pose> path = demo_path();
+  Options options = with_margin(0.02);
+  for (options.seed = 0; options.seed < 5; options.seed++) {
+    std::vector<Answer> answers;
+    const auto repaired = armpath::repair(theatre::joints(), path, options, [&](const Pose &pose) {
+      answers.push_back({pose, with_the_column_moved(pose)});
+      return answers.back().clearance;
+    });
+
+    const std::vector<Pose> &waypoints = repaired.plan.waypoints;
+    CHECK(waypoints.size() > 9 && waypoints.back() == path.back());
+    CHECK(std::equal(path.begin(), path.begin() + 8, waypoints.begin()));
+
+    Origins expected = {0, 1, 2, 3, 4, 5, 6, 7, 8};
+    expected.insert(expected.begin() + 8, waypoints.size() - 9, std::nullopt);
+    CHECK(repaired.origins == expected);
+    for (size_t i = 0; i + 1 < waypoints.size(); i++) {
+      CHECK(audit(theatre::joints(), waypoints[i], waypoints[i + 1], answers, options) >=
+            repaired.plan.tightest.clearance);
+    }
+  }
+}
+
+// The path winds to and fro through a grid of pillars.
+void a_long_path_gets_hundreds_of_detours() {
+  const size_t rows = 15, pillars = rows * rows;
+  std::vector<Pose> path;
+  for (size_t row = 0; row < rows; row++) {
+    for (size_t i = 0; i <= 10 * rows; i++) {
+      path.push_back({0.4 * (row % 2 == 0 ? i : 10 * rows - i), 4.0 * row + 2});
+    }
+  }
+
+  const std::vector<Joint> hall(2, {0, 4 * rows + 1, 1});
+  const auto repaired = armpath::repair(hall, path, with_margin(0.1), [](const Pose &pose) {
+    return std::hypot(std::fmod(pose[0], 4) - 2, std::fmod(pose[1], 4) - 2) - 0.5;
+  });
+
+  // Each pillar blocks three waypoints.
+  const size_t added = std::count(repaired.origins.begin(), repaired.origins.end(), std::nullopt);
+  CHECK(added >= pillars && repaired.origins.size() - added == path.size() - 3 * pillars);
+}
+
 }  // namespace
 
 int main() {
@@ -547,5 +634,10 @@ int main() {
   so_does_each_kind_of_verdict();
   bad_paths_throw();
   the_demos_path_is_clear_until_the_column_moves();
+  a_repair_arrives_whole();
+  failed_repairs_throw();
+  the_stored_path_may_be_the_simulators_own();
+  the_demos_path_is_repaired_only_where_the_column_blocks_it();
+  a_long_path_gets_hundreds_of_detours();
   std::puts("The C++ tests passed.");
 }
