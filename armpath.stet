@@ -7,8 +7,8 @@ must only panic explicitly
 
 import random
 import ./planner/arm { Arm, is_within }
-import ./planner/detours { mend }
-import ./planner/path { Path, is_measured_by_waypoints, leads, length_of, length_through }
+import ./planner/detours { are_exact, are_in_order, keeps, mend }
+import ./planner/path { Path, is_chain, is_measured_by_waypoints, leads, length_of, length_through }
 import ./planner/problem
 import ./planner/rounding { are_ordinary }
 import ./planner/search
@@ -181,10 +181,56 @@ export fn check(
   options: Options,
   simulator: Simulator,
 ) -> Report fails Problem {
+  // No pose that the simulator is asked about is past a joint's limits.
+  claim before Budget.ask(_, angles, _) { is_within(joints, angles) }
+
+  claim if succeeds {
+    result.effort.queries <= options.max_queries
+      and identical(result.length, length_through(waypoints))
+  }
+
+  // Each segment gets the first verdict that applies, going by all of the call's queries. One
+  // that's called clear is shown clear, for these joints, this margin and this accuracy.
+  claim if succeeds {
+    any report_on(original, robot, budget) returned _ {
+      Arm.new(joints, options.margin, options.accuracy) returns made
+        and identical(robot, made)
+        and identical(original.waypoints, waypoints)
+        and original.is_sound(robot)
+        and budget.answers.size == result.effort.queries - result.effort.unanswered
+        and result.is_about(original, robot, budget)
+    }
+  }
+
+  // So if the rates and the accuracy are right, the arm keeps the margin all along such a segment.
+  claim if succeeds and are_ordinary(joints) {
+    any report_on(original, _, _) returned _ {
+      result.verdicts.size == original.segments.size and every index, verdict in result.verdicts {
+        if verdict is :clear {
+          original.segments[index] is some(segment)
+            and identical(segment.start().angles, waypoints[index])
+            and identical(segment.end().angles, waypoints[index + 1])
+            and segment.keeps_margin(joints, options.margin, options.accuracy)
+        }
+      }
+    }
+  }
+
   robot = Arm.new(joints, options.margin, options.accuracy)
   var budget = budget_for(options)
   var original = StoredPath.new(robot, waypoints)
   original.survey(robot, edit budget, simulator)
+
+  prove every shown in original.segments {
+    if are_ordinary(joints) and shown is some(segment) {
+      segment.keeps_margin(joints, options.margin, options.accuracy)
+    }
+  } by {
+    if shown is some(segment) {
+      shown_clear_keeps_margin(segment, robot, options.margin, options.accuracy)
+    }
+  }
+
   report_on(original, robot, budget)
 }
 
@@ -197,6 +243,68 @@ export fn repair(
   options: Options,
   simulator: Simulator,
 ) -> Repair fails Problem {
+  // No waypoint is past a joint's limits, and nor is any pose that the simulator is asked about.
+  claim if succeeds {
+    every waypoint in result.plan.waypoints { is_within(joints, waypoint) }
+  }
+
+  claim before Budget.ask(_, angles, _) { is_within(joints, angles) }
+
+  claim if succeeds {
+    result.plan.effort.queries <= options.max_queries
+      and identical(result.plan.length, length_through(result.plan.waypoints))
+      and not result.plan.length > result.plan.length_before_shortening
+  }
+
+  // The path begins and ends where the caller's does, and has the kept waypoints exactly and in
+  // order.
+  claim if succeeds {
+    result.origins.size == result.plan.waypoints.size
+      and are_in_order(result.origins, waypoints.size - 1)
+      and every at, origin in result.origins {
+        if origin is some(index) { identical(result.plan.waypoints[at], waypoints[index]) }
+      }
+  }
+
+  // Every fixed waypoint is kept.
+  claim if succeeds {
+    every index in fixed {
+      any origin in result.origins { origin is some(kept) and kept == index }
+    }
+  }
+
+  // So is every other that isn't itself blocked, and nothing is added within a clear segment.
+  claim if succeeds {
+    any mend(_, original, _, _, _, _, _) returned _ {
+      identical(original.waypoints, waypoints) and any describe(_, _, robot, budget) returned _ {
+        keeps(result.origins, original, waypoints.size - 1, robot, budget)
+      }
+    }
+  }
+
+  // As for a plan, every segment is shown clear, and the path heeds all of the call's queries.
+  claim if succeeds {
+    any describe(path, _, robot, budget) returned _ {
+      Arm.new(joints, options.margin, options.accuracy) returns made
+        and identical(robot, made)
+        and result.plan.describes(path)
+        and is_chain(path.segments, robot)
+        and budget.answers.size == result.plan.effort.queries - result.plan.effort.unanswered
+        and path.is_never_too_close(robot, budget.answers)
+        and result.plan.tightest.is_tightest(path, robot, budget.answers)
+        and path.is_answered(robot, budget)
+    }
+  }
+
+  // So if the rates and the accuracy are right, the arm keeps the margin at every pose on the way.
+  claim if succeeds and are_ordinary(joints) {
+    any describe(path, _, _, _) returned _ {
+      result.plan.describes(path) and every segment in path.segments {
+        segment.keeps_margin(joints, options.margin, options.accuracy)
+      }
+    }
+  }
+
   robot = Arm.new(joints, options.margin, options.accuracy)
   var budget = budget_for(options)
   var original = StoredPath.new(robot, waypoints)
@@ -213,6 +321,19 @@ export fn repair(
     edit budget,
     simulator,
   )
+
+  prove every segment in mended.path.segments {
+    if are_ordinary(joints) {
+      segment.keeps_margin(joints, options.margin, options.accuracy)
+    }
+  } by {
+    shown_clear_keeps_margin(segment, robot, options.margin, options.accuracy)
+  }
+
+  prove every index in fixed {
+    is_fixed[index] and not original.is_blocked(index, robot, budget)
+  }
+
   Repair {
     plan: describe(mended.path, mended.length_before_shortening, robot, budget),
     origins: mended.origins,
@@ -233,6 +354,14 @@ fn budget_for(options: Options) -> Budget {
 }
 
 fn mark_fixed(count: Size, fixed: [Int]) -> List<Bool> {
+  claim if succeeds {
+    result.size == count
+      and (every index in fixed { 0 <= index < count })
+      and every index, is_fixed in result {
+        is_fixed == (index == 0 or index == count - 1 or fixed.has(index))
+      }
+  }
+
   var is_fixed = List.filled_by(count, index => index == 0 or index == count - 1)
   for index in fixed {
     if not 0 <= index < count { fail Problem.bad_fixed_index(index) }
@@ -319,10 +448,7 @@ spec fn Spot.is_answer(self, answer: Reading) -> Bool {
 }
 
 fn describe(path: Path, length_before_shortening: F64, robot: Arm, budget: Budget) -> Plan {
-  proved require every segment in path.segments { segment.is_shown_clear(robot) }
-  proved require every index in 1..path.segments.size {
-    identical(path.segments[index - 1].end(), path.segments[index].start())
-  }
+  proved require is_chain(path.segments, robot)
 
   claim result.describes(path)
     and identical(result.length_before_shortening, length_before_shortening)
@@ -340,7 +466,20 @@ fn describe(path: Path, length_before_shortening: F64, robot: Arm, budget: Budge
   }
 }
 
+// Each verdict is deserved, and there's a tightest spot just when they're all clear.
+spec fn Report.is_about(self, original: StoredPath, robot: Arm, budget: Budget) -> Bool {
+  @verdicts.size == original.segments.size
+    and (every index, verdict in @verdicts { original.deserves(index, verdict, robot, budget) })
+    and (@tightest is not none) == (every verdict in @verdicts { verdict is :clear })
+}
+
 fn report_on(original: StoredPath, robot: Arm, budget: Budget) -> Report {
+  proved require original.is_sound(robot)
+  claim if succeeds { result.is_about(original, robot, budget) }
+  claim if succeeds and result.tightest is some(spot) {
+    original.as_path() is some(whole) and spot.is_tightest(whole, robot, budget.answers)
+  }
+
   verdicts = original.verdicts(robot, budget)
   var tightest: Spot? = none
   if verdicts.all(verdict => verdict is :clear) and original.as_path() is some(whole) {

@@ -5,12 +5,12 @@
 
 import random
 import ./arm { Arm }
-import ./path { Path, ask_once_more }
+import ./path { Path, ask_once_more, is_chain, is_unblocked, leads }
 import ./problem { Effort, Gap, Problem }
 import ./search { find_path }
 import ./segment { Segment }
 import ./shorten { shorten }
-import ./simulator { Budget, Reading, Simulator }
+import ./simulator { Budget, Reading, Simulator, are_too_close }
 import ./stored { StoredPath }
 
 // The part of the path from one kept waypoint to the next. It has no leg until a way is known.
@@ -29,6 +29,97 @@ pub data Mended {
   length_before_shortening: F64,
 }
 
+// The leg is shown clear, and goes from one waypoint to the other. Shortening hasn't made it
+// longer.
+spec fn Leg.joins(self, from: [F64], to: [F64], arm: Arm) -> Bool {
+  leads(@path.segments, arm, @path.start(), @path.end())
+    and identical(@path.start().angles, from)
+    and identical(@path.end().angles, to)
+    and if @before_shortening is some(found) {
+      identical(@path, found) or @path.length() < found.length()
+    }
+}
+
+spec fn Stretch.is_sound(self, arm: Arm, waypoints: [List<F64>]) -> Bool {
+  @from < @to < waypoints.size
+    and if @leg is some(leg) { leg.joins(waypoints[@from], waypoints[@to], arm) }
+}
+
+spec fn are_sound(stretches: [Stretch], arm: Arm, waypoints: [List<F64>]) -> Bool {
+  every stretch in stretches { stretch.is_sound(arm, waypoints) }
+}
+
+// The stretches follow on from each other, from the first waypoint to this one.
+spec fn reach(stretches: [Stretch], waypoint: Int) -> Bool {
+  if stretches.size == 0 { return waypoint == 0 }
+
+  stretches[0].from == 0
+    and stretches[stretches.size - 1].to == waypoint
+    and every index in 1..stretches.size { stretches[index - 1].to == stretches[index].from }
+}
+
+// The stretch skips only blocked waypoints, and its leg isn't blocked. A clear segment is its own
+// leg.
+spec fn Stretch.is_up_to_date(self, arm: Arm, original: StoredPath, budget: Budget) -> Bool {
+  (every index in @from + 1..@to { original.is_blocked(index, arm, budget) })
+    and (if @leg is some(leg) {
+      every segment in leg.path.segments { is_unblocked(segment, arm, budget) }
+    })
+    and if @to == @from + 1 and original.is_clear(@from, arm, budget) {
+      @leg is some(leg) and leg.path.segments.size == 1
+    }
+}
+
+// Of the caller's waypoints up to `last`, each that isn't blocked is among the origins, in order,
+// and nothing comes between the ends of a clear segment.
+pub spec fn keeps(
+  origins: [Size?],
+  original: StoredPath,
+  last: Int,
+  arm: Arm,
+  budget: Budget,
+) -> Bool {
+  (every index in 0..=last {
+    original.is_blocked(index, arm, budget)
+      or any origin in origins { origin is some(kept) and kept == index }
+  })
+    and every at in 1..origins.size {
+      if origins[at - 1] is some(index)
+          and original.is_clear(index, arm, budget)
+          and not original.is_blocked(index + 1, arm, budget) {
+        origins[at] is some(next) and next == index + 1
+      }
+    }
+}
+
+// The origins go up from 0 to `last`, apart from those of new waypoints.
+pub spec fn are_in_order(origins: [Size?], last: Int) -> Bool {
+  origins.size >= 1
+    and origins[0] is some(first)
+    and first == 0
+    and origins[origins.size - 1] is some(final)
+    and final == last
+    and (every origin in origins {
+      if origin is some(index) { index <= last }
+    })
+    and every early in 0..origins.size, late in 0..origins.size {
+      if early < late and origins[early] is some(a) and origins[late] is some(b) { a < b }
+    }
+}
+
+// Each segment that ends at one of the caller's waypoints ends exactly there, and the first begins
+// at the first.
+pub spec fn are_exact(origins: [Size?], segments: [Segment], waypoints: [List<F64>]) -> Bool {
+  origins.size == segments.size + 1
+    and waypoints.size >= 1
+    and (segments.size == 0 or identical(segments[0].start().angles, waypoints[0]))
+    and every at, segment in segments {
+      if origins[at + 1] is some(index) {
+        index < waypoints.size and identical(segment.end().angles, waypoints[index])
+      }
+    }
+}
+
 // `original` has been surveyed, and `is_fixed` says which of its waypoints can't be dropped.
 pub fn mend(
   arm: Arm,
@@ -39,11 +130,30 @@ pub fn mend(
   edit budget: Budget,
   simulator: Simulator,
 ) -> Mended {
+  proved require original.is_sound(arm)
+  proved require is_fixed.size == original.waypoints.size, is_fixed[0], is_fixed[is_fixed.size - 1]
+  claim if succeeds {
+    is_chain(result.path.segments, arm)
+      and (every segment in result.path.segments { is_unblocked(segment, arm, budget) })
+      and not result.path.length() > result.length_before_shortening
+  }
+
+  claim if succeeds {
+    are_in_order(result.origins, original.waypoints.size - 1)
+      and are_exact(result.origins, result.path.segments, original.waypoints)
+      and keeps(result.origins, original, original.waypoints.size - 1, arm, budget)
+      and every index, must_stay in is_fixed {
+        not (must_stay and original.is_blocked(index, arm, budget))
+      }
+  }
+
   // A search tries the straight line first, and noise may hide what the survey found on it.
   budget.avoid(budget.too_close(arm))
 
   var stretches = List<Stretch>()
   loop {
+    invariant original.is_sound(arm) and are_sound(stretches, arm, original.waypoints)
+
     stretches = lay_out(arm, original, is_fixed, stretches, edit budget)
     if stretches.any(stretch => stretch.leg is none) {
       find_detours(arm, edit original, edit stretches, edit rng, edit budget, simulator)
@@ -63,9 +173,29 @@ fn lay_out(
   earlier: [Stretch],
   edit budget: Budget,
 ) -> List<Stretch> {
+  proved require original.is_sound(arm), are_sound(earlier, arm, original.waypoints)
+  proved require is_fixed.size == original.waypoints.size, is_fixed[0], is_fixed[is_fixed.size - 1]
+  claim if succeeds {
+    are_sound(result, arm, original.waypoints)
+      and reach(result, original.waypoints.size - 1)
+      and (every stretch in result { stretch.is_up_to_date(arm, original, budget) })
+      and every index, must_stay in is_fixed {
+        not (must_stay and original.is_blocked(index, arm, budget))
+      }
+  }
+
   too_close = budget.too_close(arm)
   var stretches = List<Stretch>(), from: Size = 0
   for to in 0..original.waypoints.size {
+    invariant from < max(to, 1)
+      and reach(stretches, from)
+      and are_sound(stretches, arm, original.waypoints)
+    invariant every stretch in stretches { stretch.is_up_to_date(arm, original, budget) }
+    invariant every index in from + 1..to { original.is_blocked(index, arm, budget) }
+    invariant every index in 0..to {
+      not (is_fixed[index] and original.is_blocked(index, arm, budget))
+    }
+
     if original.block_at(to, too_close, budget) is some(reason) {
       if is_fixed[to] { fail Problem.fixed_waypoint_blocked(to, reason) }
     } else if to > 0 {
@@ -88,20 +218,37 @@ fn usable_leg(
   too_close: [Reading],
   edit budget: Budget,
 ) -> Leg? {
+  proved require original.is_sound(arm), are_sound(earlier, arm, original.waypoints)
+  proved require from < to < original.waypoints.size, are_too_close(too_close, arm, budget.answers)
+  claim if succeeds and result is some(leg) {
+    leg.joins(original.waypoints[from], original.waypoints[to], arm)
+      and every segment in leg.path.segments { is_unblocked(segment, arm, budget) }
+  }
+
+  claim if succeeds and to == from + 1 and original.is_clear(from, arm, budget) {
+    result is some(leg) and leg.path.segments.size == 1
+  }
+
   if to == from + 1 and original.segments[from] is some(segment) {
     path = Path.of([segment])
-    if is_unblocked(path, arm, too_close, edit budget) { return Leg { path } }
+    if is_usable(path, arm, too_close, edit budget) { return Leg { path } }
   }
 
   stretch = try earlier.get(earlier.partition_point(stretch => stretch.from < from))
   if stretch.from != from or stretch.to != to { return none }
 
   leg = try stretch.leg
-  if is_unblocked(leg.path, arm, too_close, edit budget) { leg } else { none }
+  if is_usable(leg.path, arm, too_close, edit budget) { leg } else { none }
 }
 
 // Later searches keep off whatever is too close on the path, or they could find it again forever.
-fn is_unblocked(path: Path, arm: Arm, too_close: [Reading], edit budget: Budget) -> Bool {
+fn is_usable(path: Path, arm: Arm, too_close: [Reading], edit budget: Budget) -> Bool {
+  proved require every segment in path.segments { segment.is_shown_clear(arm) }
+  proved require are_too_close(too_close, arm, budget.answers)
+  claim if succeeds {
+    result == every segment in path.segments { is_unblocked(segment, arm, budget) }
+  }
+
   blockers = path.blockers_among(arm, too_close)
   budget.avoid(blockers)
   blockers.is_empty() and not path.has_unanswered(arm, budget)
@@ -117,8 +264,15 @@ fn find_detours(
   edit budget: Budget,
   simulator: Simulator,
 ) {
+  proved require original.is_sound(arm), are_sound(stretches, arm, original.waypoints)
+  claim if succeeds {
+    original.is_sound(arm) and are_sound(stretches, arm, original.waypoints)
+  }
+
   laid_out = budget.effort
   for index in 0..stretches.size {
+    invariant original.is_sound(arm) and are_sound(stretches, arm, original.waypoints)
+
     if stretches[index].leg is not none { continue }
 
     (from, to, before) = (stretches[index].from, stretches[index].to, budget.effort)
@@ -147,6 +301,14 @@ fn find_detour(
   edit budget: Budget,
   simulator: Simulator,
 ) -> Leg? {
+  proved require original.is_sound(arm), from < to < original.waypoints.size
+  claim if succeeds {
+    original.is_sound(arm)
+      and if result is some(leg) {
+        leg.joins(original.waypoints[from], original.waypoints[to], arm)
+      }
+  }
+
   start = try original.reading(from, edit budget, simulator)
   goal = try original.reading(to, edit budget, simulator)
   if not arm.is_clear(start.clearance) or not arm.is_clear(goal.clearance) { return none }
@@ -164,7 +326,12 @@ fn shorten_detours(
   edit budget: Budget,
   simulator: Simulator,
 ) {
+  proved require are_sound(stretches, arm, original.waypoints)
+  claim if succeeds { are_sound(stretches, arm, original.waypoints) }
+
   for index in 0..stretches.size {
+    invariant are_sound(stretches, arm, original.waypoints)
+
     edit leg = stretches[index].leg else continue
     if not leg.awaits_shortening() { continue }
 
@@ -185,6 +352,9 @@ fn is_disturbed(
   edit budget: Budget,
   simulator: Simulator,
 ) -> Bool {
+  proved require are_sound(stretches, arm, original.waypoints)
+  proved require 0 <= before.queries - before.unanswered <= budget.answers.size
+
   var is_blocked = false
   for pose in budget.unanswered_since(before) {
     if stretches.any(stretch => stretch.visits(arm, original, pose))
@@ -209,18 +379,58 @@ fn is_disturbed(
 }
 
 fn Stretch.visits(self, arm: Arm, original: StoredPath, pose: [F64]) -> Bool {
+  proved require @is_sound(arm, original.waypoints)
+
   if @leg is some(leg) { return leg.path.segment_through(arm, pose) is not none }
 
   pose == original.waypoints[@from] or pose == original.waypoints[@to]
 }
 
 fn join(stretches: [Stretch]) -> Mended {
+  proved require stretches.size >= 1, reach(stretches, stretches[stretches.size - 1].to)
+  proved require every stretch in stretches { stretch.from < stretch.to }
+  claim are_in_order(result.origins, stretches[stretches.size - 1].to)
+  claim not result.path.length() > result.length_before_shortening
+  claim every arm: Arm, waypoints: List<List<F64>> {
+    if are_sound(stretches, arm, waypoints) {
+      is_chain(result.path.segments, arm)
+        and are_exact(result.origins, result.path.segments, waypoints)
+    }
+  }
+
+  claim every arm: Arm, original: StoredPath, budget: Budget {
+    if every stretch in stretches { stretch.is_up_to_date(arm, original, budget) } {
+      (every segment in result.path.segments { is_unblocked(segment, arm, budget) })
+        and keeps(result.origins, original, stretches[stretches.size - 1].to, arm, budget)
+    }
+  }
+
   var segments = List<Segment>(), origins: List<Size?> = [0], found_length = 0.0
-  for stretch in stretches {
+  spec var reached = 0
+  for done, stretch in stretches {
+    invariant reached == if done == 0 { 0 } else { stretches[done - 1].to }
+    invariant origins.size == segments.size + 1
+      and segments.size >= done
+      and are_in_order(origins, reached)
+    invariant done > 0 or segments.size == 0
+    invariant every arm: Arm, waypoints: List<List<F64>> {
+      if are_sound(stretches, arm, waypoints) {
+        is_chain(segments, arm) and are_exact(origins, segments, waypoints)
+      }
+    }
+
+    invariant every arm: Arm, original: StoredPath, budget: Budget {
+      if every each in stretches { each.is_up_to_date(arm, original, budget) } {
+        (every segment in segments { is_unblocked(segment, arm, budget) })
+          and keeps(origins, original, reached, arm, budget)
+      }
+    }
+
     leg = stretch.leg else panic("every stretch has a leg")
     segments.extend(leg.path.segments)
     origins.grow_by(leg.path.segments.size - 1, none)
     origins.push(stretch.to)
+    spec reached = stretch.to
     for segment in (leg.before_shortening else leg.path).segments {
       found_length += segment.length()
     }

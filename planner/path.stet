@@ -33,6 +33,14 @@ pub proof fn leads_on(
   claim leads(first + second, arm, from, to)
 }
 
+// As for `leads`, but two segments that meet may have different answers for the pose that they
+// share.
+pub spec fn is_chain(segments: [Segment], arm: Arm) -> Bool {
+  (every segment in segments { segment.is_shown_clear(arm) }) and every index in 1..segments.size {
+    identical(segments[index - 1].end().angles, segments[index].start().angles)
+  }
+}
+
 // How far the joints move in all, in a straight line from each waypoint to the next.
 pub spec fn length_through(waypoints: [List<F64>]) -> F64 {
   if waypoints.size < 2 { return 0.0 }
@@ -78,6 +86,13 @@ pub spec fn Path.is_never_too_close(self, arm: Arm, answers: [Reading]) -> Bool 
   every answer in answers {
     answer.clearance > arm.needed or not @visits(arm, answer.angles)
   }
+}
+
+// Nothing on the segment was ever too close, or is still unanswered.
+pub spec fn is_unblocked(segment: Segment, arm: Arm, budget: Budget) -> Bool {
+  (every answer in budget.answers {
+    answer.clearance > arm.needed or not segment.visits(arm, answer.angles)
+  }) and every _, silence in budget.unanswered_poses { not segment.visits(arm, silence.angles) }
 }
 
 pub fn Path.of(take segments: List<Segment>) -> Path {

@@ -42,13 +42,27 @@ pub fn Budget.new(max_queries: Int, max_queries_per_segment: Int) -> Budget {
 
 pub fn Budget.is_spent(self) -> Bool { @effort.queries >= @max_queries }
 
+// These are just the answers that were too close.
+pub spec fn are_too_close(readings: [Reading], arm: Arm, answers: [Reading]) -> Bool {
+  (every reading in readings {
+    not reading.clearance > arm.needed and any answer in answers { identical(answer, reading) }
+  })
+    and every answer in answers {
+      answer.clearance > arm.needed or any reading in readings { identical(reading, answer) }
+    }
+}
+
 // Returns the answers that were too close, in the order that they were given.
 pub fn Budget.too_close(self, arm: Arm) -> List<Reading> {
+  claim are_too_close(result, arm, @answers)
+
   @answers.filter(answer => not arm.is_clear(answer.clearance))
 }
 
 // Returns the answers that were given after this much effort.
 pub fn Budget.answers_since(self, earlier: Effort) -> [Reading] {
+  require 0 <= earlier.queries - earlier.unanswered <= @answers.size
+
   @answers[earlier.queries - earlier.unanswered..]
 }
 

@@ -1,10 +1,10 @@
 // The caller's own path, and what this call's queries show about it.
 
 import ./arm { Arm, distance, is_within }
-import ./path { Path, ask_once_more }
+import ./path { Path, ask_once_more, is_unblocked, length_through }
 import ./problem { PoseProblem, Problem }
 import ./segment { Segment, check }
-import ./simulator { Budget, Reading, Simulator }
+import ./simulator { Budget, Reading, Simulator, are_too_close }
 
 // A pose, and what the simulator answered there.
 pub data Answer { angles: List<F64>, clearance: F64 }
@@ -26,10 +26,88 @@ pub type StoredPath {
   // Each segment that its own check showed clear. Another query may still block it.
   pub readonly segments: List<Segment?>,
 }
-  claim @waypoints.size >= 2
+  claim @waypoints.size >= 2 and every pose in @waypoints { pose.size == @waypoints[0].size }
   claim @readings.size == @waypoints.size and @segments.size == @waypoints.size - 1
 
+// The waypoints are within the limits, and each answer and segment belongs where it's kept.
+pub spec fn StoredPath.is_sound(self, arm: Arm) -> Bool {
+  (every pose in @waypoints { is_within(arm.joints, pose) })
+    and (every index, reading in @readings {
+      if reading is some(answer) { identical(answer.angles, @waypoints[index]) }
+    })
+    and every index, shown in @segments {
+      if shown is some(segment) {
+        segment.is_shown_clear(arm)
+          and identical(segment.start().angles, @waypoints[index])
+          and identical(segment.end().angles, @waypoints[index + 1])
+      }
+    }
+}
+
+// The arm is at this pose at some point between the waypoint at this index and the next.
+pub spec fn StoredPath.visits(self, index: Int, arm: Arm, pose: [F64]) -> Bool {
+  opaque
+
+  0 <= index < @segments.size
+    and pose.size == arm.joints.size
+    and @waypoints[index].size == arm.joints.size
+    and @waypoints[index + 1].size == arm.joints.size
+    and arm.passes_through(@waypoints[index], @waypoints[index + 1], pose)
+}
+
+// The segment at this index was shown clear, and no query has blocked it.
+pub spec fn StoredPath.is_clear(self, index: Int, arm: Arm, budget: Budget) -> Bool {
+  0 <= index < @segments.size
+    and @segments[index] is some(segment)
+    and is_unblocked(segment, arm, budget)
+}
+
+// The waypoint at this index is itself too close or unanswered.
+pub spec fn StoredPath.is_blocked(self, index: Int, arm: Arm, budget: Budget) -> Bool {
+  0 <= index < @waypoints.size
+    and (budget.is_unanswered(@waypoints[index]) or any answer in budget.answers {
+      answer.angles == @waypoints[index] and not answer.clearance > arm.needed
+    })
+}
+
+// The verdict is the first that applies to the segment at this index, and names a pose that shows
+// it.
+pub spec fn StoredPath.deserves(
+  self,
+  index: Int,
+  verdict: Verdict,
+  arm: Arm,
+  budget: Budget,
+) -> Bool {
+  spec was_too_close = any answer in budget.answers {
+    not answer.clearance > arm.needed and @visits(index, arm, answer.angles)
+  }
+
+  spec is_silent = any _, silence in budget.unanswered_poses { @visits(index, arm, silence.angles) }
+
+  0 <= index < @segments.size and match verdict {
+    :too_close(least) => not least.clearance > arm.needed
+      and @visits(index, arm, least.angles)
+      and (any answer in budget.answers {
+        identical(answer.angles, least.angles) and identical(answer.clearance, least.clearance)
+      })
+      and every answer in budget.answers {
+        not (answer.clearance < least.clearance and @visits(index, arm, answer.angles))
+      }
+    :unanswered(pose) =>
+      not was_too_close and @visits(index, arm, pose) and budget.is_unanswered(pose)
+    :clear => not was_too_close and not is_silent and @segments[index] is not none
+    :undecided => not was_too_close and not is_silent and @segments[index] is none
+  }
+}
+
 pub fn StoredPath.new(arm: Arm, waypoints: [List<F64>]) -> StoredPath {
+  claim succeeds
+    == (waypoints.size >= 2 and every pose in waypoints { is_within(arm.joints, pose) })
+  claim if succeeds {
+    identical(result.waypoints, waypoints) and result.is_sound(arm)
+  }
+
   if waypoints.size < 2 { fail Problem.too_few_waypoints }
   for index, pose in waypoints {
     if arm.problem_with(pose) is some(reason) { fail Problem.bad_waypoint(index, reason) }
@@ -44,12 +122,23 @@ pub fn StoredPath.new(arm: Arm, waypoints: [List<F64>]) -> StoredPath {
 
 // Asks about each waypoint, and then along each segment.
 pub fn StoredPath.survey(edit self, arm: Arm, edit budget: Budget, simulator: Simulator) {
+  proved require @is_sound(arm)
+  claim if succeeds { @is_sound(arm) }
+
   // The second pass asks once more about those that were silent.
   for _ in 0..2 {
-    for index in 0..@waypoints.size { @read_waypoint(index, edit budget, simulator) }
+    invariant @is_sound(arm)
+
+    for index in 0..@waypoints.size {
+      invariant @is_sound(arm)
+
+      @read_waypoint(index, edit budget, simulator)
+    }
   }
 
   for index in 0..@segments.size {
+    invariant @is_sound(arm)
+
     from = @reading(index, edit budget, simulator) else continue
     to = @reading(index + 1, edit budget, simulator) else continue
     @segments[index] = check_with_second_try(arm, from, to, edit budget, simulator)
@@ -65,6 +154,11 @@ pub fn StoredPath.reading(
   simulator: Simulator,
 ) -> Reading? {
   require index < @waypoints.size
+  claim every arm: Arm {
+    if (old self).is_sound(arm) {
+      @is_sound(arm) and if result is some(answer) { identical(answer.angles, @waypoints[index]) }
+    }
+  }
 
   if not budget.is_unanswered(@waypoints[index]) { @read_waypoint(index, edit budget, simulator) }
   @readings[index]
@@ -73,6 +167,9 @@ pub fn StoredPath.reading(
 // Asks about a waypoint, unless it has its answer.
 fn StoredPath.read_waypoint(edit self, index: Size, edit budget: Budget, simulator: Simulator) {
   require index < @waypoints.size
+  claim every arm: Arm {
+    if (old self).is_sound(arm) { @is_sound(arm) }
+  }
 
   if @readings[index] is none { @readings[index] = budget.ask(@waypoints[index], simulator) }
 }
@@ -85,6 +182,13 @@ fn check_with_second_try(
   edit budget: Budget,
   simulator: Simulator,
 ) -> Segment? {
+  proved require is_within(arm.joints, from.angles), is_within(arm.joints, to.angles)
+  claim if succeeds and result is some(segment) {
+    segment.is_shown_clear(arm)
+      and identical(segment.start(), from)
+      and identical(segment.end(), to)
+  }
+
   before = budget.effort
   first = check(arm, from, to, arm.step, edit budget, simulator)
   [silent] = budget.unanswered_since(before) else return first
@@ -102,6 +206,12 @@ fn check_with_second_try(
 
 // Fails if an answer that's too close contradicts those that showed its segment clear.
 pub fn StoredPath.verdicts(self, arm: Arm, budget: Budget) -> List<Verdict> {
+  proved require @is_sound(arm)
+  claim if succeeds {
+    result.size == @segments.size
+      and every index, verdict in result { @deserves(index, verdict, arm, budget) }
+  }
+
   too_close = budget.too_close(arm)
   var verdicts = List<Verdict>()
   for index in 0..@segments.size { verdicts.push(@verdict(index, arm, too_close, budget)) }
@@ -116,13 +226,27 @@ fn StoredPath.verdict(
   budget: Budget,
 ) -> Verdict {
   require index < @segments.size
+  proved require @is_sound(arm), are_too_close(too_close, arm, budget.answers)
+  claim if succeeds { @deserves(index, result, arm, budget) }
 
   var least: Answer? = none
-  for answer in too_close {
+  for done, answer in too_close {
+    invariant if least is some(found) {
+      @visits(index, arm, found.angles) and any reading in too_close {
+        identical(reading.angles, found.angles) and identical(reading.clearance, found.clearance)
+      }
+    }
+
+    invariant every reading in too_close[..done] {
+      if @visits(index, arm, reading.angles) {
+        least is some(found) and not reading.clearance < found.clearance
+      }
+    }
+
     if not @is_on_segment(index, arm, answer.angles) { continue }
 
     if @segments[index] is some(segment) { segment.compare_with(arm, answer) }
-    if least is some(earlier) and earlier.clearance <= answer.clearance { continue }
+    if least is some(earlier) and not answer.clearance < earlier.clearance { continue }
     least = Answer { angles: answer.angles, clearance: answer.clearance }
   }
 
@@ -136,6 +260,8 @@ fn StoredPath.verdict(
 
 fn StoredPath.is_on_segment(self, index: Size, arm: Arm, pose: [F64]) -> Bool {
   require index < @segments.size
+  proved require @is_sound(arm)
+  claim result == @visits(index, arm, pose) and pose.size == arm.joints.size
 
   if pose.size != arm.joints.size { panic("a pose has an angle for each joint") }
   arm.passes_through(@waypoints[index], @waypoints[index + 1], pose)
@@ -149,6 +275,11 @@ pub fn StoredPath.block_at(
   budget: Budget,
 ) -> PoseProblem? {
   require index < @waypoints.size
+  claim every arm: Arm {
+    if are_too_close(too_close, arm, budget.answers) {
+      (result is not none) == @is_blocked(index, arm, budget)
+    }
+  }
 
   pose = @waypoints[index]
   answers = too_close.filter(answer => answer.angles == pose)
@@ -161,13 +292,26 @@ pub fn StoredPath.block_at(
 
 // Returns the whole path, if each segment's own check showed it clear.
 pub fn StoredPath.as_path(self) -> Path? {
+  claim (result is not none) == every shown in @segments { shown is not none }
+  claim if result is some(path) {
+    path.segments.size == @segments.size
+      and every index, segment in path.segments { identical(@segments[index], some(segment)) }
+  }
+
   var segments = List<Segment>()
   for segment in @segments { segments.push(try segment) }
   Path.of(segments)
 }
 
 pub fn StoredPath.length(self) -> F64 {
+  claim identical(result, length_through(@waypoints))
+
   var length = 0.0
-  for index in 1..@waypoints.size { length += distance(@waypoints[index - 1], @waypoints[index]) }
+  for index in 1..@waypoints.size {
+    invariant identical(length, length_through(@waypoints[..index]))
+
+    length += distance(@waypoints[index - 1], @waypoints[index])
+  }
+
   length
 }
