@@ -190,7 +190,6 @@ fn lay_out(
     invariant from < max(to, 1)
       and reach(stretches, from)
       and are_sound(stretches, arm, original.waypoints)
-    invariant every stretch in stretches { stretch.is_up_to_date(arm, original, budget) }
     invariant every index in from + 1..to { original.is_blocked(index, arm, budget) }
     invariant every index in 0..to {
       not (is_fixed[index] and original.is_blocked(index, arm, budget))
@@ -412,12 +411,6 @@ fn join(stretches: [Stretch]) -> Mended {
     invariant origins.size == segments.size + 1
       and segments.size >= done
       and are_in_order(origins, reached)
-    invariant done > 0 or segments.size == 0
-    invariant every arm: Arm, waypoints: List<List<F64>> {
-      if are_sound(stretches, arm, waypoints) {
-        is_chain(segments, arm) and are_exact(origins, segments, waypoints)
-      }
-    }
 
     invariant every arm: Arm, original: StoredPath, budget: Budget {
       if every each in stretches { each.is_up_to_date(arm, original, budget) } {

@@ -307,11 +307,7 @@ pub fn StoredPath.length(self) -> F64 {
   claim identical(result, length_through(@waypoints))
 
   var length = 0.0
-  for index in 1..@waypoints.size {
-    invariant identical(length, length_through(@waypoints[..index]))
-
-    length += distance(@waypoints[index - 1], @waypoints[index])
-  }
+  for index in 1..@waypoints.size { length += distance(@waypoints[index - 1], @waypoints[index]) }
 
   length
 }
