@@ -135,6 +135,7 @@ test "max_queries covers the whole repair, wherever they run out" {
 }
 
 test "a waypoint that's too close is dropped" {
+  expect outline(repair_among([pillar_at(5.0, 5.0)])) == "0 1 + 3 4"
   expect outline(repair_among([pillar_at(5.0, 5.0)], fixed: [3, 1, 3])) == "0 1 + 3 4"
 }
 
@@ -312,6 +313,84 @@ test "a segment that was too close by no more than noise isn't just checked agai
 
   expect outline(repaired) == "0 + 1 2 3 4"
   expect_repaired(repaired, signed, noisy, log)
+}
+
+test "so a wall further on is what gets the blame" {
+  var log = List<Query>()
+  expect repair_logged(signed, [], noisy, edit log, (pose, number) => {
+    if number == 6 { 0.2 } else { min(0.35, (pose[0] - 7.0).abs()) }
+  }) fails :no_detour(Gap { from: 2, to: 3, .. })
+}
+
+test "a waypoint with no leg yet on either side is dropped only if it stays silent" {
+  stays_silent = each(false, true)
+
+  // The search past waypoint 1 begins with the eighth query, which is at waypoint 4.
+  waypoints: List<List<F64>> = [
+    [1.0, 5.0],
+    [5.0, 9.0],
+    [9.0, 5.0],
+    [8.0, 8.0],
+    [5.0, 5.0],
+    [4.0, 3.0],
+    [5.0, 1.0],
+  ]
+  var log = List<Query>()
+  repaired = repair_logged(waypoints, [], noisy, edit log, (pose, number) => {
+    if number == 8 or (stays_silent and number > 8 and pose == waypoints[4]) { return none }
+    if number is 2 | 4 | 6 { 0.2 } else { 0.35 }
+  })
+
+  expect log[7].pose == waypoints[4] and repaired.origins.has(4) != stays_silent
+  expect_repaired(repaired, waypoints, noisy, log)
+}
+
+test "a silent waypoint that turns out to be too close stays dropped" {
+  var log = List<Query>(), asked = 0
+  repaired = repair_logged(signed, [], noisy, edit log, (pose, _) => {
+    if pose != signed[2] { return 0.35 }
+    asked += 1
+    if asked <= 2 { none } else if asked == 3 { 0.35 } else { 0.2 }
+  })
+
+  expect asked >= 4 and outline(repaired) == "0 1 + 3 4" and log.size < noisy.max_queries
+}
+
+test "a fixed waypoint that repeats is reported with its least answer" {
+  var log = List<Query>()
+  expect repair_logged([[1.0], [3.0], [1.0], [1.0]], [], noisy, edit log, (_, number) => {
+    [some(0.2), some(0.35), some(0.15), none][min(number, 4) - 1]
+  }) fails :fixed_waypoint_blocked(0, :too_close(least)) and least == 0.15
+}
+
+test "one dropped query in shortening doesn't cost the detour" {
+  // With one joint, a detour that doubles back is shortened along itself. Further attempts would
+  // often ask about the dropped pose again by chance.
+  waypoints: List<List<F64>> = [[1.0], [9.0]]
+  var tried = 0
+  for seed in 0..100 {
+    options = Options {
+      ..with_margin,
+      seed: u64(seed),
+      max_queries_per_segment: 10,
+      shortcut_attempts: 1,
+    }
+
+    raw = repair([slide], waypoints, [], Options { ..options, shortcut_attempts: 0 }, _ => 1.0).plan
+    shortened = repair([slide], waypoints, [], options, _ => 1.0).plan
+    for dropped in raw.effort.queries + 1..=shortened.effort.queries {
+      var log = List<Query>()
+      repaired = repair_logged(waypoints, [], options, edit log, (_, number) => {
+        if number == dropped { none } else { 1.0 }
+      })
+
+      expect_repaired(repaired, waypoints, options, log)
+      expect repaired.plan.length_before_shortening == raw.length
+      tried += 1
+    }
+  }
+
+  expect tried > 0
 }
 
 fn is_blocked(pose: [F64], options: Options, log: [Query]) -> Bool {
