@@ -1,4 +1,5 @@
-// Plans a jointed arm's movement among obstacles that only the caller's simulator knows about.
+// Plans a jointed arm's movement among obstacles that only the caller's simulator knows about, and
+// checks and repairs a path that was planned before.
 
 pub module
 
@@ -199,6 +200,9 @@ export fn check(
         and original.is_sound(robot)
         and budget.answers.size == result.effort.queries - result.effort.unanswered
         and result.is_about(original, robot, budget)
+        and if result.tightest is some(spot) {
+          original.as_path() is some(whole) and spot.is_tightest(whole, robot, budget.answers)
+        }
     }
   }
 
