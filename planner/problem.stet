@@ -84,7 +84,8 @@ Problem is Shown {
         "index {index} is listed as fixed, but the path has no such waypoint"
       :fixed_waypoint_blocked(index, problem) => "waypoint {index} is fixed, but {problem}"
       :no_detour(gap) => "no path was found between waypoints {gap.from} and {gap.to} in "
-        + "{gap.effort.queries} queries (max_queries), of which {gap.effort.unanswered} got no answer"
+        + "{gap.effort.queries} queries (max_queries), "
+        + "of which {gap.effort.unanswered} got no answer"
     }
   }
 }

@@ -86,7 +86,8 @@ inline Spot to_spot(const armpath_Spot &spot) {
 }
 
 inline Plan to_plan(const armpath_Plan &found) {
-  Plan plan{{}, to_spot(found.tightest), found.length, found.length_before_shortening, found.effort};
+  Plan plan{{}, to_spot(found.tightest), found.length, found.length_before_shortening,
+            found.effort};
   for (size_t i = 0; i < found.waypoints.size; i++) {
     plan.waypoints.push_back(to_pose(found.waypoints.data[i]));
   }
@@ -202,7 +203,7 @@ Report check(std::vector<Joint> joints, std::vector<Pose> waypoints, Options opt
 }
 
 // Checks a path, and replaces just the parts of it that aren't clear, or throws Error. `fixed` has
-// the indexes of waypoints that mustn't be dropped, besides the two ends. The rest is as for `plan`.
+// the indexes of waypoints that mustn't be dropped, besides the ends. The rest is as for `plan`.
 template <class Simulator>
 Repair repair(std::vector<Joint> joints, std::vector<Pose> waypoints, Options options,
               Simulator &&simulator, const std::vector<size_t> &fixed = {}) {
@@ -211,7 +212,8 @@ Repair repair(std::vector<Joint> joints, std::vector<Pose> waypoints, Options op
   const std::vector<int64_t> indexes(fixed.begin(), fixed.end());
   armpath_RepairOrProblem result =
       armpath_repair({joints.data(), joints.size()}, {lists.data(), lists.size()},
-                     {indexes.data(), indexes.size()}, &options, detail::ask<decltype(call)>, &call);
+                     {indexes.data(), indexes.size()}, &options, detail::ask<decltype(call)>,
+                     &call);
   if (result.kind == armpath_RepairOrProblem_failed) detail::throw_error(result.failed);
 
   const auto found = detail::own(result.ok, armpath_drop_Repair);
