@@ -89,4 +89,8 @@ Rules 1 to 7 hold for a plan, and for the whole of a repaired path, over all of 
   that pose once more before it counts as blocked. A detour that's blocked is searched for again.
 - A later answer can lift a block too. A waypoint that was dropped as unanswered is then kept after
   all, and so is a segment that was shown clear.
+- A search isn't stopped partway. If its own start or goal falls silent for good while it runs,
+  which takes an arm with one free joint, it uses up the queries.
 - A detour is the straight line if that's shown clear, so it may have no new waypoints.
+- If shortening saves less than the rounding in the whole path's length, the length before
+  shortening is given as the same.

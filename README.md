@@ -2,7 +2,8 @@
 
 Plans a jointed arm's movement around obstacles, for a C++ simulator that keeps the geometry. It
 grows a random tree from each end until they meet (RRT-Connect), and then cuts the path's corners.
-You get the waypoints and the tightest spot that was found.
+You get the waypoints and the tightest spot that was found. When the equipment shifts, you can
+check a path that you've stored, and repair just the parts of it that are blocked.
 
 ## Try it
 
@@ -82,6 +83,59 @@ at once, and each calls its simulator on its own thread. The demo takes about 12
 20 ms. With seven joints and no way through, using up the default queries takes a few seconds, plus
 your simulator's time. Every answer is kept until the plan ends, so that takes 100 to 200 MB.
 
+## Check a stored path, and repair it
+
+Both calls take your waypoints, and the same joints, options and simulator as `plan`. Indexes count
+from 0, and a waypoint may repeat. `max_queries` covers the whole call.
+
+```cpp
+const std::vector<armpath::Pose> path = {{1, 1}, {1, 5}, {5, 5}, {9, 5}, {9, 9}};
+
+const armpath::Report report = armpath::check(joints, path, options, simulator);
+for (size_t i = 0; i < report.verdicts.size(); i++) {
+  if (report.verdicts[i].kind != armpath_Verdict_clear) std::printf("segment %zu isn't clear\n", i);
+}
+
+// The last argument is optional. It lists waypoints that are fixed, as the two ends always are.
+const armpath::Repair repaired = armpath::repair(joints, path, options, simulator, {1, 3});
+for (size_t i = 0; i < repaired.origins.size(); i++) {
+  if (!repaired.origins[i]) std::printf("waypoint %zu is new\n", i);
+}
+```
+
+**`check`** asks about each waypoint, and then along each segment, and never off your path. A silent
+waypoint or segment gets a second try. It returns the length, the effort, the tightest spot if all
+is clear, and for each segment the first of these verdicts that applies:
+
+| `armpath_Verdict_` | Meaning | It gives |
+|-|-|-|
+| `too_close` | An answer for a pose on it, ends included, was too close | The least, as `clearance` and `angles` |
+| `unanswered` | The latest query about a pose on it got no answer | That pose, as `angles` |
+| `clear` | It's shown clear | |
+| `undecided` | It isn't, as when either limit on queries runs out | |
+
+A blocked path isn't an error, but a bad request or a contradiction is.
+
+**`repair`** checks in the same way, and returns a clear path with no further query. Otherwise it
+drops the waypoints that are themselves too close or unanswered, keeps the clear segments, and plans
+a detour for each other stretch. Once it has them all, it shortens each detour, with
+`shortcut_attempts` of its own. You get a `plan`, and in `origins` each waypoint's index in your
+path, or `std::nullopt` if it's new. It throws `armpath_Problem_fixed_waypoint_blocked` if a fixed
+waypoint would be dropped, and `armpath_Problem_no_detour` if the queries run out before the path is
+whole. The messages name the waypoints.
+
+Every blocked pose is compared with every segment, so long paths with a lot in the way are slow.
+These times leave out your simulator's:
+
+| Path, with two joints | `check` | `repair` |
+|-|-|-|
+| A million waypoints, all clear | 0.6 s, 700 MB | 1 s, 950 MB |
+| 10,000 waypoints, a quarter of them too close | 0.1 s | 0.5 s |
+| 100,000 such waypoints | 11 s | 45 s |
+| 100 segments that each need a detour | | 0.3 s |
+| 1,000 such segments | | 50 s |
+| 1,000 waypoints and no way through, with the default queries | | 25 s |
+
 ## How a segment is shown clear
 
 An answer that beats the margin vouches for the poses around it, as far as the rates couldn't use up
@@ -109,6 +163,22 @@ For any request and any answers, when `plan` returns a path:
   on the path is lower, whichever check asked for it.
 - The count of queries that's reported is at most `max_queries`.
 
+When `repair` returns a path, all of that holds for the whole of it, over all of the call's answers,
+apart from what `length_before_shortening` is. Shortening leaves no detour longer than it was. Also:
+
+- The path has every fixed waypoint, and every other that isn't itself too close or unanswered. They
+  are exact and in order, and `origins` says where they are.
+- Nothing comes between two such waypoints if the check showed their segment clear, unless a pose on
+  it was too close or is unanswered.
+
+When `check` returns:
+
+- A segment is called too close just when an answer on it was, and the verdict gives the least.
+  Failing that, it's called unanswered just when a pose on it is, and the verdict gives one.
+- A segment that's called clear is covered and keeps the margin, as a plan's is.
+- There's a tightest spot just when every segment is clear. The claims above about the tightest
+  spot, `length`, the count of queries and the limits of each query hold too.
+
 Limits, rates, a margin and an accuracy are accepted just when they're in range. No index or
 conversion in the library can fail, and only a counter could overflow.
 
@@ -122,11 +192,13 @@ conversion in the library can fail, and only a counter could overflow.
 - The claims about too close, unanswered and tighter poses rely on two helpers that are only tested:
   whether a pose is on a segment, give or take rounding, and whether two poses are exactly the same.
 - That a pose which is asked about again is within the limits is checked on every such query.
-- Lengths are sums in floating point, so "no more than" is about those sums.
+- Lengths are sums in floating point, so "no more than" is about those sums. A repair's
+  `length_before_shortening` is raised to its `length` if their rounding would put it below.
 - The claims about queries are about the one function that asks the simulator and counts the query.
   That nothing goes around it is only tested. That it passes an answer on unchanged is proved for a
   simulator with no state, and tested for others.
-- The proofs end at the C interface, and would all hold for a planner that never found a path.
+- The proofs end at the C interface, and would all hold for a planner that never found a path,
+  or a check that never showed a segment clear.
 
 ## What's only tested
 
@@ -140,6 +212,12 @@ conversion in the library can fail, and only a counter could overflow.
 - The reason that's given for a refusal, refusing a start or a goal that's too close, the defaults,
   and heeding `seed`, `max_queries_per_segment` and `shortcut_attempts`.
 - That a plan ends. Its searches and its shortcuts are tested to stop within `max_queries`.
+- That `check` asks about the waypoints first and never off the path, ignores the seed, gives
+  silence a second try, and names the earliest of equal answers. One test drops each query in turn.
+- That `repair` makes no further query on a clear path, finds every detour before it shortens any,
+  asks again about a dropped query, gives the right `length_before_shortening`, and names the right
+  waypoints when it fails. Both calls are compared with a log of their queries, on random paths that
+  repeat, overlap and cross, with noisy and dropped answers.
 - The C++ header and the demo. The C++ tests redo the covering from a log of the simulator's
   answers, measure the lengths again, and compare the header's plan with the C interface's. A script
   checks which types of answer compile.
@@ -148,8 +226,9 @@ conversion in the library can fail, and only a counter could overflow.
 
 | Path | What it has |
 |-|-|
-| armpath.stet | `plan`, its options and its result, and the claims about them |
+| armpath.stet | `plan`, `check` and `repair`, their options and results, and the claims about them |
 | planner/ | The check of a segment, the trees and the shortening, each with its tests |
+| planner/stored.stet, planner/detours.stet | The verdicts on a stored path, and its repair. Their tests are in tests/ |
 | planner/segment/, planner/rounding* | The proof that a covered segment keeps the margin. There's no code in them |
 | hosts/cpp/ | armpath.hpp, which is the C++ interface, and the demo and tests that use it |
 | NOTES.md | Open questions about the spec, and the rules |
