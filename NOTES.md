@@ -1,7 +1,13 @@
 # Notes
 
 ## Open questions about the spec
-None.
+- **What should happen if a pose of mine isn't in whole steps?** With a resolution, every waypoint
+  is meant to be in whole steps, but rules 3 and 8 say that my start, my goal and the waypoints that
+  repair keeps come back exactly. Those rules win, so such a pose comes back as I gave it, with no
+  warning, and only the new waypoints are in steps. The call could refuse it instead.
+- **What if a joint has no whole step within its limits,** as when it's locked between two? Rule 4
+  wins, so that joint stays within its limits, and only the others are in steps. That could be
+  refused too.
 
 ## Rules that must always hold
 Rules 1 to 7 hold for a plan, and for the whole of a repaired path, over all of the call's answers.
@@ -19,6 +25,9 @@ Rules 1 to 7 hold for a plan, and for the whole of a repaired path, over all of 
    between the ends of a clear segment.
 9. A segment is called clear, or returned, only if this call's answers and my bounds show it clear.
 10. Check only ever asks about poses on my path.
+11. With a resolution set, the waypoints that I get are in whole steps, except where rule 3, 4 or 8
+    forbids it.
+12. Without a resolution, the option changes no call's answers, queries or speed.
 
 ## Other rules that a user would notice
 - Each joint has one rate for its whole range. Bounds that come with each answer aren't supported.
@@ -90,7 +99,12 @@ Rules 1 to 7 hold for a plan, and for the whole of a repaired path, over all of 
 - A later answer can lift a block too. A waypoint that was dropped as unanswered is then kept after
   all, and so is a segment that was shown clear.
 - A search isn't stopped partway. If its own start or goal falls silent for good while it runs,
-  which takes an arm with one free joint, it uses up the queries.
+  which takes a resolution or an arm with one free joint, it uses up the queries.
 - A detour is the straight line if that's shown clear, so it may have no new waypoints.
 - If shortening saves less than the rounding in the whole path's length, the length before
   shortening is given as the same.
+
+### Waypoints in whole steps
+- A bad resolution is refused after the joints and the other options, and before any fault in a
+  pose, a path or a fixed index. -0 counts as 0.
+- A limit that's within rounding of a whole step counts as that step, as 0.3 does with steps of 0.1.
