@@ -42,6 +42,9 @@ pub data Options {
   // How many random shortcuts to try, up to max_queries. With 0, the path is returned as the trees
   // found it.
   shortcut_attempts: Int = 300,
+  // The size of the controller's steps, or 0 for none. Each angle of a new waypoint is a whole
+  // multiple of it, if its joint's limits have one. The caller's own poses are never moved.
+  resolution: F64 = 0.0,
 }
 
 // A pose on the path, and what the simulator answered there.
@@ -125,7 +128,8 @@ export fn plan(
   // shown clear, for these joints, this margin and this accuracy.
   claim if succeeds {
     any describe(path, _, _, _) returned _ {
-      Arm.new(joints, options.margin, options.accuracy) returns robot
+      Arm.new(joints, options.margin, options.accuracy) returns made
+        and made.with_resolution(options.resolution) returns robot
         and (every segment in path.segments { segment.is_shown_clear(robot) })
         and result.describes(path)
     }
@@ -154,8 +158,9 @@ export fn plan(
     }
   }
 
-  robot = Arm.new(joints, options.margin, options.accuracy)
+  stepless = Arm.new(joints, options.margin, options.accuracy)
   var budget = budget_for(options)
+  robot = stepless.with_resolution(options.resolution)
 
   from = read_end(robot, start, edit budget, simulator) catch e { fail Problem.bad_start(e) }
   to = read_end(robot, goal, edit budget, simulator) catch e { fail Problem.bad_goal(e) }
@@ -222,6 +227,7 @@ export fn check(
 
   robot = Arm.new(joints, options.margin, options.accuracy)
   var budget = budget_for(options)
+  _ = robot.with_resolution(options.resolution)  // A bad one is refused, and a good one is ignored.
   var original = StoredPath.new(robot, waypoints)
   original.survey(robot, edit budget, simulator)
 
@@ -290,7 +296,8 @@ export fn repair(
   claim if succeeds {
     any describe(path, _, robot, budget) returned _ {
       Arm.new(joints, options.margin, options.accuracy) returns made
-        and identical(robot, made)
+        and made.with_resolution(options.resolution) returns stepped
+        and identical(robot, stepped)
         and result.plan.describes(path)
         and is_chain(path.segments, robot)
         and budget.answers.size == result.plan.effort.queries - result.plan.effort.unanswered
@@ -309,8 +316,9 @@ export fn repair(
     }
   }
 
-  robot = Arm.new(joints, options.margin, options.accuracy)
+  stepless = Arm.new(joints, options.margin, options.accuracy)
   var budget = budget_for(options)
+  robot = stepless.with_resolution(options.resolution)
   var original = StoredPath.new(robot, waypoints)
   is_fixed = mark_fixed(waypoints.size, fixed)
   original.survey(robot, edit budget, simulator)

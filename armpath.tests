@@ -65,6 +65,7 @@ test "the defaults are those in the README" {
     max_queries: 1_000_000,
     max_queries_per_segment: 2000,
     shortcut_attempts: 300,
+    resolution: 0.0,
   }
 }
 

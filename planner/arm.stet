@@ -16,6 +16,8 @@ pub data Joint {
 // Larger numbers are refused, so that no sum or product of them can overflow.
 const largest = 1e12
 
+const finest_resolution = 1e-9
+
 // The share of a calculation's largest number that's set aside for rounding. An operation loses at
 // most 2^-53 of it. segment/margin.stet proves that this is enough for a thousand joints.
 const rounding = 1e-9
@@ -34,7 +36,10 @@ pub type Arm {
   pub readonly noise: F64,
   // The furthest that a tree grows at once.
   pub readonly step: F64,
+  // The size of the controller's steps, or 0 if it can store any angle.
+  pub readonly resolution: F64 = 0.0,
 }
+  claim @resolution == 0.0 or finest_resolution <= @resolution <= largest
   claim @joints.size >= 1 and not @step < 0.0
   claim every joint in @joints { -largest <= joint.low <= joint.high <= largest }
 
@@ -111,6 +116,16 @@ pub fn Arm.new(joints: [Joint], margin: F64, accuracy: F64) -> Arm {
   allowance = accuracy + rounding * (margin + accuracy + sweep)
   diagonal = distance(joints.map(joint => joint.low), joints.map(joint => joint.high))
   Arm { joints, needed: margin + allowance, noise: 2.0 * allowance, step: step_share * diagonal }
+}
+
+pub fn Arm.with_resolution(self, resolution: F64) -> Arm {
+  claim succeeds == (resolution == 0.0 or 1e-9 <= resolution <= 1e12)
+
+  if resolution != 0.0 and not finest_resolution <= resolution <= largest {
+    fail Problem.bad_resolution
+  }
+
+  Arm { ..self, resolution }
 }
 
 fn Joint.is_usable(self) -> Bool {

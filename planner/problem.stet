@@ -61,6 +61,7 @@ pub type Problem =
   | fixed_waypoint_blocked(Size, PoseProblem)
   // A repair's queries ran out. This is the first stretch that has no path.
   | no_detour(Gap)
+  | bad_resolution
 
 Problem is Shown {
   fn text(self) -> Text {
@@ -86,6 +87,7 @@ Problem is Shown {
       :no_detour(gap) => "no path was found between waypoints {gap.from} and {gap.to} in "
         + "{gap.effort.queries} queries (max_queries), "
         + "of which {gap.effort.unanswered} got no answer"
+      :bad_resolution => "the resolution has to be 0, or from 1e-9 to 1e12"
     }
   }
 }
