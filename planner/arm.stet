@@ -34,7 +34,7 @@ pub type Arm {
   pub readonly needed: F64,
   // How much two answers may differ beyond what the rates allow.
   pub readonly noise: F64,
-  // The furthest that a tree grows at once.
+  // The furthest that a tree grows at once, unless the resolution is too coarse for that.
   pub readonly step: F64,
   // The size of the controller's steps, or 0 if it can store any angle.
   pub readonly resolution: F64 = 0.0,

@@ -2,6 +2,7 @@
 
 import random
 import ./arm { Arm, distance, is_within, pose_between }
+import ./grid { snap }
 import ./nearest { PoseIndex }
 import ./path { Path, leads, leads_on }
 import ./segment { Segment, check }
@@ -144,7 +145,7 @@ fn Tree.explore(
 
   target = arm.random_pose(edit rng)
   node = @index.nearest(target)
-  pose = step_toward(arm, @reading(node).angles, target) else target
+  pose = step_toward(arm, @reading(node).angles, target) else snap(arm, target)
   @grow(arm, node, try budget.ask(pose, simulator), edit budget, simulator)
 }
 
@@ -172,16 +173,21 @@ fn Tree.connect(
   @grow(arm, node, target, edit budget, simulator)
 }
 
-// Returns the pose one step along the way, or none if the target is no further than that.
+// Returns the pose on the grid that's one stride along the way, or none if the target is no further
+// than that.
 fn step_toward(arm: Arm, from: [F64], target: [F64]) -> List<F64>? {
   proved require is_within(arm.joints, from), is_within(arm.joints, target)
   claim if result is some(pose) { is_within(arm.joints, pose) }
 
   remaining = distance(from, target)
 
-  // The step is a proper fraction of the way, so each angle stays between two that are in limits.
-  prove if remaining > arm.step { 0.0 <= arm.step / remaining <= 1.0 }
-  if remaining > arm.step { pose_between(from, target, arm.step / remaining) } else { none }
+  // A stride that's shorter than a cell's diagonal could be rounded back to where it began.
+  stride = max(arm.step, arm.resolution * F64(arm.joints.size).sqrt())
+  if not remaining > stride { return none }
+
+  // The stride is a proper fraction of the way, so each angle stays between two that are in limits.
+  prove 0.0 <= stride / remaining <= 1.0
+  snap(arm, pose_between(from, target, stride / remaining))
 }
 
 // Adds a node at `tip`, if the move between it and its parent can be shown clear.

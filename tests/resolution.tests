@@ -1,5 +1,7 @@
-import ../armpath { Options, check, explain, plan, repair }
-import ./helpers { Query, check_logged, pillar_at, signed, square, with_margin }
+import ../armpath { Joint, Options, Plan, check, explain, plan, repair }
+import ./helpers {
+  Disc, Query, check_logged, expect_safe, pillar_at, signed, slide, square, with_margin,
+}
 
 const quarters = Options { ..with_margin, resolution: 0.25 }
 
@@ -41,4 +43,37 @@ test "check ignores a good resolution" {
   options = each(quarters, Options { ..quarters, resolution: 0.7 })
   report = check_logged(signed, options, edit log, (pose, _) => pillar.clearance(pose))
   expect report == plain and log == plain_log
+}
+
+const middle_pillar = Disc { x: 5.0, y: 5.0, radius: 2.0 }
+
+fn is_in_steps(pose: [F64], resolution: F64) -> Bool {
+  pose.all(angle => (angle - (angle / resolution).round() * resolution).abs() <= 1e-12)
+}
+
+fn expect_new_in_steps(found: Plan, resolution: F64) {
+  for pose in found.waypoints[1..found.waypoints.size - 1] { expect is_in_steps(pose, resolution) }
+}
+
+fn around_pillar(options: Options, start: [F64] = [1.0, 5.0], goal: [F64] = [9.0, 5.0]) -> Plan {
+  found = plan(square, start, goal, options, pose => middle_pillar.clearance(pose))
+  expect_safe(found, start, goal, [middle_pillar])
+  expect_new_in_steps(found, options.resolution)
+  found
+}
+
+test "a clear straight line is still the path" {
+  found = plan(square, [1.0, 5.0], [9.0, 5.0], quarters, _ => 1.0)
+  expect found.waypoints == [[1.0, 5.0], [9.0, 5.0]] and found.length == 8.0
+}
+
+test "the trees grow in whole steps, even ones that are longer than their own" (seed: u64) {
+  options = Options { ..quarters, seed, shortcut_attempts: 0, resolution: each(1e-9, 0.25, 5.0) }
+  expect around_pillar(options, [0.0, 5.0], [10.0, 5.0]).waypoints.size >= 3
+}
+
+test "a search ends if whole steps leave no way through" {
+  options = Options { ..quarters, max_queries: 5000, resolution: each(10.5, 1e12) }
+  expect around_pillar(options, [0.0, 0.0], [9.0, 9.0]) fails :not_found(effort)
+    and effort.queries == 5000
 }

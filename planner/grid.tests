@@ -1,0 +1,30 @@
+fn snapped(low: F64, high: F64, resolution: F64, angle: F64) -> F64 {
+  arm = Arm.new([Joint { low, high, rate: 1.0 }], 0.0, 0.0).with_resolution(resolution)
+  snap(arm, [angle])[0]
+}
+
+test "an angle goes to the nearest step, counting from 0" {
+  expect snapped(-5.1, 5.1, 0.25, -2.35) == -2.25
+  expect snapped(-5.1, 5.1, 0.25, -2.4) == -2.5
+  expect snapped(-5.1, 5.1, 0.25, 2.4) == 2.5
+  expect snapped(-5.1, 5.1, 0.25, -0.1).bits() == 0
+  expect snapped(-1e12, 1e12, 1e-9, 9e11).is_near(9e11, 1e-15)
+}
+
+test "it stays as it is with no resolution" { expect snapped(-5.1, 5.1, 0.0, -2.35) == -2.35 }
+
+test "a step that's past a limit gives way to the next one in" {
+  expect snapped(-5.2, 5.2, 0.25, 5.19) == 5.0
+  expect snapped(-5.2, 5.2, 0.25, -5.19) == -5.0
+  expect snapped(0.0, 0.299999999999, 0.1, 0.29) == 0.2
+}
+
+test "a limit that's a whole step but for rounding can be reached" {
+  expect snapped(0.0, 0.3, 0.1, 0.29) == 0.3
+  expect snapped(-0.3, -0.25, 0.1, -0.25) == -0.3
+}
+
+test "a joint with no step within its limits keeps its angle" {
+  expect snapped(0.3, 0.4, 0.25, 0.37) == 0.37
+  expect snapped(0.3, 0.3, 1e12, 0.3) == 0.3
+}
