@@ -191,6 +191,13 @@ pub fn Arm.passes_through(self, from: [F64], to: [F64], pose: [F64]) -> Bool {
   true
 }
 
+// Returns whether two poses differ by no more than rounding, as 0.3 and three steps of 0.1 do.
+pub fn Arm.are_same(self, first: [F64], second: [F64]) -> Bool {
+  require first.size == @joints.size, second.size == @joints.size
+
+  @passes_through(first, first, second)
+}
+
 pub fn Arm.random_pose(self, edit rng: random.Rng) -> List<F64> {
   claim is_within(@joints, result)
 

@@ -199,12 +199,25 @@ pub fn Path.place_near(self, along: F64) -> Place {
   Place { segment, probe: @segments[segment].probe_near(remaining) }
 }
 
+// Returns the place where a segment ends.
+pub fn Path.end_of(self, segment: Size) -> Place {
+  require segment < @segments.size
+
+  Place { segment, probe: @segments[segment].probes.size - 1 }
+}
+
+pub fn Path.is_waypoint(self, place: Place) -> Bool {
+  require place.segment < @segments.size
+
+  place.probe == 0 or place == @end_of(place.segment)
+}
+
 // Returns the path that takes `shortcut` to get from one place to the other.
-pub fn Path.with_shortcut(self, from: Place, take shortcut: Segment, to: Place) -> Path {
-  proved require @has(from), @has(to)
+pub fn Path.with_shortcut(self, from: Place, take shortcut: List<Segment>, to: Place) -> Path {
+  proved require @has(from), @has(to), shortcut.size >= 1
   claim every arm: Arm, start: Reading, goal: Reading {
     if leads(@segments, arm, start, goal)
-        and leads([shortcut], arm, @reading_at(from), @reading_at(to)) {
+        and leads(shortcut, arm, @reading_at(from), @reading_at(to)) {
       leads(result.segments, arm, start, goal)
     }
   }
@@ -214,7 +227,7 @@ pub fn Path.with_shortcut(self, from: Place, take shortcut: Segment, to: Place) 
     segments.push(@segments[from.segment].part_between(0, from.probe))
   }
 
-  segments.push(shortcut)
+  segments.append(shortcut)
 
   last = @segments[to.segment].probes.size - 1
   if to.probe < last {
@@ -243,6 +256,17 @@ pub fn Path.length_to(self, place: Place) -> F64 {
 
   total_length(@segments[..place.segment])
     + distance(@segments[place.segment].start().angles, @reading_at(place).angles)
+}
+
+// Returns the length of the straight lines through these poses, which needn't have been checked.
+pub fn length_along(poses: [List<F64>]) -> F64 {
+  proved require every pose in poses { pose.size == poses[0].size }
+  claim identical(result, length_through(poses))
+
+  var length = 0.0
+  for index in 1..poses.size { length += distance(poses[index - 1], poses[index]) }
+
+  length
 }
 
 fn total_length(segments: [Segment]) -> F64 {

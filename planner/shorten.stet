@@ -2,12 +2,16 @@
 //
 // A shortcut runs between two poses that the simulator has already answered for. What's left of a
 // segment that it cuts is then still shown clear by that segment's own answers.
+//
+// With a resolution, a new waypoint has to be on the grid, which takes it off the segment that it
+// cuts. So the moves to and from such a shortcut are new too, and have to be checked.
 
 import random
-import ./arm { Arm, distance }
-import ./path { Path, Place, leads }
-import ./segment { check }
-import ./simulator { Budget, Simulator }
+import ./arm { Arm, distance, is_within }
+import ./grid { snap }
+import ./path { Path, Place, leads, length_along }
+import ./segment { Segment, check }
+import ./simulator { Budget, Reading, Simulator }
 
 // A random shortcut may add waypoints, so it has to save this share of the path's length.
 const worthwhile_saving = 1e-3
@@ -52,8 +56,12 @@ pub fn shorten(
     corner = path.length_to(Place { segment: 1 + rng.below(path.segments.size - 1), probe: 0 })
     from = path.place_near(corner - random_span(path, edit rng))
     to = path.place_near(corner + random_span(path, edit rng))
-    if from.segment < to.segment {
+    if from.segment >= to.segment { continue }
+
+    if arm.resolution == 0.0 {
       _ = try_shortcut(arm, edit path, from, to, worthwhile_saving, edit budget, simulator)
+    } else {
+      try_shortcut_on_grid(arm, edit path, from, to, edit budget, simulator)
     }
   }
 
@@ -72,7 +80,7 @@ fn drop_waypoints(arm: Arm, edit path: Path, edit budget: Budget, simulator: Sim
     invariant is_no_worse(path, old path, arm)
 
     from = Place { segment: index, probe: 0 }
-    to = Place { segment: index + 1, probe: path.segments[index + 1].probes.size - 1 }
+    to = path.end_of(index + 1)
     if not try_shortcut(arm, edit path, from, to, real_saving, edit budget, simulator) {
       index += 1
     }
@@ -93,17 +101,83 @@ fn try_shortcut(
   proved require is_clear(path, arm)
   claim if succeeds { is_no_worse(path, old path, arm) }
 
-  length = path.length()
   (start, end) = (path.reading_at(from), path.reading_at(to))
 
   // This estimate only saves queries. The new path's own length decides.
   saving = path.length_to(to) - path.length_to(from) - distance(start.angles, end.angles)
-  if not saving > least_saving * length { return false }
+  if not saving > least_saving * path.length() { return false }
 
   shortcut =
     check(arm, start, end, arm.step / probes_per_step, edit budget, simulator) else return false
-  shorter = path.with_shortcut(from, shortcut, to)
-  if not shorter.length() < length { return false }
+  take_if_better(arm, edit path, path.with_shortcut(from, [shortcut], to), budget)
+}
+
+// As try_shortcut, but between the poses on the grid that are nearest to the two places.
+fn try_shortcut_on_grid(
+  arm: Arm,
+  edit path: Path,
+  from: Place,
+  to: Place,
+  edit budget: Budget,
+  simulator: Simulator,
+) {
+  proved require path.has(from), path.has(to)
+  proved require is_clear(path, arm)
+  claim if succeeds { is_no_worse(path, old path, arm) }
+
+  leaves = if path.is_waypoint(from) { from } else { Place { ..from, probe: 0 } }
+  rejoins = if path.is_waypoint(to) { to } else { path.end_of(to.segment) }
+  (first, last) = (path.reading_at(leaves), path.reading_at(rejoins))
+
+  var corners = List<List<F64>>()
+  for place in [from, to] {
+    if path.is_waypoint(place) { continue }
+
+    corner = snap(arm, path.reading_at(place).angles)
+    is_repeat =
+      arm.are_same(corner, first.angles) or arm.are_same(corner, last.angles) or corners.has(corner)
+    if not is_repeat { corners.push(corner) }
+  }
+
+  saving = path.length_to(rejoins)
+    - path.length_to(leaves)
+    - length_along([first.angles] + corners + [last.angles])
+  if not saving > worthwhile_saving * path.length() { return }
+
+  shortcut = check_through(arm, first, corners, last, edit budget, simulator) else return
+  _ = take_if_better(arm, edit path, path.with_shortcut(leaves, shortcut, rejoins), budget)
+}
+
+// Returns the moves from one answer to another by way of the corners, if they're all shown clear.
+fn check_through(
+  arm: Arm,
+  first: Reading,
+  corners: [List<F64>],
+  last: Reading,
+  edit budget: Budget,
+  simulator: Simulator,
+) -> List<Segment>? {
+  proved require is_within(arm.joints, first.angles), is_within(arm.joints, last.angles)
+  proved require every corner in corners { is_within(arm.joints, corner) }
+
+  spacing = arm.step / probes_per_step
+  var segments = List<Segment>(), start = first
+  for corner in corners {
+    end = try budget.ask(corner, simulator)
+    segments.push(try check(arm, start, end, spacing, edit budget, simulator))
+    start = end
+  }
+
+  segments.push(try check(arm, start, last, spacing, edit budget, simulator))
+  segments
+}
+
+// Replaces the path, if the other really is shorter and no earlier query has blocked it.
+fn take_if_better(arm: Arm, edit path: Path, take shorter: Path, budget: Budget) -> Bool {
+  proved require is_clear(path, arm), leads(shorter.segments, arm, path.start(), path.end())
+  claim if succeeds { is_no_worse(path, old path, arm) }
+
+  if not shorter.length() < path.length() { return false }
   if not shorter.blockers_among(arm, budget.avoided).is_empty() { return false }
   if shorter.has_unanswered(arm, budget) { return false }
 

@@ -1,7 +1,7 @@
 // The caller's own path, and what this call's queries show about it.
 
-import ./arm { Arm, distance, is_within }
-import ./path { Path, ask_once_more, is_unblocked, length_through }
+import ./arm { Arm, is_within }
+import ./path { Path, ask_once_more, is_unblocked, length_along, length_through }
 import ./problem { PoseProblem, Problem }
 import ./segment { Segment, check }
 import ./simulator { Budget, Reading, Simulator, are_too_close }
@@ -306,8 +306,5 @@ pub fn StoredPath.as_path(self) -> Path? {
 pub fn StoredPath.length(self) -> F64 {
   claim identical(result, length_through(@waypoints))
 
-  var length = 0.0
-  for index in 1..@waypoints.size { length += distance(@waypoints[index - 1], @waypoints[index]) }
-
-  length
+  length_along(@waypoints)
 }

@@ -77,3 +77,28 @@ test "a search ends if whole steps leave no way through" {
   expect around_pillar(options, [0.0, 0.0], [9.0, 9.0]) fails :not_found(effort)
     and effort.queries == 5000
 }
+
+test "a path round a pillar is shortened in whole steps" (seed: u64) {
+  (resolution, longest) = each((0.25, 11.0), (0.01, 9.6))
+  found = around_pillar(Options { ..with_margin, resolution, seed: each(0, seed) })
+  expect found.waypoints.size >= 3 and 9.13 < found.length < longest
+}
+
+test "steps count from 0, and not from a limit" (seed: u64) {
+  (start, goal, pillar) = ([-4.0, 0.0], [4.0, 0.0], Disc { x: 0.0, y: 0.0, radius: 2.0 })
+  joints = [Joint { ..slide, low: -5.1, high: 5.1 }; 2]
+  options = Options { ..quarters, seed: each(0, seed) }
+  found = plan(joints, start, goal, options, pose => pillar.clearance(pose))
+  expect found.waypoints.all(pose => is_in_steps(pose, 0.25)) and 9.13 < found.length < 11.0
+}
+
+test "a repair's detour is in whole steps" (seed: u64) {
+  (pillar, options) = (pillar_at(3.0, 5.0), Options { ..quarters, seed: each(0, seed) })
+  repaired = repair(square, signed, [], options, pose => pillar.clearance(pose))
+  var origins = repaired.origins
+  origins.dedup()
+  expect origins == [0, 1, none, 2, 3, 4]
+  expect repaired.plan.waypoints.all(pose => is_in_steps(pose, 0.25))
+  expect 16.62 < repaired.plan.length < 18.5
+  expect_safe(repaired.plan, signed[0], signed[4], [pillar])
+}
