@@ -4,7 +4,7 @@ import random
 import ./arm { Arm, distance, is_within, pose_between }
 import ./grid { snap }
 import ./nearest { PoseIndex }
-import ./path { Path, leads, leads_on }
+import ./path { Path, Place, leads, leads_on }
 import ./segment { Segment, check }
 import ./simulator { Budget, Reading, Simulator }
 
@@ -52,8 +52,32 @@ pub fn find_path(
   }
 
   loop {
-    path = try grow_trees(arm, start, goal, edit rng, edit budget, simulator)
+    var path = try grow_trees(arm, start, goal, edit rng, edit budget, simulator)
+    if arm.resolution > 0.0 { drop_repeats(arm, edit path, edit budget, simulator) }
     if is_open(path, arm, edit budget, simulator) { return path }
+  }
+}
+
+// On a grid, a node may be at the same pose as its parent. The two have answers of their own, so
+// it takes a fresh check to join the segments on each side.
+fn drop_repeats(arm: Arm, edit path: Path, edit budget: Budget, simulator: Simulator) {
+  proved require leads(path.segments, arm, path.start(), path.end())
+  claim if succeeds {
+    leads(path.segments, arm, (old path).start(), (old path).end())
+  }
+
+  var index: Size = 0
+  while index + 1 < path.segments.size {
+    invariant leads(path.segments, arm, (old path).start(), (old path).end())
+
+    (from, to) = (Place { segment: index, probe: 0 }, path.end_of(index + 1))
+    (start, middle, end) = (path.reading_at(from), path.segments[index].end(), path.reading_at(to))
+    if (arm.are_same(middle.angles, start.angles) or arm.are_same(middle.angles, end.angles))
+        and check(arm, start, end, arm.step, edit budget, simulator) is some(joined) {
+      path = path.with_shortcut(from, [joined], to)
+    } else {
+      index += 1
+    }
   }
 }
 

@@ -1,6 +1,6 @@
 import ../armpath { Joint, Options, Plan, check, explain, plan, repair }
 import ./helpers {
-  Disc, Query, check_logged, expect_safe, pillar_at, signed, slide, square, with_margin,
+  Disc, Query, apart, check_logged, expect_safe, pillar_at, signed, slide, square, with_margin,
 }
 
 const quarters = Options { ..with_margin, resolution: 0.25 }
@@ -101,4 +101,12 @@ test "a repair's detour is in whole steps" (seed: u64) {
   expect repaired.plan.waypoints.all(pose => is_in_steps(pose, 0.25))
   expect 16.62 < repaired.plan.length < 18.5
   expect_safe(repaired.plan, signed[0], signed[4], [pillar])
+}
+
+test "the search doesn't repeat a waypoint, even but for rounding" (seed: u64) {
+  // Three steps of 1.1 are 3.3000000000000003.
+  (resolution, start, goal) = each((0.25, [1.0, 5.0], [9.0, 5.0]), (1.1, [3.3, 3.3], [6.6, 6.6]))
+  options = Options { ..with_margin, resolution, seed, shortcut_attempts: 0 }
+  waypoints = around_pillar(options, start, goal).waypoints
+  for index in 1..waypoints.size { expect apart(waypoints[index - 1], waypoints[index]) > 0.2 }
 }
