@@ -229,6 +229,11 @@ fn Tree.grow(
     1 <= node <= @branches.size and identical(@reading(node), tip)
   }
 
+  // On a grid, new trees would keep taking the very moves that ruled out the last path.
+  if arm.resolution > 0.0 and budget.avoids(arm, @reading(parent).angles, tip.angles) {
+    return none
+  }
+
   segment = try match @direction {
     :outward => check(arm, @reading(parent), tip, arm.step, edit budget, simulator)
     :inward => check(arm, tip, @reading(parent), arm.step, edit budget, simulator)

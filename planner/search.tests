@@ -26,3 +26,17 @@ test "it asks about the pose again, and keeps the straight line if that's answer
   path = search_after_silence(each(1, 2), 1.0) else panic("no path")
   expect path.segments.size == 1
 }
+
+test "on a grid, the trees don't grow through a pose that's being avoided" (seed: u64) {
+  arm = Arm.new([Joint { low: 0.0, high: 10.0, rate: 1.0 }], 0.0, 0.5).with_resolution(1.0)
+  var budget = Budget.new(1000, 1000), rng = random.new(seed)
+  blocker = budget.ask([4.3], _ => 0.4) else panic("unanswered")
+  budget.avoid([blocker])
+
+  var tree = Tree.new(:outward, budget.ask([1.0], _ => 1.0) else panic("unanswered"))
+  for _ in 0..50 {
+    if tree.explore(arm, edit rng, edit budget, _ => 1.0) is some(tip) {
+      expect tree.reading(tip).angles[0] <= 4.0
+    }
+  }
+}

@@ -158,17 +158,22 @@ fn check_through(
   simulator: Simulator,
 ) -> List<Segment>? {
   proved require is_within(arm.joints, first.angles), is_within(arm.joints, last.angles)
-  proved require every corner in corners { is_within(arm.joints, corner) }
+  proved require corners.size <= 2, every corner in corners { is_within(arm.joints, corner) }
 
   spacing = arm.step / probes_per_step
-  var segments = List<Segment>(), start = first
-  for corner in corners {
-    end = try budget.ask(corner, simulator)
-    segments.push(try check(arm, start, end, spacing, edit budget, simulator))
-    start = end
+  start = if corners.size >= 1 { try budget.ask(corners[0], simulator) } else { first }
+  end = if corners.size == 2 { try budget.ask(corners[1], simulator) } else { last }
+
+  // The middle move is much the likeliest to be blocked, so it goes first.
+  var segments: List<Segment> = [try check(arm, start, end, spacing, edit budget, simulator)]
+  if corners.size >= 1 {
+    segments.insert(0, try check(arm, first, start, spacing, edit budget, simulator))
   }
 
-  segments.push(try check(arm, start, last, spacing, edit budget, simulator))
+  if corners.size == 2 {
+    segments.push(try check(arm, end, last, spacing, edit budget, simulator))
+  }
+
   segments
 }
 

@@ -80,6 +80,16 @@ pub fn Budget.unanswered_since(self, earlier: Effort) -> List<List<F64>> {
 
 pub fn Budget.avoid(edit self, answers: [Reading]) { @avoided.extend(answers) }
 
+// Returns whether the straight move between two poses goes through one that's being avoided.
+pub fn Budget.avoids(self, arm: Arm, from: [F64], to: [F64]) -> Bool {
+  require from.size == arm.joints.size, to.size == arm.joints.size
+
+  @avoided.any(answer => {
+    if answer.angles.size != arm.joints.size { panic("a pose has an angle for each joint") }
+    arm.passes_through(from, to, answer.angles)
+  })
+}
+
 // Returns none if the budget is spent or the simulator has no answer. NaN and infinity aren't
 // answers, since a simulator is likelier to give them by mistake than on purpose.
 pub fn Budget.ask(edit self, take angles: List<F64>, simulator: Simulator) -> Reading? {

@@ -25,6 +25,10 @@ pub fn is_in_square(pose: [F64]) -> Bool {
   pose.size == 2 and pose.all(angle => 0.0 <= angle <= 10.0)
 }
 
+pub fn is_in_steps(pose: [F64], resolution: F64) -> Bool {
+  pose.all(angle => (angle - (angle / resolution).round() * resolution).abs() <= 1e-12)
+}
+
 pub fn expect_safe(found: Plan, start: [F64], goal: [F64], discs: [Disc]) {
   expect found.waypoints[0] == start and found.waypoints[found.waypoints.size - 1] == goal
   expect found.waypoints.all(pose => is_in_square(pose))

@@ -2,8 +2,8 @@ import random
 import ../armpath { Effort, Gap, Joint, Options, Problem, Repair, explain, plan, repair }
 import ./helpers {
   Disc, Query, ask_logged, check_logged, clearance_among, expect_answered, expect_none_too_close,
-  expect_safe, expect_tightest, is_covered, is_too_close, is_unanswered, measure, noisy, pillar_at,
-  queries_on, signed, slide, square, tangled_path, unreliable_answer, with_margin,
+  expect_safe, expect_tightest, is_covered, is_in_steps, is_too_close, is_unanswered, measure,
+  noisy, pillar_at, queries_on, signed, slide, square, tangled_path, unreliable_answer, with_margin,
 }
 
 fn repair_among(discs: [Disc], options: Options = with_margin, fixed: [Int] = []) -> Repair {
@@ -422,7 +422,8 @@ test "the repair of a tangled path keeps every rule" (seed: u64) {
   var rng = random.new(seed)
   waypoints = tangled_path(each(1, 2, 3), edit rng)
   (fixed, share_spoiled) = ([rng.below(waypoints.size)], each(0.005, 0.05, 0.2))
-  options = Options { ..noisy, seed, max_queries: 3000, shortcut_attempts: 5 }
+  resolution = each(0.0, 0.3, 1.0)
+  options = Options { ..noisy, seed, max_queries: 3000, shortcut_attempts: 5, resolution }
 
   // The check and the repair get the same answers, for as long as they ask the same.
   var check_rng = copy rng, checked = List<Query>(), log = List<Query>()
@@ -446,6 +447,10 @@ test "the repair of a tangled path keeps every rule" (seed: u64) {
 
   expect_repaired(repaired, waypoints, options, log)
   expect log[..checked.size] == checked and repaired.origins.has(fixed[0])
+  for at, pose in repaired.plan.waypoints {
+    if resolution > 0.0 and repaired.origins[at] is none { expect is_in_steps(pose, resolution) }
+  }
+
   for index, verdict in report.verdicts {
     on_it = queries_on(waypoints[index], waypoints[index + 1], log)
     if verdict is :clear and not on_it.any(query => is_blocked(query.pose, options, log)) {

@@ -1,6 +1,9 @@
+import random
 import ../armpath { Joint, Options, Plan, check, explain, plan, repair }
 import ./helpers {
-  Disc, Query, apart, check_logged, expect_safe, pillar_at, signed, slide, square, with_margin,
+  Disc, Query, apart, ask_logged, check_logged, clearance_among, expect_answered,
+  expect_none_too_close, expect_safe, expect_tightest, is_covered, is_in_square, is_in_steps, noisy,
+  pillar_at, signed, slide, square, unreliable_answer, usual, with_margin,
 }
 
 const quarters = Options { ..with_margin, resolution: 0.25 }
@@ -46,10 +49,6 @@ test "check ignores a good resolution" {
 }
 
 const middle_pillar = Disc { x: 5.0, y: 5.0, radius: 2.0 }
-
-fn is_in_steps(pose: [F64], resolution: F64) -> Bool {
-  pose.all(angle => (angle - (angle / resolution).round() * resolution).abs() <= 1e-12)
-}
 
 fn expect_new_in_steps(found: Plan, resolution: F64) {
   for pose in found.waypoints[1..found.waypoints.size - 1] { expect is_in_steps(pose, resolution) }
@@ -109,4 +108,101 @@ test "the search doesn't repeat a waypoint, even but for rounding" (seed: u64) {
   options = Options { ..with_margin, resolution, seed, shortcut_attempts: 0 }
   waypoints = around_pillar(options, start, goal).waypoints
   for index in 1..waypoints.size { expect apart(waypoints[index - 1], waypoints[index]) > 0.2 }
+}
+
+test "a start and a goal that are between steps come back exactly" (seed: u64) {
+  (start, goal) = ([1.1, 5.03], [8.95, 4.9])
+  waypoints = around_pillar(Options { ..quarters, seed }, start, goal).waypoints
+  expect waypoints[0] == start and waypoints[waypoints.size - 1] == goal
+  expect plan(square, start, goal, quarters, _ => 1.0).waypoints == [start, goal]
+}
+
+test "so do the waypoints that repair keeps" (seed: u64) {
+  stored = signed.map(pose => pose.map(angle => angle + 0.07))
+  options = Options { ..quarters, seed }
+  expect repair(square, stored, [], options, _ => 1.0).plan.waypoints == stored
+
+  found = repair(square, stored, [], options, pose => pillar_at(3.0, 5.0).clearance(pose)).plan
+  expect found.waypoints.size > stored.size
+  expect found.waypoints.filter(pose => not is_in_steps(pose, 0.25)) == stored
+}
+
+test "a joint with no step within its limits keeps to them, and the rest are in steps" (seed: u64) {
+  narrow = Joint { ..slide, low: 0.3, high: each(0.3, 0.4) }
+  (start, goal) = ([1.0, 5.0, narrow.low], [9.0, 5.0, narrow.high])
+  found = plan([slide, slide, narrow], start, goal, Options { ..quarters, seed }, pose => {
+    expect narrow.low <= pose[2] <= narrow.high
+    middle_pillar.clearance(pose)
+  })
+
+  for pose in found.waypoints {
+    expect is_in_steps(pose[..2], 0.25) and narrow.low <= pose[2] <= narrow.high
+  }
+}
+
+test "a gap between the last step and a limit isn't a way through" {
+  // The wall leaves y over 9.7 clear. Steps of 0.6 go from 9.6 to 10.2, which is past the limit.
+  expect plan_over_wall(0.1).waypoints.any(pose => pose[1] > 9.7)
+  expect plan_over_wall(0.6) fails :not_found(_)
+}
+
+fn plan_over_wall(resolution: F64) -> Plan {
+  plan(square, [3.0, 9.0], [6.0, 9.0], Options { ..usual, resolution }, pose => {
+    expect is_in_square(pose)
+    (pose[0] - 5.0).hypot(max(pose[1] - 9.6, 0.0))
+  })
+}
+
+test "the path is safe and in whole steps wherever the queries run out" {
+  options = Options { ..quarters, shortcut_attempts: 5 }
+  needed = around_pillar(Options { ..options, shortcut_attempts: 0 }).effort.queries
+  for max_queries in 2..=around_pillar(options).effort.queries {
+    found = around_pillar(Options { ..options, max_queries }) catch :not_found(effort) {
+      expect effort.queries == max_queries and max_queries < needed
+      continue
+    }
+
+    expect found.effort.queries <= max_queries
+  }
+}
+
+test "a path among scattered discs is safe and in whole steps" (seed: u64) {
+  // The discs leave a way round the edge, at any of these resolutions.
+  var rng = random.new(seed)
+  discs = List.filled_by(8, _ => {
+    Disc { x: 3.0 + 4.0 * rng.float(), y: 3.0 + 4.0 * rng.float(), radius: rng.float() }
+  })
+
+  (start, goal) = ([rng.float(), rng.float()], [10.0 - rng.float(), 10.0 - rng.float()])
+  options = Options { ..usual, seed, resolution: each(0.001, 0.3, 1.5), shortcut_attempts: 30 }
+  found = plan(square, start, goal, options, pose => clearance_among(discs, pose))
+  expect_safe(found, start, goal, discs)
+  expect_new_in_steps(found, options.resolution)
+}
+
+test "a path heeds noisy and dropped answers, though a grid repeats its queries" (seed: u64) {
+  plan_unreliably(Options { ..noisy, seed, resolution: each(0.25, 1.0) })
+}
+
+test "a search on a coarse grid doesn't keep finding a path that noise has ruled out" {
+  plan_unreliably(Options { ..noisy, seed: 1098420863236, resolution: 1.0 })
+}
+
+fn plan_unreliably(options: Options) {
+  var rng = random.new(options.seed), log = List<Query>()
+  (start, goal) = ([1.0, 5.0], [9.0, 5.0])
+  found = plan(square, start, goal, options, pose => {
+    ask_logged(pose, edit log, (_, _) => {
+      if pose == start or pose == goal { return 0.35 }
+      unreliable_answer(0.02, edit rng).map(answer => min(answer, middle_pillar.clearance(pose)))
+    })
+  })
+
+  expect_new_in_steps(found, options.resolution)
+  expect_answered(found, log)
+  expect_none_too_close(found, options, log)
+  expect_tightest(found, log)
+  for end in 1..found.waypoints.size {
+    expect is_covered(found.waypoints[end - 1], found.waypoints[end], options, log)
+  }
 }
