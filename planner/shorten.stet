@@ -11,7 +11,7 @@ import ./arm { Arm, distance, is_within }
 import ./grid { snap }
 import ./path { Path, Place, leads, length_along }
 import ./segment { Segment, check }
-import ./simulator { Budget, Reading, Simulator }
+import ./simulator { Budget, PoseKey, Reading, Simulator, key_of }
 
 // A random shortcut may add waypoints, so it has to save this share of the path's length.
 const worthwhile_saving = 1e-3
@@ -46,6 +46,8 @@ pub fn shorten(
 
   if attempts == 0 { return }
 
+  var tried = Set<List<PoseKey>>()
+
   // An attempt may make no query, so waiting for the budget to be spent could take forever.
   for _ in 0..min(attempts, budget.max_queries) {
     invariant is_no_worse(path, old path, arm)
@@ -61,7 +63,7 @@ pub fn shorten(
     if arm.resolution == 0.0 {
       _ = try_shortcut(arm, edit path, from, to, worthwhile_saving, edit budget, simulator)
     } else {
-      try_shortcut_on_grid(arm, edit path, from, to, edit budget, simulator)
+      try_shortcut_on_grid(arm, edit path, from, to, edit tried, edit budget, simulator)
     }
   }
 
@@ -118,6 +120,7 @@ fn try_shortcut_on_grid(
   edit path: Path,
   from: Place,
   to: Place,
+  edit tried: Set<List<PoseKey>>,
   edit budget: Budget,
   simulator: Simulator,
 ) {
@@ -139,10 +142,13 @@ fn try_shortcut_on_grid(
     if not is_repeat { corners.push(corner) }
   }
 
-  saving = path.length_to(rejoins)
-    - path.length_to(leaves)
-    - length_along([first.angles] + corners + [last.angles])
+  poses = [first.angles] + corners + [last.angles]
+  saving = path.length_to(rejoins) - path.length_to(leaves) - length_along(poses)
   if not saving > worthwhile_saving * path.length() { return }
+
+  // Many attempts round to the same shortcut. Checking it each time would give noise ever more
+  // chances to block the poses that it shares with the path.
+  if not tried.add(poses.map(pose => key_of(pose))) { return }
 
   shortcut = check_through(arm, first, corners, last, edit budget, simulator) else return
   _ = take_if_better(arm, edit path, path.with_shortcut(leaves, shortcut, rejoins), budget)

@@ -16,7 +16,7 @@ pub data Silence { angles: List<F64>, number: Size }
 pub type PoseKey = List<u64>
 
 // Adding 0 turns -0 into 0, which is the same angle.
-fn key_of(pose: [F64]) -> PoseKey { pose.map(angle => (angle + 0.0).bits()) }
+pub fn key_of(pose: [F64]) -> PoseKey { pose.map(angle => (angle + 0.0).bits()) }
 
 // Keeps what came of one plan's queries, and stops them when they're used up. A copy would lose
 // count.

@@ -206,3 +206,8 @@ fn plan_unreliably(options: Options) {
     expect is_covered(found.waypoints[end - 1], found.waypoints[end], options, log)
   }
 }
+
+test "shortening doesn't spend the queries on the same few shortcuts" {
+  options = Options { ..usual, resolution: 1.0, shortcut_attempts: 20_000 }
+  expect around_pillar(options).effort.queries < 2000
+}
