@@ -67,7 +67,7 @@ void options_begin_with_the_defaults() {
   const Options options;
   CHECK(options.margin == 0 && options.accuracy == 1e-6 && options.seed == 0);
   CHECK(options.max_queries == 1000000 && options.max_queries_per_segment == 2000);
-  CHECK(options.shortcut_attempts == 300);
+  CHECK(options.shortcut_attempts == 300 && options.resolution == 0);
 }
 
 void bad_requests_throw() {
@@ -232,11 +232,12 @@ bool is_within(const std::vector<Joint> &joints, const Pose &pose) {
 }
 
 // Plans in the theatre, with a simulator that drops some of its queries, and checks every rule.
-Plan plan_and_check(uint64_t seed, double share_dropped) {
+Plan plan_and_check(uint64_t seed, double share_dropped, double resolution = 0) {
   const std::vector<Joint> joints = theatre::joints();
   Options options;
   options.margin = 0.02;
   options.seed = seed;
+  options.resolution = resolution;
 
   std::mt19937_64 random(seed);
   std::vector<Answer> answers;
@@ -397,7 +398,7 @@ void so_does_one_joints_move_through_a_silent_pose() {
 void threads_can_plan_at_the_same_time() {
   std::vector<std::future<Plan>> plans;
   for (uint64_t seed = 0; seed < 4; seed++) {
-    plans.push_back(std::async(std::launch::async, plan_and_check, seed, 0));
+    plans.push_back(std::async(std::launch::async, plan_and_check, seed, 0, 0));
   }
   for (uint64_t seed = 0; seed < 4; seed++) {
     CHECK(plans[seed].get().waypoints == plan_and_check(seed, 0).waypoints);
@@ -611,6 +612,46 @@ void a_long_path_gets_hundreds_of_detours() {
   CHECK(added >= pillars && repaired.origins.size() - added == path.size() - 3 * pillars);
 }
 
+bool is_in_steps(const Pose &pose, double resolution) {
+  return std::all_of(pose.begin(), pose.end(), [&](double angle) {
+    return std::abs(std::remainder(angle, resolution)) <= 1e-12;
+  });
+}
+
+void theatre_paths_in_whole_steps_keep_every_rule() {
+  for (uint64_t seed = 0; seed < 6; seed++) {
+    for (double resolution : {0.001, 0.1}) {
+      const Plan plan = plan_and_check(seed, seed % 2 == 0 ? 0 : 0.02, resolution);
+      for (const Pose &pose : plan.waypoints) CHECK(is_in_steps(pose, resolution));
+    }
+  }
+}
+
+// The demo's path was planned with no resolution, so its waypoints are between steps.
+void a_repair_adds_whole_steps_and_moves_nothing_that_it_keeps() {
+  const std::vector<Pose> path = demo_path();
+  Options options = with_margin(0.02);
+  options.resolution = 0.001;
+  const auto repaired = armpath::repair(theatre::joints(), path, options, with_the_column_moved);
+  CHECK(repaired.origins.size() > path.size());
+  for (size_t i = 0; i < repaired.origins.size(); i++) {
+    const Pose &pose = repaired.plan.waypoints[i];
+    CHECK(repaired.origins[i] ? pose == path[*repaired.origins[i]] : is_in_steps(pose, 0.001));
+  }
+}
+
+void a_bad_resolution_throws() {
+  Options options;
+  options.resolution = -0.25;
+  for (const auto &error :
+       {error_from([&] { armpath::plan(square, {1, 5}, {9, 5}, options, pillar); }),
+        error_from([&] { armpath::check(square, signed_off, options, pillar); }),
+        error_from([&] { armpath::repair(square, signed_off, options, pillar); })}) {
+    CHECK(error.kind == armpath_Problem_bad_resolution);
+    CHECK(std::string(error.what()) == "the resolution has to be 0, or from 1e-9 to 1e12");
+  }
+}
+
 }  // namespace
 
 int main() {
@@ -639,5 +680,8 @@ int main() {
   the_stored_path_may_be_the_simulators_own();
   the_demos_path_is_repaired_only_where_the_column_blocks_it();
   a_long_path_gets_hundreds_of_detours();
+  theatre_paths_in_whole_steps_keep_every_rule();
+  a_repair_adds_whole_steps_and_moves_nothing_that_it_keeps();
+  a_bad_resolution_throws();
   std::puts("The C++ tests passed.");
 }
