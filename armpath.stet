@@ -9,6 +9,7 @@ must only panic explicitly
 import random
 import ./planner/arm { Arm, is_within }
 import ./planner/detours { are_exact, are_in_order, keeps, mend }
+import ./planner/grid { is_in_whole_steps }
 import ./planner/path { Path, is_chain, is_measured_by_waypoints, leads, length_of, length_through }
 import ./planner/problem
 import ./planner/rounding { are_ordinary }
@@ -109,6 +110,13 @@ export fn plan(
 
   // Nor is any pose that the simulator is asked about.
   claim before Budget.ask(_, angles, _) { is_within(joints, angles) }
+
+  // With a resolution, every waypoint between the ends is in whole steps.
+  claim if succeeds and options.resolution != 0.0 {
+    every at in 1..result.waypoints.size - 1 {
+      is_in_whole_steps(joints, options.resolution, result.waypoints[at])
+    }
+  }
 
   // The queries stay within the budget.
   claim if succeeds { result.effort.queries <= options.max_queries }
@@ -274,6 +282,13 @@ export fn repair(
       and every at, origin in result.origins {
         if origin is some(index) { identical(result.plan.waypoints[at], waypoints[index]) }
       }
+  }
+
+  // With a resolution, every new waypoint is in whole steps.
+  claim if succeeds and options.resolution != 0.0 {
+    result.origins.size == result.plan.waypoints.size and every at, origin in result.origins {
+      origin is not none or is_in_whole_steps(joints, options.resolution, result.plan.waypoints[at])
+    }
   }
 
   // Every fixed waypoint is kept.

@@ -5,6 +5,7 @@
 
 import random
 import ./arm { Arm }
+import ./grid { is_on_grid }
 import ./path { Path, ask_once_more, is_chain, is_unblocked, leads }
 import ./problem { Effort, Gap, Problem }
 import ./search { find_path }
@@ -120,6 +121,12 @@ pub spec fn are_exact(origins: [Size?], segments: [Segment], waypoints: [List<F6
     }
 }
 
+pub spec fn new_ones_are_on_grid(origins: [Size?], segments: [Segment], arm: Arm) -> Bool {
+  origins.size == segments.size + 1 and every at, segment in segments {
+    origins[at + 1] is not none or is_on_grid(arm, segment.end().angles)
+  }
+}
+
 // `original` has been surveyed, and `is_fixed` says which of its waypoints can't be dropped.
 pub fn mend(
   arm: Arm,
@@ -141,6 +148,7 @@ pub fn mend(
   claim if succeeds {
     are_in_order(result.origins, original.waypoints.size - 1)
       and are_exact(result.origins, result.path.segments, original.waypoints)
+      and new_ones_are_on_grid(result.origins, result.path.segments, arm)
       and keeps(result.origins, original, original.waypoints.size - 1, arm, budget)
       and every index, must_stay in is_fixed {
         not (must_stay and original.is_blocked(index, arm, budget))
@@ -394,6 +402,7 @@ fn join(stretches: [Stretch]) -> Mended {
     if are_sound(stretches, arm, waypoints) {
       is_chain(result.path.segments, arm)
         and are_exact(result.origins, result.path.segments, waypoints)
+        and new_ones_are_on_grid(result.origins, result.path.segments, arm)
     }
   }
 

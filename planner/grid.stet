@@ -2,10 +2,37 @@
 
 import ./arm { Arm, Joint, is_within }
 
+// Each angle is a whole number of steps, unless its joint's limits don't allow that.
+pub spec fn is_in_whole_steps(joints: [Joint], resolution: F64, pose: [F64]) -> Bool {
+  opaque
+
+  pose.size == joints.size and every index, joint in joints {
+    is_multiple(pose[index], resolution) or not has_step(joint, resolution)
+  }
+}
+
+pub spec fn is_on_grid(arm: Arm, pose: [F64]) -> Bool {
+  arm.resolution == 0.0 or is_in_whole_steps(arm.joints, arm.resolution, pose)
+}
+
+spec fn is_multiple(angle: F64, resolution: F64) -> Bool {
+  any count: F64 {
+    is_whole(count) and (angle - count * resolution).abs() <= 1e-15 * angle.abs() + 1e-30
+  }
+}
+
+spec fn has_step(joint: Joint, resolution: F64) -> Bool {
+  any count: F64 {
+    is_whole(count) and joint.low <= count * resolution <= joint.high
+  }
+}
+
+spec fn is_whole(count: F64) -> Bool { count.floor() == count and count.ceil() == count }
+
 // Returns the nearest pose that's on the grid. With no resolution, every pose is.
 pub fn snap(arm: Arm, take pose: List<F64>) -> List<F64> {
   proved require is_within(arm.joints, pose)
-  claim is_within(arm.joints, result)
+  claim is_within(arm.joints, result) and is_on_grid(arm, result)
 
   if arm.resolution == 0.0 { return pose }
 
@@ -14,20 +41,81 @@ pub fn snap(arm: Arm, take pose: List<F64>) -> List<F64> {
 
 // If the joint has no whole step within its limits, the limits win and the angle stays as it is.
 fn snap_angle(joint: Joint, resolution: F64, angle: F64) -> F64 {
-  nearest = (angle / resolution).round()
-  angle_at(joint, resolution, nearest)
-    else angle_at(joint, resolution, nearest - 1.0)
-    else angle_at(joint, resolution, nearest + 1.0)
+  proved require -1e12 <= joint.low <= angle <= joint.high <= 1e12, 1e-9 <= resolution <= 1e12
+  claim joint.low <= result <= joint.high
+  claim is_multiple(result, resolution) or not has_step(joint, resolution)
+
+  steps = angle / resolution
+
+  // If any step is within the limits, so is the nearest on that side.
+  prove every count: F64 {
+    if is_whole(count) and joint.low <= count * resolution <= joint.high {
+      is_in_reach(joint, steps.floor() * resolution)
+        or is_in_reach(joint, steps.ceil() * resolution)
+    }
+  } by {
+    a_neighbor_is_in_reach(joint, resolution, angle, count)
+  }
+
+  angle_at(joint, resolution, (steps + 0.5).floor())
+    else angle_at(joint, resolution, steps.floor())
+    else angle_at(joint, resolution, steps.ceil())
     else angle
 }
 
 // Returns the angle of this many steps, if the joint can reach it. The count is a float because it
 // may be as much as 1e21.
 fn angle_at(joint: Joint, resolution: F64, count: F64) -> F64? {
-  // Adding 0 turns -0 into 0, which prints better.
-  multiple = count * resolution + 0.0
+  proved require -1e12 <= joint.low <= joint.high <= 1e12, is_whole(count)
+  claim if result is some(found) {
+    joint.low <= found <= joint.high and is_multiple(found, resolution)
+  } else {
+    not is_in_reach(joint, count * resolution)
+  }
+
+  multiple = count * resolution
 
   // Only rounding puts three steps of 0.1 past a limit of 0.3, so that limit stands for them.
   angle = multiple.clamp(joint.low, joint.high)
-  if (angle - multiple).abs() <= 5e-16 * angle.abs() { angle } else { none }
+
+  // Adding 0 turns -0 into 0, which prints better.
+  if stands_for(angle, multiple) { angle + 0.0 } else { none }
+}
+
+fn stands_for(angle: F64, multiple: F64) -> Bool {
+  (angle - multiple).abs() <= 1e-15 * angle.abs() + 1e-30
+}
+
+spec fn is_in_reach(joint: Joint, multiple: F64) -> Bool {
+  joint.low <= joint.high and stands_for(multiple.clamp(joint.low, joint.high), multiple)
+}
+
+proof fn a_neighbor_is_in_reach(joint: Joint, resolution: F64, angle: F64, count: F64) {
+  require -1e12 <= joint.low <= angle <= joint.high <= 1e12, 1e-9 <= resolution <= 1e12
+  require is_whole(count), joint.low <= count * resolution <= joint.high
+  claim is_in_reach(joint, (angle / resolution).floor() * resolution)
+    or is_in_reach(joint, (angle / resolution).ceil() * resolution)
+
+  spec steps = angle / resolution
+  prove joint.low / resolution <= steps <= joint.high / resolution
+  if count <= steps {
+    prove count.floor() <= steps.floor() <= joint.high / resolution
+    prove count * resolution <= steps.floor() * resolution <= joint.high / resolution * resolution
+    limit_stands_for(joint.high, resolution, steps.floor() * resolution)
+  } else {
+    prove joint.low / resolution <= steps.ceil() <= count.ceil()
+    prove joint.low / resolution * resolution <= steps.ceil() * resolution <= count * resolution
+    limit_stands_for(joint.low, resolution, steps.ceil() * resolution)
+  }
+}
+
+proof fn limit_stands_for(limit: F64, resolution: F64, multiple: F64) {
+  require limit.abs() <= 1e12, 1e-9 <= resolution <= 1e12
+
+  spec rounded = limit / resolution * resolution
+  claim if limit <= multiple <= rounded or rounded <= multiple <= limit {
+    stands_for(limit, multiple)
+  }
+
+  prove stands_for(limit, rounded)
 }

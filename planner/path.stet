@@ -1,6 +1,7 @@
 // A path is a chain of clear segments, each of which starts where the one before it ends.
 
 import ./arm { Arm, distance, euclidean, is_within }
+import ./grid { is_on_grid }
 import ./segment { Segment }
 import ./simulator { Budget, Reading, Simulator }
 
@@ -10,6 +11,7 @@ pub type Path { pub readonly segments: List<Segment> } where segments.size >= 1
 pub data Place { segment: Size, probe: Size }
 
 // These segments are all shown clear, and take the arm from one pose to the other without a jump.
+// They meet only at poses on the grid.
 pub spec fn leads(segments: [Segment], arm: Arm, from: Reading, to: Reading) -> Bool {
   if segments.size == 0 { return identical(from, to) }
 
@@ -18,6 +20,7 @@ pub spec fn leads(segments: [Segment], arm: Arm, from: Reading, to: Reading) -> 
     and (every segment in segments { segment.is_shown_clear(arm) })
     and every index in 1..segments.size {
       identical(segments[index - 1].end(), segments[index].start())
+        and is_on_grid(arm, segments[index].start().angles)
     }
 }
 
@@ -29,7 +32,7 @@ pub proof fn leads_on(
   via: Reading,
   to: Reading,
 ) {
-  require leads(first, arm, from, via), leads(second, arm, via, to)
+  require leads(first, arm, from, via), leads(second, arm, via, to), is_on_grid(arm, via.angles)
   claim leads(first + second, arm, from, to)
 }
 
@@ -72,6 +75,12 @@ pub spec fn length_of(segments: [Segment]) -> F64 {
 
 pub spec fn Path.has(self, place: Place) -> Bool {
   place.segment < @segments.size and place.probe < @segments[place.segment].probes.size
+}
+
+// A shortcut between these places leaves no new waypoint off the grid.
+pub spec fn Path.can_be_cut(self, arm: Arm, from: Place, to: Place) -> Bool {
+  arm.resolution == 0.0
+    or (from.segment < to.segment < @segments.size and @is_waypoint(from) and @is_waypoint(to))
 }
 
 pub spec fn Path.visits(self, arm: Arm, pose: [F64]) -> Bool {
@@ -217,6 +226,7 @@ pub fn Path.with_shortcut(self, from: Place, take shortcut: List<Segment>, to: P
   proved require @has(from), @has(to), shortcut.size >= 1
   claim every arm: Arm, start: Reading, goal: Reading {
     if leads(@segments, arm, start, goal)
+        and @can_be_cut(arm, from, to)
         and leads(shortcut, arm, @reading_at(from), @reading_at(to)) {
       leads(result.segments, arm, start, goal)
     }

@@ -2,7 +2,7 @@
 
 import random
 import ./arm { Arm, distance, is_within, pose_between }
-import ./grid { snap }
+import ./grid { is_on_grid, snap }
 import ./nearest { PoseIndex }
 import ./path { Path, Place, leads, leads_on }
 import ./segment { Segment, check }
@@ -19,12 +19,14 @@ type Tree { direction: Direction, root: Reading, branches: List<Branch>, index: 
   claim @index.size() == @branches.size + 1
   claim every index, branch in @branches { branch.parent <= index }
 
-// Each branch is shown clear, and joins an earlier node.
+// Each branch is shown clear, and joins an earlier node to a pose on the grid.
 spec fn Tree.is_sound(self, arm: Arm) -> Bool {
   is_within(arm.joints, @root.angles) and every branch in @branches {
     branch.segment.is_shown_clear(arm) and match @direction {
       :outward => identical(branch.segment.start(), @reading(branch.parent))
+        and is_on_grid(arm, branch.segment.end().angles)
       :inward => identical(branch.segment.end(), @reading(branch.parent))
+        and is_on_grid(arm, branch.segment.start().angles)
     }
   }
 }
@@ -74,7 +76,10 @@ fn drop_repeats(arm: Arm, edit path: Path, edit budget: Budget, simulator: Simul
     (start, middle, end) = (path.reading_at(from), path.segments[index].end(), path.reading_at(to))
     if (arm.are_same(middle.angles, start.angles) or arm.are_same(middle.angles, end.angles))
         and check(arm, start, end, arm.step, edit budget, simulator) is some(joined) {
+      prove path.can_be_cut(arm, from, to)
+      prove leads([joined], arm, path.reading_at(from), path.reading_at(to))
       path = path.with_shortcut(from, [joined], to)
+      prove leads(path.segments, arm, (old path).start(), (old path).end())
     } else {
       index += 1
     }
@@ -182,6 +187,7 @@ fn Tree.connect(
   simulator: Simulator,
 ) -> Size? {
   proved require @is_sound(arm), is_within(arm.joints, target.angles)
+  proved require is_on_grid(arm, target.angles)
   claim if succeeds { @grew_from(old self, arm) }
   claim if succeeds and result is some(tip) {
     tip <= @branches.size and identical(@reading(tip), target)
@@ -201,7 +207,7 @@ fn Tree.connect(
 // than that.
 fn step_toward(arm: Arm, from: [F64], target: [F64]) -> List<F64>? {
   proved require is_within(arm.joints, from), is_within(arm.joints, target)
-  claim if result is some(pose) { is_within(arm.joints, pose) }
+  claim if result is some(pose) { is_within(arm.joints, pose) and is_on_grid(arm, pose) }
 
   remaining = distance(from, target)
 
@@ -224,6 +230,7 @@ fn Tree.grow(
   simulator: Simulator,
 ) -> Size? {
   proved require @is_sound(arm), parent <= @branches.size, is_within(arm.joints, tip.angles)
+  proved require is_on_grid(arm, tip.angles)
   claim if succeeds { @grew_from(old self, arm) }
   claim if succeeds and result is some(node) {
     1 <= node <= @branches.size and identical(@reading(node), tip)

@@ -8,7 +8,7 @@
 
 import random
 import ./arm { Arm, distance, is_within }
-import ./grid { snap }
+import ./grid { is_on_grid, snap }
 import ./path { Path, Place, leads, length_along }
 import ./segment { Segment, check }
 import ./simulator { Budget, PoseKey, Reading, Simulator, key_of }
@@ -99,7 +99,7 @@ fn try_shortcut(
   edit budget: Budget,
   simulator: Simulator,
 ) -> Bool {
-  proved require path.has(from), path.has(to)
+  proved require path.has(from), path.has(to), path.can_be_cut(arm, from, to)
   proved require is_clear(path, arm)
   claim if succeeds { is_no_worse(path, old path, arm) }
 
@@ -124,7 +124,7 @@ fn try_shortcut_on_grid(
   edit budget: Budget,
   simulator: Simulator,
 ) {
-  proved require path.has(from), path.has(to)
+  proved require path.has(from), path.has(to), from.segment < to.segment
   proved require is_clear(path, arm)
   claim if succeeds { is_no_worse(path, old path, arm) }
 
@@ -164,7 +164,12 @@ fn check_through(
   simulator: Simulator,
 ) -> List<Segment>? {
   proved require is_within(arm.joints, first.angles), is_within(arm.joints, last.angles)
-  proved require corners.size <= 2, every corner in corners { is_within(arm.joints, corner) }
+  proved require corners.size <= 2
+  proved require every corner in corners {
+    is_within(arm.joints, corner) and is_on_grid(arm, corner)
+  }
+
+  claim if succeeds and result is some(moves) { moves.size >= 1 and leads(moves, arm, first, last) }
 
   spacing = arm.step / probes_per_step
   start = if corners.size >= 1 { try budget.ask(corners[0], simulator) } else { first }
