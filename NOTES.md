@@ -108,3 +108,8 @@ Rules 1 to 7 hold for a plan, and for the whole of a repaired path, over all of 
 - A bad resolution is refused after the joints and the other options, and before any fault in a
   pose, a path or a fixed index. -0 counts as 0.
 - A limit that's within rounding of a whole step counts as that step, as 0.3 does with steps of 0.1.
+- A search drops a waypoint that repeats the one before it, unless the check of the joined segment
+  fails. Shortening may, rarely, leave a repeat too. Three waypoints in a straight line may all stay.
+- Shortcut attempts that round to the same waypoints are checked only once, but each counts.
+- With coarse steps, the same few poses are asked about many times, including the start and the
+  goal. If noise ever makes one of them too close, rule 7 blocks it, which may leave no path.

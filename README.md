@@ -76,12 +76,28 @@ int main() {
 | `max_queries` | 1,000,000 | The most queries in all |
 | `max_queries_per_segment` | 2,000 | A segment that needs more counts as blocked |
 | `shortcut_attempts` | 300 | How many random shortcuts to try, up to `max_queries`. 0 turns shortening off |
+| `resolution` | 0 | The size of your controller's steps, from 1e-9 to 1e12. New waypoints are in whole steps. 0 turns that off |
 
 Units are yours. `armpath::plan` copies its request first, but if you call the C function yourself,
 your simulator mustn't change what you passed it. Calls share nothing, so several threads can plan
 at once, and each calls its simulator on its own thread. The demo takes about 12,000 queries and
 20 ms. With seven joints and no way through, using up the default queries takes a few seconds, plus
 your simulator's time. Every answer is kept until the plan ends, so that takes 100 to 200 MB.
+
+## Get waypoints in your controller's steps
+
+With `options.resolution = 0.001`, every angle of every waypoint that `plan` or `repair` adds is a
+whole multiple of 0.001, counting from 0. The segments that are shown clear are those between these
+very waypoints. To count an angle's steps, use `std::llround(angle / resolution)`, since the quotient
+may fall just short of a whole number. `check` refuses a bad resolution, and otherwise ignores it.
+
+- **Give your own poses in whole steps too.** The start, the goal and the waypoints that `repair`
+  keeps come back exactly as you gave them, even if they're between steps. Rounding them afterward
+  leaves the path that was checked. So to convert an old path, round it first, and then repair it.
+- **The limits come first.** A joint with no whole step within its limits, such as one that's locked
+  between two, keeps to its limits and isn't in steps.
+- **It takes more queries,** about a quarter more in the demo's theatre. Coarse steps give longer
+  paths, and may leave no way through a narrow gap.
 
 ## Check a stored path, and repair it
 
@@ -162,6 +178,8 @@ For any request and any answers, when `plan` returns a path:
 - The tightest spot is an answer for a pose on the segment that it names, and no answer for a pose
   on the path is lower, whichever check asked for it.
 - The count of queries that's reported is at most `max_queries`.
+- With a resolution, each angle of each waypoint that isn't one of your own is a whole multiple of
+  it, if that joint has one within its limits. That's to within 1e-15 times the angle, plus 1e-30.
 
 When `repair` returns a path, all of that holds for the whole of it, over all of the call's answers,
 apart from what `length_before_shortening` is. Shortening leaves no detour longer than it was. Also:
@@ -179,8 +197,8 @@ When `check` returns:
 - There's a tightest spot just when every segment is clear. The claims above about the tightest
   spot, `length`, the count of queries and the limits of each query hold too.
 
-Limits, rates, a margin and an accuracy are accepted just when they're in range. No index or
-conversion in the library can fail, and only a counter could overflow.
+Limits, rates, a margin, an accuracy and a resolution are accepted just when they're in range. No
+index or conversion in the library can fail, and only a counter could overflow.
 
 ### Where the proofs stop
 
@@ -218,6 +236,8 @@ conversion in the library can fail, and only a counter could overflow.
   asks again about a dropped query, gives the right `length_before_shortening`, and names the right
   waypoints when it fails. Both calls are compared with a log of their queries, on random paths that
   repeat, overlap and cross, with noisy and dropped answers.
+- That each call refuses a bad resolution before any query, and `check` ignores a good one. With no
+  resolution, the demo is tested to give the path and the count of queries that it always has.
 - The C++ header and the demo. The C++ tests redo the covering from a log of the simulator's
   answers, measure the lengths again, and compare the header's plan with the C interface's. A script
   checks which types of answer compile.
@@ -227,7 +247,7 @@ conversion in the library can fail, and only a counter could overflow.
 | Path | What it has |
 |-|-|
 | armpath.stet | `plan`, `check` and `repair`, their options and results, and the claims about them |
-| planner/ | The check of a segment, the trees and the shortening, each with its tests |
+| planner/ | The check of a segment, the trees, the shortening and the grid of whole steps, each with its tests |
 | planner/stored.stet, planner/detours.stet | The verdicts on a stored path, and its repair. Their tests are in tests/ |
 | planner/segment/, planner/rounding* | The proof that a covered segment keeps the margin. There's no code in them |
 | hosts/cpp/ | armpath.hpp, which is the C++ interface, and the demo and tests that use it |
