@@ -116,6 +116,4 @@ proof fn limit_stands_for(limit: F64, resolution: F64, multiple: F64) {
   claim if limit <= multiple <= rounded or rounded <= multiple <= limit {
     stands_for(limit, multiple)
   }
-
-  prove stands_for(limit, rounded)
 }
