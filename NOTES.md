@@ -109,7 +109,9 @@ Rules 1 to 7 hold for a plan, and for the whole of a repaired path, over all of 
   pose, a path or a fixed index. -0 counts as 0.
 - A limit that's within rounding of a whole step counts as that step, as 0.3 does with steps of 0.1.
 - A search drops a waypoint that repeats the one before it, unless the check of the joined segment
-  fails. Shortening may, rarely, leave a repeat too. Three waypoints in a straight line may all stay.
+  fails. Shortening may, rarely, leave a repeat too. Waypoints in a straight line may all stay.
 - Shortcut attempts that round to the same waypoints are checked only once, but each counts.
+- A positive answer that's too close by no more than twice the accuracy rules out a path or a
+  shortcut through its pose as soon as that's found, and not only after shortening.
 - With coarse steps, the same few poses are asked about many times, including the start and the
   goal. If noise ever makes one of them too close, rule 7 blocks it, which may leave no path.

@@ -88,8 +88,8 @@ your simulator's time. Every answer is kept until the plan ends, so that takes 1
 
 With `options.resolution = 0.001`, every angle of every waypoint that `plan` or `repair` adds is a
 whole multiple of 0.001, counting from 0. The segments that are shown clear are those between these
-very waypoints. To count an angle's steps, use `std::llround(angle / resolution)`, since the quotient
-may fall just short of a whole number. `check` refuses a bad resolution, and otherwise ignores it.
+very waypoints. To count an angle's steps, use `std::llround(angle / resolution)`, since the
+quotient may fall just short. `check` refuses a bad resolution, and otherwise ignores it.
 
 - **Give your own poses in whole steps too.** The start, the goal and the waypoints that `repair`
   keeps come back exactly as you gave them, even if they're between steps. Rounding them afterward

@@ -89,6 +89,7 @@ fn drop_repeats(arm: Arm, edit path: Path, edit budget: Budget, simulator: Simul
 fn is_open(path: Path, arm: Arm, edit budget: Budget, simulator: Simulator) -> Bool {
   proved require every segment in path.segments { segment.is_shown_clear(arm) }
 
+  budget.avoid_near_misses(arm)
   path.blockers_among(arm, budget.avoided).is_empty()
     and path.ask_again(arm, edit budget, simulator)
 }

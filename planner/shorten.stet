@@ -111,7 +111,7 @@ fn try_shortcut(
 
   shortcut =
     check(arm, start, end, arm.step / probes_per_step, edit budget, simulator) else return false
-  take_if_better(arm, edit path, path.with_shortcut(from, [shortcut], to), budget)
+  take_if_better(arm, edit path, path.with_shortcut(from, [shortcut], to), edit budget)
 }
 
 // As try_shortcut, but between the poses on the grid that are nearest to the two places.
@@ -151,7 +151,7 @@ fn try_shortcut_on_grid(
   if not tried.add(poses.map(pose => key_of(pose))) { return }
 
   shortcut = check_through(arm, first, corners, last, edit budget, simulator) else return
-  _ = take_if_better(arm, edit path, path.with_shortcut(leaves, shortcut, rejoins), budget)
+  _ = take_if_better(arm, edit path, path.with_shortcut(leaves, shortcut, rejoins), edit budget)
 }
 
 // Returns the moves from one answer to another by way of the corners, if they're all shown clear.
@@ -189,11 +189,13 @@ fn check_through(
 }
 
 // Replaces the path, if the other really is shorter and no earlier query has blocked it.
-fn take_if_better(arm: Arm, edit path: Path, take shorter: Path, budget: Budget) -> Bool {
+fn take_if_better(arm: Arm, edit path: Path, take shorter: Path, edit budget: Budget) -> Bool {
   proved require is_clear(path, arm), leads(shorter.segments, arm, path.start(), path.end())
   claim if succeeds { is_no_worse(path, old path, arm) }
 
   if not shorter.length() < path.length() { return false }
+
+  budget.avoid_near_misses(arm)
   if not shorter.blockers_among(arm, budget.avoided).is_empty() { return false }
   if shorter.has_unanswered(arm, budget) { return false }
 

@@ -28,9 +28,11 @@ pub unique type Budget {
   pub readonly unanswered_poses: Map<PoseKey, Silence> = Map(),
   // Every answer, in the order that they were given.
   pub readonly answers: List<Reading> = [],
-  // The answers that were too close, and have ruled out a finished path. Later searches and
-  // shortcuts keep off just these, since looking at every answer each time would be slow.
+  // The answers that were too close, and have ruled out a finished path or are likely to. Later
+  // searches and shortcuts keep off just these, since looking at every answer each time is slow.
   pub readonly avoided: List<Reading> = [],
+  // How many of the answers avoid_near_misses has looked at.
+  sifted: Size = 0,
 }
   claim @answers.size == @effort.queries - @effort.unanswered
   claim every key, silence in @unanswered_poses { key == key_of(silence.angles) }
@@ -79,6 +81,19 @@ pub fn Budget.unanswered_since(self, earlier: Effort) -> List<List<F64>> {
 }
 
 pub fn Budget.avoid(edit self, answers: [Reading]) { @avoided.extend(answers) }
+
+// A near miss is too close by no more than noise, so another check may show its pose clear. That's
+// only likely on a grid, where the same moves keep coming up.
+pub fn Budget.avoid_near_misses(edit self, arm: Arm) {
+  if arm.resolution == 0.0 { return }
+
+  for index in @sifted..@answers.size {
+    answer = @answers[index]
+    if max(arm.needed - arm.noise, 0.0) < answer.clearance <= arm.needed { @avoided.push(answer) }
+  }
+
+  @sifted = @answers.size
+}
 
 // Returns whether the straight move between two poses goes through one that's being avoided.
 pub fn Budget.avoids(self, arm: Arm, from: [F64], to: [F64]) -> Bool {

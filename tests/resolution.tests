@@ -185,7 +185,8 @@ test "a path heeds noisy and dropped answers, though a grid repeats its queries"
 }
 
 test "a search on a coarse grid doesn't keep finding a path that noise has ruled out" {
-  plan_unreliably(Options { ..noisy, seed: 1098420863236, resolution: 1.0 })
+  seed: u64 = each(1098420863236, 4391909999026644752)
+  plan_unreliably(Options { ..noisy, seed, resolution: 1.0 })
 }
 
 fn plan_unreliably(options: Options) {
