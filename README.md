@@ -160,13 +160,13 @@ none left. So it can't step over an obstacle, however thin.
 
 ## What's proved
 
-For any request and any answers, when `plan` returns a path:
+An answer is *too close* unless it's above the margin plus the accuracy, with a tiny allowance for
+rounding. For any request and any answers, when `plan` returns a path:
 
 - It begins and ends at exactly the requested poses, and every waypoint is within the joint limits.
   So is every pose that the simulator is asked about, even if planning fails.
-- Each segment is covered from end to end, with no gap, by the stretches of answers that were given
-  for poses along it. Each of those answers is above the margin plus the accuracy, and no two
-  neighbors among them contradict the rates.
+- Answers for poses along each segment vouch for all of it, with no gap. None of them is too close,
+  and no two neighbors among them contradict the rates, give or take some slack for noise.
 - **The arm keeps the margin at every pose between two waypoints, if your rates and accuracy are
   right.** That is, for each such pose there's an answer that still leaves the margin once the
   accuracy is taken off, and all that the rates allow on the way there. Rounding is counted.
@@ -174,54 +174,59 @@ For any request and any answers, when `plan` returns a path:
 - No pose on the path was ever answered as too close, and none is a pose whose latest query went
   unanswered.
 - `length` is the Euclidean length of the lines through the waypoints, over every joint. It's no
-  more than `length_before_shortening`, which is that of the last path that the search found.
+  more than `length_before_shortening`, the length of the last path that the search found.
 - The tightest spot is an answer for a pose on the segment that it names, and no answer for a pose
   on the path is lower, whichever check asked for it.
 - The count of queries that's reported is at most `max_queries`.
-- With a resolution, each angle of each waypoint that isn't one of your own is a whole multiple of
-  it, if that joint has one within its limits. That's to within 1e-15 times the angle, plus 1e-30.
+- With a resolution, each new waypoint is in whole steps, give or take rounding, for every joint
+  that has a step within its limits. Your own poses aren't moved, so they may be between steps.
 
 When `repair` returns a path, all of that holds for the whole of it, over all of the call's answers,
-apart from what `length_before_shortening` is. Shortening leaves no detour longer than it was. Also:
+except that it's only tested that `length_before_shortening` is right. Also:
 
+- Shortening leaves no detour longer than it was.
 - The path has every fixed waypoint, and every other that isn't itself too close or unanswered. They
   are exact and in order, and `origins` says where they are.
-- Nothing comes between two such waypoints if the check showed their segment clear, unless a pose on
-  it was too close or is unanswered.
+- No waypoint is added within a segment of yours that the check showed clear, unless a pose on it
+  was too close or is unanswered.
 
 When `check` returns:
 
 - A segment is called too close just when an answer on it was, and the verdict gives the least.
   Failing that, it's called unanswered just when a pose on it is, and the verdict gives one.
-- A segment that's called clear is covered and keeps the margin, as a plan's is.
+- A segment that's called clear is vouched for from end to end, and keeps the margin, as in a plan.
 - There's a tightest spot just when every segment is clear. The claims above about the tightest
   spot, `length`, the count of queries and the limits of each query hold too.
 
-Limits, rates, a margin, an accuracy and a resolution are accepted just when they're in range. No
-index or conversion in the library can fail, and only a counter could overflow.
+No call succeeds if a limit, a rate, the margin or the accuracy is out of range. Nor does `plan` or
+`repair` if the resolution is. No index or conversion in the library can fail.
 
 ### Where the proofs stop
 
 - Nothing can prove that your rates and accuracy are right. Neighboring answers are checked against
-  them on every call, but answers that are wrong and agree with each other get through.
+  them on every call, but answers that are wrong and agree with each other get through. The slack
+  for noise is about twice the accuracy. Its size is proved for `check`, but not `plan` or `repair`.
 - Keeping the margin is proved for up to 1,000 joints, each of whose largest angle is 0, or from
-  1e-6 to 1e9 in size, and to within a clearance of 1e-29. In other units, the covering is still
-  proved, but it's only tested that the allowance for rounding is enough.
+  1e-6 to 1e9 in size, and to within a clearance of 1e-29. In other units, it's still proved that
+  the answers leave no gap, but only tested that the allowance for rounding is enough.
 - The claims about too close, unanswered and tighter poses rely on two helpers that are only tested:
   whether a pose is on a segment, give or take rounding, and whether two poses are exactly the same.
-- That a pose which is asked about again is within the limits is checked on every such query.
+- It isn't proved that the library never aborts your process. Six of its own assumptions are checked
+  as it runs, such as that a pose which it asks about again is within the limits. It aborts if one
+  of them fails, if a counter overflows, or if memory runs out.
 - Lengths are sums in floating point, so "no more than" is about those sums. A repair's
   `length_before_shortening` is raised to its `length` if their rounding would put it below.
 - The claims about queries are about the one function that asks the simulator and counts the query.
   That nothing goes around it is only tested. That it passes an answer on unchanged is proved for a
   simulator with no state, and tested for others.
-- The proofs end at the C interface, and would all hold for a planner that never found a path,
-  or a check that never showed a segment clear.
+- The proofs end at the C interface. They would all hold for a library that refused good requests,
+  never found a path, or never showed a segment clear.
 
 ## What's only tested
 
-- That a path is found when there is one, and that shortening shortens it well. The tests compare
-  paths with exact geometry, for up to 13 joints.
+- That a good request is accepted, a path is found, and shortening shortens it well. The tests
+  compare paths with exact geometry, for up to 13 joints. A path that exists can still be missed,
+  above all with coarse steps. REVIEWS.md has two such cases.
 - That the planner asks again about a dropped query, and looks for another path round a pose that's
   blocked. One test drops each query of a plan in turn.
 - That a contradiction ends the whole plan, and names the right poses, including one with an answer
@@ -252,3 +257,4 @@ index or conversion in the library can fail, and only a counter could overflow.
 | planner/segment/, planner/rounding* | The proof that a covered segment keeps the margin. There's no code in them |
 | hosts/cpp/ | armpath.hpp, which is the C++ interface, and the demo and tests that use it |
 | NOTES.md | Open questions about the spec, and the rules |
+| REVIEWS.md | What reviews tried and found |
