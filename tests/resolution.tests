@@ -37,6 +37,30 @@ test "a resolution may be 0, or at either end of its range" {
   expect call_with(each(Call.all), options, _ => 1.0) succeeds
 }
 
+fn plan_unasked(start: [F64], goal: [F64], resolution: F64 = 0.25) -> Plan {
+  plan(square, start, goal, Options { ..with_margin, resolution }, unasked)
+}
+
+test "a start or a goal that's between steps is refused before any query" {
+  expect plan_unasked([1.1, 5.0], [9.0, 5.1]) fails problem
+    and explain(problem) == "the start is between steps in joint 0"
+  expect plan_unasked([1.0, 5.0], [9.0, 5.0000001], 0.001) fails problem
+    and explain(problem) == "the goal is between steps in joint 1"
+}
+
+test "so is any pose of a joint that has no step within its limits" {
+  joints = [slide, slide, Joint { ..slide, low: 0.05, high: 0.2 }]
+  expect plan(joints, [1.0, 5.0, 0.1], [9.0, 5.0, 0.1], quarters, unasked) fails problem
+    and explain(problem) == "the start is between steps in joint 2"
+}
+
+test "so is a waypoint, by repair but not by check" {
+  stored = signed[..2] + [[5.0, 5.1]] + signed[3..]
+  expect repair(square, stored, [], quarters, unasked) fails problem
+    and explain(problem) == "waypoint 2 is between steps in joint 1"
+  expect check(square, stored, quarters, _ => 1.0).verdicts == [:clear, :clear, :clear, :clear]
+}
+
 test "check ignores a good resolution" {
   pillar = pillar_at(3.0, 5.0)
   var plain_log = List<Query>(), log = List<Query>()
