@@ -111,11 +111,9 @@ export fn plan(
   // Nor is any pose that the simulator is asked about.
   claim before Budget.ask(_, angles, _) { is_within(joints, angles) }
 
-  // With a resolution, every waypoint between the ends is in whole steps.
+  // With a resolution, every waypoint is in whole steps.
   claim if succeeds and options.resolution != 0.0 {
-    every at in 1..result.waypoints.size - 1 {
-      is_in_whole_steps(joints, options.resolution, result.waypoints[at])
-    }
+    every waypoint in result.waypoints { is_in_whole_steps(joints, options.resolution, waypoint) }
   }
 
   // The queries stay within the budget.
@@ -284,11 +282,12 @@ export fn repair(
       }
   }
 
-  // With a resolution, every new waypoint is in whole steps.
+  // With a resolution, every waypoint is in whole steps. So is each of the caller's, kept or not.
   claim if succeeds and options.resolution != 0.0 {
-    result.origins.size == result.plan.waypoints.size and every at, origin in result.origins {
-      origin is not none or is_in_whole_steps(joints, options.resolution, result.plan.waypoints[at])
-    }
+    (every waypoint in waypoints { is_in_whole_steps(joints, options.resolution, waypoint) })
+      and every waypoint in result.plan.waypoints {
+        is_in_whole_steps(joints, options.resolution, waypoint)
+      }
   }
 
   // Every fixed waypoint is kept.

@@ -2,23 +2,33 @@
 
 import ./arm { Arm, Joint, is_within }
 
-// Each angle is a whole number of steps, unless its joint's limits don't allow that.
+// Each angle is within rounding of a whole number of steps.
 pub spec fn is_in_whole_steps(joints: [Joint], resolution: F64, pose: [F64]) -> Bool {
   opaque
 
-  pose.size == joints.size and every index, joint in joints {
-    is_multiple(pose[index], resolution) or not has_step(joint, resolution)
-  }
+  pose.size == joints.size
+    and every index, joint in joints { is_multiple(joint, resolution, pose[index]) }
 }
 
+// The same, but for any joint that has no step within its limits.
 pub spec fn is_on_grid(arm: Arm, pose: [F64]) -> Bool {
-  arm.resolution == 0.0 or is_in_whole_steps(arm.joints, arm.resolution, pose)
+  opaque
+
+  arm.resolution == 0.0
+    or (pose.size == arm.joints.size and every index, joint in arm.joints {
+      is_multiple(joint, arm.resolution, pose[index]) or not has_step(joint, arm.resolution)
+    })
 }
 
-spec fn is_multiple(angle: F64, resolution: F64) -> Bool {
+spec fn is_multiple(joint: Joint, resolution: F64, angle: F64) -> Bool {
   any count: F64 {
-    is_whole(count) and (angle - count * resolution).abs() <= 1e-15 * angle.abs() + 1e-30
+    is_whole(count) and is_within_rounding(joint, angle, count * resolution)
   }
+}
+
+// This is the size that README.md gives.
+spec fn is_within_rounding(joint: Joint, angle: F64, multiple: F64) -> Bool {
+  (angle - multiple).abs() <= 1e-14 * max(joint.low.abs(), joint.high.abs()) + 1e-30
 }
 
 spec fn has_step(joint: Joint, resolution: F64) -> Bool {
@@ -43,7 +53,7 @@ pub fn snap(arm: Arm, take pose: List<F64>) -> List<F64> {
 fn snap_angle(joint: Joint, resolution: F64, angle: F64) -> F64 {
   proved require -1e12 <= joint.low <= angle <= joint.high <= 1e12, 1e-9 <= resolution <= 1e12
   claim joint.low <= result <= joint.high
-  claim is_multiple(result, resolution) or not has_step(joint, resolution)
+  claim is_multiple(joint, resolution, result) or not has_step(joint, resolution)
 
   steps = angle / resolution
 
@@ -68,7 +78,7 @@ fn snap_angle(joint: Joint, resolution: F64, angle: F64) -> F64 {
 fn angle_at(joint: Joint, resolution: F64, count: F64) -> F64? {
   proved require -1e12 <= joint.low <= joint.high <= 1e12, is_whole(count)
   claim if result is some(found) {
-    joint.low <= found <= joint.high and is_multiple(found, resolution)
+    joint.low <= found <= joint.high and is_multiple(joint, resolution, found)
   } else {
     not is_in_reach(joint, count * resolution)
   }
