@@ -1,13 +1,7 @@
 # Notes
 
 ## Open questions about the spec
-- **What should happen if a pose of mine isn't in whole steps?** With a resolution, every waypoint
-  is meant to be in whole steps, but rules 3 and 8 say that my start, my goal and the waypoints that
-  repair keeps come back exactly. Those rules win, so such a pose comes back as I gave it, with no
-  warning, and only the new waypoints are in steps. The call could refuse it instead.
-- **What if a joint has no whole step within its limits,** as when it's locked between two? Rule 4
-  wins, so that joint stays within its limits, and only the others are in steps. That could be
-  refused too.
+None.
 
 ## Rules that must always hold
 Rules 1 to 7 hold for a plan, and for the whole of a repaired path, over all of the call's answers.
@@ -25,8 +19,8 @@ Rules 1 to 7 hold for a plan, and for the whole of a repaired path, over all of 
    between the ends of a clear segment.
 9. A segment is called clear, or returned, only if this call's answers and my bounds show it clear.
 10. Check only ever asks about poses on my path.
-11. With a resolution set, the waypoints that I get are in whole steps, except where rule 3, 4 or 8
-    forbids it.
+11. With a resolution set, every waypoint that I get is in whole steps, with no exception, and my
+    own poses are never moved.
 12. Without a resolution, the option changes no call's answers, queries or speed.
 
 ## Other rules that a user would notice
@@ -107,7 +101,11 @@ Rules 1 to 7 hold for a plan, and for the whole of a repaired path, over all of 
 ### Waypoints in whole steps
 - A bad resolution is refused after the joints and the other options, and before any fault in a
   pose, a path or a fixed index. -0 counts as 0.
-- A limit that's within rounding of a whole step counts as that step, as 0.3 does with steps of 0.1.
+- My poses are looked at in order, and the first that's the wrong size, past a limit or between
+  steps is the one that's named. That comes before a bad fixed index.
+- A limit that misses a whole step only in its last digit counts as that step, as 0.3 does with
+  steps of 0.1. One that's further off, but within rounding, is given to a new waypoint only if its
+  joint has no better step.
 - A search drops a waypoint that repeats the one before it, unless the check of the joined segment
   fails. Shortening may, rarely, leave a repeat too. Waypoints in a straight line may all stay.
 - Shortcut attempts that round to the same waypoints are checked only once, but each counts.

@@ -76,7 +76,7 @@ int main() {
 | `max_queries` | 1,000,000 | The most queries in all |
 | `max_queries_per_segment` | 2,000 | A segment that needs more counts as blocked |
 | `shortcut_attempts` | 300 | How many random shortcuts to try, up to `max_queries`. 0 turns shortening off |
-| `resolution` | 0 | The size of your controller's steps, from 1e-9 to 1e12. New waypoints are in whole steps. 0 turns that off |
+| `resolution` | 0 | The size of your controller's steps, from 1e-9 to 1e12. Every waypoint is in whole steps. 0 turns that off |
 
 Units are yours. `armpath::plan` copies its request first, but if you call the C function yourself,
 your simulator mustn't change what you passed it. Calls share nothing, so several threads can plan
@@ -86,16 +86,18 @@ your simulator's time. Every answer is kept until the plan ends, so that takes 1
 
 ## Get waypoints in your controller's steps
 
-With `options.resolution = 0.001`, every angle of every waypoint that `plan` or `repair` adds is a
+With `options.resolution = 0.001`, every angle of every waypoint that `plan` or `repair` returns is a
 whole multiple of 0.001, counting from 0. The segments that are shown clear are those between these
 very waypoints. To count an angle's steps, use `std::llround(angle / resolution)`, since the
 quotient may fall just short. `check` refuses a bad resolution, and otherwise ignores it.
 
-- **Give your own poses in whole steps too.** The start, the goal and the waypoints that `repair`
-  keeps come back exactly as you gave them, even if they're between steps. Rounding them afterward
-  leaves the path that was checked. So to convert an old path, round it first, and then repair it.
-- **The limits come first.** A joint with no whole step within its limits, such as one that's locked
-  between two, keeps to its limits and isn't in steps.
+- **Give your own poses in whole steps too.** They're never moved, so a start, a goal or a waypoint
+  that's between steps is refused before any query, with `armpath_Problem_between_steps`. The message
+  names the pose and the joint. To convert an old path, round it first, and then repair it.
+- **An angle within rounding of a step is whole,** and comes back exactly as you gave it. *Within
+  rounding* means within 1e-14 of the joint's largest angle, which is the larger of its two limits
+  in size. For limits of 0 and 10, that's 1e-13. A pose counts as on a segment by the same allowance.
+- **Every joint needs a whole step within its limits.** One that's locked between two is refused.
 - **It takes more queries,** about a quarter more in the demo's theatre. Coarse steps give longer
   paths, and may leave no way through a narrow gap.
 
@@ -178,8 +180,7 @@ rounding. For any request and any answers, when `plan` returns a path:
 - The tightest spot is an answer for a pose on the segment that it names, and no answer for a pose
   on the path is lower, whichever check asked for it.
 - The count of queries that's reported is at most `max_queries`.
-- With a resolution, each new waypoint is in whole steps, give or take rounding, for every joint
-  that has a step within its limits. Your own poses aren't moved, so they may be between steps.
+- With a resolution, every waypoint is within rounding of whole steps, your own included.
 
 When `repair` returns a path, all of that holds for the whole of it, over all of the call's answers,
 except that it's only tested that `length_before_shortening` is right. Also:

@@ -9,7 +9,7 @@ must only panic explicitly
 import random
 import ./planner/arm { Arm, is_within }
 import ./planner/detours { are_exact, are_in_order, keeps, mend }
-import ./planner/grid { is_in_whole_steps }
+import ./planner/grid { is_in_whole_steps, joint_between_steps, refuse_if_bad }
 import ./planner/path { Path, is_chain, is_measured_by_waypoints, leads, length_of, length_through }
 import ./planner/problem
 import ./planner/rounding { are_ordinary }
@@ -23,6 +23,7 @@ pub type Joint = arm.Joint
 pub type Effort = problem.Effort
 pub type Problem = problem.Problem
 pub type PoseProblem = problem.PoseProblem
+pub type PoseName = problem.PoseName
 pub type Contradiction = problem.Contradiction
 pub type Gap = problem.Gap
 pub type Answer = stored.Answer
@@ -43,8 +44,8 @@ pub data Options {
   // How many random shortcuts to try, up to max_queries. With 0, the path is returned as the trees
   // found it.
   shortcut_attempts: Int = 300,
-  // The size of the controller's steps, or 0 for none. Each angle of a new waypoint is a whole
-  // multiple of it, if its joint's limits have one. The caller's own poses are never moved.
+  // The size of the controller's steps, or 0 for none. Each angle of every waypoint is a whole
+  // multiple of it. Planning and repair refuse a pose of the caller's that's between steps.
   resolution: F64 = 0.0,
 }
 
@@ -167,6 +168,10 @@ export fn plan(
   stepless = Arm.new(joints, options.margin, options.accuracy)
   var budget = budget_for(options)
   robot = stepless.with_resolution(options.resolution)
+
+  // A goal that's in whole steps is only refused once the start has been found clear.
+  refuse_if_bad(robot, start, :start)
+  if joint_between_steps(robot, goal) is not none { refuse_if_bad(robot, goal, :goal) }
 
   from = read_end(robot, start, edit budget, simulator) catch e { fail Problem.bad_start(e) }
   to = read_end(robot, goal, edit budget, simulator) catch e { fail Problem.bad_goal(e) }

@@ -132,6 +132,9 @@ fn Joint.is_usable(self) -> Bool {
   -largest <= @low <= @high <= largest and 0.0 <= @rate <= largest
 }
 
+// Two of the joint's angles are within rounding of each other if they differ by no more than this.
+pub fn Joint.width(self) -> F64 { line_width * max(@low.abs(), @high.abs()) }
+
 // A tie isn't clear, since a simulator may answer 0 for a collision, and the margin may be 0.
 pub fn Arm.is_clear(self, clearance: F64) -> Bool { clearance > @needed }
 
@@ -175,7 +178,7 @@ pub fn Arm.passes_through(self, from: [F64], to: [F64], pose: [F64]) -> Bool {
   // Each joint narrows down the fractions of the move at which the arm could be at the pose.
   var earliest = 0.0, latest = 1.0
   for index, joint in @joints {
-    width = line_width * max(joint.low.abs(), joint.high.abs())
+    width = joint.width()
     (turn, offset) = (to[index] - from[index], pose[index] - from[index])
     if turn == 0.0 {
       if offset.abs() > width { return false }

@@ -1,6 +1,7 @@
 // The poses that the controller can store, which have each angle at a whole number of its steps.
 
 import ./arm { Arm, Joint, is_within }
+import ./problem { PoseName, Problem }
 
 // Each angle is within rounding of a whole number of steps.
 pub spec fn is_in_whole_steps(joints: [Joint], resolution: F64, pose: [F64]) -> Bool {
@@ -10,7 +11,8 @@ pub spec fn is_in_whole_steps(joints: [Joint], resolution: F64, pose: [F64]) -> 
     and every index, joint in joints { is_multiple(joint, resolution, pose[index]) }
 }
 
-// The same, but for any joint that has no step within its limits.
+// The same, but for any joint that has no step within its limits. No joint is like that once one of
+// the caller's poses has been accepted.
 pub spec fn is_on_grid(arm: Arm, pose: [F64]) -> Bool {
   opaque
 
@@ -32,12 +34,79 @@ spec fn is_within_rounding(joint: Joint, angle: F64, multiple: F64) -> Bool {
 }
 
 spec fn has_step(joint: Joint, resolution: F64) -> Bool {
-  any count: F64 {
-    is_whole(count) and joint.low <= count * resolution <= joint.high
-  }
+  any count: F64 { is_whole(count) and is_in_reach(joint, count * resolution) }
+}
+
+spec fn is_in_reach(joint: Joint, multiple: F64) -> Bool {
+  joint.low <= joint.high
+    and is_within_rounding(joint, multiple.clamp(joint.low, joint.high), multiple)
 }
 
 spec fn is_whole(count: F64) -> Bool { count.floor() == count and count.ceil() == count }
+
+pub spec fn is_acceptable(arm: Arm, pose: [F64]) -> Bool {
+  is_within(arm.joints, pose) and joint_between_steps(arm, pose) is none
+}
+
+// Refuses a pose of the caller's that's the wrong size, past a limit or between steps.
+pub fn refuse_if_bad(arm: Arm, pose: [F64], name: PoseName) {
+  claim succeeds == is_acceptable(arm, pose)
+
+  if arm.problem_with(pose) is some(reason) {
+    match name {
+      :start => fail Problem.bad_start(reason)
+      :goal => fail Problem.bad_goal(reason)
+      :waypoint(index) => fail Problem.bad_waypoint(index, reason)
+    }
+  }
+
+  if joint_between_steps(arm, pose) is some(index) { fail Problem.between_steps(name, index) }
+}
+
+// Returns the first joint whose angle is between steps. The pose may be the wrong size.
+pub fn joint_between_steps(arm: Arm, pose: [F64]) -> Int? {
+  claim if result is none and arm.resolution != 0.0 and is_within(arm.joints, pose) {
+    is_in_whole_steps(arm.joints, arm.resolution, pose)
+  }
+
+  if arm.resolution == 0.0 { return none }
+
+  for index, angle in pose.first_items(arm.joints.size) {
+    nearest = (angle / arm.resolution).round() * arm.resolution
+    if (angle - nearest).abs() > arm.joints[index].width() { return index }
+  }
+
+  none
+}
+
+// One pose that's in whole steps shows that every joint has a step.
+pub proof fn grid_is_in_whole_steps(arm: Arm, accepted: [F64], pose: [F64]) {
+  require arm.resolution != 0.0, is_on_grid(arm, pose)
+  require is_within(arm.joints, accepted), is_in_whole_steps(arm.joints, arm.resolution, accepted)
+  claim is_in_whole_steps(arm.joints, arm.resolution, pose)
+
+  prove every index, joint in arm.joints { has_step(joint, arm.resolution) } by {
+    prove every count: F64 {
+      if is_within_rounding(joint, accepted[index], count * arm.resolution) {
+        is_in_reach(joint, count * arm.resolution)
+      }
+    } by {
+      is_in_reach_if_near(joint, accepted[index], count * arm.resolution)
+    }
+  }
+}
+
+proof fn is_in_reach_if_near(joint: Joint, angle: F64, multiple: F64) {
+  require -1e12 <= joint.low <= angle <= joint.high <= 1e12
+  require is_within_rounding(joint, angle, multiple)
+  claim is_in_reach(joint, multiple)
+
+  if multiple < joint.low {
+    prove 0.0 <= joint.low - multiple <= angle - multiple
+  } else if multiple > joint.high {
+    prove angle - multiple <= joint.high - multiple <= 0.0
+  }
+}
 
 // Returns the nearest pose that's on the grid. With no resolution, every pose is.
 pub fn snap(arm: Arm, take pose: List<F64>) -> List<F64> {
@@ -49,60 +118,77 @@ pub fn snap(arm: Arm, take pose: List<F64>) -> List<F64> {
   List.filled_by(pose.size, index => snap_angle(arm.joints[index], arm.resolution, pose[index]))
 }
 
-// If the joint has no whole step within its limits, the limits win and the angle stays as it is.
+// If the joint has no step within its limits, the angle stays as it is.
 fn snap_angle(joint: Joint, resolution: F64, angle: F64) -> F64 {
   proved require -1e12 <= joint.low <= angle <= joint.high <= 1e12, 1e-9 <= resolution <= 1e12
   claim joint.low <= result <= joint.high
   claim is_multiple(joint, resolution, result) or not has_step(joint, resolution)
 
   steps = angle / resolution
+  (below, above) = (steps.floor(), steps.ceil())
 
-  // If any step is within the limits, so is the nearest on that side.
+  // If any step is in reach, so is the nearest on that side.
   prove every count: F64 {
-    if is_whole(count) and joint.low <= count * resolution <= joint.high {
-      is_in_reach(joint, steps.floor() * resolution)
-        or is_in_reach(joint, steps.ceil() * resolution)
+    if is_whole(count) and is_in_reach(joint, count * resolution) {
+      is_in_reach(joint, below * resolution) or is_in_reach(joint, above * resolution)
     }
   } by {
     a_neighbor_is_in_reach(joint, resolution, angle, count)
   }
 
-  angle_at(joint, resolution, (steps + 0.5).floor())
-    else angle_at(joint, resolution, steps.floor())
-    else angle_at(joint, resolution, steps.ceil())
+  angle_at(joint, resolution, (steps + 0.5).floor(), :last_digit)
+    else angle_at(joint, resolution, below, :last_digit)
+    else angle_at(joint, resolution, above, :last_digit)
+    else angle_at(joint, resolution, below, :rounding)
+    else angle_at(joint, resolution, above, :rounding)
     else angle
 }
 
+// How far a limit may be from a step that's past it, and still stand for that step. Three steps of
+// 0.1 are past a limit of 0.3 only in the last digit. All of the allowance for rounding is for a
+// joint that has no better step.
+type Leeway = last_digit | rounding
+
 // Returns the angle of this many steps, if the joint can reach it. The count is a float because it
 // may be as much as 1e21.
-fn angle_at(joint: Joint, resolution: F64, count: F64) -> F64? {
+fn angle_at(joint: Joint, resolution: F64, count: F64, leeway: Leeway) -> F64? {
   proved require -1e12 <= joint.low <= joint.high <= 1e12, is_whole(count)
   claim if result is some(found) {
     joint.low <= found <= joint.high and is_multiple(joint, resolution, found)
   } else {
-    not is_in_reach(joint, count * resolution)
+    leeway is :last_digit or not is_in_reach(joint, count * resolution)
   }
 
   multiple = count * resolution
-
-  // Only rounding puts three steps of 0.1 past a limit of 0.3, so that limit stands for them.
   angle = multiple.clamp(joint.low, joint.high)
+  allowed = match leeway {
+    :last_digit => 1e-15 * angle.abs()
+    :rounding => joint.width()
+  }
+
+  prove if (angle - multiple).abs() <= allowed + 1e-30 {
+    is_within_rounding(joint, angle + 0.0, multiple)
+  } by {
+    prove joint.low <= angle <= joint.high
+    last_digit_is_within_rounding(joint, angle)
+    prove allowed + 1e-30 <= joint.width() + 1e-30
+    prove (angle + 0.0 - multiple).abs() == (angle - multiple).abs()
+  }
 
   // Adding 0 turns -0 into 0, which prints better.
-  if stands_for(angle, multiple) { angle + 0.0 } else { none }
+  if (angle - multiple).abs() <= allowed + 1e-30 { angle + 0.0 } else { none }
 }
 
-fn stands_for(angle: F64, multiple: F64) -> Bool {
-  (angle - multiple).abs() <= 1e-15 * angle.abs() + 1e-30
-}
+proof fn last_digit_is_within_rounding(joint: Joint, angle: F64) {
+  require -1e12 <= joint.low <= angle <= joint.high <= 1e12
+  claim 1e-15 * angle.abs() <= joint.width()
 
-spec fn is_in_reach(joint: Joint, multiple: F64) -> Bool {
-  joint.low <= joint.high and stands_for(multiple.clamp(joint.low, joint.high), multiple)
+  prove 1e-15 * angle.abs() <= 1e-14 * angle.abs() <= joint.width()
 }
 
 proof fn a_neighbor_is_in_reach(joint: Joint, resolution: F64, angle: F64, count: F64) {
   require -1e12 <= joint.low <= angle <= joint.high <= 1e12, 1e-9 <= resolution <= 1e12
-  require is_whole(count), joint.low <= count * resolution <= joint.high
+  require is_whole(count), is_in_reach(joint, count * resolution)
   claim is_in_reach(joint, (angle / resolution).floor() * resolution)
     or is_in_reach(joint, (angle / resolution).ceil() * resolution)
 
@@ -111,19 +197,30 @@ proof fn a_neighbor_is_in_reach(joint: Joint, resolution: F64, angle: F64, count
   if count <= steps {
     prove count.floor() <= steps.floor() <= joint.high / resolution
     prove count * resolution <= steps.floor() * resolution <= joint.high / resolution * resolution
-    limit_stands_for(joint.high, resolution, steps.floor() * resolution)
+    limit_stands_for(joint, joint.high, resolution, steps.floor() * resolution)
+    if steps.floor() * resolution < joint.low {
+      prove 0.0 <= joint.low - steps.floor() * resolution <= joint.low - count * resolution
+    }
   } else {
     prove joint.low / resolution <= steps.ceil() <= count.ceil()
     prove joint.low / resolution * resolution <= steps.ceil() * resolution <= count * resolution
-    limit_stands_for(joint.low, resolution, steps.ceil() * resolution)
+    limit_stands_for(joint, joint.low, resolution, steps.ceil() * resolution)
+    if steps.ceil() * resolution > joint.high {
+      prove joint.high - count * resolution <= joint.high - steps.ceil() * resolution <= 0.0
+    }
   }
 }
 
-proof fn limit_stands_for(limit: F64, resolution: F64, multiple: F64) {
-  require limit.abs() <= 1e12, 1e-9 <= resolution <= 1e12
+proof fn limit_stands_for(joint: Joint, limit: F64, resolution: F64, multiple: F64) {
+  require -1e12 <= joint.low <= limit <= joint.high <= 1e12, 1e-9 <= resolution <= 1e12
 
   spec rounded = limit / resolution * resolution
   claim if limit <= multiple <= rounded or rounded <= multiple <= limit {
-    stands_for(limit, multiple)
+    is_within_rounding(joint, limit, multiple)
+  }
+
+  last_digit_is_within_rounding(joint, limit)
+  prove if limit <= multiple <= rounded or rounded <= multiple <= limit {
+    (limit - multiple).abs() <= 1e-15 * limit.abs() + 1e-30
   }
 }

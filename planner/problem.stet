@@ -39,6 +39,19 @@ PoseProblem is Shown {
   }
 }
 
+// One of the poses that the caller gave.
+pub type PoseName = start | goal | waypoint(Size)
+
+PoseName is Shown {
+  fn text(self) -> Text {
+    match self {
+      :start => "the start"
+      :goal => "the goal"
+      :waypoint(index) => "waypoint {index}"
+    }
+  }
+}
+
 pub type Problem =
   | no_joints
   // The limits of the joint at this index are out of order, or it has a number that isn't usable.
@@ -62,6 +75,8 @@ pub type Problem =
   // A repair's queries ran out. This is the first stretch that has no path.
   | no_detour(Gap)
   | bad_resolution
+  // This pose's angle for the joint at this index isn't a whole multiple of the resolution.
+  | between_steps(PoseName, Int)
 
 Problem is Shown {
   fn text(self) -> Text {
@@ -88,6 +103,7 @@ Problem is Shown {
         + "{gap.effort.queries} queries (max_queries), "
         + "of which {gap.effort.unanswered} got no answer"
       :bad_resolution => "the resolution has to be 0, or from 1e-9 to 1e12"
+      :between_steps(pose, joint) => "{pose} is between steps in joint {joint}"
     }
   }
 }

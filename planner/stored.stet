@@ -1,6 +1,7 @@
 // The caller's own path, and what this call's queries show about it.
 
 import ./arm { Arm, is_within }
+import ./grid { is_acceptable, refuse_if_bad }
 import ./path { Path, ask_once_more, is_unblocked, length_along, length_through }
 import ./problem { PoseProblem, Problem }
 import ./segment { Segment, check }
@@ -102,16 +103,13 @@ pub spec fn StoredPath.deserves(
 }
 
 pub fn StoredPath.new(arm: Arm, waypoints: [List<F64>]) -> StoredPath {
-  claim succeeds
-    == (waypoints.size >= 2 and every pose in waypoints { is_within(arm.joints, pose) })
+  claim succeeds == (waypoints.size >= 2 and every pose in waypoints { is_acceptable(arm, pose) })
   claim if succeeds {
     identical(result.waypoints, waypoints) and result.is_sound(arm)
   }
 
   if waypoints.size < 2 { fail Problem.too_few_waypoints }
-  for index, pose in waypoints {
-    if arm.problem_with(pose) is some(reason) { fail Problem.bad_waypoint(index, reason) }
-  }
+  for index, pose in waypoints { refuse_if_bad(arm, pose, :waypoint(index)) }
 
   StoredPath {
     waypoints,

@@ -422,7 +422,7 @@ test "the repair of a tangled path keeps every rule" (seed: u64) {
   var rng = random.new(seed)
   waypoints = tangled_path(each(1, 2, 3), edit rng)
   (fixed, share_spoiled) = ([rng.below(waypoints.size)], each(0.005, 0.05, 0.2))
-  resolution = each(0.0, 0.3, 1.0)
+  resolution = each(0.0, 0.2, 1.0)
   options = Options { ..noisy, seed, max_queries: 3000, shortcut_attempts: 5, resolution }
 
   // The check and the repair get the same answers, for as long as they ask the same.

@@ -10,11 +10,16 @@ const quarters = Options { ..with_margin, resolution: 0.25 }
 
 type Call = plan | check | repair
 
-fn call_with(call: Call, options: Options, simulator: fn([F64]) -> F64?) {
+fn call_with(
+  call: Call,
+  options: Options,
+  simulator: fn([F64]) -> F64?,
+  stored: [List<F64>] = signed,
+) {
   match call {
-    :plan => _ = plan(square, signed[0], signed[4], options, simulator)
-    :check => _ = check(square, signed, options, simulator)
-    :repair => _ = repair(square, signed, [], options, simulator)
+    :plan => _ = plan(square, stored[0], stored[stored.size - 1], options, simulator)
+    :check => _ = check(square, stored, options, simulator)
+    :repair => _ = repair(square, stored, [], options, simulator)
   }
 }
 
@@ -34,7 +39,8 @@ expect explain(:bad_resolution) == "the resolution has to be 0, or from 1e-9 to 
 
 test "a resolution may be 0, or at either end of its range" {
   options = Options { resolution: each(0.0, -0.0, 1e-9, 1e12) }
-  expect call_with(each(Call.all), options, _ => 1.0) succeeds
+  stored: List<List<F64>> = if options.resolution > 1.0 { [[0.0, 0.0], [0.0, 0.0]] } else { signed }
+  expect call_with(each(Call.all), options, _ => 1.0, stored) succeeds
 }
 
 fn plan_unasked(start: [F64], goal: [F64], resolution: F64 = 0.25) -> Plan {
@@ -59,6 +65,55 @@ test "so is a waypoint, by repair but not by check" {
   expect repair(square, stored, [], quarters, unasked) fails problem
     and explain(problem) == "waypoint 2 is between steps in joint 1"
   expect check(square, stored, quarters, _ => 1.0).verdicts == [:clear, :clear, :clear, :clear]
+}
+
+test "repair refuses a waypoint between steps that it would have dropped" {
+  stored = signed[..2] + [[5.0, 5.1]] + signed[3..]
+  expect repair(
+    square,
+    stored,
+    [],
+    quarters,
+    pose => pillar_at(5.0, 5.0).clearance(pose),
+  ) fails :between_steps(:waypoint(2), 1)
+}
+
+test "a pose that's also the wrong size or past a limit is refused for that, with no query" {
+  expect plan_unasked([10.1, 5.0], [9.0, 5.0]) fails :bad_start(:past_limit(0))
+  expect plan_unasked([1.0, 5.0], [9.1, 11.0]) fails :bad_goal(:past_limit(1))
+  expect plan_unasked([1.1], [9.0, 5.0]) fails :bad_start(:wrong_size)
+  expect plan_unasked([1.0, 5.0], [9.1, 5.0, 0.1]) fails :bad_goal(:wrong_size)
+  expect call_with(:repair, quarters, unasked, [signed[0], [5.1, 11.0]]) fails :bad_waypoint(
+    1,
+    :past_limit(1),
+  )
+}
+
+test "the first pose with any fault is named, after the options and before a fixed index" {
+  stored: List<List<F64>> = [[1.0, 1.1], [11.0, 5.0]]
+  call = each(Call.plan, Call.repair)
+  expect call_with(call, quarters, unasked, stored) fails :between_steps(_, 1)
+  expect call_with(call, quarters, unasked, stored.reversed()) fails :bad_start(:past_limit(0))
+    | :bad_waypoint(0, :past_limit(0))
+  expect call_with(call, Options { ..quarters, max_queries: 1 }, unasked, stored) fails :bad_budget
+  expect repair(square, [stored[0], signed[1]], [7], quarters, unasked) fails :between_steps(_, 1)
+}
+
+test "a start that's too close is still reported before a goal in steps that's past a limit" {
+  expect plan(square, [1.0, 5.0], [11.0, 5.0], quarters, _ => 0.0) fails :bad_start(:too_close(_))
+}
+
+test "an angle is whole just if it's within 1e-14 of its joint's largest angle of a step" (
+  seed: u64,
+) {
+  var rng = random.new(seed)
+  (largest, resolution) = each((10.0, 0.25), (3.0, 0.001), (1e-3, 1e-7), (1e9, 0.1))
+  joints = [Joint { low: -largest, high: largest / 2.0, rate: 0.0 }]
+  step = each(0.0, ((1.2 * rng.float() - 0.8) * largest / resolution).round() * resolution)
+  (options, error) = (Options { resolution }, each(-1e-14, 1e-14) * largest)
+  (near, far) = ([step + 0.9 * error], [step + 1.1 * error])
+  expect plan(joints, near, near, options, _ => 1.0).waypoints == [near, near]
+  expect plan(joints, near, far, options, unasked) fails :between_steps(:goal, 0)
 }
 
 test "check ignores a good resolution" {
@@ -96,9 +151,16 @@ test "the trees grow in whole steps, even ones that are longer than their own" (
 }
 
 test "a search ends if whole steps leave no way through" {
-  options = Options { ..quarters, max_queries: 5000, resolution: each(10.5, 1e12) }
-  expect around_pillar(options, [0.0, 0.0], [9.0, 9.0]) fails :not_found(effort)
-    and effort.queries == 5000
+  // The way round is beyond the last step, at 9.
+  options = Options { ..quarters, max_queries: 5000, resolution: each(4.5, 9.0) }
+  pillar = Disc { ..middle_pillar, radius: 4.2 }
+  expect plan(
+    square,
+    [0.0, 0.0],
+    [9.0, 9.0],
+    options,
+    pose => pillar.clearance(pose),
+  ) fails :not_found(effort) and effort.queries == 5000
 }
 
 test "a path round a pillar is shortened in whole steps" (seed: u64) {
@@ -134,34 +196,37 @@ test "the search doesn't repeat a waypoint, even but for rounding" (seed: u64) {
   for index in 1..waypoints.size { expect apart(waypoints[index - 1], waypoints[index]) > 0.2 }
 }
 
-test "a start and a goal that are between steps come back exactly" (seed: u64) {
-  (start, goal) = ([1.1, 5.03], [8.95, 4.9])
+test "a start and a goal that are within rounding of steps come back exactly" (seed: u64) {
+  (start, goal) = ([1.0 + 9e-14, 5.0 - 1e-15], [9.0 - 9e-14, 5.0])
   waypoints = around_pillar(Options { ..quarters, seed }, start, goal).waypoints
   expect waypoints[0] == start and waypoints[waypoints.size - 1] == goal
-  expect plan(square, start, goal, quarters, _ => 1.0).waypoints == [start, goal]
+
+  ends: List<List<F64>> = [[0.7, 0.30000000000000004], [9.0, 5.551115123125783e-17]]
+  options = Options { ..with_margin, resolution: 0.001 }
+  expect plan(square, ends[0], ends[1], options, _ => 1.0).waypoints == ends
 }
 
 test "so do the waypoints that repair keeps" (seed: u64) {
-  stored = signed.map(pose => pose.map(angle => angle + 0.07))
+  stored = signed.map(pose => pose.map(angle => angle + 7e-14))
   options = Options { ..quarters, seed }
   expect repair(square, stored, [], options, _ => 1.0).plan.waypoints == stored
 
   found = repair(square, stored, [], options, pose => pillar_at(3.0, 5.0).clearance(pose)).plan
   expect found.waypoints.size > stored.size
-  expect found.waypoints.filter(pose => not is_in_steps(pose, 0.25)) == stored
+  expect found.waypoints.filter(pose => pose.any(angle => angle % 0.25 != 0.0)) == stored
 }
 
-test "a joint with no step within its limits keeps to them, and the rest are in steps" (seed: u64) {
-  narrow = Joint { ..slide, low: 0.3, high: each(0.3, 0.4) }
-  (start, goal) = ([1.0, 5.0, narrow.low], [9.0, 5.0, narrow.high])
-  found = plan([slide, slide, narrow], start, goal, Options { ..quarters, seed }, pose => {
-    expect narrow.low <= pose[2] <= narrow.high
+test "a joint whose only step is within rounding of a limit stays at that limit" (seed: u64) {
+  (low, high, angle) =
+    each((5e-17, 0.2, 5e-17), (0.05, 0.25 - 2e-15, 0.25 - 2e-15), (0.25 + 2e-15, 0.4, 0.25 + 2e-15))
+  (start, goal) = ([1.0, 5.0, angle], [9.0, 5.0, angle])
+  joints = [slide, slide, Joint { ..slide, low, high }]
+  found = plan(joints, start, goal, Options { ..quarters, seed }, pose => {
+    expect low <= pose[2] <= high
     middle_pillar.clearance(pose)
   })
 
-  for pose in found.waypoints {
-    expect is_in_steps(pose[..2], 0.25) and narrow.low <= pose[2] <= narrow.high
-  }
+  expect found.waypoints.all(pose => is_in_steps(pose[..2], 0.25) and pose[2] == angle)
 }
 
 test "a gap between the last step and a limit isn't a way through" {
@@ -197,8 +262,10 @@ test "a path among scattered discs is safe and in whole steps" (seed: u64) {
     Disc { x: 3.0 + 4.0 * rng.float(), y: 3.0 + 4.0 * rng.float(), radius: rng.float() }
   })
 
-  (start, goal) = ([rng.float(), rng.float()], [10.0 - rng.float(), 10.0 - rng.float()])
-  options = Options { ..usual, seed, resolution: each(0.001, 0.3, 1.5), shortcut_attempts: 30 }
+  resolution = each(0.001, 0.3, 1.5)
+  start = List.filled_by(2, _ => (rng.float() / resolution).floor() * resolution)
+  goal = List.filled_by(2, _ => ((10.0 - rng.float()) / resolution).floor() * resolution)
+  options = Options { ..usual, seed, resolution, shortcut_attempts: 30 }
   found = plan(square, start, goal, options, pose => clearance_among(discs, pose))
   expect_safe(found, start, goal, discs)
   expect_new_in_steps(found, options.resolution)

@@ -623,20 +623,36 @@ void theatre_paths_in_whole_steps_keep_every_rule() {
     for (double resolution : {0.001, 0.1}) {
       const Plan plan = plan_and_check(seed, seed % 2 == 0 ? 0 : 0.02, resolution);
       for (const Pose &pose : plan.waypoints) CHECK(is_in_steps(pose, resolution));
+
+      // Repair doesn't refuse it.
+      Options options = with_margin(0.02);
+      options.resolution = resolution;
+      armpath::repair(theatre::joints(), plan.waypoints, options, theatre::clearance);
     }
   }
 }
 
 // The demo's path was planned with no resolution, so its waypoints are between steps.
-void a_repair_adds_whole_steps_and_moves_nothing_that_it_keeps() {
-  const std::vector<Pose> path = demo_path();
+void an_old_path_is_repaired_only_once_it_has_been_rounded() {
+  std::vector<Pose> path = demo_path();
   Options options = with_margin(0.02);
   options.resolution = 0.001;
-  const auto repaired = armpath::repair(theatre::joints(), path, options, with_the_column_moved);
-  CHECK(repaired.origins.size() > path.size());
-  for (size_t i = 0; i < repaired.origins.size(); i++) {
-    const Pose &pose = repaired.plan.waypoints[i];
-    CHECK(repaired.origins[i] ? pose == path[*repaired.origins[i]] : is_in_steps(pose, 0.001));
+  const auto refusal =
+      error_from([&] { armpath::repair(theatre::joints(), path, options, theatre::clearance); });
+  CHECK(refusal.kind == armpath_Problem_between_steps);
+  CHECK(std::string(refusal.what()) == "waypoint 1 is between steps in joint 0");
+
+  for (Pose &pose : path) {
+    for (double &angle : pose) angle = std::round(angle * 1000) / 1000;
+  }
+  for (const auto simulator : {theatre::clearance, with_the_column_moved}) {
+    const auto repaired = armpath::repair(theatre::joints(), path, options, simulator);
+    CHECK(simulator == theatre::clearance || repaired.origins.size() > path.size());
+    for (size_t i = 0; i < repaired.origins.size(); i++) {
+      const Pose &pose = repaired.plan.waypoints[i];
+      CHECK(is_in_steps(pose, 0.001));
+      CHECK(!repaired.origins[i] || pose == path[*repaired.origins[i]]);
+    }
   }
 }
 
@@ -681,7 +697,7 @@ int main() {
   the_demos_path_is_repaired_only_where_the_column_blocks_it();
   a_long_path_gets_hundreds_of_detours();
   theatre_paths_in_whole_steps_keep_every_rule();
-  a_repair_adds_whole_steps_and_moves_nothing_that_it_keeps();
+  an_old_path_is_repaired_only_once_it_has_been_rounded();
   a_bad_resolution_throws();
   std::puts("The C++ tests passed.");
 }
