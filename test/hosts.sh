@@ -27,6 +27,7 @@ done
 
 expect_refused bool -DSTORED_CALL=check
 expect_refused bool -DSTORED_CALL=repair
+expect_refused Status
 
 for answer in float int 'unsigned char' 'long double' 'const double &' 'std::optional<float>' \
   'std::optional<int>' Metres; do

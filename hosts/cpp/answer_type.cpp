@@ -10,6 +10,8 @@ struct Metres {
   explicit operator bool() const;
 };
 
+enum Status { Hit, Free };
+
 ANSWER simulator(const armpath::Pose &);
 
 #ifdef STORED_CALL
