@@ -25,9 +25,18 @@ for answer in bool 'const bool &' 'std::optional<bool>' 'const std::optional<con
   expect_refused "$answer"
 done
 
-expect_refused bool -DSTORED_CALL=check
-expect_refused bool -DSTORED_CALL=repair
-expect_refused Status
+for answer in bool Status Scoped 'std::optional<Status>'; do
+  expect_refused "$answer" -DSTORED_CALL=check
+  expect_refused "$answer" -DSTORED_CALL=repair
+done
+
+# No enumeration is a distance, however it's wrapped.
+for kind in Status Flag Scoped; do
+  for answer in "$kind" "const $kind &" "std::optional<$kind>" \
+    "const std::optional<const $kind> &"; do
+    expect_refused "$answer"
+  done
+done
 
 for answer in float int 'unsigned char' 'long double' 'const double &' 'std::optional<float>' \
   'std::optional<int>' Metres; do

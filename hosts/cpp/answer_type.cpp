@@ -11,6 +11,8 @@ struct Metres {
 };
 
 enum Status { Hit, Free };
+enum Flag : bool { Blocked, Open };
+enum class Scoped : unsigned char { Hit, Free };
 
 ANSWER simulator(const armpath::Pose &);
 
