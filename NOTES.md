@@ -65,7 +65,8 @@ Rules 1 to 7 hold for a plan, and for the whole of a repaired path, over all of 
 - If the straight line is shown clear, it's the path. There are always at least two waypoints, even
   if the start is the goal.
 - A simulator that returns a class that stands for a bool, such as an item of a `std::vector<bool>`,
-  doesn't compile. One that has already converted its bool to a number can't be told apart.
+  doesn't compile. One that has already converted its bool or its enumeration to a number can't be
+  told apart, and nor can a class of its own that converts to an enumeration.
 - A thread may be canceled or exit inside its simulator, with GCC's C++ library. The memory that its
   plan held is then lost.
 - If the queries run out during shortening, the shortest path so far is returned, unless a pose on

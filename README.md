@@ -56,8 +56,8 @@ int main() {
 - **No answer means blocked.** That covers `std::nullopt`, an exception, NaN and infinity.
   `plan.effort` counts the queries that got no answer. The latest query about a pose decides, and
   the planner asks again before it gives up a path that goes through one.
-- **A clearance is a distance.** A simulator that returns `bool` or `std::optional<bool>` doesn't
-  compile. Don't get round that by converting it, since 1 would vouch for poses up to 1 away.
+- **A clearance is a distance.** A simulator that returns `bool` or an enumeration, optional or not,
+  doesn't compile. Don't get round that by converting it, since 1 would vouch for poses up to 1 away.
 - **Don't overstate the clearance.** If your simulator only looks so far, answer that distance when
   nothing is within it. A larger number vouches for poses that it hasn't looked at, and can let the
   path through an obstacle.

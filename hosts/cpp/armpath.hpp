@@ -111,24 +111,24 @@ inline std::string explain(const armpath_Problem &problem) {
   return std::string(text.data, text.size);
 }
 
-// Whether an answer is true or false. Overloading decides, so that this also covers a class that
-// stands for a bool, such as an item of a std::vector<bool>.
+// Whether an answer is an enumeration, or true or false. Overloading decides the second, so that it
+// also covers a class that stands for a bool, such as an item of a std::vector<bool>.
 std::true_type prefers_bool(bool);
 std::false_type prefers_bool(double);
 
 template <class Answer, class = void>
-struct IsBool : std::false_type {};
+struct IsStatus : std::is_enum<Answer> {};
 
 template <class Answer>
-struct IsBool<Answer, std::enable_if_t<decltype(prefers_bool(std::declval<Answer>()))::value>>
+struct IsStatus<Answer, std::enable_if_t<decltype(prefers_bool(std::declval<Answer>()))::value>>
     : std::true_type {};
 
 template <class Answer>
-struct IsBool<std::optional<Answer>> : IsBool<Answer> {};
+struct IsStatus<std::optional<Answer>> : IsStatus<Answer> {};
 
 template <class Simulator>
 armpath_F64OrNone ask(void *context, armpath_F64Slice angles) {
-  static_assert(!IsBool<std::invoke_result_t<Simulator &, const Pose &>>::value,
+  static_assert(!IsStatus<std::invoke_result_t<Simulator &, const Pose &>>::value,
                 "a clearance is a distance, so the simulator can't return true or false");
 
   try {
