@@ -393,6 +393,53 @@ test "one dropped query in shortening doesn't cost the detour" {
   expect tried > 0
 }
 
+const with_noise = Options { ..with_margin, accuracy: 0.01 }
+
+test "a noisy move that goes out and comes back past a pillar is repaired" {
+  options = Options { ..with_noise, max_queries: 100_000, seed: u64(each(0..20)) }
+  waypoints: List<List<F64>> = List.filled_by(1601, at => {
+    [if at <= 800 { 1.0 + F64(at) * 0.01 } else { 9.0 - F64(at - 800) * 0.01 }, 5.0]
+  })
+
+  var asked = 0
+  repaired = repair(square, waypoints, [], options, pose => {
+    asked += 1
+    pillar_at(5.0, 6.05).clearance(pose) + 0.01 * F64(asked).sin()
+  })
+
+  expect_origins(repaired, waypoints)
+  found = repaired.plan.waypoints
+  for end in 1..found.size {
+    expect pillar_at(5.0, 6.05).least_clearance(found[end - 1], found[end]) >= 0.1
+  }
+}
+
+// Waypoint 1 is only clear by noise, and waypoint 3 is the same pose but for rounding.
+fn repair_out_and_back(fixed: [Int], edit log: List<Query>) -> Repair {
+  waypoints: List<List<F64>> = [
+    [1.0, 5.0],
+    [5.1, 5.0],
+    [9.0, 5.0],
+    [5.1000000000000005, 5.0],
+    [1.0, 5.0],
+  ]
+  repair_logged(waypoints, fixed, with_noise, edit log, (pose, number) => {
+    pillar_at(5.1, 6.105).clearance(pose) + if number == 2 { 0.009 } else { 0.0 }
+  })
+}
+
+test "a waypoint is dropped if a pose within rounding of it is too close" {
+  var log = List<Query>()
+  expect outline(repair_out_and_back([], edit log)) == "0 + 2 + 4" and log.size < 10_000
+}
+
+test "if it's fixed, it's named with that pose's answer" {
+  var log = List<Query>()
+  expect repair_out_and_back([2, 1], edit log) fails :fixed_waypoint_blocked(1, :too_close(least))
+    and least.is_near(0.105, 1e-12)
+  expect log.size < 100
+}
+
 fn is_blocked(pose: [F64], options: Options, log: [Query]) -> Bool {
   is_unanswered(pose, log) or log.any(query => query.pose == pose and is_too_close(query, options))
 }

@@ -556,6 +556,23 @@ void failed_repairs_throw() {
   CHECK(std::string(walled.what()).find("no path was found between waypoints 1 and 2") == 0);
 }
 
+// The second answer is the only one that finds waypoint 1 clear.
+void a_fixed_waypoint_is_blocked_by_a_pose_within_rounding() {
+  Options options = with_margin(0.1);
+  options.accuracy = 0.01;
+  const std::vector<Pose> path = {{1, 5}, {5.1, 5}, {9, 5}, {5.1000000000000005, 5}, {1, 5}};
+  int asked = 0;
+  const auto simulator = [&](const Pose &pose) {
+    return pillar_at(5.1, 6.105)(pose) + (++asked == 2 ? 0.009 : 0);
+  };
+
+  const auto error = error_from([&] { armpath::repair(square, path, options, simulator, {2, 1}); });
+  CHECK(error.kind == armpath_Problem_fixed_waypoint_blocked && asked < 100);
+  double clearance = 0;
+  std::sscanf(error.what(), "waypoint 1 is fixed, but has a clearance of %lf", &clearance);
+  CHECK(is_near(clearance, 0.105));
+}
+
 void the_stored_path_may_be_the_simulators_own() {
   auto path = std::make_unique<std::vector<Pose>>(signed_off);
   auto fixed = std::make_unique<std::vector<size_t>>(1, 2);
@@ -693,6 +710,7 @@ int main() {
   the_demos_path_is_clear_until_the_column_moves();
   a_repair_arrives_whole();
   failed_repairs_throw();
+  a_fixed_waypoint_is_blocked_by_a_pose_within_rounding();
   the_stored_path_may_be_the_simulators_own();
   the_demos_path_is_repaired_only_where_the_column_blocks_it();
   a_long_path_gets_hundreds_of_detours();
