@@ -63,12 +63,22 @@ pub spec fn StoredPath.is_clear(self, index: Int, arm: Arm, budget: Budget) -> B
     and is_unblocked(segment, arm, budget)
 }
 
-// The waypoint at this index is itself too close or unanswered.
+// The waypoint at this index, or a pose within rounding of it, is too close or unanswered.
 pub spec fn StoredPath.is_blocked(self, index: Int, arm: Arm, budget: Budget) -> Bool {
   0 <= index < @waypoints.size
-    and (budget.is_unanswered(@waypoints[index]) or any answer in budget.answers {
-      answer.angles == @waypoints[index] and not answer.clearance > arm.needed
-    })
+    and ((any _, silence in budget.unanswered_poses { @is_at(index, arm, silence.angles) })
+      or any answer in budget.answers {
+        not answer.clearance > arm.needed and @is_at(index, arm, answer.angles)
+      })
+}
+
+spec fn StoredPath.is_at(self, index: Int, arm: Arm, pose: [F64]) -> Bool {
+  opaque
+
+  0 <= index < @waypoints.size
+    and pose.size == arm.joints.size
+    and @waypoints[index].size == arm.joints.size
+    and arm.are_same(@waypoints[index], pose)
 }
 
 // The verdict is the first that applies to the segment at this index, and names a pose that shows

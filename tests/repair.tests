@@ -1,9 +1,10 @@
 import random
 import ../armpath { Effort, Gap, Joint, Options, Problem, Repair, explain, plan, repair }
 import ./helpers {
-  Disc, Query, ask_logged, check_logged, clearance_among, expect_answered, expect_none_too_close,
-  expect_safe, expect_tightest, is_covered, is_in_steps, is_too_close, is_unanswered, measure,
-  noisy, pillar_at, queries_on, signed, slide, square, tangled_path, unreliable_answer, with_margin,
+  Disc, Query, apart, ask_logged, check_logged, clearance_among, expect_answered,
+  expect_none_too_close, expect_safe, expect_tightest, is_covered, is_in_steps, is_too_close,
+  is_unanswered, measure, noisy, pillar_at, queries_on, signed, slide, square, tangled_path,
+  unreliable_answer, with_margin,
 }
 
 fn repair_among(discs: [Disc], options: Options = with_margin, fixed: [Int] = []) -> Repair {
@@ -440,8 +441,32 @@ test "if it's fixed, it's named with that pose's answer" {
   expect log.size < 100
 }
 
+test "a pose blocks a waypoint just if every angle is within rounding of it" (seed: u64) {
+  // With limits of 0 and 10, that's 1e-13.
+  var rng = random.new(seed), log = List<Query>()
+  (offset, answer) = (each(0.9e-13, 1.1e-13), each(some(0.2), none))
+  var twin = signed[2].map(angle => angle + 1.8e-13 * (rng.float() - 0.5))
+  twin[rng.below(2)] = 5.0 + each(-offset, offset)
+
+  waypoints = signed + [twin, signed[0]]
+  (fixed, options) = (each(0, 2), Options { ..noisy, seed, shortcut_attempts: 3 })
+  repaired = repair_logged(waypoints, [fixed], options, edit log, (pose, _) => {
+    if pose == twin { answer } else { 0.35 }
+  }) catch Problem.fixed_waypoint_blocked(index, reason) {
+    expect offset < 1e-13 and fixed == 2 and index == 2
+    expect reason == if answer is none { :unanswered } else { :too_close(0.2) }
+    return
+  }
+
+  expect repaired.origins.has(2) == (offset > 1e-13) and repaired.origins.has(fixed)
+}
+
 fn is_blocked(pose: [F64], options: Options, log: [Query]) -> Bool {
-  is_unanswered(pose, log) or log.any(query => query.pose == pose and is_too_close(query, options))
+  log.any(query => {
+    apart(query.pose, pose) < 1e-13
+      and (is_too_close(query, options)
+        or (query.answer is none and is_unanswered(query.pose, log)))
+  })
 }
 
 // Checks the rules for a repair against the log.
@@ -467,7 +492,9 @@ fn expect_repaired(repaired: Repair, waypoints: [List<F64>], options: Options, l
 
 test "the repair of a tangled path keeps every rule" (seed: u64) {
   var rng = random.new(seed)
+  jitter = each(0.0, 2e-15)
   waypoints = tangled_path(each(1, 2, 3), edit rng)
+    .map(pose => pose.map(angle => angle + jitter * rng.float()))
   (fixed, share_spoiled) = ([rng.below(waypoints.size)], each(0.005, 0.05, 0.2))
   resolution = each(0.0, 0.2, 1.0)
   options = Options { ..noisy, seed, max_queries: 3000, shortcut_attempts: 5, resolution }
