@@ -84,10 +84,8 @@ Rules 1 to 7 hold for a plan, and for the whole of a repaired path, over all of 
   If it was shown clear, an answer on it that's too close is compared with the rates, as for a plan.
 - A waypoint that the queries ran out before isn't unanswered. Its segments are undecided, and
   repair doesn't drop it.
-- Only a query about exactly a waypoint's pose can drop it. A blocked pose that's within rounding of
-  a kept waypoint leaves no path.
-- A fixed waypoint that's both too close and unanswered is reported as too close, with its least
-  answer. That's reported even if the queries have run out.
+- A fixed waypoint that's both too close and unanswered is reported as too close, with the least
+  answer within rounding of it. That's reported even if the queries have run out.
 - Fixed indexes may repeat, and be in any order.
 - If a later query on a kept segment or waypoint, or on a detour, gets no answer, repair asks about
   that pose once more before it counts as blocked. A detour that's blocked is searched for again.

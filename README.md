@@ -135,12 +135,13 @@ is clear, and for each segment the first of these verdicts that applies:
 A blocked path isn't an error, but a bad request or a contradiction is.
 
 **`repair`** checks in the same way, and returns a clear path with no further query. Otherwise it
-drops the waypoints that are themselves too close or unanswered, keeps the clear segments, and plans
-a detour for each other stretch. Once it has them all, it shortens each detour, with
-`shortcut_attempts` of its own. You get a `plan`, and in `origins` each waypoint's index in your
-path, or `std::nullopt` if it's new. It throws `armpath_Problem_fixed_waypoint_blocked` if a fixed
-waypoint would be dropped, and `armpath_Problem_no_detour` if the queries run out before the path is
-whole. The messages name the waypoints.
+drops the waypoints that are blocked, keeps the clear segments, and plans a detour for each other
+stretch. A waypoint is *blocked* if it, or a pose within rounding of it, is too close or unanswered.
+Once it has all the detours, it shortens each, with `shortcut_attempts` of its own. You get a `plan`,
+and in `origins` each waypoint's index in your path, or `std::nullopt` if it's new. It throws
+`armpath_Problem_fixed_waypoint_blocked` if a fixed waypoint would be dropped, and
+`armpath_Problem_no_detour` if the queries run out before the path is whole. The messages name the
+waypoints.
 
 Every blocked pose is compared with every segment, so long paths with a lot in the way are slow.
 These times leave out your simulator's:
@@ -186,8 +187,8 @@ When `repair` returns a path, all of that holds for the whole of it, over all of
 except that it's only tested that `length_before_shortening` is right. Also:
 
 - Shortening leaves no detour longer than it was.
-- The path has every fixed waypoint, and every other that isn't itself too close or unanswered. They
-  are exact and in order, and `origins` says where they are.
+- The path has every fixed waypoint, and every other that isn't blocked. They are exact and in
+  order, and `origins` says where they are.
 - No waypoint is added within a segment of yours that the check showed clear, unless a pose on it
   was too close or is unanswered.
 

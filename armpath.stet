@@ -302,7 +302,7 @@ export fn repair(
     }
   }
 
-  // So is every other that isn't itself blocked, and nothing is added within a clear segment.
+  // So is every other that isn't blocked, and nothing is added within a clear segment.
   claim if succeeds {
     any mend(_, original, _, _, _, _, _) returned _ {
       identical(original.waypoints, waypoints) and any describe(_, _, robot, budget) returned _ {

@@ -203,7 +203,7 @@ fn lay_out(
       not (is_fixed[index] and original.is_blocked(index, arm, budget))
     }
 
-    if original.block_at(to, too_close, budget) is some(reason) {
+    if original.block_at(to, arm, too_close, budget) is some(reason) {
       if is_fixed[to] { fail Problem.fixed_waypoint_blocked(to, reason) }
     } else if to > 0 {
       leg = usable_leg(arm, original, earlier, from, to, too_close, edit budget)
@@ -333,7 +333,7 @@ fn shorten_detours(
   edit budget: Budget,
   simulator: Simulator,
 ) {
-  proved require are_sound(stretches, arm, original.waypoints)
+  proved require original.is_sound(arm), are_sound(stretches, arm, original.waypoints)
   claim if succeeds { are_sound(stretches, arm, original.waypoints) }
 
   for index in 0..stretches.size {
@@ -359,7 +359,7 @@ fn is_disturbed(
   edit budget: Budget,
   simulator: Simulator,
 ) -> Bool {
-  proved require are_sound(stretches, arm, original.waypoints)
+  proved require original.is_sound(arm), are_sound(stretches, arm, original.waypoints)
   proved require 0 <= before.queries - before.unanswered <= budget.answers.size
 
   var is_blocked = false
@@ -386,11 +386,11 @@ fn is_disturbed(
 }
 
 fn Stretch.visits(self, arm: Arm, original: StoredPath, pose: [F64]) -> Bool {
-  proved require @is_sound(arm, original.waypoints)
+  proved require original.is_sound(arm), @is_sound(arm, original.waypoints)
 
-  if @leg is some(leg) { return leg.path.segment_through(arm, pose) is not none }
-
-  pose == original.waypoints[@from] or pose == original.waypoints[@to]
+  original.is_near(@from, arm, pose)
+    or original.is_near(@to, arm, pose)
+    or (@leg is some(leg) and leg.path.segment_through(arm, pose) is not none)
 }
 
 fn join(stretches: [Stretch]) -> Mended {

@@ -8,13 +8,23 @@ import ./path { Path, Place, leads, leads_on }
 import ./segment { Segment, check }
 import ./simulator { Budget, Reading, Simulator }
 
+// How many paths a search gives up before it asks whether its ends are crowded.
+const plain_tries = 10
+
 // A segment always runs the way that the arm will move: out from the start, or in to the goal.
 type Direction = outward | inward
 
 type Branch { parent: Size, segment: Segment }
 
 // Node 0 is the root, and node n is the tip of branch n - 1.
-type Tree { direction: Direction, root: Reading, branches: List<Branch>, index: PoseIndex }
+type Tree {
+  direction: Direction,
+  root: Reading,
+  branches: List<Branch>,
+  index: PoseIndex,
+  // Whether it only ever heads for the other tree from a branch, and not straight from the root.
+  steps_aside: Bool,
+}
   claim @index.joint_count == @root.angles.size
   claim @index.size() == @branches.size + 1
   claim every index, branch in @branches { branch.parent <= index }
@@ -53,11 +63,26 @@ pub fn find_path(
     if is_open(path, arm, edit budget, simulator) { return path }
   }
 
+  var tries = 0, steps_aside = false
   loop {
-    var path = try grow_trees(arm, start, goal, edit rng, edit budget, simulator)
+    var path = try grow_trees(arm, start, goal, steps_aside, edit rng, edit budget, simulator)
     if arm.resolution > 0.0 { drop_repeats(arm, edit path, edit budget, simulator) }
     if is_open(path, arm, edit budget, simulator) { return path }
+
+    tries += 1
+    if tries == plain_tries {
+      steps_aside = is_crowded(arm, start.angles, budget) or is_crowded(arm, goal.angles, budget)
+    }
   }
+}
+
+// A blocked pose that's only just beyond rounding of an end is on every move that reaches the end
+// from that side. In open space, the trees would take the same side every time.
+fn is_crowded(arm: Arm, end: [F64], budget: Budget) -> Bool {
+  require end.size == arm.joints.size
+
+  budget.avoided.any(answer => arm.are_barely_apart(end, answer.angles))
+    or budget.unanswered_poses.any((_, silence) => arm.are_barely_apart(end, silence.angles))
 }
 
 // On a grid, a node may be at the same pose as its parent. The two have answers of their own, so
@@ -94,11 +119,13 @@ fn is_open(path: Path, arm: Arm, edit budget: Budget, simulator: Simulator) -> B
     and path.ask_again(arm, edit budget, simulator)
 }
 
-// Returns none if the queries run out before the trees meet.
+// Returns none if the queries run out before the trees meet. With `steps_aside`, each end is left
+// or reached in a random direction.
 fn grow_trees(
   arm: Arm,
   start: Reading,
   goal: Reading,
+  steps_aside: Bool,
   edit rng: random.Rng,
   edit budget: Budget,
   simulator: Simulator,
@@ -106,7 +133,8 @@ fn grow_trees(
   proved require is_within(arm.joints, start.angles), is_within(arm.joints, goal.angles)
   claim if succeeds and result is some(path) { leads(path.segments, arm, start, goal) }
 
-  var from_start = Tree.new(:outward, start), to_goal = Tree.new(:inward, goal)
+  var from_start = Tree.new(:outward, start, steps_aside)
+  var to_goal = Tree.new(:inward, goal, steps_aside)
   while not budget.is_spent() {
     invariant from_start.is_sound(arm)
       and from_start.direction == :outward
@@ -144,10 +172,10 @@ fn join(from_start: Tree, start_node: Size, to_goal: Tree, goal_node: Size) -> P
   Path.of(from_start.route(start_node) + to_goal.route(goal_node))
 }
 
-fn Tree.new(direction: Direction, take root: Reading) -> Tree {
+fn Tree.new(direction: Direction, take root: Reading, steps_aside: Bool = false) -> Tree {
   require root.angles.size >= 1
 
-  Tree { direction, index: PoseIndex.new(root.angles), root, branches: [] }
+  Tree { direction, index: PoseIndex.new(root.angles), root, branches: [], steps_aside }
 }
 
 fn Tree.reading(self, node: Size) -> read Reading {
@@ -195,6 +223,11 @@ fn Tree.connect(
   }
 
   var node = @index.nearest(target.angles)
+  if node == 0 and @steps_aside {
+    if @branches.is_empty() { return none }
+    node = 1
+  }
+
   while step_toward(arm, @reading(node).angles, target.angles) is some(pose) {
     invariant @grew_from(old self, arm) and node <= @branches.size
 

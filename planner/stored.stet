@@ -275,27 +275,35 @@ fn StoredPath.is_on_segment(self, index: Size, arm: Arm, pose: [F64]) -> Bool {
   arm.passes_through(@waypoints[index], @waypoints[index + 1], pose)
 }
 
-// Returns why a waypoint is itself blocked, if it is.
+// Returns why a waypoint is blocked, if it is.
 pub fn StoredPath.block_at(
   self,
   index: Size,
+  arm: Arm,
   too_close: [Reading],
   budget: Budget,
 ) -> PoseProblem? {
   require index < @waypoints.size
-  claim every arm: Arm {
-    if are_too_close(too_close, arm, budget.answers) {
-      (result is not none) == @is_blocked(index, arm, budget)
-    }
-  }
+  proved require @is_sound(arm), are_too_close(too_close, arm, budget.answers)
+  claim (result is not none) == @is_blocked(index, arm, budget)
 
-  pose = @waypoints[index]
-  answers = too_close.filter(answer => answer.angles == pose)
+  answers = too_close.filter(answer => @is_near(index, arm, answer.angles))
   if answers.min_by(answer => answer.clearance) is some(least) {
     return PoseProblem.too_close(least.clearance)
   }
 
-  if budget.is_unanswered(pose) { PoseProblem.unanswered } else { none }
+  is_silent = budget.unanswered_poses.any((_, silence) => @is_near(index, arm, silence.angles))
+  if is_silent { PoseProblem.unanswered } else { none }
+}
+
+// Returns whether a pose is within rounding of a waypoint.
+pub fn StoredPath.is_near(self, index: Size, arm: Arm, pose: [F64]) -> Bool {
+  require index < @waypoints.size
+  proved require @is_sound(arm)
+  claim result == @is_at(index, arm, pose)
+
+  if pose.size != arm.joints.size { panic("a pose has an angle for each joint") }
+  arm.are_same(@waypoints[index], pose)
 }
 
 // Returns the whole path, if each segment's own check showed it clear.

@@ -461,11 +461,18 @@ test "a pose blocks a waypoint just if every angle is within rounding of it" (se
   expect repaired.origins.has(2) == (offset > 1e-13) and repaired.origins.has(fixed)
 }
 
+test "a waypoint is reached round a pose that's only just too far from it to block it" {
+  twin = [5.0 + each(-1.0, 1.0) * each(1.1e-13, 2e-13, 5e-13, 1e-12), 5.0]
+  (waypoints, answer) = (signed + [twin, signed[0]], each(some(0.2), none))
+  repaired = repair(square, waypoints, [2], noisy, pose => if pose == twin { answer } else { 0.35 })
+  expect repaired.origins.filter_map(origin => origin) == [0, 1, 2, 3, 4, 6]
+}
+
 fn is_blocked(pose: [F64], options: Options, log: [Query]) -> Bool {
   log.any(query => {
-    apart(query.pose, pose) < 1e-13
-      and (is_too_close(query, options)
-        or (query.answer is none and is_unanswered(query.pose, log)))
+    (is_too_close(query, options) or query.answer is none)
+      and apart(query.pose, pose) < 1e-13
+      and (query.answer is not none or is_unanswered(query.pose, log))
   })
 }
 
