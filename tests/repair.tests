@@ -468,6 +468,47 @@ test "a waypoint is reached round a pose that's only just too far from it to blo
   expect repaired.origins.filter_map(origin => origin) == [0, 1, 2, 3, 4, 6]
 }
 
+// Waypoint 2 is only clear by noise, and on a grid the search for a way to it asks about it again.
+fn repair_grazed(options: Options, fixed: [Int], edit log: List<Query>) -> Repair {
+  repair_logged(signed, fixed, options, edit log, (pose, number) => {
+    pillar_at(3.89, 5.0).clearance(pose) + if number == 3 { 0.005 } else { 0.0 }
+  })
+}
+
+const in_steps = Options { ..with_noise, resolution: 0.25, max_queries: 30_000 }
+
+test "a waypoint that the search for it finds too close is dropped" {
+  options = Options { ..in_steps, seed: u64(each(0..100)), resolution: each(0.25, 0.5) }
+  var log = List<Query>()
+  repaired = repair_grazed(options, [], edit log)
+  expect_repaired(repaired, signed, options, log)
+  expect log.size < 30_000
+  expect repaired.origins.has(2) == (log.count(query => query.pose == signed[2]) == 1)
+}
+
+test "or if it's fixed, it's named before the queries run out" {
+  options = Options { ..in_steps, seed: u64(each(0..100)), resolution: each(0.25, 0.5) }
+  var log = List<Query>()
+  repaired = repair_grazed(options, [2], edit log) catch Problem.fixed_waypoint_blocked(index, _) {
+    expect index == 2 and is_blocked(signed[2], options, log) and log.size < 30_000
+    return
+  }
+
+  expect repaired.origins.has(2) and log.size < 30_000
+}
+
+test "a waypoint that falls silent during the search for it is dropped" {
+  options = Options { ..with_margin, seed: u64(each(0..100)), resolution: 0.5, max_queries: 30_000 }
+  var log = List<Query>()
+  repaired = repair_logged(signed, [], options, edit log, (pose, number) => {
+    if pose == signed[2] and number > 3 { none } else { pillar_at(3.0, 5.0).clearance(pose) }
+  })
+
+  expect_repaired(repaired, signed, options, log)
+  expect log.size < 30_000
+  expect repaired.origins.has(2) == (log.count(query => query.pose == signed[2]) == 1)
+}
+
 fn is_blocked(pose: [F64], options: Options, log: [Query]) -> Bool {
   log.any(query => {
     (is_too_close(query, options) or query.answer is none)
