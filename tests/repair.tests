@@ -509,6 +509,41 @@ test "a waypoint that falls silent during the search for it is dropped" {
   expect repaired.origins.has(2) == (log.count(query => query.pose == signed[2]) == 1)
 }
 
+type Mishap = too_close | silent_for_good | dropped_once
+
+test "a search with no way through stops just if that blocks its end or a fixed waypoint" (
+  seed: u64,
+) {
+  // A fence surrounds waypoint 2, and the search for a way to it also asks about waypoints 1 and 3.
+  var rng = random.new(seed), log = List<Query>(), asked = 0
+  (spoiled, fixed) = each((2, 0), (2, 2), (1, 1), (3, 3))
+  (mishap, turn) = (each(Mishap.all), 2 + rng.below(2))
+  options = Options { ..noisy, seed, resolution: 1.0, max_queries: 8000, shortcut_attempts: 3 }
+  repaired = repair_logged(signed, [fixed], options, edit log, (pose, _) => {
+    if pose == signed[spoiled] {
+      asked += 1
+      if asked == turn and mishap is :too_close { return 0.2 }
+      if asked == turn or (asked > turn and mishap is :silent_for_good) { return none }
+    }
+
+    min(0.35, (apart(pose, signed[2]) - 1.5).abs())
+  }) catch problem {
+    if mishap is :dropped_once or asked < turn {
+      expect problem is :no_detour(Gap { from: 1, to: 2, .. })
+    } else {
+      expect problem is :fixed_waypoint_blocked(index, reason)
+        and index == fixed
+        and (reason is :unanswered) == (mishap is :silent_for_good)
+      mishap_at = log.find_where(query => query.pose == signed[spoiled] and query.answer != 0.35)
+      expect log.size - (mishap_at else 0) < if mishap is :too_close { 200 } else { 1200 }
+    }
+
+    return
+  }
+
+  expect fixed == 0 and mishap is not :dropped_once and outline(repaired) == "0 1 + 3 4"
+}
+
 fn is_blocked(pose: [F64], options: Options, log: [Query]) -> Bool {
   log.any(query => {
     (is_too_close(query, options) or query.answer is none)
@@ -559,7 +594,13 @@ test "the repair of a tangled path keeps every rule" (seed: u64) {
     must_stay = [0, fixed[0], waypoints.size - 1]
     first_blocked = must_stay.first_where(index => is_blocked(waypoints[index], options, log))
     match problem {
-      :fixed_waypoint_blocked(index, _) => expect first_blocked == index
+      :fixed_waypoint_blocked(index, _) => {
+        expect first_blocked == index
+
+        // No search goes on for long once a fixed waypoint is too close.
+        earlier = log.first_items(max(log.size - 200, 0)).filter(query => query.answer is not none)
+        expect earlier.size <= checked.size or not is_blocked(waypoints[index], options, earlier)
+      }
       :no_detour(_) => expect first_blocked is none and log.size == options.max_queries
       else => panic("{problem}")
     }
