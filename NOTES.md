@@ -1,7 +1,9 @@
 # Notes
 
 ## Open questions about the spec
-None.
+- **Should a plan stop too, when a later query blocks its start or its goal?** The ticket asks that
+  only of repair. On a grid, a plan whose end turns out to be too close, or falls silent for good,
+  still uses up its queries and says that no path was found.
 
 ## Rules that must always hold
 Rules 1 to 7 hold for a plan, and for the whole of a repaired path, over all of the call's answers.
@@ -22,6 +24,7 @@ Rules 1 to 7 hold for a plan, and for the whole of a repaired path, over all of 
 11. With a resolution set, every waypoint that I get is in whole steps, with no exception, and my
     own poses are never moved.
 12. Without a resolution, the option changes no call's answers, queries or speed.
+13. Repair drops just the blocked waypoints, and never keeps searching for a way to one.
 
 ## Other rules that a user would notice
 - Each joint has one rate for its whole range. Bounds that come with each answer aren't supported.
@@ -91,8 +94,11 @@ Rules 1 to 7 hold for a plan, and for the whole of a repaired path, over all of 
   that pose once more before it counts as blocked. A detour that's blocked is searched for again.
 - A later answer can lift a block too. A waypoint that was dropped as unanswered is then kept after
   all, and so is a segment that was shown clear.
-- A search isn't stopped partway. If its own start or goal falls silent for good while it runs,
-  which takes a resolution or an arm with one free joint, it uses up the queries.
+- A search or a shortening stops if it finds one of its own ends, or any fixed waypoint, too close.
+  That answer is still compared with the rates. Any other waypoint that it blocks is dropped once
+  it has ended.
+- It also stops for silence there, but asks about the pose again first. It does so at once after a
+  second silence, and otherwise within about 1,000 queries, or half of those that are left.
 - A detour is the straight line if that's shown clear, so it may have no new waypoints.
 - If shortening saves less than the rounding in the whole path's length, the length before
   shortening is given as the same.
@@ -111,4 +117,4 @@ Rules 1 to 7 hold for a plan, and for the whole of a repaired path, over all of 
 - A positive answer that's too close by no more than twice the accuracy rules out a path or a
   shortcut through its pose as soon as that's found, and not only after shortening.
 - With coarse steps, the same few poses are asked about many times, including the start and the
-  goal. If noise ever makes one of them too close, rule 7 blocks it, which may leave no path.
+  goal. If noise ever makes one of them too close, rule 7 blocks it, which may leave a plan no path.

@@ -141,7 +141,8 @@ Once it has all the detours, it shortens each, with `shortcut_attempts` of its o
 and in `origins` each waypoint's index in your path, or `std::nullopt` if it's new. It throws
 `armpath_Problem_fixed_waypoint_blocked` if a fixed waypoint would be dropped, and
 `armpath_Problem_no_detour` if the queries run out before the path is whole. The messages name the
-waypoints.
+waypoints. If a later query blocks a waypoint that was kept, even in the search for a way to it,
+`repair` drops it and goes on, or throws without delay if it's fixed.
 
 Every blocked pose is compared with every segment, so long paths with a lot in the way are slow.
 These times leave out your simulator's:

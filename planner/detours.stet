@@ -9,10 +9,11 @@ import ./grid { is_on_grid }
 import ./path { Path, ask_once_more, is_chain, is_unblocked, leads }
 import ./problem { Effort, Gap, Problem }
 import ./search { find_path }
-import ./segment { Segment }
+import ./segment { Segment, expect_within_bounds }
 import ./shorten { shorten }
 import ./simulator { Budget, Reading, Simulator, are_too_close }
 import ./stored { StoredPath }
+import ./watch { Watch }
 
 // The part of the path from one kept waypoint to the next. It has no leg until a way is known.
 data Stretch { from: Size, to: Size, leg: Leg? }
@@ -158,6 +159,13 @@ pub fn mend(
   // A search tries the straight line first, and noise may hide what the survey found on it.
   budget.avoid(budget.too_close(arm))
 
+  var fixed = List<List<F64>>()
+  for index, pose in original.waypoints {
+    if is_fixed[index] { fixed.push(pose) }
+  }
+
+  budget.keep_watch(Watch.new(arm, fixed))
+
   var stretches = List<Stretch>()
   loop {
     invariant original.is_sound(arm) and are_sound(stretches, arm, original.waypoints)
@@ -298,7 +306,7 @@ fn find_detours(
   }
 }
 
-// Returns none if the queries run out, or an end turns out to be blocked.
+// Returns none if the queries run out, or an end or a fixed waypoint turns out to be blocked.
 fn find_detour(
   arm: Arm,
   edit original: StoredPath,
@@ -320,7 +328,18 @@ fn find_detour(
   goal = try original.reading(to, edit budget, simulator)
   if not arm.is_clear(start.clearance) or not arm.is_clear(goal.clearance) { return none }
 
-  Leg { path: try find_path(arm, start, goal, edit rng, edit budget, simulator) }
+  budget.watch_ends(start.angles, goal.angles)
+  if find_path(arm, start, goal, edit rng, edit budget, simulator) is some(path) {
+    return Leg { path }
+  }
+
+  // There may be no leg to compare it with, and a contradiction mustn't just drop the waypoint.
+  if budget.watch is some(watch) and watch.blocker is some(answer) {
+    if original.is_near(from, arm, answer.angles) { expect_within_bounds(arm, start, answer) }
+    if original.is_near(to, arm, answer.angles) { expect_within_bounds(arm, answer, goal) }
+  }
+
+  none
 }
 
 // Shortens each detour that hasn't been, and stops if that blocks any part of the path.
@@ -343,6 +362,7 @@ fn shorten_detours(
     if not leg.awaits_shortening() { continue }
 
     before = budget.effort
+    budget.watch_ends(leg.path.start().angles, leg.path.end().angles)
     leg.before_shortening = leg.path
     shorten(arm, edit leg.path, attempts, edit rng, edit budget, simulator)
     if is_disturbed(arm, original, stretches, before, edit budget, simulator) { return }

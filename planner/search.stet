@@ -7,6 +7,7 @@ import ./nearest { PoseIndex }
 import ./path { Path, Place, leads, leads_on }
 import ./segment { Segment, check }
 import ./simulator { Budget, Reading, Simulator }
+import ./watch { has_lost_waypoint }
 
 // How many paths a search gives up before it asks whether its ends are crowded.
 const plain_tries = 10
@@ -46,7 +47,7 @@ spec fn Tree.grew_from(self, earlier: Tree, arm: Arm) -> Bool {
 }
 
 // Returns a path that misses the poses that are unanswered or being avoided, or none if the queries
-// run out first.
+// run out first, or block a waypoint that's being watched.
 pub fn find_path(
   arm: Arm,
   start: Reading,
@@ -119,8 +120,8 @@ fn is_open(path: Path, arm: Arm, edit budget: Budget, simulator: Simulator) -> B
     and path.ask_again(arm, edit budget, simulator)
 }
 
-// Returns none if the queries run out before the trees meet. With `steps_aside`, each end is left
-// or reached in a random direction.
+// Returns none if the search has to stop before the trees meet. With `steps_aside`, each end is
+// left or reached in a random direction.
 fn grow_trees(
   arm: Arm,
   start: Reading,
@@ -135,7 +136,7 @@ fn grow_trees(
 
   var from_start = Tree.new(:outward, start, steps_aside)
   var to_goal = Tree.new(:inward, goal, steps_aside)
-  while not budget.is_spent() {
+  while not has_lost_waypoint(arm, edit budget, simulator) and not budget.is_spent() {
     invariant from_start.is_sound(arm)
       and from_start.direction == :outward
       and identical(from_start.root, start)

@@ -324,7 +324,7 @@ fn ticks_for(amount: F64, total: F64) -> Tick {
 }
 
 // Any collision counts as a clearance of 0, since many simulators just answer -1 for one.
-fn expect_within_bounds(arm: Arm, first: Reading, second: Reading) {
+pub fn expect_within_bounds(arm: Arm, first: Reading, second: Reading) {
   proved require first.angles.size == arm.joints.size, second.angles.size == arm.joints.size
   claim fails == contradict(arm, first, second)
 

@@ -12,6 +12,7 @@ import ./grid { is_on_grid, snap }
 import ./path { Path, Place, leads, length_along }
 import ./segment { Segment, check }
 import ./simulator { Budget, PoseKey, Reading, Simulator, key_of }
+import ./watch { has_lost_waypoint }
 
 // A random shortcut may add waypoints, so it has to save this share of the path's length.
 const worthwhile_saving = 1e-3
@@ -32,7 +33,7 @@ spec fn is_no_worse(path: Path, earlier: Path, arm: Arm) -> Bool {
     and (identical(path, earlier) or path.length() < earlier.length())
 }
 
-// Stops early, with the best path so far, if the queries run out.
+// Stops early, with the best path so far, if the queries run out or block a watched waypoint.
 pub fn shorten(
   arm: Arm,
   edit path: Path,
@@ -52,6 +53,7 @@ pub fn shorten(
   for _ in 0..min(attempts, budget.max_queries) {
     invariant is_no_worse(path, old path, arm)
 
+    if has_lost_waypoint(arm, edit budget, simulator) { return }
     if budget.is_spent() or path.segments.size == 1 { break }
 
     // Only a shortcut across a corner can save anything.
@@ -80,6 +82,8 @@ fn drop_waypoints(arm: Arm, edit path: Path, edit budget: Budget, simulator: Sim
   var index: Size = 0
   while index + 1 < path.segments.size {
     invariant is_no_worse(path, old path, arm)
+
+    if has_lost_waypoint(arm, edit budget, simulator) { return }
 
     from = Place { segment: index, probe: 0 }
     to = path.end_of(index + 1)

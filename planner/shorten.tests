@@ -1,6 +1,7 @@
 import ./arm { Joint }
 import ./problem { Problem }
 import ./segment { Segment }
+import ./watch { Watch }
 
 // Returns the waypoints that are left after `change` has edited the path through these ones. The
 // joints slide a point around a pillar at (5, 5).
@@ -62,4 +63,19 @@ test "a shortcut through a pose whose latest query got no answer is skipped" {
   })
 
   expect waypoints == if is_answered_later { [bent[0], bent[2]] } else { bent }
+}
+
+test "shortening stops for a fixed waypoint that's blocked, but not for one dropped query" {
+  (fixed, silences) = ([9.0, 9.0], each(1, 2))
+  bent: List<List<F64>> = [[1.0, 1.0], [5.0, 2.0], [9.0, 1.0]]
+  var rng = random.new(0)
+  waypoints = waypoints_after(bent, (arm, edit path, edit budget) => {
+    budget.keep_watch(Watch.new(arm, [fixed]))
+    for _ in 0..silences { _ = budget.ask(fixed, _ => none) }
+    shorten(arm, edit path, 50, edit rng, edit budget, pose => {
+      if pose == fixed { none } else { pillar(pose) }
+    })
+  })
+
+  expect waypoints == if silences == 1 { [bent[0], bent[2]] } else { bent }
 }

@@ -3,6 +3,7 @@
 
 import ./arm { Arm }
 import ./problem { Effort }
+import ./watch { Watch }
 
 // Returns the clearance at a pose, or none if it can't tell.
 pub type Simulator = fn([F64]) -> F64?
@@ -33,6 +34,8 @@ pub unique type Budget {
   pub readonly avoided: List<Reading> = [],
   // How many of the answers avoid_near_misses has looked at.
   sifted: Size = 0,
+  // In a repair, this is told of every query.
+  pub readonly watch: Watch? = none,
 }
   claim @answers.size == @effort.queries - @effort.unanswered
   claim every key, silence in @unanswered_poses { key == key_of(silence.angles) }
@@ -105,6 +108,17 @@ pub fn Budget.avoids(self, arm: Arm, from: [F64], to: [F64]) -> Bool {
   })
 }
 
+pub fn Budget.keep_watch(edit self, take watch: Watch) { @watch = watch }
+
+pub fn Budget.watch_ends(edit self, from: [F64], to: [F64]) {
+  if edit @watch is some(watch) { watch.turn_to(from, to) }
+}
+
+pub fn Budget.take_due_pose(edit self) -> List<F64>? {
+  edit watch = @watch else return none
+  watch.take_due(@effort.queries)
+}
+
 // Returns none if the budget is spent or the simulator has no answer. NaN and infinity aren't
 // answers, since a simulator is likelier to give them by mistake than on purpose.
 pub fn Budget.ask(edit self, take angles: List<F64>, simulator: Simulator) -> Reading? {
@@ -152,8 +166,13 @@ pub fn Budget.ask(edit self, take angles: List<F64>, simulator: Simulator) -> Re
   if not @unanswered_poses.is_empty() { @unanswered_poses.swap_remove(key_of(angles)) }
   if query(angles, simulator) is some(clearance) and clearance.is_finite() {
     reading = Reading { angles, clearance }
+    if edit @watch is some(watch) { watch.note_answer(reading) }
     @answers.push(reading)
     return reading
+  }
+
+  if edit @watch is some(watch) {
+    watch.note_silence(angles, @effort.queries, @max_queries - @effort.queries)
   }
 
   @effort.unanswered += 1

@@ -300,7 +300,7 @@ pub fn StoredPath.block_at(
 pub fn StoredPath.is_near(self, index: Size, arm: Arm, pose: [F64]) -> Bool {
   require index < @waypoints.size
   proved require @is_sound(arm)
-  claim result == @is_at(index, arm, pose)
+  claim result == @is_at(index, arm, pose) and pose.size == arm.joints.size
 
   if pose.size != arm.joints.size { panic("a pose has an angle for each joint") }
   arm.are_same(@waypoints[index], pose)

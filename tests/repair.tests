@@ -544,6 +544,18 @@ test "a search with no way through stops just if that blocks its end or a fixed 
   expect fixed == 0 and mishap is not :dropped_once and outline(repaired) == "0 1 + 3 4"
 }
 
+test "an answer that stops a search is still compared with the waypoint's first" {
+  // Waypoint 2 has no clear segment on either side.
+  var log = List<Query>()
+  options = Options { ..with_margin, resolution: 1.0, max_queries: 20_000 }
+  expect repair_logged(signed, [], options, edit log, (pose, number) => {
+    if pose == signed[2] and number > 3 { return -1.0 }
+    min(0.25, (apart(pose, signed[2]) - 1.5).abs())
+  }) fails :bounds_broken(found)
+    and found.first_angles == signed[2]
+    and found.second_angles == signed[2]
+}
+
 fn is_blocked(pose: [F64], options: Options, log: [Query]) -> Bool {
   log.any(query => {
     (is_too_close(query, options) or query.answer is none)

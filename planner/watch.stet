@@ -1,0 +1,74 @@
+// Notices when a query blocks a waypoint that a repair can't go on without, which is a fixed one or
+// an end of the stretch that's being worked on.
+
+import ./arm { Arm }
+import ./path { ask_once_more }
+import ./simulator { Budget, Reading, Simulator }
+
+// A search asks again about a dropped pose once it has a path through it. If that takes this many
+// queries, or half of those that are left, it may have no path, so the watch asks instead.
+const patience = 1000
+
+// A watched pose that got no answer. It's asked about again once this many queries have been made.
+data Doubt { angles: List<F64>, due: Int }
+
+pub type Watch {
+  arm: Arm,
+  fixed: List<List<F64>>,
+  ends: List<List<F64>> = [],
+  doubts: List<Doubt> = [],
+  // The first answer that was too close at a watched waypoint.
+  pub readonly blocker: Reading? = none,
+}
+
+pub fn Watch.new(take arm: Arm, take fixed: List<List<F64>>) -> Watch { Watch { arm, fixed } }
+
+// Starts afresh, for the stretch between these two waypoints.
+pub fn Watch.turn_to(edit self, from: [F64], to: [F64]) {
+  @ends = [from, to]
+  @doubts.clear()
+  @blocker = none
+}
+
+fn Watch.covers(self, pose: [F64]) -> Bool {
+  @ends.any(end => is_at(@arm, end, pose)) or @fixed.any(waypoint => is_at(@arm, waypoint, pose))
+}
+
+fn is_at(arm: Arm, waypoint: [F64], pose: [F64]) -> Bool {
+  if waypoint.size != arm.joints.size or pose.size != arm.joints.size {
+    panic("a pose has an angle for each joint")
+  }
+
+  arm.are_same(waypoint, pose)
+}
+
+pub fn Watch.note_answer(edit self, answer: Reading) {
+  @doubts.retain(doubt => doubt.angles != answer.angles)
+  if @blocker is none and not @arm.is_clear(answer.clearance) and @covers(answer.angles) {
+    @blocker = answer
+  }
+}
+
+// `made` queries have been made, counting this one, and `left` are left.
+pub fn Watch.note_silence(edit self, pose: [F64], made: Size, left: Size) {
+  if @doubts.find_where(doubt => doubt.angles == pose) is some(index) {
+    @doubts[index].due = made
+  } else if @covers(pose) {
+    @doubts.push(Doubt { angles: pose, due: made + min(patience, left / 2) })
+  }
+}
+
+// Returns a pose that it's time to ask about again, and forgets it.
+pub fn Watch.take_due(edit self, made: Size) -> List<F64>? {
+  @doubts.remove(try @doubts.find_where(doubt => doubt.due <= made)).angles
+}
+
+// Returns whether a search or a shortening has to stop, which a plan's never does. One dropped
+// query isn't enough for that.
+pub fn has_lost_waypoint(arm: Arm, edit budget: Budget, simulator: Simulator) -> Bool {
+  while budget.take_due_pose() is some(pose) {
+    if not ask_once_more(arm, pose, edit budget, simulator) { return true }
+  }
+
+  budget.watch is some(watch) and watch.blocker is not none
+}
