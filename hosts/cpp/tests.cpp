@@ -13,6 +13,7 @@
 #include <thread>
 
 #include "armpath.hpp"
+#include "check.hpp"
 #include "theatre.hpp"
 
 using armpath::Joint;
@@ -20,30 +21,12 @@ using armpath::Options;
 using armpath::Plan;
 using armpath::Pose;
 
-#define CHECK(condition)                                                         \
-  do {                                                                           \
-    if (!(condition)) {                                                          \
-      std::fprintf(stderr, "%s:%d: failed: %s\n", __FILE__, __LINE__, #condition); \
-      std::exit(1);                                                              \
-    }                                                                            \
-  } while (false)
-
 namespace {
 
 // Two sliding joints move a point in a square, which has a pillar in the middle.
 const std::vector<Joint> square = {{0, 10, 1}, {0, 10, 1}};
 
 double pillar(const Pose &pose) { return std::hypot(pose[0] - 5, pose[1] - 5) - 2; }
-
-template <class Call>
-armpath::Error error_from(Call call) {
-  try {
-    call();
-  } catch (const armpath::Error &error) {
-    return error;
-  }
-  CHECK(!"an error is thrown");
-}
 
 void a_plan_arrives_whole() {
   int asked = 0;
