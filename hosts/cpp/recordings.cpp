@@ -84,6 +84,62 @@ void a_blocked_pause_is_checked() {
   }
 }
 
+// The rest vary what's recorded, what's in the way and the options. Each has many waypoints and
+// many blocked poses, so it's too slow if anything compares each of the one with each of the other.
+
+Options with_budget(int64_t max_queries, double resolution = 0) {
+  Options options = usual();
+  options.max_queries = max_queries;
+  options.resolution = resolution;
+  return options;
+}
+
+double silent_wall(const Pose &pose) { return wall(pose) > 0.2 ? wall(pose) : NAN; }
+
+void a_wall_stops_any_recording() {
+  for (const Path &path : {sweep(80001), paused()}) {
+    for (const auto simulator : {wall, silent_wall}) {
+      CHECK(failure_of(path, with_budget(200000, 0.0001), simulator).find("no path") == 0);
+    }
+  }
+}
+
+void a_long_search_gets_through_a_slit() {
+  const auto slit = [](const Pose &pose) {
+    return std::max(wall(pose), 0.11 - std::abs(pose[1] - 8));
+  };
+  CHECK(armpath::repair(square, sweep(400001), usual(), slit).plan.length > 10);
+}
+
+void a_sweep_is_blocked_for_much_of_its_way() {
+  for (const auto simulator : {wall, silent_wall}) {
+    const auto report = armpath::check(square, sweep(300001), usual(), simulator);
+    CHECK(report.verdicts[0].kind == armpath_Verdict_clear);
+    CHECK(report.verdicts[150000].kind != armpath_Verdict_clear);
+  }
+}
+
+// The answers drift down, or noise takes some of them over the margin, or the encoders flicker.
+void a_pause_need_not_repeat_exactly() {
+  Options options = usual();
+  options.accuracy = 0.01;
+  int asked = 0;
+  const auto expect_dropped = [&](const Path &path, auto simulator) {
+    const auto report = armpath::check(square, path, options, simulator);
+    CHECK(report.verdicts[30000].kind == armpath_Verdict_too_close);
+    CHECK(armpath::repair(square, path, options, simulator).origins.size() < 50);
+  };
+
+  expect_dropped(paused(), [&](const Pose &pose) { return pillar(pose) - 1e-8 * ++asked; });
+  expect_dropped(paused(), [&](const Pose &pose) {
+    return pillar({pose[0], pose[1] - 1.11}) + 0.01 * std::sin(++asked);
+  });
+
+  Path flickering = paused();
+  for (int i = 2; i < 60002; i++) flickering[i] = {5 + 0.001 * (i % 3), 5 + 0.001 * (i % 5)};
+  expect_dropped(flickering, pillar);
+}
+
 }  // namespace
 
 int main() {
@@ -100,4 +156,8 @@ int main() {
   RUN(a_sweep_meets_a_wall);
   RUN(a_blocked_pause_is_repaired);
   RUN(a_blocked_pause_is_checked);
+  RUN(a_wall_stops_any_recording);
+  RUN(a_long_search_gets_through_a_slit);
+  RUN(a_sweep_is_blocked_for_much_of_its_way);
+  RUN(a_pause_need_not_repeat_exactly);
 }
