@@ -5,13 +5,14 @@
 
 import random
 import ./arm { Arm }
+import ./blocks { Blocks }
 import ./grid { is_on_grid }
 import ./path { Path, ask_once_more, is_chain, is_unblocked, leads }
 import ./problem { Effort, Gap, Problem }
 import ./search { find_path }
 import ./segment { Segment, expect_within_bounds }
 import ./shorten { shorten }
-import ./simulator { Budget, Reading, Simulator, are_too_close }
+import ./simulator { Budget, Reading, Simulator }
 import ./stored { StoredPath }
 import ./watch { Watch }
 
@@ -200,7 +201,7 @@ fn lay_out(
       }
   }
 
-  too_close = budget.too_close(arm)
+  blocks = Blocks.of(arm, budget)
   var stretches = List<Stretch>(), from: Size = 0
   for to in 0..original.waypoints.size {
     invariant from < max(to, 1)
@@ -211,10 +212,10 @@ fn lay_out(
       not (is_fixed[index] and original.is_blocked(index, arm, budget))
     }
 
-    if original.block_at(to, arm, too_close, budget) is some(reason) {
+    if original.block_at(to, arm, blocks) is some(reason) {
       if is_fixed[to] { fail Problem.fixed_waypoint_blocked(to, reason) }
     } else if to > 0 {
-      leg = usable_leg(arm, original, earlier, from, to, too_close, edit budget)
+      leg = usable_leg(arm, original, earlier, from, to, blocks, edit budget)
       stretches.push(Stretch { from, to, leg })
       from = to
     }
@@ -230,11 +231,11 @@ fn usable_leg(
   earlier: [Stretch],
   from: Size,
   to: Size,
-  too_close: [Reading],
+  blocks: Blocks,
   edit budget: Budget,
 ) -> Leg? {
   proved require original.is_sound(arm), are_sound(earlier, arm, original.waypoints)
-  proved require from < to < original.waypoints.size, are_too_close(too_close, arm, budget.answers)
+  proved require from < to < original.waypoints.size
   claim if succeeds and result is some(leg) {
     leg.joins(original.waypoints[from], original.waypoints[to], arm)
       and every segment in leg.path.segments { is_unblocked(segment, arm, budget) }
@@ -246,27 +247,35 @@ fn usable_leg(
 
   if to == from + 1 and original.segments[from] is some(segment) {
     path = Path.of([segment])
-    if is_usable(path, arm, too_close, edit budget) { return Leg { path } }
+    if is_usable(path, arm, blocks, edit budget) { return Leg { path } }
   }
 
   stretch = try earlier.get(earlier.partition_point(stretch => stretch.from < from))
   if stretch.from != from or stretch.to != to { return none }
 
   leg = try stretch.leg
-  if is_usable(leg.path, arm, too_close, edit budget) { leg } else { none }
+  if is_usable(leg.path, arm, blocks, edit budget) { leg } else { none }
 }
 
 // Later searches keep off whatever is too close on the path, or they could find it again forever.
-fn is_usable(path: Path, arm: Arm, too_close: [Reading], edit budget: Budget) -> Bool {
+fn is_usable(path: Path, arm: Arm, blocks: Blocks, edit budget: Budget) -> Bool {
   proved require every segment in path.segments { segment.is_shown_clear(arm) }
-  proved require are_too_close(too_close, arm, budget.answers)
   claim if succeeds {
     result == every segment in path.segments { is_unblocked(segment, arm, budget) }
   }
 
-  blockers = path.blockers_among(arm, too_close)
-  budget.avoid(blockers)
-  blockers.is_empty() and not path.has_unanswered(arm, budget)
+  var is_silent = false
+  for segment in path.segments {
+    (from, to) = (segment.start().angles, segment.end().angles)
+    if not blocks.too_close_on(arm, from, to).is_empty() {
+      budget.avoid(path.blockers_among(arm, budget.answers))
+      return false
+    }
+
+    if blocks.silence_on(arm, from, to) is not none { is_silent = true }
+  }
+
+  not is_silent
 }
 
 // Finds a detour for each stretch that has no leg. It stops at the first that gets none, or whose

@@ -64,6 +64,17 @@ pub fn Budget.too_close(self, arm: Arm) -> List<Reading> {
   @answers.filter(answer => not arm.is_clear(answer.clearance))
 }
 
+// Returns the least answer for each pose, and the earliest on a tie. They stay in order.
+pub fn least_for_each_pose(answers: [Reading]) -> List<Reading> {
+  var least_at = Map<PoseKey, Size>()
+  for at, answer in answers {
+    edit least = least_at.get_or_insert(answer.angles.map(angle => angle.bits()), at)
+    if answer.clearance < answers[least].clearance { least = at }
+  }
+
+  least_at.values().sorted().map(at => answers[at])
+}
+
 // Returns the answers that were given after this much effort.
 pub fn Budget.answers_since(self, earlier: Effort) -> [Reading] {
   require 0 <= earlier.queries - earlier.unanswered <= @answers.size

@@ -1,11 +1,12 @@
 // The caller's own path, and what this call's queries show about it.
 
 import ./arm { Arm, is_within }
+import ./blocks { Blocks }
 import ./grid { is_acceptable, refuse_if_bad }
 import ./path { Path, ask_once_more, is_unblocked, length_along, length_through }
 import ./problem { PoseProblem, Problem }
 import ./segment { Segment, check }
-import ./simulator { Budget, Reading, Simulator, are_too_close }
+import ./simulator { Budget, Reading, Simulator }
 
 // A pose, and what the simulator answered there.
 pub data Answer { angles: List<F64>, clearance: F64 }
@@ -220,80 +221,53 @@ pub fn StoredPath.verdicts(self, arm: Arm, budget: Budget) -> List<Verdict> {
       and every index, verdict in result { @deserves(index, verdict, arm, budget) }
   }
 
-  too_close = budget.too_close(arm)
+  blocks = Blocks.of(arm, budget)
   var verdicts = List<Verdict>()
-  for index in 0..@segments.size { verdicts.push(@verdict(index, arm, too_close, budget)) }
+  for index in 0..@segments.size { verdicts.push(@verdict(index, arm, blocks, budget)) }
   verdicts
 }
 
-fn StoredPath.verdict(
-  self,
-  index: Size,
-  arm: Arm,
-  too_close: [Reading],
-  budget: Budget,
-) -> Verdict {
+fn StoredPath.verdict(self, index: Size, arm: Arm, blocks: Blocks, budget: Budget) -> Verdict {
   require index < @segments.size
-  proved require @is_sound(arm), are_too_close(too_close, arm, budget.answers)
+  proved require @is_sound(arm)
   claim if succeeds { @deserves(index, result, arm, budget) }
 
-  var least: Answer? = none
-  for done, answer in too_close {
-    invariant if least is some(found) {
-      @visits(index, arm, found.angles) and any reading in too_close {
-        identical(reading.angles, found.angles) and identical(reading.clearance, found.clearance)
-      }
-    }
-
-    invariant every reading in too_close[..done] {
-      if @visits(index, arm, reading.angles) {
-        least is some(found) and not reading.clearance < found.clearance
-      }
-    }
-
-    if not @is_on_segment(index, arm, answer.angles) { continue }
-
-    if @segments[index] is some(segment) { segment.compare_with(arm, answer) }
-    if least is some(earlier) and not answer.clearance < earlier.clearance { continue }
-    least = Answer { angles: answer.angles, clearance: answer.clearance }
+  (from, to) = (@waypoints[index], @waypoints[index + 1])
+  too_close = blocks.too_close_on(arm, from, to)
+  if too_close.min_by(answer => answer.clearance) is some(least) {
+    if @segments[index] is some(segment) { compare(segment, arm, too_close, budget) }
+    return :too_close(Answer { angles: least.angles, clearance: least.clearance })
   }
 
-  if least is some(answer) { return :too_close(answer) }
-  for _, silence in budget.unanswered_poses {
-    if @is_on_segment(index, arm, silence.angles) { return :unanswered(silence.angles) }
-  }
-
+  if blocks.silence_on(arm, from, to) is some(pose) { return :unanswered(pose) }
   if @segments[index] is none { :undecided } else { :clear }
 }
 
-fn StoredPath.is_on_segment(self, index: Size, arm: Arm, pose: [F64]) -> Bool {
-  require index < @segments.size
-  proved require @is_sound(arm)
-  claim result == @visits(index, arm, pose) and pose.size == arm.joints.size
+// Fails with the earliest answer that's too close on a segment and contradicts it. If any for a
+// pose does then so does the least, so the rest needn't be looked at until then.
+fn compare(segment: Segment, arm: Arm, least_answers: [Reading], budget: Budget) {
+  proved require segment.is_shown_clear(arm)
+  proved require every answer in least_answers { answer.angles.size == arm.joints.size }
 
-  if pose.size != arm.joints.size { panic("a pose has an angle for each joint") }
-  arm.passes_through(@waypoints[index], @waypoints[index + 1], pose)
+  for answer in least_answers {
+    segment.compare_with(arm, answer) catch contradiction {
+      _ = Path.of([segment]).blockers_among(arm, budget.answers)
+      fail contradiction
+    }
+  }
 }
 
 // Returns why a waypoint is blocked, if it is.
-pub fn StoredPath.block_at(
-  self,
-  index: Size,
-  arm: Arm,
-  too_close: [Reading],
-  budget: Budget,
-) -> PoseProblem? {
+pub fn StoredPath.block_at(self, index: Size, arm: Arm, blocks: Blocks) -> PoseProblem? {
   require index < @waypoints.size
-  proved require @is_sound(arm), are_too_close(too_close, arm, budget.answers)
-  claim (result is not none) == @is_blocked(index, arm, budget)
+  proved require @is_sound(arm)
 
-  answers = too_close.filter(answer => @is_near(index, arm, answer.angles))
-  if answers.min_by(answer => answer.clearance) is some(least) {
+  pose = @waypoints[index]
+  if blocks.too_close_on(arm, pose, pose).min_by(answer => answer.clearance) is some(least) {
     return PoseProblem.too_close(least.clearance)
   }
 
-  is_silent = budget.unanswered_poses.any((_, silence) => @is_near(index, arm, silence.angles))
-  if is_silent { PoseProblem.unanswered } else { none }
+  if blocks.silence_on(arm, pose, pose) is none { none } else { PoseProblem.unanswered }
 }
 
 // Returns whether a pose is within rounding of a waypoint.

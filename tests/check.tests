@@ -153,6 +153,14 @@ test "a query from one segment's check can block another that was shown clear" {
   expect check_out_and_back(with_margin, 0.0) fails :bounds_broken(_)
 }
 
+test "a contradiction names the earliest answer for a pose, even if a later one is less" {
+  // The first segment's check steps over 4.5, which is then given twice as a waypoint.
+  var log = List<Query>()
+  expect check_logged([[1.0], [8.3], [4.5], [4.5]], noisy, edit log, (_, number) => {
+    if number == 3 { 0.01 } else if number == 4 { 0.0 } else { 0.45 }
+  }) fails :bounds_broken(found) and found.first_clearance + found.second_clearance == 0.46
+}
+
 test "a straight line is checked with the same queries as it's planned with" {
   var planned = List<Query>(), checked = List<Query>()
   found = plan(square, [1.0, 2.0], [9.0, 3.0], with_margin, pose => {
