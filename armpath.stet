@@ -10,6 +10,7 @@ import random
 import ./planner/arm { Arm, is_within }
 import ./planner/detours { are_exact, are_in_order, keeps, mend }
 import ./planner/grid { is_in_whole_steps, joint_between_steps, refuse_if_bad }
+import ./planner/lookup { PoseLookup }
 import ./planner/path { Path, is_chain, is_measured_by_waypoints, leads, length_of, length_through }
 import ./planner/problem
 import ./planner/rounding { are_ordinary }
@@ -448,7 +449,7 @@ fn find_and_shorten(
     // This waits until now, because shortening may take the path off a pose that was too close.
     blockers = found.blockers_among(robot, budget.answers)
     if blockers.is_empty() { return (found, length) }
-    budget.avoid(blockers)
+    budget.avoid(robot, blockers)
   }
 }
 
@@ -530,8 +531,13 @@ fn tightest_spot(path: Path, robot: Arm, answers: [Reading]) -> Spot {
 
   place = path.tightest()
   var tightest = Spot.of_answer(path.reading_at(place), place.segment)
-  for answer in answers {
-    if answer.clearance < tightest.clearance
+  lower = answers.filter(answer => answer.clearance < tightest.clearance)
+  var is_on_path = List.filled(lower.size, false)
+  lookup = PoseLookup.of(robot, lower.map(answer => answer.angles))
+  path.mark_visited(robot, lookup, edit is_on_path)
+  for index, answer in lower {
+    if is_on_path[index]
+        and answer.clearance < tightest.clearance
         and path.segment_through(robot, answer.angles) is some(segment) {
       tightest = Spot.of_answer(answer, segment)
     }

@@ -7,6 +7,7 @@ import random
 import ./arm { Arm }
 import ./blocks { Blocks }
 import ./grid { is_on_grid }
+import ./lookup { PoseLookup }
 import ./path { Path, ask_once_more, is_chain, is_unblocked, leads }
 import ./problem { Effort, Gap, Problem }
 import ./search { find_path }
@@ -158,7 +159,7 @@ pub fn mend(
   }
 
   // A search tries the straight line first, and noise may hide what the survey found on it.
-  budget.avoid(budget.too_close(arm))
+  budget.avoid(arm, budget.too_close(arm))
 
   var fixed = List<List<F64>>()
   for index, pose in original.waypoints {
@@ -268,7 +269,7 @@ fn is_usable(path: Path, arm: Arm, blocks: Blocks, edit budget: Budget) -> Bool 
   for segment in path.segments {
     (from, to) = (segment.start().angles, segment.end().angles)
     if not blocks.too_close_on(arm, from, to).is_empty() {
-      budget.avoid(path.blockers_among(arm, budget.answers))
+      budget.avoid(arm, path.blockers_among(arm, budget.answers))
       return false
     }
 
@@ -392,34 +393,60 @@ fn is_disturbed(
   proved require 0 <= before.queries - before.unanswered <= budget.answers.size
 
   var is_blocked = false
-  for pose in budget.unanswered_since(before) {
-    if stretches.any(stretch => stretch.visits(arm, original, pose))
-        and not ask_once_more(arm, pose, edit budget, simulator) {
+  silent = budget.unanswered_since(before)
+  for index, is_kept in mark_kept(arm, original, stretches, silent) {
+    if is_kept and not ask_once_more(arm, silent[index], edit budget, simulator) {
       is_blocked = true
     }
   }
 
-  for answer in budget.answers_since(before) {
-    if arm.is_clear(answer.clearance) { continue }
+  too_close = budget.answers_since(before).filter(answer => not arm.is_clear(answer.clearance))
+  for index, is_kept in mark_kept(
+    arm,
+    original,
+    stretches,
+    too_close.map(answer => answer.angles),
+  ) {
+    if not is_kept { continue }
 
+    // The next round won't look at the legs of a waypoint that it drops.
     for stretch in stretches {
-      if not stretch.visits(arm, original, answer.angles) { continue }
-
-      // The next round won't look at the legs of a waypoint that it drops.
-      if stretch.leg is some(leg) { leg.path.compare_with(arm, answer) }
-      is_blocked = true
+      if stretch.leg is some(leg)
+          and leg.path.segment_through(arm, too_close[index].angles) is not none {
+        leg.path.compare_with(arm, too_close[index])
+      }
     }
+
+    is_blocked = true
   }
 
   is_blocked
 }
 
-fn Stretch.visits(self, arm: Arm, original: StoredPath, pose: [F64]) -> Bool {
-  proved require original.is_sound(arm), @is_sound(arm, original.waypoints)
+// Returns, for each pose, whether it's at a kept waypoint or on a leg.
+fn mark_kept(
+  arm: Arm,
+  original: StoredPath,
+  stretches: [Stretch],
+  take poses: List<List<F64>>,
+) -> List<Bool> {
+  proved require original.is_sound(arm), are_sound(stretches, arm, original.waypoints)
+  claim result.size == poses.size
 
-  original.is_near(@from, arm, pose)
-    or original.is_near(@to, arm, pose)
-    or (@leg is some(leg) and leg.path.segment_through(arm, pose) is not none)
+  if poses.is_empty() { return [] }
+
+  lookup = PoseLookup.of(arm, poses)
+  var is_kept = List.filled(lookup.poses.size, false)
+  for stretch in stretches {
+    for end in [stretch.from, stretch.to] {
+      pose = original.waypoints[end]
+      for number in lookup.all_on(arm, pose, pose) { is_kept[number] = true }
+    }
+
+    if stretch.leg is some(leg) { leg.path.mark_visited(arm, lookup, edit is_kept) }
+  }
+
+  is_kept
 }
 
 fn join(stretches: [Stretch]) -> Mended {

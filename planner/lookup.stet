@@ -6,12 +6,14 @@
 import ./arm { Arm, Joint, is_within }
 
 // The poses are numbered from 0 in the order that they were given.
-pub type PoseLookup { pub readonly poses: List<List<F64>> = [], entries: List<Entry> = [] }
+pub type PoseLookup { pub readonly poses: List<List<F64>>, entries: List<Entry> }
 
 data Entry { sum: F64, number: Size }
 
+pub fn PoseLookup.empty() -> PoseLookup { PoseLookup { poses: [], entries: [] } }
+
 pub fn PoseLookup.of(arm: Arm, take poses: List<List<F64>>) -> PoseLookup {
-  var lookup = PoseLookup {}
+  var lookup = PoseLookup.empty()
   lookup.append(arm, poses)
   lookup
 }

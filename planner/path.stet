@@ -2,6 +2,7 @@
 
 import ./arm { Arm, distance, euclidean, is_within }
 import ./grid { is_on_grid }
+import ./lookup { PoseLookup }
 import ./segment { Segment }
 import ./simulator { Budget, Reading, Simulator }
 
@@ -132,6 +133,27 @@ pub fn Path.segment_through(self, arm: Arm, pose: [F64]) -> Size? {
   @segments.find_where(segment => {
     arm.passes_through(segment.start().angles, segment.end().angles, pose)
   })
+}
+
+// Marks each of the lookup's poses that's on the path.
+pub fn Path.mark_visited(self, arm: Arm, lookup: PoseLookup, edit marks: [Bool]) {
+  proved require every segment in @segments { segment.is_shown_clear(arm) }
+  require marks.size == lookup.poses.size
+
+  for segment in @segments {
+    for number in lookup.all_on(arm, segment.start().angles, segment.end().angles) {
+      marks[number] = true
+    }
+  }
+}
+
+// Returns whether the path goes through a pose that's being avoided. Fails if that pose's answer
+// contradicts those that show the path clear.
+pub fn Path.has_avoided(self, arm: Arm, budget: Budget) -> Bool {
+  proved require every segment in @segments { segment.is_shown_clear(arm) }
+
+  @segments.any(segment => budget.avoids(arm, segment.start().angles, segment.end().angles))
+    and not @blockers_among(arm, budget.avoided).is_empty()
 }
 
 // Returns whether the latest query about some pose on the path got no answer.

@@ -116,8 +116,7 @@ fn is_open(path: Path, arm: Arm, edit budget: Budget, simulator: Simulator) -> B
   proved require every segment in path.segments { segment.is_shown_clear(arm) }
 
   budget.avoid_near_misses(arm)
-  path.blockers_among(arm, budget.avoided).is_empty()
-    and path.ask_again(arm, edit budget, simulator)
+  not path.has_avoided(arm, budget) and path.ask_again(arm, edit budget, simulator)
 }
 
 // Returns none if the search has to stop before the trees meet. With `steps_aside`, each end is

@@ -31,7 +31,7 @@ test "on a grid, the trees don't grow through a pose that's being avoided" (seed
   arm = Arm.new([Joint { low: 0.0, high: 10.0, rate: 1.0 }], 0.0, 0.5).with_resolution(1.0)
   var budget = Budget.new(1000, 1000), rng = random.new(seed)
   blocker = budget.ask([4.3], _ => 0.4) else panic("unanswered")
-  budget.avoid([blocker])
+  budget.avoid(arm, [blocker])
 
   var tree = Tree.new(:outward, budget.ask([1.0], _ => 1.0) else panic("unanswered"))
   for _ in 0..50 {

@@ -200,7 +200,7 @@ fn take_if_better(arm: Arm, edit path: Path, take shorter: Path, edit budget: Bu
   if not shorter.length() < path.length() { return false }
 
   budget.avoid_near_misses(arm)
-  if not shorter.blockers_among(arm, budget.avoided).is_empty() { return false }
+  if shorter.has_avoided(arm, budget) { return false }
   if shorter.has_unanswered(arm, budget) { return false }
 
   path = shorter

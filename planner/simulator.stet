@@ -2,6 +2,7 @@
 // an answer that the simulator gave.
 
 import ./arm { Arm }
+import ./lookup { PoseLookup }
 import ./problem { Effort }
 import ./watch { Watch }
 
@@ -32,12 +33,13 @@ pub unique type Budget {
   // The answers that were too close, and have ruled out a finished path or are likely to. Later
   // searches and shortcuts keep off just these, since looking at every answer each time is slow.
   pub readonly avoided: List<Reading> = [],
+  avoided_poses: PoseLookup = PoseLookup.empty(),
   // How many of the answers avoid_near_misses has looked at.
   sifted: Size = 0,
   // In a repair, this is told of every query.
   pub readonly watch: Watch? = none,
 }
-  claim @answers.size == @effort.queries - @effort.unanswered
+  claim @sifted <= @answers.size and @answers.size == @effort.queries - @effort.unanswered
   claim every key, silence in @unanswered_poses { key == key_of(silence.angles) }
   claim @effort.unanswered <= @effort.queries <= max(@max_queries, 0)
 
@@ -94,18 +96,20 @@ pub fn Budget.unanswered_since(self, earlier: Effort) -> List<List<F64>> {
   })
 }
 
-pub fn Budget.avoid(edit self, answers: [Reading]) { @avoided.extend(answers) }
+pub fn Budget.avoid(edit self, arm: Arm, answers: [Reading]) {
+  @avoided.extend(answers)
+  @avoided_poses.append(arm, least_for_each_pose(answers).map(answer => answer.angles))
+}
 
 // A near miss is too close by no more than noise, so another check may show its pose clear. That's
 // only likely on a grid, where the same moves keep coming up.
 pub fn Budget.avoid_near_misses(edit self, arm: Arm) {
   if arm.resolution == 0.0 { return }
 
-  for index in @sifted..@answers.size {
-    answer = @answers[index]
-    if max(arm.needed - arm.noise, 0.0) < answer.clearance <= arm.needed { @avoided.push(answer) }
-  }
-
+  near_misses = @answers[@sifted..].filter(
+    answer => max(arm.needed - arm.noise, 0.0) < answer.clearance <= arm.needed
+  )
+  @avoid(arm, near_misses)
   @sifted = @answers.size
 }
 
@@ -113,10 +117,7 @@ pub fn Budget.avoid_near_misses(edit self, arm: Arm) {
 pub fn Budget.avoids(self, arm: Arm, from: [F64], to: [F64]) -> Bool {
   require from.size == arm.joints.size, to.size == arm.joints.size
 
-  @avoided.any(answer => {
-    if answer.angles.size != arm.joints.size { panic("a pose has an angle for each joint") }
-    arm.passes_through(from, to, answer.angles)
-  })
+  @avoided_poses.has_any_on(arm, from, to)
 }
 
 pub fn Budget.keep_watch(edit self, take watch: Watch) { @watch = watch }

@@ -2,6 +2,7 @@
 // an end of the stretch that's being worked on.
 
 import ./arm { Arm }
+import ./lookup { PoseLookup }
 import ./path { ask_once_more }
 import ./simulator { Budget, Reading, Simulator }
 
@@ -14,32 +15,27 @@ data Doubt { angles: List<F64>, due: Int }
 
 pub type Watch {
   arm: Arm,
-  fixed: List<List<F64>>,
-  ends: List<List<F64>> = [],
+  fixed: PoseLookup,
+  ends: PoseLookup = PoseLookup.empty(),
   doubts: List<Doubt> = [],
   // The first answer that was too close at a watched waypoint.
   pub readonly blocker: Reading? = none,
 }
 
-pub fn Watch.new(take arm: Arm, take fixed: List<List<F64>>) -> Watch { Watch { arm, fixed } }
+pub fn Watch.new(take arm: Arm, take fixed: List<List<F64>>) -> Watch {
+  Watch { fixed: PoseLookup.of(arm, fixed), arm }
+}
 
 // Starts afresh, for the stretch between these two waypoints.
 pub fn Watch.turn_to(edit self, from: [F64], to: [F64]) {
-  @ends = [from, to]
+  @ends = PoseLookup.of(@arm, [from, to])
   @doubts.clear()
   @blocker = none
 }
 
 fn Watch.covers(self, pose: [F64]) -> Bool {
-  @ends.any(end => is_at(@arm, end, pose)) or @fixed.any(waypoint => is_at(@arm, waypoint, pose))
-}
-
-fn is_at(arm: Arm, waypoint: [F64], pose: [F64]) -> Bool {
-  if waypoint.size != arm.joints.size or pose.size != arm.joints.size {
-    panic("a pose has an angle for each joint")
-  }
-
-  arm.are_same(waypoint, pose)
+  if pose.size != @arm.joints.size { panic("a pose has an angle for each joint") }
+  @ends.has_any_on(@arm, pose, pose) or @fixed.has_any_on(@arm, pose, pose)
 }
 
 pub fn Watch.note_answer(edit self, answer: Reading) {
