@@ -9,8 +9,9 @@ must only panic explicitly
 import random
 import ./planner/arm { Arm, is_within }
 import ./planner/detours { are_exact, are_in_order, keeps, mend }
-import ./planner/grid { is_in_whole_steps, joint_between_steps, refuse_if_bad }
-import ./planner/lookup { PoseLookup }
+import ./planner/grid {
+  grid_is_in_whole_steps, is_in_whole_steps, is_on_grid, joint_between_steps, refuse_if_bad,
+}
 import ./planner/path { Path, is_chain, is_measured_by_waypoints, leads, length_of, length_through }
 import ./planner/problem
 import ./planner/rounding { are_ordinary }
@@ -188,6 +189,14 @@ export fn plan(
     shown_clear_keeps_margin(segment, robot, options.margin, options.accuracy)
   }
 
+  prove every segment in found.segments {
+    if options.resolution != 0.0 and is_on_grid(robot, segment.end().angles) {
+      is_in_whole_steps(joints, options.resolution, segment.end().angles)
+    }
+  } by {
+    grid_is_in_whole_steps(robot, start, segment.end().angles)
+  }
+
   describe(found, length_before_shortening, robot, budget)
 }
 
@@ -362,6 +371,14 @@ export fn repair(
     shown_clear_keeps_margin(segment, robot, options.margin, options.accuracy)
   }
 
+  prove every segment in mended.path.segments {
+    if options.resolution != 0.0 and is_on_grid(robot, segment.end().angles) {
+      is_in_whole_steps(joints, options.resolution, segment.end().angles)
+    }
+  } by {
+    grid_is_in_whole_steps(robot, waypoints[0], segment.end().angles)
+  }
+
   prove every index in fixed {
     is_fixed[index] and not original.is_blocked(index, robot, budget)
   }
@@ -466,13 +483,16 @@ spec fn Plan.describes(self, path: Path) -> Bool {
 
 // The spot is an answer for a pose on its segment, and no answer on the path is tighter.
 spec fn Spot.is_tightest(self, path: Path, robot: Arm, answers: [Reading]) -> Bool {
+  @is_on(path, robot, answers) and every answer in answers {
+    not (answer.clearance < @clearance and path.visits(robot, answer.angles))
+  }
+}
+
+spec fn Spot.is_on(self, path: Path, robot: Arm, answers: [Reading]) -> Bool {
   @segment < path.segments.size
     and ((any probe in path.segments[@segment].probes { @is_answer(probe.reading) })
       or (path.segments[@segment].visits(robot, @angles)
         and any answer in answers { @is_answer(answer) }))
-    and every answer in answers {
-      not (answer.clearance < @clearance and path.visits(robot, answer.angles))
-    }
 }
 
 spec fn Spot.is_answer(self, answer: Reading) -> Bool {
@@ -531,13 +551,15 @@ fn tightest_spot(path: Path, robot: Arm, answers: [Reading]) -> Spot {
 
   place = path.tightest()
   var tightest = Spot.of_answer(path.reading_at(place), place.segment)
-  lower = answers.filter(answer => answer.clearance < tightest.clearance)
-  var is_on_path = List.filled(lower.size, false)
-  lookup = PoseLookup.of(robot, lower.map(answer => answer.angles))
-  path.mark_visited(robot, lookup, edit is_on_path)
-  for index, answer in lower {
-    if is_on_path[index]
-        and answer.clearance < tightest.clearance
+  least_probed = tightest.clearance
+  lower = path.answers_on(robot, answers.filter(answer => answer.clearance < least_probed))
+  for done, answer in lower {
+    invariant tightest.clearance <= least_probed and tightest.is_on(path, robot, answers)
+    invariant every earlier in lower[..done] {
+      not (earlier.clearance < tightest.clearance and path.visits(robot, earlier.angles))
+    }
+
+    if answer.clearance < tightest.clearance
         and path.segment_through(robot, answer.angles) is some(segment) {
       tightest = Spot.of_answer(answer, segment)
     }

@@ -135,6 +135,20 @@ fn Joint.is_usable(self) -> Bool {
 // Two of the joint's angles are within rounding of each other if they differ by no more than this.
 pub fn Joint.width(self) -> F64 { line_width * max(@low.abs(), @high.abs()) }
 
+// Returns the least and the greatest angle that could count as on a move between these two.
+pub fn Joint.span(self, from: F64, to: F64) -> (F64, F64) {
+  (min(from, to) - 2.0 * @width(), max(from, to) + 2.0 * @width())
+}
+
+pub spec fn is_in_span(joints: [Joint], from: [F64], to: [F64], pose: [F64]) -> Bool {
+  from.size == joints.size
+    and to.size == joints.size
+    and pose.size == joints.size
+    and every index, joint in joints {
+      joint.span(from[index], to[index]).0 <= pose[index] <= joint.span(from[index], to[index]).1
+    }
+}
+
 // A tie isn't clear, since a simulator may answer 0 for a collision, and the margin may be 0.
 pub fn Arm.is_clear(self, clearance: F64) -> Bool { clearance > @needed }
 
@@ -174,10 +188,14 @@ pub fn Arm.greatest_change(self, from: [F64], to: [F64]) -> F64 {
 // Returns whether a pose is on the straight move between two others, give or take rounding.
 pub fn Arm.passes_through(self, from: [F64], to: [F64], pose: [F64]) -> Bool {
   require from.size == @joints.size, to.size == @joints.size, pose.size == @joints.size
+  claim if result { is_in_span(@joints, from, to, pose) }
 
   // Each joint narrows down the fractions of the move at which the arm could be at the pose.
   var earliest = 0.0, latest = 1.0
   for index, joint in @joints {
+    (least, greatest) = joint.span(from[index], to[index])
+    if not least <= pose[index] <= greatest { return false }
+
     width = joint.width()
     (turn, offset) = (to[index] - from[index], pose[index] - from[index])
     if turn == 0.0 {
@@ -192,6 +210,14 @@ pub fn Arm.passes_through(self, from: [F64], to: [F64], pose: [F64]) -> Bool {
   }
 
   true
+}
+
+// The arm is at this pose at some point of the move between two others.
+pub spec fn is_on_move(arm: Arm, from: [F64], to: [F64], pose: [F64]) -> Bool {
+  from.size == arm.joints.size
+    and to.size == arm.joints.size
+    and pose.size == arm.joints.size
+    and arm.passes_through(from, to, pose)
 }
 
 // Returns whether two poses differ by no more than rounding, as 0.3 and three steps of 0.1 do.

@@ -1,6 +1,6 @@
 // The poses that are too close or unanswered, arranged to be compared with a long path.
 
-import ./arm { Arm }
+import ./arm { Arm, is_on_move, is_within }
 import ./lookup { PoseLookup }
 import ./simulator { Budget, Reading, least_for_each_pose }
 
@@ -10,8 +10,31 @@ pub type Blocks {
   too_close_poses: PoseLookup,
   silent_poses: PoseLookup,
 }
+  claim @too_close_poses.poses.size == @too_close.size and every number, answer in @too_close {
+    identical(@too_close_poses.poses[number], answer.angles)
+  }
+
+// They stand for all of the queries so far.
+pub spec fn Blocks.are_from(self, arm: Arm, budget: Budget) -> Bool {
+  (every least in @too_close {
+    not least.clearance > arm.needed and any answer in budget.answers { identical(answer, least) }
+  })
+    and (every answer in budget.answers {
+      answer.clearance > arm.needed or any least in @too_close {
+        identical(least.angles, answer.angles) and least.clearance <= answer.clearance
+      }
+    })
+    and (every pose in @silent_poses.poses {
+      any _, silence in budget.unanswered_poses { identical(silence.angles, pose) }
+    })
+    and every _, silence in budget.unanswered_poses {
+      any pose in @silent_poses.poses { identical(silence.angles, pose) }
+    }
+}
 
 pub fn Blocks.of(arm: Arm, budget: Budget) -> Blocks {
+  claim result.are_from(arm, budget)
+
   too_close = least_for_each_pose(budget.too_close(arm))
   Blocks {
     too_close_poses: PoseLookup.of(arm, too_close.map(answer => answer.angles)),
@@ -22,14 +45,40 @@ pub fn Blocks.of(arm: Arm, budget: Budget) -> Blocks {
 
 // Returns the least answer for each pose on a move that was too close, the earliest first.
 pub fn Blocks.too_close_on(self, arm: Arm, from: [F64], to: [F64]) -> List<Reading> {
-  require from.size == arm.joints.size, to.size == arm.joints.size
+  proved require is_within(arm.joints, from), is_within(arm.joints, to)
+  claim every least in result { is_on_move(arm, from, to, least.angles) }
+  claim every budget: Budget {
+    if @are_from(arm, budget) {
+      (every least in result {
+        not least.clearance > arm.needed
+          and any answer in budget.answers { identical(answer, least) }
+      })
+        and every answer in budget.answers {
+          if not answer.clearance > arm.needed and is_on_move(arm, from, to, answer.angles) {
+            any least in result { least.clearance <= answer.clearance }
+          }
+        }
+    }
+  }
 
   @too_close_poses.all_on(arm, from, to).map(number => @too_close[number])
 }
 
 // Returns a pose on a move whose latest query got no answer.
 pub fn Blocks.silence_on(self, arm: Arm, from: [F64], to: [F64]) -> List<F64>? {
-  require from.size == arm.joints.size, to.size == arm.joints.size
+  proved require is_within(arm.joints, from), is_within(arm.joints, to)
+  claim every budget: Budget {
+    if @are_from(arm, budget) {
+      if result is some(pose) {
+        is_on_move(arm, from, to, pose)
+          and any _, silence in budget.unanswered_poses { identical(silence.angles, pose) }
+      } else {
+        every _, silence in budget.unanswered_poses {
+          not is_on_move(arm, from, to, silence.angles)
+        }
+      }
+    }
+  }
 
   @silent_poses.poses[try @silent_poses.all_on(arm, from, to).first()]
 }

@@ -236,7 +236,7 @@ fn usable_leg(
   edit budget: Budget,
 ) -> Leg? {
   proved require original.is_sound(arm), are_sound(earlier, arm, original.waypoints)
-  proved require from < to < original.waypoints.size
+  proved require from < to < original.waypoints.size, blocks.are_from(arm, budget)
   claim if succeeds and result is some(leg) {
     leg.joins(original.waypoints[from], original.waypoints[to], arm)
       and every segment in leg.path.segments { is_unblocked(segment, arm, budget) }
@@ -261,6 +261,7 @@ fn usable_leg(
 // Later searches keep off whatever is too close on the path, or they could find it again forever.
 fn is_usable(path: Path, arm: Arm, blocks: Blocks, edit budget: Budget) -> Bool {
   proved require every segment in path.segments { segment.is_shown_clear(arm) }
+  proved require blocks.are_from(arm, budget)
   claim if succeeds {
     result == every segment in path.segments { is_unblocked(segment, arm, budget) }
   }

@@ -3,28 +3,55 @@
 //
 // The poses are sorted by a weighted sum of their angles. A short move spans few such sums.
 
-import ./arm { Arm, Joint, is_within }
+import ./arm { Arm, Joint, is_in_span, is_on_move, is_within }
 
 // The poses are numbered from 0 in the order that they were given.
 pub type PoseLookup { pub readonly poses: List<List<F64>>, entries: List<Entry> }
+  claim are_entries_of(@entries, @poses)
+  claim every early in 0..@entries.size, late in 0..@entries.size {
+    early > late or @entries[early].sum <= @entries[late].sum
+  }
 
 data Entry { sum: F64, number: Size }
+
+spec fn are_entries_of(entries: [Entry], poses: [List<F64>]) -> Bool {
+  (every entry in entries {
+    entry.number < poses.size
+      and not entry.sum.is_nan()
+      and identical(entry.sum, sum_of_first(poses[entry.number].size, poses[entry.number]))
+  })
+    and every number in 0..poses.size {
+      any entry in entries { entry.number == number }
+    }
+}
+
+spec fn sum_of_first(count: Int, pose: [F64]) -> F64 {
+  if not 1 <= count <= min(pose.size, 1 << 56) { return 0.0 }
+
+  sum_of_first(count - 1, pose) + weight(count - 1) * pose[count - 1]
+}
 
 pub fn PoseLookup.empty() -> PoseLookup { PoseLookup { poses: [], entries: [] } }
 
 pub fn PoseLookup.of(arm: Arm, take poses: List<List<F64>>) -> PoseLookup {
+  claim identical(result.poses, poses)
+
   var lookup = PoseLookup.empty()
   lookup.append(arm, poses)
   lookup
 }
 
 pub fn PoseLookup.append(edit self, arm: Arm, take poses: List<List<F64>>) {
+  claim identical(@poses, old @poses + poses)
+
   if poses.is_empty() { return }
 
-  for pose in take poses {
-    if arm.problem_with(pose) is not none { panic("every query was within the limits") }
-    @entries.push(Entry { sum: sum_of(pose), number: @poses.size })
-    @poses.push(pose)
+  first = @poses.size
+  @poses.append(poses)
+  for number in first..@poses.size {
+    invariant are_entries_of(@entries, @poses[..number])
+
+    @entries.push(Entry { sum: sum_of(arm, @poses[number]), number })
   }
 
   @entries.sort_by(entry => entry.sum)
@@ -32,11 +59,17 @@ pub fn PoseLookup.append(edit self, arm: Arm, take poses: List<List<F64>>) {
 
 // Returns the numbers of the poses that the move passes through, in order.
 pub fn PoseLookup.all_on(self, arm: Arm, from: [F64], to: [F64]) -> List<Size> {
-  require from.size == arm.joints.size, to.size == arm.joints.size
+  proved require is_within(arm.joints, from), is_within(arm.joints, to)
+  claim every number in result {
+    number < @poses.size and is_on_move(arm, from, to, @poses[number])
+  }
+
+  claim every number, pose in @poses { result.has(number) or not is_on_move(arm, from, to, pose) }
 
   var numbers = List<Size>()
-  for entry in @candidates(arm, from, to) {
-    if @is_on(entry.number, arm, from, to) { numbers.push(entry.number) }
+  (first, end) = @candidates(arm, from, to)
+  for at in first..end {
+    if @is_on(@entries[at].number, arm, from, to) { numbers.push(@entries[at].number) }
   }
 
   numbers.sort()
@@ -46,37 +79,117 @@ pub fn PoseLookup.all_on(self, arm: Arm, from: [F64], to: [F64]) -> List<Size> {
 pub fn PoseLookup.has_any_on(self, arm: Arm, from: [F64], to: [F64]) -> Bool {
   require from.size == arm.joints.size, to.size == arm.joints.size
 
-  @candidates(arm, from, to).any(entry => @is_on(entry.number, arm, from, to))
+  (first, end) = @candidates(arm, from, to)
+  @entries[first..end].any(entry => @is_on(entry.number, arm, from, to))
 }
 
 fn PoseLookup.is_on(self, number: Size, arm: Arm, from: [F64], to: [F64]) -> Bool {
   require number < @poses.size, from.size == arm.joints.size, to.size == arm.joints.size
+  claim result == is_on_move(arm, from, to, @poses[number])
 
   if @poses[number].size != arm.joints.size { panic("a pose has an angle for each joint") }
   arm.passes_through(from, to, @poses[number])
 }
 
-// Returns the entries whose sums a pose on the move could have.
-fn PoseLookup.candidates(self, arm: Arm, from: [F64], to: [F64]) -> [Entry] {
+// Returns the range of the entries whose sums a pose on the move could have.
+fn PoseLookup.candidates(self, arm: Arm, from: [F64], to: [F64]) -> (Size, Size) {
   require from.size == arm.joints.size, to.size == arm.joints.size
+  claim result.0 <= result.1 <= @entries.size
+  claim if is_within(arm.joints, from) and is_within(arm.joints, to) {
+    every at, entry in @entries {
+      result.0 <= at < result.1 or not is_on_move(arm, from, to, @poses[entry.number])
+    }
+  }
 
-  if @entries.is_empty() { return @entries }
+  if @entries.is_empty() { return (0, 0) }
+
+  (least, most) = sums_on(arm, from, to)
+  first = @entries.partition_point(entry => entry.sum < least)
+  (first, first + @entries[first..].partition_point(entry => entry.sum <= most))
+}
+
+// Returns the least and the greatest sum that a pose on the move could have.
+fn sums_on(arm: Arm, from: [F64], to: [F64]) -> (F64, F64) {
+  require from.size == arm.joints.size, to.size == arm.joints.size
+  claim every pose: List<F64> {
+    if is_within(arm.joints, from)
+        and is_within(arm.joints, to)
+        and is_in_span(arm.joints, from, to, pose) {
+      result.0 <= sum_of_first(pose.size, pose) <= result.1
+    }
+  }
 
   var least = 0.0, most = 0.0
   for index, joint in arm.joints {
-    least += weight(index) * (min(from[index], to[index]) - 2.0 * joint.width())
-    most += weight(index) * (max(from[index], to[index]) + 2.0 * joint.width())
+    invariant every pose: List<F64> {
+      if is_within(arm.joints, from)
+          and is_within(arm.joints, to)
+          and is_in_span(arm.joints, from, to, pose) {
+        least <= sum_of_first(index, pose) <= most
+      }
+    }
+
+    (low, high) = joint.span(from[index], to[index])
+    prove if is_within(arm.joints, from) and is_within(arm.joints, to) {
+      -2e12 <= low and high <= 2e12
+    } by {
+      span_is_bounded(joint, from[index], to[index])
+    }
+
+    prove every pose: List<F64> {
+      if is_within(arm.joints, from)
+          and is_within(arm.joints, to)
+          and is_in_span(arm.joints, from, to, pose) {
+        least + weight(index) * low <= sum_of_first(index + 1, pose) <= most + weight(index) * high
+      }
+    } by {
+      adding_keeps_order(least, sum_of_first(index, pose), weight(index), low, pose[index])
+      adding_keeps_order(sum_of_first(index, pose), most, weight(index), pose[index], high)
+    }
+
+    least += weight(index) * low
+    most += weight(index) * high
   }
 
-  first = @entries.partition_point(entry => entry.sum < least)
-  @entries[first..first + @entries[first..].partition_point(entry => entry.sum <= most)]
+  (least, most)
 }
 
-fn sum_of(pose: [F64]) -> F64 {
+proof fn span_is_bounded(joint: Joint, from: F64, to: F64) {
+  require -1e12 <= joint.low <= from <= joint.high <= 1e12, joint.low <= to <= joint.high
+  claim -2e12 <= joint.span(from, to).0 and joint.span(from, to).1 <= 2e12
+
+  prove 0.0 <= joint.width() <= 1.0
+  prove -1e12 <= min(from, to) and max(from, to) <= 1e12
+}
+
+proof fn adding_keeps_order(lesser: F64, greater: F64, factor: F64, low: F64, high: F64) {
+  require lesser <= greater, 1.0 <= factor <= 1e9, -2e12 <= low <= high <= 2e12
+  claim lesser + factor * low <= greater + factor * high
+
+  prove -1e22 <= factor * low <= factor * high <= 1e22
+  prove lesser + factor * low <= greater + factor * low
+  prove greater + factor * low <= greater + factor * high
+}
+
+fn sum_of(arm: Arm, pose: [F64]) -> F64 {
+  claim identical(result, sum_of_first(pose.size, pose)) and not result.is_nan()
+
+  if arm.problem_with(pose) is not none { panic("every query was within the limits") }
+
   var sum = 0.0
-  for index, angle in pose { sum += weight(index) * angle }
+  for index, angle in pose {
+    invariant identical(sum, sum_of_first(index, pose)) and not sum.is_nan()
+
+    proof adding_keeps_order(sum, sum, weight(index), angle, angle)
+    sum += weight(index) * angle
+  }
+
   sum
 }
 
 // With equal weights, the poses along a diagonal could all have the same sum.
-fn weight(joint: Size) -> F64 { (F64(joint) + 2.0).sqrt() }
+fn weight(joint: Size) -> F64 {
+  claim 1.0 <= result <= 1e9
+
+  (F64(joint) + 2.0).sqrt()
+}

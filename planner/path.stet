@@ -135,10 +135,33 @@ pub fn Path.segment_through(self, arm: Arm, pose: [F64]) -> Size? {
   })
 }
 
+// Returns those of the answers that are for poses on the path, in order.
+pub fn Path.answers_on(self, arm: Arm, answers: [Reading]) -> List<Reading> {
+  proved require every segment in @segments { segment.is_shown_clear(arm) }
+  claim every found in result {
+    any answer in answers { identical(answer, found) }
+  }
+
+  claim every answer in answers {
+    not @visits(arm, answer.angles) or any found in result { identical(answer, found) }
+  }
+
+  var is_on_path = List.filled(answers.size, false)
+  @mark_visited(arm, PoseLookup.of(arm, answers.map(answer => answer.angles)), edit is_on_path)
+
+  var found_answers = List<Reading>()
+  for index, answer in answers {
+    if is_on_path[index] { found_answers.push(answer) }
+  }
+
+  found_answers
+}
+
 // Marks each of the lookup's poses that's on the path.
 pub fn Path.mark_visited(self, arm: Arm, lookup: PoseLookup, edit marks: [Bool]) {
   proved require every segment in @segments { segment.is_shown_clear(arm) }
   require marks.size == lookup.poses.size
+  claim every number, pose in lookup.poses { marks[number] or not @visits(arm, pose) }
 
   for segment in @segments {
     for number in lookup.all_on(arm, segment.start().angles, segment.end().angles) {

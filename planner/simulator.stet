@@ -10,6 +10,7 @@ import ./watch { Watch }
 pub type Simulator = fn([F64]) -> F64?
 
 pub type Reading { pub readonly angles: List<F64>, pub readonly clearance: F64 }
+  claim @clearance.is_finite()
 
 // A pose that got no answer, and which query that was, counting from 1.
 pub data Silence { angles: List<F64>, number: Size }
@@ -68,14 +69,33 @@ pub fn Budget.too_close(self, arm: Arm) -> List<Reading> {
 
 // Returns the least answer for each pose, and the earliest on a tie. They stay in order.
 pub fn least_for_each_pose(answers: [Reading]) -> List<Reading> {
-  var least_at = Map<PoseKey, Size>()
+  claim every least in result {
+    any answer in answers { identical(answer, least) }
+  }
+
+  claim every answer in answers {
+    any least in result {
+      identical(least.angles, answer.angles) and least.clearance <= answer.clearance
+    }
+  }
+
+  var least_at = Map<List<u64>, Size>()
   for at, answer in answers {
-    edit least = least_at.get_or_insert(answer.angles.map(angle => angle.bits()), at)
+    invariant every key, least in least_at { least < at and key == bits_of(answers[least].angles) }
+    invariant every earlier in answers[..at] {
+      least_at.get(bits_of(earlier.angles)) is some(least)
+        and least < at
+        and answers[least].clearance <= earlier.clearance
+    }
+
+    edit least = least_at.get_or_insert(bits_of(answer.angles), at)
     if answer.clearance < answers[least].clearance { least = at }
   }
 
   least_at.values().sorted().map(at => answers[at])
 }
+
+fn bits_of(pose: [F64]) -> List<u64> { pose.map(angle => angle.bits()) }
 
 // Returns the answers that were given after this much effort.
 pub fn Budget.answers_since(self, earlier: Effort) -> [Reading] {
@@ -183,9 +203,7 @@ pub fn Budget.ask(edit self, take angles: List<F64>, simulator: Simulator) -> Re
     return reading
   }
 
-  if edit @watch is some(watch) {
-    watch.note_silence(angles, @effort.queries, @max_queries - @effort.queries)
-  }
+  if edit @watch is some(watch) { watch.note_silence(angles, @effort.queries, @max_queries) }
 
   @effort.unanswered += 1
   @unanswered_poses.put(key_of(angles), Silence { angles, number: @effort.queries })

@@ -229,7 +229,7 @@ pub fn StoredPath.verdicts(self, arm: Arm, budget: Budget) -> List<Verdict> {
 
 fn StoredPath.verdict(self, index: Size, arm: Arm, blocks: Blocks, budget: Budget) -> Verdict {
   require index < @segments.size
-  proved require @is_sound(arm)
+  proved require @is_sound(arm), blocks.are_from(arm, budget)
   claim if succeeds { @deserves(index, result, arm, budget) }
 
   (from, to) = (@waypoints[index], @waypoints[index + 1])
@@ -261,6 +261,9 @@ fn compare(segment: Segment, arm: Arm, least_answers: [Reading], budget: Budget)
 pub fn StoredPath.block_at(self, index: Size, arm: Arm, blocks: Blocks) -> PoseProblem? {
   require index < @waypoints.size
   proved require @is_sound(arm)
+  claim every budget: Budget {
+    if blocks.are_from(arm, budget) { (result is not none) == @is_blocked(index, arm, budget) }
+  }
 
   pose = @waypoints[index]
   if blocks.too_close_on(arm, pose, pose).min_by(answer => answer.clearance) is some(least) {

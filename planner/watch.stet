@@ -45,12 +45,14 @@ pub fn Watch.note_answer(edit self, answer: Reading) {
   }
 }
 
-// `made` queries have been made, counting this one, and `left` are left.
-pub fn Watch.note_silence(edit self, pose: [F64], made: Size, left: Size) {
+// `made` queries have been made, counting this one.
+pub fn Watch.note_silence(edit self, pose: [F64], made: Size, max_queries: Int) {
+  require made <= max_queries
+
   if @doubts.find_where(doubt => doubt.angles == pose) is some(index) {
     @doubts[index].due = made
   } else if @covers(pose) {
-    @doubts.push(Doubt { angles: pose, due: made + min(patience, left / 2) })
+    @doubts.push(Doubt { angles: pose, due: made + min(patience, (max_queries - made) / 2) })
   }
 }
 
