@@ -552,7 +552,7 @@ fn tightest_spot(path: Path, robot: Arm, answers: [Reading]) -> Spot {
   place = path.tightest()
   var tightest = Spot.of_answer(path.reading_at(place), place.segment)
   least_probed = tightest.clearance
-  lower = path.answers_on(robot, answers.filter(answer => answer.clearance < least_probed))
+  lower = path.answers_under(least_probed, robot, answers)
   for done, answer in lower {
     invariant tightest.clearance <= least_probed and tightest.is_on(path, robot, answers)
     invariant every earlier in lower[..done] {

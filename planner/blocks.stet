@@ -1,17 +1,19 @@
 // The poses that are too close or unanswered, arranged to be compared with a long path.
 
 import ./arm { Arm, is_on_move, is_within }
-import ./lookup { PoseLookup }
+import ./lookup { PoseLookup, few_moves, is_on }
 import ./simulator { Budget, Reading, least_for_each_pose }
 
 pub type Blocks {
-  // The least answer for each pose that was too close, in the order that they were given.
+  // The least answer for each pose that was too close, in the order that they were given. For a
+  // short path, the other answers stay too, and there's no lookup of their poses.
   too_close: List<Reading>,
-  too_close_poses: PoseLookup,
+  too_close_poses: PoseLookup?,
   silent_poses: PoseLookup,
 }
-  claim @too_close_poses.poses.size == @too_close.size and every number, answer in @too_close {
-    identical(@too_close_poses.poses[number], answer.angles)
+  claim if @too_close_poses is some(lookup) {
+    lookup.poses.size == @too_close.size
+      and every number, answer in @too_close { identical(lookup.poses[number], answer.angles) }
   }
 
 // They stand for all of the queries so far.
@@ -32,18 +34,21 @@ pub spec fn Blocks.are_from(self, arm: Arm, budget: Budget) -> Bool {
     }
 }
 
-pub fn Blocks.of(arm: Arm, budget: Budget) -> Blocks {
+// `moves` is how many segments the path has.
+pub fn Blocks.of(arm: Arm, budget: Budget, moves: Size) -> Blocks {
   claim result.are_from(arm, budget)
 
-  too_close = least_for_each_pose(budget.too_close(arm))
-  Blocks {
-    too_close_poses: PoseLookup.of(arm, too_close.map(answer => answer.angles)),
-    too_close,
-    silent_poses: PoseLookup.of(arm, budget.unanswered_poses.map((_, silence) => silence.angles)),
+  silent_poses = PoseLookup.of(arm, budget.unanswered_poses.map((_, silence) => silence.angles))
+  if moves <= few_moves {
+    return Blocks { too_close: budget.too_close(arm), too_close_poses: none, silent_poses }
   }
+
+  too_close = least_for_each_pose(budget.too_close(arm))
+  too_close_poses = PoseLookup.of(arm, too_close.map(answer => answer.angles))
+  Blocks { too_close, too_close_poses, silent_poses }
 }
 
-// Returns the least answer for each pose on a move that was too close, the earliest first.
+// Returns answers on a move that were too close, the earliest first. Each pose's least is there.
 pub fn Blocks.too_close_on(self, arm: Arm, from: [F64], to: [F64]) -> List<Reading> {
   proved require is_within(arm.joints, from), is_within(arm.joints, to)
   claim every least in result { is_on_move(arm, from, to, least.angles) }
@@ -61,7 +66,9 @@ pub fn Blocks.too_close_on(self, arm: Arm, from: [F64], to: [F64]) -> List<Readi
     }
   }
 
-  @too_close_poses.all_on(arm, from, to).map(number => @too_close[number])
+  lookup =
+    @too_close_poses else return @too_close.filter(answer => is_on(arm, from, to, answer.angles))
+  lookup.all_on(arm, from, to).map(number => @too_close[number])
 }
 
 // Returns a pose on a move whose latest query got no answer.

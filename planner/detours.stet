@@ -7,7 +7,7 @@ import random
 import ./arm { Arm }
 import ./blocks { Blocks }
 import ./grid { is_on_grid }
-import ./lookup { PoseLookup }
+import ./lookup { Move, is_on, mark_visited }
 import ./path { Path, ask_once_more, is_chain, is_unblocked, leads }
 import ./problem { Effort, Gap, Problem }
 import ./search { find_path }
@@ -202,7 +202,7 @@ fn lay_out(
       }
   }
 
-  blocks = Blocks.of(arm, budget)
+  blocks = Blocks.of(arm, budget, original.segments.size)
   var stretches = List<Stretch>(), from: Size = 0
   for to in 0..original.waypoints.size {
     invariant from < max(to, 1)
@@ -346,8 +346,11 @@ fn find_detour(
 
   // There may be no leg to compare it with, and a contradiction mustn't just drop the waypoint.
   if budget.watch is some(watch) and watch.blocker is some(answer) {
-    if original.is_near(from, arm, answer.angles) { expect_within_bounds(arm, start, answer) }
-    if original.is_near(to, arm, answer.angles) { expect_within_bounds(arm, answer, goal) }
+    for end in [start, goal] {
+      if is_on(arm, end.angles, end.angles, answer.angles) {
+        expect_within_bounds(arm, end, answer)
+      }
+    }
   }
 
   none
@@ -393,28 +396,29 @@ fn is_disturbed(
   proved require original.is_sound(arm), are_sound(stretches, arm, original.waypoints)
   proved require 0 <= before.queries - before.unanswered <= budget.answers.size
 
+  kept = kept_moves(arm, original, stretches)
   var is_blocked = false
   silent = budget.unanswered_since(before)
-  for index, is_kept in mark_kept(arm, original, stretches, silent) {
+  for index, is_kept in mark_visited(arm, kept, silent.map(pose => pose[..])) {
     if is_kept and not ask_once_more(arm, silent[index], edit budget, simulator) {
       is_blocked = true
     }
   }
 
-  too_close = budget.answers_since(before).filter(answer => not arm.is_clear(answer.clearance))
-  for index, is_kept in mark_kept(
-    arm,
-    original,
-    stretches,
-    too_close.map(answer => answer.angles),
-  ) {
+  answers = budget.answers_since(before)
+  var too_close = List<Size>()
+  for at, answer in answers {
+    if not arm.is_clear(answer.clearance) { too_close.push(at) }
+  }
+
+  for index, is_kept in mark_visited(arm, kept, too_close.map(at => answers[at].angles[..])) {
     if not is_kept { continue }
 
     // The next round won't look at the legs of a waypoint that it drops.
+    answer = answers[too_close[index]]
     for stretch in stretches {
-      if stretch.leg is some(leg)
-          and leg.path.segment_through(arm, too_close[index].angles) is not none {
-        leg.path.compare_with(arm, too_close[index])
+      if stretch.leg is some(leg) and leg.path.segment_through(arm, answer.angles) is not none {
+        leg.path.compare_with(arm, answer)
       }
     }
 
@@ -424,30 +428,22 @@ fn is_disturbed(
   is_blocked
 }
 
-// Returns, for each pose, whether it's at a kept waypoint or on a leg.
-fn mark_kept(
-  arm: Arm,
-  original: StoredPath,
-  stretches: [Stretch],
-  take poses: List<List<F64>>,
-) -> List<Bool> {
+// Returns the segments of the legs, and a move that goes nowhere for each kept waypoint.
+fn kept_moves(arm: Arm, original: StoredPath, stretches: [Stretch]) -> List<Move> {
   proved require original.is_sound(arm), are_sound(stretches, arm, original.waypoints)
-  claim result.size == poses.size
+  claim every move in result { move.is_within(arm) }
 
-  if poses.is_empty() { return [] }
-
-  lookup = PoseLookup.of(arm, poses)
-  var is_kept = List.filled(lookup.poses.size, false)
+  var moves = List<Move>()
   for stretch in stretches {
-    for end in [stretch.from, stretch.to] {
-      pose = original.waypoints[end]
-      for number in lookup.all_on(arm, pose, pose) { is_kept[number] = true }
-    }
+    invariant every move in moves { move.is_within(arm) }
 
-    if stretch.leg is some(leg) { leg.path.mark_visited(arm, lookup, edit is_kept) }
+    (from, to) = (original.waypoints[stretch.from], original.waypoints[stretch.to])
+    moves.push(Move { from, to: from })
+    moves.push(Move { from: to, to })
+    if stretch.leg is some(leg) { moves.append(leg.path.moves()) }
   }
 
-  is_kept
+  moves
 }
 
 fn join(stretches: [Stretch]) -> Mended {

@@ -5,6 +5,36 @@
 
 import ./arm { Arm, Joint, is_in_span, is_on_move, is_within }
 
+// With no more moves than this, trying each pose on each is quicker than sorting the poses.
+pub const few_moves = 32
+
+pub data Move { from: [F64], to: [F64] }
+
+pub spec fn Move.is_within(self, arm: Arm) -> Bool {
+  is_within(arm.joints, @from) and is_within(arm.joints, @to)
+}
+
+// Returns, for each pose, whether any of the moves passes through it.
+pub fn mark_visited(arm: Arm, moves: [Move], poses: [[F64]]) -> List<Bool> {
+  proved require every move in moves { move.is_within(arm) }
+  claim result.size == poses.size
+  claim every number, pose in poses {
+    result[number] or every move in moves { not is_on_move(arm, move.from, move.to, pose) }
+  }
+
+  if moves.size <= few_moves or poses.is_empty() {
+    return poses.map(pose => moves.any(move => is_on(arm, move.from, move.to, pose)))
+  }
+
+  lookup = PoseLookup.of(arm, poses.map(pose => copy pose))
+  var is_visited = List.filled(poses.size, false)
+  for move in moves {
+    for number in lookup.all_on(arm, move.from, move.to) { is_visited[number] = true }
+  }
+
+  is_visited
+}
+
 // The poses are numbered from 0 in the order that they were given.
 pub type PoseLookup { pub readonly poses: List<List<F64>>, entries: List<Entry> }
   claim are_entries_of(@entries, @poses)
@@ -69,7 +99,8 @@ pub fn PoseLookup.all_on(self, arm: Arm, from: [F64], to: [F64]) -> List<Size> {
   var numbers = List<Size>()
   (first, end) = @candidates(arm, from, to)
   for at in first..end {
-    if @is_on(@entries[at].number, arm, from, to) { numbers.push(@entries[at].number) }
+    number = @entries[at].number
+    if is_on(arm, from, to, @poses[number]) { numbers.push(number) }
   }
 
   numbers.sort()
@@ -80,15 +111,15 @@ pub fn PoseLookup.has_any_on(self, arm: Arm, from: [F64], to: [F64]) -> Bool {
   require from.size == arm.joints.size, to.size == arm.joints.size
 
   (first, end) = @candidates(arm, from, to)
-  @entries[first..end].any(entry => @is_on(entry.number, arm, from, to))
+  @entries[first..end].any(entry => is_on(arm, from, to, @poses[entry.number]))
 }
 
-fn PoseLookup.is_on(self, number: Size, arm: Arm, from: [F64], to: [F64]) -> Bool {
-  require number < @poses.size, from.size == arm.joints.size, to.size == arm.joints.size
-  claim result == is_on_move(arm, from, to, @poses[number])
+pub fn is_on(arm: Arm, from: [F64], to: [F64], pose: [F64]) -> Bool {
+  require from.size == arm.joints.size, to.size == arm.joints.size
+  claim result == is_on_move(arm, from, to, pose)
 
-  if @poses[number].size != arm.joints.size { panic("a pose has an angle for each joint") }
-  arm.passes_through(from, to, @poses[number])
+  if pose.size != arm.joints.size { panic("a pose has an angle for each joint") }
+  arm.passes_through(from, to, pose)
 }
 
 // Returns the range of the entries whose sums a pose on the move could have.

@@ -2,7 +2,7 @@
 
 import ./arm { Arm, distance, euclidean, is_within }
 import ./grid { is_on_grid }
-import ./lookup { PoseLookup }
+import ./lookup { Move, mark_visited }
 import ./segment { Segment }
 import ./simulator { Budget, Reading, Simulator }
 
@@ -135,39 +135,45 @@ pub fn Path.segment_through(self, arm: Arm, pose: [F64]) -> Size? {
   })
 }
 
-// Returns those of the answers that are for poses on the path, in order.
-pub fn Path.answers_on(self, arm: Arm, answers: [Reading]) -> List<Reading> {
+pub fn Path.moves(self) -> List<Move> {
+  @segments.map(segment => Move { from: segment.start().angles, to: segment.end().angles })
+}
+
+// Returns the answers for poses on the path that are less than `limit`, in order.
+pub fn Path.answers_under(self, limit: F64, arm: Arm, answers: [Reading]) -> List<Reading> {
   proved require every segment in @segments { segment.is_shown_clear(arm) }
   claim every found in result {
     any answer in answers { identical(answer, found) }
   }
 
   claim every answer in answers {
-    not @visits(arm, answer.angles) or any found in result { identical(answer, found) }
-  }
-
-  var is_on_path = List.filled(answers.size, false)
-  @mark_visited(arm, PoseLookup.of(arm, answers.map(answer => answer.angles)), edit is_on_path)
-
-  var found_answers = List<Reading>()
-  for index, answer in answers {
-    if is_on_path[index] { found_answers.push(answer) }
-  }
-
-  found_answers
-}
-
-// Marks each of the lookup's poses that's on the path.
-pub fn Path.mark_visited(self, arm: Arm, lookup: PoseLookup, edit marks: [Bool]) {
-  proved require every segment in @segments { segment.is_shown_clear(arm) }
-  require marks.size == lookup.poses.size
-  claim every number, pose in lookup.poses { marks[number] or not @visits(arm, pose) }
-
-  for segment in @segments {
-    for number in lookup.all_on(arm, segment.start().angles, segment.end().angles) {
-      marks[number] = true
+    if answer.clearance < limit and @visits(arm, answer.angles) {
+      any found in result { identical(answer, found) }
     }
   }
+
+  var lower = List<Size>()
+  for at, answer in answers {
+    invariant every earlier in 0..at {
+      lower.has(earlier) or not answers[earlier].clearance < limit
+    }
+
+    if answer.clearance < limit { lower.push(at) }
+  }
+
+  is_on_path = mark_visited(arm, @moves(), lower.map(at => answers[at].angles[..]))
+  prove every index, at in lower { is_on_path[index] or not @visits(arm, answers[at].angles) }
+
+  var on_path = List<Reading>()
+  for index, at in lower {
+    invariant every done in 0..index {
+      not is_on_path[done] or any found in on_path { identical(answers[lower[done]], found) }
+    }
+
+    if is_on_path[index] { on_path.push(answers[at]) }
+  }
+
+  on_path
 }
 
 // Returns whether the path goes through a pose that's being avoided. Fails if that pose's answer

@@ -1,6 +1,6 @@
 // The caller's own path, and what this call's queries show about it.
 
-import ./arm { Arm, is_within }
+import ./arm { Arm, is_on_move, is_within }
 import ./blocks { Blocks }
 import ./grid { is_acceptable, refuse_if_bad }
 import ./path { Path, ask_once_more, is_unblocked, length_along, length_through }
@@ -67,19 +67,16 @@ pub spec fn StoredPath.is_clear(self, index: Int, arm: Arm, budget: Budget) -> B
 // The waypoint at this index, or a pose within rounding of it, is too close or unanswered.
 pub spec fn StoredPath.is_blocked(self, index: Int, arm: Arm, budget: Budget) -> Bool {
   0 <= index < @waypoints.size
-    and ((any _, silence in budget.unanswered_poses { @is_at(index, arm, silence.angles) })
+    and ((any _, silence in budget.unanswered_poses {
+      is_at(arm, @waypoints[index], silence.angles)
+    })
       or any answer in budget.answers {
-        not answer.clearance > arm.needed and @is_at(index, arm, answer.angles)
+        not answer.clearance > arm.needed and is_at(arm, @waypoints[index], answer.angles)
       })
 }
 
-spec fn StoredPath.is_at(self, index: Int, arm: Arm, pose: [F64]) -> Bool {
-  opaque
-
-  0 <= index < @waypoints.size
-    and pose.size == arm.joints.size
-    and @waypoints[index].size == arm.joints.size
-    and arm.are_same(@waypoints[index], pose)
+spec fn is_at(arm: Arm, waypoint: [F64], pose: [F64]) -> Bool {
+  is_on_move(arm, waypoint, waypoint, pose)
 }
 
 // The verdict is the first that applies to the segment at this index, and names a pose that shows
@@ -221,7 +218,7 @@ pub fn StoredPath.verdicts(self, arm: Arm, budget: Budget) -> List<Verdict> {
       and every index, verdict in result { @deserves(index, verdict, arm, budget) }
   }
 
-  blocks = Blocks.of(arm, budget)
+  blocks = Blocks.of(arm, budget, @segments.size)
   var verdicts = List<Verdict>()
   for index in 0..@segments.size { verdicts.push(@verdict(index, arm, blocks, budget)) }
   verdicts
@@ -271,16 +268,6 @@ pub fn StoredPath.block_at(self, index: Size, arm: Arm, blocks: Blocks) -> PoseP
   }
 
   if blocks.silence_on(arm, pose, pose) is none { none } else { PoseProblem.unanswered }
-}
-
-// Returns whether a pose is within rounding of a waypoint.
-pub fn StoredPath.is_near(self, index: Size, arm: Arm, pose: [F64]) -> Bool {
-  require index < @waypoints.size
-  proved require @is_sound(arm)
-  claim result == @is_at(index, arm, pose) and pose.size == arm.joints.size
-
-  if pose.size != arm.joints.size { panic("a pose has an angle for each joint") }
-  arm.are_same(@waypoints[index], pose)
 }
 
 // Returns the whole path, if each segment's own check showed it clear.

@@ -5,7 +5,7 @@ import ../armpath {
 import ./helpers {
   Query, check_logged, expect_real, is_covered, is_too_close, is_unanswered, measure, noisy,
   pillar_at, queries_on, signed, slide, square, tangled_path, unreliable_answer, with_margin,
-  ask_logged,
+  ask_logged, long_enough,
 }
 
 fn check_with_pillar(x: F64, y: F64, options: Options = with_margin) -> Report {
@@ -156,7 +156,9 @@ test "a query from one segment's check can block another that was shown clear" {
 test "a contradiction names the earliest answer for a pose, even if a later one is less" {
   // The first segment's check steps over 4.5, which is then given twice as a waypoint.
   var log = List<Query>()
-  expect check_logged([[1.0], [8.3], [4.5], [4.5]], noisy, edit log, (_, number) => {
+  waypoints: List<List<F64>> =
+    [[1.0], [8.3], [4.5], [4.5]] + List.filled(each(0, long_enough), [9.0])
+  expect check_logged(waypoints, noisy, edit log, (_, number) => {
     if number == 3 { 0.01 } else if number == 4 { 0.0 } else { 0.45 }
   }) fails :bounds_broken(found) and found.first_clearance + found.second_clearance == 0.46
 }
@@ -194,10 +196,29 @@ fn expect_verdict(verdict: Verdict, from: [F64], to: [F64], options: Options, lo
 }
 
 test "every verdict on a tangled path follows from the log" (seed: u64) {
-  var rng = random.new(seed), log = List<Query>()
+  var rng = random.new(seed)
   waypoints = tangled_path(each(1, 2), edit rng)
-  share_spoiled = each(0.0, 0.02, 0.3)
   options = Options { ..noisy, max_queries: each(2 + rng.below(100), 20_000) }
+  check_tangled(waypoints, options, each(0.0, 0.02, 0.3), edit rng)
+}
+
+test "so does every verdict on a long one" {
+  var rng = random.new(u64(each(0..10)))
+  check_tangled(
+    tangled_path(each(1, 2, 3), edit rng, long_enough),
+    noisy,
+    each(0.02, 0.3),
+    edit rng,
+  )
+}
+
+fn check_tangled(
+  waypoints: [List<F64>],
+  options: Options,
+  share_spoiled: F64,
+  edit rng: random.Rng,
+) {
+  var log = List<Query>()
   report = check_logged(waypoints, options, edit log, (_, _) => {
     unreliable_answer(share_spoiled, edit rng)
   })

@@ -158,9 +158,15 @@ pub fn check_logged(
 }
 
 // Returns a path through whole numbers, so that its segments often repeat, overlap and cross.
-pub fn tangled_path(joint_count: Size, edit rng: random.Rng) -> List<List<F64>> {
-  List.filled_by(2 + rng.below(6), _ => List.filled_by(joint_count, _ => F64(1 + 2 * rng.below(4))))
+pub fn tangled_path(joint_count: Size, edit rng: random.Rng, least: Size = 2) -> List<List<F64>> {
+  List.filled_by(
+    least + rng.below(6),
+    _ => List.filled_by(joint_count, _ => F64(1 + 2 * rng.below(4))),
+  )
 }
+
+// A path with this many waypoints has its blocked poses looked up, and not tried one by one.
+pub const long_enough = 34
 
 // With the `noisy` options, this is now and then silent or too close, and never a contradiction.
 pub fn unreliable_answer(share_spoiled: F64, edit rng: random.Rng) -> F64? {

@@ -3,8 +3,8 @@ import ../armpath { Effort, Gap, Joint, Options, Problem, Repair, explain, plan,
 import ./helpers {
   Disc, Query, apart, ask_logged, check_logged, clearance_among, expect_answered,
   expect_none_too_close, expect_safe, expect_tightest, is_covered, is_in_steps, is_too_close,
-  is_unanswered, measure, noisy, pillar_at, queries_on, signed, slide, square, tangled_path,
-  unreliable_answer, with_margin,
+  is_unanswered, long_enough, measure, noisy, pillar_at, queries_on, signed, slide, square,
+  tangled_path, unreliable_answer, with_margin,
 }
 
 fn repair_among(discs: [Disc], options: Options = with_margin, fixed: [Int] = []) -> Repair {
@@ -590,9 +590,25 @@ test "the repair of a tangled path keeps every rule" (seed: u64) {
   jitter = each(0.0, 2e-15)
   waypoints = tangled_path(each(1, 2, 3), edit rng)
     .map(pose => pose.map(angle => angle + jitter * rng.float()))
-  (fixed, share_spoiled) = ([rng.below(waypoints.size)], each(0.005, 0.05, 0.2))
   resolution = each(0.0, 0.2, 1.0)
   options = Options { ..noisy, seed, max_queries: 3000, shortcut_attempts: 5, resolution }
+  repair_tangled(waypoints, options, each(0.005, 0.05, 0.2), edit rng)
+}
+
+test "so does the repair of a long one" {
+  seed = u64(each(0..10))
+  var rng = random.new(seed)
+  options = Options { ..noisy, seed, shortcut_attempts: 5, resolution: each(0.0, 0.2) }
+  repair_tangled(tangled_path(each(2, 3), edit rng, long_enough), options, 0.02, edit rng)
+}
+
+fn repair_tangled(
+  waypoints: [List<F64>],
+  options: Options,
+  share_spoiled: F64,
+  edit rng: random.Rng,
+) {
+  (fixed, resolution) = ([rng.below(waypoints.size)], options.resolution)
 
   // The check and the repair get the same answers, for as long as they ask the same.
   var check_rng = copy rng, checked = List<Query>(), log = List<Query>()
