@@ -98,7 +98,8 @@ Rules 1 to 7 hold for a plan, and for the whole of a repaired path, over all of 
   That answer is still compared with the rates. Any other waypoint that it blocks is dropped once
   it has ended.
 - It also stops for silence there, but asks about the pose again first. It does so at once after a
-  second silence, and otherwise within about 1,000 queries, or half of those that are left.
+  second silence, and otherwise within about 1,000 queries, or half of those that are left. If the
+  queries run out first, the pose stays unanswered.
 - A detour is the straight line if that's shown clear, so it may have no new waypoints.
 - If shortening saves less than the rounding in the whole path's length, the length before
   shortening is given as the same.
@@ -117,4 +118,5 @@ Rules 1 to 7 hold for a plan, and for the whole of a repaired path, over all of 
 - A positive answer that's too close by no more than twice the accuracy rules out a path or a
   shortcut through its pose as soon as that's found, and not only after shortening.
 - With coarse steps, the same few poses are asked about many times, including the start and the
-  goal. If noise ever makes one of them too close, rule 7 blocks it, which may leave a plan no path.
+  goal. If noise ever makes one of them too close, rule 7 blocks it, which may leave a plan no
+  path.

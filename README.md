@@ -57,7 +57,8 @@ int main() {
   `plan.effort` counts the queries that got no answer. The latest query about a pose decides, and
   the planner asks again before it gives up a path that goes through one.
 - **A clearance is a distance.** A simulator that returns `bool` or an enumeration, optional or not,
-  doesn't compile. Don't get round that by converting it, since 1 would vouch for poses up to 1 away.
+  doesn't compile. Don't get round that by converting it, since 1 would vouch for poses up to 1
+  away.
 - **Don't overstate the clearance.** If your simulator only looks so far, answer that distance when
   nothing is within it. A larger number vouches for poses that it hasn't looked at, and can let the
   path through an obstacle.
@@ -92,11 +93,12 @@ very waypoints. To count an angle's steps, use `std::llround(angle / resolution)
 quotient may fall just short. `check` refuses a bad resolution, and otherwise ignores it.
 
 - **Give your own poses in whole steps too.** They're never moved, so a start, a goal or a waypoint
-  that's between steps is refused before any query, with `armpath_Problem_between_steps`. The message
-  names the pose and the joint. To convert an old path, round it first, and then repair it.
+  that's between steps is refused before any query, with `armpath_Problem_between_steps`. The
+  message names the pose and the joint. To convert an old path, round it first, and then repair it.
 - **An angle within rounding of a step is whole,** and comes back exactly as you gave it. *Within
   rounding* means within 1e-14 of the joint's largest angle, which is the larger of its two limits
-  in size. For limits of 0 and 10, that's 1e-13. A pose counts as on a segment by the same allowance.
+  in size. For limits of 0 and 10, that's 1e-13. A pose counts as on a segment by the same
+  allowance.
 - **Every joint needs a whole step within its limits.** One that's locked between two is refused.
 - **It takes more queries,** about a quarter more in the demo's theatre. Coarse steps give longer
   paths, and may leave no way through a narrow gap.
@@ -137,24 +139,26 @@ A blocked path isn't an error, but a bad request or a contradiction is.
 **`repair`** checks in the same way, and returns a clear path with no further query. Otherwise it
 drops the waypoints that are blocked, keeps the clear segments, and plans a detour for each other
 stretch. A waypoint is *blocked* if it, or a pose within rounding of it, is too close or unanswered.
-Once it has all the detours, it shortens each, with `shortcut_attempts` of its own. You get a `plan`,
-and in `origins` each waypoint's index in your path, or `std::nullopt` if it's new. It throws
+Once it has all the detours, it shortens each, with `shortcut_attempts` of its own. You get a
+`plan`, and in `origins` each waypoint's index in your path, or `std::nullopt` if it's new. It throws
 `armpath_Problem_fixed_waypoint_blocked` if a fixed waypoint would be dropped, and
 `armpath_Problem_no_detour` if the queries run out before the path is whole. The messages name the
 waypoints. If a later query blocks a waypoint that was kept, even in the search for a way to it,
 `repair` drops it and goes on, or throws without delay if it's fixed.
 
-Every blocked pose is compared with every segment, so long paths with a lot in the way are slow.
 These times leave out your simulator's:
 
 | Path, with two joints | `check` | `repair` |
 |-|-|-|
-| A million waypoints, all clear | 0.6 s, 700 MB | 1 s, 950 MB |
-| 10,000 waypoints, a quarter of them too close | 0.1 s | 0.5 s |
-| 100,000 such waypoints | 11 s | 45 s |
-| 100 segments that each need a detour | | 0.3 s |
-| 1,000 such segments | | 50 s |
-| 1,000 waypoints and no way through, with the default queries | | 25 s |
+| A million waypoints, all clear | 0.7 s, 750 MB | 1.2 s, 1 GB |
+| 100,000 waypoints, a quarter of them too close | 0.05 s | 0.2 s |
+| A million such waypoints, with queries to spare | 0.7 s | 3 s |
+| 1,000 segments that each need a detour | | 0.8 s |
+| 8,001 waypoints and no way through, with the default queries | | 4 s |
+| A pause of 60,000 waypoints at a blocked pose, or flickering among a few | 0.04 s | 0.06 s |
+| Such a pause, with noise that makes each of its poses differ | 40 s | 0.1 s |
+
+The last is slow to check because each of its segments is close to thousands of blocked poses.
 
 ## How a segment is shown clear
 
@@ -182,7 +186,8 @@ rounding. For any request and any answers, when `plan` returns a path:
 - The tightest spot is an answer for a pose on the segment that it names, and no answer for a pose
   on the path is lower, whichever check asked for it.
 - The count of queries that's reported is at most `max_queries`.
-- With a resolution, every waypoint is within rounding of whole steps, your own included.
+- With a resolution, every waypoint is within rounding of whole steps (or within 1e-30), your own
+  included.
 
 When `repair` returns a path, all of that holds for the whole of it, over all of the call's answers,
 except that it's only tested that `length_before_shortening` is right. Also:
@@ -190,6 +195,7 @@ except that it's only tested that `length_before_shortening` is right. Also:
 - Shortening leaves no detour longer than it was.
 - The path has every fixed waypoint, and every other that isn't blocked. They are exact and in
   order, and `origins` says where they are.
+- No fixed waypoint is blocked. With a resolution, all of yours were in whole steps, kept or not.
 - No waypoint is added within a segment of yours that the check showed clear, unless a pose on it
   was too close or is unanswered.
 
@@ -212,11 +218,12 @@ No call succeeds if a limit, a rate, the margin or the accuracy is out of range.
 - Keeping the margin is proved for up to 1,000 joints, each of whose largest angle is 0, or from
   1e-6 to 1e9 in size, and to within a clearance of 1e-29. In other units, it's still proved that
   the answers leave no gap, but only tested that the allowance for rounding is enough.
-- The claims about too close, unanswered and tighter poses rely on two helpers that are only tested:
-  whether a pose is on a segment, give or take rounding, and whether two poses are exactly the same.
-- It isn't proved that the library never aborts your process. Six of its own assumptions are checked
-  as it runs, such as that a pose which it asks about again is within the limits. It aborts if one
-  of them fails, if a counter overflows, or if memory runs out.
+- The claims about too close, unanswered and tighter poses, and blocked waypoints, rely on two
+  helpers that are only tested: whether a pose is within rounding of a segment or a waypoint, and
+  whether two poses are exactly the same.
+- It isn't proved that the library never aborts your process. Its own assumptions are checked in eight
+  places as it runs, such as that a pose which it asks about again is within the limits. It aborts
+  if one of them fails, if a counter overflows, or if memory runs out.
 - Lengths are sums in floating point, so "no more than" is about those sums. A repair's
   `length_before_shortening` is raised to its `length` if their rounding would put it below.
 - The claims about queries are about the one function that asks the simulator and counts the query.
@@ -229,7 +236,7 @@ No call succeeds if a limit, a rate, the margin or the accuracy is out of range.
 
 - That a good request is accepted, a path is found, and shortening shortens it well. The tests
   compare paths with exact geometry, for up to 13 joints. A path that exists can still be missed,
-  above all with coarse steps. REVIEWS.md has two such cases.
+  above all with coarse steps. REVIEWS.md has such a case, of a slit in a wall.
 - That the planner asks again about a dropped query, and looks for another path round a pose that's
   blocked. One test drops each query of a plan in turn.
 - That a contradiction ends the whole plan, and names the right poses, including one with an answer
@@ -244,6 +251,11 @@ No call succeeds if a limit, a rate, the margin or the accuracy is out of range.
   asks again about a dropped query, gives the right `length_before_shortening`, and names the right
   waypoints when it fails. Both calls are compared with a log of their queries, on random paths that
   repeat, overlap and cross, with noisy and dropped answers.
+- That `repair` drops a blocked waypoint that isn't fixed, stops searching for a way to one, and
+  reaches one that a blocked pose only just misses.
+- That long recordings take seconds. test/recordings.sh times them.
+- That a pose between steps is refused before any query and is named, and that one within rounding
+  of whole steps is accepted.
 - That each call refuses a bad resolution before any query, and `check` ignores a good one. With no
   resolution, the demo is tested to give the path and the count of queries that it always has.
 - The C++ header and the demo. The C++ tests redo the covering from a log of the simulator's
@@ -257,6 +269,8 @@ No call succeeds if a limit, a rate, the margin or the accuracy is out of range.
 | armpath.stet | `plan`, `check` and `repair`, their options and results, and the claims about them |
 | planner/ | The check of a segment, the trees, the shortening and the grid of whole steps, each with its tests |
 | planner/stored.stet, planner/detours.stet | The verdicts on a stored path, and its repair. Their tests are in tests/ |
+| planner/watch.stet | What stops a repair's search when it blocks a waypoint |
+| planner/blocks.stet, planner/lookup.stet | Finding the blocked poses on a long path quickly |
 | planner/segment/, planner/rounding* | The proof that a covered segment keeps the margin. There's no code in them |
 | hosts/cpp/ | armpath.hpp, which is the C++ interface, and the demo and tests that use it |
 | NOTES.md | Open questions about the spec, and the rules |
