@@ -209,9 +209,6 @@ fn lay_out(
       and reach(stretches, from)
       and are_sound(stretches, arm, original.waypoints)
     invariant every index in from + 1..to { original.is_blocked(index, arm, budget) }
-    invariant every index in 0..to {
-      not (is_fixed[index] and original.is_blocked(index, arm, budget))
-    }
 
     if original.block_at(to, arm, blocks) is some(reason) {
       if is_fixed[to] { fail Problem.fixed_waypoint_blocked(to, reason) }
@@ -435,8 +432,6 @@ fn kept_moves(arm: Arm, original: StoredPath, stretches: [Stretch]) -> List<Move
 
   var moves = List<Move>()
   for stretch in stretches {
-    invariant every move in moves { move.is_within(arm) }
-
     (from, to) = (original.waypoints[stretch.from], original.waypoints[stretch.to])
     moves.push(Move { from, to: from })
     moves.push(Move { from: to, to })

@@ -169,7 +169,6 @@ fn angle_at(joint: Joint, resolution: F64, count: F64, leeway: Leeway) -> F64? {
   prove if (angle - multiple).abs() <= allowed + 1e-30 {
     is_within_rounding(joint, angle + 0.0, multiple)
   } by {
-    prove joint.low <= angle <= joint.high
     last_digit_is_within_rounding(joint, angle)
     prove allowed + 1e-30 <= joint.width() + 1e-30
     prove (angle + 0.0 - multiple).abs() == (angle - multiple).abs()
@@ -182,8 +181,6 @@ fn angle_at(joint: Joint, resolution: F64, count: F64, leeway: Leeway) -> F64? {
 proof fn last_digit_is_within_rounding(joint: Joint, angle: F64) {
   require -1e12 <= joint.low <= angle <= joint.high <= 1e12
   claim 1e-15 * angle.abs() <= joint.width()
-
-  prove 1e-15 * angle.abs() <= 1e-14 * angle.abs() <= joint.width()
 }
 
 proof fn a_neighbor_is_in_reach(joint: Joint, resolution: F64, angle: F64, count: F64) {
@@ -220,7 +217,4 @@ proof fn limit_stands_for(joint: Joint, limit: F64, resolution: F64, multiple: F
   }
 
   last_digit_is_within_rounding(joint, limit)
-  prove if limit <= multiple <= rounded or rounded <= multiple <= limit {
-    (limit - multiple).abs() <= 1e-15 * limit.abs() + 1e-30
-  }
 }

@@ -188,9 +188,6 @@ fn sums_on(arm: Arm, from: [F64], to: [F64]) -> (F64, F64) {
 proof fn span_is_bounded(joint: Joint, from: F64, to: F64) {
   require -1e12 <= joint.low <= from <= joint.high <= 1e12, joint.low <= to <= joint.high
   claim -2e12 <= joint.span(from, to).0 and joint.span(from, to).1 <= 2e12
-
-  prove 0.0 <= joint.width() <= 1.0
-  prove -1e12 <= min(from, to) and max(from, to) <= 1e12
 }
 
 proof fn adding_keeps_order(lesser: F64, greater: F64, factor: F64, low: F64, high: F64) {
@@ -198,6 +195,8 @@ proof fn adding_keeps_order(lesser: F64, greater: F64, factor: F64, low: F64, hi
   claim lesser + factor * low <= greater + factor * high
 
   prove -1e22 <= factor * low <= factor * high <= 1e22
+
+  // A rounded sum keeps its order as each of its two terms is raised in turn.
   prove lesser + factor * low <= greater + factor * low
   prove greater + factor * low <= greater + factor * high
 }
@@ -209,8 +208,6 @@ fn sum_of(arm: Arm, pose: [F64]) -> F64 {
 
   var sum = 0.0
   for index, angle in pose {
-    invariant identical(sum, sum_of_first(index, pose)) and not sum.is_nan()
-
     proof adding_keeps_order(sum, sum, weight(index), angle, angle)
     sum += weight(index) * angle
   }

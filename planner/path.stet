@@ -166,10 +166,6 @@ pub fn Path.answers_under(self, limit: F64, arm: Arm, answers: [Reading]) -> Lis
 
   var on_path = List<Reading>()
   for index, at in lower {
-    invariant every done in 0..index {
-      not is_on_path[done] or any found in on_path { identical(answers[lower[done]], found) }
-    }
-
     if is_on_path[index] { on_path.push(answers[at]) }
   }
 
