@@ -1,30 +1,20 @@
 # Notes
 
-## Open questions about the spec
-- **Should a plan stop too, when a later query blocks its start or its goal?** The ticket asks that
-  only of repair. On a grid, a plan whose end turns out to be too close, or falls silent for good,
-  still uses up its queries and says that no path was found.
-
 ## Rules that must always hold
-Rules 1 to 7 hold for a plan, and for the whole of a repaired path, over all of the call's answers.
+A path here is a plan's, or the whole of a repaired one. Each rule goes by all of the call's answers.
 
-1. The arm is shown clear along the whole of every segment that I get, by the simulator's answers
-   and my bounds, and not only at the poses that were asked about.
-2. A query that my simulator doesn't answer ends the check of its segment, and no path goes through
-   a pose whose latest query it didn't answer.
-3. The path begins and ends at exactly the poses that I asked for.
+1. A segment is returned, or called clear, only if this call's answers and my bounds show the arm
+   clear along the whole of it, and not only at the poses that were asked about.
+2. No path goes through a pose that my simulator ever said was too close, or whose latest query it
+   didn't answer. A query that it doesn't answer ends the check of its segment.
+3. My own poses are never moved, so a path begins and ends at exactly the poses that I asked for.
 4. No joint ever goes past its limits, on the path or in a query.
 5. Shortening never makes the path longer.
 6. The tightest spot is on the path, and no answer for any pose on the path was tighter.
-7. No path goes through a pose that my simulator ever said was too close.
-8. Repair keeps every waypoint of mine that isn't blocked, exactly and in order, and adds nothing
-   between the ends of a clear segment.
-9. A segment is called clear, or returned, only if this call's answers and my bounds show it clear.
-10. Check only ever asks about poses on my path.
-11. With a resolution set, every waypoint that I get is in whole steps, with no exception, and my
-    own poses are never moved.
-12. Without a resolution, the option changes no call's answers, queries or speed.
-13. Repair drops just the blocked waypoints, and never keeps searching for a way to one.
+7. With a resolution set, every waypoint that I get is in whole steps, with no exception.
+8. Check only ever asks about poses on my path.
+9. Repair drops just the waypoints that are blocked, and never keeps searching for a way to one. It
+   keeps the rest in order, and adds nothing between the ends of a clear segment.
 
 ## Other rules that a user would notice
 - Each joint has one rate for its whole range. Bounds that come with each answer aren't supported.
@@ -34,7 +24,11 @@ Rules 1 to 7 hold for a plan, and for the whole of a repaired path, over all of 
 - A clearance that only equals the margin plus the accuracy is blocked. There's also an allowance
   for rounding, of a billionth of the sum of the margin, the accuracy and each joint's rate times
   its largest angle.
-- A start or a goal that's past a limit, too close or unanswered fails at once, with the reason.
+- A start or a goal that's the wrong size, past a limit, too close or unanswered fails before any
+  search, with the reason. The start is asked about before the goal is refused, unless the goal is
+  between steps.
+- A plan doesn't stop if a later query blocks its start or its goal. It uses up its queries, and
+  says that no path was found.
 - An answer for exactly an unanswered pose lifts its block, unless it's too close. An answer for a
   pose nearby doesn't. 0 and -0 are the same angle.
 - Silence blocks no radius. Answers from outside may show a silent region clear.
@@ -118,5 +112,5 @@ Rules 1 to 7 hold for a plan, and for the whole of a repaired path, over all of 
 - A positive answer that's too close by no more than twice the accuracy rules out a path or a
   shortcut through its pose as soon as that's found, and not only after shortening.
 - With coarse steps, the same few poses are asked about many times, including the start and the
-  goal. If noise ever makes one of them too close, rule 7 blocks it, which may leave a plan no
+  goal. If noise ever makes one of them too close, rule 2 blocks it, which may leave a plan no
   path.
