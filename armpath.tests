@@ -1,7 +1,7 @@
 import random
 import ./tests/helpers {
   Disc, Query, apart, clearance_among, expect_answered, expect_none_too_close, expect_real,
-  expect_safe, expect_tightest, is_in_square, measure, noisy, slide, square, usual,
+  expect_safe, expect_tightest, is_in_square, measure, noisy, pillar_at, slide, square, usual,
 }
 
 const pillar = Disc { x: 5.0, y: 5.0, radius: 2.0 }
@@ -393,6 +393,25 @@ test "an answer that only ties doesn't move the tightest spot" {
   options = Options { ..usual, max_queries_per_segment: 10 }
   found = plan([slide], [1.0], [9.0], options, pose => if 1.0 < pose[0] < 9.0 { 0.9 } else { 1.0 })
   expect found.tightest == Spot { segment: 0, angles: found.waypoints[1], clearance: 0.9 }
+}
+
+test "a tie between two answers from a check that was given up goes to the earlier" {
+  options = Options { margin: 0.1, accuracy: 0.1, max_queries_per_segment: 10 }
+  var log = List<Query>()
+  found = plan_logged([slide], options, edit log, (_, number) => {
+    if number is 3 | 4 { 0.9 } else { 1.0 }
+  })
+
+  expect log[2].pose == [5.0] and log[3].pose == [3.0]
+  expect found.tightest.angles == [5.0] and found.tightest.clearance == 0.9
+}
+
+test "a plan whose goal falls silent goes on until its queries run out" {
+  options = Options { margin: 0.1, resolution: 1.0, seed: 8, max_queries: 20_000 }
+  var log = List<Query>()
+  expect plan_logged(square, options, edit log, (pose, number) => {
+    if pose == [9.0, 5.0] and number > 2 { none } else { pillar_at(5.0, 5.0).clearance(pose) }
+  }) fails :not_found(Effort { queries: 20_000, unanswered: 564 })
 }
 
 test "one dropped query doesn't stop an arm with one joint" {

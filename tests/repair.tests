@@ -1,5 +1,5 @@
 import random
-import ../armpath { Effort, Gap, Joint, Options, Problem, Repair, explain, plan, repair }
+import ../armpath { Effort, Gap, Joint, Options, Problem, Repair, check, explain, plan, repair }
 import ./helpers {
   Disc, Query, apart, ask_logged, check_logged, clearance_among, expect_answered,
   expect_none_too_close, expect_safe, expect_tightest, is_covered, is_in_steps, is_too_close,
@@ -542,6 +542,44 @@ test "a search with no way through stops just if that blocks its end or a fixed 
   }
 
   expect fixed == 0 and mishap is not :dropped_once and outline(repaired) == "0 1 + 3 4"
+}
+
+test "a search asks again about a silent waypoint after 1,000 queries, or half of those left" {
+  (max_queries, needed) = each((30_000, 1174), (1000, 780))
+  options = Options { ..with_margin, resolution: 1.0, max_queries }
+  var log = List<Query>()
+  expect repair_logged(signed, [2], options, edit log, (pose, number) => {
+    if pose == signed[2] and number > 3 { return none }
+    min(0.35, (apart(pose, signed[2]) - 1.5).abs())
+  }) fails :fixed_waypoint_blocked(2, :unanswered)
+
+  expect log.find_where(query => query.answer is none) == 549 and log.size == needed
+}
+
+test "a path is checked and repaired alike whether or not its blocked poses are sorted" {
+  (count, length, queries) = each((long_enough - 1, 9.1223, 840), (long_enough, 9.3723, 841))
+  waypoints: List<List<F64>> = List.filled_by(count, at => [1.0 + 0.25 * F64(at), 5.0])
+
+  verdicts = check(square, waypoints, with_margin, pillar_and_silent_pose).verdicts
+  expect verdicts.size == count - 1
+  for index, verdict in verdicts {
+    match index {
+      11..=20 => expect verdict is :too_close(_)
+      27 | 28 => expect verdict is :unanswered(_)
+      else => expect verdict is :clear
+    }
+  }
+
+  repaired = repair(square, waypoints, [], with_margin, pillar_and_silent_pose)
+  for index in 0..count {
+    expect repaired.origins.has(index) != (index is 12..=20 | 28)
+  }
+
+  expect (repaired.plan.length - length).abs() < 5e-5 and repaired.plan.effort.queries == queries
+}
+
+fn pillar_and_silent_pose(pose: [F64]) -> F64? {
+  if pose == [8.0, 5.0] { none } else { pillar_at(5.0, 5.0).clearance(pose) }
 }
 
 test "an answer that stops a search is still compared with the waypoint's first" {

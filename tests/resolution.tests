@@ -1,5 +1,5 @@
 import random
-import ../armpath { Joint, Options, Plan, check, explain, plan, repair }
+import ../armpath { Joint, Options, Plan, Problem, check, explain, plan, repair }
 import ./helpers {
   Disc, Query, apart, ask_logged, check_logged, clearance_among, expect_answered,
   expect_none_too_close, expect_safe, expect_tightest, is_covered, is_in_square, is_in_steps, noisy,
@@ -99,8 +99,20 @@ test "the first pose with any fault is named, after the options and before a fix
   expect repair(square, [stored[0], signed[1]], [7], quarters, unasked) fails :between_steps(_, 1)
 }
 
-test "a start that's too close is still reported before a goal in steps that's past a limit" {
-  expect plan(square, [1.0, 5.0], [11.0, 5.0], quarters, _ => 0.0) fails :bad_start(:too_close(_))
+test "a bad goal is refused before the start is asked about just if it's between steps" {
+  (x, refusal, queries) = each(
+    (9.1, Problem.between_steps(:goal, 0), 0),
+    (11.1, Problem.bad_goal(:past_limit(0)), 0),
+    (11.0, Problem.bad_start(:too_close(0.0)), 1),
+  )
+
+  var asked = 0
+  expect plan(square, [1.0, 5.0], [x, 5.0], quarters, _ => {
+    asked += 1
+    0.0
+  }) fails problem and problem == refusal
+
+  expect asked == queries
 }
 
 test "an angle is whole just if it's within 1e-14 of its joint's largest angle of a step" (

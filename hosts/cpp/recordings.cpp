@@ -140,6 +140,18 @@ void a_pause_need_not_repeat_exactly() {
   expect_dropped(flickering, pillar);
 }
 
+// Noise keeps showing a gap clear that's a little too tight, so the avoided poses pile up.
+void a_noisy_plan_in_whole_steps_gives_up() {
+  Options options = with_budget(1000000, 0.001);
+  options.accuracy = 0.01;
+  int asked = 0;
+  const auto gap = [&](const Pose &pose) {
+    return std::hypot(pose[0] - 5, 1) - 0.894 + 0.01 * std::sin(++asked);
+  };
+  const auto error = error_from([&] { armpath::plan({square[0]}, {1}, {9}, options, gap); });
+  CHECK(error.kind == armpath_Problem_not_found && asked == 1000000);
+}
+
 }  // namespace
 
 int main() {
@@ -160,4 +172,5 @@ int main() {
   RUN(a_long_search_gets_through_a_slit);
   RUN(a_sweep_is_blocked_for_much_of_its_way);
   RUN(a_pause_need_not_repeat_exactly);
+  RUN(a_noisy_plan_in_whole_steps_gives_up);
 }

@@ -632,6 +632,15 @@ void theatre_paths_in_whole_steps_keep_every_rule() {
   }
 }
 
+void the_demos_move_in_whole_steps_takes_the_same_queries_as_ever() {
+  Options options = with_margin(0.02);
+  options.resolution = 0.001;
+  const Plan plan = armpath::plan(theatre::joints(), theatre::parked, theatre::setup, options,
+                                  theatre::clearance);
+  CHECK(plan.waypoints.size() == 9 && plan.effort.queries == 14613);
+  CHECK(std::abs(plan.length - 9.1915) < 0.00005);
+}
+
 // The demo's path was planned with no resolution, so its waypoints are between steps.
 void an_old_path_is_repaired_only_once_it_has_been_rounded() {
   std::vector<Pose> path = demo_path();
@@ -698,6 +707,7 @@ int main() {
   the_demos_path_is_repaired_only_where_the_column_blocks_it();
   a_long_path_gets_hundreds_of_detours();
   theatre_paths_in_whole_steps_keep_every_rule();
+  the_demos_move_in_whole_steps_takes_the_same_queries_as_ever();
   an_old_path_is_repaired_only_once_it_has_been_rounded();
   a_bad_resolution_throws();
   std::puts("The C++ tests passed.");
