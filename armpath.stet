@@ -6,7 +6,6 @@ pub module
 // A panic would abort the caller's process.
 must only panic explicitly
 
-import random
 import ./planner/arm { Arm, is_within }
 import ./planner/detours { are_exact, are_in_order, keeps, mend }
 import ./planner/grid {
@@ -16,6 +15,7 @@ import ./planner/path { Path, is_chain, is_measured_by_waypoints, leads, length_
 import ./planner/problem
 import ./planner/rounding { are_ordinary }
 import ./planner/search
+import ./planner/search_state { SearchState }
 import ./planner/segment { shown_clear_keeps_margin }
 import ./planner/shorten { shorten }
 import ./planner/simulator { Budget, Reading, Simulator }
@@ -352,13 +352,13 @@ export fn repair(
   is_fixed = mark_fixed(waypoints.size, fixed)
   original.survey(robot, edit budget, simulator)
 
-  var rng = random.new(options.seed)
+  var state = SearchState.new(options.seed)
   mended = mend(
     robot,
     edit original,
     is_fixed,
     options.shortcut_attempts,
-    edit rng,
+    edit state,
     edit budget,
     simulator,
   )
@@ -453,12 +453,12 @@ fn find_and_shorten(
     result.0.is_answered(robot, budget) and result.0.is_never_too_close(robot, budget.answers)
   }
 
-  var rng = random.new(options.seed)
+  var state = SearchState.new(options.seed)
   loop {
-    var found = search.find_path(robot, from, to, edit rng, edit budget, simulator)
+    var found = search.find_path(robot, from, to, edit state, edit budget, simulator)
       else fail Problem.not_found(budget.effort)
     length = found.length()
-    shorten(robot, edit found, options.shortcut_attempts, edit rng, edit budget, simulator)
+    shorten(robot, edit found, options.shortcut_attempts, edit state, edit budget, simulator)
 
     // A shortcut that runs along the path may have asked about a pose on it, and got no answer.
     if not found.ask_again(robot, edit budget, simulator) { continue }
@@ -466,7 +466,7 @@ fn find_and_shorten(
     // This waits until now, because shortening may take the path off a pose that was too close.
     blockers = found.blockers_among(robot, budget.answers)
     if blockers.is_empty() { return (found, length) }
-    budget.avoid(robot, blockers)
+    state.avoided.add(robot, blockers)
   }
 }
 

@@ -3,14 +3,15 @@
 // Any query may block something that was kept, or lift a block. So the work goes in rounds, and
 // each begins by working out afresh what stays, from all of the answers so far.
 
-import random
 import ./arm { Arm }
+import ./avoided { Avoided }
 import ./blocks { Blocks }
 import ./grid { is_on_grid }
 import ./lookup { Move, is_on, mark_visited }
 import ./path { Path, ask_once_more, is_chain, is_unblocked, leads }
 import ./problem { Effort, Gap, Problem }
 import ./search { find_path }
+import ./search_state { SearchState }
 import ./segment { Segment, expect_within_bounds }
 import ./shorten { shorten }
 import ./simulator { Budget, Reading, Simulator }
@@ -136,7 +137,7 @@ pub fn mend(
   edit original: StoredPath,
   is_fixed: [Bool],
   attempts: Int,
-  edit rng: random.Rng,
+  edit state: SearchState,
   edit budget: Budget,
   simulator: Simulator,
 ) -> Mended {
@@ -159,7 +160,7 @@ pub fn mend(
   }
 
   // A search tries the straight line first, and noise may hide what the survey found on it.
-  budget.avoid(arm, budget.too_close(arm))
+  state.avoided.add(arm, budget.too_close(arm))
 
   var fixed = List<List<F64>>()
   for index, pose in original.waypoints {
@@ -172,11 +173,11 @@ pub fn mend(
   loop {
     invariant original.is_sound(arm) and are_sound(stretches, arm, original.waypoints)
 
-    stretches = lay_out(arm, original, is_fixed, stretches, edit budget)
+    stretches = lay_out(arm, original, is_fixed, stretches, edit state.avoided, budget)
     if stretches.any(stretch => stretch.leg is none) {
-      find_detours(arm, edit original, edit stretches, edit rng, edit budget, simulator)
+      find_detours(arm, edit original, edit stretches, edit state, edit budget, simulator)
     } else if stretches.any(stretch => stretch.leg is some(leg) and leg.awaits_shortening()) {
-      shorten_detours(arm, original, edit stretches, attempts, edit rng, edit budget, simulator)
+      shorten_detours(arm, original, edit stretches, attempts, edit state, edit budget, simulator)
     } else {
       return join(stretches)
     }
@@ -189,7 +190,8 @@ fn lay_out(
   original: StoredPath,
   is_fixed: [Bool],
   earlier: [Stretch],
-  edit budget: Budget,
+  edit avoided: Avoided,
+  budget: Budget,
 ) -> List<Stretch> {
   proved require original.is_sound(arm), are_sound(earlier, arm, original.waypoints)
   proved require is_fixed.size == original.waypoints.size, is_fixed[0], is_fixed[is_fixed.size - 1]
@@ -213,7 +215,7 @@ fn lay_out(
     if original.block_at(to, arm, blocks) is some(reason) {
       if is_fixed[to] { fail Problem.fixed_waypoint_blocked(to, reason) }
     } else if to > 0 {
-      leg = usable_leg(arm, original, earlier, from, to, blocks, edit budget)
+      leg = usable_leg(arm, original, earlier, from, to, blocks, edit avoided, budget)
       stretches.push(Stretch { from, to, leg })
       from = to
     }
@@ -230,7 +232,8 @@ fn usable_leg(
   from: Size,
   to: Size,
   blocks: Blocks,
-  edit budget: Budget,
+  edit avoided: Avoided,
+  budget: Budget,
 ) -> Leg? {
   proved require original.is_sound(arm), are_sound(earlier, arm, original.waypoints)
   proved require from < to < original.waypoints.size, blocks.are_from(arm, budget)
@@ -245,18 +248,18 @@ fn usable_leg(
 
   if to == from + 1 and original.segments[from] is some(segment) {
     path = Path.of([segment])
-    if is_usable(path, arm, blocks, edit budget) { return Leg { path } }
+    if is_usable(path, arm, blocks, edit avoided, budget) { return Leg { path } }
   }
 
   stretch = try earlier.get(earlier.partition_point(stretch => stretch.from < from))
   if stretch.from != from or stretch.to != to { return none }
 
   leg = try stretch.leg
-  if is_usable(leg.path, arm, blocks, edit budget) { leg } else { none }
+  if is_usable(leg.path, arm, blocks, edit avoided, budget) { leg } else { none }
 }
 
 // Later searches keep off whatever is too close on the path, or they could find it again forever.
-fn is_usable(path: Path, arm: Arm, blocks: Blocks, edit budget: Budget) -> Bool {
+fn is_usable(path: Path, arm: Arm, blocks: Blocks, edit avoided: Avoided, budget: Budget) -> Bool {
   proved require every segment in path.segments { segment.is_shown_clear(arm) }
   proved require blocks.are_from(arm, budget)
   claim if succeeds {
@@ -267,7 +270,7 @@ fn is_usable(path: Path, arm: Arm, blocks: Blocks, edit budget: Budget) -> Bool 
   for segment in path.segments {
     (from, to) = (segment.start().angles, segment.end().angles)
     if not blocks.too_close_on(arm, from, to).is_empty() {
-      budget.avoid(arm, path.blockers_among(arm, budget.answers))
+      avoided.add(arm, path.blockers_among(arm, budget.answers))
       return false
     }
 
@@ -283,7 +286,7 @@ fn find_detours(
   arm: Arm,
   edit original: StoredPath,
   edit stretches: List<Stretch>,
-  edit rng: random.Rng,
+  edit state: SearchState,
   edit budget: Budget,
   simulator: Simulator,
 ) {
@@ -300,7 +303,7 @@ fn find_detours(
 
     (from, to, before) = (stretches[index].from, stretches[index].to, budget.effort)
     stretches[index].leg =
-      find_detour(arm, edit original, from, to, edit rng, edit budget, simulator)
+      find_detour(arm, edit original, from, to, edit state, edit budget, simulator)
 
     // After any query, it takes another round to know which stretch is the first without a leg.
     is_found = stretches[index].leg is not none
@@ -320,7 +323,7 @@ fn find_detour(
   edit original: StoredPath,
   from: Size,
   to: Size,
-  edit rng: random.Rng,
+  edit state: SearchState,
   edit budget: Budget,
   simulator: Simulator,
 ) -> Leg? {
@@ -337,7 +340,7 @@ fn find_detour(
   if not arm.is_clear(start.clearance) or not arm.is_clear(goal.clearance) { return none }
 
   budget.watch_ends(start.angles, goal.angles)
-  if find_path(arm, start, goal, edit rng, edit budget, simulator) is some(path) {
+  if find_path(arm, start, goal, edit state, edit budget, simulator) is some(path) {
     return Leg { path }
   }
 
@@ -359,7 +362,7 @@ fn shorten_detours(
   original: StoredPath,
   edit stretches: List<Stretch>,
   attempts: Int,
-  edit rng: random.Rng,
+  edit state: SearchState,
   edit budget: Budget,
   simulator: Simulator,
 ) {
@@ -375,7 +378,7 @@ fn shorten_detours(
     before = budget.effort
     budget.watch_ends(leg.path.start().angles, leg.path.end().angles)
     leg.before_shortening = leg.path
-    shorten(arm, edit leg.path, attempts, edit rng, edit budget, simulator)
+    shorten(arm, edit leg.path, attempts, edit state, edit budget, simulator)
     if is_disturbed(arm, original, stretches, before, edit budget, simulator) { return }
   }
 }

@@ -1,6 +1,7 @@
 // A path is a chain of clear segments, each of which starts where the one before it ends.
 
 import ./arm { Arm, distance, euclidean, is_within }
+import ./avoided { Avoided }
 import ./grid { is_on_grid }
 import ./lookup { Move, mark_visited }
 import ./segment { Segment }
@@ -174,11 +175,11 @@ pub fn Path.answers_under(self, limit: F64, arm: Arm, answers: [Reading]) -> Lis
 
 // Returns whether the path goes through a pose that's being avoided. Fails if that pose's answer
 // contradicts those that show the path clear.
-pub fn Path.has_avoided(self, arm: Arm, budget: Budget) -> Bool {
+pub fn Path.has_avoided(self, arm: Arm, avoided: Avoided) -> Bool {
   proved require every segment in @segments { segment.is_shown_clear(arm) }
 
-  @segments.any(segment => budget.avoids(arm, segment.start().angles, segment.end().angles))
-    and not @blockers_among(arm, budget.avoided).is_empty()
+  @segments.any(segment => avoided.has_any_on(arm, segment.start().angles, segment.end().angles))
+    and not @blockers_among(arm, avoided.answers).is_empty()
 }
 
 // Returns whether the latest query about some pose on the path got no answer.

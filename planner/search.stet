@@ -1,10 +1,11 @@
 // Finds a first path by growing a random tree from each end until they meet (RRT-Connect).
 
-import random
 import ./arm { Arm, distance, is_within, pose_between }
+import ./avoided { Avoided }
 import ./grid { is_on_grid, snap }
 import ./nearest { PoseIndex }
 import ./path { Path, Place, leads, leads_on }
+import ./search_state { SearchState }
 import ./segment { Segment, check }
 import ./simulator { Budget, Reading, Simulator }
 import ./watch { has_lost_waypoint }
@@ -52,7 +53,7 @@ pub fn find_path(
   arm: Arm,
   start: Reading,
   goal: Reading,
-  edit rng: random.Rng,
+  edit state: SearchState,
   edit budget: Budget,
   simulator: Simulator,
 ) -> Path? {
@@ -61,28 +62,29 @@ pub fn find_path(
 
   if check(arm, start, goal, arm.step, edit budget, simulator) is some(direct) {
     path = Path.of([direct])
-    if is_open(path, arm, edit budget, simulator) { return path }
+    if is_open(path, arm, edit state.avoided, edit budget, simulator) { return path }
   }
 
   var tries = 0, steps_aside = false
   loop {
-    var path = try grow_trees(arm, start, goal, steps_aside, edit rng, edit budget, simulator)
+    var path = try grow_trees(arm, start, goal, steps_aside, edit state, edit budget, simulator)
     if arm.resolution > 0.0 { drop_repeats(arm, edit path, edit budget, simulator) }
-    if is_open(path, arm, edit budget, simulator) { return path }
+    if is_open(path, arm, edit state.avoided, edit budget, simulator) { return path }
 
     tries += 1
     if tries == plain_tries {
-      steps_aside = is_crowded(arm, start.angles, budget) or is_crowded(arm, goal.angles, budget)
+      steps_aside = is_crowded(arm, start.angles, state.avoided, budget)
+        or is_crowded(arm, goal.angles, state.avoided, budget)
     }
   }
 }
 
 // A blocked pose that's only just beyond rounding of an end is on every move that reaches the end
 // from that side. In open space, the trees would take the same side every time.
-fn is_crowded(arm: Arm, end: [F64], budget: Budget) -> Bool {
+fn is_crowded(arm: Arm, end: [F64], avoided: Avoided, budget: Budget) -> Bool {
   require end.size == arm.joints.size
 
-  budget.avoided.any(answer => arm.are_barely_apart(end, answer.angles))
+  avoided.answers.any(answer => arm.are_barely_apart(end, answer.angles))
     or budget.unanswered_poses.any((_, silence) => arm.are_barely_apart(end, silence.angles))
 }
 
@@ -112,11 +114,17 @@ fn drop_repeats(arm: Arm, edit path: Path, edit budget: Budget, simulator: Simul
   }
 }
 
-fn is_open(path: Path, arm: Arm, edit budget: Budget, simulator: Simulator) -> Bool {
+fn is_open(
+  path: Path,
+  arm: Arm,
+  edit avoided: Avoided,
+  edit budget: Budget,
+  simulator: Simulator,
+) -> Bool {
   proved require every segment in path.segments { segment.is_shown_clear(arm) }
 
-  budget.avoid_near_misses(arm)
-  not path.has_avoided(arm, budget) and path.ask_again(arm, edit budget, simulator)
+  avoided.add_near_misses(arm, budget)
+  not path.has_avoided(arm, avoided) and path.ask_again(arm, edit budget, simulator)
 }
 
 // Returns none if the search has to stop before the trees meet. With `steps_aside`, each end is
@@ -126,7 +134,7 @@ fn grow_trees(
   start: Reading,
   goal: Reading,
   steps_aside: Bool,
-  edit rng: random.Rng,
+  edit state: SearchState,
   edit budget: Budget,
   simulator: Simulator,
 ) -> Path? {
@@ -143,13 +151,15 @@ fn grow_trees(
       and to_goal.direction == :inward
       and identical(to_goal.root, goal)
 
-    if from_start.explore(arm, edit rng, edit budget, simulator) is some(tip)
-        and to_goal.connect(arm, from_start.reading(tip), edit budget, simulator) is some(other) {
+    if from_start.explore(arm, edit state, edit budget, simulator) is some(tip)
+        and to_goal.connect(arm, from_start.reading(tip), state.avoided, edit budget, simulator)
+          is some(other) {
       return join(from_start, tip, to_goal, other)
     }
 
-    if to_goal.explore(arm, edit rng, edit budget, simulator) is some(tip)
-        and from_start.connect(arm, to_goal.reading(tip), edit budget, simulator) is some(other) {
+    if to_goal.explore(arm, edit state, edit budget, simulator) is some(tip)
+        and from_start.connect(arm, to_goal.reading(tip), state.avoided, edit budget, simulator)
+          is some(other) {
       return join(from_start, other, to_goal, tip)
     }
   }
@@ -193,7 +203,7 @@ fn Tree.reading(self, node: Size) -> read Reading {
 fn Tree.explore(
   edit self,
   arm: Arm,
-  edit rng: random.Rng,
+  edit state: SearchState,
   edit budget: Budget,
   simulator: Simulator,
 ) -> Size? {
@@ -201,10 +211,10 @@ fn Tree.explore(
   claim if succeeds { @grew_from(old self, arm) }
   claim if succeeds and result is some(tip) { 1 <= tip <= @branches.size }
 
-  target = arm.random_pose(edit rng)
+  target = arm.random_pose(edit state.rng)
   node = @index.nearest(target)
   pose = step_toward(arm, @reading(node).angles, target) else snap(arm, target)
-  @grow(arm, node, try budget.ask(pose, simulator), edit budget, simulator)
+  @grow(arm, node, try budget.ask(pose, simulator), state.avoided, edit budget, simulator)
 }
 
 // Steps toward a pose of the other tree, and returns a new node at that pose if it gets there.
@@ -212,6 +222,7 @@ fn Tree.connect(
   edit self,
   arm: Arm,
   target: Reading,
+  avoided: Avoided,
   edit budget: Budget,
   simulator: Simulator,
 ) -> Size? {
@@ -231,10 +242,10 @@ fn Tree.connect(
   while step_toward(arm, @reading(node).angles, target.angles) is some(pose) {
     invariant @grew_from(old self, arm) and node <= @branches.size
 
-    node = try @grow(arm, node, try budget.ask(pose, simulator), edit budget, simulator)
+    node = try @grow(arm, node, try budget.ask(pose, simulator), avoided, edit budget, simulator)
   }
 
-  @grow(arm, node, target, edit budget, simulator)
+  @grow(arm, node, target, avoided, edit budget, simulator)
 }
 
 // Returns the pose on the grid that's one stride along the way, or none if the target is no further
@@ -260,6 +271,7 @@ fn Tree.grow(
   arm: Arm,
   parent: Size,
   tip: Reading,
+  avoided: Avoided,
   edit budget: Budget,
   simulator: Simulator,
 ) -> Size? {
@@ -271,7 +283,7 @@ fn Tree.grow(
   }
 
   // On a grid, new trees would keep taking the very moves that ruled out the last path.
-  if arm.resolution > 0.0 and budget.avoids(arm, @reading(parent).angles, tip.angles) {
+  if arm.resolution > 0.0 and avoided.has_any_on(arm, @reading(parent).angles, tip.angles) {
     return none
   }
 

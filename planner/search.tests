@@ -5,12 +5,12 @@ import ./arm { Joint }
 fn search_after_silence(joint_count: Size, answer: F64?) -> Path? {
   arm = Arm.new(List.filled(joint_count, Joint { low: 0.0, high: 10.0, rate: 1.0 }), 0.0, 0.0)
   others = List.filled(joint_count - 1, 5.0)
-  var budget = Budget.new(1000, 1000), rng = random.new(0)
+  var budget = Budget.new(1000, 1000), state = SearchState.new(0)
   start = budget.ask([1.0] + others, _ => 1.0) else panic("unanswered")
   goal = budget.ask([9.0] + others, _ => 1.0) else panic("unanswered")
   dropped = [4.3] + others
   _ = budget.ask(dropped, _ => none)
-  find_path(arm, start, goal, edit rng, edit budget, pose => {
+  find_path(arm, start, goal, edit state, edit budget, pose => {
     if pose == dropped { answer } else { 1.0 }
   })
 }
@@ -29,13 +29,13 @@ test "it asks about the pose again, and keeps the straight line if that's answer
 
 test "on a grid, the trees don't grow through a pose that's being avoided" (seed: u64) {
   arm = Arm.new([Joint { low: 0.0, high: 10.0, rate: 1.0 }], 0.0, 0.5).with_resolution(1.0)
-  var budget = Budget.new(1000, 1000), rng = random.new(seed)
+  var budget = Budget.new(1000, 1000), state = SearchState.new(seed)
   blocker = budget.ask([4.3], _ => 0.4) else panic("unanswered")
-  budget.avoid(arm, [blocker])
+  state.avoided.add(arm, [blocker])
 
   var tree = Tree.new(:outward, budget.ask([1.0], _ => 1.0) else panic("unanswered"))
   for _ in 0..50 {
-    if tree.explore(arm, edit rng, edit budget, _ => 1.0) is some(tip) {
+    if tree.explore(arm, edit state, edit budget, _ => 1.0) is some(tip) {
       expect tree.reading(tip).angles[0] <= 4.0
     }
   }

@@ -10,9 +10,11 @@ import random
 import ./arm { Arm, distance, is_within }
 import ./grid { is_on_grid, snap }
 import ./path { Path, Place, leads, length_along }
+import ./search_state { SearchState }
 import ./segment { Segment, check }
 import ./simulator { Budget, PoseKey, Reading, Simulator, key_of }
 import ./watch { has_lost_waypoint }
+import ./avoided { Avoided }
 
 // A random shortcut may add waypoints, so it has to save this share of the path's length.
 const worthwhile_saving = 1e-3
@@ -38,7 +40,7 @@ pub fn shorten(
   arm: Arm,
   edit path: Path,
   attempts: Int,
-  edit rng: random.Rng,
+  edit state: SearchState,
   edit budget: Budget,
   simulator: Simulator,
 ) {
@@ -57,25 +59,50 @@ pub fn shorten(
     if budget.is_spent() or path.segments.size == 1 { break }
 
     // Only a shortcut across a corner can save anything.
-    corner = path.length_to(Place { segment: 1 + rng.below(path.segments.size - 1), probe: 0 })
-    from = path.place_near(corner - random_span(path, edit rng))
-    to = path.place_near(corner + random_span(path, edit rng))
+    corner =
+      path.length_to(Place { segment: 1 + state.rng.below(path.segments.size - 1), probe: 0 })
+    from = path.place_near(corner - random_span(path, edit state.rng))
+    to = path.place_near(corner + random_span(path, edit state.rng))
     if from.segment >= to.segment { continue }
 
     if arm.resolution == 0.0 {
-      _ = try_shortcut(arm, edit path, from, to, worthwhile_saving, edit budget, simulator)
+      _ = try_shortcut(
+        arm,
+        edit path,
+        from,
+        to,
+        worthwhile_saving,
+        edit state.avoided,
+        edit budget,
+        simulator,
+      )
     } else {
-      try_shortcut_on_grid(arm, edit path, from, to, edit tried, edit budget, simulator)
+      try_shortcut_on_grid(
+        arm,
+        edit path,
+        from,
+        to,
+        edit tried,
+        edit state.avoided,
+        edit budget,
+        simulator,
+      )
     }
   }
 
-  drop_waypoints(arm, edit path, edit budget, simulator)
+  drop_waypoints(arm, edit path, edit state, edit budget, simulator)
 }
 
 // Long spans remove detours, but most are short, since those are the ones that fit near obstacles.
 fn random_span(path: Path, edit rng: random.Rng) -> F64 { rng.float().powi(3) * path.length() }
 
-fn drop_waypoints(arm: Arm, edit path: Path, edit budget: Budget, simulator: Simulator) {
+fn drop_waypoints(
+  arm: Arm,
+  edit path: Path,
+  edit state: SearchState,
+  edit budget: Budget,
+  simulator: Simulator,
+) {
   proved require is_clear(path, arm)
   claim if succeeds { is_no_worse(path, old path, arm) }
 
@@ -87,7 +114,16 @@ fn drop_waypoints(arm: Arm, edit path: Path, edit budget: Budget, simulator: Sim
 
     from = Place { segment: index, probe: 0 }
     to = path.end_of(index + 1)
-    if not try_shortcut(arm, edit path, from, to, real_saving, edit budget, simulator) {
+    if not try_shortcut(
+      arm,
+      edit path,
+      from,
+      to,
+      real_saving,
+      edit state.avoided,
+      edit budget,
+      simulator,
+    ) {
       index += 1
     }
   }
@@ -100,6 +136,7 @@ fn try_shortcut(
   from: Place,
   to: Place,
   least_saving: F64,
+  edit avoided: Avoided,
   edit budget: Budget,
   simulator: Simulator,
 ) -> Bool {
@@ -115,7 +152,7 @@ fn try_shortcut(
 
   shortcut =
     check(arm, start, end, arm.step / probes_per_step, edit budget, simulator) else return false
-  take_if_better(arm, edit path, path.with_shortcut(from, [shortcut], to), edit budget)
+  take_if_better(arm, edit path, path.with_shortcut(from, [shortcut], to), edit avoided, budget)
 }
 
 // As try_shortcut, but between the poses on the grid that are nearest to the two places.
@@ -125,6 +162,7 @@ fn try_shortcut_on_grid(
   from: Place,
   to: Place,
   edit tried: Set<List<PoseKey>>,
+  edit avoided: Avoided,
   edit budget: Budget,
   simulator: Simulator,
 ) {
@@ -155,7 +193,13 @@ fn try_shortcut_on_grid(
   if not tried.add(poses.map(pose => key_of(pose))) { return }
 
   shortcut = check_through(arm, first, corners, last, edit budget, simulator) else return
-  _ = take_if_better(arm, edit path, path.with_shortcut(leaves, shortcut, rejoins), edit budget)
+  _ = take_if_better(
+    arm,
+    edit path,
+    path.with_shortcut(leaves, shortcut, rejoins),
+    edit avoided,
+    budget,
+  )
 }
 
 // Returns the moves from one answer to another by way of the corners, if they're all shown clear.
@@ -193,14 +237,20 @@ fn check_through(
 }
 
 // Replaces the path, if the other really is shorter and no earlier query has blocked it.
-fn take_if_better(arm: Arm, edit path: Path, take shorter: Path, edit budget: Budget) -> Bool {
+fn take_if_better(
+  arm: Arm,
+  edit path: Path,
+  take shorter: Path,
+  edit avoided: Avoided,
+  budget: Budget,
+) -> Bool {
   proved require is_clear(path, arm), leads(shorter.segments, arm, path.start(), path.end())
   claim if succeeds { is_no_worse(path, old path, arm) }
 
   if not shorter.length() < path.length() { return false }
 
-  budget.avoid_near_misses(arm)
-  if shorter.has_avoided(arm, budget) { return false }
+  avoided.add_near_misses(arm, budget)
+  if shorter.has_avoided(arm, avoided) { return false }
   if shorter.has_unanswered(arm, budget) { return false }
 
   path = shorter

@@ -26,17 +26,18 @@ fn pillar(pose: [F64]) -> F64? { (pose[0] - 5.0).hypot(pose[1] - 5.0) - 2.0 }
 
 test "a bend that's too slight for a random shortcut is still dropped" (seed: u64) {
   bent: List<List<F64>> = [[1.0, 1.0], [3.0, 1.01], [5.0, 0.99], [7.0, 1.01], [9.0, 1.0]]
-  var rng = random.new(seed)
+  var state = SearchState.new(seed)
   attempts = each(1, 50)
   expect waypoints_after(bent, (arm, edit path, edit budget) => {
-    shorten(arm, edit path, attempts, edit rng, edit budget, pillar)
+    shorten(arm, edit path, attempts, edit state, edit budget, pillar)
   }) == [[1.0, 1.0], [9.0, 1.0]]
 }
 
 test "a waypoint that's needed is kept, and those on each side of it are dropped" {
   around: List<List<F64>> = [[1.0, 5.0], [2.0, 7.0], [5.0, 8.0], [8.0, 7.0], [9.0, 5.0]]
   expect waypoints_after(around, (arm, edit path, edit budget) => {
-    drop_waypoints(arm, edit path, edit budget, pillar)
+    var state = SearchState.new(0)
+    drop_waypoints(arm, edit path, edit state, edit budget, pillar)
   }) == [[1.0, 5.0], [5.0, 8.0], [9.0, 5.0]]
 }
 
@@ -45,7 +46,8 @@ test "a shortcut that saves nothing isn't taken, whatever the estimate says" {
   expect waypoints_after(straight, (arm, edit path, edit budget) => {
     from = Place { segment: 0, probe: 0 }
     to = Place { segment: 1, probe: path.segments[1].probes.size - 1 }
-    expect not try_shortcut(arm, edit path, from, to, -1.0, edit budget, pillar)
+    var avoided = Avoided.new()
+    expect not try_shortcut(arm, edit path, from, to, -1.0, edit avoided, edit budget, pillar)
   }) == straight
 }
 
@@ -56,7 +58,8 @@ test "a shortcut through a pose whose latest query got no answer is skipped" {
   waypoints = waypoints_after(bent, (arm, edit path, edit budget) => {
     _ = budget.ask(dropped, _ => none)
     if is_answered_later { _ = budget.ask(dropped, pillar) }
-    drop_waypoints(arm, edit path, edit budget, pose => {
+    var state = SearchState.new(0)
+    drop_waypoints(arm, edit path, edit state, edit budget, pose => {
       expect pose != dropped
       pillar(pose)
     })
@@ -68,11 +71,11 @@ test "a shortcut through a pose whose latest query got no answer is skipped" {
 test "shortening stops for a fixed waypoint that's blocked, but not for one dropped query" {
   (fixed, silences) = ([9.0, 9.0], each(1, 2))
   bent: List<List<F64>> = [[1.0, 1.0], [5.0, 2.0], [9.0, 1.0]]
-  var rng = random.new(0)
+  var state = SearchState.new(0)
   waypoints = waypoints_after(bent, (arm, edit path, edit budget) => {
     budget.keep_watch(Watch.new(arm, [fixed]))
     for _ in 0..silences { _ = budget.ask(fixed, _ => none) }
-    shorten(arm, edit path, 50, edit rng, edit budget, pose => {
+    shorten(arm, edit path, 50, edit state, edit budget, pose => {
       if pose == fixed { none } else { pillar(pose) }
     })
   })

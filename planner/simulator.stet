@@ -2,7 +2,6 @@
 // an answer that the simulator gave.
 
 import ./arm { Arm }
-import ./lookup { PoseLookup }
 import ./problem { Effort }
 import ./watch { Watch }
 
@@ -31,16 +30,10 @@ pub unique type Budget {
   pub readonly unanswered_poses: Map<PoseKey, Silence> = Map(),
   // Every answer, in the order that they were given.
   pub readonly answers: List<Reading> = [],
-  // The answers that were too close, and have ruled out a finished path or are likely to. Later
-  // searches and shortcuts keep off just these, since looking at every answer each time is slow.
-  pub readonly avoided: List<Reading> = [],
-  avoided_poses: PoseLookup = PoseLookup.empty(),
-  // How many of the answers avoid_near_misses has looked at.
-  sifted: Size = 0,
   // In a repair, this is told of every query.
   pub readonly watch: Watch? = none,
 }
-  claim @sifted <= @answers.size and @answers.size == @effort.queries - @effort.unanswered
+  claim @answers.size == @effort.queries - @effort.unanswered
   claim every key, silence in @unanswered_poses { key == key_of(silence.angles) }
   claim @effort.unanswered <= @effort.queries <= max(@max_queries, 0)
 
@@ -114,30 +107,6 @@ pub fn Budget.unanswered_since(self, earlier: Effort) -> List<List<F64>> {
   @unanswered_poses.filter_map((_, silence) => {
     if silence.number > earlier.queries { some(silence.angles) } else { none }
   })
-}
-
-pub fn Budget.avoid(edit self, arm: Arm, answers: [Reading]) {
-  @avoided.extend(answers)
-  @avoided_poses.append(arm, least_for_each_pose(answers).map(answer => answer.angles))
-}
-
-// A near miss is too close by no more than noise, so another check may show its pose clear. That's
-// only likely on a grid, where the same moves keep coming up.
-pub fn Budget.avoid_near_misses(edit self, arm: Arm) {
-  if arm.resolution == 0.0 { return }
-
-  near_misses = @answers[@sifted..].filter(
-    answer => max(arm.needed - arm.noise, 0.0) < answer.clearance <= arm.needed
-  )
-  @avoid(arm, near_misses)
-  @sifted = @answers.size
-}
-
-// Returns whether the straight move between two poses goes through one that's being avoided.
-pub fn Budget.avoids(self, arm: Arm, from: [F64], to: [F64]) -> Bool {
-  require from.size == arm.joints.size, to.size == arm.joints.size
-
-  @avoided_poses.has_any_on(arm, from, to)
 }
 
 pub fn Budget.keep_watch(edit self, take watch: Watch) { @watch = watch }
