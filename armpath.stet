@@ -127,7 +127,7 @@ export fn plan(
 
   // Shortening doesn't make the path longer.
   claim if succeeds {
-    last search.find_path returned some(first)
+    last search.find_path returned :found(first)
       and identical(result.length_before_shortening, length_of(first.segments))
       and (result.length < result.length_before_shortening
         or identical(result.length, result.length_before_shortening))
@@ -444,7 +444,7 @@ fn find_and_shorten(
   proved require is_within(robot.joints, from.angles), is_within(robot.joints, to.angles)
   claim if succeeds { leads(result.0.segments, robot, from, to) }
   claim if succeeds {
-    last search.find_path returned some(first)
+    last search.find_path returned :found(first)
       and identical(result.1, length_of(first.segments))
       and (result.0.length() < result.1 or identical(result.0.length(), result.1))
   }
@@ -455,8 +455,9 @@ fn find_and_shorten(
 
   var state = SearchState.new(options.seed)
   loop {
-    var found = search.find_path(robot, from, to, edit state, edit budget, simulator)
+    :found(unshortened) = search.find_path(robot, from, to, edit state, edit budget, simulator)
       else fail Problem.not_found(budget.effort)
+    var found = unshortened
     length = found.length()
     shorten(robot, edit found, options.shortcut_attempts, edit state, edit budget, simulator)
 

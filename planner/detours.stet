@@ -8,13 +8,13 @@ import ./avoided { Avoided }
 import ./blocks { Blocks }
 import ./grid { is_on_grid }
 import ./lookup { Move, is_on, mark_visited }
-import ./path { Path, ask_once_more, is_chain, is_unblocked, leads }
+import ./path { Path, is_chain, is_unblocked, leads }
 import ./problem { Effort, Gap, Problem }
 import ./search { find_path }
 import ./search_state { SearchState }
 import ./segment { Segment, expect_within_bounds }
 import ./shorten { shorten }
-import ./simulator { Budget, Reading, Simulator }
+import ./simulator { Budget, Reading, Simulator, ask_once_more }
 import ./stored { StoredPath }
 import ./watch { Watch }
 
@@ -167,7 +167,7 @@ pub fn mend(
     if is_fixed[index] { fixed.push(pose) }
   }
 
-  budget.keep_watch(Watch.new(arm, fixed))
+  state.watch = Watch.new(arm, fixed)
 
   var stretches = List<Stretch>()
   loop {
@@ -339,21 +339,21 @@ fn find_detour(
   goal = try original.reading(to, edit budget, simulator)
   if not arm.is_clear(start.clearance) or not arm.is_clear(goal.clearance) { return none }
 
-  budget.watch_ends(start.angles, goal.angles)
-  if find_path(arm, start, goal, edit state, edit budget, simulator) is some(path) {
-    return Leg { path }
-  }
-
-  // There may be no leg to compare it with, and a contradiction mustn't just drop the waypoint.
-  if budget.watch is some(watch) and watch.blocker is some(answer) {
-    for end in [start, goal] {
-      if is_on(arm, end.angles, end.angles, answer.angles) {
-        expect_within_bounds(arm, end, answer)
+  state.watch.turn_to(arm, start.angles, goal.angles, edit budget)
+  match find_path(arm, start, goal, edit state, edit budget, simulator) {
+    :found(path) => Leg { path }
+    :out_of_queries | :lost_waypoint(:unanswered) => none
+    :lost_waypoint(:too_close(answer)) => {
+      // There may be no leg to compare it with, and a contradiction mustn't just drop the waypoint.
+      for end in [start, goal] {
+        if is_on(arm, end.angles, end.angles, answer.angles) {
+          expect_within_bounds(arm, end, answer)
+        }
       }
+
+      none
     }
   }
-
-  none
 }
 
 // Shortens each detour that hasn't been, and stops if that blocks any part of the path.
@@ -376,7 +376,7 @@ fn shorten_detours(
     if not leg.awaits_shortening() { continue }
 
     before = budget.effort
-    budget.watch_ends(leg.path.start().angles, leg.path.end().angles)
+    state.watch.turn_to(arm, leg.path.start().angles, leg.path.end().angles, edit budget)
     leg.before_shortening = leg.path
     shorten(arm, edit leg.path, attempts, edit state, edit budget, simulator)
     if is_disturbed(arm, original, stretches, before, edit budget, simulator) { return }

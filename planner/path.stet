@@ -5,7 +5,7 @@ import ./avoided { Avoided }
 import ./grid { is_on_grid }
 import ./lookup { Move, mark_visited }
 import ./segment { Segment }
-import ./simulator { Budget, Reading, Simulator }
+import ./simulator { Budget, Reading, Simulator, ask_once_more }
 
 pub type Path { pub readonly segments: List<Segment> } where segments.size >= 1
 
@@ -210,12 +210,6 @@ pub fn Path.ask_again(self, arm: Arm, edit budget: Budget, simulator: Simulator)
   }
 
   true
-}
-
-// Asks about a pose that has been asked about before, and returns whether it got an answer.
-pub fn ask_once_more(arm: Arm, pose: [F64], edit budget: Budget, simulator: Simulator) -> Bool {
-  if arm.problem_with(pose) is not none { panic("every query was within the limits") }
-  budget.ask(pose, simulator) is not none
 }
 
 // Returns the answers that are too close, and are for poses on the path. Fails if one of them

@@ -8,7 +8,10 @@ import ./path { Path, Place, leads, leads_on }
 import ./search_state { SearchState }
 import ./segment { Segment, check }
 import ./simulator { Budget, Reading, Simulator }
-import ./watch { has_lost_waypoint }
+import ./watch { Loss }
+
+// How a search ended.
+pub type Outcome = found(Path) | out_of_queries | lost_waypoint(Loss)
 
 // How many paths a search gives up before it asks whether its ends are crowded.
 const plain_tries = 10
@@ -47,8 +50,7 @@ spec fn Tree.grew_from(self, earlier: Tree, arm: Arm) -> Bool {
   @is_sound(arm) and @direction == earlier.direction and identical(@root, earlier.root)
 }
 
-// Returns a path that misses the poses that are unanswered or being avoided, or none if the queries
-// run out first, or block a waypoint that's being watched.
+// Looks for a path that misses the poses that are unanswered or being avoided.
 pub fn find_path(
   arm: Arm,
   start: Reading,
@@ -56,20 +58,22 @@ pub fn find_path(
   edit state: SearchState,
   edit budget: Budget,
   simulator: Simulator,
-) -> Path? {
+) -> Outcome {
   proved require is_within(arm.joints, start.angles), is_within(arm.joints, goal.angles)
-  claim if succeeds and result is some(path) { leads(path.segments, arm, start, goal) }
+  claim if succeeds and result is :found(path) { leads(path.segments, arm, start, goal) }
 
   if check(arm, start, goal, arm.step, edit budget, simulator) is some(direct) {
     path = Path.of([direct])
-    if is_open(path, arm, edit state.avoided, edit budget, simulator) { return path }
+    if is_open(path, arm, edit state.avoided, edit budget, simulator) { return :found(path) }
   }
 
   var tries = 0, steps_aside = false
   loop {
-    var path = try grow_trees(arm, start, goal, steps_aside, edit state, edit budget, simulator)
+    outcome = grow_trees(arm, start, goal, steps_aside, edit state, edit budget, simulator)
+    :found(found) = outcome else return outcome
+    var path = found
     if arm.resolution > 0.0 { drop_repeats(arm, edit path, edit budget, simulator) }
-    if is_open(path, arm, edit state.avoided, edit budget, simulator) { return path }
+    if is_open(path, arm, edit state.avoided, edit budget, simulator) { return :found(path) }
 
     tries += 1
     if tries == plain_tries {
@@ -127,8 +131,7 @@ fn is_open(
   not path.has_avoided(arm, avoided) and path.ask_again(arm, edit budget, simulator)
 }
 
-// Returns none if the search has to stop before the trees meet. With `steps_aside`, each end is
-// left or reached in a random direction.
+// With `steps_aside`, each end is left or reached in a random direction.
 fn grow_trees(
   arm: Arm,
   start: Reading,
@@ -137,13 +140,13 @@ fn grow_trees(
   edit state: SearchState,
   edit budget: Budget,
   simulator: Simulator,
-) -> Path? {
+) -> Outcome {
   proved require is_within(arm.joints, start.angles), is_within(arm.joints, goal.angles)
-  claim if succeeds and result is some(path) { leads(path.segments, arm, start, goal) }
+  claim if succeeds and result is :found(path) { leads(path.segments, arm, start, goal) }
 
   var from_start = Tree.new(:outward, start, steps_aside)
   var to_goal = Tree.new(:inward, goal, steps_aside)
-  while not has_lost_waypoint(arm, edit budget, simulator) and not budget.is_spent() {
+  loop {
     invariant from_start.is_sound(arm)
       and from_start.direction == :outward
       and identical(from_start.root, start)
@@ -151,20 +154,24 @@ fn grow_trees(
       and to_goal.direction == :inward
       and identical(to_goal.root, goal)
 
+    if state.watch.follow_up(arm, edit budget, simulator) is some(loss) {
+      return :lost_waypoint(loss)
+    }
+
+    if budget.is_spent() { return :out_of_queries }
+
     if from_start.explore(arm, edit state, edit budget, simulator) is some(tip)
         and to_goal.connect(arm, from_start.reading(tip), state.avoided, edit budget, simulator)
           is some(other) {
-      return join(from_start, tip, to_goal, other)
+      return :found(join(from_start, tip, to_goal, other))
     }
 
     if to_goal.explore(arm, edit state, edit budget, simulator) is some(tip)
         and from_start.connect(arm, to_goal.reading(tip), state.avoided, edit budget, simulator)
           is some(other) {
-      return join(from_start, other, to_goal, tip)
+      return :found(join(from_start, other, to_goal, tip))
     }
   }
-
-  none
 }
 
 // Returns the path through two nodes that are at the same pose.

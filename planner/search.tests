@@ -2,7 +2,7 @@ import ./arm { Joint }
 
 // Searches open space along the first joint, after a query about a pose on the way was dropped.
 // Any later query about that pose gets `answer`.
-fn search_after_silence(joint_count: Size, answer: F64?) -> Path? {
+fn search_after_silence(joint_count: Size, answer: F64?) -> Outcome {
   arm = Arm.new(List.filled(joint_count, Joint { low: 0.0, high: 10.0, rate: 1.0 }), 0.0, 0.0)
   others = List.filled(joint_count - 1, 5.0)
   var budget = Budget.new(1000, 1000), state = SearchState.new(0)
@@ -16,14 +16,14 @@ fn search_after_silence(joint_count: Size, answer: F64?) -> Path? {
 }
 
 test "a second search doesn't take the straight line through a pose that gets no answer" {
-  path = search_after_silence(2, none) else panic("no path")
+  :found(path) = search_after_silence(2, none) else panic("no path")
   expect path.segments.size > 1
 }
 
-test "nor do its trees step over one" { expect search_after_silence(1, none) is none }
+test "nor do its trees step over one" { expect search_after_silence(1, none) is :out_of_queries }
 
 test "it asks about the pose again, and keeps the straight line if that's answered" {
-  path = search_after_silence(each(1, 2), 1.0) else panic("no path")
+  :found(path) = search_after_silence(each(1, 2), 1.0) else panic("no path")
   expect path.segments.size == 1
 }
 

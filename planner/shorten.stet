@@ -13,7 +13,6 @@ import ./path { Path, Place, leads, length_along }
 import ./search_state { SearchState }
 import ./segment { Segment, check }
 import ./simulator { Budget, PoseKey, Reading, Simulator, key_of }
-import ./watch { has_lost_waypoint }
 import ./avoided { Avoided }
 
 // A random shortcut may add waypoints, so it has to save this share of the path's length.
@@ -55,7 +54,7 @@ pub fn shorten(
   for _ in 0..min(attempts, budget.max_queries) {
     invariant is_no_worse(path, old path, arm)
 
-    if has_lost_waypoint(arm, edit budget, simulator) { return }
+    if state.watch.follow_up(arm, edit budget, simulator) is not none { return }
     if budget.is_spent() or path.segments.size == 1 { break }
 
     // Only a shortcut across a corner can save anything.
@@ -110,7 +109,7 @@ fn drop_waypoints(
   while index + 1 < path.segments.size {
     invariant is_no_worse(path, old path, arm)
 
-    if has_lost_waypoint(arm, edit budget, simulator) { return }
+    if state.watch.follow_up(arm, edit budget, simulator) is not none { return }
 
     from = Place { segment: index, probe: 0 }
     to = path.end_of(index + 1)

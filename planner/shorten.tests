@@ -73,7 +73,8 @@ test "shortening stops for a fixed waypoint that's blocked, but not for one drop
   bent: List<List<F64>> = [[1.0, 1.0], [5.0, 2.0], [9.0, 1.0]]
   var state = SearchState.new(0)
   waypoints = waypoints_after(bent, (arm, edit path, edit budget) => {
-    budget.keep_watch(Watch.new(arm, [fixed]))
+    state.watch = Watch.new(arm, [fixed])
+    state.watch.turn_to(arm, bent[0], bent[2], edit budget)
     for _ in 0..silences { _ = budget.ask(fixed, _ => none) }
     shorten(arm, edit path, 50, edit state, edit budget, pose => {
       if pose == fixed { none } else { pillar(pose) }

@@ -3,7 +3,6 @@
 
 import ./arm { Arm }
 import ./problem { Effort }
-import ./watch { Watch }
 
 // Returns the clearance at a pose, or none if it can't tell.
 pub type Simulator = fn([F64]) -> F64?
@@ -11,8 +10,14 @@ pub type Simulator = fn([F64]) -> F64?
 pub type Reading { pub readonly angles: List<F64>, pub readonly clearance: F64 }
   claim @clearance.is_finite()
 
-// A pose that got no answer, and which query that was, counting from 1.
-pub data Silence { angles: List<F64>, number: Size }
+// A query that got no answer.
+pub data Silence {
+  angles: List<F64>,
+  // Which query it was, counting from 1.
+  number: Size,
+  // Whether the previous query about the same pose got no answer either.
+  is_repeat: Bool,
+}
 
 // A float can't be a map's key, so this has the bits of each angle.
 pub type PoseKey = List<u64>
@@ -20,24 +25,26 @@ pub type PoseKey = List<u64>
 // Adding 0 turns -0 into 0, which is the same angle.
 pub fn key_of(pose: [F64]) -> PoseKey { pose.map(angle => (angle + 0.0).bits()) }
 
-// Keeps what came of one plan's queries, and stops them when they're used up. A copy would lose
-// count.
+// The limits on one call's queries, and the record of what came of each. A copy would lose count.
 pub unique type Budget {
   pub readonly max_queries: Int,
   pub readonly max_queries_per_segment: Int,
   pub readonly effort: Effort = Effort { queries: 0, unanswered: 0 },
-  // The poses whose latest query got no answer. One that gets none again moves to the end.
-  pub readonly unanswered_poses: Map<PoseKey, Silence> = Map(),
   // Every answer, in the order that they were given.
   pub readonly answers: List<Reading> = [],
-  // In a repair, this is told of every query.
-  pub readonly watch: Watch? = none,
+  // The poses whose latest query got no answer. One that gets none again moves to the end.
+  pub readonly unanswered_poses: Map<PoseKey, Silence> = Map(),
+  // The silences that are waiting to be taken, in order. They're only listed on request, since one
+  // pose may be silent a million times.
+  new_silences: List<Silence>? = none,
 }
   claim @answers.size == @effort.queries - @effort.unanswered
   claim every key, silence in @unanswered_poses { key == key_of(silence.angles) }
-  claim @effort.unanswered <= @effort.queries <= max(@max_queries, 0)
+  claim @effort.unanswered <= @effort.queries <= @max_queries
 
 pub fn Budget.new(max_queries: Int, max_queries_per_segment: Int) -> Budget {
+  require max_queries >= 0
+
   Budget { max_queries, max_queries_per_segment }
 }
 
@@ -109,15 +116,12 @@ pub fn Budget.unanswered_since(self, earlier: Effort) -> List<List<F64>> {
   })
 }
 
-pub fn Budget.keep_watch(edit self, take watch: Watch) { @watch = watch }
+// Lists the silences from the next query on, and forgets any earlier ones.
+pub fn Budget.list_new_silences(edit self) { @new_silences = List<Silence>() }
 
-pub fn Budget.watch_ends(edit self, from: [F64], to: [F64]) {
-  if edit @watch is some(watch) { watch.turn_to(from, to) }
-}
-
-pub fn Budget.take_due_pose(edit self) -> List<F64>? {
-  edit watch = @watch else return none
-  watch.take_due(@effort.queries)
+pub fn Budget.take_new_silences(edit self) -> List<Silence> {
+  edit silences = @new_silences else return []
+  replace(edit silences, [])
 }
 
 // Returns none if the budget is spent or the simulator has no answer. NaN and infinity aren't
@@ -146,7 +150,15 @@ pub fn Budget.ask(edit self, take angles: List<F64>, simulator: Simulator) -> Re
   claim if query called {
     identical(
       @unanswered_poses.get(key_of(angles)),
-      if result is none { Silence { angles, number: @effort.queries } } else { none },
+      if result is none {
+        Silence {
+          angles,
+          number: @effort.queries,
+          is_repeat: (old @unanswered_poses).has(key_of(angles)),
+        }
+      } else {
+        none
+      },
     )
   }
 
@@ -164,19 +176,25 @@ pub fn Budget.ask(edit self, take angles: List<F64>, simulator: Simulator) -> Re
   if @is_spent() { return none }
 
   @effort.queries += 1
-  if not @unanswered_poses.is_empty() { @unanswered_poses.swap_remove(key_of(angles)) }
+  was_unanswered =
+    not @unanswered_poses.is_empty() and @unanswered_poses.swap_remove(key_of(angles)) is not none
   if query(angles, simulator) is some(clearance) and clearance.is_finite() {
     reading = Reading { angles, clearance }
-    if edit @watch is some(watch) { watch.note_answer(reading) }
     @answers.push(reading)
     return reading
   }
 
-  if edit @watch is some(watch) { watch.note_silence(angles, @effort.queries, @max_queries) }
-
   @effort.unanswered += 1
-  @unanswered_poses.put(key_of(angles), Silence { angles, number: @effort.queries })
+  silence = Silence { angles, number: @effort.queries, is_repeat: was_unanswered }
+  if edit @new_silences is some(silences) { silences.push(silence) }
+  @unanswered_poses.put(key_of(silence.angles), silence)
   none
+}
+
+// Asks about a pose that has been asked about before, and returns whether it got an answer.
+pub fn ask_once_more(arm: Arm, pose: [F64], edit budget: Budget, simulator: Simulator) -> Bool {
+  if arm.problem_with(pose) is not none { panic("every query was within the limits") }
+  budget.ask(pose, simulator) is not none
 }
 
 // A claim can't name the calls of a callback, so they all go through this.

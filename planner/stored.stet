@@ -3,10 +3,10 @@
 import ./arm { Arm, is_on_move, is_within }
 import ./blocks { Blocks }
 import ./grid { is_acceptable, refuse_if_bad }
-import ./path { Path, ask_once_more, is_unblocked, length_along, length_through }
+import ./path { Path, is_unblocked, length_along, length_through }
 import ./problem { PoseProblem, Problem }
 import ./segment { Segment, check }
-import ./simulator { Budget, Reading, Simulator }
+import ./simulator { Budget, Reading, Simulator, ask_once_more }
 
 // A pose, and what the simulator answered there.
 pub data Answer { angles: List<F64>, clearance: F64 }
