@@ -7,6 +7,7 @@ pub module
 must only panic explicitly
 
 import ./planner/arm { Arm, is_within }
+import ./planner/blocks { answers_on }
 import ./planner/detours { are_exact, are_in_order, keeps, mend }
 import ./planner/grid {
   grid_is_in_whole_steps, is_in_whole_steps, is_on_grid, joint_between_steps, refuse_if_bad,
@@ -462,12 +463,10 @@ fn find_and_shorten(
     shorten(robot, edit found, options.shortcut_attempts, edit state, edit budget, simulator)
 
     // A shortcut that runs along the path may have asked about a pose on it, and got no answer.
-    if not found.ask_again(robot, edit budget, simulator) { continue }
+    if found.ask_again(robot, edit budget, simulator) is :blocked { continue }
 
     // This waits until now, because shortening may take the path off a pose that was too close.
-    blockers = found.blockers_among(robot, budget.answers)
-    if blockers.is_empty() { return (found, length) }
-    state.avoided.add(robot, blockers)
+    if state.avoided.learn_from(robot, found, budget) is :open { return (found, length) }
   }
 }
 
@@ -553,7 +552,7 @@ fn tightest_spot(path: Path, robot: Arm, answers: [Reading]) -> Spot {
   place = path.tightest()
   var tightest = Spot.of_answer(path.reading_at(place), place.segment)
   least_probed = tightest.clearance
-  lower = path.answers_under(least_probed, robot, answers)
+  lower = answers_on(robot, path.moves(), answers, clearance => clearance < least_probed)
   for done, answer in lower {
     invariant tightest.clearance <= least_probed and tightest.is_on(path, robot, answers)
     invariant every earlier in lower[..done] {

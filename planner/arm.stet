@@ -220,6 +220,15 @@ pub spec fn is_on_move(arm: Arm, from: [F64], to: [F64], pose: [F64]) -> Bool {
     and arm.passes_through(from, to, pose)
 }
 
+// As passes_through, for a pose from the record of queries, whose size isn't proved.
+pub fn is_on(arm: Arm, from: [F64], to: [F64], pose: [F64]) -> Bool {
+  require from.size == arm.joints.size, to.size == arm.joints.size
+  claim result == is_on_move(arm, from, to, pose)
+
+  if pose.size != arm.joints.size { panic("a pose has an angle for each joint") }
+  arm.passes_through(from, to, pose)
+}
+
 // Returns whether two poses differ by no more than rounding, as 0.3 and three steps of 0.1 do.
 pub fn Arm.are_same(self, first: [F64], second: [F64]) -> Bool {
   require first.size == @joints.size, second.size == @joints.size

@@ -3,12 +3,12 @@
 // Any query may block something that was kept, or lift a block. So the work goes in rounds, and
 // each begins by working out afresh what stays, from all of the answers so far.
 
-import ./arm { Arm }
+import ./arm { Arm, is_on }
 import ./avoided { Avoided }
-import ./blocks { Blocks }
+import ./blocks { Blocks, too_close_on, unanswered_on }
 import ./grid { is_on_grid }
-import ./lookup { Move, is_on, mark_visited }
-import ./path { Path, is_chain, is_unblocked, leads }
+import ./lookup { Move }
+import ./path { Path, Ruling, is_chain, is_unblocked, leads }
 import ./problem { Effort, Gap, Problem }
 import ./search { find_path }
 import ./search_state { SearchState }
@@ -160,7 +160,7 @@ pub fn mend(
   }
 
   // A search tries the straight line first, and noise may hide what the survey found on it.
-  state.avoided.add(arm, budget.too_close(arm))
+  state.avoided.add(arm, budget.answers)
 
   var fixed = List<List<F64>>()
   for index, pose in original.waypoints {
@@ -215,7 +215,7 @@ fn lay_out(
     if original.block_at(to, arm, blocks) is some(reason) {
       if is_fixed[to] { fail Problem.fixed_waypoint_blocked(to, reason) }
     } else if to > 0 {
-      leg = usable_leg(arm, original, earlier, from, to, blocks, edit avoided, budget)
+      leg = reuse_leg(arm, original, earlier, from, to, blocks, edit avoided, budget)
       stretches.push(Stretch { from, to, leg })
       from = to
     }
@@ -225,7 +225,7 @@ fn lay_out(
 }
 
 // Returns the caller's own segment if it's clear, or else an earlier detour that still is.
-fn usable_leg(
+fn reuse_leg(
   arm: Arm,
   original: StoredPath,
   earlier: [Stretch],
@@ -248,36 +248,32 @@ fn usable_leg(
 
   if to == from + 1 and original.segments[from] is some(segment) {
     path = Path.of([segment])
-    if is_usable(path, arm, blocks, edit avoided, budget) { return Leg { path } }
+    if vet_leg(path, arm, blocks, edit avoided, budget) is :open { return Leg { path } }
   }
 
   stretch = try earlier.get(earlier.partition_point(stretch => stretch.from < from))
   if stretch.from != from or stretch.to != to { return none }
 
   leg = try stretch.leg
-  if is_usable(leg.path, arm, blocks, edit avoided, budget) { leg } else { none }
+  if vet_leg(leg.path, arm, blocks, edit avoided, budget) is :open { leg } else { none }
 }
 
-// Later searches keep off whatever is too close on the path, or they could find it again forever.
-fn is_usable(path: Path, arm: Arm, blocks: Blocks, edit avoided: Avoided, budget: Budget) -> Bool {
+// Rules a leg out if any pose on it is blocked. Later searches avoid those that are too close.
+fn vet_leg(path: Path, arm: Arm, blocks: Blocks, edit avoided: Avoided, budget: Budget) -> Ruling {
   proved require every segment in path.segments { segment.is_shown_clear(arm) }
   proved require blocks.are_from(arm, budget)
   claim if succeeds {
-    result == every segment in path.segments { is_unblocked(segment, arm, budget) }
+    (result is :open) == every segment in path.segments { is_unblocked(segment, arm, budget) }
   }
 
-  var is_silent = false
+  var ruling = Ruling.open
   for segment in path.segments {
-    (from, to) = (segment.start().angles, segment.end().angles)
-    if not blocks.too_close_on(arm, from, to).is_empty() {
-      avoided.add(arm, path.blockers_among(arm, budget.answers))
-      return false
-    }
-
-    if blocks.silence_on(arm, from, to) is not none { is_silent = true }
+    block = blocks.on(arm, segment.start().angles, segment.end().angles) else continue
+    if block is :too_close(_) { return avoided.learn_from(arm, path, budget) }
+    ruling = :blocked
   }
 
-  not is_silent
+  ruling
 }
 
 // Finds a detour for each stretch that has no leg. It stops at the first that gets none, or whose
@@ -311,7 +307,8 @@ fn find_detours(
       fail Problem.no_detour(Gap { from, to, effort: laid_out })
     }
 
-    if is_disturbed(arm, original, stretches, before, edit budget, simulator) or not is_found {
+    if recheck_kept(arm, original, stretches, before, edit budget, simulator) is :blocked
+        or not is_found {
       return
     }
   }
@@ -379,53 +376,41 @@ fn shorten_detours(
     state.watch.turn_to(arm, leg.path.start().angles, leg.path.end().angles, edit budget)
     leg.before_shortening = leg.path
     shorten(arm, edit leg.path, attempts, edit state, edit budget, simulator)
-    if is_disturbed(arm, original, stretches, before, edit budget, simulator) { return }
+    if recheck_kept(arm, original, stretches, before, edit budget, simulator) is :blocked { return }
   }
 }
 
-// Returns whether the queries since `before` have blocked a kept waypoint or a leg. One dropped
-// query mustn't do that, so it first asks once more about each such pose.
-fn is_disturbed(
+// Rules on the kept waypoints and the legs, going by the queries since `before`. One dropped query
+// mustn't block them, so it first asks once more about each such pose. Fails on a contradiction.
+fn recheck_kept(
   arm: Arm,
   original: StoredPath,
   stretches: [Stretch],
   before: Effort,
   edit budget: Budget,
   simulator: Simulator,
-) -> Bool {
+) -> Ruling {
   proved require original.is_sound(arm), are_sound(stretches, arm, original.waypoints)
   proved require 0 <= before.queries - before.unanswered <= budget.answers.size
 
   kept = kept_moves(arm, original, stretches)
-  var is_blocked = false
-  silent = budget.unanswered_since(before)
-  for index, is_kept in mark_visited(arm, kept, silent.map(pose => pose[..])) {
-    if is_kept and not ask_once_more(arm, silent[index], edit budget, simulator) {
-      is_blocked = true
-    }
+  var ruling = Ruling.open
+  for pose in unanswered_on(arm, kept, budget, since: before) {
+    if not ask_once_more(arm, pose, edit budget, simulator) { ruling = :blocked }
   }
 
-  answers = budget.answers_since(before)
-  var too_close = List<Size>()
-  for at, answer in answers {
-    if not arm.is_clear(answer.clearance) { too_close.push(at) }
-  }
-
-  for index, is_kept in mark_visited(arm, kept, too_close.map(at => answers[at].angles[..])) {
-    if not is_kept { continue }
-
+  for answer in too_close_on(arm, kept, budget.answers_since(before)) {
     // The next round won't look at the legs of a waypoint that it drops.
-    answer = answers[too_close[index]]
     for stretch in stretches {
       if stretch.leg is some(leg) and leg.path.segment_through(arm, answer.angles) is not none {
-        leg.path.compare_with(arm, answer)
+        leg.path.expect_agreement(arm, answer)
       }
     }
 
-    is_blocked = true
+    ruling = :blocked
   }
 
-  is_blocked
+  ruling
 }
 
 // Returns the segments of the legs, and a move that goes nowhere for each kept waypoint.

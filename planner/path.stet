@@ -1,9 +1,8 @@
 // A path is a chain of clear segments, each of which starts where the one before it ends.
 
-import ./arm { Arm, distance, euclidean, is_within }
-import ./avoided { Avoided }
+import ./arm { Arm, distance, euclidean, is_on, is_within }
 import ./grid { is_on_grid }
-import ./lookup { Move, mark_visited }
+import ./lookup { Move, is_on_any }
 import ./segment { Segment }
 import ./simulator { Budget, Reading, Simulator, ask_once_more }
 
@@ -11,6 +10,10 @@ pub type Path { pub readonly segments: List<Segment> } where segments.size >= 1
 
 // One of the answers that show a path to be clear.
 pub data Place { segment: Size, probe: Size }
+
+// Whether a path can still be taken. A function that returns this does more than look: it may make
+// queries, add to what's avoided, or fail the call with a contradiction.
+pub type Ruling = open | blocked
 
 // These segments are all shown clear, and take the arm from one pose to the other without a jump.
 // They meet only at poses on the grid.
@@ -130,70 +133,25 @@ pub fn Path.segment_through(self, arm: Arm, pose: [F64]) -> Size? {
     index < @segments.size and @segments[index].visits(arm, pose)
   }
 
-  if pose.size != arm.joints.size { panic("a pose has an angle for each joint") }
-  @segments.find_where(segment => {
-    arm.passes_through(segment.start().angles, segment.end().angles, pose)
-  })
+  @segments.find_where(segment => is_on(arm, segment.start().angles, segment.end().angles, pose))
 }
 
 pub fn Path.moves(self) -> List<Move> {
+  claim every arm: Arm {
+    if every segment in @segments { segment.is_shown_clear(arm) } {
+      (every move in result { move.is_within(arm) })
+        and every pose: List<F64> { is_on_any(arm, result, pose) == @visits(arm, pose) }
+    }
+  }
+
   @segments.map(segment => Move { from: segment.start().angles, to: segment.end().angles })
 }
 
-// Returns the answers for poses on the path that are less than `limit`, in order.
-pub fn Path.answers_under(self, limit: F64, arm: Arm, answers: [Reading]) -> List<Reading> {
+// Asks again about the unanswered poses on the path, and rules it out at the first that still gets
+// no answer.
+pub fn Path.ask_again(self, arm: Arm, edit budget: Budget, simulator: Simulator) -> Ruling {
   proved require every segment in @segments { segment.is_shown_clear(arm) }
-  claim every found in result {
-    any answer in answers { identical(answer, found) }
-  }
-
-  claim every answer in answers {
-    if answer.clearance < limit and @visits(arm, answer.angles) {
-      any found in result { identical(answer, found) }
-    }
-  }
-
-  var lower = List<Size>()
-  for at, answer in answers {
-    invariant every earlier in 0..at {
-      lower.has(earlier) or not answers[earlier].clearance < limit
-    }
-
-    if answer.clearance < limit { lower.push(at) }
-  }
-
-  is_on_path = mark_visited(arm, @moves(), lower.map(at => answers[at].angles[..]))
-  prove every index, at in lower { is_on_path[index] or not @visits(arm, answers[at].angles) }
-
-  var on_path = List<Reading>()
-  for index, at in lower {
-    if is_on_path[index] { on_path.push(answers[at]) }
-  }
-
-  on_path
-}
-
-// Returns whether the path goes through a pose that's being avoided. Fails if that pose's answer
-// contradicts those that show the path clear.
-pub fn Path.has_avoided(self, arm: Arm, avoided: Avoided) -> Bool {
-  proved require every segment in @segments { segment.is_shown_clear(arm) }
-
-  @segments.any(segment => avoided.has_any_on(arm, segment.start().angles, segment.end().angles))
-    and not @blockers_among(arm, avoided.answers).is_empty()
-}
-
-// Returns whether the latest query about some pose on the path got no answer.
-pub fn Path.has_unanswered(self, arm: Arm, budget: Budget) -> Bool {
-  proved require every segment in @segments { segment.is_shown_clear(arm) }
-
-  budget.unanswered_poses.any((_, silence) => @segment_through(arm, silence.angles) is not none)
-}
-
-// Asks again about the unanswered poses on the path, and returns whether they all got an answer.
-// It stops at the first that doesn't.
-pub fn Path.ask_again(self, arm: Arm, edit budget: Budget, simulator: Simulator) -> Bool {
-  proved require every segment in @segments { segment.is_shown_clear(arm) }
-  claim if result { @is_answered(arm, budget) }
+  claim if result is :open { @is_answered(arm, budget) }
   claim before Budget.ask(_, angles, _) { is_within(arm.joints, angles) }
 
   // Old poses that are off every path pile up, so starting from them would make a search quadratic.
@@ -206,35 +164,18 @@ pub fn Path.ask_again(self, arm: Arm, edit budget: Budget, simulator: Simulator)
 
     pose = budget.unanswered_poses.value_at(index).angles
     if @segment_through(arm, pose) is none { continue }
-    if not ask_once_more(arm, pose, edit budget, simulator) { return false }
+    if not ask_once_more(arm, pose, edit budget, simulator) { return :blocked }
   }
 
-  true
-}
-
-// Returns the answers that are too close, and are for poses on the path. Fails if one of them
-// contradicts its neighbors among those that show the path clear.
-pub fn Path.blockers_among(self, arm: Arm, answers: [Reading]) -> List<Reading> {
-  proved require every segment in @segments { segment.is_shown_clear(arm) }
-  claim if succeeds { result.is_empty() == @is_never_too_close(arm, answers) }
-
-  var blockers = List<Reading>()
-  for answer in answers {
-    if arm.is_clear(answer.clearance) or @segment_through(arm, answer.angles) is none { continue }
-
-    @compare_with(arm, answer)
-    blockers.push(answer)
-  }
-
-  blockers
+  :open
 }
 
 // Fails if the answer is for a pose on the path, and contradicts a probe that's next to it.
-pub fn Path.compare_with(self, arm: Arm, answer: Reading) {
+pub fn Path.expect_agreement(self, arm: Arm, answer: Reading) {
   proved require every segment in @segments { segment.is_shown_clear(arm) }
   proved require answer.angles.size == arm.joints.size
 
-  for segment in @segments { segment.compare_with(arm, answer) }
+  for segment in @segments { segment.expect_agreement(arm, answer) }
 }
 
 // Returns the place that's nearest to being this far along the path.

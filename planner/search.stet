@@ -4,7 +4,7 @@ import ./arm { Arm, distance, is_within, pose_between }
 import ./avoided { Avoided }
 import ./grid { is_on_grid, snap }
 import ./nearest { PoseIndex }
-import ./path { Path, Place, leads, leads_on }
+import ./path { Path, Place, Ruling, leads, leads_on }
 import ./search_state { SearchState }
 import ./segment { Segment, check }
 import ./simulator { Budget, Reading, Simulator }
@@ -64,7 +64,7 @@ pub fn find_path(
 
   if check(arm, start, goal, arm.step, edit budget, simulator) is some(direct) {
     path = Path.of([direct])
-    if is_open(path, arm, edit state.avoided, edit budget, simulator) { return :found(path) }
+    if vet(path, arm, edit state.avoided, edit budget, simulator) is :open { return :found(path) }
   }
 
   var tries = 0, steps_aside = false
@@ -73,7 +73,7 @@ pub fn find_path(
     :found(found) = outcome else return outcome
     var path = found
     if arm.resolution > 0.0 { drop_repeats(arm, edit path, edit budget, simulator) }
-    if is_open(path, arm, edit state.avoided, edit budget, simulator) { return :found(path) }
+    if vet(path, arm, edit state.avoided, edit budget, simulator) is :open { return :found(path) }
 
     tries += 1
     if tries == plain_tries {
@@ -118,17 +118,18 @@ fn drop_repeats(arm: Arm, edit path: Path, edit budget: Budget, simulator: Simul
   }
 }
 
-fn is_open(
+// Rules out a path that was just found if it goes through a pose that's avoided, or stays silent.
+fn vet(
   path: Path,
   arm: Arm,
   edit avoided: Avoided,
   edit budget: Budget,
   simulator: Simulator,
-) -> Bool {
+) -> Ruling {
   proved require every segment in path.segments { segment.is_shown_clear(arm) }
 
-  avoided.add_near_misses(arm, budget)
-  not path.has_avoided(arm, avoided) and path.ask_again(arm, edit budget, simulator)
+  if avoided.screen(arm, path, budget) is :blocked { return :blocked }
+  path.ask_again(arm, edit budget, simulator)
 }
 
 // With `steps_aside`, each end is left or reached in a random direction.

@@ -127,7 +127,7 @@ pub fn Segment.probe_near(self, along: F64) -> Size {
 }
 
 // Fails if the answer is for a pose on the move, and contradicts a probe that's next to it.
-pub fn Segment.compare_with(self, arm: Arm, answer: Reading) {
+pub fn Segment.expect_agreement(self, arm: Arm, answer: Reading) {
   proved require @is_shown_clear(arm), answer.angles.size == arm.joints.size
 
   for index in 1..@probes.size {
@@ -137,6 +137,13 @@ pub fn Segment.compare_with(self, arm: Arm, answer: Reading) {
       expect_within_bounds(arm, answer, right)
     }
   }
+}
+
+pub fn Segment.agrees_with(self, arm: Arm, answer: Reading) -> Bool {
+  proved require @is_shown_clear(arm), answer.angles.size == arm.joints.size
+
+  @expect_agreement(arm, answer) catch _ { return false }
+  true
 }
 
 // Returns the move between two of the probes, which those from one to the other show to be clear.

@@ -8,6 +8,7 @@
 
 import random
 import ./arm { Arm, distance, is_within }
+import ./blocks { unanswered_on }
 import ./grid { is_on_grid, snap }
 import ./path { Path, Place, leads, length_along }
 import ./search_state { SearchState }
@@ -248,9 +249,8 @@ fn take_if_better(
 
   if not shorter.length() < path.length() { return false }
 
-  avoided.add_near_misses(arm, budget)
-  if shorter.has_avoided(arm, avoided) { return false }
-  if shorter.has_unanswered(arm, budget) { return false }
+  if avoided.screen(arm, shorter, budget) is :blocked { return false }
+  if not unanswered_on(arm, shorter.moves(), budget).is_empty() { return false }
 
   path = shorter
   true

@@ -22,7 +22,7 @@ pub data Silence {
 // A float can't be a map's key, so this has the bits of each angle.
 pub type PoseKey = List<u64>
 
-// Adding 0 turns -0 into 0, which is the same angle.
+// Adding 0 turns -0 into 0. They're the same angle, so an answer for one lifts the other's block.
 pub fn key_of(pose: [F64]) -> PoseKey { pose.map(angle => (angle + 0.0).bits()) }
 
 // The limits on one call's queries, and the record of what came of each. A copy would lose count.
@@ -50,53 +50,6 @@ pub fn Budget.new(max_queries: Int, max_queries_per_segment: Int) -> Budget {
 
 pub fn Budget.is_spent(self) -> Bool { @effort.queries >= @max_queries }
 
-// These are just the answers that were too close.
-pub spec fn are_too_close(readings: [Reading], arm: Arm, answers: [Reading]) -> Bool {
-  (every reading in readings {
-    not reading.clearance > arm.needed and any answer in answers { identical(answer, reading) }
-  })
-    and every answer in answers {
-      answer.clearance > arm.needed or any reading in readings { identical(reading, answer) }
-    }
-}
-
-// Returns the answers that were too close, in the order that they were given.
-pub fn Budget.too_close(self, arm: Arm) -> List<Reading> {
-  claim are_too_close(result, arm, @answers)
-
-  @answers.filter(answer => not arm.is_clear(answer.clearance))
-}
-
-// Returns the least answer for each pose, and the earliest on a tie. They stay in order.
-pub fn least_for_each_pose(answers: [Reading]) -> List<Reading> {
-  claim every least in result {
-    any answer in answers { identical(answer, least) }
-  }
-
-  claim every answer in answers {
-    any least in result {
-      identical(least.angles, answer.angles) and least.clearance <= answer.clearance
-    }
-  }
-
-  var least_at = Map<List<u64>, Size>()
-  for at, answer in answers {
-    invariant every key, least in least_at { least < at and key == bits_of(answers[least].angles) }
-    invariant every earlier in answers[..at] {
-      least_at.get(bits_of(earlier.angles)) is some(least)
-        and least < at
-        and answers[least].clearance <= earlier.clearance
-    }
-
-    edit least = least_at.get_or_insert(bits_of(answer.angles), at)
-    if answer.clearance < answers[least].clearance { least = at }
-  }
-
-  least_at.values().sorted().map(at => answers[at])
-}
-
-fn bits_of(pose: [F64]) -> List<u64> { pose.map(angle => angle.bits()) }
-
 // Returns the answers that were given after this much effort.
 pub fn Budget.answers_since(self, earlier: Effort) -> [Reading] {
   require 0 <= earlier.queries - earlier.unanswered <= @answers.size
@@ -108,11 +61,11 @@ pub fn Budget.answers_since(self, earlier: Effort) -> [Reading] {
 pub fn Budget.is_unanswered(self, pose: [F64]) -> Bool { @unanswered_poses.has(key_of(pose)) }
 
 // Returns the poses whose latest query got no answer, and was made after this much effort.
-pub fn Budget.unanswered_since(self, earlier: Effort) -> List<List<F64>> {
+pub fn Budget.unanswered_since(self, earlier: Effort) -> List<[F64]> {
   if @effort.unanswered == earlier.unanswered { return [] }
 
   @unanswered_poses.filter_map((_, silence) => {
-    if silence.number > earlier.queries { some(silence.angles) } else { none }
+    if silence.number > earlier.queries { some(silence.angles[..]) } else { none }
   })
 }
 

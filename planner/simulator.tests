@@ -43,10 +43,3 @@ test "the latest query about exactly a pose decides whether it's unanswered" (
       == unanswered.sorted()
   }
 }
-
-test "the least answer for each pose is kept, in the order that those were given" {
-  answers = [(1.0, 5.0), (2.0, 3.0), (1.0, 3.0), (2.0, 3.0), (3.0, 9.0), (1.0, 4.0)].map(
-    ((angle, clearance)) => Reading { angles: [angle], clearance }
-  )
-  expect least_for_each_pose(answers) == [answers[1], answers[2], answers[4]]
-}

@@ -1,8 +1,9 @@
 // The caller's own path, and what this call's queries show about it.
 
 import ./arm { Arm, is_on_move, is_within }
-import ./blocks { Blocks }
+import ./blocks { Blocks, too_close_on }
 import ./grid { is_acceptable, refuse_if_bad }
+import ./lookup { Move }
 import ./path { Path, is_unblocked, length_along, length_through }
 import ./problem { PoseProblem, Problem }
 import ./segment { Segment, check }
@@ -197,7 +198,8 @@ fn check_with_second_try(
 
   before = budget.effort
   first = check(arm, from, to, arm.step, edit budget, simulator)
-  [silent] = budget.unanswered_since(before) else return first
+  [dropped] = budget.unanswered_since(before) else return first
+  silent = copy dropped
 
   between = budget.effort
   second = check(arm, from, to, arm.step, edit budget, simulator)
@@ -230,28 +232,29 @@ fn StoredPath.verdict(self, index: Size, arm: Arm, blocks: Blocks, budget: Budge
   claim if succeeds { @deserves(index, result, arm, budget) }
 
   (from, to) = (@waypoints[index], @waypoints[index + 1])
-  too_close = blocks.too_close_on(arm, from, to)
-  if too_close.min_by(answer => answer.clearance) is some(least) {
-    if @segments[index] is some(segment) { compare(segment, arm, too_close, budget) }
-    return :too_close(Answer { angles: least.angles, clearance: least.clearance })
-  }
+  match take blocks.on(arm, from, to) {
+    some(:too_close(found)) => {
+      if @segments[index] is some(segment) {
+        expect_no_contradiction(segment, arm, found.least_by_pose, budget)
+      }
 
-  if blocks.silence_on(arm, from, to) is some(pose) { return :unanswered(pose) }
-  if @segments[index] is none { :undecided } else { :clear }
+      :too_close(Answer { angles: found.least.angles, clearance: found.least.clearance })
+    }
+    some(:unanswered(pose)) => :unanswered(pose)
+    none => if @segments[index] is none { :undecided } else { :clear }
+  }
 }
 
-// Fails with the earliest answer that's too close on a segment and contradicts it. If any for a
-// pose does then so does the least, so the rest needn't be looked at until then.
-fn compare(segment: Segment, arm: Arm, least_answers: [Reading], budget: Budget) {
+// Fails with the earliest answer that's too close on a segment and contradicts it.
+fn expect_no_contradiction(segment: Segment, arm: Arm, least_by_pose: [Reading], budget: Budget) {
   proved require segment.is_shown_clear(arm)
-  proved require every answer in least_answers { answer.angles.size == arm.joints.size }
+  proved require every answer in least_by_pose { answer.angles.size == arm.joints.size }
 
-  for answer in least_answers {
-    segment.compare_with(arm, answer) catch contradiction {
-      _ = Path.of([segment]).blockers_among(arm, budget.answers)
-      fail contradiction
-    }
-  }
+  // If a pose's least answer agrees then so do the rest, and there's no need to look for them.
+  if least_by_pose.all(least => segment.agrees_with(arm, least)) { return }
+
+  move = Move { from: segment.start().angles, to: segment.end().angles }
+  for answer in too_close_on(arm, [move], budget.answers) { segment.expect_agreement(arm, answer) }
 }
 
 // Returns why a waypoint is blocked, if it is.
@@ -262,12 +265,10 @@ pub fn StoredPath.block_at(self, index: Size, arm: Arm, blocks: Blocks) -> PoseP
     if blocks.are_from(arm, budget) { (result is not none) == @is_blocked(index, arm, budget) }
   }
 
-  pose = @waypoints[index]
-  if blocks.too_close_on(arm, pose, pose).min_by(answer => answer.clearance) is some(least) {
-    return PoseProblem.too_close(least.clearance)
+  match try blocks.on(arm, @waypoints[index], @waypoints[index]) {
+    :too_close(found) => PoseProblem.too_close(found.least.clearance)
+    :unanswered(_) => PoseProblem.unanswered
   }
-
-  if blocks.silence_on(arm, pose, pose) is none { none } else { PoseProblem.unanswered }
 }
 
 // Returns the whole path, if each segment's own check showed it clear.

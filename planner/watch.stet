@@ -2,7 +2,7 @@
 // an end of the stretch that's being worked on. It reads the budget's record of the queries.
 
 import ./arm { Arm }
-import ./lookup { PoseLookup }
+import ./sorted_poses { SortedPoses }
 import ./simulator { Budget, Reading, Silence, Simulator, ask_once_more }
 
 // A search asks again about a dropped pose once it has a path through it. If that takes this many
@@ -16,8 +16,8 @@ pub type Loss = too_close(Reading) | unanswered
 data Doubt { angles: List<F64>, due: Int }
 
 pub type Watch {
-  fixed: PoseLookup,
-  ends: PoseLookup = PoseLookup.empty(),
+  fixed: SortedPoses,
+  ends: SortedPoses = SortedPoses.empty(),
   doubts: List<Doubt> = [],
   // How many of the call's answers it has looked at.
   answers_seen: Size = 0,
@@ -25,14 +25,14 @@ pub type Watch {
 
 // A watch notices nothing until it has been turned to a stretch.
 pub fn Watch.new(arm: Arm, take fixed: List<List<F64>>) -> Watch {
-  Watch { fixed: PoseLookup.of(arm, fixed) }
+  Watch { fixed: SortedPoses.of(arm, fixed) }
 }
 
-pub fn Watch.idle() -> Watch { Watch { fixed: PoseLookup.empty() } }
+pub fn Watch.idle() -> Watch { Watch { fixed: SortedPoses.empty() } }
 
 // Starts afresh from the next query, for the stretch between these two waypoints.
 pub fn Watch.turn_to(edit self, arm: Arm, from: [F64], to: [F64], edit budget: Budget) {
-  @ends = PoseLookup.of(arm, [from, to])
+  @ends = SortedPoses.of(arm, [from, to])
   @doubts.clear()
   @answers_seen = budget.answers.size
   budget.list_new_silences()

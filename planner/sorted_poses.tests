@@ -18,12 +18,12 @@ test "it finds just the poses that trying each one would, in any units" (seed: u
   }
 
   poses += [to, from, to]
-  var lookup = PoseLookup.of(arm, poses[..20])
+  var lookup = SortedPoses.of(arm, poses[..20])
   lookup.append(arm, poses[20..])
   expect lookup.all_on(arm, from, to).map(number => Int(number))
     == List.filled_by(poses.size, at => at).filter(at => arm.passes_through(from, to, poses[at]))
   for pose in poses {
-    expect PoseLookup.of(arm, [pose]).has_any_on(arm, from, to)
+    expect SortedPoses.of(arm, [pose]).has_any_on(arm, from, to)
       == arm.passes_through(from, to, pose)
   }
 }
