@@ -10,10 +10,11 @@ import ./planner/arm { Arm, is_within }
 import ./planner/blocks { answers_on }
 import ./planner/detours { are_exact, are_in_order, keeps, mend }
 import ./planner/grid {
-  grid_is_in_whole_steps, is_in_whole_steps, is_on_grid, joint_between_steps, refuse_if_bad,
+  can_snap, is_in_whole_steps, is_on_grid, joint_between_steps, one_pose_shows_steps,
 }
 import ./planner/path { Path, is_chain, is_measured_by_waypoints, leads, length_of, length_through }
 import ./planner/problem
+import ./planner/refusal { is_acceptable, refusal_of }
 import ./planner/rounding { are_ordinary }
 import ./planner/search
 import ./planner/search_state { SearchState }
@@ -172,12 +173,8 @@ export fn plan(
   var budget = budget_for(options)
   robot = stepless.with_resolution(options.resolution)
 
-  // A goal that's in whole steps is only refused once the start has been found clear.
-  refuse_if_bad(robot, start, :start)
-  if joint_between_steps(robot, goal) is not none { refuse_if_bad(robot, goal, :goal) }
-
-  from = read_end(robot, start, edit budget, simulator) catch e { fail Problem.bad_start(e) }
-  to = read_end(robot, goal, edit budget, simulator) catch e { fail Problem.bad_goal(e) }
+  (from, to) = read_ends(robot, start, goal, edit budget, simulator)
+  proof one_pose_shows_steps(robot, start)
 
   (found, length_before_shortening) =
     find_and_shorten(robot, from, to, options, edit budget, simulator)
@@ -188,14 +185,6 @@ export fn plan(
     }
   } by {
     shown_clear_keeps_margin(segment, robot, options.margin, options.accuracy)
-  }
-
-  prove every segment in found.segments {
-    if options.resolution != 0.0 and is_on_grid(robot, segment.end().angles) {
-      is_in_whole_steps(joints, options.resolution, segment.end().angles)
-    }
-  } by {
-    grid_is_in_whole_steps(robot, start, segment.end().angles)
   }
 
   describe(found, length_before_shortening, robot, budget)
@@ -350,6 +339,7 @@ export fn repair(
   var budget = budget_for(options)
   robot = stepless.with_resolution(options.resolution)
   var original = StoredPath.new(robot, waypoints)
+  proof one_pose_shows_steps(robot, waypoints[0])
   is_fixed = mark_fixed(waypoints.size, fixed)
   original.survey(robot, edit budget, simulator)
 
@@ -370,14 +360,6 @@ export fn repair(
     }
   } by {
     shown_clear_keeps_margin(segment, robot, options.margin, options.accuracy)
-  }
-
-  prove every segment in mended.path.segments {
-    if options.resolution != 0.0 and is_on_grid(robot, segment.end().angles) {
-      is_in_whole_steps(joints, options.resolution, segment.end().angles)
-    }
-  } by {
-    grid_is_in_whole_steps(robot, waypoints[0], segment.end().angles)
   }
 
   prove every index in fixed {
@@ -421,15 +403,46 @@ fn mark_fixed(count: Size, fixed: [Int]) -> List<Bool> {
   is_fixed
 }
 
-fn read_end(robot: Arm, pose: [F64], edit budget: Budget, simulator: Simulator) -> Reading {
+// Returns the answers for the start and the goal, or refuses one of them, in the order below.
+fn read_ends(
+  robot: Arm,
+  start: [F64],
+  goal: [F64],
+  edit budget: Budget,
+  simulator: Simulator,
+) -> (Reading, Reading) {
   claim if succeeds {
-    identical(result.angles, pose) and is_within(robot.joints, pose)
+    identical(result.0.angles, start)
+      and is_acceptable(robot, start)
+      and identical(result.1.angles, goal)
+      and is_acceptable(robot, goal)
   }
 
-  if robot.problem_with(pose) is some(reason) { fail reason }
+  if refusal_of(robot, start, :start) is some(refusal) { fail refusal }
 
-  reading = budget.ask(pose, simulator) else fail PoseProblem.unanswered
-  if not robot.is_clear(reading.clearance) { fail PoseProblem.too_close(reading.clearance) }
+  // A goal that's between steps is refused before any query, even if it's for another fault.
+  // Any other bad goal waits until the start has been found clear.
+  goal_refusal = refusal_of(robot, goal, :goal)
+  if goal_refusal is some(refusal) and joint_between_steps(robot, goal) is not none { fail refusal }
+
+  from = read_clear(robot, start, :start, edit budget, simulator)
+  if goal_refusal is some(refusal) { fail refusal }
+  (from, read_clear(robot, goal, :goal, edit budget, simulator))
+}
+
+// Returns the answer for a pose, or refuses the pose if it's unanswered or too close.
+fn read_clear(
+  robot: Arm,
+  pose: [F64],
+  name: PoseName,
+  edit budget: Budget,
+  simulator: Simulator,
+) -> Reading {
+  proved require is_within(robot.joints, pose)
+  claim if succeeds { identical(result.angles, pose) }
+
+  reading = budget.ask(pose, simulator) else fail name.refused_for(:unanswered)
+  if not robot.is_clear(reading.clearance) { fail name.refused_for(:too_close(reading.clearance)) }
   reading
 }
 
@@ -442,6 +455,7 @@ fn find_and_shorten(
   edit budget: Budget,
   simulator: Simulator,
 ) -> (Path, F64) {
+  proved require can_snap(robot)
   proved require is_within(robot.joints, from.angles), is_within(robot.joints, to.angles)
   claim if succeeds { leads(result.0.segments, robot, from, to) }
   claim if succeeds {

@@ -6,7 +6,7 @@
 import ./arm { Arm, is_on }
 import ./avoided { Avoided }
 import ./blocks { Blocks, too_close_on, unanswered_on }
-import ./grid { is_on_grid }
+import ./grid { can_snap, is_on_grid }
 import ./lookup { Move }
 import ./path { Path, Ruling, is_chain, is_unblocked, leads }
 import ./problem { Effort, Gap, Problem }
@@ -141,7 +141,7 @@ pub fn mend(
   edit budget: Budget,
   simulator: Simulator,
 ) -> Mended {
-  proved require original.is_sound(arm)
+  proved require can_snap(arm), original.is_sound(arm)
   proved require is_fixed.size == original.waypoints.size, is_fixed[0], is_fixed[is_fixed.size - 1]
   claim if succeeds {
     is_chain(result.path.segments, arm)
@@ -286,6 +286,7 @@ fn find_detours(
   edit budget: Budget,
   simulator: Simulator,
 ) {
+  proved require can_snap(arm)
   proved require original.is_sound(arm), are_sound(stretches, arm, original.waypoints)
   claim if succeeds {
     original.is_sound(arm) and are_sound(stretches, arm, original.waypoints)
@@ -324,7 +325,7 @@ fn find_detour(
   edit budget: Budget,
   simulator: Simulator,
 ) -> Leg? {
-  proved require original.is_sound(arm), from < to < original.waypoints.size
+  proved require can_snap(arm), original.is_sound(arm), from < to < original.waypoints.size
   claim if succeeds {
     original.is_sound(arm)
       and if result is some(leg) {
@@ -363,6 +364,7 @@ fn shorten_detours(
   edit budget: Budget,
   simulator: Simulator,
 ) {
+  proved require can_snap(arm)
   proved require original.is_sound(arm), are_sound(stretches, arm, original.waypoints)
   claim if succeeds { are_sound(stretches, arm, original.waypoints) }
 

@@ -1,7 +1,6 @@
 // The poses that the controller can store, which have each angle at a whole number of its steps.
 
 import ./arm { Arm, Joint, is_within }
-import ./problem { PoseName, Problem }
 
 // Each angle is within rounding of a whole number of steps.
 pub spec fn is_in_whole_steps(joints: [Joint], resolution: F64, pose: [F64]) -> Bool {
@@ -11,15 +10,17 @@ pub spec fn is_in_whole_steps(joints: [Joint], resolution: F64, pose: [F64]) -> 
     and every index, joint in joints { is_multiple(joint, resolution, pose[index]) }
 }
 
-// The same, but for any joint that has no step within its limits. No joint is like that once one of
-// the caller's poses has been accepted.
 pub spec fn is_on_grid(arm: Arm, pose: [F64]) -> Bool {
   opaque
 
-  arm.resolution == 0.0
-    or (pose.size == arm.joints.size and every index, joint in arm.joints {
-      is_multiple(joint, arm.resolution, pose[index]) or not has_step(joint, arm.resolution)
-    })
+  arm.resolution == 0.0 or is_in_whole_steps(arm.joints, arm.resolution, pose)
+}
+
+// Each joint has a step within its limits, so there's a pose to snap to.
+pub spec fn can_snap(arm: Arm) -> Bool {
+  opaque
+
+  arm.resolution == 0.0 or every joint in arm.joints { has_step(joint, arm.resolution) }
 }
 
 spec fn is_multiple(joint: Joint, resolution: F64, angle: F64) -> Bool {
@@ -44,25 +45,6 @@ spec fn is_in_reach(joint: Joint, multiple: F64) -> Bool {
 
 spec fn is_whole(count: F64) -> Bool { count.floor() == count and count.ceil() == count }
 
-pub spec fn is_acceptable(arm: Arm, pose: [F64]) -> Bool {
-  is_within(arm.joints, pose) and joint_between_steps(arm, pose) is none
-}
-
-// Refuses a pose of the caller's that's the wrong size, past a limit or between steps.
-pub fn refuse_if_bad(arm: Arm, pose: [F64], name: PoseName) {
-  claim succeeds == is_acceptable(arm, pose)
-
-  if arm.problem_with(pose) is some(reason) {
-    match name {
-      :start => fail Problem.bad_start(reason)
-      :goal => fail Problem.bad_goal(reason)
-      :waypoint(index) => fail Problem.bad_waypoint(index, reason)
-    }
-  }
-
-  if joint_between_steps(arm, pose) is some(index) { fail Problem.between_steps(name, index) }
-}
-
 // Returns the first joint whose angle is between steps. The pose may be the wrong size.
 pub fn joint_between_steps(arm: Arm, pose: [F64]) -> Int? {
   claim if result is none and arm.resolution != 0.0 and is_within(arm.joints, pose) {
@@ -80,10 +62,11 @@ pub fn joint_between_steps(arm: Arm, pose: [F64]) -> Int? {
 }
 
 // One pose that's in whole steps shows that every joint has a step.
-pub proof fn grid_is_in_whole_steps(arm: Arm, accepted: [F64], pose: [F64]) {
-  require arm.resolution != 0.0, is_on_grid(arm, pose)
-  require is_within(arm.joints, accepted), is_in_whole_steps(arm.joints, arm.resolution, accepted)
-  claim is_in_whole_steps(arm.joints, arm.resolution, pose)
+pub proof fn one_pose_shows_steps(arm: Arm, accepted: [F64]) {
+  require is_within(arm.joints, accepted), is_on_grid(arm, accepted)
+  claim can_snap(arm)
+
+  if arm.resolution == 0.0 { return }
 
   prove every index, joint in arm.joints { has_step(joint, arm.resolution) } by {
     prove every count: F64 {
@@ -110,7 +93,7 @@ proof fn is_in_reach_if_near(joint: Joint, angle: F64, multiple: F64) {
 
 // Returns the nearest pose that's on the grid. With no resolution, every pose is.
 pub fn snap(arm: Arm, take pose: List<F64>) -> List<F64> {
-  proved require is_within(arm.joints, pose)
+  proved require can_snap(arm), is_within(arm.joints, pose)
   claim is_within(arm.joints, result) and is_on_grid(arm, result)
 
   if arm.resolution == 0.0 { return pose }
@@ -118,11 +101,11 @@ pub fn snap(arm: Arm, take pose: List<F64>) -> List<F64> {
   List.filled_by(pose.size, index => snap_angle(arm.joints[index], arm.resolution, pose[index]))
 }
 
-// If the joint has no step within its limits, the angle stays as it is.
 fn snap_angle(joint: Joint, resolution: F64, angle: F64) -> F64 {
   proved require -1e12 <= joint.low <= angle <= joint.high <= 1e12, 1e-9 <= resolution <= 1e12
+  proved require has_step(joint, resolution)
   claim joint.low <= result <= joint.high
-  claim is_multiple(joint, resolution, result) or not has_step(joint, resolution)
+  claim is_multiple(joint, resolution, result)
 
   steps = angle / resolution
   (below, above) = (steps.floor(), steps.ceil())
@@ -136,46 +119,59 @@ fn snap_angle(joint: Joint, resolution: F64, angle: F64) -> F64 {
     a_neighbor_is_in_reach(joint, resolution, angle, count)
   }
 
-  angle_at(joint, resolution, (steps + 0.5).floor(), :last_digit)
-    else angle_at(joint, resolution, below, :last_digit)
-    else angle_at(joint, resolution, above, :last_digit)
-    else angle_at(joint, resolution, below, :rounding)
-    else angle_at(joint, resolution, above, :rounding)
-    else angle
+  nearest = (steps + 0.5).floor()
+  count = if reaches(joint, nearest * resolution, :last_digit) {
+    nearest
+  } else if reaches(joint, below * resolution, :last_digit) {
+    below
+  } else if reaches(joint, above * resolution, :last_digit) {
+    above
+  } else if reaches(joint, below * resolution, :rounding) {
+    below
+  } else {
+    above
+  }
+
+  angle_at(joint, resolution, count)
 }
 
 // How far a limit may be from a step that's past it, and still stand for that step. Three steps of
-// 0.1 are past a limit of 0.3 only in the last digit. All of the allowance for rounding is for a
-// joint that has no better step.
+// 0.1 are past a limit of 0.3 only in the last digit. A limit that's only within rounding of a step
+// is for a joint that has no better one.
 type Leeway = last_digit | rounding
 
-// Returns the angle of this many steps, if the joint can reach it. The count is a float because it
-// may be as much as 1e21.
-fn angle_at(joint: Joint, resolution: F64, count: F64, leeway: Leeway) -> F64? {
-  proved require -1e12 <= joint.low <= joint.high <= 1e12, is_whole(count)
-  claim if result is some(found) {
-    joint.low <= found <= joint.high and is_multiple(joint, resolution, found)
+fn reaches(joint: Joint, multiple: F64, leeway: Leeway) -> Bool {
+  proved require -1e12 <= joint.low <= joint.high <= 1e12
+  claim if result {
+    is_in_reach(joint, multiple)
   } else {
-    leeway is :last_digit or not is_in_reach(joint, count * resolution)
+    leeway is :last_digit or not is_in_reach(joint, multiple)
   }
 
-  multiple = count * resolution
   angle = multiple.clamp(joint.low, joint.high)
   allowed = match leeway {
     :last_digit => 1e-15 * angle.abs()
     :rounding => joint.width()
   }
 
-  prove if (angle - multiple).abs() <= allowed + 1e-30 {
-    is_within_rounding(joint, angle + 0.0, multiple)
-  } by {
-    last_digit_is_within_rounding(joint, angle)
-    prove allowed + 1e-30 <= joint.width() + 1e-30
+  prove allowed + 1e-30 <= joint.width() + 1e-30 by { last_digit_is_within_rounding(joint, angle) }
+  (angle - multiple).abs() <= allowed + 1e-30
+}
+
+// Returns the angle of this many steps. The count is a float because it may be as much as 1e21.
+fn angle_at(joint: Joint, resolution: F64, count: F64) -> F64 {
+  proved require -1e12 <= joint.low <= joint.high <= 1e12
+  proved require is_whole(count), is_in_reach(joint, count * resolution)
+  claim joint.low <= result <= joint.high and is_multiple(joint, resolution, result)
+
+  multiple = count * resolution
+  angle = multiple.clamp(joint.low, joint.high)
+  prove is_within_rounding(joint, angle + 0.0, multiple) by {
     prove (angle + 0.0 - multiple).abs() == (angle - multiple).abs()
   }
 
   // Adding 0 turns -0 into 0, which prints better.
-  if (angle - multiple).abs() <= allowed + 1e-30 { angle + 0.0 } else { none }
+  angle + 0.0
 }
 
 proof fn last_digit_is_within_rounding(joint: Joint, angle: F64) {

@@ -24,12 +24,8 @@ test "a limit that's a whole step but for rounding can be reached" {
   expect snapped(-0.3, -0.25, 0.1, -0.25) == -0.3
 }
 
-test "a joint with no step within its limits keeps its angle" {
-  expect snapped(0.3, 0.4, 0.25, 0.37) == 0.37
-  expect snapped(0.3, 0.3, 1e12, 0.3) == 0.3
-}
-
 test "a limit that's further from a step, but within rounding, is used only if nothing else is" {
   expect snapped(5e-17, 0.2, 0.25, 0.19) == 5e-17
+  expect snapped(0.05, 0.25 - 2e-15, 0.25, 0.1) == 0.25 - 2e-15
   expect snapped(5e-17, 0.3, 0.25, 0.01) == 0.25
 }

@@ -52,6 +52,14 @@ PoseName is Shown {
   }
 }
 
+pub fn PoseName.refused_for(self, reason: PoseProblem) -> Problem {
+  match self {
+    :start => :bad_start(reason)
+    :goal => :bad_goal(reason)
+    :waypoint(index) => :bad_waypoint(index, reason)
+  }
+}
+
 pub type Problem =
   | no_joints
   // The limits of the joint at this index are out of order, or it has a number that isn't usable.

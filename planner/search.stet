@@ -2,7 +2,7 @@
 
 import ./arm { Arm, distance, is_within, pose_between }
 import ./avoided { Avoided }
-import ./grid { is_on_grid, snap }
+import ./grid { can_snap, is_on_grid, snap }
 import ./nearest { PoseIndex }
 import ./path { Path, Place, Ruling, leads, leads_on }
 import ./search_state { SearchState }
@@ -59,6 +59,7 @@ pub fn find_path(
   edit budget: Budget,
   simulator: Simulator,
 ) -> Outcome {
+  proved require can_snap(arm)
   proved require is_within(arm.joints, start.angles), is_within(arm.joints, goal.angles)
   claim if succeeds and result is :found(path) { leads(path.segments, arm, start, goal) }
 
@@ -142,6 +143,7 @@ fn grow_trees(
   edit budget: Budget,
   simulator: Simulator,
 ) -> Outcome {
+  proved require can_snap(arm)
   proved require is_within(arm.joints, start.angles), is_within(arm.joints, goal.angles)
   claim if succeeds and result is :found(path) { leads(path.segments, arm, start, goal) }
 
@@ -215,7 +217,7 @@ fn Tree.explore(
   edit budget: Budget,
   simulator: Simulator,
 ) -> Size? {
-  proved require @is_sound(arm)
+  proved require can_snap(arm), @is_sound(arm)
   claim if succeeds { @grew_from(old self, arm) }
   claim if succeeds and result is some(tip) { 1 <= tip <= @branches.size }
 
@@ -234,7 +236,7 @@ fn Tree.connect(
   edit budget: Budget,
   simulator: Simulator,
 ) -> Size? {
-  proved require @is_sound(arm), is_within(arm.joints, target.angles)
+  proved require can_snap(arm), @is_sound(arm), is_within(arm.joints, target.angles)
   proved require is_on_grid(arm, target.angles)
   claim if succeeds { @grew_from(old self, arm) }
   claim if succeeds and result is some(tip) {
@@ -259,7 +261,7 @@ fn Tree.connect(
 // Returns the pose on the grid that's one stride along the way, or none if the target is no further
 // than that.
 fn step_toward(arm: Arm, from: [F64], target: [F64]) -> List<F64>? {
-  proved require is_within(arm.joints, from), is_within(arm.joints, target)
+  proved require can_snap(arm), is_within(arm.joints, from), is_within(arm.joints, target)
   claim if result is some(pose) { is_within(arm.joints, pose) and is_on_grid(arm, pose) }
 
   remaining = distance(from, target)

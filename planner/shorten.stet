@@ -9,7 +9,7 @@
 import random
 import ./arm { Arm, distance, is_within }
 import ./blocks { unanswered_on }
-import ./grid { is_on_grid, snap }
+import ./grid { can_snap, is_on_grid, snap }
 import ./path { Path, Place, leads, length_along }
 import ./search_state { SearchState }
 import ./segment { Segment, check }
@@ -44,7 +44,7 @@ pub fn shorten(
   edit budget: Budget,
   simulator: Simulator,
 ) {
-  proved require is_clear(path, arm)
+  proved require can_snap(arm), is_clear(path, arm)
   claim if succeeds { is_no_worse(path, old path, arm) }
 
   if attempts == 0 { return }
@@ -166,7 +166,7 @@ fn try_shortcut_on_grid(
   edit budget: Budget,
   simulator: Simulator,
 ) {
-  proved require path.has(from), path.has(to), from.segment < to.segment
+  proved require can_snap(arm), path.has(from), path.has(to), from.segment < to.segment
   proved require is_clear(path, arm)
   claim if succeeds { is_no_worse(path, old path, arm) }
 

@@ -2,10 +2,10 @@
 
 import ./arm { Arm, is_on_move, is_within }
 import ./blocks { Blocks, too_close_on }
-import ./grid { is_acceptable, refuse_if_bad }
 import ./lookup { Move }
 import ./path { Path, is_unblocked, length_along, length_through }
 import ./problem { PoseProblem, Problem }
+import ./refusal { is_acceptable, refusal_of }
 import ./segment { Segment, check }
 import ./simulator { Budget, Reading, Simulator, ask_once_more }
 
@@ -118,7 +118,9 @@ pub fn StoredPath.new(arm: Arm, waypoints: [List<F64>]) -> StoredPath {
   }
 
   if waypoints.size < 2 { fail Problem.too_few_waypoints }
-  for index, pose in waypoints { refuse_if_bad(arm, pose, :waypoint(index)) }
+  for index, pose in waypoints {
+    if refusal_of(arm, pose, :waypoint(index)) is some(refusal) { fail refusal }
+  }
 
   StoredPath {
     waypoints,
