@@ -236,18 +236,6 @@ pub fn Arm.are_same(self, first: [F64], second: [F64]) -> Bool {
   @passes_through(first, first, second)
 }
 
-// Returns whether two poses differ by more than rounding, but not by a thousand times as much.
-pub fn Arm.are_barely_apart(self, first: [F64], second: [F64]) -> Bool {
-  require first.size == @joints.size
-
-  if second.size != @joints.size { panic("a pose has an angle for each joint") }
-  for index, joint in @joints {
-    if (second[index] - first[index]).abs() > 1000.0 * joint.width() { return false }
-  }
-
-  not @are_same(first, second)
-}
-
 pub fn Arm.random_pose(self, edit rng: random.Rng) -> List<F64> {
   claim is_within(@joints, result)
 

@@ -3,6 +3,7 @@
 
 import ./arm { Arm }
 import ./blocks { find_least_too_close, too_close_on }
+import ./grid { poses_recur }
 import ./path { Path, Ruling }
 import ./simulator { Budget, Reading }
 import ./sorted_poses { SortedPoses }
@@ -44,7 +45,7 @@ pub fn Avoided.screen(edit self, arm: Arm, path: Path, budget: Budget) -> Ruling
 
   @add_near_misses(arm, budget)
   moves = path.moves()
-  if not moves.any(move => @has_any_on(arm, move.from, move.to)) { return :open }
+  if not moves.any(move => @poses.has_any_on(arm, move.from, move.to)) { return :open }
 
   for answer in too_close_on(arm, moves, @answers) { path.expect_agreement(arm, answer) }
   :blocked
@@ -53,7 +54,7 @@ pub fn Avoided.screen(edit self, arm: Arm, path: Path, budget: Budget) -> Ruling
 // A near miss is too close by no more than noise, so another check may show its pose clear. That's
 // only likely on a grid, where the same moves keep coming up.
 fn Avoided.add_near_misses(edit self, arm: Arm, budget: Budget) {
-  if arm.resolution == 0.0 { return }
+  if not poses_recur(arm) { return }
 
   var near_misses = List<Reading>()
   for at in @answers_seen..budget.answers.size {
@@ -67,9 +68,10 @@ fn Avoided.add_near_misses(edit self, arm: Arm, budget: Budget) {
   @answers_seen = budget.answers.size
 }
 
-// Returns whether the straight move between two poses goes through one that's being avoided.
-pub fn Avoided.has_any_on(self, arm: Arm, from: [F64], to: [F64]) -> Bool {
+// Returns whether a tree mustn't take this step. Off a grid it's unlikely to meet an avoided pose
+// again, so only its finished paths are screened.
+pub fn Avoided.bars_step(self, arm: Arm, from: [F64], to: [F64]) -> Bool {
   require from.size == arm.joints.size, to.size == arm.joints.size
 
-  @poses.has_any_on(arm, from, to)
+  poses_recur(arm) and @poses.has_any_on(arm, from, to)
 }

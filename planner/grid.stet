@@ -1,4 +1,8 @@
 // The poses that the controller can store, which have each angle at a whole number of its steps.
+//
+// Besides having its new waypoints snapped, a search or a shortening differs on a grid in just
+// three ways, which are poses_recur, can_cut_anywhere and stride_of. Neither reads the resolution
+// itself.
 
 import ./arm { Arm, Joint, is_within }
 
@@ -44,6 +48,17 @@ spec fn is_in_reach(joint: Joint, multiple: F64) -> Bool {
 }
 
 spec fn is_whole(count: F64) -> Bool { count.floor() == count and count.ceil() == count }
+
+// On a grid, the same poses and moves keep coming up. So a path may have a waypoint twice in a row,
+// and new trees would keep taking a move that noise has ruled out.
+pub fn poses_recur(arm: Arm) -> Bool { arm.resolution != 0.0 }
+
+// Whether a shortcut may begin or end at any pose along a segment. Few of those are on a grid.
+pub fn can_cut_anywhere(arm: Arm) -> Bool { arm.resolution == 0.0 }
+
+// How far a tree grows at once. Less than a cell's diagonal could be snapped back to where it
+// began.
+pub fn stride_of(arm: Arm) -> F64 { max(arm.step, arm.resolution * F64(arm.joints.size).sqrt()) }
 
 // Returns the first joint whose angle is between steps. The pose may be the wrong size.
 pub fn joint_between_steps(arm: Arm, pose: [F64]) -> Int? {

@@ -1,8 +1,9 @@
 // Finds a first path by growing a random tree from each end until they meet (RRT-Connect).
 
+import ./approach { Approach, approach_for, straight_tries }
 import ./arm { Arm, distance, is_within, pose_between }
 import ./avoided { Avoided }
-import ./grid { can_snap, is_on_grid, snap }
+import ./grid { can_snap, is_on_grid, poses_recur, snap, stride_of }
 import ./nearest { PoseIndex }
 import ./path { Path, Place, Ruling, leads, leads_on }
 import ./search_state { SearchState }
@@ -13,26 +14,18 @@ import ./watch { Loss }
 // How a search ended.
 pub type Outcome = found(Path) | out_of_queries | lost_waypoint(Loss)
 
-// How many paths a search gives up before it asks whether its ends are crowded.
-const plain_tries = 10
-
 // A segment always runs the way that the arm will move: out from the start, or in to the goal.
 type Direction = outward | inward
 
 type Branch { parent: Size, segment: Segment }
 
 // Node 0 is the root, and node n is the tip of branch n - 1.
-type Tree {
-  direction: Direction,
-  root: Reading,
-  branches: List<Branch>,
-  index: PoseIndex,
-  // Whether it only ever heads for the other tree from a branch, and not straight from the root.
-  steps_aside: Bool,
-}
+type Tree { direction: Direction, root: Reading, branches: List<Branch>, index: PoseIndex }
   claim @index.joint_count == @root.angles.size
   claim @index.size() == @branches.size + 1
   claim every index, branch in @branches { branch.parent <= index }
+
+const first_tip = 1
 
 // Each branch is shown clear, and joins an earlier node to a pose on the grid.
 spec fn Tree.is_sound(self, arm: Arm) -> Bool {
@@ -68,29 +61,19 @@ pub fn find_path(
     if vet(path, arm, edit state.avoided, edit budget, simulator) is :open { return :found(path) }
   }
 
-  var tries = 0, steps_aside = false
+  var tries = 0, approach = Approach.straight
   loop {
-    outcome = grow_trees(arm, start, goal, steps_aside, edit state, edit budget, simulator)
+    outcome = grow_trees(arm, start, goal, approach, edit state, edit budget, simulator)
     :found(found) = outcome else return outcome
     var path = found
-    if arm.resolution > 0.0 { drop_repeats(arm, edit path, edit budget, simulator) }
+    if poses_recur(arm) { drop_repeats(arm, edit path, edit budget, simulator) }
     if vet(path, arm, edit state.avoided, edit budget, simulator) is :open { return :found(path) }
 
     tries += 1
-    if tries == plain_tries {
-      steps_aside = is_crowded(arm, start.angles, state.avoided, budget)
-        or is_crowded(arm, goal.angles, state.avoided, budget)
+    if tries == straight_tries {
+      approach = approach_for(arm, start.angles, goal.angles, state.avoided, budget)
     }
   }
-}
-
-// A blocked pose that's only just beyond rounding of an end is on every move that reaches the end
-// from that side. In open space, the trees would take the same side every time.
-fn is_crowded(arm: Arm, end: [F64], avoided: Avoided, budget: Budget) -> Bool {
-  require end.size == arm.joints.size
-
-  avoided.answers.any(answer => arm.are_barely_apart(end, answer.angles))
-    or budget.unanswered_poses.any((_, silence) => arm.are_barely_apart(end, silence.angles))
 }
 
 // On a grid, a node may be at the same pose as its parent. The two have answers of their own, so
@@ -133,12 +116,12 @@ fn vet(
   path.ask_again(arm, edit budget, simulator)
 }
 
-// With `steps_aside`, each end is left or reached in a random direction.
+// Grows a new tree from each end, until they meet or the search has to stop.
 fn grow_trees(
   arm: Arm,
   start: Reading,
   goal: Reading,
-  steps_aside: Bool,
+  approach: Approach,
   edit state: SearchState,
   edit budget: Budget,
   simulator: Simulator,
@@ -147,8 +130,8 @@ fn grow_trees(
   proved require is_within(arm.joints, start.angles), is_within(arm.joints, goal.angles)
   claim if succeeds and result is :found(path) { leads(path.segments, arm, start, goal) }
 
-  var from_start = Tree.new(:outward, start, steps_aside)
-  var to_goal = Tree.new(:inward, goal, steps_aside)
+  var from_start = Tree.new(:outward, start)
+  var to_goal = Tree.new(:inward, goal)
   loop {
     invariant from_start.is_sound(arm)
       and from_start.direction == :outward
@@ -163,18 +146,44 @@ fn grow_trees(
 
     if budget.is_spent() { return :out_of_queries }
 
-    if from_start.explore(arm, edit state, edit budget, simulator) is some(tip)
-        and to_goal.connect(arm, from_start.reading(tip), state.avoided, edit budget, simulator)
-          is some(other) {
-      return :found(join(from_start, tip, to_goal, other))
+    if meet(arm, edit from_start, edit to_goal, approach, edit state, edit budget, simulator)
+        is some((start_node, goal_node)) {
+      return :found(join(from_start, start_node, to_goal, goal_node))
     }
 
-    if to_goal.explore(arm, edit state, edit budget, simulator) is some(tip)
-        and from_start.connect(arm, to_goal.reading(tip), state.avoided, edit budget, simulator)
-          is some(other) {
-      return :found(join(from_start, other, to_goal, tip))
+    if meet(arm, edit to_goal, edit from_start, approach, edit state, edit budget, simulator)
+        is some((goal_node, start_node)) {
+      return :found(join(from_start, start_node, to_goal, goal_node))
     }
   }
+}
+
+// One tree takes a random step, and the other heads for its new node. If that gets there, this
+// returns the node of each at which they meet.
+fn meet(
+  arm: Arm,
+  edit leader: Tree,
+  edit follower: Tree,
+  approach: Approach,
+  edit state: SearchState,
+  edit budget: Budget,
+  simulator: Simulator,
+) -> (Size, Size)? {
+  proved require can_snap(arm), leader.is_sound(arm), follower.is_sound(arm)
+  claim if succeeds {
+    leader.grew_from(old leader, arm) and follower.grew_from(old follower, arm)
+  }
+
+  claim if succeeds and result is some((tip, other)) {
+    1 <= tip <= leader.branches.size
+      and other <= follower.branches.size
+      and identical(follower.reading(other), leader.reading(tip))
+  }
+
+  tip = try leader.explore(arm, edit state, edit budget, simulator)
+  target = leader.reading(tip)
+  from = try follower.node_to_leave_from(target.angles, approach)
+  (tip, try follower.connect(arm, from, target, state.avoided, edit budget, simulator))
 }
 
 // Returns the path through two nodes that are at the same pose.
@@ -192,10 +201,10 @@ fn join(from_start: Tree, start_node: Size, to_goal: Tree, goal_node: Size) -> P
   Path.of(from_start.route(start_node) + to_goal.route(goal_node))
 }
 
-fn Tree.new(direction: Direction, take root: Reading, steps_aside: Bool = false) -> Tree {
+fn Tree.new(direction: Direction, take root: Reading) -> Tree {
   require root.angles.size >= 1
 
-  Tree { direction, index: PoseIndex.new(root.angles), root, branches: [], steps_aside }
+  Tree { direction, index: PoseIndex.new(root.angles), root, branches: [] }
 }
 
 fn Tree.reading(self, node: Size) -> read Reading {
@@ -227,28 +236,36 @@ fn Tree.explore(
   @grow(arm, node, try budget.ask(pose, simulator), state.avoided, edit budget, simulator)
 }
 
+// Returns the node from which to head for the other tree, if there's one yet.
+fn Tree.node_to_leave_from(self, target: [F64], approach: Approach) -> Size? {
+  require target.size == @root.angles.size
+  claim if result is some(node) { node <= @branches.size }
+
+  nearest = @index.nearest(target)
+  if approach is :straight or nearest != 0 { return nearest }
+
+  // The first branch left the root in a random direction, so its tip stands in for the root.
+  if @branches.is_empty() { none } else { first_tip }
+}
+
 // Steps toward a pose of the other tree, and returns a new node at that pose if it gets there.
 fn Tree.connect(
   edit self,
   arm: Arm,
+  from: Size,
   target: Reading,
   avoided: Avoided,
   edit budget: Budget,
   simulator: Simulator,
 ) -> Size? {
   proved require can_snap(arm), @is_sound(arm), is_within(arm.joints, target.angles)
-  proved require is_on_grid(arm, target.angles)
+  proved require is_on_grid(arm, target.angles), from <= @branches.size
   claim if succeeds { @grew_from(old self, arm) }
   claim if succeeds and result is some(tip) {
     tip <= @branches.size and identical(@reading(tip), target)
   }
 
-  var node = @index.nearest(target.angles)
-  if node == 0 and @steps_aside {
-    if @branches.is_empty() { return none }
-    node = 1
-  }
-
+  var node = from
   while step_toward(arm, @reading(node).angles, target.angles) is some(pose) {
     invariant @grew_from(old self, arm) and node <= @branches.size
 
@@ -265,9 +282,7 @@ fn step_toward(arm: Arm, from: [F64], target: [F64]) -> List<F64>? {
   claim if result is some(pose) { is_within(arm.joints, pose) and is_on_grid(arm, pose) }
 
   remaining = distance(from, target)
-
-  // A stride that's shorter than a cell's diagonal could be rounded back to where it began.
-  stride = max(arm.step, arm.resolution * F64(arm.joints.size).sqrt())
+  stride = stride_of(arm)
   if not remaining > stride { return none }
 
   // The stride is a proper fraction of the way, so each angle stays between two that are in limits.
@@ -292,10 +307,7 @@ fn Tree.grow(
     1 <= node <= @branches.size and identical(@reading(node), tip)
   }
 
-  // On a grid, new trees would keep taking the very moves that ruled out the last path.
-  if arm.resolution > 0.0 and avoided.has_any_on(arm, @reading(parent).angles, tip.angles) {
-    return none
-  }
+  if avoided.bars_step(arm, @reading(parent).angles, tip.angles) { return none }
 
   segment = try match @direction {
     :outward => check(arm, @reading(parent), tip, arm.step, edit budget, simulator)

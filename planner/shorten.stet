@@ -9,7 +9,7 @@
 import random
 import ./arm { Arm, distance, is_within }
 import ./blocks { unanswered_on }
-import ./grid { can_snap, is_on_grid, snap }
+import ./grid { can_cut_anywhere, can_snap, is_on_grid, snap }
 import ./path { Path, Place, leads, length_along }
 import ./search_state { SearchState }
 import ./segment { Segment, check }
@@ -65,7 +65,7 @@ pub fn shorten(
     to = path.place_near(corner + random_span(path, edit state.rng))
     if from.segment >= to.segment { continue }
 
-    if arm.resolution == 0.0 {
+    if can_cut_anywhere(arm) {
       _ = try_shortcut(
         arm,
         edit path,
