@@ -22,8 +22,8 @@ A path here is a plan's, or the whole of a repaired one. Each rule goes by all o
   are measured the same way, so a joint whose range is far wider than the others' can be left
   swinging far out and back.
 - A clearance that only equals the margin plus the accuracy is blocked. There's also an allowance
-  for rounding, of a billionth of the sum of the margin, the accuracy and each joint's rate times
-  its largest angle.
+  for floating-point error, of a billionth of the sum of the margin, the accuracy and each joint's
+  rate times its largest angle.
 - A start or a goal that's the wrong size, past a limit, too close or unanswered fails before any
   search, with the reason. The start is asked about before the goal is refused, unless the goal is
   between steps.

@@ -8,7 +8,7 @@ must only panic explicitly
 
 import ./planner/arm { Arm, is_within }
 import ./planner/blocks { answers_on }
-import ./planner/detours { are_exact, are_in_order, keeps, mend }
+import ./planner/detours { are_exact, are_in_order, keeps, repair_path }
 import ./planner/grid {
   can_snap, is_in_whole_steps, is_on_grid, joint_between_steps, one_pose_shows_steps,
 }
@@ -140,8 +140,8 @@ export fn plan(
   claim if succeeds {
     any describe(path, _, _, _) returned _ {
       Arm.new(joints, options.margin, options.accuracy) returns made
-        and made.with_resolution(options.resolution) returns robot
-        and (every segment in path.segments { segment.is_shown_clear(robot) })
+        and made.with_resolution(options.resolution) returns arm
+        and (every segment in path.segments { segment.is_shown_clear(arm) })
         and result.describes(path)
     }
   }
@@ -158,36 +158,36 @@ export fn plan(
   // Of all the plan's answers, none for a pose on the path was too close, and the tightest spot is
   // the least. No pose on the path is one whose latest query got no answer.
   claim if succeeds {
-    any describe(path, _, robot, budget) returned _ {
+    any describe(path, _, arm, budget) returned _ {
       result.describes(path)
-        and identical(robot.joints, joints)
-        and robot.needed >= options.margin + options.accuracy
+        and identical(arm.joints, joints)
+        and arm.needed >= options.margin + options.accuracy
         and budget.answers.size == result.effort.queries - result.effort.unanswered
-        and path.is_never_too_close(robot, budget.answers)
-        and result.tightest.is_tightest(path, robot, budget.answers)
-        and path.is_answered(robot, budget)
+        and path.is_never_too_close(arm, budget.answers)
+        and result.tightest.is_tightest(path, arm, budget.answers)
+        and path.is_answered(arm, budget)
     }
   }
 
   stepless = Arm.new(joints, options.margin, options.accuracy)
   var budget = budget_for(options)
-  robot = stepless.with_resolution(options.resolution)
+  arm = stepless.with_resolution(options.resolution)
 
-  (from, to) = read_ends(robot, start, goal, edit budget, simulator)
-  proof one_pose_shows_steps(robot, start)
+  (from, to) = read_ends(arm, start, goal, edit budget, simulator)
+  proof one_pose_shows_steps(arm, start)
 
   (found, length_before_shortening) =
-    find_and_shorten(robot, from, to, options, edit budget, simulator)
+    find_and_shorten(arm, from, to, options, edit budget, simulator)
 
   prove every segment in found.segments {
     if are_ordinary(joints) {
       segment.keeps_margin(joints, options.margin, options.accuracy)
     }
   } by {
-    shown_clear_keeps_margin(segment, robot, options.margin, options.accuracy)
+    shown_clear_keeps_margin(segment, arm, options.margin, options.accuracy)
   }
 
-  describe(found, length_before_shortening, robot, budget)
+  describe(found, length_before_shortening, arm, budget)
 }
 
 // Gives a verdict on each segment of a path, asking only about poses on it. A blocked path isn't a
@@ -209,15 +209,15 @@ export fn check(
   // Each segment gets the first verdict that applies, going by all of the call's queries. One
   // that's called clear is shown clear, for these joints, this margin and this accuracy.
   claim if succeeds {
-    any report_on(original, robot, budget) returned _ {
+    any report_on(original, arm, budget) returned _ {
       Arm.new(joints, options.margin, options.accuracy) returns made
-        and identical(robot, made)
+        and identical(arm, made)
         and identical(original.waypoints, waypoints)
-        and original.is_sound(robot)
+        and original.is_sound(arm)
         and budget.answers.size == result.effort.queries - result.effort.unanswered
-        and result.is_about(original, robot, budget)
+        and result.is_about(original, arm, budget)
         and if result.tightest is some(spot) {
-          original.as_path() is some(whole) and spot.is_tightest(whole, robot, budget.answers)
+          original.as_path() is some(whole) and spot.is_tightest(whole, arm, budget.answers)
         }
     }
   }
@@ -236,11 +236,11 @@ export fn check(
     }
   }
 
-  robot = Arm.new(joints, options.margin, options.accuracy)
+  arm = Arm.new(joints, options.margin, options.accuracy)
   var budget = budget_for(options)
-  _ = robot.with_resolution(options.resolution)  // A bad one is refused, and a good one is ignored.
-  var original = StoredPath.new(robot, waypoints)
-  original.survey(robot, edit budget, simulator)
+  _ = arm.with_resolution(options.resolution)  // A bad one is refused, and a good one is ignored.
+  var original = StoredPath.new(arm, waypoints)
+  original.survey(arm, edit budget, simulator)
 
   prove every shown in original.segments {
     if are_ordinary(joints) and shown is some(segment) {
@@ -248,11 +248,11 @@ export fn check(
     }
   } by {
     if shown is some(segment) {
-      shown_clear_keeps_margin(segment, robot, options.margin, options.accuracy)
+      shown_clear_keeps_margin(segment, arm, options.margin, options.accuracy)
     }
   }
 
-  report_on(original, robot, budget)
+  report_on(original, arm, budget)
 }
 
 // Checks a path, and replaces just the parts of it that aren't clear. `fixed` has the indexes of
@@ -304,25 +304,25 @@ export fn repair(
 
   // So is every other that isn't blocked, and nothing is added within a clear segment.
   claim if succeeds {
-    any mend(_, original, _, _, _, _, _) returned _ {
-      identical(original.waypoints, waypoints) and any describe(_, _, robot, budget) returned _ {
-        keeps(result.origins, original, waypoints.size - 1, robot, budget)
+    any repair_path(_, original, _, _, _, _, _) returned _ {
+      identical(original.waypoints, waypoints) and any describe(_, _, arm, budget) returned _ {
+        keeps(result.origins, original, waypoints.size - 1, arm, budget)
       }
     }
   }
 
   // As for a plan, every segment is shown clear, and the path heeds all of the call's queries.
   claim if succeeds {
-    any describe(path, _, robot, budget) returned _ {
+    any describe(path, _, arm, budget) returned _ {
       Arm.new(joints, options.margin, options.accuracy) returns made
         and made.with_resolution(options.resolution) returns stepped
-        and identical(robot, stepped)
+        and identical(arm, stepped)
         and result.plan.describes(path)
-        and is_chain(path.segments, robot)
+        and is_chain(path.segments, arm)
         and budget.answers.size == result.plan.effort.queries - result.plan.effort.unanswered
-        and path.is_never_too_close(robot, budget.answers)
-        and result.plan.tightest.is_tightest(path, robot, budget.answers)
-        and path.is_answered(robot, budget)
+        and path.is_never_too_close(arm, budget.answers)
+        and result.plan.tightest.is_tightest(path, arm, budget.answers)
+        and path.is_answered(arm, budget)
     }
   }
 
@@ -337,15 +337,15 @@ export fn repair(
 
   stepless = Arm.new(joints, options.margin, options.accuracy)
   var budget = budget_for(options)
-  robot = stepless.with_resolution(options.resolution)
-  var original = StoredPath.new(robot, waypoints)
-  proof one_pose_shows_steps(robot, waypoints[0])
+  arm = stepless.with_resolution(options.resolution)
+  var original = StoredPath.new(arm, waypoints)
+  proof one_pose_shows_steps(arm, waypoints[0])
   is_fixed = mark_fixed(waypoints.size, fixed)
-  original.survey(robot, edit budget, simulator)
+  original.survey(arm, edit budget, simulator)
 
   var state = SearchState.new(options.seed)
-  mended = mend(
-    robot,
+  repaired = repair_path(
+    arm,
     edit original,
     is_fixed,
     options.shortcut_attempts,
@@ -354,21 +354,21 @@ export fn repair(
     simulator,
   )
 
-  prove every segment in mended.path.segments {
+  prove every segment in repaired.path.segments {
     if are_ordinary(joints) {
       segment.keeps_margin(joints, options.margin, options.accuracy)
     }
   } by {
-    shown_clear_keeps_margin(segment, robot, options.margin, options.accuracy)
+    shown_clear_keeps_margin(segment, arm, options.margin, options.accuracy)
   }
 
   prove every index in fixed {
-    is_fixed[index] and not original.is_blocked(index, robot, budget)
+    is_fixed[index] and not original.is_blocked(index, arm, budget)
   }
 
   Repair {
-    plan: describe(mended.path, mended.length_before_shortening, robot, budget),
-    origins: mended.origins,
+    plan: describe(repaired.path, repaired.length_before_shortening, arm, budget),
+    origins: repaired.origins,
   }
 }
 
@@ -405,7 +405,7 @@ fn mark_fixed(count: Size, fixed: [Int]) -> List<Bool> {
 
 // Returns the answers for the start and the goal, or refuses one of them, in the order below.
 fn read_ends(
-  robot: Arm,
+  arm: Arm,
   start: [F64],
   goal: [F64],
   edit budget: Budget,
@@ -413,51 +413,51 @@ fn read_ends(
 ) -> (Reading, Reading) {
   claim if succeeds {
     identical(result.0.angles, start)
-      and is_acceptable(robot, start)
+      and is_acceptable(arm, start)
       and identical(result.1.angles, goal)
-      and is_acceptable(robot, goal)
+      and is_acceptable(arm, goal)
   }
 
-  if refusal_of(robot, start, :start) is some(refusal) { fail refusal }
+  if refusal_of(arm, start, :start) is some(refusal) { fail refusal }
 
   // A goal that's between steps is refused before any query, even if it's for another fault.
   // Any other bad goal waits until the start has been found clear.
-  goal_refusal = refusal_of(robot, goal, :goal)
-  if goal_refusal is some(refusal) and joint_between_steps(robot, goal) is not none { fail refusal }
+  goal_refusal = refusal_of(arm, goal, :goal)
+  if goal_refusal is some(refusal) and joint_between_steps(arm, goal) is not none { fail refusal }
 
-  from = read_clear(robot, start, :start, edit budget, simulator)
+  from = read_clear(arm, start, :start, edit budget, simulator)
   if goal_refusal is some(refusal) { fail refusal }
-  (from, read_clear(robot, goal, :goal, edit budget, simulator))
+  (from, read_clear(arm, goal, :goal, edit budget, simulator))
 }
 
 // Returns the answer for a pose, or refuses the pose if it's unanswered or too close.
 fn read_clear(
-  robot: Arm,
+  arm: Arm,
   pose: [F64],
   name: PoseName,
   edit budget: Budget,
   simulator: Simulator,
 ) -> Reading {
-  proved require is_within(robot.joints, pose)
+  proved require is_within(arm.joints, pose)
   claim if succeeds { identical(result.angles, pose) }
 
   reading = budget.ask(pose, simulator) else fail name.refused_for(:unanswered)
-  if not robot.is_clear(reading.clearance) { fail name.refused_for(:too_close(reading.clearance)) }
+  if not arm.is_clear(reading.clearance) { fail name.refused_for(:too_close(reading.clearance)) }
   reading
 }
 
 // Returns a path, and how long it was before it was shortened.
 fn find_and_shorten(
-  robot: Arm,
+  arm: Arm,
   from: Reading,
   to: Reading,
   options: Options,
   edit budget: Budget,
   simulator: Simulator,
 ) -> (Path, F64) {
-  proved require can_snap(robot)
-  proved require is_within(robot.joints, from.angles), is_within(robot.joints, to.angles)
-  claim if succeeds { leads(result.0.segments, robot, from, to) }
+  proved require can_snap(arm)
+  proved require is_within(arm.joints, from.angles), is_within(arm.joints, to.angles)
+  claim if succeeds { leads(result.0.segments, arm, from, to) }
   claim if succeeds {
     last search.find_path returned :found(first)
       and identical(result.1, length_of(first.segments))
@@ -465,22 +465,22 @@ fn find_and_shorten(
   }
 
   claim if succeeds {
-    result.0.is_answered(robot, budget) and result.0.is_never_too_close(robot, budget.answers)
+    result.0.is_answered(arm, budget) and result.0.is_never_too_close(arm, budget.answers)
   }
 
   var state = SearchState.new(options.seed)
   loop {
-    :found(unshortened) = search.find_path(robot, from, to, edit state, edit budget, simulator)
+    :found(unshortened) = search.find_path(arm, from, to, edit state, edit budget, simulator)
       else fail Problem.not_found(budget.effort)
     var found = unshortened
     length = found.length()
-    shorten(robot, edit found, options.shortcut_attempts, edit state, edit budget, simulator)
+    shorten(arm, edit found, options.shortcut_attempts, edit state, edit budget, simulator)
 
     // A shortcut that runs along the path may have asked about a pose on it, and got no answer.
-    if found.ask_again(robot, edit budget, simulator) is :blocked { continue }
+    if found.ask_again(arm, edit budget, simulator) is :blocked { continue }
 
     // This waits until now, because shortening may take the path off a pose that was too close.
-    if state.avoided.learn_from(robot, found, budget) is :open { return (found, length) }
+    if state.avoided.learn_from(arm, found, budget) is :open { return (found, length) }
   }
 }
 
@@ -496,16 +496,16 @@ spec fn Plan.describes(self, path: Path) -> Bool {
 }
 
 // The spot is an answer for a pose on its segment, and no answer on the path is tighter.
-spec fn Spot.is_tightest(self, path: Path, robot: Arm, answers: [Reading]) -> Bool {
-  @is_on(path, robot, answers) and every answer in answers {
-    not (answer.clearance < @clearance and path.visits(robot, answer.angles))
+spec fn Spot.is_tightest(self, path: Path, arm: Arm, answers: [Reading]) -> Bool {
+  @is_on(path, arm, answers) and every answer in answers {
+    not (answer.clearance < @clearance and path.visits(arm, answer.angles))
   }
 }
 
-spec fn Spot.is_on(self, path: Path, robot: Arm, answers: [Reading]) -> Bool {
+spec fn Spot.is_on(self, path: Path, arm: Arm, answers: [Reading]) -> Bool {
   @segment < path.segments.size
     and ((any probe in path.segments[@segment].probes { @is_answer(probe.reading) })
-      or (path.segments[@segment].visits(robot, @angles)
+      or (path.segments[@segment].visits(arm, @angles)
         and any answer in answers { @is_answer(answer) }))
 }
 
@@ -513,19 +513,19 @@ spec fn Spot.is_answer(self, answer: Reading) -> Bool {
   identical(answer.angles, @angles) and identical(answer.clearance, @clearance)
 }
 
-fn describe(path: Path, length_before_shortening: F64, robot: Arm, budget: Budget) -> Plan {
-  proved require is_chain(path.segments, robot)
+fn describe(path: Path, length_before_shortening: F64, arm: Arm, budget: Budget) -> Plan {
+  proved require is_chain(path.segments, arm)
 
   claim result.describes(path)
     and identical(result.length_before_shortening, length_before_shortening)
-  claim result.tightest.is_tightest(path, robot, budget.answers)
+  claim result.tightest.is_tightest(path, arm, budget.answers)
   claim identical(result.length, length_through(result.waypoints)) by {
     is_measured_by_waypoints(path.segments, result.waypoints)
   }
 
   Plan {
     waypoints: path.waypoints(),
-    tightest: tightest_spot(path, robot, budget.answers),
+    tightest: tightest_spot(path, arm, budget.answers),
     length: path.length(),
     length_before_shortening,
     effort: budget.effort,
@@ -533,32 +533,32 @@ fn describe(path: Path, length_before_shortening: F64, robot: Arm, budget: Budge
 }
 
 // Each verdict is deserved, and there's a tightest spot just when they're all clear.
-spec fn Report.is_about(self, original: StoredPath, robot: Arm, budget: Budget) -> Bool {
+spec fn Report.is_about(self, original: StoredPath, arm: Arm, budget: Budget) -> Bool {
   @verdicts.size == original.segments.size
-    and (every index, verdict in @verdicts { original.deserves(index, verdict, robot, budget) })
+    and (every index, verdict in @verdicts { original.deserves(index, verdict, arm, budget) })
     and (@tightest is not none) == (every verdict in @verdicts { verdict is :clear })
 }
 
-fn report_on(original: StoredPath, robot: Arm, budget: Budget) -> Report {
-  proved require original.is_sound(robot)
-  claim if succeeds { result.is_about(original, robot, budget) }
+fn report_on(original: StoredPath, arm: Arm, budget: Budget) -> Report {
+  proved require original.is_sound(arm)
+  claim if succeeds { result.is_about(original, arm, budget) }
   claim if succeeds and result.tightest is some(spot) {
-    original.as_path() is some(whole) and spot.is_tightest(whole, robot, budget.answers)
+    original.as_path() is some(whole) and spot.is_tightest(whole, arm, budget.answers)
   }
 
-  verdicts = original.verdicts(robot, budget)
+  verdicts = original.verdicts(arm, budget)
   var tightest: Spot? = none
   if verdicts.all(verdict => verdict is :clear) and original.as_path() is some(whole) {
-    tightest = tightest_spot(whole, robot, budget.answers)
+    tightest = tightest_spot(whole, arm, budget.answers)
   }
 
   Report { verdicts, tightest, length: original.length(), effort: budget.effort }
 }
 
 // A tie goes to the answers that show the path clear.
-fn tightest_spot(path: Path, robot: Arm, answers: [Reading]) -> Spot {
-  proved require every segment in path.segments { segment.is_shown_clear(robot) }
-  claim result.is_tightest(path, robot, answers)
+fn tightest_spot(path: Path, arm: Arm, answers: [Reading]) -> Spot {
+  proved require every segment in path.segments { segment.is_shown_clear(arm) }
+  claim result.is_tightest(path, arm, answers)
   claim every segment in path.segments {
     every probe in segment.probes { not probe.reading.clearance < result.clearance }
   }
@@ -566,15 +566,15 @@ fn tightest_spot(path: Path, robot: Arm, answers: [Reading]) -> Spot {
   place = path.tightest()
   var tightest = Spot.of_answer(path.reading_at(place), place.segment)
   least_probed = tightest.clearance
-  lower = answers_on(robot, path.moves(), answers, clearance => clearance < least_probed)
+  lower = answers_on(arm, path.moves(), answers, clearance => clearance < least_probed)
   for done, answer in lower {
-    invariant tightest.clearance <= least_probed and tightest.is_on(path, robot, answers)
+    invariant tightest.clearance <= least_probed and tightest.is_on(path, arm, answers)
     invariant every earlier in lower[..done] {
-      not (earlier.clearance < tightest.clearance and path.visits(robot, earlier.angles))
+      not (earlier.clearance < tightest.clearance and path.visits(arm, earlier.angles))
     }
 
     if answer.clearance < tightest.clearance
-        and path.segment_through(robot, answer.angles) is some(segment) {
+        and path.segment_through(arm, answer.angles) is some(segment) {
       tightest = Spot.of_answer(answer, segment)
     }
   }

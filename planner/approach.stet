@@ -47,7 +47,7 @@ fn crowds(arm: Arm, pose: [F64], end: [F64]) -> Bool {
 
   if pose.size != arm.joints.size { panic("a pose has an angle for each joint") }
   for index, joint in arm.joints {
-    if (pose[index] - end[index]).abs() > crowding_factor * joint.width() { return false }
+    if (pose[index] - end[index]).abs() > crowding_factor * joint.rounding() { return false }
   }
 
   not arm.are_same(end, pose)

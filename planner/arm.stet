@@ -18,12 +18,13 @@ const largest = 1e12
 
 const finest_resolution = 1e-9
 
-// The share of a calculation's largest number that's set aside for rounding. An operation loses at
-// most 2^-53 of it. segment/margin.stet proves that this is enough for a thousand joints.
-const rounding = 1e-9
+// The share of a clearance's calculation that's set aside for floating-point error. An operation
+// loses at most 2^-53 of it. segment/margin.stet proves that this is enough for a thousand joints.
+const float_allowance_share = 1e-9
 
-// Rounding takes a pose off its line by less than this share of each joint's largest angle.
-const line_width = 1e-14
+// README.md's "within rounding" means within this share of a joint's largest angle. Working out a
+// pose along a line takes it off that line by less.
+const rounding_share = 1e-14
 
 // A step is this share of the distance between the two most distant poses.
 const step_share = 0.05
@@ -80,8 +81,8 @@ pub spec fn sweep_of_first(count: Int, joints: [Joint]) -> F64 {
   sweep_of_first(count - 1, joints) + joint.rate * max(joint.low.abs(), joint.high.abs())
 }
 
-// What's set aside for rounding, as NOTES.md gives it.
-pub spec fn rounding_allowance(joints: [Joint], margin: F64, accuracy: F64) -> F64 {
+// What's set aside for floating-point error, as NOTES.md gives it.
+pub spec fn float_allowance(joints: [Joint], margin: F64, accuracy: F64) -> F64 {
   1e-9 * (margin + accuracy + sweep_of_first(joints.size, joints))
 }
 
@@ -99,7 +100,7 @@ pub fn Arm.new(joints: [Joint], margin: F64, accuracy: F64) -> Arm {
 
   claim succeeds == (are_usable(joints) and 0.0 <= margin <= 1e12 and 0.0 <= accuracy <= 1e12)
 
-  spec doubt = accuracy + rounding_allowance(joints, margin, accuracy)
+  spec doubt = accuracy + float_allowance(joints, margin, accuracy)
   claim if succeeds {
     identical(result.needed, margin + doubt) and identical(result.noise, 2.0 * doubt)
   }
@@ -113,7 +114,7 @@ pub fn Arm.new(joints: [Joint], margin: F64, accuracy: F64) -> Arm {
   if not 0.0 <= accuracy <= largest { fail Problem.bad_accuracy }
 
   sweep = joints.sum(joint => joint.rate * max(joint.low.abs(), joint.high.abs()))
-  allowance = accuracy + rounding * (margin + accuracy + sweep)
+  allowance = accuracy + float_allowance_share * (margin + accuracy + sweep)
   diagonal = distance(joints.map(joint => joint.low), joints.map(joint => joint.high))
   Arm { joints, needed: margin + allowance, noise: 2.0 * allowance, step: step_share * diagonal }
 }
@@ -133,11 +134,11 @@ fn Joint.is_usable(self) -> Bool {
 }
 
 // Two of the joint's angles are within rounding of each other if they differ by no more than this.
-pub fn Joint.width(self) -> F64 { line_width * max(@low.abs(), @high.abs()) }
+pub fn Joint.rounding(self) -> F64 { rounding_share * max(@low.abs(), @high.abs()) }
 
 // Returns the least and the greatest angle that could count as on a move between these two.
 pub fn Joint.span(self, from: F64, to: F64) -> (F64, F64) {
-  (min(from, to) - 2.0 * @width(), max(from, to) + 2.0 * @width())
+  (min(from, to) - 2.0 * @rounding(), max(from, to) + 2.0 * @rounding())
 }
 
 pub spec fn is_in_span(joints: [Joint], from: [F64], to: [F64], pose: [F64]) -> Bool {
@@ -196,14 +197,14 @@ pub fn Arm.passes_through(self, from: [F64], to: [F64], pose: [F64]) -> Bool {
     (least, greatest) = joint.span(from[index], to[index])
     if not least <= pose[index] <= greatest { return false }
 
-    width = joint.width()
+    rounding = joint.rounding()
     (turn, offset) = (to[index] - from[index], pose[index] - from[index])
     if turn == 0.0 {
-      if offset.abs() > width { return false }
+      if offset.abs() > rounding { return false }
       continue
     }
 
-    (first, second) = ((offset - width) / turn, (offset + width) / turn)
+    (first, second) = ((offset - rounding) / turn, (offset + rounding) / turn)
     earliest = max(earliest, min(first, second))
     latest = min(latest, max(first, second))
     if earliest > latest { return false }

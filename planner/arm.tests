@@ -18,13 +18,13 @@ test "a rate, a margin or an accuracy can't be negative, huge or NaN" {
   expect Arm.new([elbow], 0.0, bad) fails :bad_accuracy
 }
 
-test "an answer has to beat the margin by the accuracy, and a little more for rounding" {
+test "an answer has to beat the margin by the accuracy, and an allowance for floating-point error" {
   arm = Arm.new([shoulder, elbow], 0.25, 0.125)
   expect 0.375 < arm.needed < 0.37500001
   expect 0.25 < arm.noise < 0.25000001
 }
 
-test "the allowance for rounding grows with each joint's rate and its largest angle" {
+test "the allowance for floating-point error grows with each joint's rate and its largest angle" {
   far = Joint { low: -4e6, high: 1e6, rate: 500.0 }
   expect Arm.new([far], 0.0, 0.0).needed.is_near(2.0, 1e-12)
   expect Arm.new([Joint { ..far, low: -1e6, high: 4e6 }], 0.0, 0.0).needed.is_near(2.0, 1e-12)

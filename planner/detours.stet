@@ -27,7 +27,7 @@ data Leg { path: Path, before_shortening: Path? = none }
 // The caller's own segments are straight, so this is only ever true of a detour.
 fn Leg.awaits_shortening(self) -> Bool { @before_shortening is none and @path.segments.size > 1 }
 
-pub data Mended {
+pub data RepairedPath {
   path: Path,
   // Each waypoint's index in the caller's path, or none if it's new.
   origins: List<Size?>,
@@ -132,7 +132,7 @@ pub spec fn new_ones_are_on_grid(origins: [Size?], segments: [Segment], arm: Arm
 }
 
 // `original` has been surveyed, and `is_fixed` says which of its waypoints can't be dropped.
-pub fn mend(
+pub fn repair_path(
   arm: Arm,
   edit original: StoredPath,
   is_fixed: [Bool],
@@ -140,7 +140,7 @@ pub fn mend(
   edit state: SearchState,
   edit budget: Budget,
   simulator: Simulator,
-) -> Mended {
+) -> RepairedPath {
   proved require can_snap(arm), original.is_sound(arm)
   proved require is_fixed.size == original.waypoints.size, is_fixed[0], is_fixed[is_fixed.size - 1]
   claim if succeeds {
@@ -431,7 +431,7 @@ fn kept_moves(arm: Arm, original: StoredPath, stretches: [Stretch]) -> List<Move
   moves
 }
 
-fn join(stretches: [Stretch]) -> Mended {
+fn join(stretches: [Stretch]) -> RepairedPath {
   proved require stretches.size >= 1, reach(stretches, stretches[stretches.size - 1].to)
   proved require every stretch in stretches { stretch.from < stretch.to }
   claim are_in_order(result.origins, stretches[stretches.size - 1].to)
@@ -478,5 +478,5 @@ fn join(stretches: [Stretch]) -> Mended {
 
   // No detour is longer than it was, but a tiny saving can be lost in the rounding of these sums.
   path = Path.of(segments)
-  Mended { origins, length_before_shortening: max(found_length, path.length()), path }
+  RepairedPath { origins, length_before_shortening: max(found_length, path.length()), path }
 }

@@ -70,7 +70,7 @@ pub fn joint_between_steps(arm: Arm, pose: [F64]) -> Int? {
 
   for index, angle in pose.first_items(arm.joints.size) {
     nearest = (angle / arm.resolution).round() * arm.resolution
-    if (angle - nearest).abs() > arm.joints[index].width() { return index }
+    if (angle - nearest).abs() > arm.joints[index].rounding() { return index }
   }
 
   none
@@ -166,10 +166,13 @@ fn reaches(joint: Joint, multiple: F64, leeway: Leeway) -> Bool {
   angle = multiple.clamp(joint.low, joint.high)
   allowed = match leeway {
     :last_digit => 1e-15 * angle.abs()
-    :rounding => joint.width()
+    :rounding => joint.rounding()
   }
 
-  prove allowed + 1e-30 <= joint.width() + 1e-30 by { last_digit_is_within_rounding(joint, angle) }
+  prove allowed + 1e-30 <= joint.rounding() + 1e-30 by {
+    last_digit_is_within_rounding(joint, angle)
+  }
+
   (angle - multiple).abs() <= allowed + 1e-30
 }
 
@@ -191,7 +194,7 @@ fn angle_at(joint: Joint, resolution: F64, count: F64) -> F64 {
 
 proof fn last_digit_is_within_rounding(joint: Joint, angle: F64) {
   require -1e12 <= joint.low <= angle <= joint.high <= 1e12
-  claim 1e-15 * angle.abs() <= joint.width()
+  claim 1e-15 * angle.abs() <= joint.rounding()
 }
 
 proof fn a_neighbor_is_in_reach(joint: Joint, resolution: F64, angle: F64, count: F64) {

@@ -68,7 +68,7 @@ pub spec data Mark { pose: [F64], at: F64 }
 
 // `start` and `end` mark a part of a line, and `other` is on that part. If it's within a share of
 // the line from `asked`, the rates allow only that share of the line's change between the two, plus
-// a tenth of the allowance for rounding.
+// a tenth of the allowance for floating-point error.
 pub proof fn change_is_in_proportion(
   joints: [Joint],
   from: [F64],

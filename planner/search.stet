@@ -7,7 +7,7 @@ import ./grid { can_snap, is_on_grid, poses_recur, snap, stride_of }
 import ./nearest { PoseIndex }
 import ./path { Path, Place, Ruling, leads, leads_on }
 import ./search_state { SearchState }
-import ./segment { Segment, check }
+import ./segment { Segment, show_clear }
 import ./simulator { Budget, Reading, Simulator }
 import ./watch { Loss }
 
@@ -56,7 +56,7 @@ pub fn find_path(
   proved require is_within(arm.joints, start.angles), is_within(arm.joints, goal.angles)
   claim if succeeds and result is :found(path) { leads(path.segments, arm, start, goal) }
 
-  if check(arm, start, goal, arm.step, edit budget, simulator) is some(direct) {
+  if show_clear(arm, start, goal, arm.step, edit budget, simulator) is some(direct) {
     path = Path.of([direct])
     if vet(path, arm, edit state.avoided, edit budget, simulator) is :open { return :found(path) }
   }
@@ -91,7 +91,7 @@ fn drop_repeats(arm: Arm, edit path: Path, edit budget: Budget, simulator: Simul
     (from, to) = (Place { segment: index, probe: 0 }, path.end_of(index + 1))
     (start, middle, end) = (path.reading_at(from), path.segments[index].end(), path.reading_at(to))
     if (arm.are_same(middle.angles, start.angles) or arm.are_same(middle.angles, end.angles))
-        and check(arm, start, end, arm.step, edit budget, simulator) is some(joined) {
+        and show_clear(arm, start, end, arm.step, edit budget, simulator) is some(joined) {
       prove path.can_be_cut(arm, from, to)
       prove leads([joined], arm, path.reading_at(from), path.reading_at(to))
       path = path.with_shortcut(from, [joined], to)
@@ -310,8 +310,8 @@ fn Tree.grow(
   if avoided.bars_step(arm, @reading(parent).angles, tip.angles) { return none }
 
   segment = try match @direction {
-    :outward => check(arm, @reading(parent), tip, arm.step, edit budget, simulator)
-    :inward => check(arm, tip, @reading(parent), arm.step, edit budget, simulator)
+    :outward => show_clear(arm, @reading(parent), tip, arm.step, edit budget, simulator)
+    :inward => show_clear(arm, tip, @reading(parent), arm.step, edit budget, simulator)
   }
 
   @branches.push(Branch { parent, segment })

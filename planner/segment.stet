@@ -6,7 +6,7 @@
 part segment/margin
 
 import ./arm {
-  Arm, Joint, allowed_change, angle_between, distance, is_within, pose_between, rounding_allowance,
+  Arm, Joint, allowed_change, angle_between, distance, is_within, pose_between, float_allowance,
   sweep_of_first,
 }
 import ./problem { Contradiction, Problem }
@@ -159,7 +159,7 @@ pub fn Segment.part_between(self, first: Size, last: Size) -> Segment {
 
 // Returns the move between two poses if it can be shown clear, and none if it can't. Its probes
 // are at most `spacing` apart, even in open space.
-pub fn check(
+pub fn show_clear(
   arm: Arm,
   from: Reading,
   to: Reading,

@@ -5,7 +5,7 @@ fn sweep(margin: F64, edit budget: Budget, simulator: Simulator) -> Segment? {
   arm = Arm.new([Joint { low: 0.0, high: 1.0, rate: 1.0 }], margin, 0.0)
   from = try budget.ask([0.0], simulator)
   to = try budget.ask([1.0], simulator)
-  check(arm, from, to, 1.0, edit budget, simulator)
+  show_clear(arm, from, to, 1.0, edit budget, simulator)
 }
 
 fn is_clear(margin: F64, simulator: Simulator) -> Bool {
@@ -31,7 +31,7 @@ test "a long move through open space still has probes at the spacing that was as
   var budget = Budget.new(100, 100)
   from = budget.ask([0.0], _ => 99.0) else panic("unanswered")
   to = budget.ask([4.0], _ => 99.0) else panic("unanswered")
-  segment = check(arm, from, to, 1.0, edit budget, _ => 99.0) else panic("blocked")
+  segment = show_clear(arm, from, to, 1.0, edit budget, _ => 99.0) else panic("blocked")
   expect segment.probes.map(probe => probe.reading.angles[0]) == [0.0, 1.0, 2.0, 3.0, 4.0]
 }
 

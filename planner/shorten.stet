@@ -12,7 +12,7 @@ import ./blocks { unanswered_on }
 import ./grid { can_cut_anywhere, can_snap, is_on_grid, snap }
 import ./path { Path, Place, leads, length_along }
 import ./search_state { SearchState }
-import ./segment { Segment, check }
+import ./segment { Segment, show_clear }
 import ./simulator { Budget, PoseKey, Reading, Simulator, key_of }
 import ./avoided { Avoided }
 
@@ -150,8 +150,8 @@ fn try_shortcut(
   saving = path.length_to(to) - path.length_to(from) - distance(start.angles, end.angles)
   if not saving > least_saving * path.length() { return false }
 
-  shortcut =
-    check(arm, start, end, arm.step / probes_per_step, edit budget, simulator) else return false
+  shortcut = show_clear(arm, start, end, arm.step / probes_per_step, edit budget, simulator)
+    else return false
   take_if_better(arm, edit path, path.with_shortcut(from, [shortcut], to), edit avoided, budget)
 }
 
@@ -192,7 +192,7 @@ fn try_shortcut_on_grid(
   // chances to block the poses that it shares with the path.
   if not tried.add(poses.map(pose => key_of(pose))) { return }
 
-  shortcut = check_through(arm, first, corners, last, edit budget, simulator) else return
+  shortcut = show_clear_through(arm, first, corners, last, edit budget, simulator) else return
   _ = take_if_better(
     arm,
     edit path,
@@ -203,7 +203,7 @@ fn try_shortcut_on_grid(
 }
 
 // Returns the moves from one answer to another by way of the corners, if they're all shown clear.
-fn check_through(
+fn show_clear_through(
   arm: Arm,
   first: Reading,
   corners: [List<F64>],
@@ -224,13 +224,13 @@ fn check_through(
   end = if corners.size == 2 { try budget.ask(corners[1], simulator) } else { last }
 
   // The middle move is much the likeliest to be blocked, so it goes first.
-  var segments: List<Segment> = [try check(arm, start, end, spacing, edit budget, simulator)]
+  var segments: List<Segment> = [try show_clear(arm, start, end, spacing, edit budget, simulator)]
   if corners.size >= 1 {
-    segments.insert(0, try check(arm, first, start, spacing, edit budget, simulator))
+    segments.insert(0, try show_clear(arm, first, start, spacing, edit budget, simulator))
   }
 
   if corners.size == 2 {
-    segments.push(try check(arm, end, last, spacing, edit budget, simulator))
+    segments.push(try show_clear(arm, end, last, spacing, edit budget, simulator))
   }
 
   segments

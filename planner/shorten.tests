@@ -14,7 +14,7 @@ fn waypoints_after(
   for index in 1..waypoints.size {
     from = budget.ask(waypoints[index - 1], pillar) else panic("unanswered")
     to = budget.ask(waypoints[index], pillar) else panic("unanswered")
-    segments.push(check(arm, from, to, arm.step, edit budget, pillar) else panic("blocked"))
+    segments.push(show_clear(arm, from, to, arm.step, edit budget, pillar) else panic("blocked"))
   }
 
   var path = Path.of(segments)

@@ -13,7 +13,7 @@ test "it finds just the poses that trying each one would, in any units" (seed: u
   var poses = List.filled_by(10, _ => arm.random_pose(edit rng))
   for _ in 0..30 {
     poses.push(pose_between(from, to, [0.0, 1.0, rng.float()][rng.below(3)]).map(angle => {
-      (angle + 2.4 * (rng.float() - 0.5) * joint.width()).clamp(joint.low, joint.high)
+      (angle + 2.4 * (rng.float() - 0.5) * joint.rounding()).clamp(joint.low, joint.high)
     }))
   }
 

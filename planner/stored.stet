@@ -6,7 +6,7 @@ import ./lookup { Move }
 import ./path { Path, is_unblocked, length_along, length_through }
 import ./problem { PoseProblem, Problem }
 import ./refusal { is_acceptable, refusal_of }
-import ./segment { Segment, check }
+import ./segment { Segment, show_clear }
 import ./simulator { Budget, Reading, Simulator, ask_once_more }
 
 // A pose, and what the simulator answered there.
@@ -150,7 +150,7 @@ pub fn StoredPath.survey(edit self, arm: Arm, edit budget: Budget, simulator: Si
 
     from = @reading(index, edit budget, simulator) else continue
     to = @reading(index + 1, edit budget, simulator) else continue
-    @segments[index] = check_with_second_try(arm, from, to, edit budget, simulator)
+    @segments[index] = show_clear_in_two_tries(arm, from, to, edit budget, simulator)
   }
 }
 
@@ -183,8 +183,8 @@ fn StoredPath.read_waypoint(edit self, index: Size, edit budget: Budget, simulat
   if @readings[index] is none { @readings[index] = budget.ask(@waypoints[index], simulator) }
 }
 
-// Checks a move, and once more if that ends in silence.
-fn check_with_second_try(
+// The second try is made only if the first ends in silence.
+fn show_clear_in_two_tries(
   arm: Arm,
   from: Reading,
   to: Reading,
@@ -199,12 +199,12 @@ fn check_with_second_try(
   }
 
   before = budget.effort
-  first = check(arm, from, to, arm.step, edit budget, simulator)
+  first = show_clear(arm, from, to, arm.step, edit budget, simulator)
   [dropped] = budget.unanswered_since(before) else return first
   silent = copy dropped
 
   between = budget.effort
-  second = check(arm, from, to, arm.step, edit budget, simulator)
+  second = show_clear(arm, from, to, arm.step, edit budget, simulator)
 
   // Noisy answers lead the second check to other poses, which would leave the first one blocked.
   if budget.effort.unanswered == between.unanswered and budget.is_unanswered(silent) {

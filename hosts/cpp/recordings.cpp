@@ -10,7 +10,7 @@
 #include <ctime>
 
 #include "armpath.hpp"
-#include "check.hpp"
+#include "test_helpers.hpp"
 
 using armpath::Options;
 using armpath::Pose;

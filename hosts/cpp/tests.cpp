@@ -13,7 +13,7 @@
 #include <thread>
 
 #include "armpath.hpp"
-#include "check.hpp"
+#include "test_helpers.hpp"
 #include "theatre.hpp"
 
 using armpath::Joint;

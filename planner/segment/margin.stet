@@ -27,7 +27,7 @@ spec fn vouches_for(
   margin
       + accuracy
       + allowed_change(joints, answer.angles, pose)
-      + 0.5 * rounding_allowance(joints, margin, accuracy)
+      + 0.5 * float_allowance(joints, margin, accuracy)
     <= answer.clearance + 1e-29
 }
 
@@ -52,10 +52,7 @@ pub spec fn is_made_for(arm: Arm, margin: F64, accuracy: F64) -> Bool {
   are_ordinary(arm.joints)
     and 0.0 <= margin <= 1e12
     and 0.0 <= accuracy <= 1e12
-    and identical(
-      arm.needed,
-      margin + (accuracy + rounding_allowance(arm.joints, margin, accuracy)),
-    )
+    and identical(arm.needed, margin + (accuracy + float_allowance(arm.joints, margin, accuracy)))
 }
 
 spec fn share(tick: Tick) -> F64 { F64(tick) / F64(ticks) }
