@@ -3,7 +3,7 @@
 // Any query may block something that was kept, or lift a block. So the work goes in rounds, and
 // each begins by working out afresh what stays, from all of the answers so far.
 
-import ./arm { Arm, is_on }
+import ./arm { Arm, is_on, is_within }
 import ./avoided { Avoided }
 import ./blocks { Blocks, too_close_on, unanswered_on }
 import ./grid { can_snap, is_on_grid }
@@ -158,6 +158,8 @@ pub fn repair_path(
         not (must_stay and original.is_blocked(index, arm, budget))
       }
   }
+
+  claim before Budget.ask(_, angles, _) { is_within(arm.joints, angles) }
 
   // A search tries the straight line first, and noise may hide what the survey found on it.
   state.avoided.add(arm, budget.answers)

@@ -156,7 +156,7 @@ fn snap_angle(joint: Joint, resolution: F64, angle: F64) -> F64 {
 type Leeway = last_digit | rounding
 
 fn reaches(joint: Joint, multiple: F64, leeway: Leeway) -> Bool {
-  proved require -1e12 <= joint.low <= joint.high <= 1e12
+  proved require -1e12 <= joint.low <= joint.high <= 1e12, not multiple.is_nan()
   claim if result {
     is_in_reach(joint, multiple)
   } else {

@@ -60,14 +60,36 @@ pub fn poses_on(arm: Arm, moves: [Move], take poses: List<[F64]>) -> List<Size> 
 
   var is_visited = List.filled(poses.size, false)
   lookup = PoseLookup.of(arm, poses, moves.size)
-  for move in moves {
-    for number in lookup.all_on(arm, move.from, move.to) { is_visited[number] = true }
+  for done, move in moves {
+    invariant is_visited.size == lookup.poses.size
+    invariant every number, pose in lookup.poses {
+      if is_visited[number] {
+        is_on_any(arm, moves, pose)
+      } else {
+        every earlier in 0..done {
+          not is_on_move(arm, moves[earlier].from, moves[earlier].to, pose)
+        }
+      }
+    }
+
+    mark(edit is_visited, lookup.all_on(arm, move.from, move.to))
   }
 
   var numbers = List<Size>()
   for number in 0..is_visited.size {
+    invariant every found in numbers { found < number and is_visited[found] }
+    invariant every earlier in 0..number { numbers.has(earlier) or not is_visited[earlier] }
+
     if is_visited[number] { numbers.push(number) }
   }
 
   numbers
+}
+
+fn mark(edit flags: List<Bool>, numbers: [Size]) {
+  proved require every number in numbers { number < flags.size }
+  claim flags.size == old flags.size
+  claim every number, flag in flags { flag == ((old flags)[number] or numbers.has(number)) }
+
+  for number in numbers { flags[number] = true }
 }

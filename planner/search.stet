@@ -180,6 +180,8 @@ fn meet(
       and identical(follower.reading(other), leader.reading(tip))
   }
 
+  claim before Budget.ask(_, angles, _) { is_within(arm.joints, angles) }
+
   tip = try leader.explore(arm, edit state, edit budget, simulator)
   target = leader.reading(tip)
   from = try follower.node_to_leave_from(target.angles, approach)

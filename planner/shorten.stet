@@ -46,6 +46,7 @@ pub fn shorten(
 ) {
   proved require can_snap(arm), is_clear(path, arm)
   claim if succeeds { is_no_worse(path, old path, arm) }
+  claim before Budget.ask(_, angles, _) { is_within(arm.joints, angles) }
 
   if attempts == 0 { return }
 
