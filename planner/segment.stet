@@ -251,6 +251,7 @@ fn Line.split_gaps(
 
   spec coarse = probes
   var finer = List<Probe>()
+  finer.reserve(probes.size + count_gaps(probes))
   for done, right in take probes {
     invariant finer.size >= done and (done > 0 or finer.size == 0)
     invariant if done > 0 {

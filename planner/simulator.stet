@@ -129,8 +129,10 @@ pub fn Budget.ask(edit self, take angles: List<F64>, simulator: Simulator) -> Re
   if @is_spent() { return none }
 
   @effort.queries += 1
-  was_unanswered =
-    not @unanswered_poses.is_empty() and @unanswered_poses.swap_remove(key_of(angles)) is not none
+
+  // Most calls have no unanswered poses, and then an answer needs no key.
+  key = if @unanswered_poses.is_empty() { none } else { some(key_of(angles)) }
+  was_unanswered = key is some(known) and @unanswered_poses.swap_remove(known) is not none
   if query(angles, simulator) is some(clearance) and clearance.is_finite() {
     reading = Reading { angles, clearance }
     @answers.push(reading)
@@ -140,7 +142,7 @@ pub fn Budget.ask(edit self, take angles: List<F64>, simulator: Simulator) -> Re
   @effort.unanswered += 1
   silence = Silence { angles, number: @effort.queries, is_repeat: was_unanswered }
   if edit @new_silences is some(silences) { silences.push(silence) }
-  @unanswered_poses.put(key_of(silence.angles), silence)
+  @unanswered_poses.put(key else key_of(silence.angles), silence)
   none
 }
 
