@@ -1,17 +1,12 @@
 import random
 import ./tests/helpers {
-  Disc, Query, apart, clearance_among, expect_answered, expect_none_too_close, expect_real,
-  expect_safe, expect_tightest, is_in_square, measure, noisy, pillar_at, slide, square, usual,
-}
-
-const pillar = Disc { x: 5.0, y: 5.0, radius: 2.0 }
-
-fn around_pillar(start: [F64], goal: [F64], options: Options = usual) -> Plan {
-  plan(square, start, goal, options, pose => pillar.clearance(pose))
+  Disc, Query, apart, around_pillar, clearance_among, expect_answered, expect_none_too_close,
+  expect_real, expect_safe, expect_tightest, is_in_square, measure, pillar_at, plan_logged, slide,
+  small_budget, square, tenth_accuracy, wide_pillar,
 }
 
 test "a clear straight line is the path" {
-  found = around_pillar([1.0, 2.0], [9.0, 2.0])
+  found = around_pillar(small_budget, [1.0, 2.0], [9.0, 2.0])
   expect found.waypoints == [[1.0, 2.0], [9.0, 2.0]]
   expect found.length == 8.0
   expect found.tightest == Spot { segment: 0, angles: [5.0, 2.0], clearance: 1.0 }
@@ -31,26 +26,26 @@ test "a segment may take exactly max_queries_per_segment queries, besides its en
 }
 
 test "an arm that's already at its goal gets a path with no length" {
-  found = around_pillar([1.0, 2.0], [1.0, 2.0])
+  found = around_pillar(small_budget, [1.0, 2.0], [1.0, 2.0])
   expect found.waypoints == [[1.0, 2.0], [1.0, 2.0]] and found.length == 0.0
 }
 
 test "the ends come back bit for bit" {
-  found = around_pillar([-0.0, 5e-324], [0.1 + 0.2, 10.0])
+  found = around_pillar(small_budget, [-0.0, 5e-324], [0.1 + 0.2, 10.0])
   expect found.waypoints.flat_map(pose => pose.map(angle => angle.bits()))
     == [-0.0, 5e-324, 0.1 + 0.2, 10.0].map(angle => angle.bits())
 }
 
 test "a start or a goal that can't be used is named, with the reason" {
   fine = [1.0, 1.0]
-  expect around_pillar([1.0], fine) fails :bad_start(:wrong_size)
-  expect around_pillar(fine, [1.0, 1.0, 1.0]) fails :bad_goal(:wrong_size)
-  expect around_pillar([1.0, 10.5], fine) fails :bad_start(:past_limit(1))
-  expect around_pillar(fine, [F64.nan(), 1.0]) fails :bad_goal(:past_limit(0))
-  expect around_pillar([5.0, 5.0], fine) fails :bad_start(:too_close(_))
-  expect around_pillar(fine, [5.0, 7.05]) fails :bad_goal(:too_close(_))
-  expect plan(square, fine, fine, usual, _ => none) fails :bad_start(:unanswered)
-  expect plan(square, fine, [2.0, 1.0], usual, pose => if pose == fine {
+  expect around_pillar(small_budget, [1.0], fine) fails :bad_start(:wrong_size)
+  expect around_pillar(small_budget, fine, [1.0, 1.0, 1.0]) fails :bad_goal(:wrong_size)
+  expect around_pillar(small_budget, [1.0, 10.5], fine) fails :bad_start(:past_limit(1))
+  expect around_pillar(small_budget, fine, [F64.nan(), 1.0]) fails :bad_goal(:past_limit(0))
+  expect around_pillar(small_budget, [5.0, 5.0], fine) fails :bad_start(:too_close(_))
+  expect around_pillar(small_budget, fine, [5.0, 7.05]) fails :bad_goal(:too_close(_))
+  expect plan(square, fine, fine, small_budget, _ => none) fails :bad_start(:unanswered)
+  expect plan(square, fine, [2.0, 1.0], small_budget, pose => if pose == fine {
     1.0
   } else {
     none
@@ -78,32 +73,32 @@ test "by default, an answer that could be a simulator's error doesn't show a pos
 test "the true clearance keeps the margin when the answers are off by the accuracy" (seed: u64) {
   var rng = random.new(seed)
   share_too_high = each(0.5, 1.0)
-  options = Options { ..usual, seed, accuracy: 0.05, shortcut_attempts: 100 }
+  options = Options { ..small_budget, seed, accuracy: 0.05, shortcut_attempts: 100 }
   found = plan(square, [1.0, 5.0], [9.0, 5.0], options, pose => {
-    pillar.clearance(pose) + if rng.chance(share_too_high) { 0.05 } else { -0.05 }
+    wide_pillar.clearance(pose) + if rng.chance(share_too_high) { 0.05 } else { -0.05 }
   })
 
   for index in 1..found.waypoints.size {
     (from, to) = (found.waypoints[index - 1], found.waypoints[index])
-    expect pillar.least_clearance(from, to) >= usual.margin
+    expect wide_pillar.least_clearance(from, to) >= small_budget.margin
   }
 }
 
 test "the budget has to cover both ends" {
   fine = [1.0, 1.0]
-  expect around_pillar(fine, fine, Options { max_queries: 2, max_queries_per_segment: 0 }) succeeds
-  expect around_pillar(fine, fine, Options { max_queries: 1 }) fails :bad_budget
-  expect around_pillar(fine, fine, Options { max_queries_per_segment: -1 }) fails :bad_budget
-  expect around_pillar(fine, fine, Options { shortcut_attempts: -1 }) fails :bad_budget
+  expect around_pillar(Options { max_queries: 2, max_queries_per_segment: 0 }, fine, fine) succeeds
+  expect around_pillar(Options { max_queries: 1 }, fine, fine) fails :bad_budget
+  expect around_pillar(Options { max_queries_per_segment: -1 }, fine, fine) fails :bad_budget
+  expect around_pillar(Options { shortcut_attempts: -1 }, fine, fine) fails :bad_budget
 }
 
 test "the simulator is never asked more than max_queries times, wherever they run out" {
-  options = Options { ..usual, shortcut_attempts: 5 }
-  for max_queries in 2..=around_pillar([1.0, 5.0], [9.0, 5.0], options).effort.queries {
+  options = Options { ..small_budget, shortcut_attempts: 5 }
+  for max_queries in 2..=around_pillar(options).effort.queries {
     var asked = 0
     effort = plan(square, [1.0, 5.0], [9.0, 5.0], Options { ..options, max_queries }, pose => {
       asked += 1
-      pillar.clearance(pose)
+      wide_pillar.clearance(pose)
     }).effort catch Problem.not_found(spent) {
       spent
     }
@@ -117,7 +112,7 @@ test "a wall across the whole square leaves no path" {
     square,
     [1.0, 1.0],
     [9.0, 1.0],
-    usual,
+    small_budget,
     pose => (pose[0] - 4.3).abs(),
   ) fails :not_found(Effort { queries: 20_000, unanswered: 0 })
 }
@@ -164,11 +159,17 @@ test "a simulator that only sees so far may answer that distance for anything fu
 
 test "a wall of silence leaves no path, and the failure counts the queries that it swallowed" {
   var silent = 0
-  effort = plan(square, [1.0, 1.0], [9.0, 1.0], Options { ..usual, max_queries: 2000 }, pose => {
-    if (pose[0] - 5.0).abs() > 0.5 { return 0.3 }
-    silent += 1
-    none
-  }).effort catch Problem.not_found(spent) {
+  effort = plan(
+    square,
+    [1.0, 1.0],
+    [9.0, 1.0],
+    Options { ..small_budget, max_queries: 2000 },
+    pose => {
+      if (pose[0] - 5.0).abs() > 0.5 { return 0.3 }
+      silent += 1
+      none
+    },
+  ).effort catch Problem.not_found(spent) {
     expect silent > 0 and spent == Effort { queries: 2000, unanswered: silent }
     return
   }
@@ -186,7 +187,7 @@ test "a path among scattered discs keeps every rule" (seed: u64) {
   }
 
   var asked = 0
-  found = plan(square, [0.0, 0.0], [10.0, 10.0], Options { ..usual, seed }, pose => {
+  found = plan(square, [0.0, 0.0], [10.0, 10.0], Options { ..small_budget, seed }, pose => {
     expect is_in_square(pose)
     asked += 1
     clearance_among(discs, pose)
@@ -208,7 +209,7 @@ test "a path for a long arm keeps every rule" (seed: u64) {
   count = each(3, 8, 13)
   (joints, center) = (List.filled(count, slide), List.filled(count, 5.0))
   (start, goal) = (center[2..] + [2.0, 3.0], center[2..] + [8.0, 7.0])
-  options = Options { ..usual, seed, shortcut_attempts: 30 }
+  options = Options { ..small_budget, seed, shortcut_attempts: 30 }
   found = plan(joints, start, goal, options, pose => {
     expect pose.size == count and pose.all(angle => 0.0 <= angle <= 10.0)
     apart(pose, center) - 2.0
@@ -217,7 +218,7 @@ test "a path for a long arm keeps every rule" (seed: u64) {
   expect found.waypoints.first() == start and found.waypoints.last() == goal
   for index in 1..found.waypoints.size {
     expect least_distance(found.waypoints[index - 1], found.waypoints[index], center) - 2.0
-      >= usual.margin
+      >= small_budget.margin
   }
 
   raw = plan(joints, start, goal, Options { ..options, shortcut_attempts: 0 }, pose => {
@@ -231,56 +232,40 @@ test "a path for a long arm keeps every rule" (seed: u64) {
 
 test "a narrow door in a wall is found" (seed: u64) {
   wall = [Disc { x: 5.0, y: 3.0, radius: 3.7 }, Disc { x: 5.0, y: 9.0, radius: 1.9 }]
-  options = Options { ..usual, seed, max_queries: 200_000 }
+  options = Options { ..small_budget, seed, max_queries: 200_000 }
   found = plan(square, [0.5, 0.5], [9.5, 0.5], options, pose => clearance_among(wall, pose))
   expect_safe(found, [0.5, 0.5], [9.5, 0.5], wall)
 }
 
 test "a region where the simulator is silent is avoided like an obstacle" (seed: u64) {
-  found = plan(square, [1.0, 5.0], [9.0, 5.0], Options { ..usual, seed }, pose => {
-    if pillar.clearance(pose) < 0.0 { none } else { 0.3 }
+  found = plan(square, [1.0, 5.0], [9.0, 5.0], Options { ..small_budget, seed }, pose => {
+    if wide_pillar.clearance(pose) < 0.0 { none } else { 0.3 }
   })
 
   // An answer vouches for 0.2 around it, so that's as far as the path can reach into the region.
   expect found.effort.unanswered > 0
   for index in 1..found.waypoints.size {
-    expect pillar.least_clearance(found.waypoints[index - 1], found.waypoints[index]) >= -0.2
+    expect wide_pillar.least_clearance(found.waypoints[index - 1], found.waypoints[index]) >= -0.2
   }
 }
 
 test "a simulator that drops queries at random still gets a safe path" (seed: u64) {
   var rng = random.new(seed)
-  found = plan(square, [1.0, 5.0], [9.0, 5.0], Options { ..usual, seed }, pose => {
+  found = plan(square, [1.0, 5.0], [9.0, 5.0], Options { ..small_budget, seed }, pose => {
     if 1.0 != pose[0] and pose[0] != 9.0 and rng.chance(0.2) { return none }
-    pillar.clearance(pose)
+    wide_pillar.clearance(pose)
   })
 
-  expect_safe(found, [1.0, 5.0], [9.0, 5.0], [pillar])
+  expect_safe(found, [1.0, 5.0], [9.0, 5.0], [wide_pillar])
 }
 
 test "a straight line that's blocked by an unanswered query doesn't come back as the path" {
   // The silent pose is the first that's asked about on the line.
-  found = plan(square, [1.0, 5.0], [9.0, 5.0], usual, pose => {
+  found = plan(square, [1.0, 5.0], [9.0, 5.0], small_budget, pose => {
     if apart(pose, [4.96, 5.0]) < 0.001 { none } else { 0.2 + 0.01 * pose[0] }
   })
 
   expect found.effort.unanswered > 0 and found.waypoints.size > 2
-}
-
-// Moves the first joint from 1 to 9, with any others at 5, and logs each query. The simulator is
-// also given the query's number, counting from 1.
-fn plan_logged(
-  joints: [Joint],
-  options: Options,
-  edit log: List<Query>,
-  simulator: fn([F64], Int) -> F64?,
-) -> Plan {
-  others = List.filled(joints.size - 1, 5.0)
-  plan(joints, [1.0] + others, [9.0] + others, options, pose => {
-    answer = simulator(pose, log.size + 1)
-    log.push(Query { pose, answer })
-    answer
-  })
 }
 
 // Plans with a simulator that drops a share of its queries, and returns whether there was a path.
@@ -298,20 +283,26 @@ fn plan_with_dropped_queries(joints: [Joint], options: Options, share_dropped: F
 
 test "a path goes round every pose whose latest query got no answer" (seed: u64) {
   joints = List.filled(each(2, 7), slide)
-  expect plan_with_dropped_queries(joints, Options { ..usual, seed }, each(0.02, 0.2))
+  expect plan_with_dropped_queries(joints, Options { ..small_budget, seed }, each(0.02, 0.2))
 }
 
 test "an arm with one free joint can't go round them, and never goes through" (seed: u64) {
   // With few queries for a segment, even a clear line is left to the trees.
   joints = [slide] + List.filled(each(0, 2), Joint { ..slide, low: 5.0, high: 5.0 })
-  options = Options { ..usual, seed, max_queries: 1000, max_queries_per_segment: each(3, 2000) }
+  options = Options {
+    ..small_budget,
+    seed,
+    max_queries: 1000,
+    max_queries_per_segment: each(3, 2000),
+  }
+
   _ = plan_with_dropped_queries(joints, options, each(0.02, 0.2))
   expect plan_with_dropped_queries(joints, options, 0.0)
 }
 
 test "a pose on the path is asked about again if a shortcut's query on it is dropped" {
   // With this seed, a shortcut runs along a line that the start's tree had grown part of.
-  expect plan_with_dropped_queries(square, Options { ..usual, seed: 14 }, 0.2)
+  expect plan_with_dropped_queries(square, Options { ..small_budget, seed: 14 }, 0.2)
 }
 
 test "a collision that a low rate lets the path step over is a contradiction" {
@@ -343,7 +334,7 @@ test "no path goes through a pose that was ever answered as a collision" (seed: 
 
 test "a path goes round every pose that was too close by no more than noise" (seed: u64) {
   // 20 queries are enough for a tree's step, but not for the straight line.
-  options = Options { ..noisy, seed, max_queries_per_segment: each(20, 2000) }
+  options = Options { ..tenth_accuracy, seed, max_queries_per_segment: each(20, 2000) }
   var rng = random.new(~seed), log = List<Query>()
   found = plan_logged(List.filled(each(2, 7), slide), options, edit log, (_, number) => {
     if number > 2 and rng.chance(0.02) { 0.2 } else { 0.35 }
@@ -354,7 +345,7 @@ test "a path goes round every pose that was too close by no more than noise" (se
 
 test "one such answer on the straight line blocks it for good, whatever is answered later" {
   (joints, spoiled) = (List.filled(each(1, 2), slide), each(3..=33))
-  options = Options { ..noisy, max_queries: 3000 }
+  options = Options { ..tenth_accuracy, max_queries: 3000 }
   var log = List<Query>()
   found = plan_logged(joints, options, edit log, (_, number) => {
     if number == spoiled { 0.2 } else { 0.35 }
@@ -379,7 +370,13 @@ test "an answer from a check that was given up is the tightest spot if it's on t
 }
 
 test "the tightest spot is the least of all the answers on the path" (seed: u64) {
-  options = Options { ..noisy, seed, max_queries_per_segment: 20, shortcut_attempts: each(0, 30) }
+  options = Options {
+    ..tenth_accuracy,
+    seed,
+    max_queries_per_segment: 20,
+    shortcut_attempts: each(0, 30),
+  }
+
   var rng = random.new(~seed), log = List<Query>()
   found = plan_logged(List.filled(each(1, 2, 7), slide), options, edit log, (_, _) => {
     0.35 + 0.1 * rng.float()
@@ -390,7 +387,7 @@ test "the tightest spot is the least of all the answers on the path" (seed: u64)
 
 test "an answer that only ties doesn't move the tightest spot" {
   // The straight line's check gets 0.9 first, in the middle, and is then given up.
-  options = Options { ..usual, max_queries_per_segment: 10 }
+  options = Options { ..small_budget, max_queries_per_segment: 10 }
   found = plan([slide], [1.0], [9.0], options, pose => if 1.0 < pose[0] < 9.0 { 0.9 } else { 1.0 })
   expect found.tightest == Spot { segment: 0, angles: found.waypoints[1], clearance: 0.9 }
 }
@@ -427,7 +424,13 @@ test "one dropped query doesn't stop an arm with one joint" {
 
 test "one free joint gets a path whichever query is dropped" (seed: u64) {
   joints = [slide] + List.filled(each(0, 6), Joint { ..slide, low: 5.0, high: 5.0 })
-  options = Options { ..usual, seed, max_queries: 1000, max_queries_per_segment: each(3, 2000) }
+  options = Options {
+    ..small_budget,
+    seed,
+    max_queries: 1000,
+    max_queries_per_segment: each(3, 2000),
+  }
+
   var full = List<Query>()
   _ = plan_logged(joints, options, edit full, (_, _) => 1.0)
 
@@ -452,10 +455,10 @@ test "one joint gets a path when one query in twenty is dropped" {
 }
 
 test "the answer for a pose that's asked about again is heeded like any other" (seed: u64) {
-  options = Options { ..noisy, seed, max_queries: 1000 }
+  options = Options { ..tenth_accuracy, seed, max_queries: 1000 }
   expect plan_with_second_answer(options, 0.3).tightest.clearance == 0.3
   expect plan_with_second_answer(options, 0.2) fails :not_found(_)
-  expect plan_with_second_answer(Options { ..usual, seed }, -1.0) fails :bounds_broken(_)
+  expect plan_with_second_answer(Options { ..small_budget, seed }, -1.0) fails :bounds_broken(_)
 }
 
 // The first query about 5 is dropped, and any later one gets `answer`.
@@ -467,7 +470,7 @@ fn plan_with_second_answer(options: Options, answer: F64) -> Plan {
 }
 
 test "a pose that's never answered leaves one joint no path" {
-  expect plan([slide], [1.0], [9.0], usual, pose => if pose[0] == 5.0 {
+  expect plan([slide], [1.0], [9.0], small_budget, pose => if pose[0] == 5.0 {
     none
   } else {
     1.0
@@ -476,29 +479,29 @@ test "a pose that's never answered leaves one joint no path" {
 
 test "a locked joint stays where it is" {
   locked = Joint { low: 0.1, high: 0.1, rate: 3.0 }
-  found = plan([slide, slide, locked], [1.0, 5.0, 0.1], [9.0, 5.0, 0.1], usual, pose => {
-    pillar.clearance(pose)
+  found = plan([slide, slide, locked], [1.0, 5.0, 0.1], [9.0, 5.0, 0.1], small_budget, pose => {
+    wide_pillar.clearance(pose)
   })
 
   expect found.waypoints.size > 2 and found.waypoints.all(pose => pose[2] == 0.1)
 }
 
 test "the seed alone decides the path" {
-  first = around_pillar([1.0, 5.0], [9.0, 5.0])
-  expect around_pillar([1.0, 5.0], [9.0, 5.0]) == first
+  first = around_pillar(small_budget)
+  expect around_pillar(small_budget) == first
   for seed in [u64(1), u64(1) << 32, u64(1) << 63] {
-    expect around_pillar([1.0, 5.0], [9.0, 5.0], Options { ..usual, seed }) != first
+    expect around_pillar(Options { ..small_budget, seed }) != first
   }
 }
 
 // Returns a path's length round the pillar, as a multiple of the shortest that there is.
 fn detour_ratio(seed: u64) -> F64 {
   // The shortest has a tangent from each end, and an arc between them.
-  radius = pillar.radius + usual.margin
+  radius = wide_pillar.radius + small_budget.margin
   shortest = 2.0 * ((16.0 - radius * radius).sqrt() + radius * (radius / 4.0).asin())
 
-  found = around_pillar([1.0, 5.0], [9.0, 5.0], Options { ..usual, seed })
-  expect_safe(found, [1.0, 5.0], [9.0, 5.0], [pillar])
+  found = around_pillar(Options { ..small_budget, seed })
+  expect_safe(found, [1.0, 5.0], [9.0, 5.0], [wide_pillar])
   expect found.length >= shortest
   found.length / shortest
 }
@@ -513,89 +516,96 @@ test "corners in open space and on long segments are cut too" {
 }
 
 test "the length before shortening is that of the trees' own path" (seed: u64) {
-  raw = around_pillar([1.0, 5.0], [9.0, 5.0], Options { ..usual, seed, shortcut_attempts: 0 })
-  expect_safe(raw, [1.0, 5.0], [9.0, 5.0], [pillar])
+  raw = around_pillar(Options { ..small_budget, seed, shortcut_attempts: 0 })
+  expect_safe(raw, [1.0, 5.0], [9.0, 5.0], [wide_pillar])
   expect raw.length == raw.length_before_shortening
 
   shortcut_attempts = each(1, 10)
-  found = around_pillar([1.0, 5.0], [9.0, 5.0], Options { ..usual, seed, shortcut_attempts })
+  found = around_pillar(Options { ..small_budget, seed, shortcut_attempts })
   expect found.length_before_shortening == raw.length and found.length <= raw.length
 }
 
 test "more shortcut attempts take more queries, and leave a shorter path" {
   plans = [3, 30, 3000].map(shortcut_attempts => {
-    around_pillar([1.0, 5.0], [9.0, 5.0], Options { margin: usual.margin, shortcut_attempts })
+    around_pillar(Options { margin: small_budget.margin, shortcut_attempts })
   })
 
   expect plans[0].length > plans[1].length > plans[2].length
-  by_default = around_pillar([1.0, 5.0], [9.0, 5.0], Options { margin: usual.margin })
+  by_default = around_pillar(Options { margin: small_budget.margin })
   expect plans[1].effort.queries < by_default.effort.queries < plans[2].effort.queries
 }
 
 test "asking for shortcuts until the queries run out ends, even if none is worth a query" {
   // The pillar only just blocks the straight line, so the path soon has almost nothing to save.
-  options = Options { ..usual, shortcut_attempts: Int.max_value() }
-  expect_safe(around_pillar([1.0, 2.91], [9.0, 2.91], options), [1.0, 2.91], [9.0, 2.91], [pillar])
+  options = Options { ..small_budget, shortcut_attempts: Int.max_value() }
+  expect_safe(
+    around_pillar(options, [1.0, 2.91], [9.0, 2.91]),
+    [1.0, 2.91],
+    [9.0, 2.91],
+    [wide_pillar],
+  )
 }
 
 test "max_queries ends a plan, whatever the other counts are" (seed: u64) {
   // From the middle of the pillar to its very edge.
   y = 5.0 - 2.1 * random.new(seed).float().sqrt()
   options = Options {
-    ..usual,
+    ..small_budget,
     seed,
     max_queries: 500,
     max_queries_per_segment: each(0, 1, Int.max_value()),
     shortcut_attempts: each(1, Int.max_value()),
   }
 
-  found = around_pillar([1.0, y], [9.0, y], options) catch Problem.not_found(_) { return }
-  expect_safe(found, [1.0, y], [9.0, y], [pillar])
+  found = around_pillar(options, [1.0, y], [9.0, y]) catch Problem.not_found(_) { return }
+  expect_safe(found, [1.0, y], [9.0, y], [wide_pillar])
 }
 
 test "the path stays safe if the queries run out while it's being shortened" (extra: u8) {
-  raw = around_pillar([1.0, 5.0], [9.0, 5.0], Options { ..usual, shortcut_attempts: 0 })
+  raw = around_pillar(Options { ..small_budget, shortcut_attempts: 0 })
   max_queries = raw.effort.queries + extra
-  options = Options { ..usual, max_queries, shortcut_attempts: 10_000 }
-  found = around_pillar([1.0, 5.0], [9.0, 5.0], options)
-  expect_safe(found, [1.0, 5.0], [9.0, 5.0], [pillar])
+  options = Options { ..small_budget, max_queries, shortcut_attempts: 10_000 }
+  found = around_pillar(options)
+  expect_safe(found, [1.0, 5.0], [9.0, 5.0], [wide_pillar])
   expect found.effort.queries <= max_queries
 }
 
 test "the path stays safe if the simulator goes silent while it's being shortened" (extra: u8) {
-  raw = around_pillar([1.0, 5.0], [9.0, 5.0], Options { ..usual, shortcut_attempts: 0 })
+  raw = around_pillar(Options { ..small_budget, shortcut_attempts: 0 })
   var answers_left = raw.effort.queries + extra
-  found = plan(square, [1.0, 5.0], [9.0, 5.0], usual, pose => {
+  found = plan(square, [1.0, 5.0], [9.0, 5.0], small_budget, pose => {
     answers_left -= 1
-    if answers_left < 0 { none } else { pillar.clearance(pose) }
+    if answers_left < 0 { none } else { wide_pillar.clearance(pose) }
   })
 
-  expect_safe(found, [1.0, 5.0], [9.0, 5.0], [pillar])
+  expect_safe(found, [1.0, 5.0], [9.0, 5.0], [wide_pillar])
 }
 
 test "the arm can leave and reach poses that only just keep the margin" (seed: u64) {
   (start, goal) = ([2.899998, 5.0], [7.100002, 5.0])
-  expect_safe(around_pillar(start, goal, Options { ..usual, seed }), start, goal, [pillar])
+  expect_safe(around_pillar(Options { ..small_budget, seed }, start, goal), start, goal, [
+    wide_pillar,
+  ])
 }
 
 test "a scene that moves during planning is reported" {
   var asked = 0
-  expect plan(square, [1.0, 5.0], [9.0, 5.0], usual, pose => {
+  expect plan(square, [1.0, 5.0], [9.0, 5.0], small_budget, pose => {
     asked += 1
-    pillar.clearance(pose) + if asked > 2 { 3.0 } else { 0.0 }
+    wide_pillar.clearance(pose) + if asked > 2 { 3.0 } else { 0.0 }
   }) fails :bounds_broken(_)
 }
 
 test "one impossible answer ends the plan, whichever it is, even after a path has been found" {
-  options = Options { ..usual, shortcut_attempts: 5 }
-  honest = around_pillar([1.0, 5.0], [9.0, 5.0], options)
+  options = Options { ..small_budget, shortcut_attempts: 5 }
+  honest = around_pillar(options)
   expect honest.length < honest.length_before_shortening
 
   for wrong in 1..=honest.effort.queries {
     var asked = 0
     expect plan(square, [1.0, 5.0], [9.0, 5.0], options, pose => {
       asked += 1
-      if asked == wrong { 30.0 } else { pillar.clearance(pose) }
+      if asked == wrong { 30.0 } else { wide_pillar.clearance(pose) }
     }) fails :bounds_broken(_)
   }
 }
@@ -603,18 +613,21 @@ test "one impossible answer ends the plan, whichever it is, even after a path ha
 test "the same scene can be planned in very small or very large units" {
   scale = each(1e-30, 1e-3, 1e10)
   scaled = Joint { low: 0.0, high: 10.0 * scale, rate: 1.0 }
-  options = Options { ..usual, margin: usual.margin * scale, accuracy: 0.0 }
+  options = Options { ..small_budget, margin: small_budget.margin * scale, accuracy: 0.0 }
   found = plan(
     [scaled, scaled],
     [scale, 5.0 * scale],
     [9.0 * scale, 5.0 * scale],
     options,
-    pose => { pillar.clearance(pose.map(angle => angle / scale)) * scale },
+    pose => {
+      wide_pillar.clearance(pose.map(angle => angle / scale)) * scale
+    },
   )
 
   waypoints = found.waypoints.map(pose => pose.map(angle => angle / scale))
   for index in 1..waypoints.size {
-    expect pillar.least_clearance(waypoints[index - 1], waypoints[index]) >= usual.margin
+    expect wide_pillar.least_clearance(waypoints[index - 1], waypoints[index])
+      >= small_budget.margin
   }
 }
 

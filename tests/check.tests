@@ -3,12 +3,12 @@ import ../armpath {
   Answer, Effort, Joint, Options, Problem, Report, Spot, Verdict, check, explain, plan,
 }
 import ./helpers {
-  Query, check_logged, expect_real, is_covered, is_too_close, is_unanswered, measure, noisy,
-  pillar_at, queries_on, signed, slide, square, tangled_path, unreliable_answer, with_margin,
-  ask_logged, long_enough,
+  Query, ask_logged, check_logged, expect_real, full_budget, is_covered, is_too_close,
+  is_unanswered, long_enough, measure, pillar_at, queries_on, signed, slide, square, tangled_path,
+  tenth_accuracy, unasked, unreliable_answer,
 }
 
-fn check_with_pillar(x: F64, y: F64, options: Options = with_margin) -> Report {
+fn check_with_pillar(x: F64, y: F64, options: Options = full_budget) -> Report {
   check(square, signed, options, pose => pillar_at(x, y).clearance(pose))
 }
 
@@ -31,7 +31,7 @@ test "a pillar on a waypoint blocks the segments on both sides" {
 }
 
 test "a silent region leaves its segment unanswered" {
-  report = check(square, signed, with_margin, pose => {
+  report = check(square, signed, full_budget, pose => {
     if 2.0 <= pose[0] <= 4.0 and 4.0 <= pose[1] <= 6.0 { none } else { 1.0 }
   })
 
@@ -41,7 +41,7 @@ test "a silent region leaves its segment unanswered" {
 
 test "one dropped query leaves the path clear, whichever it is" (seed: u64) {
   // Noise moves the poses that a second check asks about.
-  (options, noise) = each((with_margin, 0.0), (noisy, 0.05))
+  (options, noise) = each((full_budget, 0.0), (tenth_accuracy, 0.05))
   waypoints = each(signed, [signed[0], signed[0], signed[1], signed[0]])
   var rng = random.new(seed), full = List<Query>()
   answers = List.filled_by(1000, _ => 0.4 + noise * rng.float())
@@ -57,9 +57,9 @@ test "one dropped query leaves the path clear, whichever it is" (seed: u64) {
 }
 
 test "so does each of the queries in turn, when the simulator answers 1" {
-  for dropped in 1..=check(square, signed, with_margin, _ => 1.0).effort.queries {
+  for dropped in 1..=check(square, signed, full_budget, _ => 1.0).effort.queries {
     var log = List<Query>()
-    report = check_logged(signed, with_margin, edit log, (_, number) => {
+    report = check_logged(signed, full_budget, edit log, (_, number) => {
       if number == dropped { none } else { 1.0 }
     })
 
@@ -69,7 +69,7 @@ test "so does each of the queries in turn, when the simulator answers 1" {
 
 test "a pose that's never answered is asked about just twice" {
   (silent, blocked) = each(([5.0, 5.0], 2), ([3.0, 5.0], 1))
-  report = check(square, signed, with_margin, pose => if pose == silent { none } else { 1.0 })
+  report = check(square, signed, full_budget, pose => if pose == silent { none } else { 1.0 })
   expect report.verdicts.count(verdict => verdict == :unanswered(silent)) == blocked
   expect report.verdicts.count(verdict => verdict is :clear) == 4 - blocked
   expect report.effort.unanswered == 2
@@ -77,7 +77,7 @@ test "a pose that's never answered is asked about just twice" {
 
 test "a repeated waypoint is clear if only the last of its queries is answered" {
   var log = List<Query>()
-  report = check_logged([[1.0], [3.0], [1.0]], with_margin, edit log, (_, number) => {
+  report = check_logged([[1.0], [3.0], [1.0]], full_budget, edit log, (_, number) => {
     if number is 1 | 3 | 4 { none } else { 1.0 }
   })
 
@@ -86,8 +86,8 @@ test "a repeated waypoint is clear if only the last of its queries is answered" 
 
 test "segments are undecided if either limit on queries runs out" {
   options = each(
-    Options { ..with_margin, max_queries: 2 },
-    Options { ..with_margin, max_queries_per_segment: 0 },
+    Options { ..full_budget, max_queries: 2 },
+    Options { ..full_budget, max_queries_per_segment: 0 },
   )
 
   report = check_with_pillar(5.0, 2.0, options)
@@ -95,16 +95,16 @@ test "segments are undecided if either limit on queries runs out" {
 }
 
 fn check_unasked(joints: [Joint], waypoints: [List<F64>], options: Options) -> Report {
-  check(joints, waypoints, options, _ => panic("it was asked"))
+  check(joints, waypoints, options, unasked)
 }
 
 test "a bad request is refused before any query" {
-  expect check_unasked(square, signed[..each(0, 1)], with_margin) fails :too_few_waypoints
-  expect check_unasked([], signed, with_margin) fails :no_joints
+  expect check_unasked(square, signed[..each(0, 1)], full_budget) fails :too_few_waypoints
+  expect check_unasked([], signed, full_budget) fails :no_joints
   expect check_unasked(
     [slide, Joint { ..slide, rate: -1.0 }],
     signed,
-    with_margin,
+    full_budget,
   ) fails :bad_joint(1)
   expect check_unasked(square, signed, Options { margin: -1.0 }) fails :bad_margin
   expect check_unasked(square, signed, Options { accuracy: F64.nan() }) fails :bad_accuracy
@@ -115,11 +115,11 @@ test "a bad request is refused before any query" {
 test "the first bad waypoint is named" {
   var waypoints = copy signed
   waypoints[4] = [9.0]
-  expect check_unasked(square, waypoints, with_margin) fails :bad_waypoint(4, :wrong_size)
+  expect check_unasked(square, waypoints, full_budget) fails :bad_waypoint(4, :wrong_size)
   waypoints[3] = [11.0, 5.0]
-  expect check_unasked(square, waypoints, with_margin) fails :bad_waypoint(3, :past_limit(0))
+  expect check_unasked(square, waypoints, full_budget) fails :bad_waypoint(3, :past_limit(0))
   waypoints[0] = [1.0, F64.nan()]
-  expect check_unasked(square, waypoints, with_margin) fails :bad_waypoint(0, :past_limit(1))
+  expect check_unasked(square, waypoints, full_budget) fails :bad_waypoint(0, :past_limit(1))
 }
 
 test explain {
@@ -130,10 +130,10 @@ test explain {
 test "rates that are too low fail the check with a contradiction" {
   joints = [Joint { ..slide, rate: 0.1 }; 2]
   var log = List<Query>()
-  _ = check(joints, signed, with_margin, pose => {
+  _ = check(joints, signed, full_budget, pose => {
     ask_logged(pose, edit log, (_, _) => pillar_at(3.0, 5.0).clearance(pose))
   }) catch Problem.bounds_broken(named) {
-    expect_real(named, joints, with_margin, log)
+    expect_real(named, joints, full_budget, log)
     return
   }
 
@@ -148,9 +148,9 @@ fn check_out_and_back(options: Options, answer: F64?) -> Report {
 }
 
 test "a query from one segment's check can block another that was shown clear" {
-  expect check_out_and_back(noisy, 0.2).verdicts is [:too_close(_), :too_close(_)]
-  expect check_out_and_back(noisy, none).verdicts is [:unanswered(_), :unanswered(_)]
-  expect check_out_and_back(with_margin, 0.0) fails :bounds_broken(_)
+  expect check_out_and_back(tenth_accuracy, 0.2).verdicts is [:too_close(_), :too_close(_)]
+  expect check_out_and_back(tenth_accuracy, none).verdicts is [:unanswered(_), :unanswered(_)]
+  expect check_out_and_back(full_budget, 0.0) fails :bounds_broken(_)
 }
 
 test "a contradiction names the earliest answer for a pose, even if a later one is less" {
@@ -158,18 +158,18 @@ test "a contradiction names the earliest answer for a pose, even if a later one 
   var log = List<Query>()
   waypoints: List<List<F64>> =
     [[1.0], [8.3], [4.5], [4.5]] + List.filled(each(0, long_enough), [9.0])
-  expect check_logged(waypoints, noisy, edit log, (_, number) => {
+  expect check_logged(waypoints, tenth_accuracy, edit log, (_, number) => {
     if number == 3 { 0.01 } else if number == 4 { 0.0 } else { 0.45 }
   }) fails :bounds_broken(found) and found.first_clearance + found.second_clearance == 0.46
 }
 
 test "a straight line is checked with the same queries as it's planned with" {
   var planned = List<Query>(), checked = List<Query>()
-  found = plan(square, [1.0, 2.0], [9.0, 3.0], with_margin, pose => {
+  found = plan(square, [1.0, 2.0], [9.0, 3.0], full_budget, pose => {
     ask_logged(pose, edit planned, (_, _) => pillar_at(5.0, 4.0).clearance(pose))
   })
 
-  options = Options { ..with_margin, seed: each(0, 7) }
+  options = Options { ..full_budget, seed: each(0, 7) }
   report = check_logged(found.waypoints, options, edit checked, (pose, _) => {
     pillar_at(5.0, 4.0).clearance(pose)
   })
@@ -178,7 +178,7 @@ test "a straight line is checked with the same queries as it's planned with" {
   expect report.tightest == found.tightest and report.length == found.length
 }
 
-// Works out a verdict from the log, by the ticket's rules.
+// Works out a verdict from the log, by README.md's table.
 fn expect_verdict(verdict: Verdict, from: [F64], to: [F64], options: Options, log: [Query]) {
   on_it = queries_on(from, to, log)
   too_close = on_it.filter(query => is_too_close(query, options))
@@ -198,7 +198,7 @@ fn expect_verdict(verdict: Verdict, from: [F64], to: [F64], options: Options, lo
 test "every verdict on a tangled path follows from the log" (seed: u64) {
   var rng = random.new(seed)
   waypoints = tangled_path(each(1, 2), edit rng)
-  options = Options { ..noisy, max_queries: each(2 + rng.below(100), 20_000) }
+  options = Options { ..tenth_accuracy, max_queries: each(2 + rng.below(100), 20_000) }
   check_tangled(waypoints, options, each(0.0, 0.02, 0.3), edit rng)
 }
 
@@ -206,7 +206,7 @@ test "so does every verdict on a long one" {
   var rng = random.new(u64(each(0..10)))
   check_tangled(
     tangled_path(each(1, 2, 3), edit rng, long_enough),
-    noisy,
+    tenth_accuracy,
     each(0.02, 0.3),
     edit rng,
   )

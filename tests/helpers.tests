@@ -1,14 +1,30 @@
 // Scenes that can be worked out on paper, and the rules that any path has to keep.
 
 import random
-import ../armpath { Contradiction, Effort, Joint, Options, Plan, Report, check }
+import ../armpath {
+  Contradiction, Effort, Joint, Options, Plan, Repair, Report, check, plan, repair,
+}
 
 // Two sliding joints make a point in a square, so these scenes can be worked out on paper.
 pub const slide = Joint { low: 0.0, high: 10.0, rate: 1.0 }
 pub const square: [Joint; 2] = [slide, slide]
-pub const usual = Options { margin: 0.1, max_queries: 20_000 }
+
+// The path that was signed off.
+pub const signed: List<List<F64>> = [[1.0, 1.0], [1.0, 5.0], [5.0, 5.0], [9.0, 5.0], [9.0, 9.0]]
+
+// The options that tests start from all have this margin.
+pub const full_budget = Options { margin: 0.1 }
+pub const small_budget = Options { ..full_budget, max_queries: 20_000 }
+pub const hundredth_accuracy = Options { ..full_budget, accuracy: 0.01 }
+
+// With these, 0.35 is clear and 0.2 is too close, but both may be answers for the same pose.
+pub const tenth_accuracy = Options { ..small_budget, accuracy: 0.1, shortcut_attempts: 30 }
 
 pub data Disc { x: F64, y: F64, radius: F64 }
+
+pub const wide_pillar = Disc { x: 5.0, y: 5.0, radius: 2.0 }
+
+pub fn pillar_at(x: F64, y: F64) -> Disc { Disc { x, y, radius: 1.0 } }
 
 pub fn Disc.clearance(self, pose: [F64]) -> F64 { (pose[0] - @x).hypot(pose[1] - @y) - @radius }
 
@@ -34,7 +50,7 @@ pub fn expect_safe(found: Plan, start: [F64], goal: [F64], discs: [Disc]) {
   expect found.waypoints.all(pose => is_in_square(pose))
   for index in 1..found.waypoints.size {
     (from, to) = (found.waypoints[index - 1], found.waypoints[index])
-    expect discs.all(disc => disc.least_clearance(from, to) >= usual.margin)
+    expect discs.all(disc => disc.least_clearance(from, to) >= small_budget.margin)
   }
 
   expect found.length.is_near(measure(found.waypoints), 1e-12)
@@ -64,9 +80,6 @@ pub fn apart(from: [F64], to: [F64]) -> F64 {
 pub fn clearance_among(discs: [Disc], pose: [F64]) -> F64 {
   discs.map(disc => disc.clearance(pose)).min() else panic("no discs")
 }
-
-// With these, 0.35 is clear and 0.2 is too close, but both may be answers for the same pose.
-pub const noisy = Options { ..usual, accuracy: 0.1, shortcut_attempts: 30 }
 
 pub data Query { pose: List<F64>, answer: F64? }
 
@@ -134,17 +147,24 @@ pub fn expect_tightest(found: Plan, log: [Query]) {
   }
 }
 
-// The path that was signed off, and the options that it's checked and repaired with.
-pub const signed: List<List<F64>> = [[1.0, 1.0], [1.0, 5.0], [5.0, 5.0], [9.0, 5.0], [9.0, 9.0]]
-pub const with_margin = Options { margin: 0.1 }
-
-pub fn pillar_at(x: F64, y: F64) -> Disc { Disc { x, y, radius: 1.0 } }
-
 // The simulator is also given the query's number, counting from 1.
 pub fn ask_logged(pose: [F64], edit log: List<Query>, simulator: fn([F64], Int) -> F64?) -> F64? {
   answer = simulator(pose, log.size + 1)
   log.push(Query { pose, answer })
   answer
+}
+
+// Moves the first joint from 1 to 9, with any others at 5.
+pub fn plan_logged(
+  joints: [Joint],
+  options: Options,
+  edit log: List<Query>,
+  simulator: fn([F64], Int) -> F64?,
+) -> Plan {
+  others = List.filled(joints.size - 1, 5.0)
+  plan(joints, [1.0] + others, [9.0] + others, options, pose => {
+    ask_logged(pose, edit log, simulator)
+  })
 }
 
 pub fn check_logged(
@@ -157,6 +177,28 @@ pub fn check_logged(
   check(joints, waypoints, options, pose => ask_logged(pose, edit log, simulator))
 }
 
+pub fn repair_logged(
+  waypoints: [List<F64>],
+  fixed: [Int],
+  options: Options,
+  edit log: List<Query>,
+  simulator: fn([F64], Int) -> F64?,
+) -> Repair {
+  joints = List.filled(waypoints[0].size, slide)
+  repair(joints, waypoints, fixed, options, pose => ask_logged(pose, edit log, simulator))
+}
+
+pub fn around_pillar(
+  options: Options,
+  start: [F64] = [1.0, 5.0],
+  goal: [F64] = [9.0, 5.0],
+) -> Plan {
+  plan(square, start, goal, options, pose => wide_pillar.clearance(pose))
+}
+
+// The simulator for a call that has to be refused before any query.
+pub fn unasked(_pose: [F64]) -> F64? { panic("it was asked") }
+
 // Returns a path through whole numbers, so that its segments often repeat, overlap and cross.
 pub fn tangled_path(joint_count: Size, edit rng: random.Rng, least: Size = 2) -> List<List<F64>> {
   List.filled_by(
@@ -168,7 +210,8 @@ pub fn tangled_path(joint_count: Size, edit rng: random.Rng, least: Size = 2) ->
 // A path with this many waypoints has its blocked poses looked up, and not tried one by one.
 pub const long_enough = 34
 
-// With the `noisy` options, this is now and then silent or too close, and never a contradiction.
+// With the `tenth_accuracy` options, this is now and then silent or too close, and never a
+// contradiction.
 pub fn unreliable_answer(share_spoiled: F64, edit rng: random.Rng) -> F64? {
   if rng.chance(share_spoiled) { return none }
   if rng.chance(share_spoiled / 2.0) {

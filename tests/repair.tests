@@ -1,28 +1,17 @@
 import random
 import ../armpath { Effort, Gap, Joint, Options, Problem, Repair, check, explain, plan, repair }
 import ./helpers {
-  Disc, Query, apart, ask_logged, check_logged, clearance_among, expect_answered,
-  expect_none_too_close, expect_safe, expect_tightest, is_covered, is_in_steps, is_too_close,
-  is_unanswered, long_enough, measure, noisy, pillar_at, queries_on, signed, slide, square,
-  tangled_path, unreliable_answer, with_margin,
+  Disc, Query, apart, check_logged, clearance_among, expect_answered, expect_none_too_close,
+  expect_safe, expect_tightest, full_budget, hundredth_accuracy, is_covered, is_in_steps,
+  is_too_close, is_unanswered, long_enough, measure, pillar_at, queries_on, repair_logged, signed,
+  slide, square, tangled_path, tenth_accuracy, unasked, unreliable_answer,
 }
 
-fn repair_among(discs: [Disc], options: Options = with_margin, fixed: [Int] = []) -> Repair {
+fn repair_among(discs: [Disc], options: Options = full_budget, fixed: [Int] = []) -> Repair {
   repaired = repair(square, signed, fixed, options, pose => clearance_among(discs, pose))
   expect_safe(repaired.plan, signed[0], signed[4], discs)
   expect_origins(repaired, signed)
   repaired
-}
-
-fn repair_logged(
-  waypoints: [List<F64>],
-  fixed: [Int],
-  options: Options,
-  edit log: List<Query>,
-  simulator: fn([F64], Int) -> F64?,
-) -> Repair {
-  joints = List.filled(waypoints[0].size, slide)
-  repair(joints, waypoints, fixed, options, pose => ask_logged(pose, edit log, simulator))
 }
 
 fn expect_origins(repaired: Repair, waypoints: [List<F64>]) {
@@ -46,14 +35,14 @@ test "a clear path comes back as it is, after just the check's queries" {
   var checked = List<Query>(), log = List<Query>()
   report = check_logged(
     signed,
-    with_margin,
+    full_budget,
     edit checked,
     (pose, _) => pillar_at(5.0, 2.0).clearance(pose),
   )
   repaired = repair_logged(
     signed,
     [],
-    with_margin,
+    full_budget,
     edit log,
     (pose, _) => pillar_at(5.0, 2.0).clearance(pose),
   )
@@ -64,9 +53,9 @@ test "a clear path comes back as it is, after just the check's queries" {
 }
 
 test "so does a path whose check had one query dropped, whichever it was" {
-  for dropped in 1..=repair(square, signed, [], with_margin, _ => 1.0).plan.effort.queries {
+  for dropped in 1..=repair(square, signed, [], full_budget, _ => 1.0).plan.effort.queries {
     var log = List<Query>()
-    repaired = repair_logged(signed, [], with_margin, edit log, (_, number) => {
+    repaired = repair_logged(signed, [], full_budget, edit log, (_, number) => {
       if number == dropped { none } else { 1.0 }
     })
 
@@ -75,18 +64,18 @@ test "so does a path whose check had one query dropped, whichever it was" {
 }
 
 test "a blocked segment gets a detour between its own ends" (seed: u64) {
-  repaired = repair_among([pillar_at(3.0, 5.0)], Options { ..with_margin, seed })
+  repaired = repair_among([pillar_at(3.0, 5.0)], Options { ..full_budget, seed })
   expect outline(repaired) == "0 1 + 2 3 4" and repaired.plan.length > 16.62
 }
 
 test "the detour is shortened, and the rest isn't" {
-  repaired = repair_among([pillar_at(3.0, 5.0)], Options { ..with_margin, seed: u64(each(0..20)) })
+  repaired = repair_among([pillar_at(3.0, 5.0)], Options { ..full_budget, seed: u64(each(0..20)) })
   expect outline(repaired) == "0 1 + 2 3 4" and 16.62 < repaired.plan.length < 17.5
 }
 
 test "each detour has its own attempts, and none is shortened until all are found" (seed: u64) {
   pillars = [pillar_at(3.0, 5.0), pillar_at(7.0, 5.0)]
-  options = Options { ..with_margin, seed }
+  options = Options { ..full_budget, seed }
   raw = repair_among(pillars, Options { ..options, shortcut_attempts: 0 }).plan
   expect raw.length == raw.length_before_shortening
 
@@ -106,7 +95,7 @@ fn lengths_beside_middle(waypoints: [List<F64>]) -> (F64, F64) {
 }
 
 test "a detour is the path that a plan between its ends would be" (seed: u64) {
-  options = Options { ..with_margin, seed, shortcut_attempts: each(0, 3, 300) }
+  options = Options { ..full_budget, seed, shortcut_attempts: each(0, 3, 300) }
   pillar = pillar_at(3.0, 5.0)
   found = plan(square, signed[1], signed[2], options, pose => pillar.clearance(pose))
   expect repair_among([pillar], options).plan.waypoints
@@ -115,7 +104,7 @@ test "a detour is the path that a plan between its ends would be" (seed: u64) {
 
 test "max_queries covers the whole repair, wherever they run out" {
   (pillars, options) =
-    ([pillar_at(3.0, 5.0), pillar_at(7.0, 5.0)], Options { ..with_margin, shortcut_attempts: 3 })
+    ([pillar_at(3.0, 5.0), pillar_at(7.0, 5.0)], Options { ..full_budget, shortcut_attempts: 3 })
   needed = repair_among(pillars, Options { ..options, shortcut_attempts: 0 }).plan.effort.queries
   for max_queries in 2..=repair_among(pillars, options).plan.effort.queries {
     var log = List<Query>()
@@ -146,13 +135,13 @@ test "a clear waypoint between two blocked segments is kept" {
 
 test "a silent waypoint is dropped, and a detour may need no new ones" {
   repaired =
-    repair(square, signed, [], with_margin, pose => if pose == signed[1] { none } else { 1.0 })
+    repair(square, signed, [], full_budget, pose => if pose == signed[1] { none } else { 1.0 })
   expect outline(repaired) == "0 2 3 4"
 }
 
 test "repeats of a blocked waypoint are all dropped, and repeats of a clear one are all kept" {
   waypoints: List<List<F64>> = [[-0.0, 1.0], [0.0, 1.0], [5.0, 5.0], [5.0, 5.0], [0.0, 1.0]]
-  repaired = repair(square, waypoints, [], with_margin, pose => pillar_at(5.0, 5.0).clearance(pose))
+  repaired = repair(square, waypoints, [], full_budget, pose => pillar_at(5.0, 5.0).clearance(pose))
   expect outline(repaired) == "0 1 4" and repaired.plan.length == 0.0
   expect_origins(repaired, waypoints)
 }
@@ -167,14 +156,14 @@ test "the first fixed waypoint that's blocked is named, with the reason" {
   )
   expect repair_among([middle, pillar_at(1.0, 1.0)], fixed: [2]) fails :fixed_waypoint_blocked(0, _)
   expect repair_among([middle, pillar_at(9.0, 9.0)]) fails :fixed_waypoint_blocked(4, _)
-  expect repair(square, signed, [], with_margin, _ => none) fails :fixed_waypoint_blocked(
+  expect repair(square, signed, [], full_budget, _ => none) fails :fixed_waypoint_blocked(
     0,
     :unanswered,
   )
 }
 
 test "running out of queries names the first stretch that has no path" {
-  options = Options { ..with_margin, max_queries: 20_000 }
+  options = Options { ..full_budget, max_queries: 20_000 }
   expect repair(square, signed, [], options, pose => {
     (pose[0] - 3.0).abs() - 0.5
   }) fails :no_detour(Gap { from: 1, to: 2, effort: Effort { queries: 20_000, unanswered: 0 } })
@@ -189,8 +178,8 @@ test "running out of queries names the first stretch that has no path" {
   }) fails :no_detour(Gap { from: 0, to: 1, .. })
 }
 
-fn repair_unasked(waypoints: [List<F64>], fixed: [Int], options: Options = with_margin) -> Repair {
-  repair(square, waypoints, fixed, options, _ => panic("it was asked"))
+fn repair_unasked(waypoints: [List<F64>], fixed: [Int], options: Options = full_budget) -> Repair {
+  repair(square, waypoints, fixed, options, unasked)
 }
 
 test "a bad request is refused before any query" {
@@ -206,7 +195,7 @@ test "a bad request is refused before any query" {
 }
 
 test "rates that are too low fail the repair with a contradiction" {
-  expect repair([Joint { ..slide, rate: 0.1 }; 2], signed, [], with_margin, pose => {
+  expect repair([Joint { ..slide, rate: 0.1 }; 2], signed, [], full_budget, pose => {
     pillar_at(3.0, 5.0).clearance(pose)
   }) fails :bounds_broken(_)
 }
@@ -226,7 +215,7 @@ fn repair_crossing(
   last_part: [List<F64>],
   answers: [F64?],
   fixed: [Int] = [],
-  options: Options = Options { ..noisy, shortcut_attempts: 0 },
+  options: Options = Options { ..tenth_accuracy, shortcut_attempts: 0 },
 ) -> Repair {
   waypoints: List<List<F64>> = [[1.0, 5.0], [5.0, 9.0], [9.0, 5.0]] + last_part
   var log = List<Query>(), asked = 0
@@ -286,19 +275,19 @@ test "a waypoint that one search blocks doesn't make the next use up the queries
     [5.0, 1.0],
   ]
   var log = List<Query>()
-  repaired = repair_logged(waypoints, [], noisy, edit log, (pose, number) => {
+  repaired = repair_logged(waypoints, [], tenth_accuracy, edit log, (pose, number) => {
     if pose == waypoints[3] and number > 6 { return none }
     if pose == waypoints[1] or pose == waypoints[4] { 0.2 } else { 0.35 }
   })
 
-  expect_repaired(repaired, waypoints, noisy, log)
+  expect_repaired(repaired, waypoints, tenth_accuracy, log)
   expect repaired.origins.filter_map(origin => origin) == [0, 2, 5]
 }
 
 test "a silent waypoint is kept after all if a later query there is answered" {
   // The straight line from waypoint 1 to waypoint 3 is first asked about at waypoint 2.
   var log = List<Query>()
-  repaired = repair_logged(signed, [], with_margin, edit log, (_, number) => {
+  repaired = repair_logged(signed, [], full_budget, edit log, (_, number) => {
     if number is 3 | 6 { none } else { 1.0 }
   })
 
@@ -308,17 +297,17 @@ test "a silent waypoint is kept after all if a later query there is answered" {
 
 test "a segment that was too close by no more than noise isn't just checked again" {
   var log = List<Query>()
-  repaired = repair_logged(signed, [], noisy, edit log, (_, number) => {
+  repaired = repair_logged(signed, [], tenth_accuracy, edit log, (_, number) => {
     if number == 6 { 0.2 } else { 0.35 }
   })
 
   expect outline(repaired) == "0 + 1 2 3 4"
-  expect_repaired(repaired, signed, noisy, log)
+  expect_repaired(repaired, signed, tenth_accuracy, log)
 }
 
 test "so a wall further on is what gets the blame" {
   var log = List<Query>()
-  expect repair_logged(signed, [], noisy, edit log, (pose, number) => {
+  expect repair_logged(signed, [], tenth_accuracy, edit log, (pose, number) => {
     if number == 6 { 0.2 } else { min(0.35, (pose[0] - 7.0).abs()) }
   }) fails :no_detour(Gap { from: 2, to: 3, .. })
 }
@@ -337,29 +326,29 @@ test "a waypoint with no leg yet on either side is dropped only if it stays sile
     [5.0, 1.0],
   ]
   var log = List<Query>()
-  repaired = repair_logged(waypoints, [], noisy, edit log, (pose, number) => {
+  repaired = repair_logged(waypoints, [], tenth_accuracy, edit log, (pose, number) => {
     if number == 8 or (stays_silent and number > 8 and pose == waypoints[4]) { return none }
     if number is 2 | 4 | 6 { 0.2 } else { 0.35 }
   })
 
   expect log[7].pose == waypoints[4] and repaired.origins.has(4) != stays_silent
-  expect_repaired(repaired, waypoints, noisy, log)
+  expect_repaired(repaired, waypoints, tenth_accuracy, log)
 }
 
 test "a silent waypoint that turns out to be too close stays dropped" {
   var log = List<Query>(), asked = 0
-  repaired = repair_logged(signed, [], noisy, edit log, (pose, _) => {
+  repaired = repair_logged(signed, [], tenth_accuracy, edit log, (pose, _) => {
     if pose != signed[2] { return 0.35 }
     asked += 1
     if asked <= 2 { none } else if asked == 3 { 0.35 } else { 0.2 }
   })
 
-  expect asked >= 4 and outline(repaired) == "0 1 + 3 4" and log.size < noisy.max_queries
+  expect asked >= 4 and outline(repaired) == "0 1 + 3 4" and log.size < tenth_accuracy.max_queries
 }
 
 test "a fixed waypoint that repeats is reported with its least answer" {
   var log = List<Query>()
-  expect repair_logged([[1.0], [3.0], [1.0], [1.0]], [], noisy, edit log, (_, number) => {
+  expect repair_logged([[1.0], [3.0], [1.0], [1.0]], [], tenth_accuracy, edit log, (_, number) => {
     [some(0.2), some(0.35), some(0.15), none][min(number, 4) - 1]
   }) fails :fixed_waypoint_blocked(0, :too_close(least)) and least == 0.15
 }
@@ -371,7 +360,7 @@ test "one dropped query in shortening doesn't cost the detour" {
   var tried = 0
   for seed in 0..100 {
     options = Options {
-      ..with_margin,
+      ..full_budget,
       seed: u64(seed),
       max_queries_per_segment: 10,
       shortcut_attempts: 1,
@@ -394,10 +383,8 @@ test "one dropped query in shortening doesn't cost the detour" {
   expect tried > 0
 }
 
-const with_noise = Options { ..with_margin, accuracy: 0.01 }
-
 test "a noisy move that goes out and comes back past a pillar is repaired" {
-  options = Options { ..with_noise, max_queries: 100_000, seed: u64(each(0..20)) }
+  options = Options { ..hundredth_accuracy, max_queries: 100_000, seed: u64(each(0..20)) }
   waypoints: List<List<F64>> = List.filled_by(1601, at => {
     [if at <= 800 { 1.0 + F64(at) * 0.01 } else { 9.0 - F64(at - 800) * 0.01 }, 5.0]
   })
@@ -424,7 +411,7 @@ fn repair_out_and_back(fixed: [Int], edit log: List<Query>) -> Repair {
     [5.1000000000000005, 5.0],
     [1.0, 5.0],
   ]
-  repair_logged(waypoints, fixed, with_noise, edit log, (pose, number) => {
+  repair_logged(waypoints, fixed, hundredth_accuracy, edit log, (pose, number) => {
     pillar_at(5.1, 6.105).clearance(pose) + if number == 2 { 0.009 } else { 0.0 }
   })
 }
@@ -449,7 +436,7 @@ test "a pose blocks a waypoint just if every angle is within rounding of it" (se
   twin[rng.below(2)] = 5.0 + each(-offset, offset)
 
   waypoints = signed + [twin, signed[0]]
-  (fixed, options) = (each(0, 2), Options { ..noisy, seed, shortcut_attempts: 3 })
+  (fixed, options) = (each(0, 2), Options { ..tenth_accuracy, seed, shortcut_attempts: 3 })
   repaired = repair_logged(waypoints, [fixed], options, edit log, (pose, _) => {
     if pose == twin { answer } else { 0.35 }
   }) catch Problem.fixed_waypoint_blocked(index, reason) {
@@ -464,7 +451,8 @@ test "a pose blocks a waypoint just if every angle is within rounding of it" (se
 test "a waypoint is reached round a pose that's only just too far from it to block it" {
   twin = [5.0 + each(-1.0, 1.0) * each(1.1e-13, 2e-13, 5e-13, 1e-12), 5.0]
   (waypoints, answer) = (signed + [twin, signed[0]], each(some(0.2), none))
-  repaired = repair(square, waypoints, [2], noisy, pose => if pose == twin { answer } else { 0.35 })
+  repaired =
+    repair(square, waypoints, [2], tenth_accuracy, pose => if pose == twin { answer } else { 0.35 })
   expect repaired.origins.filter_map(origin => origin) == [0, 1, 2, 3, 4, 6]
 }
 
@@ -475,10 +463,14 @@ fn repair_grazed(options: Options, fixed: [Int], edit log: List<Query>) -> Repai
   })
 }
 
-const in_steps = Options { ..with_noise, resolution: 0.25, max_queries: 30_000 }
-
 test "a waypoint that the search for it finds too close is dropped" {
-  options = Options { ..in_steps, seed: u64(each(0..100)), resolution: each(0.25, 0.5) }
+  options = Options {
+    ..hundredth_accuracy,
+    max_queries: 30_000,
+    seed: u64(each(0..100)),
+    resolution: each(0.25, 0.5),
+  }
+
   var log = List<Query>()
   repaired = repair_grazed(options, [], edit log)
   expect_repaired(repaired, signed, options, log)
@@ -487,7 +479,13 @@ test "a waypoint that the search for it finds too close is dropped" {
 }
 
 test "or if it's fixed, it's named before the queries run out" {
-  options = Options { ..in_steps, seed: u64(each(0..100)), resolution: each(0.25, 0.5) }
+  options = Options {
+    ..hundredth_accuracy,
+    max_queries: 30_000,
+    seed: u64(each(0..100)),
+    resolution: each(0.25, 0.5),
+  }
+
   var log = List<Query>()
   repaired = repair_grazed(options, [2], edit log) catch Problem.fixed_waypoint_blocked(index, _) {
     expect index == 2 and is_blocked(signed[2], options, log) and log.size < 30_000
@@ -498,7 +496,7 @@ test "or if it's fixed, it's named before the queries run out" {
 }
 
 test "a waypoint that falls silent during the search for it is dropped" {
-  options = Options { ..with_margin, seed: u64(each(0..100)), resolution: 0.5, max_queries: 30_000 }
+  options = Options { ..full_budget, seed: u64(each(0..100)), resolution: 0.5, max_queries: 30_000 }
   var log = List<Query>()
   repaired = repair_logged(signed, [], options, edit log, (pose, number) => {
     if pose == signed[2] and number > 3 { none } else { pillar_at(3.0, 5.0).clearance(pose) }
@@ -518,7 +516,14 @@ test "a search with no way through stops just if that blocks its end or a fixed 
   var rng = random.new(seed), log = List<Query>(), asked = 0
   (spoiled, fixed) = each((2, 0), (2, 2), (1, 1), (3, 3))
   (mishap, turn) = (each(Mishap.all), 2 + rng.below(2))
-  options = Options { ..noisy, seed, resolution: 1.0, max_queries: 8000, shortcut_attempts: 3 }
+  options = Options {
+    ..tenth_accuracy,
+    seed,
+    resolution: 1.0,
+    max_queries: 8000,
+    shortcut_attempts: 3,
+  }
+
   repaired = repair_logged(signed, [fixed], options, edit log, (pose, _) => {
     if pose == signed[spoiled] {
       asked += 1
@@ -546,7 +551,7 @@ test "a search with no way through stops just if that blocks its end or a fixed 
 
 test "a search asks again about a silent waypoint after 1,000 queries, or half of those left" {
   (max_queries, needed) = each((30_000, 1174), (1000, 780))
-  options = Options { ..with_margin, resolution: 1.0, max_queries }
+  options = Options { ..full_budget, resolution: 1.0, max_queries }
   var log = List<Query>()
   expect repair_logged(signed, [2], options, edit log, (pose, number) => {
     if pose == signed[2] and number > 3 { return none }
@@ -560,7 +565,7 @@ test "a path is checked and repaired alike whether or not its blocked poses are 
   (count, length, queries) = each((long_enough - 1, 9.1223, 840), (long_enough, 9.3723, 841))
   waypoints: List<List<F64>> = List.filled_by(count, at => [1.0 + 0.25 * F64(at), 5.0])
 
-  verdicts = check(square, waypoints, with_margin, pillar_and_silent_pose).verdicts
+  verdicts = check(square, waypoints, full_budget, pillar_and_silent_pose).verdicts
   expect verdicts.size == count - 1
   for index, verdict in verdicts {
     match index {
@@ -570,7 +575,7 @@ test "a path is checked and repaired alike whether or not its blocked poses are 
     }
   }
 
-  repaired = repair(square, waypoints, [], with_margin, pillar_and_silent_pose)
+  repaired = repair(square, waypoints, [], full_budget, pillar_and_silent_pose)
   for index in 0..count {
     expect repaired.origins.has(index) != (index is 12..=20 | 28)
   }
@@ -585,7 +590,7 @@ fn pillar_and_silent_pose(pose: [F64]) -> F64? {
 test "an answer that stops a search is still compared with the waypoint's first" {
   // Waypoint 2 has no clear segment on either side.
   var log = List<Query>()
-  options = Options { ..with_margin, resolution: 1.0, max_queries: 20_000 }
+  options = Options { ..full_budget, resolution: 1.0, max_queries: 20_000 }
   expect repair_logged(signed, [], options, edit log, (pose, number) => {
     if pose == signed[2] and number > 3 { return -1.0 }
     min(0.25, (apart(pose, signed[2]) - 1.5).abs())
@@ -629,14 +634,14 @@ test "the repair of a tangled path keeps every rule" (seed: u64) {
   waypoints = tangled_path(each(1, 2, 3), edit rng)
     .map(pose => pose.map(angle => angle + jitter * rng.float()))
   resolution = each(0.0, 0.2, 1.0)
-  options = Options { ..noisy, seed, max_queries: 3000, shortcut_attempts: 5, resolution }
+  options = Options { ..tenth_accuracy, seed, max_queries: 3000, shortcut_attempts: 5, resolution }
   repair_tangled(waypoints, options, each(0.005, 0.05, 0.2), edit rng)
 }
 
 test "so does the repair of a long one" {
   seed = u64(each(0..10))
   var rng = random.new(seed)
-  options = Options { ..noisy, seed, shortcut_attempts: 5, resolution: each(0.0, 0.2) }
+  options = Options { ..tenth_accuracy, seed, shortcut_attempts: 5, resolution: each(0.0, 0.2) }
   repair_tangled(tangled_path(each(2, 3), edit rng, long_enough), options, 0.02, edit rng)
 }
 
