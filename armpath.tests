@@ -137,7 +137,9 @@ test "no joint of a long arm can swing through a wall that has no thickness" {
   }) fails :not_found(_)
 }
 
-test "nor can all of them together, when each uses the whole of its rate" (position: u8) {
+test "joints that each use the whole of their rate can't swing through a wall together" (
+  position: u8,
+) {
   // Every other joint turns backward, so turns that were added with their signs would cancel out.
   joints = List.filled_by(each(2, 7, 30), at => Joint { low: -1.0, high: 1.0, rate: F64(at + 1) })
   start = List.filled(joints.size, 0.0)
@@ -286,7 +288,7 @@ test "a path goes round every pose whose latest query got no answer" (seed: u64)
   expect plan_with_dropped_queries(joints, Options { ..small_budget, seed }, each(0.02, 0.2))
 }
 
-test "an arm with one free joint can't go round them, and never goes through" (seed: u64) {
+test "an arm with one free joint never goes through a pose that's unanswered" (seed: u64) {
   // With few queries for a segment, even a clear line is left to the trees.
   joints = [slide] + List.filled(each(0, 2), Joint { ..slide, low: 5.0, high: 5.0 })
   options = Options {
@@ -343,7 +345,7 @@ test "a path goes round every pose that was too close by no more than noise" (se
   expect_none_too_close(found, options, log)
 }
 
-test "one such answer on the straight line blocks it for good, whatever is answered later" {
+test "one answer that noise makes too close blocks the straight line for good" {
   (joints, spoiled) = (List.filled(each(1, 2), slide), each(3..=33))
   options = Options { ..tenth_accuracy, max_queries: 3000 }
   var log = List<Query>()
@@ -511,7 +513,7 @@ test "shortening gets within 2% of the shortest way round a pillar" (seed: u64) 
   expect detour_ratio(seed) <= 1.02 or detour_ratio(seed ^ 1) <= 1.02
 }
 
-test "corners in open space and on long segments are cut too" {
+test "shortening cuts corners in open space and on long segments" {
   expect detour_ratio(each(18426480074409639935, 2412061629531102732, 83)) <= 1.02
 }
 

@@ -11,7 +11,9 @@ test "an angle goes to the nearest step, counting from 0" {
   expect snapped(-1e12, 1e12, 1e-9, 9e11).is_near(9e11, 1e-15)
 }
 
-test "it stays as it is with no resolution" { expect snapped(-5.1, 5.1, 0.0, -2.35) == -2.35 }
+test "snapping leaves an angle as it is if there's no resolution" {
+  expect snapped(-5.1, 5.1, 0.0, -2.35) == -2.35
+}
 
 test "a step that's past a limit gives way to the next one in" {
   expect snapped(-5.2, 5.2, 0.25, 5.19) == 5.0

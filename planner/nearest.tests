@@ -16,13 +16,16 @@ fn expect_nearest(poses: [List<F64>], target: [F64]) {
   expect squares[index.nearest(target, max_descents: poses.size)] == squares.min()
 }
 
-test "it agrees with a look at every pose" (others: List<[Coarse; 2]>, target: [Coarse; 2]) {
+test "the index's nearest pose is as near as a look at every pose finds" (
+  others: List<[Coarse; 2]>,
+  target: [Coarse; 2],
+) {
   var poses: List<List<F64>> = [[0.0, 0.0]]
   for pose in others { poses.push(pose.map(angle => F64(angle))) }
   expect_nearest(poses, target.map(angle => F64(angle)))
 }
 
-test "it agrees on many poses, for targets among them and far away" (seed: u64) {
+test "the index finds the nearest of many poses, for targets among them and far away" (seed: u64) {
   joints = each(1, 3, 7)
   var rng = random.new(seed)
   poses = List.filled_by(300, _ => List.filled_by(joints, _ => rng.float()))

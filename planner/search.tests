@@ -20,9 +20,11 @@ test "a second search doesn't take the straight line through a pose that gets no
   expect path.segments.size > 1
 }
 
-test "nor do its trees step over one" { expect search_after_silence(1, none) is :out_of_queries }
+test "a second search's trees don't step over a pose that gets no answer" {
+  expect search_after_silence(1, none) is :out_of_queries
+}
 
-test "it asks about the pose again, and keeps the straight line if that's answered" {
+test "a search asks again about a silent pose, and keeps the straight line if that's answered" {
   :found(path) = search_after_silence(each(1, 2), 1.0) else panic("no path")
   expect path.segments.size == 1
 }

@@ -106,7 +106,7 @@ test "an answer that contradicts just one of its neighbors is reported with that
   panic("it wasn't reported")
 }
 
-test "so is a collision that one of its neighbors rules out" {
+test "a collision that one of its neighbors rules out is reported as a contradiction" {
   // The margin leaves a gap next to the high end, too near it for the clearance to fall to 0.
   high_end = each(0.0, 1.0)
   expect is_clear(0.29, angles => {

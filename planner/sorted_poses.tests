@@ -1,7 +1,7 @@
 import random
 import ./arm { pose_between }
 
-test "it finds just the poses that trying each one would, in any units" (seed: u64) {
+test "sorting finds just the poses on a move that trying each one would, in any units" (seed: u64) {
   var rng = random.new(seed)
   (scale, count) = (each(1e-300, 1.0, 1e11), each(1, 2, 7))
   joint = Joint { low: each(-2.0, 1.999) * scale, high: 2.0 * scale, rate: 1.0 }

@@ -56,7 +56,7 @@ test "one dropped query leaves the path clear, whichever it is" (seed: u64) {
   expect report.verdicts.all(verdict => verdict is :clear) and report.effort.unanswered == 1
 }
 
-test "so does each of the queries in turn, when the simulator answers 1" {
+test "a path in open space checks as clear when each query in turn is dropped" {
   for dropped in 1..=check(square, signed, full_budget, _ => 1.0).effort.queries {
     var log = List<Query>()
     report = check_logged(signed, full_budget, edit log, (_, number) => {
@@ -98,7 +98,7 @@ fn check_unasked(joints: [Joint], waypoints: [List<F64>], options: Options) -> R
   check(joints, waypoints, options, unasked)
 }
 
-test "a bad request is refused before any query" {
+test "check refuses a bad request before any query" {
   expect check_unasked(square, signed[..each(0, 1)], full_budget) fails :too_few_waypoints
   expect check_unasked([], signed, full_budget) fails :no_joints
   expect check_unasked(
@@ -202,7 +202,7 @@ test "every verdict on a tangled path follows from the log" (seed: u64) {
   check_tangled(waypoints, options, each(0.0, 0.02, 0.3), edit rng)
 }
 
-test "so does every verdict on a long one" {
+test "every verdict on a long tangled path follows from the log" {
   var rng = random.new(u64(each(0..10)))
   check_tangled(
     tangled_path(each(1, 2, 3), edit rng, long_enough),

@@ -31,7 +31,7 @@ fn outline(repaired: Repair) -> Text {
   marks.join(" ")
 }
 
-test "a clear path comes back as it is, after just the check's queries" {
+test "repair leaves a clear path as it is, after just the check's queries" {
   var checked = List<Query>(), log = List<Query>()
   report = check_logged(
     signed,
@@ -52,7 +52,7 @@ test "a clear path comes back as it is, after just the check's queries" {
   expect report.tightest == repaired.plan.tightest and report.effort == repaired.plan.effort
 }
 
-test "so does a path whose check had one query dropped, whichever it was" {
+test "repair leaves a clear path as it is, whichever query of its check was dropped" {
   for dropped in 1..=repair(square, signed, [], full_budget, _ => 1.0).plan.effort.queries {
     var log = List<Query>()
     repaired = repair_logged(signed, [], full_budget, edit log, (_, number) => {
@@ -68,7 +68,7 @@ test "a blocked segment gets a detour between its own ends" (seed: u64) {
   expect outline(repaired) == "0 1 + 2 3 4" and repaired.plan.length > 16.62
 }
 
-test "the detour is shortened, and the rest isn't" {
+test "repair shortens a detour, and not the rest of the path" {
   repaired = repair_among([pillar_at(3.0, 5.0)], Options { ..full_budget, seed: u64(each(0..20)) })
   expect outline(repaired) == "0 1 + 2 3 4" and 16.62 < repaired.plan.length < 17.5
 }
@@ -182,7 +182,7 @@ fn repair_unasked(waypoints: [List<F64>], fixed: [Int], options: Options = full_
   repair(square, waypoints, fixed, options, unasked)
 }
 
-test "a bad request is refused before any query" {
+test "repair refuses a bad request before any query" {
   expect repair_unasked(signed[..1], []) fails :too_few_waypoints
   expect repair_unasked(signed[..3] + [[11.0, 5.0], signed[4]], []) fails :bad_waypoint(
     3,
@@ -247,7 +247,7 @@ test "a kept waypoint that a later query blocks is dropped, unless it's fixed" {
   ) and (reason is :unanswered) == (later is none)
 }
 
-test "one dropped query in a search costs neither of them" {
+test "one dropped query in a search costs neither a kept segment nor a kept waypoint" {
   expect outline(repair_crossing(across, [none, 0.35])) == "0 + 2 3 4"
   expect outline(repair_crossing(through_waypoint, [0.35, none, 0.35], [4])) == "0 + 2 3 4 5"
 }
@@ -305,7 +305,7 @@ test "a segment that was too close by no more than noise isn't just checked agai
   expect_repaired(repaired, signed, tenth_accuracy, log)
 }
 
-test "so a wall further on is what gets the blame" {
+test "a failed repair names a walled stretch, and not an earlier one that noise blocked" {
   var log = List<Query>()
   expect repair_logged(signed, [], tenth_accuracy, edit log, (pose, number) => {
     if number == 6 { 0.2 } else { min(0.35, (pose[0] - 7.0).abs()) }
@@ -421,7 +421,7 @@ test "a waypoint is dropped if a pose within rounding of it is too close" {
   expect outline(repair_out_and_back([], edit log)) == "0 + 2 + 4" and log.size < 10_000
 }
 
-test "if it's fixed, it's named with that pose's answer" {
+test "a fixed waypoint that's blocked from within rounding is named with that pose's answer" {
   var log = List<Query>()
   expect repair_out_and_back([2, 1], edit log) fails :fixed_waypoint_blocked(1, :too_close(least))
     and least.is_near(0.105, 1e-12)
@@ -478,7 +478,7 @@ test "a waypoint that the search for it finds too close is dropped" {
   expect repaired.origins.has(2) == (log.count(query => query.pose == signed[2]) == 1)
 }
 
-test "or if it's fixed, it's named before the queries run out" {
+test "a fixed waypoint that a search finds too close is named before the queries run out" {
   options = Options {
     ..hundredth_accuracy,
     max_queries: 30_000,
@@ -638,7 +638,7 @@ test "the repair of a tangled path keeps every rule" (seed: u64) {
   repair_tangled(waypoints, options, each(0.005, 0.05, 0.2), edit rng)
 }
 
-test "so does the repair of a long one" {
+test "the repair of a long tangled path keeps every rule" {
   seed = u64(each(0..10))
   var rng = random.new(seed)
   options = Options { ..tenth_accuracy, seed, shortcut_attempts: 5, resolution: each(0.0, 0.2) }

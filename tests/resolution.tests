@@ -53,13 +53,13 @@ test "a start or a goal that's between steps is refused before any query" {
     and explain(problem) == "the goal is between steps in joint 1"
 }
 
-test "so is any pose of a joint that has no step within its limits" {
+test "a joint that has no step within its limits is refused before any query" {
   joints = [slide, slide, Joint { ..slide, low: 0.05, high: 0.2 }]
   expect plan(joints, [1.0, 5.0, 0.1], [9.0, 5.0, 0.1], quarter_steps, unasked) fails problem
     and explain(problem) == "the start is between steps in joint 2"
 }
 
-test "so is a waypoint, by repair but not by check" {
+test "a waypoint that's between steps is refused by repair, but not by check" {
   stored = signed[..2] + [[5.0, 5.1]] + signed[3..]
   expect repair(square, stored, [], quarter_steps, unasked) fails problem
     and explain(problem) == "waypoint 2 is between steps in joint 1"
@@ -162,7 +162,7 @@ fn safe_plan_in_steps(
   found
 }
 
-test "a clear straight line is still the path" {
+test "with a resolution, a clear straight line is the path" {
   found = plan(square, [1.0, 5.0], [9.0, 5.0], quarter_steps, _ => 1.0)
   expect found.waypoints == [[1.0, 5.0], [9.0, 5.0]] and found.length == 8.0
 }
@@ -234,7 +234,7 @@ test "a start and a goal that are within rounding of steps come back exactly" (s
   expect plan(square, ends[0], ends[1], options, _ => 1.0).waypoints == ends
 }
 
-test "so do the waypoints that repair keeps" (seed: u64) {
+test "kept waypoints that are within rounding of steps come back exactly" (seed: u64) {
   stored = signed.map(pose => pose.map(angle => angle + 7e-14))
   options = Options { ..quarter_steps, seed }
   expect repair(square, stored, [], options, _ => 1.0).plan.waypoints == stored
