@@ -3,12 +3,13 @@ set -e
 # Builds the library for C++, and runs the C++ tests and the demo. It runs in the package's folder.
 
 stet build --lib c armpath.stet -o dist/c
-make --silent -f hosts/cpp/Makefile
+make --silent -j4 -f hosts/cpp/Makefile
 dist/tests
 dist/demo | diff hosts/cpp/demo.expected -
 
 compile_with() {
-  ${CXX:-c++} -std=c++17 -fsyntax-only -iquote dist/c "-DANSWER=$1" $2 hosts/cpp/answer_type.cpp
+  ${CXX:-c++} -std=c++17 -fsyntax-only -iquote hosts/cpp -iquote dist/c "-DANSWER=$1" $2 \
+    hosts/cpp/tests/answer_type.cpp
 }
 
 expect_refused() {
