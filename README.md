@@ -1,22 +1,36 @@
 # armpath
 
-Plans a jointed arm's movement around obstacles, for a C++ simulator that keeps the geometry. It
-grows a random tree from each end until they meet (RRT-Connect), and then cuts the path's corners.
-You get the waypoints and the tightest spot that was found. When the equipment shifts, you can
-check a path that you've stored, and repair just the parts of it that are blocked.
+armpath is a library that plans how a jointed arm can move from one pose to another without hitting
+anything. You call it from C++, and your own simulator keeps the geometry. The library gives the
+simulator a *pose*, which is an angle for each joint, and the simulator answers with the
+*clearance*, which is the distance from the arm to the nearest obstacle. That's called a *query*.
 
-## Try it
+There are three calls:
+
+- `plan` finds a path, and returns its waypoints and its tightest spot. It grows a random tree from
+  each end until the two meet (RRT-Connect), and then cuts the path's corners.
+- `check` says whether each *segment* of a stored path, from one waypoint to the next, is still
+  clear after the equipment has shifted.
+- `repair` replaces just the parts of a stored path that aren't clear.
+
+Before you rely on it, read its [limits](#limits) and
+[what's proved and what's only tested](#whats-proved-and-whats-only-tested).
+
+## Build it
+
+You need `stet`, `make` and a C++17 compiler. Run these commands from the project's top. The demo
+moves a seven-joint arm through an operating theatre.
 
     stet build --lib c armpath.stet -o dist/c
     make -f hosts/cpp/Makefile
-    dist/demo     # moves a seven-joint arm through an operating theatre
-    dist/tests
+    dist/demo
 
 For a library to ship, write `release` in place of `build`, which checks the proofs first.
 
-## Call it
+## Plan a path
 
-Save this as move.cpp. Two sliding joints take a point around a pillar.
+Save this as move.cpp. Its two sliding joints take a point from (1, 5) to (9, 5), and keep it a
+*margin* of 0.1 away from a pillar.
 
 ```cpp
 #include <cmath>
@@ -44,8 +58,26 @@ int main() {
 }
 ```
 
-    c++ -std=c++17 -iquote hosts/cpp -iquote dist/c move.cpp dist/armpath_rt.o dist/c/libarmpath.a -pthread -o dist/move
-    dist/move
+Build it and run it:
+
+```sh
+c++ -std=c++17 -iquote hosts/cpp -iquote dist/c move.cpp dist/armpath_rt.o dist/c/libarmpath.a -pthread -o dist/move
+dist/move
+```
+
+After 808 queries, it prints the waypoints and the least clearance that was found on the path:
+
+```text
+1 5
+4.24334 2.97497
+4.49962 2.89008
+5.38446 2.90173
+6.11217 3.15244
+9 5
+tightest: 0.103148
+```
+
+Keep these points in mind when you connect your own simulator.
 
 - **A joint's `rate` is your bound.** Turning just that joint by d must change the clearance by at
   most `rate * d`, in any pose. For a joint that turns, the arm's greatest reach from its axis will
@@ -108,19 +140,64 @@ quotient may fall just short. `check` refuses a bad resolution, and otherwise ig
 Both calls take your waypoints, and the same joints, options and simulator as `plan`. Indexes count
 from 0, and a waypoint may repeat. `max_queries` covers the whole call.
 
+Save this as repair.cpp. A pillar now stands on the middle waypoint of its stored path.
+
 ```cpp
-const std::vector<armpath::Pose> path = {{1, 1}, {1, 5}, {5, 5}, {9, 5}, {9, 9}};
+#include <cmath>
+#include <cstdio>
 
-const armpath::Report report = armpath::check(joints, path, options, simulator);
-for (size_t i = 0; i < report.verdicts.size(); i++) {
-  if (report.verdicts[i].kind != armpath_Verdict_clear) std::printf("segment %zu isn't clear\n", i);
-}
+#include "armpath.hpp"
 
-// The last argument is optional. It lists waypoints that are fixed, as the two ends always are.
-const armpath::Repair repaired = armpath::repair(joints, path, options, simulator, {1, 3});
-for (size_t i = 0; i < repaired.origins.size(); i++) {
-  if (!repaired.origins[i]) std::printf("waypoint %zu is new\n", i);
+int main() {
+  const std::vector<armpath::Joint> joints = {{0, 10, 1}, {0, 10, 1}};
+  const std::vector<armpath::Pose> path = {{1, 1}, {1, 5}, {5, 5}, {9, 5}, {9, 9}};
+  armpath::Options options;
+  options.margin = 0.1;
+
+  const auto simulator = [](const armpath::Pose &pose) {
+    return std::hypot(pose[0] - 5, pose[1] - 5) - 1;
+  };
+
+  try {
+    const armpath::Report report = armpath::check(joints, path, options, simulator);
+    for (size_t i = 0; i < report.verdicts.size(); i++) {
+      const bool is_clear = report.verdicts[i].kind == armpath_Verdict_clear;
+      std::printf("segment %zu %s clear\n", i, is_clear ? "is" : "isn't");
+    }
+
+    // The last argument is optional. It lists waypoints that are fixed, as the two ends always are.
+    const armpath::Repair repaired = armpath::repair(joints, path, options, simulator, {1, 3});
+    for (size_t i = 0; i < repaired.origins.size(); i++) {
+      const armpath::Pose &pose = repaired.plan.waypoints[i];
+      std::printf("%g %g (%s)\n", pose[0], pose[1], repaired.origins[i] ? "kept" : "new");
+    }
+  } catch (const armpath::Error &error) {
+    std::puts(error.what());
+    return 1;
+  }
 }
+```
+
+Build it and run it:
+
+```sh
+c++ -std=c++17 -iquote hosts/cpp -iquote dist/c repair.cpp dist/armpath_rt.o dist/c/libarmpath.a -pthread -o dist/repair
+dist/repair
+```
+
+It prints the check's verdicts, and then the repaired path:
+
+```text
+segment 0 is clear
+segment 1 isn't clear
+segment 2 isn't clear
+segment 3 is clear
+1 1 (kept)
+1 5 (kept)
+4.62649 6.09811 (new)
+5.09543 6.12584 (new)
+9 5 (kept)
+9 9 (kept)
 ```
 
 **`check`** asks about each waypoint, and then along each segment, and never off your path. A silent

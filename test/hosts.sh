@@ -1,11 +1,13 @@
 #!/bin/sh
 set -e
-# Builds the library for C++, and runs the C++ tests and the demo. It runs in the package's folder.
+# Builds the library for C++, and runs the C++ tests, the demo and README.md's examples. It runs in
+# the package's folder.
 
 stet build --lib c armpath.stet -o dist/c
 make --silent -j4 -f hosts/cpp/Makefile
 dist/tests
 dist/demo | diff hosts/cpp/demo.expected -
+sh hosts/cpp/tests/readme.sh
 
 compile_with() {
   ${CXX:-c++} -std=c++17 -fsyntax-only -iquote hosts/cpp -iquote dist/c "-DANSWER=$1" $2 \

@@ -39,6 +39,12 @@ TEST(a_plan_arrives_whole) {
   EXPECT(plan.effort.queries == asked && plan.effort.unanswered == 0);
 }
 
+// readme.sh checks what it prints.
+TEST(the_readmes_move_takes_808_queries) {
+  const Plan plan = armpath::plan(square, {1, 5}, {9, 5}, with_margin(0.1), wide_pillar);
+  EXPECT(plan.effort.queries == 808);
+}
+
 TEST(a_simulator_may_answer_with_an_int) {
   const Plan plan = armpath::plan(square, {1, 5}, {9, 5}, {}, [](const Pose &) { return 1; });
   EXPECT((plan.waypoints == std::vector<Pose>{{1, 5}, {9, 5}}) && plan.tightest.clearance == 1);
