@@ -17,38 +17,32 @@ A path here is a plan's, or the whole of a repaired one. Each rule goes by all o
    keeps the rest in order, and adds nothing between the ends of a clear segment.
 
 ## Other rules that a user would notice
-- Each joint has one rate for its whole range. Bounds that come with each answer aren't supported.
-- A path's length is the Euclidean distance in joint space, with every joint weighted alike. Steps
-  are measured the same way, so a joint whose range is far wider than the others' can be left
-  swinging far out and back.
-- A clearance that only equals the margin plus the accuracy is blocked. There's also an allowance
-  for floating-point error, of a billionth of the sum of the margin, the accuracy and each joint's
-  rate times its largest angle.
+- The allowance for floating-point error is a billionth of the sum of the margin, the accuracy and
+  each joint's rate times its largest angle.
 - A start or a goal that's the wrong size, past a limit, too close or unanswered fails before any
   search, with the reason. The start is asked about before the goal is refused, unless the goal is
   between steps.
 - A plan doesn't stop if a later query blocks its start or its goal. It uses up its queries, and
   says that no path was found.
-- An answer for exactly an unanswered pose lifts its block, unless it's too close. An answer for a
-  pose nearby doesn't. 0 and -0 are the same angle.
-- Silence blocks no radius. Answers from outside may show a silent region clear.
-- Before the search gives up a path only because of unanswered poses on it, it asks about them
-  again, and stops at the first that still gets no answer. Those queries count like any others. A
-  shortcut that would leave such a pose on the path is just skipped.
+- Only an answer for exactly an unanswered pose lifts its block, and not one for a pose nearby. 0
+  and -0 are the same angle.
+- Unanswered poses on a path are asked about again when it's found, and once more after shortening.
+  At the first that still gets no answer, the search starts again. Those queries count like any
+  others. A shortcut that would leave such a pose on the path is just skipped.
 - An arm with one free joint can't go round a pose. Unless it meets a contradiction, it uses up its
   queries if a pose on its way was too close or is never answered. It may also use them up if as
   many as a third are dropped.
 - Limits, rates, the margin and the accuracy have to be finite and at most 1e12 in size.
 - A joint doesn't wrap around at a full turn. One whose limits are equal is locked.
-- A contradiction fails the plan and names the two poses, even if a path had already been found.
+- A contradiction fails the call and names the two poses, even if a path had already been found.
   Neighbors in the check of a segment are compared with the rates. So is an answer that's too close
-  on the finished path, with its neighbors among those that show the path clear. Answers off the
-  path aren't compared with the path's.
+  on a finished path, or on a stored segment that was shown clear, with its neighbors among those
+  that showed it clear. Answers off the path aren't compared with the path's.
+- If an answer that's too close on a finished path doesn't contradict its neighbors, the search
+  starts again. Any later path or shortcut through its pose is compared with it too, and refused.
 - A clear answer from a discarded check, or from asking again, needn't be compared with the rates.
   It lifts its pose's block and may be the tightest spot, even if it contradicts the answers that
   show the path clear.
-- If such an answer doesn't contradict its neighbors, the search starts again with whatever queries
-  are left. Any later path or shortcut through its pose is compared with it too, and refused.
 - Any negative answer counts as 0 when answers are compared with the rates, so a simulator may
   answer -1 for every collision.
 - A segment is asked about at least every twentieth of the distance between the two most distant
@@ -62,14 +56,11 @@ A path here is a plan's, or the whole of a repaired one. Each rule goes by all o
 - If the straight line is shown clear, it's the path. There are always at least two waypoints, even
   if the start is the goal.
 - A simulator that returns a class that stands for a bool, such as an item of a `std::vector<bool>`,
-  doesn't compile. One that has already converted its bool or its enumeration to a number can't be
-  told apart, and nor can a class of its own that converts to an enumeration.
+  doesn't compile. One that returns a class that converts to an enumeration does.
 - A thread may be canceled or exit inside its simulator, with GCC's C++ library. The memory that its
   plan held is then lost.
 - If the queries run out during shortening, the shortest path so far is returned, unless a pose on
   it is blocked.
-- If one of shortening's queries went unanswered at a pose on the path, that pose is asked about
-  again too. If it's still unanswered, the search starts again with whatever queries are left.
 
 ### Checking and repairing a stored path
 - Check asks about every waypoint in order, repeats included, and then once more about each that
@@ -78,7 +69,6 @@ A path here is a plan's, or the whole of a repaired one. Each rule goes by all o
   `max_queries_per_segment`. If that check steps over the silent pose, as it may when answers are
   noisy, the pose is asked about by itself.
 - A segment's verdict heeds every query about a pose on it, even one from another segment's check.
-  If it was shown clear, an answer on it that's too close is compared with the rates, as for a plan.
 - A waypoint that the queries ran out before isn't unanswered. Its segments are undecided, and
   repair doesn't drop it.
 - A fixed waypoint that's both too close and unanswered is reported as too close, with the least

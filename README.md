@@ -84,7 +84,9 @@ Keep these points in mind when you connect your own simulator.
   do, and hosts/cpp/theatre.hpp works those out. A rate that's too high only costs queries. One
   that's too low can let a collision through. The planner notices that only if two neighboring
   answers contradict it, or the simulator reported the collision at a pose that's on the path.
-- **Too close means blocked for the whole plan,** whatever is answered for that pose later.
+- **Too close means blocked for the whole call,** whatever is answered for that pose later. An
+  answer is *too close* unless it's above the margin plus the accuracy, with a tiny allowance for
+  floating-point error.
 - **No answer means blocked.** That covers `std::nullopt`, an exception, NaN and infinity.
   `plan.effort` counts the queries that got no answer. The latest query about a pose decides, and
   the planner asks again before it gives up a path that goes through one.
@@ -99,7 +101,6 @@ Keep these points in mind when you connect your own simulator.
 - **Set a margin.** Shortening pulls the path close to it, so with 0 the arm all but touches things.
 - **The tightest spot** is the least of all the answers for poses on the path, whichever check
   asked for them. Between those, the true clearance may be lower, down to the margin.
-- **"No path was found"** means that the queries ran out, and not that there's no path.
 
 | Option | Default | Meaning |
 |-|-|-|
@@ -133,7 +134,7 @@ quotient may fall just short. `check` refuses a bad resolution, and otherwise ig
   allowance.
 - **Every joint needs a whole step within its limits.** One that's locked between two is refused.
 - **It takes more queries,** about a quarter more in the demo's theatre. Coarse steps give longer
-  paths, and may leave no way through a narrow gap.
+  paths.
 
 ## Check a stored path, and repair it
 
@@ -237,16 +238,49 @@ These times leave out your simulator's:
 
 The last is slow to check because each of its segments is close to thousands of blocked poses.
 
+## Limits
+
+- **"No path was found" doesn't mean that there's none.** It means that the queries ran out.
+- **A detour may stray far from the old path.** Nothing keeps it near, so look at a repaired path
+  before you use it. In the demo's theatre, lowering the boom by 1 cm sent one 4 radians away.
+- **A simulator can't stop a call.** One that keeps throwing is asked until the queries run out, and
+  what it threw is lost.
+- **A path may cross a region that's never answered,** if answers from outside vouch for it. Silence
+  blocks only the pose that was asked about.
+- **Silence is slow.** A maze that takes 2 s takes 27 s if its walls give no answer. Dropped queries
+  can also leave a simulator that only looks a short way with no path.
+- **Very wide limits on a joint can cause needless swings, or leave no path.** With limits of -100
+  and 100, the demo's last joint swings 42 radians out and back.
+- **Coarse steps can miss a slit,** even one that a path in whole steps could go through.
+- **A fresh plan can, rarely, check as undecided,** though nothing has moved. For move.cpp, that
+  happened with one seed in 10,000.
+
 ## How a segment is shown clear
 
 An answer that beats the margin vouches for the poses around it, as far as the rates couldn't use up
 the difference. The planner asks about the middle of each gap between those stretches until there's
 none left. So it can't step over an obstacle, however thin.
 
-## What's proved
+## What's proved, and what's only tested
 
-An answer is *too close* unless it's above the margin plus the accuracy, with a tiny allowance for
-rounding. For any request and any answers, when `plan` returns a path:
+**It's proved** that a path which you get keeps the margin along the whole of every segment, if your
+rates and accuracy are right and your units aren't extreme. The path begins and ends at exactly your
+poses, stays within the joint limits, and is in whole steps if you set a resolution. It goes through
+no pose that was too close or is unanswered, and shortening never makes it longer. Repair keeps
+every waypoint of yours that isn't blocked, and check calls a segment clear only if it's shown clear.
+
+**It's only tested** that a good request is accepted, that a path is found and is short, that calls
+are quick, and that a failure gives the right reason. The helper that says whether a blocked pose
+lies on a segment is only tested too, and so is the C++ header.
+
+**Nothing can prove** that your rates and accuracy are right.
+
+`stet prove --thorough` checks the proofs, and `stet test --thorough --scripts` runs all the tests.
+The rest of this section has the details.
+
+### What's proved
+
+For any request and any answers, when `plan` returns a path:
 
 - It begins and ends at exactly the requested poses, and every waypoint is within the joint limits.
   So is every pose that the simulator is asked about, even if planning fails.
@@ -294,13 +328,13 @@ No call succeeds if a limit, a rate, the margin or the accuracy is out of range.
   for noise is about twice the accuracy. Its size is proved for `check`, but not `plan` or `repair`.
 - Keeping the margin is proved for up to 1,000 joints, each of whose largest angle is 0, or from
   1e-6 to 1e9 in size, and to within a clearance of 1e-29. In other units, it's still proved that
-  the answers leave no gap, but only tested that the allowance for rounding is enough.
+  the answers leave no gap, but only tested that the allowance for floating-point error is enough.
 - The claims about too close, unanswered and tighter poses, and blocked waypoints, rely on two
   helpers that are only tested: whether a pose is within rounding of a segment or a waypoint, and
   whether two poses are exactly the same.
-- It isn't proved that the library never aborts your process. Its own assumptions are checked in eight
-  places as it runs, such as that a pose which it asks about again is within the limits. It aborts
-  if one of them fails, if a counter overflows, or if memory runs out.
+- It isn't proved that the library never aborts your process. Its own assumptions are checked in
+  seven places as it runs, such as that a pose which it asks about again is within the limits. It
+  aborts if one of them fails, if a counter overflows, or if memory runs out.
 - Lengths are sums in floating point, so "no more than" is about those sums. A repair's
   `length_before_shortening` is raised to its `length` if their rounding would put it below.
 - The claims about queries are about the one function that asks the simulator and counts the query.
@@ -309,46 +343,51 @@ No call succeeds if a limit, a rate, the margin or the accuracy is out of range.
 - The proofs end at the C interface. They would all hold for a library that refused good requests,
   never found a path, or never showed a segment clear.
 
-## What's only tested
+### What's only tested
 
-- That a good request is accepted, a path is found, and shortening shortens it well. The tests
-  compare paths with exact geometry, for up to 13 joints. A path that exists can still be missed,
-  above all with coarse steps. REVIEWS.md has such a case, of a slit in a wall.
-- That the planner asks again about a dropped query, and looks for another path round a pose that's
+- A good request is accepted, a path is found, and shortening shortens it well. The tests compare
+  paths with exact geometry, for up to 13 joints.
+- The planner asks again about a dropped query, and looks for another path round a pose that's
   blocked. One test drops each query of a plan in turn.
-- That a contradiction ends the whole plan, and names the right poses, including one with an answer
-  on the path that was too close. One test spoils each query of a plan in turn.
-- Which of several equal answers is the tightest spot.
-- The reason that's given for a refusal, refusing a start or a goal that's too close, the defaults,
-  and heeding `seed`, `max_queries_per_segment` and `shortcut_attempts`.
-- That a plan ends. Its searches and its shortcuts are tested to stop within `max_queries`.
-- That `check` asks about the waypoints first and never off the path, ignores the seed, gives
-  silence a second try, and names the earliest of equal answers. One test drops each query in turn.
-- That `repair` makes no further query on a clear path, finds every detour before it shortens any,
-  asks again about a dropped query, gives the right `length_before_shortening`, and names the right
+- A contradiction ends the whole plan, and names the right poses, including one with an answer on
+  the path that was too close. One test spoils each query of a plan in turn.
+- A tie for the tightest spot is settled as NOTES.md says.
+- A refusal gives the right reason, and a start or a goal that's too close is refused. The defaults
+  are as listed, and `seed`, `max_queries_per_segment` and `shortcut_attempts` are heeded.
+- A plan ends, and its searches and its shortcuts stop within `max_queries`.
+- `check` asks about the waypoints first and never off the path, ignores the seed, gives silence a
+  second try, and names the earliest of equal answers. One test drops each query in turn.
+- `repair` makes no further query on a clear path, finds every detour before it shortens any, asks
+  again about a dropped query, gives the right `length_before_shortening`, and names the right
   waypoints when it fails. Both calls are compared with a log of their queries, on random paths that
   repeat, overlap and cross, with noisy and dropped answers.
-- That `repair` drops a blocked waypoint that isn't fixed, stops searching for a way to one, and
-  reaches one that a blocked pose only just misses.
-- That long recordings take seconds. test/recordings.sh times them.
-- That a pose between steps is refused before any query and is named, and that one within rounding
-  of whole steps is accepted.
-- That each call refuses a bad resolution before any query, and `check` ignores a good one. With no
-  resolution, the demo is tested to give the path and the count of queries that it always has.
-- The C++ header and the demo. The C++ tests redo the covering from a log of the simulator's
-  answers, measure the lengths again, and compare the header's plan with the C interface's. A script
-  checks which types of answer compile.
+- `repair` drops a blocked waypoint that isn't fixed, stops searching for a way to one, and reaches
+  one that a blocked pose only just misses.
+- Long recordings take seconds. test/recordings.sh times them.
+- A pose between steps is refused before any query and is named, and one within rounding of whole
+  steps is accepted.
+- Each call refuses a bad resolution before any query, and `check` ignores a good one.
+- The C++ header passes everything on unchanged. The C++ tests redo the covering from a log of the
+  simulator's answers, measure the lengths again, and compare the header's plan with the C
+  interface's. A script checks which types of answer compile.
+- The demo gives the same path from the same count of queries each time, and this page's examples
+  print what's shown.
 
 ## Where things are
 
 | Path | What it has |
 |-|-|
 | armpath.stet | `plan`, `check` and `repair`, their options and results, and the claims about them |
-| planner/ | The check of a segment, the trees, the shortening and the grid of whole steps, each with its tests |
-| planner/stored.stet, planner/detours.stet | The verdicts on a stored path, and its repair. Their tests are in tests/ |
-| planner/watch.stet | What stops a repair's search when it blocks a waypoint |
-| planner/blocks.stet, planner/lookup.stet | Finding the blocked poses on a long path quickly |
+| planner/arm.stet, grid.stet | The joints and their geometry, and whole steps with all that they change |
+| planner/problem.stet, refusal.stet | The failures, and the refusal of a pose |
+| planner/simulator.stet | The one way to the simulator, and the `Budget` that limits and records the queries |
+| planner/segment.stet, path.stet | Showing a segment clear, and paths made of such segments |
+| planner/blocks.stet | What's blocked on a move. lookup.stet and sorted_poses.stet make that quick |
+| planner/search.stet, shorten.stet | Finding a path and shortening it. nearest.stet and approach.stet help the search |
+| planner/search_state.stet | What those two carry along: the poses to avoid (avoided.stet), and a repair's watch on its waypoints (watch.stet) |
+| planner/stored.stet, detours.stet | The verdicts on a stored path, and its repair |
 | planner/segment/, planner/rounding* | The proof that a covered segment keeps the margin. There's no code in them |
-| hosts/cpp/ | armpath.hpp, which is the C++ interface, and the demo and tests that use it |
-| NOTES.md | Open questions about the spec, and the rules |
-| REVIEWS.md | What reviews tried and found |
+| armpath.tests, tests/ | The tests of the three calls. A module's own tests are beside it |
+| hosts/cpp/ | armpath.hpp, which is the C++ interface, and the demo |
+| hosts/cpp/tests/ | The C++ tests, which the scripts in test/ run |
+| NOTES.md | The rules that must always hold, and the smaller ones that this page doesn't give |
