@@ -173,6 +173,7 @@ pub fn repair_path(
 
   var stretches = List<Stretch>()
   loop {
+    // Each round starts from legs that were shown clear, even if they have been blocked since.
     invariant original.is_sound(arm) and are_sound(stretches, arm, original.waypoints)
 
     stretches = lay_out(arm, original, is_fixed, stretches, edit state.avoided, budget)

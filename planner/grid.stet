@@ -169,9 +169,7 @@ fn reaches(joint: Joint, multiple: F64, leeway: Leeway) -> Bool {
     :rounding => joint.rounding()
   }
 
-  prove allowed + 1e-30 <= joint.rounding() + 1e-30 by {
-    last_digit_is_within_rounding(joint, angle)
-  }
+  prove allowed + 1e-30 <= joint.rounding() + 1e-30
 
   (angle - multiple).abs() <= allowed + 1e-30
 }

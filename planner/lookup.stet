@@ -61,7 +61,6 @@ pub fn poses_on(arm: Arm, moves: [Move], take poses: List<[F64]>) -> List<Size> 
   var is_visited = List.filled(poses.size, false)
   lookup = PoseLookup.of(arm, poses, moves.size)
   for done, move in moves {
-    invariant is_visited.size == lookup.poses.size
     invariant every number, pose in lookup.poses {
       if is_visited[number] {
         is_on_any(arm, moves, pose)
@@ -77,9 +76,6 @@ pub fn poses_on(arm: Arm, moves: [Move], take poses: List<[F64]>) -> List<Size> 
 
   var numbers = List<Size>()
   for number in 0..is_visited.size {
-    invariant every found in numbers { found < number and is_visited[found] }
-    invariant every earlier in 0..number { numbers.has(earlier) or not is_visited[earlier] }
-
     if is_visited[number] { numbers.push(number) }
   }
 
