@@ -1,7 +1,7 @@
 # Notes
 
 ## Rules that must always hold
-A path here is a plan's, or the whole of a repaired one. Each rule goes by all of the call's answers.
+A path here is a plan's, or the whole of a repaired one. All of the call's answers count.
 
 1. A segment is returned, or called clear, only if this call's answers and my bounds show the arm
    clear along the whole of it, and not only at the poses that were asked about.

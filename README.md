@@ -265,9 +265,10 @@ none left. So it can't step over an obstacle, however thin.
 
 **It's proved** that a path which you get keeps the margin along the whole of every segment, if your
 rates and accuracy are right and your units aren't extreme. The path begins and ends at exactly your
-poses, stays within the joint limits, and is in whole steps if you set a resolution. It goes through
-no pose that was too close or is unanswered, and shortening never makes it longer. Repair keeps
-every waypoint of yours that isn't blocked, and check calls a segment clear only if it's shown clear.
+poses. Its waypoints are within the joint limits, and in whole steps if you set a resolution. It
+goes through no pose that was too close or is unanswered, and shortening never makes it longer.
+Repair keeps every waypoint of yours that isn't blocked, and check calls a segment clear only if
+it's shown clear.
 
 **It's only tested** that a good request is accepted, that a path is found and is short, that calls
 are quick, and that a failure gives the right reason. The helper that says whether a blocked pose

@@ -6,7 +6,7 @@
 part segment/margin
 
 import ./arm {
-  Arm, Joint, allowed_change, angle_between, distance, is_within, pose_between, float_allowance,
+  Arm, Joint, allowed_change, angle_between, distance, float_allowance, is_within, pose_between,
   sweep_of_first,
 }
 import ./problem { Contradiction, Problem }

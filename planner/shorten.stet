@@ -8,13 +8,13 @@
 
 import random
 import ./arm { Arm, distance, is_within }
+import ./avoided { Avoided }
 import ./blocks { unanswered_on }
 import ./grid { can_cut_anywhere, can_snap, is_on_grid, snap }
 import ./path { Path, Place, leads, length_along }
 import ./search_state { SearchState }
 import ./segment { Segment, show_clear }
 import ./simulator { Budget, PoseKey, Reading, Simulator, key_of }
-import ./avoided { Avoided }
 
 // A random shortcut may add waypoints, so it has to save this share of the path's length.
 const worthwhile_saving = 1e-3
@@ -194,13 +194,8 @@ fn try_shortcut_on_grid(
   if not tried.add(poses.map(pose => key_of(pose))) { return }
 
   shortcut = show_clear_through(arm, first, corners, last, edit budget, simulator) else return
-  _ = take_if_better(
-    arm,
-    edit path,
-    path.with_shortcut(leaves, shortcut, rejoins),
-    edit avoided,
-    budget,
-  )
+  shorter = path.with_shortcut(leaves, shortcut, rejoins)
+  _ = take_if_better(arm, edit path, shorter, edit avoided, budget)
 }
 
 // Returns the moves from one answer to another by way of the corners, if they're all shown clear.
