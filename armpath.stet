@@ -12,6 +12,7 @@ import ./planner/detours { are_exact, are_in_order, keeps, repair_path }
 import ./planner/grid {
   can_snap, is_in_whole_steps, is_on_grid, joint_between_steps, one_pose_shows_steps,
 }
+import ./planner/lookup { method_for }
 import ./planner/path { Path, is_chain, is_measured_by_waypoints, leads, length_of, length_through }
 import ./planner/problem
 import ./planner/refusal { is_acceptable, refusal_of }
@@ -566,7 +567,8 @@ fn tightest_spot(path: Path, arm: Arm, answers: [Reading]) -> Spot {
   place = path.tightest()
   var tightest = Spot.of_answer(path.reading_at(place), place.segment)
   least_probed = tightest.clearance
-  lower = answers_on(arm, path.moves(), answers, clearance => clearance < least_probed)
+  method = method_for(path.segments.size)
+  lower = answers_on(arm, path.moves(), answers, method, clearance => clearance < least_probed)
   for done, answer in lower {
     invariant tightest.clearance <= least_probed and tightest.is_on(path, arm, answers)
     invariant every earlier in lower[..done] {

@@ -5,19 +5,24 @@
 // segments and waypoints in turn, make a Blocks.
 
 import ./arm { Arm, is_on_move, is_within }
-import ./lookup { Move, PoseLookup, is_on_any, poses_on }
+import ./lookup { Method, Move, PoseLookup, is_on_any, poses_on }
 import ./problem { Effort }
 import ./simulator { Budget, Reading }
 
 // Returns those of the answers that are too close and are for poses on the moves, in order.
-pub fn too_close_on(arm: Arm, moves: [Move], answers: [Reading]) -> List<Reading> {
+pub fn too_close_on(
+  arm: Arm,
+  moves: [Move],
+  answers: [Reading],
+  method: Method = :try_each,
+) -> List<Reading> {
   proved require every move in moves { move.is_within(arm) }
   claim every found in result { found.angles.size == arm.joints.size }
   claim result.is_empty() == every answer in answers {
     answer.clearance > arm.needed or not is_on_any(arm, moves, answer.angles)
   }
 
-  answers_on(arm, moves, answers, clearance => not arm.is_clear(clearance))
+  answers_on(arm, moves, answers, method, clearance => not arm.is_clear(clearance))
 }
 
 // Returns those of the answers that have a wanted clearance and are on the moves, in order.
@@ -25,6 +30,7 @@ pub fn answers_on(
   arm: Arm,
   moves: [Move],
   answers: [Reading],
+  method: Method,
   is_wanted: pure fn(F64) -> Bool,
 ) -> List<Reading> {
   proved require every move in moves { move.is_within(arm) }
@@ -40,6 +46,15 @@ pub fn answers_on(
     }
   }
 
+  wanted = find_wanted(answers, is_wanted)
+  poses_on(arm, moves, wanted.map(at => answers[at].angles[..]), method)
+    .map(number => answers[wanted[number]])
+}
+
+fn find_wanted(answers: [Reading], is_wanted: pure fn(F64) -> Bool) -> List<Size> {
+  claim every at in result { at < answers.size and is_wanted(answers[at].clearance) }
+  claim every at, answer in answers { result.has(at) or not is_wanted(answer.clearance) }
+
   var wanted = List<Size>()
   for at, answer in answers {
     invariant every earlier in 0..at {
@@ -49,8 +64,7 @@ pub fn answers_on(
     if is_wanted(answer.clearance) { wanted.push(at) }
   }
 
-  poses_on(arm, moves, wanted.map(at => answers[at].angles[..]))
-    .map(number => answers[wanted[number]])
+  wanted
 }
 
 // Returns the poses on the moves whose latest query got no answer, and came after `since`.
@@ -59,11 +73,12 @@ pub fn unanswered_on(
   moves: [Move],
   budget: Budget,
   since: Effort = Effort { queries: 0, unanswered: 0 },
+  method: Method = :try_each,
 ) -> List<List<F64>> {
   proved require every move in moves { move.is_within(arm) }
 
   poses = budget.unanswered_since(since)
-  poses_on(arm, moves, poses).map(number => copy poses[number])
+  poses_on(arm, moves, poses, method).map(number => copy poses[number])
 }
 
 // Why a move is blocked. If it's both too close and unanswered, it counts as too close.
@@ -72,14 +87,14 @@ pub type Block = too_close(TooClose) | unanswered(List<F64>)
 pub data TooClose {
   // The least answer on the move, and the earliest on a tie.
   least: Reading,
-  // The same for each pose on it that's too close.
+  // The same for each pose on it that's too close. Their other answers may be here too.
   least_by_pose: List<Reading>,
 }
 
 // All of the poses that are too close or unanswered, ready to be compared with many moves.
 pub type Blocks {
   answers: [Reading],
-  // Where the least answer for each of too_close_poses is among the answers.
+  // Where the answer for each of too_close_poses is. Each pose's least answer is among them.
   least_at: List<Size>,
   too_close_poses: PoseLookup,
   silent_poses: PoseLookup,
@@ -101,17 +116,22 @@ pub spec fn Blocks.are_from(self, arm: Arm, budget: Budget) -> Bool {
     }
 }
 
-pub fn Blocks.of(arm: Arm, budget: Budget, move_count: Size) -> Blocks {
+pub fn Blocks.of(arm: Arm, budget: Budget, method: Method) -> Blocks {
   claim result.are_from(arm, budget)
 
-  least_at = find_least_too_close(arm, budget.answers)
+  // Leaving out repeats, like sorting, only pays for a long path.
+  least_at = match method {
+    :try_each => find_wanted(budget.answers, clearance => not arm.is_clear(clearance))
+    :sort => find_least_too_close(arm, budget.answers)
+  }
+
   too_close = least_at.map(at => budget.answers[at].angles[..])
   silent = budget.unanswered_poses.map((_, silence) => silence.angles[..])
   Blocks {
     answers: budget.answers,
     least_at,
-    too_close_poses: PoseLookup.of(arm, too_close, move_count),
-    silent_poses: PoseLookup.of(arm, silent, move_count),
+    too_close_poses: PoseLookup.of(arm, too_close, method),
+    silent_poses: PoseLookup.of(arm, silent, method),
   }
 }
 

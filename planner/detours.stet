@@ -7,7 +7,7 @@ import ./arm { Arm, is_on, is_within }
 import ./avoided { Avoided }
 import ./blocks { Blocks, too_close_on, unanswered_on }
 import ./grid { can_snap, is_on_grid }
-import ./lookup { Move }
+import ./lookup { Move, method_for }
 import ./path { Path, Ruling, is_chain, is_unblocked, leads }
 import ./problem { Effort, Gap, Problem }
 import ./search { find_path }
@@ -207,7 +207,7 @@ fn lay_out(
       }
   }
 
-  blocks = Blocks.of(arm, budget, original.segments.size)
+  blocks = Blocks.of(arm, budget, method_for(original.segments.size))
   var stretches = List<Stretch>(), from: Size = 0
   for to in 0..original.waypoints.size {
     invariant from < max(to, 1)
@@ -399,12 +399,13 @@ fn recheck_kept(
   proved require 0 <= before.queries - before.unanswered <= budget.answers.size
 
   kept = kept_moves(arm, original, stretches)
+  method = method_for(kept.size)
   var ruling = Ruling.open
-  for pose in unanswered_on(arm, kept, budget, since: before) {
+  for pose in unanswered_on(arm, kept, budget, before, method) {
     if not ask_once_more(arm, pose, edit budget, simulator) { ruling = :blocked }
   }
 
-  for answer in too_close_on(arm, kept, budget.answers_since(before)) {
+  for answer in too_close_on(arm, kept, budget.answers_since(before), method) {
     // The next round won't look at the legs of a waypoint that it drops.
     for stretch in stretches {
       if stretch.leg is some(leg) and leg.path.segment_through(arm, answer.angles) is not none {

@@ -2,7 +2,7 @@
 
 import ./arm { Arm, is_on_move, is_within }
 import ./blocks { Blocks, too_close_on }
-import ./lookup { Move }
+import ./lookup { Move, method_for }
 import ./path { Path, is_unblocked, length_along, length_through }
 import ./problem { PoseProblem, Problem }
 import ./refusal { is_acceptable, refusal_of }
@@ -222,7 +222,7 @@ pub fn StoredPath.verdicts(self, arm: Arm, budget: Budget) -> List<Verdict> {
       and every index, verdict in result { @deserves(index, verdict, arm, budget) }
   }
 
-  blocks = Blocks.of(arm, budget, @segments.size)
+  blocks = Blocks.of(arm, budget, method_for(@segments.size))
   var verdicts = List<Verdict>()
   for index in 0..@segments.size { verdicts.push(@verdict(index, arm, blocks, budget)) }
   verdicts
