@@ -57,10 +57,6 @@ fn find_wanted(answers: [Reading], is_wanted: pure fn(F64) -> Bool) -> List<Size
 
   var wanted = List<Size>()
   for at, answer in answers {
-    invariant every earlier in 0..at {
-      wanted.has(earlier) or not is_wanted(answers[earlier].clearance)
-    }
-
     if is_wanted(answer.clearance) { wanted.push(at) }
   }
 

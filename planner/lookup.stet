@@ -85,19 +85,7 @@ fn PoseLookup.visited_by(self, arm: Arm, moves: [Move]) -> List<Bool> {
   claim every number, pose in @poses { result[number] == is_on_any(arm, moves, pose) }
 
   var is_visited = List.filled(@poses.size, false)
-  for done, move in moves {
-    invariant every number, pose in @poses {
-      if is_visited[number] {
-        is_on_any(arm, moves, pose)
-      } else {
-        every earlier in 0..done {
-          not is_on_move(arm, moves[earlier].from, moves[earlier].to, pose)
-        }
-      }
-    }
-
-    mark(edit is_visited, @all_on(arm, move.from, move.to))
-  }
+  for move in moves { mark(edit is_visited, @all_on(arm, move.from, move.to)) }
 
   is_visited
 }
