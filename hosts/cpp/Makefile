@@ -20,7 +20,8 @@ $(OUT)/%.o: hosts/cpp/tests/%.cpp $(HEADERS) $(LIB)/libarmpath.a
 $(OUT)/tests: $(TESTS:hosts/cpp/tests/%.cpp=$(OUT)/%.o) $(LINKED)
 	$(CXX) $(CXXFLAGS) $(SANITIZE) $^ -o $@
 
-$(OUT)/recordings: hosts/cpp/tests/recordings.cpp $(HEADERS) $(LINKED)
+# These are timed, so they have no sanitizer.
+$(OUT)/recordings $(OUT)/mazes: $(OUT)/%: hosts/cpp/tests/%.cpp $(HEADERS) $(LINKED)
 	$(CXX) $(CXXFLAGS) $< $(LINKED) -o $@
 
 $(OUT)/%: hosts/cpp/%.cpp $(HEADERS) $(LINKED)
