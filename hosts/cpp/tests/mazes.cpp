@@ -6,6 +6,7 @@
 #include <cmath>
 #include <cstdio>
 #include <ctime>
+#include <random>
 
 #include "harness.hpp"
 #include "scenes.hpp"
@@ -14,15 +15,16 @@ namespace {
 
 enum class Call { plan, repair };
 
-// Wall i stands where the first joint is at i. The gaps are at each end of the other joint in turn.
+// Wall i stands where joint `across` is at i. The gaps are at each end of the other joint in turn.
 struct Maze {
   int walls;
+  size_t across = 0;
 
-  Pose start() const { return {0, 5}; }
-  Pose goal() const { return {10, 5}; }
+  Pose start() const { return across == 0 ? Pose{0, 5} : Pose{5, 0}; }
+  Pose goal() const { return across == 0 ? Pose{10, 5} : Pose{5, 10}; }
 
   double clearance(const Pose &pose) const {
-    const double x = pose[0], y = pose[1];
+    const double x = pose[across], y = pose[1 - across];
     double least = INFINITY;
     for (int i = 1; i <= walls; i++) {
       least = std::min(least, std::hypot(x - i, std::max(0.0, i % 2 ? y - 9 : 1 - y)) - 0.38);
@@ -107,6 +109,24 @@ TEST(an_unshortened_plan_passes_nine_silent_walls) {
 TEST(a_plan_passes_nine_silent_walls) {
   const Plan plan = expect_slowdown_within(7, Call::plan, Maze{9}, with_margin(0.1));
   expect_figures(plan, 604194, 39, 90.0760);
+}
+
+// These paths have a great many segments, so a call is too slow if it keeps trying every
+// unanswered pose on each of them, whether in a search, a shortening or a round of a repair.
+TEST(silent_walls_cost_little_in_any_call) {
+  std::mt19937_64 random(0);
+  for (const size_t across : {0, 1}) {
+    for (const Call call : {Call::plan, Call::repair}) {
+      for (const bool shortens : {false, true}) {
+        const Maze maze{6 + static_cast<int>(random() % 3), across};
+        Options options = with_margin(0.1);
+        options.seed = random();
+        options.resolution = random() % 2 ? 0.001 : 0;
+        if (!shortens) options.shortcut_attempts = 0;
+        expect_slowdown_within(shortens ? 7 : 1.8, call, maze, options);
+      }
+    }
+  }
 }
 
 int main() {
