@@ -334,7 +334,7 @@ No call succeeds if a limit, a rate, the margin or the accuracy is out of range.
   helpers that are only tested: whether a pose is within rounding of a segment or a waypoint, and
   whether two poses are exactly the same.
 - It isn't proved that the library never aborts your process. Its own assumptions are checked in
-  seven places as it runs, such as that a pose which it asks about again is within the limits. It
+  eight places as it runs, such as that a pose which it asks about again is within the limits. It
   aborts if one of them fails, if a counter overflows, or if memory runs out.
 - Lengths are sums in floating point, so "no more than" is about those sums. A repair's
   `length_before_shortening` is raised to its `length` if their rounding would put it below.

@@ -1,11 +1,11 @@
 // Says what's blocked on a move, going by the queries so far. Nothing here makes a query, changes
 // anything or fails.
 //
-// To ask about a whole path at once, call too_close_on or unanswered_on. To ask about each of its
-// segments and waypoints in turn, make a Blocks.
+// To ask about a whole path at once, call too_close_on, unanswered_on or has_unanswered. To ask
+// about each of its segments and waypoints in turn, make a Blocks.
 
 import ./arm { Arm, is_on_move, is_within }
-import ./lookup { Method, Move, PoseLookup, is_on_any, poses_on }
+import ./lookup { BoxedMoves, Method, Move, PoseLookup, is_on_any, poses_on }
 import ./problem { Effort }
 import ./simulator { Budget, Reading }
 
@@ -68,13 +68,26 @@ pub fn unanswered_on(
   arm: Arm,
   moves: [Move],
   budget: Budget,
-  since: Effort = Effort { queries: 0, unanswered: 0 },
-  method: Method = :try_each,
+  since: Effort,
+  method: Method,
 ) -> List<List<F64>> {
   proved require every move in moves { move.is_within(arm) }
 
   poses = budget.unanswered_since(since)
   poses_on(arm, moves, poses, method).map(number => copy poses[number])
+}
+
+// Returns whether the moves go through any pose whose latest query got no answer. It's asked of
+// each shortcut, so unlike unanswered_on, it makes no list of the poses.
+pub fn has_unanswered(arm: Arm, moves: [Move], budget: Budget) -> Bool {
+  proved require every move in moves { move.is_within(arm) }
+  claim result
+    == any _, silence in budget.unanswered_poses { is_on_any(arm, moves, silence.angles) }
+
+  if budget.unanswered_poses.is_empty() { return false }
+
+  boxed = BoxedMoves.of(arm, moves)
+  budget.unanswered_poses.any((_, silence) => boxed.pass_through(silence.angles))
 }
 
 // Why a move is blocked. If it's both too close and unanswered, it counts as too close.

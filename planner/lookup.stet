@@ -6,6 +6,9 @@ import ./sorted_poses { SortedPoses }
 // With no more moves than this, trying each pose on each is quicker than sorting the poses.
 const few_moves = 32
 
+// With fewer there are more boxes to try, and with more, each box lets more poses through.
+const moves_per_box = 4
+
 // Both methods find the same poses. Sorting only pays for many short moves, as a recording has. A
 // search's moves are long, so for a path that was just found or shortened it's best to try each.
 pub type Method = try_each | sort
@@ -67,7 +70,10 @@ pub fn poses_on(arm: Arm, moves: [Move], take poses: List<[F64]>, method: Method
   if poses.is_empty() { return [] }
 
   is_visited = match method {
-    :try_each => poses.map(pose => moves.any(move => is_on(arm, move.from, move.to, pose)))
+    :try_each => {
+      boxed = BoxedMoves.of(arm, moves)
+      poses.map(pose => boxed.pass_through(pose))
+    }
     :sort => PoseLookup.of(arm, poses, method).visited_by(arm, moves)
   }
 
@@ -96,4 +102,89 @@ fn mark(edit flags: List<Bool>, numbers: [Size]) {
   claim every number, flag in flags { flag == ((old flags)[number] or numbers.has(number)) }
 
   for number in numbers { flags[number] = true }
+}
+
+// Moves that are ready to be compared with many poses. Each run of them has a box around it, and a
+// pose that's outside the box needn't be tried on that run.
+pub type BoxedMoves { pub readonly arm: read Arm, pub readonly moves: [Move], runs: List<Run> }
+  claim every run in @runs { run.is_sound(@arm) }
+  claim are_runs_of(@runs, @arm, @moves)
+
+// The box has the least and the greatest angle of each joint.
+data Run { moves: [Move], box: List<(F64, F64)> }
+
+spec fn are_runs_of(runs: [Run], arm: Arm, moves: [Move]) -> Bool {
+  every pose: List<F64> {
+    is_on_any(arm, moves, pose) == any run in runs { is_on_any(arm, run.moves, pose) }
+  }
+}
+
+// The box leaves out no pose that's on the run.
+spec fn Run.is_sound(self, arm: Arm) -> Bool {
+  (every move in @moves { move.is_within(arm) })
+    and every pose: List<F64> { is_in_box(@box, pose) or not is_on_any(arm, @moves, pose) }
+}
+
+spec fn is_in_box(box: [(F64, F64)], pose: [F64]) -> Bool {
+  pose.size == box.size and every joint, span in box { span.0 <= pose[joint] <= span.1 }
+}
+
+pub fn BoxedMoves.of(arm: Arm, moves: [Move]) -> BoxedMoves {
+  proved require every move in moves { move.is_within(arm) }
+  claim identical(result.arm, arm) and identical(result.moves, moves)
+
+  var runs = List<Run>()
+  for first in 0..moves.size by moves_per_box {
+    runs.push(Run.of(arm, moves[first..].first_items(moves_per_box)))
+  }
+
+  BoxedMoves { arm, moves, runs }
+}
+
+pub inline fn BoxedMoves.pass_through(self, pose: [F64]) -> Bool {
+  claim result == is_on_any(@arm, @moves, pose)
+
+  @runs.any(run => {
+    run.surrounds(pose) and run.moves.any(move => is_on(@arm, move.from, move.to, pose))
+  })
+}
+
+fn Run.of(arm: Arm, moves: [Move]) -> Run {
+  proved require every move in moves { move.is_within(arm) }
+  claim identical(result.moves, moves) and result.is_sound(arm)
+
+  Run { moves, box: List.filled_by(arm.joints.size, joint => span_of(arm, moves, joint)) }
+}
+
+fn Run.surrounds(self, pose: [F64]) -> Bool {
+  claim result == is_in_box(@box, pose)
+
+  if pose.size != @box.size { panic("a pose has an angle for each joint") }
+  for joint, (least, greatest) in @box {
+    if not least <= pose[joint] <= greatest { return false }
+  }
+
+  true
+}
+
+// As Joint.span, for all of the moves together.
+fn span_of(arm: Arm, moves: [Move], joint: Size) -> (F64, F64) {
+  proved require joint < arm.joints.size, every move in moves { move.is_within(arm) }
+  claim every pose: List<F64> {
+    if is_on_any(arm, moves, pose) { result.0 <= pose[joint] <= result.1 }
+  }
+
+  var least = F64.infinity(), greatest = -F64.infinity()
+  for done, move in moves {
+    invariant not least.is_nan() and not greatest.is_nan()
+    invariant every pose: List<F64> {
+      if is_on_any(arm, moves[..done], pose) { least <= pose[joint] <= greatest }
+    }
+
+    (low, high) = arm.joints[joint].span(move.from[joint], move.to[joint])
+    if low < least { least = low }
+    if high > greatest { greatest = high }
+  }
+
+  (least, greatest)
 }

@@ -2,7 +2,7 @@
 
 import ./arm { Arm, distance, euclidean, is_on, is_within }
 import ./grid { is_on_grid }
-import ./lookup { Move, is_on_any }
+import ./lookup { BoxedMoves, Move, is_on_any }
 import ./segment { Segment }
 import ./simulator { Budget, Reading, Simulator, ask_once_more }
 
@@ -154,6 +154,11 @@ pub fn Path.ask_again(self, arm: Arm, edit budget: Budget, simulator: Simulator)
   claim if result is :open { @is_answered(arm, budget) }
   claim before Budget.ask(_, angles, _) { is_within(arm.joints, angles) }
 
+  if budget.unanswered_poses.is_empty() { return :open }
+
+  moves = @moves()
+  boxed = BoxedMoves.of(arm, moves)
+
   // Old poses that are off every path pile up, so starting from them would make a search quadratic.
   // An answer removes its pose, and fills the gap with one that has been looked at already.
   for index in reverse 0..budget.unanswered_poses.size {
@@ -163,7 +168,7 @@ pub fn Path.ask_again(self, arm: Arm, edit budget: Budget, simulator: Simulator)
     }
 
     pose = budget.unanswered_poses.value_at(index).angles
-    if @segment_through(arm, pose) is none { continue }
+    if not boxed.pass_through(pose) { continue }
     if not ask_once_more(arm, pose, edit budget, simulator) { return :blocked }
   }
 

@@ -9,7 +9,7 @@
 import random
 import ./arm { Arm, distance, is_within }
 import ./avoided { Avoided }
-import ./blocks { unanswered_on }
+import ./blocks { has_unanswered }
 import ./grid { can_cut_anywhere, can_snap, is_on_grid, snap }
 import ./path { Path, Place, leads, length_along }
 import ./search_state { SearchState }
@@ -246,7 +246,7 @@ fn take_if_better(
   if not shorter.length() < path.length() { return false }
 
   if avoided.screen(arm, shorter, budget) is :blocked { return false }
-  if not unanswered_on(arm, shorter.moves(), budget).is_empty() { return false }
+  if has_unanswered(arm, shorter.moves(), budget) { return false }
 
   path = shorter
   true
