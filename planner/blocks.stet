@@ -190,6 +190,24 @@ pub fn Blocks.on(self, arm: Arm, from: [F64], to: [F64]) -> Block? {
   Block.unanswered(@silent_poses.poses[try @silent_poses.all_on(arm, from, to).first()])
 }
 
+// Returns whether none of the moves is blocked.
+pub fn Blocks.miss(self, arm: Arm, moves: [Move]) -> Bool {
+  proved require every move in moves { move.is_within(arm) }
+  claim every budget: Budget {
+    if @are_from(arm, budget) {
+      result
+        == ((every answer in budget.answers {
+          answer.clearance > arm.needed or not is_on_any(arm, moves, answer.angles)
+        })
+          and every _, silence in budget.unanswered_poses {
+            not is_on_any(arm, moves, silence.angles)
+          })
+    }
+  }
+
+  not @too_close_poses.has_any_on(arm, moves) and not @silent_poses.has_any_on(arm, moves)
+}
+
 // The answers at these positions are too close, and no other for the same pose is less.
 spec fn stand_for_too_close(positions: [Size], arm: Arm, answers: [Reading]) -> Bool {
   (every at in positions { at < answers.size and not answers[at].clearance > arm.needed })

@@ -269,6 +269,9 @@ fn vet_leg(path: Path, arm: Arm, blocks: Blocks, edit avoided: Avoided, budget: 
     (result is :open) == every segment in path.segments { is_unblocked(segment, arm, budget) }
   }
 
+  // A detour is seldom blocked, and it's quicker to ask about all of its segments at once.
+  if path.segments.size > 1 and blocks.miss(arm, path.moves()) { return :open }
+
   var ruling = Ruling.open
   for segment in path.segments {
     block = blocks.on(arm, segment.start().angles, segment.end().angles) else continue

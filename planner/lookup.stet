@@ -61,6 +61,19 @@ pub fn PoseLookup.all_on(self, arm: Arm, from: [F64], to: [F64]) -> List<Size> {
   numbers
 }
 
+pub fn PoseLookup.has_any_on(self, arm: Arm, moves: [Move]) -> Bool {
+  proved require every move in moves { move.is_within(arm) }
+  claim result == any pose in @poses { is_on_any(arm, moves, pose) }
+
+  if @poses.is_empty() { return false }
+  if @sorted is not none {
+    return moves.any(move => not @all_on(arm, move.from, move.to).is_empty())
+  }
+
+  boxed = BoxedMoves.of(arm, moves)
+  @poses.any(pose => boxed.pass_through(pose))
+}
+
 // Returns the numbers of the poses that any of the moves passes through, in order.
 pub fn poses_on(arm: Arm, moves: [Move], take poses: List<[F64]>, method: Method) -> List<Size> {
   proved require every move in moves { move.is_within(arm) }
