@@ -138,7 +138,9 @@ pub fn Joint.rounding(self) -> F64 { rounding_share * max(@low.abs(), @high.abs(
 
 // Returns the least and the greatest angle that could count as on a move between these two.
 pub fn Joint.span(self, from: F64, to: F64) -> (F64, F64) {
-  (min(from, to) - 2.0 * @rounding(), max(from, to) + 2.0 * @rounding())
+  // This is quicker than min and max, which allow for NaN.
+  (lesser, greater) = if from < to { (from, to) } else { (to, from) }
+  (lesser - 2.0 * @rounding(), greater + 2.0 * @rounding())
 }
 
 pub spec fn is_in_span(joints: [Joint], from: [F64], to: [F64], pose: [F64]) -> Bool {
