@@ -247,8 +247,8 @@ The last is slow to check because each of its segments is close to thousands of 
   what it threw is lost.
 - **A path may cross a region that's never answered,** if answers from outside vouch for it. Silence
   blocks only the pose that was asked about.
-- **Silence is slow.** A maze that takes 2 s takes 27 s if its walls give no answer. Dropped queries
-  can also leave a simulator that only looks a short way with no path.
+- **Silence is slow.** A maze that takes 1.3 s takes 3.6 s if its walls give no answer. Dropped
+  queries can also leave a simulator that only looks a short way with no path.
 - **Very wide limits on a joint can cause needless swings, or leave no path.** With limits of -100
   and 100, the demo's last joint swings 42 radians out and back.
 - **Coarse steps can miss a slit,** even one that a path in whole steps could go through.
@@ -365,6 +365,7 @@ No call succeeds if a limit, a rate, the margin or the accuracy is out of range.
 - `repair` drops a blocked waypoint that isn't fixed, stops searching for a way to one, and reaches
   one that a blocked pose only just misses.
 - Long recordings take seconds. test/recordings.sh times them.
+- Walls that give no answer make a maze only a few times slower. test/mazes.sh times that.
 - A pose between steps is refused before any query and is named, and one within rounding of whole
   steps is accepted.
 - Each call refuses a bad resolution before any query, and `check` ignores a good one.
